@@ -1,0 +1,39 @@
+// A set of ids in one word, since a search copies and compares a great many of them.
+
+pub const id_count = 64
+
+// Rooms, items and puzzles are each numbered on their own.
+pub type Id = Int where 0 <= it < id_count
+
+pub type Flags { bits: u64 = 0 }
+
+pub fn Flags.new() -> Flags {
+  claim every id: Id { not result.has(id) }
+
+  Flags {}
+}
+
+pub fn Flags.has(self, id: Id) -> Bool { ((@bits >> id) & 1) == 1 }
+
+pub fn Flags.plus(self, id: Id) -> Flags {
+  claim every other: Id { result.has(other) == (other == id or @has(other)) }
+
+  Flags { bits: @bits | (u64(1) << id) }
+}
+
+pub fn Flags.plus_all(self, ids: [Id]) -> Flags {
+  claim every other: Id { result.has(other) == (ids.has(other) or @has(other)) }
+
+  var flags = self
+  for at, id in ids {
+    invariant every other: Id { flags.has(other) == (ids[..at].has(other) or @has(other)) }
+
+    flags = flags.plus(id)
+  }
+
+  flags
+}
+
+test "flags hold just the ids that were added" (ids: List<Id>, other: Id) {
+  expect Flags().plus_all(ids).has(other) == ids.has(other)
+}

@@ -1,5 +1,7 @@
-// Positions and routes in the sample game, for the tests of the rules.
-import ./game { Game }
+// Games, positions and routes for the tests of the rules.
+import random
+import ./flags { Id }
+import ./game { Cell, Door, Game, Item, Puzzle, Room }
 import ./play { Action, Position }
 import ./sample
 
@@ -41,4 +43,74 @@ pub fn position_after(game: Game, route: [Action]) -> Position {
   }
 
   position
+}
+
+// A game of up to four rooms, four items and four puzzles, all chosen by the seed.
+pub fn random_game(seed: Int) -> Game {
+  var rng = random.new(seed)
+  var game = Game { title: "Random", start: 0, goal: 0, rooms: Map(), puzzles: Map() }
+  for id in 0..4 {
+    game.rooms[id] = Room { name: "Room {id}", cell: Cell { column: id, row: 0 } }
+    game.items[id] = Item {
+      name: "item {id}",
+      room: if rng.chance(0.8) { rng.below(4) } else { none },
+      has_hint: rng.chance(0.5),
+    }
+
+    game.puzzles[id] = random_puzzle(edit rng, id)
+    for other in 0..id {
+      if rng.chance(0.25) { continue }
+      (from, to) = if rng.chance(0.5) { (id, other) } else { (other, id) }
+      opened_by: Id? = if rng.chance(0.3) { rng.below(4) } else { none }
+      game.doors.push(Door { from, to, is_one_way: rng.chance(0.4), opened_by })
+    }
+  }
+
+  game
+}
+
+fn random_puzzle(edit rng: random.Rng, id: Id) -> Puzzle {
+  needs = some_ids(edit rng, 0.35)
+  Puzzle {
+    name: "Puzzle {id}",
+    room: rng.below(4),
+    uses_up: needs.filter(_ => rng.chance(0.6)),
+    needs,
+    after: some_ids(edit rng, 0.15).filter(other => other != id),
+    gives: some_ids(edit rng, 0.15),
+    has_hint: rng.chance(0.5),
+  }
+}
+
+fn some_ids(edit rng: random.Rng, chance: F64) -> List<Id> {
+  var ids = List<Id>()
+  for id in 0..4 {
+    if rng.chance(chance) { ids.push(id) }
+  }
+
+  ids
+}
+
+// Every action that names something in the game, whether or not it's possible.
+pub fn all_actions(game: Game) -> List<Action> {
+  game.rooms.map((id, _) => Action.go(id))
+    + game.items.map((id, _) => Action.pick_up(id))
+    + game.puzzles.map((id, _) => Action.solve(id))
+}
+
+// Every position that can be reached, one action at a time and with no shortcuts.
+pub fn reachable(game: Game, from: Position) -> List<Position> {
+  var found: List<Position> = [from], next = 0
+  while next < found.size {
+    position = found[next]
+    for action in all_actions(game) {
+      if not play.is_possible(game, position, action) { continue }
+      reached = play.after(game, position, action)
+      if not found.has(reached) { found.push(reached) }
+    }
+
+    next += 1
+  }
+
+  found
 }

@@ -1,0 +1,184 @@
+// Looks a limited distance ahead of a position, to tell whether the game can still be won from it.
+//
+// Picking something up never costs a player anything. So the search picks up all that it passes,
+// and only branches on moves, which are walks and puzzles. That makes it far smaller, and
+// proofs/search.stet shows that it loses no way to win.
+import ./flags { Id }
+import ./game { Game }
+import ./play { Action, Position, after, has_won, is_possible, lies_in }
+
+part proofs/search
+
+// A search goes no further than `moves` from where it starts, and keeps at most about `positions`.
+pub data Limits { moves: Size, positions: Size = 4000 }
+
+pub type Verdict =
+  | winnable(route: List<Action>)  // The route has the fewest moves of any that wins.
+  | unwinnable(positions: Size)    // The search ran out of places to go, after seeing this many.
+  | unknown(Limit)
+
+pub type Limit = too_far | too_many_positions
+
+// Whether a player could follow this route from here, and would have won by its end.
+pub spec fn wins(game: Game, from: Position, route: [Action]) -> Bool {
+  action = route.first() else return has_won(game, from)
+  is_possible(game, from, action) and wins(game, after(game, from, action), route[1..])
+}
+
+pub spec fn is_true_of(verdict: Verdict, game: Game, position: Position) -> Bool {
+  match verdict {
+    :winnable(route) => wins(game, position, route)
+    :unwinnable(_) => every route: List<Action> { not wins(game, position, route) }
+    :unknown(_) => true
+  }
+}
+
+// `work` counts the positions that were seen, so that a caller can spread searches over time.
+pub data Report { verdict: Verdict, work: Size }
+
+// How the search first came to a position.
+data Arrival { from: Size, by: Action, distance: Size }
+
+pub fn search(game: Game, from: Position, limits: Limits) -> Report {
+  claim is_true_of(result.verdict, game, from)
+
+  start = gather(game, from)
+  var queue: List<Position> = [start], seen = Set<Position>(), arrivals: List<Arrival?> = [none]
+  var next = 0, is_cut_short = false
+  seen.add(start)
+  while next < queue.size {
+    invariant 0 <= next <= queue.size and seen.has(start) and is_all_queued(game, queue, seen)
+    invariant is_cut_short or every i in 0..next { is_explored(game, seen, queue[i]) }
+
+    position = queue[next]
+    if has_won(game, position) {
+      route = route_through(game, from, moves_to(arrivals, next))
+      return Report { verdict: :winnable(route), work: queue.size }
+    }
+
+    distance = arrivals[next]?.distance else 0
+    choices = moves(game, position)
+    for at, move in choices {
+      invariant next < queue.size and queue[next] == position
+      invariant seen.has(start) and is_all_queued(game, queue, seen)
+      invariant is_cut_short or every i in 0..next { is_explored(game, seen, queue[i]) }
+      invariant is_cut_short
+        or every tried in choices[..at] { seen.has(gather(game, after(game, position, tried))) }
+
+      reached = gather(game, after(game, position, move))
+      if seen.has(reached) { continue }
+      if distance >= limits.moves {
+        is_cut_short = true
+        continue
+      }
+
+      seen.add(reached)
+      queue.push(reached)
+      arrivals.push(Arrival { from: next, by: move, distance: distance + 1 })
+    }
+
+    if queue.size > limits.positions {
+      return Report { verdict: :unknown(:too_many_positions), work: queue.size }
+    }
+
+    next += 1
+  }
+
+  if is_cut_short {
+    return Report { verdict: :unknown(:too_far), work: queue.size }
+  }
+
+  prove every route: List<Action> { not wins(game, from, route) } by {
+    no_route_wins(game, seen, start, from, route)
+  }
+
+  Report { verdict: :unwinnable(queue.size), work: queue.size }
+}
+
+// The position after picking up all that lies in the room.
+fn gather(game: Game, position: Position) -> Position {
+  claim result == Position { ..position, found: result.found }
+  claim every id: Id {
+    result.found.has(id) == (position.found.has(id) or lies_in(game, id, position.room))
+  }
+
+  var found = position.found
+  for id, item in game.items {
+    if item.room == position.room { found = found.plus(id) }
+  }
+
+  Position { ..position, found }
+}
+
+fn moves(game: Game, position: Position) -> List<Action> {
+  claim every action: Action {
+    if is_possible(game, position, action) and action is not :pick_up(_) { result.has(action) }
+  }
+
+  var found = List<Action>()
+  for id, puzzle in game.puzzles {
+    invariant every other: Id {
+      if is_possible(game, position, :solve(other)) and not _rest.has(other) {
+        found.has(:solve(other))
+      }
+    }
+
+    if puzzle.room == position.room and is_possible(game, position, :solve(id)) {
+      found.push(:solve(id))
+    }
+  }
+
+  found + play.exits(game, position).map(room => Action.go(room))
+}
+
+fn moves_to(arrivals: [Arrival?], end: Size) -> List<Action> {
+  var path = List<Action>(), at = end
+  while arrivals[at] is some(arrival) {
+    path.push(arrival.by)
+    at = arrival.from
+  }
+
+  path.reversed()
+}
+
+// Turns the search's moves into a route that a player could follow, and checks it by playing it.
+fn route_through(game: Game, from: Position, path: [Action]) -> List<Action> {
+  claim wins(game, from, result)
+
+  var wanted = Set<Id>()
+  for move in path {
+    if move is :solve(id) { wanted.extend(game.puzzles[id].needs) }
+  }
+
+  var route = List<Action>(), position = from
+  for move in path {
+    for item in wanted {
+      if not is_possible(game, position, :pick_up(item)) { continue }
+      route.push(:pick_up(item))
+      position = after(game, position, :pick_up(item))
+    }
+
+    route.push(move)
+    position = after(game, position, move)
+  }
+
+  if not plays_to_a_win(game, from, route) { panic("the search found a route that doesn't win") }
+  route
+}
+
+fn plays_to_a_win(game: Game, from: Position, route: [Action]) -> Bool {
+  claim result == wins(game, from, route)
+
+  var position = from
+  for at, action in route {
+    invariant wins(game, from, route) == wins(game, position, route[at..])
+
+    if not is_possible(game, position, action) { return false }
+    position = after(game, position, action)
+  }
+
+  has_won(game, position)
+}
+
+// How far the search had to look to find this route.
+pub fn count_moves(route: [Action]) -> Int { route.count(action => action is not :pick_up(_)) }

@@ -1,0 +1,47 @@
+import ./fixtures { fetch_matches, over_the_island, position_after, to_the_boat, to_the_fed_cat }
+import ./sample
+
+fn verdict_after(route: [Action], moves: Size = 40) -> Verdict {
+  game = sample.last_light()
+  search(game, position_after(game, route), Limits { moves }).verdict
+}
+
+test "the sample can be won, by a route that leaves the chicken and the cat alone" {
+  :winnable(route) = verdict_after([]) else panic("it should be winnable")
+  expect count_moves(route) == 27
+  expect not route.has(:pick_up(sample.chicken)) and not route.has(:solve(sample.feed_cat))
+}
+
+test "feeding the cat is a dead end, and so is sailing without the matches" {
+  expect verdict_after(to_the_fed_cat) is :unwinnable(_)
+  expect verdict_after(to_the_boat) is :winnable(_)
+  expect verdict_after(to_the_boat + [:go(sample.beach)]) is :unwinnable(_)
+  expect verdict_after(to_the_boat + fetch_matches + [:go(sample.beach)]) is :winnable(_)
+}
+
+test "a search that's cut short says unknown, whether or not there's a win further on" {
+  expect verdict_after([], moves: 26) == :unknown(:too_far)
+  expect verdict_after([], moves: 27) is :winnable(_)
+  expect verdict_after(to_the_fed_cat, moves: 5) == :unknown(:too_far)
+
+  game = sample.last_light()
+  cramped = search(game, position_after(game, to_the_fed_cat), Limits { moves: 40, positions: 9 })
+  expect cramped.verdict == :unknown(:too_many_positions)
+}
+
+test "a game that has been won is winnable with no moves at all" {
+  route = to_the_boat + fetch_matches + over_the_island + [:solve(sample.light_lamp)]
+  expect verdict_after(route, moves: 0) == :winnable([])
+}
+
+test "with room to finish, the search agrees with trying everything" (seed: Int, pick: u8) {
+  game = fixtures.random_game(seed)
+  positions = fixtures.reachable(game, play.opening(game))
+  from = positions[Int(pick) % positions.size]
+  can_win = fixtures.reachable(game, from).any(position => has_won(game, position))
+  match search(game, from, Limits { moves: 99 }).verdict {
+    :winnable(_) => expect can_win
+    :unwinnable(_) => expect not can_win
+    :unknown(_) => panic("a game this small can be searched to its end")
+  }
+}

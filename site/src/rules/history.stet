@@ -52,15 +52,15 @@ pub fn History.position_at(self, count: Size) -> Position {
 
 pub fn History.position(self) -> Position { @position_at(@steps.size) }
 
-pub fn History.allows(self, event: Event) -> Bool {
+pub fn can_happen(game: Game, position: Position, event: Event) -> Bool {
   match event {
-    :did(action) | :hinted(action) => is_possible(@game.value, @position(), action)
+    :did(action) | :hinted(action) => is_possible(game, position, action)
     else => true
   }
 }
 
 pub fn History.record(edit self, event: Event, turn: Int) {
-  proved require @allows(event)
+  proved require can_happen(@game.value, @position(), event)
   claim @steps == old @steps + [Step { event, turn, position: @position() }]
   claim if event is not :did(_) { @position() == old @position() }
 

@@ -12,8 +12,10 @@ test "a history knows where the player was after each step" {
 }
 
 test "a history has no place for an impossible action, or for a hint that names one" {
-  history = History(Frozen.of(sample.last_light()))
-  expect history.allows(:did(:go(sample.jetty))) and history.allows(:hinted(:go(sample.jetty)))
-  expect not history.allows(:did(:go(sample.beach)))
-  expect not history.allows(:hinted(:pick_up(sample.coin)))
+  game = sample.last_light()
+  start = play.opening(game)
+  expect can_happen(game, start, :did(:go(sample.jetty)))
+  expect can_happen(game, start, :hinted(:go(sample.jetty)))
+  expect not can_happen(game, start, :did(:go(sample.beach)))
+  expect not can_happen(game, start, :hinted(:pick_up(sample.coin)))
 }

@@ -1,0 +1,72 @@
+// One simulated player, from their first turn until they win or give up.
+import random
+import ./game { Game }
+import ./hints
+import ./history { Event, History, can_happen }
+import ./mind { Mind, Temperament }
+import ./play { Position }
+
+// A player who has gone this many turns without progress is stuck, and is offered any hint.
+pub const stuck_after = 15
+
+pub type Player {
+  pub readonly history: History,
+  pub readonly mind: Mind,
+  // The turn on which they last found a room or an item, or solved a puzzle.
+  progressed_at: Int = 0,
+}
+  claim every method { identical(@history.game, old @history.game) }
+
+pub fn Player.new(
+  take game: Frozen<Game>,
+  temperament: Temperament,
+  take rng: random.Rng,
+) -> Player {
+  claim identical(result.history.game, old game)
+
+  var mind = Mind(temperament, rng)
+  mind.look_around(game.value, play.opening(game.value), 0)
+  Player { history: History(game), mind }
+}
+
+pub fn Player.position(self) -> Position { @history.position() }
+
+pub fn Player.turns_played(self) -> Int { @history.steps.last()?.turn else 0 }
+
+pub fn Player.idle_turns(self) -> Int { @turns_played() - @progressed_at }
+
+pub fn Player.is_stuck(self) -> Bool { @idle_turns() >= stuck_after }
+
+pub fn Player.has_won(self) -> Bool { play.has_won(@history.game.value, @position()) }
+
+pub fn Player.has_given_up(self) -> Bool { @history.steps.last()?.event == some(:gave_up) }
+
+pub fn Player.is_playing(self) -> Bool { not @has_won() and not @has_given_up() }
+
+pub fn Player.take_turn(edit self) {
+  if not @is_playing() { return }
+  turn = @turns_played() + 1
+  if @idle_turns() >= @mind.patience {
+    @history.record(:gave_up, turn)
+  } else if @is_stuck() and hints.hint_for(@history.game.value, @position()) is some(action) {
+    @history.record(:hinted(action), turn)
+    @go_through(:did(action), turn)
+  } else {
+    @go_through(@mind.decide(@history.game.value, @position()), turn)
+  }
+}
+
+fn Player.go_through(edit self, event: Event, turn: Int) {
+  proved require can_happen(@history.game.value, @position(), event)
+
+  @history.record(event, turn)
+  match event {
+    :did(:go(room)) => if not @mind.has_visited(room) { @progressed_at = turn }
+    :did(_) => @progressed_at = turn
+    else => {}
+  }
+
+  if event is :did(:go(_)) | :did(:solve(_)) | :paced {
+    @mind.look_around(@history.game.value, @position(), turn)
+  }
+}

@@ -2,8 +2,10 @@
 import random
 import ./flags { Id }
 import ./game { Cell, Door, Game, Item, Puzzle, Room }
+import ./group { Group }
 import ./play { Action, Position }
 import ./sample
+import ./search { Limits }
 
 // From the opening to the jetty, with the boat rigged. The matches are left in the tavern.
 pub const to_the_boat: List<Action> = [
@@ -113,4 +115,12 @@ pub fn reachable(game: Game, from: Position) -> List<Position> {
   }
 
   found
+}
+
+// A group that has played to its end, and has been reviewed.
+pub fn finished_group(game: Game, size: Size, seed: Int = 1, moves: Size = 40) -> Group {
+  var group = Group(game, size, seed, Limits { moves })
+  while group.is_playing() { group.play_turn() }
+  _ = group.review(Int.max_value())
+  group
 }

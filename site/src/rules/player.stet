@@ -12,8 +12,8 @@ pub const stuck_after = 15
 pub type Player {
   pub readonly history: History,
   pub readonly mind: Mind,
-  // The turn on which they last found a room or an item, or solved a puzzle.
-  progressed_at: Int = 0,
+  // The turns on which they found a room or an item, or solved a puzzle.
+  progress_turns: List<Int> = [],
 }
   claim every method { identical(@history.game, old @history.game) }
 
@@ -33,9 +33,14 @@ pub fn Player.position(self) -> Position { @history.position() }
 
 pub fn Player.turns_played(self) -> Int { @history.steps.last()?.turn else 0 }
 
-pub fn Player.idle_turns(self) -> Int { @turns_played() - @progressed_at }
+// How long they had gone without progress, at the end of this turn.
+pub fn Player.idle_turns_at(self, turn: Int) -> Int {
+  turn - (@progress_turns.last_where(progress => progress <= turn) else 0)
+}
 
-pub fn Player.is_stuck(self) -> Bool { @idle_turns() >= stuck_after }
+pub fn Player.was_stuck_at(self, turn: Int) -> Bool { @idle_turns_at(turn) >= stuck_after }
+
+pub fn Player.is_stuck(self) -> Bool { @was_stuck_at(@turns_played()) }
 
 pub fn Player.has_won(self) -> Bool { play.has_won(@history.game.value, @position()) }
 
@@ -46,7 +51,7 @@ pub fn Player.is_playing(self) -> Bool { not @has_won() and not @has_given_up() 
 pub fn Player.take_turn(edit self) {
   if not @is_playing() { return }
   turn = @turns_played() + 1
-  if @idle_turns() >= @mind.patience {
+  if @idle_turns_at(@turns_played()) >= @mind.patience {
     @history.record(:gave_up, turn)
   } else if @is_stuck() and hints.hint_for(@history.game.value, @position()) is some(action) {
     @history.record(:hinted(action), turn)
@@ -61,8 +66,8 @@ fn Player.go_through(edit self, event: Event, turn: Int) {
 
   @history.record(event, turn)
   match event {
-    :did(:go(room)) => if not @mind.has_visited(room) { @progressed_at = turn }
-    :did(_) => @progressed_at = turn
+    :did(:go(room)) => if not @mind.has_visited(room) { @progress_turns.push(turn) }
+    :did(_) => @progress_turns.push(turn)
     else => {}
   }
 

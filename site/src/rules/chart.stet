@@ -1,0 +1,34 @@
+// What the searches have learned about one version of the game. A crowd passes through the same
+// positions again and again, so each is searched only once.
+import ./game { Game }
+import ./play { Position }
+import ./search { Limits, Verdict, is_true_of }
+
+pub type Chart {
+  pub readonly game: Frozen<Game>,
+  pub readonly limits: Limits,
+  verdicts: Map<Position, Verdict>,
+}
+  claim every position, verdict in @verdicts { is_true_of(verdict, @game.value, position) }
+  claim every method { identical(@game, old @game) }
+
+pub fn Chart.new(take game: Frozen<Game>, limits: Limits) -> Chart {
+  claim identical(result.game, old game)
+
+  Chart { game, limits, verdicts: Map() }
+}
+
+// It's none for a position that hasn't been searched.
+pub fn Chart.verdict(self, position: Position) -> read Verdict? {
+  claim if result is some(verdict) { is_true_of(verdict, @game.value, position) }
+
+  @verdicts.get(position)
+}
+
+// Returns how much work it took.
+pub fn Chart.survey(edit self, position: Position) -> Size {
+  if @verdicts.has(position) { return 1 }
+  report = search.search(@game.value, position, @limits)
+  @verdicts[position] = report.verdict
+  report.work
+}

@@ -1,0 +1,103 @@
+// A group of players who start together, on one version of the game.
+import random
+import ./chart { Chart }
+import ./game { Game }
+import ./mind { Temperament }
+import ./play
+import ./player { Player }
+import ./review { Review }
+import ./search { Limits, wins }
+
+pub table Standing | label: Str {
+  won              | "Won"
+  moving           | "On their way"
+  stuck            | "Stuck, can still win"
+  doomed           | "Can no longer win"
+  unknown          | "Unknown"
+}
+
+pub type Group {
+  pub readonly chart: Chart,
+  pub readonly players: List<Player>,
+  pub readonly reviews: List<Review>,
+}
+  // Everyone plays, and is judged by, the version that the group started on.
+  claim every player in @players { identical(player.history.game, @chart.game) }
+  claim every method { identical(@chart.game, old @chart.game) }
+
+// Every group has the same mix of temperaments, so that groups can be compared.
+pub fn Group.new(take game: Game, size: Size, seed: Int, limits: Limits) -> Group {
+  claim identical(result.chart.game.value, old game) and result.players.size == size
+
+  shared = Frozen.of(game)
+  var players = List<Player>()
+  for i in 0..size {
+    temperament = Temperament.all[i % Temperament.all.size]
+    players.push(Player(shared, temperament, random.stream(seed, i)))
+  }
+
+  Group { chart: Chart(shared, limits), players, reviews: List.filled(size, Review()) }
+}
+
+pub fn Group.game(self) -> read Game { @chart.game.value }
+
+pub fn Group.turn(self) -> Int { @players.map(player => player.turns_played()).max() else 0 }
+
+pub fn Group.is_playing(self) -> Bool { @players.any(player => player.is_playing()) }
+
+pub fn Group.play_turn(edit self) {
+  for edit player in @players { player.take_turn() }
+}
+
+pub fn Group.is_reviewed(self) -> Bool {
+  for i, review in @reviews {
+    if not review.is_up_to_date(@players[i]) { return false }
+  }
+
+  true
+}
+
+// Searches until every history has been reviewed or the budget is spent, and returns what's left.
+pub fn Group.review(edit self, budget: Int) -> Int {
+  var left = budget
+  for i, edit review in @reviews {
+    while left > 0 and not review.is_up_to_date(@players[i]) {
+      left -= review.go_on(@players[i], edit @chart)
+    }
+  }
+
+  left
+}
+
+// Forgets every verdict, so that the histories are reviewed again within the new limits.
+pub fn Group.set_limits(edit self, limits: Limits) {
+  @chart = Chart(@chart.game, limits)
+  @reviews.fill(Review())
+}
+
+pub fn Group.standing(self, index: Size) -> Standing {
+  require index < @players.size
+  spec history = @players[index].history
+
+  // Nobody is written off who could still win the game that they started.
+  claim if result == :doomed {
+    every route: List<play.Action> { not wins(history.game.value, history.position(), route) }
+  }
+
+  // Nobody who has lost the game is passed off as merely stuck.
+  claim if result is :moving | :stuck {
+    any route: List<play.Action> { wins(history.game.value, history.position(), route) }
+  }
+
+  claim (result == :won) == @players[index].has_won()
+
+  player = @players[index]
+  if player.has_won() { return :won }
+  match @chart.verdict(player.position()) {
+    some(:winnable(_)) => if player.is_stuck() { :stuck } else { :moving }
+    some(:unwinnable(_)) => :doomed
+    some(:unknown(_)) | none => :unknown
+  }
+}
+
+pub fn Group.standings(self) -> List<Standing> { List.filled_by(@players.size, i => @standing(i)) }

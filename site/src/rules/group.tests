@@ -1,0 +1,58 @@
+import ./fixtures { finished_group }
+import ./sample
+
+test "each standing agrees with trying everything from the player's position" (seed: Int) {
+  game = fixtures.random_game(seed)
+  group = finished_group(game, 2, seed, moves: 99)
+  for i, player in group.players {
+    can_win = fixtures.reachable(game, player.position()).any(end => play.has_won(game, end))
+    expected: Standing = if player.has_won() { :won } else if can_win { :stuck } else { :doomed }
+    expect group.standing(i) == expected
+  }
+}
+
+test "a player is unknown until their position has been searched" {
+  var group = Group(sample.last_light(), 2, 1, Limits { moves: 40 })
+  expect group.standings() == [:unknown, :unknown]
+  _ = group.review(1000)
+  expect group.is_reviewed() and group.standings() == [:moving, :moving]
+}
+
+test "a review in small pieces comes to the same answers as one in a single go" {
+  whole = finished_group(sample.last_light(), 6)
+  var pieces = Group(sample.last_light(), 6, 1, Limits { moves: 40 })
+  while pieces.is_playing() or not pieces.is_reviewed() {
+    pieces.play_turn()
+    _ = pieces.review(50)
+  }
+
+  expect pieces.standings() == whole.standings() and pieces.reviews == whole.reviews
+}
+
+test "with no room to look ahead, everyone who hasn't won is unknown" {
+  var group = finished_group(sample.last_light(), 12)
+  before = group.standings()
+  expect before.has(:doomed) and before.has(:stuck)
+
+  group.set_limits(Limits { moves: 0 })
+  _ = group.review(Int.max_value())
+  expect group.standings() == before.map(was => if was == :won { was } else { :unknown })
+  expect group.reviews.all(review => review.lost_after is none and review.waits.is_empty())
+}
+
+test "a review counts each stuck turn once, against what the player needed next" {
+  var game = sample.last_light()
+  game.items[sample.iron_key].has_hint = true
+  group = finished_group(game, 12)
+  for i, player in group.players {
+    if group.standing(i) == :doomed { continue }
+    var stuck_turns = 0
+    for turn in 1..=player.turns_played() {
+      if player.was_stuck_at(turn) { stuck_turns += 1 }
+    }
+
+    expect group.reviews[i].waits.values().sum() == stuck_turns
+  }
+
+  expect group.reviews.any(review => review.waits.has(:solve(sample.open_chest)))
+}

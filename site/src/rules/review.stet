@@ -1,0 +1,47 @@
+// Goes over a player's history with the search, to find where they were held up and where they lost
+// the game. It can stop at any step, and carry on later.
+import ./chart { Chart }
+import ./play { Action }
+import ./player { Player }
+import ./search { Verdict }
+
+pub type Review {
+  // How many of the player's positions have been searched. The opening is the first.
+  searched: Size = 0,
+  // How many steps they had taken when they were first in a position that's known to be unwinnable.
+  pub readonly lost_after: Size? = none,
+  // The turns that they spent stuck but able to win, by what they needed to do next.
+  pub readonly waits: Map<Action, Int> = Map(),
+}
+
+pub fn Review.new() -> Review { Review {} }
+
+pub fn Review.is_up_to_date(self, player: Player) -> Bool { @searched > player.history.steps.size }
+
+// Searches the next position, and returns how much work that took.
+pub fn Review.go_on(edit self, player: Player, edit chart: Chart) -> Size {
+  claim identical(chart.game, old chart.game)
+
+  position = player.history.position_at(@searched)
+  work = chart.survey(position)
+  verdict = chart.verdict(position) else panic("it has just been surveyed")
+  if verdict is :unwinnable(_) and @lost_after is none { @lost_after = @searched }
+  if is_stuck_turn(player, @searched) and obstacle(verdict) is some(action) {
+    @waits.get_or_insert(action, 0) += 1
+  }
+
+  @searched += 1
+  work
+}
+
+// A hint shares its turn with the action that follows it, so it isn't counted.
+fn is_stuck_turn(player: Player, steps_taken: Size) -> Bool {
+  step = player.history.steps[..steps_taken].last() else return false
+  step.event is not :hinted(_) and player.was_stuck_at(step.turn)
+}
+
+// The first thing on the way to a win that's more than a walk.
+pub fn obstacle(verdict: Verdict) -> Action? {
+  :winnable(route) = verdict else return none
+  route.first_where(action => action is not :go(_))
+}

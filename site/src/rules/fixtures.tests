@@ -7,7 +7,7 @@ import ./play { Action, Position }
 import ./sample
 import ./search { Limits }
 
-// From the opening to the jetty, with the boat rigged. The matches are left in the tavern.
+// From the opening to the jetty, with the boat rigged. The matches are left in the chapel.
 pub const to_the_boat: List<Action> = [
   :pick_up(sample.herring), :go(sample.graveyard), :pick_up(sample.coin), :go(sample.chapel),
   :pick_up(sample.rope), :go(sample.graveyard), :go(sample.market), :go(sample.tavern),
@@ -16,11 +16,8 @@ pub const to_the_boat: List<Action> = [
 ]
 
 pub const fetch_matches: List<Action> = [
-  :go(sample.market),
-  :go(sample.tavern),
-  :pick_up(sample.matches),
-  :go(sample.market),
-  :go(sample.jetty),
+  :go(sample.market), :go(sample.graveyard), :go(sample.chapel), :pick_up(sample.matches),
+  :go(sample.graveyard), :go(sample.market), :go(sample.jetty),
 ]
 
 pub const over_the_island: List<Action> = [
@@ -30,12 +27,8 @@ pub const over_the_island: List<Action> = [
   :solve(sample.open_chest), :go(sample.cliff), :go(sample.tower), :go(sample.lamp_room),
 ]
 
-pub const to_the_fed_cat: List<Action> = [
-  :pick_up(sample.herring),
-  :go(sample.graveyard),
-  :go(sample.chapel),
-  :solve(sample.feed_cat),
-]
+pub const to_the_fed_cat: List<Action> =
+  to_the_boat + [:go(sample.boathouse), :solve(sample.feed_cat)]
 
 pub fn position_after(game: Game, route: [Action]) -> Position {
   var position = play.opening(game)

@@ -30,8 +30,8 @@ pub Scenery is Json
 // The chance is that of an ordinary player seeing the item on one look round its room.
 pub table Visibility | label: Str       | chance: F64 {
   plain              | "In plain sight" | 0.95
-  tucked_away        | "Tucked away"    | 0.4
-  hidden             | "Well hidden"    | 0.1
+  tucked_away        | "Tucked away"    | 0.5
+  hidden             | "Well hidden"    | 0.15
 }
 
 pub Visibility is Json

@@ -15,7 +15,8 @@ test "a hint leads a player back to the matches a step at a time, and then stops
     position = play.after(game, position, action)
   }
 
-  expect given == [:go(sample.market), :go(sample.tavern), :pick_up(sample.matches)]
+  expect given
+    == [:go(sample.market), :go(sample.graveyard), :go(sample.chapel), :pick_up(sample.matches)]
 }
 
 test "a hint on a puzzle waits until the player has what it takes" {
@@ -30,6 +31,7 @@ test "a hint on a puzzle waits until the player has what it takes" {
 test "of two hints, the nearer is given" {
   var game = sample.last_light()
   game.items[sample.matches].has_hint = true
+  game.items[sample.matches].room = sample.tavern
   game.items[sample.rope].has_hint = true
   expect hint_for(game, play.opening(game)) == :go(sample.tavern)
   expect hint_for(game, position_after(game, [:go(sample.graveyard)])) == :go(sample.chapel)

@@ -2,13 +2,13 @@ import ./sample
 
 test "a history knows where the player was after each step" {
   var history = History(Frozen.of(sample.last_light()))
-  history.record(:did(:go(sample.tavern)), 1)
-  history.record(:overlooked(sample.matches), 2)
-  history.record(:did(:pick_up(sample.matches)), 3)
+  history.record(:did(:go(sample.graveyard)), 1)
+  history.record(:overlooked(sample.coin), 2)
+  history.record(:did(:pick_up(sample.coin)), 3)
   expect history.position_at(0).room == sample.market
-  expect history.position_at(2).room == sample.tavern
-  expect not history.position_at(2).holds(sample.matches)
-  expect history.position().holds(sample.matches)
+  expect history.position_at(2).room == sample.graveyard
+  expect not history.position_at(2).holds(sample.coin)
+  expect history.position().holds(sample.coin)
 }
 
 test "a history has no place for an impossible action, or for a hint that names one" {

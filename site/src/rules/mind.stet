@@ -10,10 +10,10 @@ import ./play { Position, is_possible }
 // `fiddling` is the chance of trying an item on a puzzle that they can't work out, and `patience`
 // is about how many turns they'll go without progress.
 pub table Temperament | label: Str | eye: F64 | wit: F64 | fiddling: F64 | patience: Int {
-  explorer            | "Explorer" | 1.8      | 0.9      | 0.15          | 60
-  thinker             | "Thinker"  | 1.0      | 2.0      | 0.05          | 55
-  tinkerer            | "Tinkerer" | 0.9      | 0.6      | 0.7           | 50
-  skimmer             | "Skimmer"  | 0.6      | 0.8      | 0.2           | 35
+  explorer            | "Explorer" | 1.8      | 0.9      | 0.1           | 70
+  thinker             | "Thinker"  | 1.0      | 2.0      | 0.05          | 65
+  tinkerer            | "Tinkerer" | 0.9      | 0.6      | 0.5           | 60
+  skimmer             | "Skimmer"  | 0.6      | 0.8      | 0.1           | 40
 }
 
 // The chance that a player who comes to a one-way door goes through, while there's another way.

@@ -26,7 +26,7 @@ test "an item is picked up once, in its own room, and is gone when it's used up"
   expect not is_possible(game, opening(game), :pick_up(sample.coin))
   expect not is_possible(game, opening(game), :pick_up(sample.rum))
 
-  back = position_after(game, to_the_fed_cat + [:go(sample.graveyard), :go(sample.market)])
+  back = position_after(game, to_the_fed_cat + [:go(sample.jetty), :go(sample.market)])
   expect not back.holds(sample.herring)
   expect not is_possible(game, back, :pick_up(sample.herring))
 }

@@ -91,7 +91,7 @@ fn doors() -> List<Door> {
 fn items() -> Map<Id, Item> {
   var all = Map<Id, Item>()
   all[herring] = Item { name: "herring", room: market }
-  all[matches] = Item { name: "matches", room: tavern, visibility: :tucked_away }
+  all[matches] = Item { name: "matches", room: chapel, visibility: :tucked_away }
   all[coin] = Item { name: "silver coin", room: graveyard, visibility: :tucked_away }
   all[rope] = Item { name: "bell rope", room: chapel }
   all[rum] = Item { name: "rum" }
@@ -110,7 +110,7 @@ fn trade(name: Str, room_id: Id, items_needed: [Id]) -> Puzzle {
 
 fn puzzles() -> Map<Id, Puzzle> {
   var all = Map<Id, Puzzle>()
-  all[feed_cat] = Puzzle { ..trade("Feed the cat", chapel, [herring]), clue: :obscure }
+  all[feed_cat] = Puzzle { ..trade("Feed the cat", boathouse, [herring]), clue: :obscure }
   all[buy_rum] = Puzzle { ..trade("Buy the rum", tavern, [coin]), clue: :obvious, gives: [rum] }
   all[bribe_boatman] = trade("Bribe the boatman", jetty, [rum])
   all[rig_boat] = trade("Rig the rowboat", jetty, [oars, rope])

@@ -22,10 +22,10 @@ test "feeding the cat is a dead end, and so is sailing without the matches" {
 test "a search that's cut short says unknown, whether or not there's a win further on" {
   expect verdict_after([], moves: 26) == :unknown(:too_far)
   expect verdict_after([], moves: 27) is :winnable(_)
-  expect verdict_after(to_the_fed_cat, moves: 5) == :unknown(:too_far)
+  expect verdict_after(to_the_fed_cat, moves: 3) == :unknown(:too_far)
 
   game = sample.last_light()
-  cramped = search(game, position_after(game, to_the_fed_cat), Limits { moves: 40, positions: 9 })
+  cramped = search(game, position_after(game, to_the_fed_cat), Limits { moves: 40, positions: 4 })
   expect cramped.verdict == :unknown(:too_many_positions)
 }
 

@@ -44,7 +44,9 @@ pub fn Player.is_stuck(self) -> Bool { @was_stuck_at(@turns_played()) }
 
 pub fn Player.has_won(self) -> Bool { play.has_won(@history.game.value, @position()) }
 
-pub fn Player.has_given_up(self) -> Bool { @history.steps.last()?.event == some(:gave_up) }
+pub fn Player.has_given_up(self) -> Bool {
+  @history.steps.last() is some(step) and step.event is :gave_up
+}
 
 pub fn Player.is_playing(self) -> Bool { not @has_won() and not @has_given_up() }
 

@@ -1,0 +1,7 @@
+.console { display: grid; grid-template-columns: minmax(0, 1fr); gap: 0.75rem; max-width: 110rem; margin-inline: auto; padding: 0.75rem 1rem 1rem }
+
+header { display: flex; flex-wrap: wrap; align-items: center; gap: 0.6rem 0.9rem }
+.logo { width: 2rem; height: 2rem; color: var(--lantern); stroke-width: 1.5 }
+hgroup { flex: 1 1 17rem }
+h1 { margin: 0; color: var(--lantern); font-size: 1.35rem; line-height: 1.2 }
+hgroup p { margin: 0; color: var(--faint); font-size: 0.85rem }

@@ -1,0 +1,59 @@
+// The groups that are playing, and the clock that they play by.
+import ../rules/group { Group }
+import ../rules/sample
+import ../rules/search { Limits }
+
+// The searches pause for the page to draw after about this many positions.
+const work_between_frames = 3000
+
+pub table Speed | label: Str | turn_ms: Int {
+  slow          | "1×"       | 800
+  normal        | "3×"       | 270
+  fast          | "20×"      | 40
+}
+
+pub var group = first_group()
+pub var is_paused = false
+pub var speed = Speed.normal
+
+pub live is_playing = @group.is_playing()
+pub live is_searching = not @group.is_reviewed()
+
+fn first_group() -> Group { Group(sample.last_light(), 40, 2, Limits { moves: 40 }) }
+
+pub fn toggle_pause() { @is_paused = not @is_paused }
+
+pub fn set_speed(chosen: Speed) { @speed = chosen }
+
+pub fn step() {
+  @is_paused = true
+  play_turn()
+}
+
+// Play waits for the searches, so that it can't run ahead of them in a large game.
+fn play_turn() {
+  if @is_searching { return }
+  @group.play_turn()
+  search_a_while()
+}
+
+fn search_a_while() { _ = @group.review(work_between_frames) }
+
+task keep_playing {
+  run while @is_playing and not @is_paused
+  restart on @speed
+
+  loop {
+    await sleep(Duration.from_ms(@speed.turn_ms))
+    play_turn()
+  }
+}
+
+task keep_searching {
+  run while @is_searching
+
+  loop {
+    search_a_while()
+    await sleep(10ms)
+  }
+}

@@ -1,9 +1,7 @@
 import icons { Icon }
 import widgets/tooltips
-import ./state/lab
-import ./views/crowd { Crowd }
-import ./views/tally { Tally }
 import ./views/transport { Transport }
+import ./views/watch { Watch }
 
 view Page() {
   <div class="console dark">
@@ -15,10 +13,7 @@ view Page() {
       </hgroup>
       <Transport/>
     </header>
-    <main class="panel">
-      <Tally group={lab.group}/>
-      <Crowd group={lab.group}/>
-    </main>
+    <main><Watch/></main>
     <tooltips.Tooltips/>
   </div>
 }

@@ -1,10 +1,11 @@
 import test_tabs { css, open_tab, wait }
+import ./pages { play_to_the_end, tally }
 
 with test_tabs
 
 test "everyone starts in the market, on their way" {
   tab = open_tab("/")
-  expect tab.texts(css(".tally .count")) == ["0", "40", "0", "0", "0"]
+  expect tally(tab) == ["0", "40", "0", "0", "0"]
   expect tab.count(css(`.walker[aria-label$="Market: On their way"]`)) == 40
   expect tab.count(css(".room")) == 12 and tab.count(css("polyline")) == 11
 }
@@ -21,9 +22,8 @@ test "nobody moves while play is paused" {
 
 test "play runs to its end" {
   tab = open_tab("/")
-  tab.click("20×")
-  wait(20s)
-  expect tab.texts(css(".tally .count")) == ["5", "0", "23", "12", "0"]
+  play_to_the_end(tab)
+  expect tally(tab) == ["5", "0", "23", "12", "0"]
   expect tab.texts(css(".tally .gave-up")) == ["23 gave up", "12 gave up"]
   expect tab.is_disabled("Pause")
 }

@@ -1,4 +1,5 @@
 // The groups that are playing, and the clock that they play by.
+import ../rules/findings
 import ../rules/group { Group }
 import ../rules/sample
 import ../rules/search { Limits }
@@ -12,18 +13,32 @@ pub table Speed | label: Str | turn_ms: Int {
   fast          | "20×"      | 40
 }
 
+pub const furthest_look_ahead = 120
+const usual_look_ahead = 40
+
+pub var look_ahead: Size = usual_look_ahead
 pub var group = first_group()
 pub var is_paused = false
 pub var speed = Speed.normal
 
 pub live is_playing = @group.is_playing()
 pub live is_searching = not @group.is_reviewed()
+pub live dead_ends = findings.dead_ends(@group)
+pub live bottlenecks = findings.bottlenecks(@group)
 
-fn first_group() -> Group { Group(sample.last_light(), 40, 2, Limits { moves: 40 }) }
+fn first_group() -> Group {
+  Group(sample.last_light(), 40, 2, Limits { moves: usual_look_ahead })
+}
 
 pub fn toggle_pause() { @is_paused = not @is_paused }
 
 pub fn set_speed(chosen: Speed) { @speed = chosen }
+
+pub fn set_look_ahead(moves: Size) {
+  @look_ahead = moves
+  @group.set_limits(Limits { moves })
+  search_a_while()
+}
 
 pub fn step() {
   @is_paused = true

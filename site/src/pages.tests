@@ -1,0 +1,11 @@
+// Steps and questions that the page's tests share.
+import test_tabs { BrowserTab, css, wait }
+
+pub fn play_to_the_end(tab: BrowserTab) {
+  tab.click("20×")
+  if tab.count(css(`button[aria-label="Play"]`)) > 0 { tab.click("Play") }
+  wait(30s)
+}
+
+// The counts of those who have won, are on their way, are stuck, can't win and are unknown.
+pub fn tally(tab: BrowserTab) -> List<Text> { tab.texts(css(".tally .count")) }

@@ -1,0 +1,61 @@
+// Puts what happens in a game into words.
+import ./findings { Cause }
+import ./flags { Id }
+import ./game { Game }
+import ./play { Action }
+
+pub fn puzzle(game: Game, id: Id) -> Text { "“{game.puzzles[id].name}”" }
+
+pub fn item(game: Game, id: Id) -> Text { "the {game.items[id].name}" }
+
+pub fn room(game: Game, id: Id) -> Text { game.rooms[id].name }
+
+// It fits after "to", as in "pick up the oars".
+pub fn action(game: Game, what: Action) -> Text {
+  match what {
+    :go(id) => "go to {room(game, id)}"
+    :pick_up(id) => "pick up {item(game, id)}"
+    :solve(id) => "solve {puzzle(game, id)}"
+  }
+}
+
+pub fn task_title(game: Game, what: Action) -> Text {
+  match what {
+    :go(id) => "Reach {room(game, id)}"
+    :pick_up(id) => "Find {item(game, id)}"
+    :solve(id) => game.puzzles[id].name
+  }
+}
+
+pub fn difficulty(game: Game, what: Action) -> Text {
+  match what {
+    :go(_) => ""
+    :pick_up(id) => {
+      found = game.items[id]
+      place = found.room.map(at => ", in {room(game, at)}") else ""
+      "{found.visibility.label}{place}."
+    }
+    :solve(id) => "{game.puzzles[id].clue.label} clue, in {room(game, game.puzzles[id].room)}."
+  }
+}
+
+pub fn cause_title(game: Game, cause: Cause) -> Text {
+  match cause {
+    :spent(id, _, _) => game.puzzles[id].name
+    :no_way_back(from, to, _) => "{room(game, from)} → {room(game, to)}"
+    :from_the_start => "Lost from the start"
+    :untraced => "Cause not found"
+  }
+}
+
+pub fn cause_detail(game: Game, cause: Cause) -> Text {
+  match cause {
+    :spent(_, id, needed_for) =>
+      "It uses up {item(game, id)}, which {puzzle(game, needed_for)} still needs."
+    :no_way_back(_, _, some(undone)) => "It’s one way, and they had yet to {action(game, undone)}."
+    :no_way_back(_, _, none) => "It’s one way, and no win lies beyond it."
+    :from_the_start => "No sequence of actions wins this version."
+    :untraced =>
+      "Just before, the search saw no win either. Look further ahead to find the mistake."
+  }
+}

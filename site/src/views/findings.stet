@@ -1,0 +1,82 @@
+// What the console has found out from a group so far.
+import icons { Icon }
+import ../rules/findings { Bottleneck, DeadEnd }
+import ../rules/game { Game }
+import ../rules/group { Group }
+import ../rules/player
+import ../rules/words
+import ../state/lab
+
+const bottlenecks_shown = 3
+
+pub view Findings(group: Group) {
+  live game = group.chart.game
+  live unknown = group.standings().count(standing => standing == :unknown)
+  live worst = lab.bottlenecks[..min(lab.bottlenecks.size, bottlenecks_shown)].list()
+
+  <section class="is-doomed dead-ends">
+    <h2><Icon name={icons.skull}/>"Dead ends"</h2>
+    for dead_end in lab.dead_ends { <DeadEndCard game={@game.value} dead_end={dead_end}/> }
+    if lab.dead_ends.is_empty() {
+      <p class="nothing">
+        if @unknown > 0 {
+          "None found, but {@unknown.with_noun("player is", "players are")} beyond what the search can see."
+        } else if group.is_playing() {
+          "Nobody has walked into one yet. Players turn red here long before they’d notice."
+        } else {
+          "Nobody in this group walked into one."
+        }
+      </p>
+    }
+  </section>
+  <section class="is-stuck bottlenecks">
+    <h2><Icon name={icons.hourglass}/>"Bottlenecks"</h2>
+    for bottleneck in @worst {
+      <BottleneckCard game={@game.value} bottleneck={bottleneck} most_turns={@worst[0].turns_lost}/>
+    }
+    if @worst.is_empty() {
+      <p class="nothing">
+        "None so far. One shows here when a player who can still win goes {player.stuck_after} turns without progress."
+      </p>
+    }
+  </section>
+}
+
+view DeadEndCard(game: Game, dead_end: DeadEnd) {
+  <article>
+    <header>
+      <h3>{words.cause_title(game, dead_end.cause)}</h3>
+      <strong>{dead_end.players.size.with_noun("player", "players")}</strong>
+    </header>
+    <p>{words.cause_detail(game, dead_end.cause)}</p>
+  </article>
+}
+
+view BottleneckCard(game: Game, bottleneck: Bottleneck, most_turns: Int) {
+  <article>
+    <header>
+      <h3>{words.task_title(game, bottleneck.action)}</h3>
+      <strong>"{bottleneck.turns_lost.with_noun("turn", "turns")} lost"</strong>
+    </header>
+    <div class="meter" style.width="{100 * bottleneck.turns_lost / max(most_turns, 1)}%"></div>
+    <p>
+      {words.difficulty(game, bottleneck.action)}
+      if not bottleneck.players.is_empty() { " {bottleneck.players.size} stuck on it." }
+    </p>
+  </article>
+}
+
+pub view LookAhead() {
+  <label class="look-ahead">
+    <span>"Search looks " <b>{lab.look_ahead.with_noun("move", "moves")}</b> " ahead"</span>
+    <input
+      type="range"
+      aria-label="Look ahead"
+      min="0"
+      max={lab.furthest_look_ahead}
+      value={lab.look_ahead}
+      on.input={lab.set_look_ahead(value)}
+    />
+    <small>"If it finds no win and is cut short, the player stays unknown."</small>
+  </label>
+}

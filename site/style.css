@@ -21,8 +21,10 @@
   --unknown: #a99fc4;
 }
 
+html, body { background: var(--night) }
+
 /* The look's own parts take their colors from these. */
-:root, .dark {
+.dark {
   --background: var(--night);
   --card: var(--panel);
   --popover: var(--raised);

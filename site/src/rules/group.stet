@@ -75,29 +75,40 @@ pub fn Group.set_limits(edit self, limits: Limits) {
   @reviews.fill(Review())
 }
 
-pub fn Group.standing(self, index: Size) -> Standing {
-  require index < @players.size
-  spec history = @players[index].history
+// How a player stood after their first `steps_taken` steps.
+pub fn Group.standing_at(self, index: Size, steps_taken: Size) -> Standing {
+  require index < @players.size and steps_taken <= @players[index].history.steps.size
+  spec started = @players[index].history.game.value
+  spec there = @players[index].history.position_at(steps_taken)
 
   // Nobody is written off who could still win the game that they started.
   claim if result == :doomed {
-    every route: List<play.Action> { not wins(history.game.value, history.position(), route) }
+    every route: List<play.Action> { not wins(started, there, route) }
   }
 
   // Nobody who has lost the game is passed off as merely stuck.
   claim if result is :moving | :stuck {
-    any route: List<play.Action> { wins(history.game.value, history.position(), route) }
+    any route: List<play.Action> { wins(started, there, route) }
   }
 
-  claim (result == :won) == @players[index].has_won()
+  claim (result == :won) == play.has_won(started, there)
 
   player = @players[index]
-  if player.has_won() { return :won }
-  match @chart.verdict(player.position()) {
-    some(:winnable(_)) => if player.is_stuck() { :stuck } else { :moving }
+  position = player.history.position_at(steps_taken)
+  if play.has_won(@game(), position) { return :won }
+  match @chart.verdict(position) {
+    some(:winnable(_)) => if player.was_stuck_at(player.history.turn_at(steps_taken)) {
+      :stuck
+    } else {
+      :moving
+    }
     some(:unwinnable(_)) => :doomed
     some(:unknown(_)) | none => :unknown
   }
+}
+
+pub fn Group.standing(self, index: Size) -> Standing {
+  @standing_at(index, @players[index].history.steps.size)
 }
 
 pub fn Group.standings(self) -> List<Standing> { List.filled_by(@players.size, i => @standing(i)) }

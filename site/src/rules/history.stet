@@ -50,6 +50,8 @@ pub fn History.position_at(self, count: Size) -> Position {
   position_after(@game.value, @steps, count)
 }
 
+pub fn History.turn_at(self, count: Size) -> Int { @steps[..count].last()?.turn else 0 }
+
 pub fn History.position(self) -> Position { @position_at(@steps.size) }
 
 pub fn can_happen(game: Game, position: Position, event: Event) -> Bool {

@@ -31,7 +31,7 @@ pub fn Player.new(
 
 pub fn Player.position(self) -> Position { @history.position() }
 
-pub fn Player.turns_played(self) -> Int { @history.steps.last()?.turn else 0 }
+pub fn Player.turns_played(self) -> Int { @history.turn_at(@history.steps.size) }
 
 // How long they had gone without progress, at the end of this turn.
 pub fn Player.idle_turns_at(self, turn: Int) -> Int {

@@ -2,6 +2,7 @@
 import ./findings { Cause }
 import ./flags { Id }
 import ./game { Game }
+import ./history { Event }
 import ./play { Action }
 
 pub fn puzzle(game: Game, id: Id) -> Text { "“{game.puzzles[id].name}”" }
@@ -16,6 +17,20 @@ pub fn action(game: Game, what: Action) -> Text {
     :go(id) => "go to {room(game, id)}"
     :pick_up(id) => "pick up {item(game, id)}"
     :solve(id) => "solve {puzzle(game, id)}"
+  }
+}
+
+pub fn event(game: Game, what: Event) -> Text {
+  match what {
+    :did(:go(id)) => "Went to {room(game, id)}"
+    :did(:pick_up(id)) => "Picked up {item(game, id)}"
+    :did(:solve(id)) => "Solved {puzzle(game, id)}"
+    :hinted(suggested) => "Hint: {action(game, suggested)}"
+    :overlooked(id) => "Overlooked {item(game, id)}"
+    :missed_clue(id) => "Missed the clue to {puzzle(game, id)}"
+    :tried(id, target) => "Tried {item(game, id)} on {puzzle(game, target)}"
+    :paced => "Paced about, with no way out"
+    :gave_up => "Gave up"
   }
 }
 

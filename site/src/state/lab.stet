@@ -27,7 +27,9 @@ pub live dead_ends = findings.dead_ends(@group)
 pub live bottlenecks = findings.bottlenecks(@group)
 
 fn first_group() -> Group {
-  Group(sample.last_light(), 40, 2, Limits { moves: usual_look_ahead })
+  var first = Group(sample.last_light(), 40, 2, Limits { moves: usual_look_ahead })
+  _ = first.review(work_between_frames)
+  first
 }
 
 pub fn toggle_pause() { @is_paused = not @is_paused }
@@ -68,7 +70,7 @@ task keep_searching {
   run while @is_searching
 
   loop {
-    search_a_while()
     await sleep(10ms)
+    search_a_while()
   }
 }

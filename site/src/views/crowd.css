@@ -34,15 +34,3 @@
 
 .at-door { position: absolute; z-index: 1; translate: -50% -2.1em }
 
-.walker {
-  position: absolute;
-  z-index: 2;
-  top: -0.75em;
-  left: -0.58em;
-  display: flex;
-  transition: translate var(--stride) ease-in-out;
-}
-
-@media (prefers-reduced-motion: reduce) {
-  .walker { transition: none }
-}

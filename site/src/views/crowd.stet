@@ -3,12 +3,11 @@ import icons { Icon }
 import extra/zoomable { Zoomable }
 import ../rules/game { Door }
 import ../rules/group { Group }
-import ../rules/names
 import ../rules/play { Action }
 import ../state/lab
 import ./layout
 import ./map { GameMap, RoomCard }
-import ./pawn { Pawn }
+import ./walkers { Walkers }
 
 pub view Crowd(group: Group) {
   live game = group.chart.game
@@ -34,19 +33,7 @@ pub view Crowd(group: Group) {
             <Lost count={lost}/>
           </span>
         }
-        for index, player in group.players key index {
-          room = @game.rooms[player.position().room]
-          spot = @frame.spot(room.cell, index)
-          standing = group.standing(index)
-          <span
-            class="walker"
-            role="img"
-            aria-label="{names.of_player(index)}, {room.name}: {standing.label}"
-            style.translate="{spot.x.round_to(2)}em {spot.y.round_to(2)}em"
-          >
-            <Pawn standing={standing} has_left={player.has_given_up()}/>
-          </span>
-        }
+        <Walkers group={group} frame={@frame}/>
       </GameMap>
     </Zoomable>
     <Key/>

@@ -13,3 +13,6 @@ p { margin: 0; color: var(--faint); font-size: 0.85rem; line-height: 1.35 }
 
 .look-ahead { gap: 0.2rem; font-weight: normal }
 .look-ahead b { color: var(--lantern) }
+
+article footer { display: flex; flex-wrap: wrap; gap: 0.35rem }
+article footer:empty { display: none }

@@ -3,9 +3,11 @@ import icons { Icon }
 import ../rules/findings { Bottleneck, DeadEnd }
 import ../rules/game { Game }
 import ../rules/group { Group }
+import ../rules/names
 import ../rules/player
 import ../rules/words
 import ../state/lab
+import ../state/spotlight
 
 const bottlenecks_shown = 3
 
@@ -49,6 +51,7 @@ view DeadEndCard(game: Game, dead_end: DeadEnd) {
       <strong>{dead_end.players.size.with_noun("player", "players")}</strong>
     </header>
     <p>{words.cause_detail(game, dead_end.cause)}</p>
+    <footer><Follow players={dead_end.players}/></footer>
   </article>
 }
 
@@ -63,7 +66,16 @@ view BottleneckCard(game: Game, bottleneck: Bottleneck, most_turns: Int) {
       {words.difficulty(game, bottleneck.action)}
       if not bottleneck.players.is_empty() { " {bottleneck.players.size} stuck on it." }
     </p>
+    <footer><Follow players={bottleneck.players}/></footer>
   </article>
+}
+
+view Follow(players: [Size]) {
+  if players.first() is some(index) {
+    <button class="small ghost" on.click={spotlight.follow(index)}>
+      "Follow {names.of_player(index)}"
+    </button>
+  }
 }
 
 pub view LookAhead() {
@@ -77,6 +89,6 @@ pub view LookAhead() {
       value={lab.look_ahead}
       on.input={lab.set_look_ahead(value)}
     />
-    <small>"If it finds no win and is cut short, the player stays unknown."</small>
+    <small>"A search that’s cut short leaves its player unknown."</small>
   </label>
 }

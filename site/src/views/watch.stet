@@ -1,6 +1,8 @@
 // The console's main screen: a group at play, beside what has been found out from it.
 import ../state/lab
+import ../state/spotlight
 import ./crowd { Crowd }
+import ./dossier { Dossier }
 import ./findings { Findings, LookAhead }
 import ./tally { Tally }
 
@@ -11,7 +13,11 @@ pub view Watch() {
       <Crowd group={lab.group}/>
     </div>
     <aside class="panel side">
-      <div class="scrolls"><Findings group={lab.group}/></div>
+      if spotlight.player is some(index) {
+        <div class="scrolls" key={index}><Dossier group={lab.group} index={index}/></div>
+      } else {
+        <div class="scrolls"><Findings group={lab.group}/></div>
+      }
       <footer><LookAhead/></footer>
     </aside>
   </div>

@@ -1,0 +1,64 @@
+import test_tabs { css, open_tab, wait }
+import ../pages { play_to_the_end }
+
+with test_tabs
+
+test "a doomed player can be rewound to the step that lost the game" {
+  tab = open_tab("/")
+  play_to_the_end(tab)
+  tab.click("Follow Bram")
+  expect tab.texts(css(".verdict h3")) == ["Can no longer win"]
+  expect tab.texts(css(".diary span")).first() == "Gave up"
+
+  tab.click("Rewind to the loss")
+  expect tab.texts(css(".diary .fatal")) == ["39 Solved “Feed the cat”"]
+  expect tab.texts(css(".diary li")).size == 39 and tab.is_visible("Turn 39")
+  expect tab.is_visible("In Boathouse, carrying matches, bell rope, oars, rubber chicken.")
+  expect tab.attribute(css(".followed"), "aria-label") == "Bram, Boathouse: Can no longer win"
+
+  tab.type("Rewind", "38")
+  expect tab.texts(css(".verdict h3")) == ["On their way"]
+  tab.click(css(".verdict summary"))
+  expect tab.texts(css(".verdict li"))[..3]
+    == ["go to Jetty", "solve “Rig the rowboat”", "go to Island Beach"]
+  expect tab.texts(css(".verdict summary")) == ["The search found a win 17 moves away."]
+}
+
+test "the ribbon turns from winnable to lost at the fatal step" {
+  tab = open_tab("/")
+  play_to_the_end(tab)
+  tab.click("Follow Bram")
+  expect tab.count(css(".ribbon span")) == 2
+    and tab.count(css(".ribbon .is-moving + .is-doomed")) == 1
+  expect tab.attribute(css(".ribbon .is-moving"), "style") is some(style) and style.contains("39")
+}
+
+test "a rewound history stays put while play goes on, until it's told to catch up" {
+  tab = open_tab("/")
+  tab.click("Bram, Market: On their way")
+  for _ in 0..4 { tab.click("Play one turn") }
+  expect tab.texts(css(".diary span")) == [
+    "Tried the herring on “Bribe the boatman”",
+    "Went to Jetty",
+    "Picked up the herring",
+    "Picked up the rubber chicken",
+  ]
+
+  tab.type("Rewind", "1")
+  tab.click("Play one turn")
+  expect tab.is_visible("Turn 1") and tab.is_visible("In Market, carrying rubber chicken.")
+  tab.click("Latest")
+  expect tab.is_visible("Turn 5")
+  tab.click("Back to the findings")
+  expect tab.is_visible("Dead ends") and tab.count(css(".followed")) == 0
+}
+
+test "an unknown player's page says why the search couldn't tell" {
+  tab = open_tab("/")
+  tab.click("Pause")
+  tab.click("Ada, Market: On their way")
+  tab.type("Look ahead", "26")
+  wait(1s)
+  expect tab.texts(css(".verdict > *"))
+    == ["Unknown", "The search found no win within 26 moves, but there’s more beyond."]
+}

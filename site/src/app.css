@@ -5,3 +5,6 @@ header { display: flex; flex-wrap: wrap; align-items: center; gap: 0.6rem 0.9rem
 hgroup { flex: 1 1 17rem }
 h1 { margin: 0; color: var(--lantern); font-size: 1.35rem; line-height: 1.2 }
 hgroup p { margin: 0; color: var(--faint); font-size: 0.85rem }
+
+header :global([role="tablist"]) { margin-right: 1rem; font-size: 1rem }
+main :global([role="tabpanel"]) { margin: 0; padding: 0 }

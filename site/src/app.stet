@@ -1,5 +1,10 @@
 import icons { Icon }
+import widgets/tabs
 import widgets/tooltips
+import ./state/lab
+import ./state/screen { Screen }
+import ./views/crowd { Crowd }
+import ./views/roster { Roster }
 import ./views/transport { Transport }
 import ./views/watch { Watch }
 
@@ -11,9 +16,25 @@ view Page() {
         <h1>"Playtesters Who Never Tire"</h1>
         <p>"Who’s merely stuck, and who can no longer win?"</p>
       </hgroup>
+      <tabs.Tabs
+        id="screens"
+        aria-label="Screens"
+        items={Screen.all}
+        selected={screen.current}
+        on.select={screen.show(value)}
+      >
+        view label(choice) { {choice.label} }
+      </tabs.Tabs>
       <Transport/>
     </header>
-    <main><Watch/></main>
+    <main>
+      <tabs.Panel id="screens">
+        match screen.current {
+          :map => <Watch group={lab.group}><Crowd group={lab.group}/></Watch>
+          :players => <Watch group={lab.group}><Roster group={lab.group}/></Watch>
+        }
+      </tabs.Panel>
+    </main>
     <tooltips.Tooltips/>
   </div>
 }

@@ -1,22 +1,22 @@
 // The console's main screen: a group at play, beside what has been found out from it.
-import ../state/lab
+import ../rules/group { Group }
 import ../state/spotlight
-import ./crowd { Crowd }
 import ./dossier { Dossier }
 import ./findings { Findings, LookAhead }
 import ./tally { Tally }
 
-pub view Watch() {
+// The children show the players, as a map or as a table.
+pub view Watch(group: Group, children: view()) {
   <div class="workspace">
     <div class="panel stage">
-      <Tally group={lab.group}/>
-      <Crowd group={lab.group}/>
+      <Tally group={group}/>
+      children()
     </div>
     <aside class="panel side">
       if spotlight.player is some(index) {
-        <div class="scrolls" key={index}><Dossier group={lab.group} index={index}/></div>
+        <div class="scrolls" key={index}><Dossier group={group} index={index}/></div>
       } else {
-        <div class="scrolls"><Findings group={lab.group}/></div>
+        <div class="scrolls"><Findings group={group}/></div>
       }
       <footer><LookAhead/></footer>
     </aside>

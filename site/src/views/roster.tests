@@ -1,0 +1,24 @@
+import test_tabs { css, open_tab }
+import ../pages { play_to_the_end }
+
+with test_tabs
+
+test "the table says how each player fared, and opens their story" {
+  tab = open_tab("/")
+  play_to_the_end(tab)
+  tab.click("Players")
+  tab.type(css("input[type=search]"), "Bram")
+  expect tab.texts(css(".players tbody :is(td, th)")).filter(text => not text.is_empty())
+    == ["Bram", "Thinker", "Can no longer win (gave up)", "Feed the cat", "Cliff Path", "4", "112"]
+
+  tab.click("Bram")
+  expect tab.is_visible("Turn 112")
+}
+
+test "a search for a trouble lists as many players as the findings do" {
+  tab = open_tab("/")
+  play_to_the_end(tab)
+  tab.click("Players")
+  tab.type(css("input[type=search]"), "iron key")
+  expect tab.count(css(".players .standing")) == 9
+}

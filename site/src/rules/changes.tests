@@ -1,0 +1,37 @@
+import ./edits
+import ./fixtures
+import ./sample
+
+fn changes_from(change: fn(edit Game)) -> List<Text> {
+  var game = sample.last_light()
+  change(edit game)
+  between(sample.last_light(), game)
+}
+
+test "each small change is told in a line" {
+  expect changes_from(_ => {}).is_empty()
+  expect changes_from(game => game.items[sample.matches].room = sample.beach)
+    == ["Moved the matches to Island Beach"]
+  expect changes_from(game => game.items[sample.iron_key].visibility = :plain)
+    == ["Left the iron key in plain sight"]
+  expect changes_from(game => game.puzzles[sample.open_chest].has_hint = true)
+    == ["Added a hint for “Open the sea chest”"]
+  expect changes_from(game => game.puzzles[sample.feed_cat].uses_up.clear())
+    == ["“Feed the cat” uses up nothing"]
+  expect changes_from(game => game.doors[5].is_one_way = false)
+    == ["Made Jetty – Island Beach two-way"]
+  expect changes_from(game => game.rooms[sample.cave].cell.row = 5) == ["Rearranged the map"]
+}
+
+test "a deleted room is told with all that went with it" {
+  expect changes_from(game => edits.remove_room(edit game, sample.cave)) == [
+    "Removed Sea Cave",
+    "Removed the door Island Beach – Sea Cave",
+    "Moved the iron key to Market",
+  ]
+}
+
+test "any two games can be compared" (one: u8, other: u8) {
+  (a, b) = (fixtures.random_game(one), fixtures.random_game(other))
+  expect between(a, b).is_empty() == (a == b)
+}

@@ -1,0 +1,94 @@
+// Small changes that might cure a finding. Only a new group can tell whether one does.
+import ./findings { Cause }
+import ./flags { Id }
+import ./game { Game }
+import ./play { Action }
+import ./words
+
+pub type Remedy =
+  | hint_at_item(Id)
+  | hint_at_puzzle(Id)
+  | show_item(Id)
+  | clarify(puzzle: Id)
+  | move_item(item: Id, room: Id)
+  | keep_item(puzzle: Id, item: Id)
+  | open_both_ways(from: Id, to: Id)
+
+pub fn for_dead_end(cause: Cause) -> List<Remedy> {
+  match cause {
+    :spent(puzzle, item, _) => [:keep_item(puzzle, item)]
+    :no_way_back(from, to, some(:pick_up(item))) => [
+      :move_item(item, to),
+      :open_both_ways(from, to),
+    ]
+    :no_way_back(from, to, _) => [:open_both_ways(from, to)]
+    :from_the_start | :untraced => []
+  }
+}
+
+pub fn for_bottleneck(action: Action) -> List<Remedy> {
+  match action {
+    :pick_up(item) => [:hint_at_item(item), :show_item(item)]
+    :solve(puzzle) => [:hint_at_puzzle(puzzle), :clarify(puzzle)]
+    :go(_) => []
+  }
+}
+
+pub fn Remedy.label(self, game: Game) -> Text {
+  match self {
+    :hint_at_item(_) | :hint_at_puzzle(_) => "Add a hint"
+    :show_item(_) => "Unhide it"
+    :clarify(_) => "Clearer clue"
+    :move_item(item, _) => "Move {words.item(game, item)} across"
+    :keep_item(_, item) => "Let them keep {words.item(game, item)}"
+    :open_both_ways(_, _) => "Make it two-way"
+  }
+}
+
+// A remedy comes from the version that a group played. Since then the makers may have deleted what
+// it names, and given its id to something else.
+pub fn Remedy.fits(self, played: Game, draft: Game) -> Bool {
+  match self {
+    :hint_at_item(item) | :show_item(item) => is_same_item(played, draft, item)
+    :hint_at_puzzle(puzzle) | :clarify(puzzle) => is_same_puzzle(played, draft, puzzle)
+    :move_item(item, room) =>
+      is_same_item(played, draft, item) and is_same_room(played, draft, room)
+    :keep_item(puzzle, item) =>
+      is_same_puzzle(played, draft, puzzle) and is_same_item(played, draft, item)
+    :open_both_ways(from, to) => is_same_room(played, draft, from)
+      and is_same_room(played, draft, to)
+      and draft.doors.any(door => door.joins(from, to))
+  }
+}
+
+fn is_same_item(played: Game, draft: Game, id: Id) -> Bool {
+  draft.items.get(id) is some(item) and item.name == played.items[id].name
+}
+
+fn is_same_puzzle(played: Game, draft: Game, id: Id) -> Bool {
+  draft.puzzles.get(id) is some(puzzle) and puzzle.name == played.puzzles[id].name
+}
+
+fn is_same_room(played: Game, draft: Game, id: Id) -> Bool {
+  draft.rooms.get(id) is some(room) and room.name == played.rooms[id].name
+}
+
+pub fn Remedy.apply(self, edit game: Game) {
+  match self {
+    :hint_at_item(item) => game.items[item].has_hint = true
+    :hint_at_puzzle(puzzle) => game.puzzles[puzzle].has_hint = true
+    :show_item(item) => game.items[item].visibility = :plain
+    :clarify(puzzle) => game.puzzles[puzzle].clue = :obvious
+    :move_item(item, room) => game.items[item].room = room
+    :keep_item(puzzle, item) => game.puzzles[puzzle].uses_up.retain(other => other != item)
+    :open_both_ways(from, to) => for edit door in game.doors {
+      if door.joins(from, to) { door.is_one_way = false }
+    }
+  }
+}
+
+pub fn Remedy.is_in(self, game: Game) -> Bool {
+  var remedied = copy game
+  @apply(edit remedied)
+  remedied == game
+}

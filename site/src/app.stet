@@ -1,9 +1,11 @@
 import icons { Icon }
 import widgets/tabs
+import widgets/toasts
 import widgets/tooltips
 import ./state/lab
 import ./state/screen { Screen }
 import ./views/crowd { Crowd }
+import ./views/groups { Groups }
 import ./views/roster { Roster }
 import ./views/transport { Transport }
 import ./views/watch { Watch }
@@ -27,14 +29,18 @@ view Page() {
       </tabs.Tabs>
       <Transport/>
     </header>
-    <main>
-      <tabs.Panel id="screens">
-        match screen.current {
-          :map => <Watch group={lab.group}><Crowd group={lab.group}/></Watch>
-          :players => <Watch group={lab.group}><Roster group={lab.group}/></Watch>
-        }
-      </tabs.Panel>
-    </main>
+    <Groups/>
+    <main><tabs.Panel id="screens"><CurrentScreen/></tabs.Panel></main>
+    <toasts.ToastList/>
     <tooltips.Tooltips/>
   </div>
+}
+
+view CurrentScreen() {
+  run = lab.watched else return
+
+  match screen.current {
+    :map => <Watch group={run.group}><Crowd key={run.plan.number} group={run.group}/></Watch>
+    :players => <Watch group={run.group}><Roster group={run.group}/></Watch>
+  }
 }

@@ -8,3 +8,8 @@ pub table Screen | label: Str {
 pub var current = Screen.map
 
 pub fn show(screen: Screen) { @current = screen }
+
+// Goes to the map, unless the players are already in view.
+pub fn show_players() {
+  if @current != :players { @current = :map }
+}

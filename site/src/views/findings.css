@@ -16,3 +16,7 @@ p { margin: 0; color: var(--faint); font-size: 0.85rem; line-height: 1.35 }
 
 article footer { display: flex; flex-wrap: wrap; gap: 0.35rem }
 article footer:empty { display: none }
+article button:not(.ghost) { max-width: 100%; background: var(--accent); white-space: normal }
+article button:not(.ghost, .made):hover { background: #435676 }
+article .ghost { margin-left: auto }
+article button.made { background: none; color: var(--won); opacity: 1 }

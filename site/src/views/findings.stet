@@ -5,9 +5,11 @@ import ../rules/game { Game }
 import ../rules/group { Group }
 import ../rules/names
 import ../rules/player
+import ../rules/remedies { Remedy }
 import ../rules/words
 import ../state/lab
 import ../state/spotlight
+import ../state/workshop
 
 const bottlenecks_shown = 3
 
@@ -51,7 +53,10 @@ view DeadEndCard(game: Game, dead_end: DeadEnd) {
       <strong>{dead_end.players.size.with_noun("player", "players")}</strong>
     </header>
     <p>{words.cause_detail(game, dead_end.cause)}</p>
-    <footer><Follow players={dead_end.players}/></footer>
+    <footer>
+      <Remedies played={game} offered={remedies.for_dead_end(dead_end.cause)}/>
+      <Follow players={dead_end.players}/>
+    </footer>
   </article>
 }
 
@@ -66,14 +71,46 @@ view BottleneckCard(game: Game, bottleneck: Bottleneck, most_turns: Int) {
       {words.difficulty(game, bottleneck.action)}
       if not bottleneck.players.is_empty() { " {bottleneck.players.size} stuck on it." }
     </p>
-    <footer><Follow players={bottleneck.players}/></footer>
+    <footer>
+      <Remedies
+        played={game}
+        offered={remedies.for_bottleneck(bottleneck.action)}
+        subject={words.task_title(game, bottleneck.action)}
+      />
+      <Follow players={bottleneck.players}/>
+    </footer>
   </article>
+}
+
+// A remedy changes the draft, and so only reaches groups that are sent in later.
+view Remedies(played: Game, offered: [Remedy], subject: Str = "") {
+  for remedy in offered key remedy {
+    if remedy.is_in(played) or not remedy.fits(played, workshop.draft) { continue }
+    is_made = remedy.is_in(workshop.draft)
+    label = remedy.label(played)
+    <button
+      class="small"
+      class.made={is_made}
+      disabled={is_made}
+      aria-label={if subject.is_empty() { label } else { "{label}: {subject}" }}
+      on.click={workshop.revise(game => remedy.apply(edit game))}
+    >
+      if is_made { <Icon name={icons.check}/> }
+      {label}
+    </button>
+  }
 }
 
 view Follow(players: [Size]) {
   if players.first() is some(index) {
-    <button class="small ghost" on.click={spotlight.follow(index)}>
-      "Follow {names.of_player(index)}"
+    name = names.of_player(index)
+    <button
+      class="small ghost icon"
+      aria-label="Follow {name}"
+      data-tip="Follow {name}, who’s one of them"
+      on.click={spotlight.follow(index)}
+    >
+      <Icon name={icons.user_search}/>
     </button>
   }
 }

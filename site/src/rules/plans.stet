@@ -1,0 +1,27 @@
+// Which version of the game each group is given. A plan settles all that its group will do.
+import json { Json }
+import ./flaws
+import ./game { Game }
+import ./group { Group }
+import ./search { Limits }
+
+pub type GroupSize = Int where 1 <= it <= 100
+pub type Playable = Game where flaws.first_flaw(it) is none, "isn't fit to play"
+
+pub data Plan is Json { number: u32, version: u32, size: GroupSize, game: Playable }
+
+// A game that's the same as an earlier group's has that group's version number.
+pub fn next(earlier: [Plan], game: Playable, size: GroupSize) -> Plan {
+  number = (earlier.map(plan => plan.number).max() else 0) + 1
+  new_version = (earlier.map(plan => plan.version).max() else 0) + 1
+  version = earlier.first_where(plan => plan.game == game)?.version else new_version
+  Plan { number, version, size, game }
+}
+
+// Each group has its own luck. The seeds start at 2, whose crowd shows off both of the sample's
+// dead ends.
+pub fn Plan.start(self, limits: Limits) -> Group {
+  claim identical(result.chart.game.value, @game)
+
+  Group(@game, @size, Int(@number) + 1, limits)
+}

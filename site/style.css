@@ -21,6 +21,8 @@
   --unknown: #a99fc4;
 }
 
+.console table, .console table * { --row-background: var(--panel) }
+
 html, body { background: var(--night) }
 
 /* The look's own parts take their colors from these. */
@@ -44,6 +46,14 @@ button svg { flex: none; width: 1.15em; height: 1.15em }
 .is-stuck { --tone: var(--stuck) }
 .is-doomed { --tone: var(--doomed) }
 .is-unknown { --tone: var(--unknown) }
+
+/* And so does whatever is drawn for a group, in a comparison. */
+.series-0 { --tone: #b9c4d6 }
+.series-1 { --tone: #4fd1e0 }
+.series-2 { --tone: #f3dc6b }
+.series-3 { --tone: #d89bf5 }
+.series-4 { --tone: #a4e36b }
+.series-5 { --tone: #ff9d6b }
 
 .panel {
   min-width: 0;

@@ -1,9 +1,11 @@
 import icons { Icon }
+import widgets/dialog
 import widgets/tabs
 import widgets/toasts
 import widgets/tooltips
 import ./state/lab
 import ./state/screen { Screen }
+import ./views/compare { Compare }
 import ./views/crowd { Crowd }
 import ./views/groups { Groups }
 import ./views/roster { Roster }
@@ -31,6 +33,7 @@ view Page() {
     </header>
     <Groups/>
     <main><tabs.Panel id="screens"><CurrentScreen/></tabs.Panel></main>
+    <dialog.ConfirmDialog/>
     <toasts.ToastList/>
     <tooltips.Tooltips/>
   </div>
@@ -42,5 +45,6 @@ view CurrentScreen() {
   match screen.current {
     :map => <Watch group={run.group}><Crowd key={run.plan.number} group={run.group}/></Watch>
     :players => <Watch group={run.group}><Roster group={run.group}/></Watch>
+    :compare => <Compare/>
   }
 }

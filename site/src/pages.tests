@@ -2,9 +2,10 @@
 import test_tabs { BrowserTab, css, wait }
 
 pub fn play_to_the_end(tab: BrowserTab) {
+  tab.set_frame_rate(1)
   tab.click("20×")
   if tab.count(css(`button[aria-label="Play"]`)) > 0 { tab.click("Play") }
-  wait(30s)
+  wait(20s)
 }
 
 // The counts of those who have won, are on their way, are stuck, can't win and are unknown.

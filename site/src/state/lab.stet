@@ -1,4 +1,5 @@
 // The groups that are playing, and the clock that they play by.
+import widgets/dialog
 import ../rules/changes
 import ../rules/findings
 import ../rules/group { Group }
@@ -49,6 +50,21 @@ pub fn send_group(size: GroupSize) {
   watch(plan.number)
   @runs.push(start(plan))
   @is_paused = false
+}
+
+pub fn dismiss(number: u32) {
+  detail = "Its results will be gone. The game that you’re working on stays as it is."
+  if not await dialog.confirm(
+    "Dismiss group {number}?",
+    detail: detail,
+    accept: "Dismiss",
+    is_destructive: true,
+  ) {
+    return
+  }
+
+  spotlight.clear()
+  @runs.retain(run => run.plan.number != number)
 }
 
 pub fn watch(number: u32) {

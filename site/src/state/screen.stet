@@ -3,6 +3,7 @@
 pub table Screen | label: Str {
   map            | "Map"
   players        | "Players"
+  compare        | "Compare"
 }
 
 pub var current = Screen.map

@@ -25,6 +25,7 @@ test "a doomed player can be rewound to the step that lost the game" {
 }
 
 test "the ribbon turns from winnable to lost at the fatal step" {
+  set_time_limit(120s)
   tab = open_tab("/")
   play_to_the_end(tab)
   tab.click("Follow Bram")

@@ -51,11 +51,11 @@ view DeadEndCard(game: Game, dead_end: DeadEnd) {
     <header>
       <h3>{words.cause_title(game, dead_end.cause)}</h3>
       <strong>{dead_end.players.size.with_noun("player", "players")}</strong>
+      <Follow players={dead_end.players}/>
     </header>
     <p>{words.cause_detail(game, dead_end.cause)}</p>
     <footer>
       <Remedies played={game} offered={remedies.for_dead_end(dead_end.cause)}/>
-      <Follow players={dead_end.players}/>
     </footer>
   </article>
 }
@@ -65,6 +65,7 @@ view BottleneckCard(game: Game, bottleneck: Bottleneck, most_turns: Int) {
     <header>
       <h3>{words.task_title(game, bottleneck.action)}</h3>
       <strong>"{bottleneck.turns_lost.with_noun("turn", "turns")} lost"</strong>
+      <Follow players={bottleneck.players}/>
     </header>
     <div class="meter" style.width="{100 * bottleneck.turns_lost / max(most_turns, 1)}%"></div>
     <p>
@@ -77,7 +78,6 @@ view BottleneckCard(game: Game, bottleneck: Bottleneck, most_turns: Int) {
         offered={remedies.for_bottleneck(bottleneck.action)}
         subject={words.task_title(game, bottleneck.action)}
       />
-      <Follow players={bottleneck.players}/>
     </footer>
   </article>
 }

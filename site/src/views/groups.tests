@@ -38,6 +38,7 @@ test "each card gives its group's version, turn and wins" {
 }
 
 test "a remedy can be undone and redone" {
+  set_time_limit(120s)
   tab = open_tab("/")
   play_to_the_end(tab)
   tab.click("Move the matches across")

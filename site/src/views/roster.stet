@@ -49,13 +49,13 @@ pub view Roster(group: Group) {
   live standings =
     Standing.all.map(one => data_table.FilterOption { value: one.name, label: one.label })
   live columns = [
-    data_table.column("name", "Player"),
-    data_table.column("temperament", "Temperament", filter: true),
-    data_table.column("standing", "Standing", options: @standings),
-    data_table.column("trouble", "Trouble"),
-    data_table.column("room", "Room"),
-    data_table.column("solved", "Solved"),
-    data_table.column("turns", "Turns"),
+    data_table.column("name", "Player", width: 84),
+    data_table.column("temperament", "Style", filter: true, width: 92),
+    data_table.column("standing", "Standing", options: @standings, width: 240),
+    data_table.column("trouble", "Trouble", width: 165),
+    data_table.column("room", "Room", width: 110),
+    data_table.column("solved", "Solved", width: 76),
+    data_table.column("turns", "Turns", width: 64),
   ]
   live entries = List.filled_by(group.players.size, index => entry_for(group, index))
   live table = data_table.table(@entries, entry => entry.name, @columns, is_paged: false)

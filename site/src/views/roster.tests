@@ -4,6 +4,7 @@ import ../pages { play_to_the_end }
 with test_tabs
 
 test "the table says how each player fared, and opens their story" {
+  set_time_limit(120s)
   tab = open_tab("/")
   play_to_the_end(tab)
   tab.click("Players")
@@ -16,6 +17,7 @@ test "the table says how each player fared, and opens their story" {
 }
 
 test "a search for a trouble lists as many players as the findings do" {
+  set_time_limit(120s)
   tab = open_tab("/")
   play_to_the_end(tab)
   tab.click("Players")

@@ -1,0 +1,124 @@
+// How far each group got, beside what was changed for it.
+import fields
+import icons { Icon }
+import extra/data_table
+import ../rules/changes
+import ../rules/group { Standing }
+import ../rules/plans { Plan }
+import ../rules/progress { Milestone }
+import ../state/lab { Run }
+import ./funnel { Funnel, color_of }
+
+data PuzzleRow is fields.Fields { name: Text, is_on_the_way: Bool }
+
+pub view Compare() {
+  live milestones = if lab.runs.last() is some(run) { progress.milestones(run.group) } else { [] }
+
+  <div class="workspace">
+    <div class="panel comparison">
+      <header>
+        <h2>"How far each group got"</h2>
+        <ul class="legend">
+          for run in lab.runs key run.plan.number {
+            <li class={color_of(run)}>"Group {run.plan.number}"</li>
+          }
+        </ul>
+      </header>
+      <div class="chart"><Funnel milestones={@milestones.filter(one => one.is_on_the_way)}/></div>
+      <Figures milestones={@milestones}/>
+    </div>
+    <aside class="panel side">
+      <div class="scrolls">
+        for i, run in reverse lab.runs key run.plan.number {
+          <Summary run={run} earlier={if i > 0 { lab.runs[i - 1].plan } else { none }}/>
+        }
+      </div>
+      <footer>
+        <p>
+          "Each group has its own luck, so two on the same version will differ a little. Larger groups differ less."
+        </p>
+      </footer>
+    </aside>
+  </div>
+}
+
+view Figures(milestones: [Milestone]) {
+  live numbers = lab.runs.map(run => run.plan.number)
+  live columns = [data_table.column("name", "Puzzle solved", sortable: false)] + @numbers.map(
+    number => data_table.column("{number}", "Group {number}", numeric: true, has_data: false)
+  )
+  live rows = milestones.map(one => PuzzleRow { name: one.name, is_on_the_way: one.is_on_the_way })
+  live table = data_table.table(@rows, row => row.name, @columns, is_paged: false)
+
+  <data_table.Table table={@table} label="Puzzles solved" cards={false} class="figures pin-first">
+    view cell(row, field) {
+      if lab.runs.first_where(run => "{run.plan.number}" == field) is some(run) {
+        <Share count={progress.count_solved(run.group, row.name)} size={run.plan.size}/>
+      } else {
+        {row.name}
+        if not row.is_on_the_way { <small>" (off the shortest way)"</small> }
+      }
+    }
+  </data_table.Table>
+}
+
+view Share(count: Int?, size: Int) {
+  if count is some(solved) {
+    "{progress.percent(solved, size)}%" <small class="of">" {solved} of {size}"</small>
+  } else {
+    <small>"not in this version"</small>
+  }
+}
+
+view Summary(run: Run, earlier: Plan?) {
+  live standings = run.group.standings()
+  live changed = earlier.map(plan => changes.between(plan.game, run.plan.game)) else []
+
+  <article class={color_of(run)}>
+    <header>
+      <h3>"Group {run.plan.number}"</h3>
+      <small>
+        "version {run.plan.version}{if run.group.is_playing() { ", still playing" } else { "" }}"
+      </small>
+      <button
+        class="ghost icon small"
+        aria-label="Dismiss group {run.plan.number}"
+        data-tip="Dismiss this group"
+        on.click={await lab.dismiss(run.plan.number)}
+      >
+        <Icon name={icons.trash_2}/>
+      </button>
+    </header>
+    <dl>
+      for (standing, label) in [
+        (Standing.won, "won"),
+        (Standing.stuck, "stuck"),
+        (Standing.doomed, "can’t win"),
+        (Standing.unknown, "unknown"),
+      ]
+          key standing {
+        <div class="is-{standing.name}">
+          <dt>{label}</dt>
+          <dd>
+            "{progress.percent(@standings.count(other => other == standing), run.plan.size)}%"
+          </dd>
+        </div>
+      }
+    </dl>
+    if progress.typical_turns_to_win(run.group) is some(turns) {
+      <p>"A typical win took {turns.with_noun("turn", "turns")}."</p>
+    }
+    if earlier is some(plan) {
+      <p>
+        if @changed.is_empty() {
+          "The same game as group {plan.number}’s."
+        } else {
+          "Changed since group {plan.number}:"
+        }
+      </p>
+      <ul>
+        for i, change in @changed key i { <li>{change}</li> }
+      </ul>
+    }
+  </article>
+}

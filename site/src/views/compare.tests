@@ -1,0 +1,56 @@
+import test_tabs { BrowserTab, css, open_tab }
+import ../pages { play_to_the_end }
+
+with test_tabs
+
+// The first group plays the sample, and a second of 20 plays it with the herring kept.
+fn two_groups() -> BrowserTab {
+  tab = open_tab("/")
+  play_to_the_end(tab)
+  tab.click("Let them keep the herring")
+  tab.type("Group size", "20")
+  tab.click("Send in a new group")
+  tab.click("Pause")
+  tab.click("Compare")
+  tab
+}
+
+test "the table, the chart and the summaries give each group's progress" {
+  set_time_limit(120s)
+  tab = two_groups()
+
+  // Of the first 40, 8 fed the cat, 9 gave up on the key and 14 on the chest. Of the 4 who left the
+  // matches, only one opened the chest.
+  expect tab.texts(css(".figures tr:has(.of) > :nth-child(2)")) == [
+    "100%40 of 40", "100%40 of 40", "100%40 of 40", "80%32 of 40", "58%23 of 40", "58%23 of 40",
+    "15%6 of 40", "13%5 of 40", "20%8 of 40",
+  ]
+
+  expect tab.texts(css(".figures tr:has(.of) > :nth-child(3)")) == List.filled(9, Text("0%0 of 20"))
+
+  // The chart has 100% at a height of 14, and each of the 40 who drops out lowers the line by 5.
+  expect tab.attribute(css(".series-0 polyline"), "points")
+    == "78,14 168.3,14 258.5,14 348.8,14 439,54 529.3,99 619.5,99 709.8,184 800,189"
+  expect tab.texts(css(".milestone"))[3] == "Lure the seal"
+  expect tab.texts(css("article.series-0 dd")) == ["13%", "58%", "30%", "0%"]
+
+  // The five winners took 100, 118, 141, 147 and 182 turns.
+  expect tab.texts(css("article.series-0 p")) == ["A typical win took 141 turns."]
+  expect tab.texts(css("article.series-1 :is(p, li)"))
+    == ["Changed since group 1:", "“Feed the cat” uses up nothing"]
+}
+
+test "a group is only dismissed once that's confirmed" {
+  tab = open_tab("/")
+  tab.click("Send in a new group")
+  tab.click("Pause")
+  tab.click("Compare")
+  tab.click("Dismiss group 2")
+  tab.press("escape")
+  expect tab.texts(css(".group b")) == ["Group 1", "Group 2"]
+
+  tab.click("Dismiss group 2")
+  tab.click("Dismiss")
+  expect tab.texts(css(".group[aria-pressed=true] b")) == ["Group 1"]
+    and tab.count(css(".series")) == 1
+}

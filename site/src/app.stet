@@ -7,6 +7,7 @@ import ./state/lab
 import ./state/screen { Screen }
 import ./views/compare { Compare }
 import ./views/crowd { Crowd }
+import ./views/design { Design }
 import ./views/groups { Groups }
 import ./views/roster { Roster }
 import ./views/transport { Transport }
@@ -40,11 +41,21 @@ view Page() {
 }
 
 view CurrentScreen() {
-  run = lab.watched else return
-
-  match screen.current {
-    :map => <Watch group={run.group}><Crowd key={run.plan.number} group={run.group}/></Watch>
-    :players => <Watch group={run.group}><Roster group={run.group}/></Watch>
-    :compare => <Compare/>
+  match (screen.current, lab.watched) {
+    (:design, _) => <Design/>
+    (_, none) => <NobodyYet/>
+    (:map, some(run)) => <Watch group={run.group}>
+      <Crowd key={run.plan.number} group={run.group}/>
+    </Watch>
+    (:players, some(run)) => <Watch group={run.group}><Roster group={run.group}/></Watch>
+    (:compare, _) => <Compare/>
   }
+}
+
+view NobodyYet() {
+  <div class="panel empty">
+    <Icon name={icons.users}/>
+    <h2>"Nobody is playing"</h2>
+    <p>"Describe your game under Design, and then send in a new group."</p>
+  </div>
 }

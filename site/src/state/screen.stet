@@ -4,6 +4,7 @@ pub table Screen | label: Str {
   map            | "Map"
   players        | "Players"
   compare        | "Compare"
+  design         | "Design"
 }
 
 pub var current = Screen.map

@@ -9,19 +9,47 @@ import ../rules/sample
 pub var draft: Playable = sample.last_light()
 var history = undo.History<Playable>.new(max_steps: 200)
 
+// Whether the latest step in the history is a name that's still being typed.
+var is_typing = false
+
 pub live can_undo = @history.can_undo()
 pub live can_redo = @history.can_redo()
 
-// Every edit comes through here. One that would leave a flaw is refused, and the makers are told.
+// An edit that would leave a flaw is refused, and the makers are told why.
 pub fn revise(change: fn(edit Game)) {
-  var revised: Game = copy @draft
-  change(edit revised)
-  if flaws.first_flaw(revised) is some(flaw) { return toasts.show(flaw, kind: :error) }
-  if revised == @draft { return }
-  @history.record(@draft)
-  @draft = revised
+  finish_typing()
+  if try_to_revise(change) is :refused(flaw) { toasts.show(flaw, kind: :error) }
 }
 
-pub fn undo_edit() { @history.undo(edit @draft) }
+// Each keystroke takes the place of the one before, so that a whole name is one step to undo. It
+// returns the flaw, if the name is refused.
+pub fn retype(change: fn(edit Game)) -> Text? {
+  if @is_typing { undo_edit() }
+  outcome = try_to_revise(change)
+  @is_typing = outcome is :made
+  if outcome is :refused(flaw) { flaw } else { none }
+}
 
-pub fn redo_edit() { @history.redo(edit @draft) }
+pub fn finish_typing() { @is_typing = false }
+
+type Outcome = made | no_change | refused(flaw: Text)
+
+fn try_to_revise(change: fn(edit Game)) -> Outcome {
+  var revised: Game = copy @draft
+  change(edit revised)
+  if flaws.first_flaw(revised) is some(flaw) { return :refused(flaw) }
+  if revised == @draft { return :no_change }
+  @history.record(@draft)
+  @draft = revised
+  :made
+}
+
+pub fn undo_edit() {
+  finish_typing()
+  @history.undo(edit @draft)
+}
+
+pub fn redo_edit() {
+  finish_typing()
+  @history.redo(edit @draft)
+}

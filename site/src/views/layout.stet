@@ -1,6 +1,6 @@
 // Where things go on a map. Lengths are in ems, and the map's font size scales it to fit.
 import math
-import ../rules/game { Cell, Game }
+import ../rules/game { Cell, Column, Game, Row, map_columns, map_rows }
 
 pub const cell_width = 16.0
 pub const cell_height = 12.0
@@ -21,6 +21,32 @@ pub fn frame_around(game: Game) -> Frame {
   (left, columns) = span(game.rooms.map((_, room) => Int(room.cell.column)), 4)
   (top, rows) = span(game.rooms.map((_, room) => Int(room.cell.row)), 3)
   Frame { left, top, columns, rows }
+}
+
+// This frame starts at the grid's corner, and has empty cells to the east and south to build in.
+pub fn frame_with_space(game: Game) -> Frame {
+  last_column = game.rooms.map((_, room) => Int(room.cell.column)).max() else 0
+  last_row = game.rooms.map((_, room) => Int(room.cell.row)).max() else 0
+  Frame {
+    left: 0.0,
+    top: 0.0,
+    columns: (last_column + 2).clamp(5, map_columns),
+    rows: (last_row + 2).clamp(3, map_rows),
+  }
+}
+
+// These two are for a frame that starts at the grid's corner.
+pub fn Frame.cells(self) -> List<Cell> {
+  List.filled_by(@columns * @rows, i => Cell { column: i % @columns, row: i / @columns })
+}
+
+// `across` and `down` are fractions of the frame. It's none outside it.
+pub fn Frame.cell_at(self, across: F64, down: F64) -> Cell? {
+  if not (0.0 <= across < 1.0 and 0.0 <= down < 1.0) { return none }
+  Cell {
+    column: try Column.of(try (across * F64(@columns)).floor().to_int()),
+    row: try Row.of(try (down * F64(@rows)).floor().to_int()),
+  }
 }
 
 fn span(places: [Int], least: Int) -> (F64, Int) {

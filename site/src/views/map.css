@@ -55,7 +55,7 @@ polyline.locked { stroke: #8d7f5c; stroke-dasharray: 0.35 0.2 }
 .room span { overflow: hidden; text-overflow: ellipsis; white-space: nowrap }
 
 ul { margin: 0; padding: 0; font-size: 0.9em; list-style: none }
-li { display: flex; align-items: center; gap: 0.35em; height: 1.3em; margin: 0; color: #c3cddc }
+li { position: relative; display: flex; align-items: center; gap: 0.35em; height: 1.3em; margin: 0; color: #c3cddc }
 li :global(svg) { flex: none; width: 0.95em; height: 0.95em }
 .puzzle { color: var(--lantern) }
 .hinted { display: flex; flex: none; color: var(--won) }

@@ -72,7 +72,7 @@ view DoorSign(game: Game, frame: Frame, door: Door) {
 }
 
 // `note` draws whatever goes beside an item or a puzzle.
-pub view RoomCard(game: Game, frame: Frame, id: Id, note: view(Action), ...div) {
+pub view RoomCard(game: Game, frame: Frame, id: Id, note: view(Action), children: view(), ...div) {
   live room = game.rooms[id]
   live center = frame.center_of(@room.cell)
   live things = things_in(game, id)
@@ -91,6 +91,7 @@ pub view RoomCard(game: Game, frame: Frame, id: Id, note: view(Action), ...div) 
       <span>{@room.name}</span>
       if id == game.start { <small>"start"</small> }
     </p>
+    children()
     <ul>
       for thing in @things[..@shown] key thing {
         <li><Thing game={game} thing={thing}/>note(thing)</li>

@@ -1,0 +1,84 @@
+// Controls that the editors share.
+import icons { Icon }
+import unicode
+import ../rules/flags { Id }
+import ../rules/game { Game }
+import ../state/selection { Part }
+import ../state/workshop
+
+pub view EditorHeader(kind: Str, can_delete: Bool, on.delete) {
+  <header>
+    <button
+      class="ghost icon"
+      aria-label="Back to the whole game"
+      data-tip="Back to the whole game"
+      on.click={selection.open(:whole_game)}
+    >
+      <Icon name={icons.arrow_left}/>
+    </button>
+    <h2>{kind}</h2>
+    <button class="ghost small" disabled={not can_delete} on.click={on.delete()}>
+      <Icon name={icons.trash_2}/>"Delete"
+    </button>
+  </header>
+}
+
+fn rename(edit game: Game, part: Part, name: Str) {
+  match part {
+    :whole_game => game.title = name
+    :room(id) => game.rooms[id].name = name
+    :item(id) => game.items[id].name = name
+    :puzzle(id) => game.puzzles[id].name = name
+  }
+}
+
+// The draft follows each keystroke. While what's typed can't be used, it keeps the old name.
+pub view NameField(label: Str, part: Part, name: Str) {
+  var typed: Text? = none
+  var problem: Text? = none
+
+  fn type_name(text: Str) {
+    @typed = text
+    @problem = workshop.retype(game => rename(edit game, part, unicode.trim(text)))
+  }
+
+  fn finish() {
+    @typed = none
+    @problem = none
+    workshop.finish_typing()
+  }
+
+  <label>
+    {label}
+    <input
+      id="name-field"
+      aria-label={label}
+      autocomplete="off"
+      value={@typed else name}
+      aria-invalid={@problem is not none}
+      on.input={type_name(value)}
+      on.blur={finish()}
+    />
+    if @problem is some(text) { <small class="danger" role="alert">{text}</small> }
+  </label>
+}
+
+pub data Choice { key id: Id, name: Text }
+
+pub fn room_choices(game: Game) -> List<Choice> {
+  game.rooms.map((id, room) => Choice { id, name: room.name })
+}
+
+pub fn puzzle_choices(game: Game) -> List<Choice> {
+  game.puzzles.map((id, puzzle) => Choice { id, name: puzzle.name })
+}
+
+// If `nothing` is given, it's the label of an option that picks none of the choices.
+pub view Picker(choices: [Choice], chosen: Id?, nothing: Str? = none, on.pick: Id?, ...select) {
+  <select value={chosen.map(id => "{id}") else ""} on.change={on.pick(id_from(value))} ...>
+    if nothing is some(label) { <option value="">{label}</option> }
+    for choice in choices { <option value="{choice.id}">{choice.name}</option> }
+  </select>
+}
+
+fn id_from(text: Str) -> Id? { Id.of(try text.to_int()) }

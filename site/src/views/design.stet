@@ -1,0 +1,74 @@
+// The screen where the makers describe their game.
+import ../rules/game { Game }
+import ../rules/play
+import ../rules/search { Limits }
+import ../state/selection
+import ../state/workshop
+import ./blueprint { Blueprint }
+import ./controls { NameField, Picker, puzzle_choices, room_choices }
+import ./pawn { Pawn }
+import ./room_editor { RoomEditor }
+
+// There's only one search to make here, so it may go as far as it has room for.
+const audit_limits = Limits { moves: 4000, positions: 4000 }
+
+pub view Design() {
+  <div class="workspace">
+    <div class="panel stage">
+      <header>
+        <hgroup><h2>{workshop.draft.title}</h2><Audit game={workshop.draft}/></hgroup>
+      </header>
+      <Blueprint game={workshop.draft}/>
+    </div>
+    <aside class="panel side">
+      <div class="scrolls editor" key={selection.current}>
+        match selection.current {
+          :room(id) => <RoomEditor game={workshop.draft} id={id}/>
+          else => <Overview game={workshop.draft}/>
+        }
+      </div>
+    </aside>
+  </div>
+}
+
+view Audit(game: Game) {
+  live verdict = search.search(game, play.opening(game), audit_limits).verdict
+
+  <p class="audit" role="status">
+    match @verdict {
+      :winnable(route) => {
+        <Pawn standing={:won}/>
+        "It can be won, in {search.count_moves(route).with_noun("move", "moves")} at best."
+      }
+      :unwinnable(_) => {
+        <Pawn standing={:doomed}/>"It can’t be won: no sequence of actions reaches the goal."
+      }
+      :unknown(_) => {
+        <Pawn standing={:unknown}/>
+        "Whether it can be won is unknown: it’s too large to search to the end."
+      }
+    }
+  </p>
+}
+
+view Overview(game: Game) {
+  <NameField label="Title" part={:whole_game} name={game.title}/>
+  <div class="pair">
+    <label>
+      "Players start in"
+      <Picker
+        choices={room_choices(game)}
+        chosen={game.start}
+        on.pick={if value is some(id) { workshop.revise(draft => draft.start = id) }}
+      />
+    </label>
+    <label>
+      "And win by"
+      <Picker
+        choices={puzzle_choices(game)}
+        chosen={game.goal}
+        on.pick={if value is some(id) { workshop.revise(draft => draft.goal = id) }}
+      />
+    </label>
+  </div>
+}

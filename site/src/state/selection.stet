@@ -1,4 +1,5 @@
 // The part of the draft that's open in the editor.
+import browser
 import widgets/toasts
 import ../rules/edits
 import ../rules/flags { Id, id_count }
@@ -27,7 +28,29 @@ pub fn add_room(cell: Cell) {
   id = edits.free_id(workshop.draft.rooms) else return say_full("rooms")
   beside: Id? = if @current is :room(room) { room } else { none }
   workshop.revise(game => edits.add_room(edit game, id, cell, beside))
-  open(:room(id))
+  open_to_name(:room(id))
+}
+
+pub fn add_item(room: Id) {
+  id = edits.free_id(workshop.draft.items) else return say_full("items")
+  workshop.revise(game => edits.add_item(edit game, id, room))
+  open_to_name(:item(id))
+}
+
+pub fn add_puzzle(room: Id) {
+  id = edits.free_id(workshop.draft.puzzles) else return say_full("puzzles")
+  workshop.revise(game => edits.add_puzzle(edit game, id, room))
+  open_to_name(:puzzle(id))
+}
+
+// The new part's name is selected, so that typing replaces it.
+action open_to_name(part: Part) {
+  restart if running
+
+  open(part)
+  await next_draw()
+  Window.focus("name-field")
+  if document.get_element_by_id("name-field")?.as<HTMLInputElement>() is some(field) { field.select() }
 }
 
 fn say_full(things: Str) {

@@ -1,6 +1,10 @@
 .scroller { margin-block: auto; overflow-x: auto; scrollbar-width: thin }
 .blueprint { container-type: inline-size }
 
+/* With no crowd to make room for, the words can be larger. */
+.movable { background: hsl(var(--hue) 24% 20%) }
+.movable :global(ul) { margin-top: 0.3em; font-size: 1.1em }
+.movable :global(li) { height: 1.6em }
 .movable.chosen { outline: 2px solid var(--lantern) }
 .movable.held { z-index: 4 }
 

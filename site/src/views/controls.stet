@@ -63,10 +63,21 @@ pub view NameField(label: Str, part: Part, name: Str) {
   </label>
 }
 
+pub view HintSwitch(is_on: Bool, on.switch: Bool) {
+  <div class="hint">
+    <label><input type="checkbox" role="switch" checked={is_on} on.change={on.switch(checked)}/>"Give a hint"</label>
+    <small>"A stuck player who could do this is told the next step toward it."</small>
+  </div>
+}
+
 pub data Choice { key id: Id, name: Text }
 
 pub fn room_choices(game: Game) -> List<Choice> {
   game.rooms.map((id, room) => Choice { id, name: room.name })
+}
+
+pub fn item_choices(game: Game) -> List<Choice> {
+  game.items.map((id, item) => Choice { id, name: item.name })
 }
 
 pub fn puzzle_choices(game: Game) -> List<Choice> {
@@ -81,4 +92,4 @@ pub view Picker(choices: [Choice], chosen: Id?, nothing: Str? = none, on.pick: I
   </select>
 }
 
-fn id_from(text: Str) -> Id? { Id.of(try text.to_int()) }
+pub fn id_from(text: Str) -> Id? { Id.of(try text.to_int()) }

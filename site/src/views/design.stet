@@ -5,8 +5,10 @@ import ../rules/search { Limits }
 import ../state/selection
 import ../state/workshop
 import ./blueprint { Blueprint }
-import ./controls { NameField, Picker, puzzle_choices, room_choices }
+import ./item_editor { ItemEditor }
+import ./overview { Overview }
 import ./pawn { Pawn }
+import ./puzzle_editor { PuzzleEditor }
 import ./room_editor { RoomEditor }
 
 // There's only one search to make here, so it may go as far as it has room for.
@@ -24,7 +26,9 @@ pub view Design() {
       <div class="scrolls editor" key={selection.current}>
         match selection.current {
           :room(id) => <RoomEditor game={workshop.draft} id={id}/>
-          else => <Overview game={workshop.draft}/>
+          :item(id) => <ItemEditor game={workshop.draft} id={id}/>
+          :puzzle(id) => <PuzzleEditor game={workshop.draft} id={id}/>
+          :whole_game => <Overview game={workshop.draft}/>
         }
       </div>
     </aside>
@@ -49,26 +53,4 @@ view Audit(game: Game) {
       }
     }
   </p>
-}
-
-view Overview(game: Game) {
-  <NameField label="Title" part={:whole_game} name={game.title}/>
-  <div class="pair">
-    <label>
-      "Players start in"
-      <Picker
-        choices={room_choices(game)}
-        chosen={game.start}
-        on.pick={if value is some(id) { workshop.revise(draft => draft.start = id) }}
-      />
-    </label>
-    <label>
-      "And win by"
-      <Picker
-        choices={puzzle_choices(game)}
-        chosen={game.goal}
-        on.pick={if value is some(id) { workshop.revise(draft => draft.goal = id) }}
-      />
-    </label>
-  </div>
 }

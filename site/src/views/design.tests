@@ -1,15 +1,7 @@
-import test_tabs { BrowserTab, css, open_tab }
+import test_tabs { css }
+import ../pages { audit, open_design }
 
 with test_tabs
-
-fn open_design() -> BrowserTab {
-  tab = open_tab("/")
-  tab.click("Pause")
-  tab.click("Design")
-  tab
-}
-
-fn audit(tab: BrowserTab) -> Text { tab.texts(css(".audit")).join("") }
 
 test "the audit follows the doors" {
   tab = open_design()

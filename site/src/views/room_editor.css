@@ -12,7 +12,8 @@ h3 { margin: 0; font-size: 1rem }
 }
 
 .door b { overflow-wrap: anywhere }
-.door label { grid-column: 1 / -1; grid-template-columns: auto minmax(0, 1fr); align-items: center; gap: 0.6rem; color: var(--faint); font-weight: normal }
+.door label { display: flex; grid-column: 1 / -1; align-items: center; gap: 0.6rem; color: var(--faint); font-weight: normal; white-space: nowrap }
+.door label :global(select) { flex: 1; min-width: 0 }
 
 .sceneries { display: grid; grid-template-columns: repeat(6, 1fr); justify-items: center; gap: 0.2rem }
 .moves { --gap: 0.4rem; color: var(--faint) }

@@ -4,6 +4,7 @@ import ../rules/edits
 import ../rules/flags { Id }
 import ../rules/game { Cell, Column, Door, Game, Row, Scenery }
 import ../state/workshop
+import ./contents { Contents }
 import ./controls { EditorHeader, NameField, Picker, puzzle_choices, room_choices }
 import ./map { scenery_icon }
 
@@ -29,6 +30,7 @@ pub view RoomEditor(game: Game, id: Id) {
     on.delete={workshop.revise(draft => edits.remove_room(edit draft, id))}
   />
   <NameField label="Name" part={:room(id)} name={room.name}/>
+  <Contents game={game} room={id}/>
   <Doors game={game} id={id}/>
   <section>
     <h3>"On the map"</h3>

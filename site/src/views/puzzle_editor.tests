@@ -1,0 +1,46 @@
+import test_tabs { BrowserTab, css, role }
+import ../pages { audit, open_design }
+
+with test_tabs
+
+fn pick(tab: BrowserTab, field: Str, name: Str) {
+  tab.type(role(:field, field), name)
+  tab.click(role(:option, name))
+}
+
+test "what a puzzle needs, uses up and gives decides whether the game can be won" {
+  set_time_limit(120s)
+  tab = open_design()
+  tab.click("Edit “Buy the rum”")
+  pick(tab, "Needs these items", "herring")
+  tab.press("escape")
+  expect audit(tab).starts_with("It can be won")
+
+  tab.click("Uses up the herring")
+  expect audit(tab).starts_with("It can’t be won")
+
+  // The seal's herring is only needed for the key.
+  pick(tab, "Gives these items", "iron key")
+  expect audit(tab) == "It can be won, in 24 moves at best."
+}
+
+test "two puzzles that wait for each other make the game unwinnable" {
+  set_time_limit(120s)
+  tab = open_design()
+  tab.click("Edit “Read the logbook”")
+  pick(tab, "Comes after these puzzles", "Open the sea chest")
+  expect audit(tab).starts_with("It can’t be won")
+}
+
+test "the winning puzzle can't be deleted until another takes its place" {
+  tab = open_design()
+  tab.click("Edit “Light the lamp”")
+  expect tab.is_disabled("Delete")
+  tab.click("Back to the whole game")
+  tab.type("And win by", "Buy the rum")
+  expect audit(tab) == "It can be won, in 4 moves at best."
+
+  tab.click("Edit “Light the lamp”")
+  tab.click("Delete")
+  expect not tab.is_visible("Edit “Light the lamp”") and tab.value("Title") == "The Last Light"
+}

@@ -102,5 +102,6 @@ pub fn set_needs(edit puzzle: Puzzle, items: [Id]) {
 }
 
 pub fn set_uses_up(edit puzzle: Puzzle, item: Id, is_used_up: Bool) {
-  puzzle.uses_up = puzzle.needs.filter(other => if other == item { is_used_up } else { puzzle.uses_up.has(other) })
+  puzzle.uses_up =
+    puzzle.needs.filter(other => if other == item { is_used_up } else { puzzle.uses_up.has(other) })
 }

@@ -1,19 +1,24 @@
 // The groups that are playing, and the clock that they play by.
+import storage
 import widgets/dialog
 import ../rules/changes
 import ../rules/findings
 import ../rules/group { Group }
 import ../rules/plans { GroupSize, Plan }
 import ../rules/search { Limits }
+import ./register
 import ./spotlight
 import ./workshop
 
-// The searches pause for the page to draw after about this many positions.
+// The searches pause for the page to draw after about this many positions, and a group that's
+// hurried after this many turns.
 const work_between_frames = 3000
+const turns_between_frames = 20
 
-const usual_look_ahead = 40
+const usual_look_ahead: LookAhead = 40
 pub const furthest_look_ahead = 120
-pub const usual_group_size: GroupSize = 40
+
+pub type LookAhead = Int where 0 <= it <= furthest_look_ahead
 
 pub table Speed | label: Str | turn_ms: Int {
   slow          | "1×"       | 800
@@ -21,10 +26,15 @@ pub table Speed | label: Str | turn_ms: Int {
   fast          | "20×"      | 40
 }
 
-pub data Run { plan: Plan, group: Group }
+// A group from an earlier visit is hurried to its end, whatever the clock says.
+pub data Run { plan: Plan, group: Group, is_hurried: Bool }
 
-pub var look_ahead: Size = usual_look_ahead
-pub var runs: List<Run> = [start(plans.next([], workshop.draft, usual_group_size))]
+live saved_look_ahead =
+  storage.slot("look-ahead", usual_look_ahead, on.outside_change: search_again())
+
+pub live look_ahead = @saved_look_ahead.value
+
+pub var runs: List<Run> = register.all.map(plan => start(plan))
 pub var is_paused = false
 pub var speed = Speed.normal
 var chosen_number: u32? = none
@@ -33,7 +43,7 @@ pub live watched = @runs.first_where(run => run.plan.number == @chosen_number) e
 pub live dead_ends = if @watched is some(run) { findings.dead_ends(run.group) } else { [] }
 pub live bottlenecks = if @watched is some(run) { findings.bottlenecks(run.group) } else { [] }
 pub live is_playing = @runs.any(run => run.group.is_playing())
-live is_searching = @runs.any(run => not run.group.is_reviewed())
+live is_busy = @runs.any(run => needs_work(run))
 live latest_game = @runs.last()?.plan.game
 
 // What the next group will find different from the latest.
@@ -42,13 +52,31 @@ pub live unplayed_changes = @latest_game.map(game => changes.between(game, works
 fn start(take plan: Plan) -> Run {
   var group = plan.start(Limits { moves: @look_ahead })
   _ = group.review(work_between_frames)
-  Run { plan, group }
+  is_hurried = register.all.last()?.number != plan.number
+  Run { plan, group, is_hurried }
+}
+
+// Makes the runs match the register, which another tab may have changed too.
+fn follow_register() {
+  watched_plan = copy @watched?.plan
+  @runs.retain(run => register.all.has(run.plan))
+  for plan in register.all {
+    if not @runs.any(run => run.plan.number == plan.number) { @runs.push(start(plan)) }
+  }
+
+  if @watched?.plan != watched_plan { spotlight.clear() }
+}
+
+task keep_following_register {
+  restart on register.all
+
+  follow_register()
 }
 
 pub fn send_group(size: GroupSize) {
-  plan = plans.next(@runs.map(run => run.plan), workshop.draft, size)
-  watch(plan.number)
-  @runs.push(start(plan))
+  register.add(workshop.draft, size)
+  @chosen_number = none
+  spotlight.clear()
   @is_paused = false
 }
 
@@ -63,8 +91,7 @@ pub fn dismiss(number: u32) {
     return
   }
 
-  spotlight.clear()
-  @runs.retain(run => run.plan.number != number)
+  register.remove(number)
 }
 
 pub fn watch(number: u32) {
@@ -76,10 +103,15 @@ pub fn toggle_pause() { @is_paused = not @is_paused }
 
 pub fn set_speed(chosen: Speed) { @speed = chosen }
 
-pub fn set_look_ahead(moves: Size) {
-  @look_ahead = moves
+pub fn set_look_ahead(moves: LookAhead) {
+  @saved_look_ahead.set(moves)
+  search_again()
+}
+
+fn search_again() {
+  moves = @look_ahead
   for edit run in @runs { run.group.set_limits(Limits { moves }) }
-  search_a_while()
+  work_a_while()
 }
 
 pub fn step() {
@@ -89,20 +121,30 @@ pub fn step() {
 
 // Play waits for the searches, so that it can't run ahead of them in a large game.
 fn play_turn() {
-  if @is_searching { return }
+  if @is_busy { return }
   for index in 0..@runs.size {
     if @runs[index].group.is_playing() { @runs[index].group.play_turn() }
   }
 
-  search_a_while()
+  work_a_while()
 }
 
 // The newest group goes first, since it's the likeliest to be watched.
-fn search_a_while() {
+fn work_a_while() {
   var budget = work_between_frames
   for index in reverse 0..@runs.size {
-    if not @runs[index].group.is_reviewed() { budget = @runs[index].group.review(budget) }
+    if budget <= 0 or not needs_work(@runs[index]) { continue }
+    edit run = @runs[index]
+    if run.is_hurried and run.group.is_reviewed() {
+      for _ in 0..turns_between_frames { run.group.play_turn() }
+    }
+
+    budget = run.group.review(budget)
   }
+}
+
+fn needs_work(run: Run) -> Bool {
+  not run.group.is_reviewed() or (run.is_hurried and run.group.is_playing())
 }
 
 task keep_playing {
@@ -115,11 +157,11 @@ task keep_playing {
   }
 }
 
-task keep_searching {
-  run while @is_searching
+task keep_working {
+  run while @is_busy
 
   loop {
     await sleep(10ms)
-    search_a_while()
+    work_a_while()
   }
 }

@@ -50,7 +50,9 @@ action open_to_name(part: Part) {
   open(part)
   await next_draw()
   Window.focus("name-field")
-  if document.get_element_by_id("name-field")?.as<HTMLInputElement>() is some(field) { field.select() }
+  if document.get_element_by_id("name-field")?.as<HTMLInputElement>() is some(field) {
+    field.select()
+  }
 }
 
 fn say_full(things: Str) {

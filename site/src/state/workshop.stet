@@ -1,4 +1,6 @@
 // The draft that the makers are working on. No group plays it until a new one is sent in.
+import json { Json }
+import storage
 import extra/undo
 import widgets/toasts
 import ../rules/flaws
@@ -6,7 +8,13 @@ import ../rules/game { Game }
 import ../rules/plans { Playable }
 import ../rules/sample
 
-pub var draft: Playable = sample.last_light()
+data Draft is Json { game: Playable }
+
+// After another tab has changed the draft, an undo here would erase that tab's work.
+live saved =
+  storage.slot("draft", Draft { game: sample.last_light() }, on.outside_change: forget_history())
+
+pub live draft = @saved.value.game
 var history = undo.History<Playable>.new(max_steps: 200)
 
 // Whether the latest step in the history is a name that's still being typed.
@@ -40,16 +48,23 @@ fn try_to_revise(change: fn(edit Game)) -> Outcome {
   if flaws.first_flaw(revised) is some(flaw) { return :refused(flaw) }
   if revised == @draft { return :no_change }
   @history.record(@draft)
-  @draft = revised
+  @saved.set(Draft { game: revised })
   :made
 }
 
 pub fn undo_edit() {
   finish_typing()
-  @history.undo(edit @draft)
+  var game: Playable = copy @draft
+  if @history.undo(edit game) { @saved.set(Draft { game }) }
 }
 
 pub fn redo_edit() {
   finish_typing()
-  @history.redo(edit @draft)
+  var game: Playable = copy @draft
+  if @history.redo(edit game) { @saved.set(Draft { game }) }
+}
+
+fn forget_history() {
+  finish_typing()
+  @history.clear()
 }

@@ -14,7 +14,9 @@ pub view Contents(game: Game, room: Id?) {
         if room is some(only) and puzzle.room != only { continue }
         <button class="small puzzle" on.click={selection.open(:puzzle(id))}>{puzzle.name}</button>
       }
-      <button class="small ghost" on.click={selection.add_puzzle(@home)}><Icon name={icons.plus}/>"Add a puzzle"</button>
+      <button class="small ghost" on.click={selection.add_puzzle(@home)}>
+        <Icon name={icons.plus}/>"Add a puzzle"
+      </button>
     </div>
   </section>
   <section>
@@ -24,7 +26,9 @@ pub view Contents(game: Game, room: Id?) {
         if room is some(only) and item.room != only { continue }
         <button class="small" on.click={selection.open(:item(id))}>{item.name}</button>
       }
-      <button class="small ghost" on.click={selection.add_item(@home)}><Icon name={icons.plus}/>"Add an item"</button>
+      <button class="small ghost" on.click={selection.add_item(@home)}>
+        <Icon name={icons.plus}/>"Add an item"
+      </button>
     </div>
   </section>
 }

@@ -65,7 +65,10 @@ pub view NameField(label: Str, part: Part, name: Str) {
 
 pub view HintSwitch(is_on: Bool, on.switch: Bool) {
   <div class="hint">
-    <label><input type="checkbox" role="switch" checked={is_on} on.change={on.switch(checked)}/>"Give a hint"</label>
+    <label>
+      <input type="checkbox" role="switch" checked={is_on} on.change={on.switch(checked)}/>
+      "Give a hint"
+    </label>
     <small>"A stuck player who could do this is told the next step toward it."</small>
   </div>
 }

@@ -4,6 +4,7 @@ import widgets/menus
 import ../rules/group { Group, Standing }
 import ../rules/plans { GroupSize }
 import ../state/lab { Run }
+import ../state/register
 import ../state/screen
 import ../state/workshop
 
@@ -59,7 +60,7 @@ view StandingBar(group: Group) {
 }
 
 view NextGroup() {
-  var size: GroupSize = lab.usual_group_size
+  var size: GroupSize = register.usual_group_size
 
   fn send() {
     lab.send_group(@size)

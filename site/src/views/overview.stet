@@ -9,11 +9,19 @@ pub view Overview(game: Game) {
   <div class="pair">
     <label>
       "Players start in"
-      <Picker choices={room_choices(game)} chosen={game.start} on.pick={if value is some(id) { workshop.revise(draft => draft.start = id) }}/>
+      <Picker
+        choices={room_choices(game)}
+        chosen={game.start}
+        on.pick={if value is some(id) { workshop.revise(draft => draft.start = id) }}
+      />
     </label>
     <label>
       "And win by"
-      <Picker choices={puzzle_choices(game)} chosen={game.goal} on.pick={if value is some(id) { workshop.revise(draft => draft.goal = id) }}/>
+      <Picker
+        choices={puzzle_choices(game)}
+        chosen={game.goal}
+        on.pick={if value is some(id) { workshop.revise(draft => draft.goal = id) }}
+      />
     </label>
   </div>
   <Contents game={game} room={none}/>

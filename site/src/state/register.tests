@@ -1,0 +1,64 @@
+import test_tabs { css, open_tab, wait }
+import ../pages { audit, open_design, tally }
+
+with test_tabs
+
+test "after a reload, earlier groups have their results and the latest plays again" {
+  tab = open_tab("/")
+  wait(12s)
+  tab.click("Let them keep the herring")
+  tab.click("Send in a new group")
+  tab.click("Watch group 1")
+  tab.click("Move the matches across")
+
+  tab.reload()
+  tab.click("Pause")
+  wait(5s)
+  expect tab.texts(css(".group small"))
+    == ["version 1", "5 of 40 won", "finished", "version 2", "0 of 40 won", "turn 0"]
+  expect tab.is_visible("1 change for the next group")
+  tab.click("Watch group 1")
+  expect tally(tab) == ["5", "0", "23", "12", "0"]
+}
+
+test "how far to look ahead is remembered" {
+  tab = open_tab("/")
+  tab.type("Look ahead", "3")
+  tab.reload()
+  expect tab.value("Look ahead") == "3" and tally(tab) == ["0", "0", "0", "0", "40"]
+}
+
+test "two tabs share the draft and the groups, and neither can undo the other's edit" {
+  one = open_design()
+  other = open_design()
+  one.type("Title", "Lights Out")
+  wait(1s)
+  other.type("And win by", "Buy the rum")
+  wait(1s)
+  expect audit(one) == "It can be won, in 4 moves at best." and one.is_disabled("Undo")
+
+  one.click("Send in a new group")
+  other.click("Send in a new group")
+  wait(1s)
+  for tab in [one, other] {
+    expect tab.texts(css(".group b")) == ["Group 1", "Group 2", "Group 3"]
+  }
+}
+
+test "saved text that isn't a playable game is set aside for the sample" {
+  tab = open_design()
+  tab.type("Title", "Lights Out")
+  text = tab.stored(:local, "draft") else panic("the draft is saved")
+  tab.store(:local, "draft", text.replace(`"start":0`, `"start":60`))
+  tab.reload()
+  tab.click("Design")
+  expect tab.value("Title") == "The Last Light"
+}
+
+test "editing and new groups still work when the browser's storage is full" {
+  tab = open_design()
+  tab.set_storage_full(true)
+  tab.type("And win by", "Buy the rum")
+  tab.click("Send in a new group")
+  expect tab.texts(css(".group small"))[3] == "version 2"
+}

@@ -75,6 +75,7 @@ task keep_following_register {
 
 pub fn send_group(size: GroupSize) {
   register.add(workshop.draft, size)
+  follow_register()
   @chosen_number = none
   spotlight.clear()
   @is_paused = false
@@ -92,6 +93,11 @@ pub fn dismiss(number: u32) {
   }
 
   register.remove(number)
+}
+
+pub fn dismiss_all() {
+  register.clear()
+  follow_register()
 }
 
 pub fn watch(number: u32) {

@@ -10,6 +10,7 @@ import ./overview { Overview }
 import ./pawn { Pawn }
 import ./puzzle_editor { PuzzleEditor }
 import ./room_editor { RoomEditor }
+import ./shelf { Shelf }
 
 // There's only one search to make here, so it may go as far as it has room for.
 const audit_limits = Limits { moves: 4000, positions: 4000 }
@@ -19,6 +20,7 @@ pub view Design() {
     <div class="panel stage">
       <header>
         <hgroup><h2>{workshop.draft.title}</h2><Audit game={workshop.draft}/></hgroup>
+        <Shelf/>
       </header>
       <Blueprint game={workshop.draft}/>
     </div>

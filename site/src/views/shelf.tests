@@ -1,0 +1,77 @@
+import test_tabs { BrowserTab, css, wait }
+import ../pages { audit, open_design, play_to_the_end, tally }
+
+with test_tabs
+
+fn open_text(tab: BrowserTab, text: Str) {
+  tab.add_file("game.json", "application/json", text.bytes)
+  tab.type(css("input[type=file]"), "game.json")
+  wait(1s)
+}
+
+test "a game is made from nothing, and its dead end is found" {
+  tab = open_design()
+  tab.click("New game")
+  tab.click("Switch")
+  tab.click("Map")
+  expect tab.is_visible("Nobody is playing")
+
+  tab.click("Design")
+  expect audit(tab) == "It can be won, in 1 move at best."
+  tab.click("Edit “Win the game”")
+  tab.type("Clue", "Obscure")
+  tab.click("Add a room in column 3, row 2")
+  tab.type("Name", "Pit")
+  tab.type("Way to First room", "Only in")
+  tab.click("Send in a new group")
+  play_to_the_end(tab)
+
+  // Everyone either sees the clue on their first turn, or walks into the pit.
+  won = tab.count(css(`.walker[aria-label$="First room: Won"]`))
+  lost = tab.count(css(`.walker[aria-label$="Pit: Can no longer win"]`))
+  expect won > 0 and lost > 0 and won + lost == 40
+  expect tally(tab) == ["{won}", "0", "0", "{lost}", "0"]
+  expect tab.texts(css(".dead-ends :is(h3, p)"))
+    == ["First room → Pit", "It’s one way, and no win lies beyond it."]
+}
+
+test "declining to switch games loses nothing" {
+  tab = open_design()
+  tab.click("New game")
+  tab.press("escape")
+  expect tab.value("Title") == "The Last Light" and tab.count(css(".group")) == 1
+}
+
+test "switching to the sample starts its first group afresh" {
+  tab = open_design()
+  for _ in 0..3 { tab.click("Play one turn") }
+  tab.click("Sample")
+  tab.click("Switch")
+  expect tab.texts(css(".group small")) == ["version 1", "0 of 40 won", "turn 0"]
+}
+
+test "a downloaded game opens as it was" {
+  tab = open_design()
+  tab.type("Title", "Last Orders")
+  tab.type("And win by", "Buy the rum")
+  tab.click("Download")
+  file = tab.downloads()[0]
+  expect file.name == "Last Orders.json"
+
+  tab.click("New game")
+  tab.click("Switch")
+  open_text(tab, file.text())
+  tab.click("Switch")
+  expect tab.value("Title") == "Last Orders" and audit(tab) == "It can be won, in 4 moves at best."
+  expect tab.count(css(".room")) == 12 and tab.count(css(".group")) == 1
+}
+
+test "a file that isn't a playable game is refused, with the reason" {
+  tab = open_design()
+  open_text(tab, "[1, 2]")
+  expect tab.is_visible("That file can’t be opened. It isn’t a game that was downloaded from here.")
+
+  open_text(tab, json.encode(Game { ..sample.last_light(), goal: 50 }))
+  expect tab.is_visible("That file can’t be opened. The puzzle that wins the game is missing.")
+  expect tab.value("Title") == "The Last Light" and tab.count(css("dialog")) == 0
+}

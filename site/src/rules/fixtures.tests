@@ -117,3 +117,19 @@ pub fn finished_group(game: Game, size: Size, seed: Int = 1, moves: Size = 40) -
   _ = group.review(Int.max_value())
   group
 }
+
+// It has as many rooms, items and puzzles as a game can, on an open grid. Each room has an item and
+// a puzzle that uses up another room's, so there are far too many positions to search.
+pub fn largest_game() -> Game {
+  var game = Game { title: "Largest", start: 0, goal: 63, rooms: Map(), puzzles: Map() }
+  for id in 0..64 {
+    game.rooms[id] = Room { name: "Room {id}", cell: Cell { column: id % 8, row: id / 8 } }
+    game.items[id] = Item { name: "item {id}", room: id, has_hint: id % 9 == 0 }
+    wanted: Id = (id + 3) % 64
+    game.puzzles[id] = Puzzle { name: "Puzzle {id}", room: id, needs: [wanted], uses_up: [wanted] }
+    if id % 8 > 0 { game.doors.push(Door { from: id - 1, to: id }) }
+    if id >= 8 { game.doors.push(Door { from: id - 8, to: id }) }
+  }
+
+  game
+}

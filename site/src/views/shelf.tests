@@ -1,5 +1,6 @@
 import test_tabs { BrowserTab, css, wait }
 import ../pages { audit, open_design, play_to_the_end, tally }
+import ../rules/fixtures
 
 with test_tabs
 
@@ -74,4 +75,18 @@ test "a file that isn't a playable game is refused, with the reason" {
   open_text(tab, json.encode(Game { ..sample.last_light(), goal: 50 }))
   expect tab.is_visible("That file can’t be opened. The puzzle that wins the game is missing.")
   expect tab.value("Title") == "The Last Light" and tab.count(css("dialog")) == 0
+}
+
+test "the largest game opens and plays, with its players unknown and none written off" {
+  set_time_limit(120s)
+  tab = open_design()
+  open_text(tab, json.encode(fixtures.largest_game()))
+  tab.click("Switch")
+  expect audit(tab).starts_with("Whether it can be won is unknown")
+  tab.click("Add an item")
+  expect tab.is_visible("A game can have 64 items at most.")
+
+  tab.click("Map")
+  wait(2s)
+  expect tally(tab) == ["0", "0", "0", "0", "40"]
 }

@@ -1,5 +1,5 @@
 import test_tabs { css, open_tab, wait }
-import ./pages { play_to_the_end, tally }
+import ./pages { open_design, play_to_the_end, tally }
 
 with test_tabs
 
@@ -26,4 +26,28 @@ test "play runs to its end" {
   expect tally(tab) == ["5", "0", "23", "12", "0"]
   expect tab.texts(css(".tally .gave-up")) == ["23 gave up", "12 gave up"]
   expect tab.is_disabled("Pause")
+}
+
+test "no run of clicks, typing and reloads makes the page panic" {
+  set_time_limit(300s)
+  tab = open_tab("/")
+  wait(12s)
+  tab.run_random_steps(60)
+}
+
+test "nor does one that starts in the editor" {
+  set_time_limit(300s)
+  open_design().run_random_steps(80)
+}
+
+test "every screen fits a phone" {
+  set_time_limit(120s)
+  tab = open_tab("/")
+  tab.resize(390, 800)
+  tab.click("Send in a new group")
+  tab.click("Pause")
+  for name in ["Map", "Players", "Compare", "Design"] {
+    tab.click(name)
+    expect not tab.overflows_horizontally(css("html"))
+  }
 }

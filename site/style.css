@@ -66,11 +66,11 @@ button svg { flex: none; width: 1.15em; height: 1.15em }
 /* A wide panel and a narrow one. Side by side, the narrow one scrolls so that both are as tall. */
 .workspace { display: grid; grid-template-columns: minmax(0, 1fr); gap: 0.75rem }
 .stage { display: flex; flex-direction: column; gap: 0.25rem; padding: 0.75rem 0.4rem 0.5rem }
-.side { display: flex; flex-direction: column; padding: 0 }
+.side { display: flex; flex-direction: column; padding: 0; outline: none }
 .side > footer { padding: 0.6rem 1rem; border-top: 1px solid var(--line) }
 .scrolls { display: flex; flex: 1; flex-direction: column; gap: 1rem; padding: 0.85rem 1rem; overflow-y: auto; scrollbar-width: thin }
 
 @media (width >= 60rem) {
-  .workspace { grid-template-columns: minmax(0, 1fr) 23rem; min-height: calc(100dvh - 11.5rem) }
+  .workspace { grid-template-columns: minmax(0, 1fr) 23rem; min-height: calc(100dvh - 11rem) }
   .side { contain: size }
 }

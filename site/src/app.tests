@@ -7,7 +7,7 @@ test "everyone starts in the market, on their way" {
   tab = open_tab("/")
   expect tally(tab) == ["0", "40", "0", "0", "0"]
   expect tab.count(css(`.walker[aria-label$="Market: On their way"]`)) == 40
-  expect tab.count(css(".room")) == 12 and tab.count(css("polyline")) == 11
+  expect tab.count(css(".room")) == 12 and tab.count(css(".passage")) == 11
 }
 
 test "nobody moves while play is paused" {

@@ -1,5 +1,5 @@
 /* The map is as wide as it can be while the whole of it fits in the window. */
-.crowd { container-type: inline-size; width: 100%; max-width: max(40rem, (100dvh - 21rem) * var(--shape)); margin: auto }
+.crowd { container-type: inline-size; width: 100%; max-width: max(48rem, (100dvh - 21rem) * var(--shape)); margin: auto }
 
 /* The zoom buttons go under the map, beside its key, where they cover no room. */
 .crowd :global(.zoomable) { overflow: visible }

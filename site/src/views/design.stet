@@ -24,7 +24,7 @@ pub view Design() {
       </header>
       <Blueprint game={workshop.draft}/>
     </div>
-    <aside class="panel side">
+    <aside class="panel side" tabindex="-1">
       <div class="scrolls editor" key={selection.current}>
         match selection.current {
           :room(id) => <RoomEditor game={workshop.draft} id={id}/>

@@ -14,7 +14,7 @@ test "the audit follows the doors" {
   // This is the way of 27 moves, less one step through the tower at the end.
   tab.press_in("Edit Cliff Path", "enter")
   tab.type("Add a door", "Lamp Room")
-  expect audit(tab) == "It can be won, in 26 moves at best."
+  expect audit(tab) == "It can be won, in 26 moves at best." and tab.value("Add a door") == ""
   tab.click("Remove the door to Lamp Room")
   expect audit(tab).starts_with("It can’t be won")
 }

@@ -23,7 +23,9 @@ small { color: var(--faint); font-size: 0.82rem }
 .bar { display: flex; height: 0.5rem; overflow: hidden; border-radius: 3px }
 .bar span { flex-basis: 0; background: var(--tone) }
 
-.tip { align-self: center; max-width: 27rem; margin: 0 0.75rem; color: var(--faint); font-size: 0.88rem }
+.tip { align-self: center; max-width: 33rem; margin: 0 0.75rem; color: var(--faint); font-size: 0.88rem }
+
+.tip b { color: var(--lantern); font-weight: normal }
 
 .next { display: grid; gap: 0.2rem; padding: 0.25rem 0.75rem 0.6rem; border: 1px dashed #4a5b78; border-radius: 12px }
 .next select { flex: none; width: 8rem }

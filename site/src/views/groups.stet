@@ -14,9 +14,10 @@ pub view Groups() {
   <div class="strip">
     <div class="cards" role="group" aria-label="Groups">
       for run in lab.runs key run.plan.number { <GroupCard run={run}/> }
-      if lab.runs.size == 1 {
+      if lab.runs is [only] {
         <p class="tip">
-          "Try a remedy from the findings, then send in a new group to see if it helps. Click any player to follow them."
+          "Simulated players are testing " <b>"“{only.plan.game.title}”"</b> ". "
+          "Click one to follow them. When they run into trouble, try a remedy and send in a new group."
         </p>
       }
     </div>

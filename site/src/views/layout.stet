@@ -99,12 +99,12 @@ fn passage_along(points: [Point], from: Point, to: Point) -> Passage {
   }
 }
 
-// Each player has a spot of their own on every room's floor. The two fractions come from the
-// plastic number, whose multiples spread evenly however many there are.
+// Each player has a spot of their own on every room's floor. The multiples of an irrational number
+// spread evenly, however many there are.
 pub fn Frame.spot(self, cell: Cell, player: Size) -> Point {
   center = @center_of(cell)
-  across = fraction(0.5 + F64(player) * 0.7548777)
-  down = fraction(0.5 + F64(player) * 0.5698403)
+  across = fraction(0.5 + F64(player) * 0.618034)
+  down = fraction(0.5 + F64(player) * 0.7548777)
   Point { x: center.x + (across - 0.5) * (room_width - 1.8), y: center.y + 1.7 + down * 2.1 }
 }
 

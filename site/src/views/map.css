@@ -4,7 +4,9 @@
 
 .passages { position: absolute; inset: 0; width: 100%; height: 100%; overflow: visible }
 polyline { fill: none; stroke: #52637f; stroke-width: 0.45; stroke-linejoin: round }
-polyline.locked { stroke: #8d7f5c; stroke-dasharray: 0.35 0.2 }
+/* The casing makes one passage cross over another, so that they don't seem to meet. */
+.casing { stroke: var(--panel); stroke-width: 1.2 }
+.passage.locked { stroke: #8d7f5c; stroke-dasharray: 0.35 0.2 }
 
 .door-sign {
   position: absolute;

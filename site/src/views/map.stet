@@ -32,7 +32,12 @@ pub view GameMap(game: Game, frame: Frame, children: view(), ...div) {
       <svg class="passages" viewBox="0 0 {frame.width()} {frame.height()}" aria-hidden="true">
         for door in game.doors key (door.from, door.to) {
           points = passage_of(game, frame, door).points.map(point => "{point.x},{point.y}")
-          <polyline class.locked={door.opened_by is not none} points={points.join(" ")}/>
+          <polyline class="casing" points={points.join(" ")}/>
+          <polyline
+            class="passage"
+            class.locked={door.opened_by is not none}
+            points={points.join(" ")}
+          />
         }
       </svg>
       for door in game.doors key (door.from, door.to) {

@@ -87,7 +87,6 @@ view Doors(game: Game, id: Id) {
     }
     if not @unjoined.is_empty() {
       <Picker
-        key={@unjoined.size}
         aria-label="Add a door"
         choices={@unjoined}
         chosen={none}

@@ -51,10 +51,10 @@ pub view Roster(group: Group) {
   live columns = [
     data_table.column("name", "Player", width: 84),
     data_table.column("temperament", "Style", filter: true, width: 92),
-    data_table.column("standing", "Standing", options: @standings, width: 240),
+    data_table.column("standing", "Standing", options: @standings, width: 232),
     data_table.column("trouble", "Trouble", width: 165),
-    data_table.column("room", "Room", width: 110),
-    data_table.column("solved", "Solved", width: 76),
+    data_table.column("room", "Room", width: 108),
+    data_table.column("solved", "Solved", width: 88),
     data_table.column("turns", "Turns", width: 64),
   ]
   live entries = List.filled_by(group.players.size, index => entry_for(group, index))

@@ -12,7 +12,7 @@ pub view Watch(group: Group, children: view()) {
       <Tally group={group}/>
       children()
     </div>
-    <aside class="panel side">
+    <aside class="panel side" tabindex="-1">
       if spotlight.player is some(index) {
         <div class="scrolls" key={index}><Dossier group={group} index={index}/></div>
       } else {

@@ -8,3 +8,4 @@ hgroup p { margin: 0; color: var(--faint); font-size: 0.85rem }
 
 header :global([role="tablist"]) { margin-right: 1rem; font-size: 1rem }
 main :global([role="tabpanel"]) { margin: 0; padding: 0 }
+.empty { align-content: center; min-height: 24rem }

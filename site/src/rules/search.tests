@@ -45,3 +45,35 @@ test "with room to finish, the search agrees with trying everything" (seed: Int,
     :unknown(_) => panic("a game this small can be searched to its end")
   }
 }
+
+// Tries one action at a time, and keeps lowering each position's cost until none can be lowered.
+fn fewest_moves_to_win(game: Game) -> Int? {
+  var costs = Map<Position, Int>(), has_changed = true
+  costs[play.opening(game)] = 0
+  while has_changed {
+    has_changed = false
+    for position in costs.keys() {
+      for action in fixtures.all_actions(game) {
+        if not is_possible(game, position, action) { continue }
+        cost = costs[position] + if action is :pick_up(_) { 0 } else { 1 }
+        reached = after(game, position, action)
+        if costs.get(reached) is some(known) and known <= cost { continue }
+        costs[reached] = cost
+        has_changed = true
+      }
+    }
+  }
+
+  costs.filter((position, _) => has_won(game, position)).values().min()
+}
+
+test "the search finds the shortest win, just when that's within its reach" (seed: Int, reach: u8) {
+  game = fixtures.random_game(seed)
+  limits = Limits { moves: Int(reach) % 7 }
+  fewest = fewest_moves_to_win(game)
+  match search(game, play.opening(game), limits).verdict {
+    :winnable(route) => expect fewest == count_moves(route) and count_moves(route) <= limits.moves
+    :unwinnable(_) => expect fewest is none
+    :unknown(_) => expect (fewest else Int.max_value()) > limits.moves
+  }
+}

@@ -19,6 +19,10 @@ pub view Groups() {
           "Simulated players are testing " <b>"“{only.plan.game.title}”"</b> ". "
           "Click one to follow them. When they run into trouble, try a remedy and send in a new group."
         </p>
+      } else if lab.runs.is_empty() {
+        <p class="tip">
+          "Add rooms, leave items in them, and say what each puzzle needs. Then send in a group to try it."
+        </p>
       }
     </div>
     <NextGroup/>
@@ -106,7 +110,7 @@ view Changes() {
     if lab.unplayed_changes.is_empty() {
       <small>
         if lab.runs.is_empty() {
-          "Nobody has played this game yet"
+          "No group has been sent in"
         } else {
           "No changes since the last group"
         }

@@ -81,3 +81,14 @@ test "a followed player is let go when a smaller group is watched" {
   tab.click("Send in a new group")
   expect tab.count(css(".walker")) == 20 and tab.is_visible("Dead ends")
 }
+
+test "a group's bar is divided as its tally is" {
+  set_time_limit(120s)
+  tab = open_tab("/")
+  wait(15s)
+  expect tally(tab) == ["0", "24", "7", "9", "0"]
+  width = tab.bounding_box(css(".bar")).width
+  for (part, count) in [(".is-moving", 24.0), (".is-stuck", 7.0), (".is-doomed", 9.0)] {
+    expect (tab.bounding_box(css(".bar {part}")).width - width * count / 40.0).abs() < 1.0
+  }
+}

@@ -99,12 +99,12 @@ fn passage_along(points: [Point], from: Point, to: Point) -> Passage {
   }
 }
 
-// Each player has a spot of their own on every room's floor. The multiples of an irrational number
-// spread evenly, however many there are.
-pub fn Frame.spot(self, cell: Cell, player: Size) -> Point {
+// Each player has a spot of their own on every room's floor. Stepping across by the golden ratio
+// spreads them evenly, and later players stand further forward, since they're drawn on top.
+pub fn Frame.spot(self, cell: Cell, player: Size, group_size: Size) -> Point {
   center = @center_of(cell)
   across = fraction(0.5 + F64(player) * 0.618034)
-  down = fraction(0.5 + F64(player) * 0.7548777)
+  down = F64(player) / F64(group_size)
   Point { x: center.x + (across - 0.5) * (room_width - 1.8), y: center.y + 1.7 + down * 2.1 }
 }
 
@@ -118,6 +118,6 @@ test "a passage between distant rooms runs along the gap beside them" {
 
 test "everyone stands inside their room" (player: u8) {
   frame = Frame { left: 0.0, top: 0.0, columns: 4, rows: 3 }
-  spot = frame.spot(Cell { column: 0, row: 0 }, player)
+  spot = frame.spot(Cell { column: 0, row: 0 }, player, 256)
   expect (spot.x - 8.0).abs() < room_width / 2.0 and (spot.y - 6.0).abs() < room_height / 2.0
 }

@@ -26,7 +26,7 @@ pub view Walkers(group: Group, frame: Frame) {
       last_step
     }
     room = group.game().rooms[player.history.position_at(shown).room]
-    spot = frame.spot(room.cell, index)
+    spot = frame.spot(room.cell, index, group.players.size)
     standing = group.standing_at(index, shown)
     <button
       class="plain walker"

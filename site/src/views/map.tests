@@ -1,0 +1,45 @@
+import test_tabs { BrowserTab, css, open_tab, wait }
+import ../pages { open_design }
+
+with test_tabs
+
+fn is_inside(tab: BrowserTab, inner: Str, outer: Str) -> Bool {
+  (a, b) = (tab.bounding_box(css(inner)), tab.bounding_box(css(outer)))
+  b.x <= a.x and a.x + a.width <= b.x + b.width and b.y <= a.y and a.y + a.height <= b.y + b.height
+}
+
+test "a player is drawn in the room that their history has brought them to" {
+  set_time_limit(120s)
+  tab = open_tab("/")
+  bram = `.walker[aria-label^="Bram,"]`
+  expect is_inside(tab, bram, ".room.scenery-market")
+
+  // He picks up two things in the market, and then walks to the jetty.
+  for _ in 0..3 { tab.click("Play one turn") }
+  expect test_tabs.becomes_true(5s, () => is_inside(tab, bram, ".room.scenery-harbor"))
+}
+
+test "a one-way door's sign says which way it goes, and points that way" {
+  set_time_limit(120s)
+  tab = open_design()
+  expect tab.attribute(css(".one-way"), "aria-label")
+    == "One way, from Jetty to Island Beach, opened by “Rig the rowboat”"
+  expect tab.attribute(css(".one-way svg:last-child"), "style") == "rotate: 0deg;"
+
+  tab.press_in("Edit Jetty", "enter")
+  tab.type("Way to Island Beach", "Only in")
+  tab.type("What opens the door to Island Beach", "Nothing: it’s always open")
+  expect tab.attribute(css(".one-way"), "aria-label") == "One way, from Island Beach to Jetty"
+  expect tab.attribute(css(".one-way svg"), "style") == "rotate: 180deg;"
+}
+
+test "a crowded room says how much more is in it" {
+  tab = open_design()
+  for _ in 0..2 {
+    tab.click("Add an item")
+    wait(1s)
+    tab.click("Back to the whole game")
+  }
+
+  expect tab.texts(css(".scenery-market li")) == ["herring", "rubber chicken", "and 2 more"]
+}

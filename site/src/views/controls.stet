@@ -42,6 +42,7 @@ pub view NameField(label: Str, part: Part, name: Str) {
     @problem = workshop.retype(game => rename(edit game, part, unicode.trim(text)))
   }
 
+  // A field that's removed while it has the focus hears no blur, so the next one does this too.
   fn finish() {
     @typed = none
     @problem = none
@@ -57,6 +58,7 @@ pub view NameField(label: Str, part: Part, name: Str) {
       value={@typed else name}
       aria-invalid={@problem is not none}
       on.input={type_name(value)}
+      on.focus={finish()}
       on.blur={finish()}
     />
     if @problem is some(text) { <small class="danger" role="alert">{text}</small> }

@@ -74,3 +74,13 @@ test "a room is moved by its buttons, up to the edge of the map" {
   for _ in 0..4 { tab.click("Move east") }
   expect tab.is_disabled("Move east") and tab.is_visible("Add a room in column 4, row 3")
 }
+
+test "naming one room and then another keeps both names" {
+  tab = open_design()
+  for (was, name) in [("Tower", "Stairs"), ("Cottage", "Hut")] {
+    tab.press_in("Edit {was}", "enter")
+    tab.type("Name", name)
+  }
+
+  expect tab.is_visible("Edit Stairs") and tab.is_visible("Edit Hut")
+}

@@ -1,3 +1,4 @@
+import ./changes
 import ./edits
 import ./fixtures { finished_group }
 import ./sample
@@ -23,4 +24,22 @@ test "a remedy doesn't fit something else that has taken its item's id" {
   expect not remedy.fits(played, draft)
   edits.add_item(edit draft, sample.iron_key, none)
   expect not remedy.fits(played, draft)
+}
+
+fn effects_of(offered: [Remedy]) -> List<Text> {
+  offered.flat_map(remedy => {
+    var game = sample.last_light()
+    remedy.apply(edit game)
+    changes.between(sample.last_light(), game)
+  })
+}
+
+test "each remedy makes just the change that it promises" {
+  expect effects_of(for_bottleneck(:pick_up(sample.iron_key)))
+    == ["Added a hint for the iron key", "Left the iron key in plain sight"]
+  expect effects_of(for_bottleneck(:solve(sample.open_chest)))
+    == ["Added a hint for “Open the sea chest”", "Made the clue to “Open the sea chest” obvious"]
+  expect effects_of(
+    for_dead_end(:no_way_back(sample.jetty, sample.beach, :pick_up(sample.matches)))
+  ) == ["Moved the matches to Island Beach", "Made Jetty – Island Beach two-way"]
 }

@@ -1,5 +1,5 @@
-import test_tabs { BrowserTab, css, open_tab }
-import ../pages { play_to_the_end }
+import test_tabs { BrowserTab, css, open_tab, wait }
+import ../pages { open_design, play_to_the_end }
 
 with test_tabs
 
@@ -53,4 +53,31 @@ test "a group is only dismissed once that's confirmed" {
   tab.click("Dismiss")
   expect tab.texts(css(".group[aria-pressed=true] b")) == ["Group 1"]
     and tab.count(css(".series")) == 1
+}
+
+test "a group is charted by its own size and version, and compared with the one before it" {
+  set_time_limit(120s)
+  tab = open_design()
+  tab.type("And win by", "Buy the rum")
+  tab.click("Send in a new group")
+  tab.click("Design")
+  tab.click("Edit the silver coin")
+  tab.type("Lies in", "Tavern")
+  tab.type("How easy to spot", "In plain sight")
+  tab.click("Edit “Buy the rum”")
+  tab.type("Name", "Buy a round")
+  tab.type("Group size", "20")
+  tab.click("Send in a new group")
+  wait(15s)
+  tab.click("Compare")
+
+  expect tab.attribute(css(".series-2 polyline"), "points") == "78,14 800,14"
+  expect tab.texts(css(".figures tr:has(.of) > :nth-child(n + 2)"))[..3]
+    == ["not in this version", "not in this version", "100%20 of 20"]
+  expect tab.texts(css("article.series-1 li")) == ["Win by “Buy the rum”"]
+  expect tab.texts(css("article.series-2 li")) == [
+    "Moved the silver coin to Tavern",
+    "Left the silver coin in plain sight",
+    "“Buy the rum” is now “Buy a round”",
+  ]
 }

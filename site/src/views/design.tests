@@ -84,3 +84,10 @@ test "naming one room and then another keeps both names" {
 
   expect tab.is_visible("Edit Stairs") and tab.is_visible("Edit Hut")
 }
+
+test "the next group starts in the room that was chosen" {
+  tab = open_design()
+  tab.type("Players start in", "Chapel")
+  tab.click("Send in a new group")
+  expect tab.count(css(`.walker[aria-label$="Chapel: On their way"]`)) == 40
+}

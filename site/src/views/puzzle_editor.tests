@@ -44,3 +44,19 @@ test "the winning puzzle can't be deleted until another takes its place" {
   tab.click("Delete")
   expect not tab.is_visible("Edit “Light the lamp”") and tab.value("Title") == "The Last Light"
 }
+
+test "a puzzle's room, clue and hint are each changed" {
+  set_time_limit(120s)
+  tab = open_design()
+  tab.click("Edit “Lure the seal”")
+  expect tab.texts(css(".relations")) == ["It opens the way from Island Beach to Sea Cave."]
+  tab.type("Solved in", "Jetty")
+  tab.type("Clue", "Obscure")
+  tab.click("Give a hint")
+  tab.click("3 changes for the next group")
+  expect tab.texts(css(".pending li")) == [
+    "Moved “Lure the seal” to Jetty",
+    "Made the clue to “Lure the seal” obscure",
+    "Added a hint for “Lure the seal”",
+  ]
+}

@@ -25,11 +25,7 @@ pub fn Flags.plus_all(self, ids: [Id]) -> Flags {
   claim every other: Id { result.has(other) == (ids.has(other) or @has(other)) }
 
   var flags = self
-  for at, id in ids {
-    invariant every other: Id { flags.has(other) == (ids[..at].has(other) or @has(other)) }
-
-    flags = flags.plus(id)
-  }
+  for id in ids { flags = flags.plus(id) }
 
   flags
 }

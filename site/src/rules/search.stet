@@ -47,6 +47,7 @@ pub fn search(game: Game, from: Position, limits: Limits) -> Report {
   var next = 0, is_cut_short = false
   seen.add(start)
   while next < queue.size {
+    // Unless the limit has cut a move off, all that's one move from `queue[..next]` has been seen.
     invariant 0 <= next <= queue.size and seen.has(start) and is_all_queued(game, queue, seen)
     invariant is_cut_short or every i in 0..next { is_explored(game, seen, queue[i]) }
 
@@ -170,9 +171,7 @@ fn plays_to_a_win(game: Game, from: Position, route: [Action]) -> Bool {
   claim result == wins(game, from, route)
 
   var position = from
-  for at, action in route {
-    invariant wins(game, from, route) == wins(game, position, route[at..])
-
+  for action in route {
     if not is_possible(game, position, action) { return false }
     position = after(game, position, action)
   }

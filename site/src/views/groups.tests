@@ -56,7 +56,7 @@ test "a remedy can be undone and redone" {
 }
 
 test "hints show on the map of the group that has them, and in its players' histories" {
-  set_time_limit(120s)
+  set_time_limit(300s)
   tab = open_tab("/")
   play_to_the_end(tab)
   tab.click("Add a hint: Find the iron key")

@@ -26,7 +26,7 @@ The draft and the groups are kept in the browser. After a reload, the latest gro
 - An item is found once. One that has been used up doesn't come back, even if a puzzle gives it. Nothing can be dropped.
 - A player is *stuck* after 15 turns without a new room, item or puzzle, and gives up when their patience runs out. Every group has the same mix of four temperaments, and its own luck. The odds are made up, so use them to compare versions, and not to predict people.
 - A hint is put on an item or a puzzle, and the game words it. A stuck player who could do the hinted thing is told to, or is told the next step toward its room, and always follows. Hints don't lead through one-way doors. A hint that you put on a trap does lead into it.
-- The search looks 40 *moves* ahead, or from 0 to 120 if you choose. A move is a walk or a puzzle, and picking up is free. It also stops at about 4,000 positions, so in a large, open game most players are unknown until late. Unknown players count toward no dead end or bottleneck.
+- The search looks 40 *moves* ahead, or from 0 to 120 if you choose. A move is a walk or a puzzle, and picking up is free. It also stops at about 4,000 positions, so in a large, open game players may stay unknown throughout. Unknown players count toward no dead end or bottleneck.
 - The brief says that a position that isn't unwinnable stays unknown. Here one where the search finds a win is called winnable, since that's what tells the merely stuck from the rest.
 - A bottleneck is the next thing on a stuck player's shortest way to a win. Puzzles are matched between versions by name.
 - A game has at most 64 rooms, 64 items and 64 puzzles, on a map of 8 by 8.

@@ -1,5 +1,7 @@
 // Steps and questions that the page's tests share.
-import test_tabs { BrowserTab, css, open_tab, wait }
+import json
+import test_tabs { BrowserTab, css, open_tab, role, wait }
+import ./rules/game { Game }
 
 pub fn play_to_the_end(tab: BrowserTab) {
   tab.set_frame_rate(1)
@@ -19,3 +21,24 @@ pub fn open_design() -> BrowserTab {
 }
 
 pub fn audit(tab: BrowserTab) -> Text { tab.texts(css(".audit")).join("") }
+
+pub fn pick(tab: BrowserTab, field: Str, name: Str) {
+  tab.type(role(:field, field), name)
+  tab.click(role(:option, name))
+}
+
+pub fn open_text(tab: BrowserTab, text: Str) {
+  tab.add_file("game.json", "application/json", text.bytes)
+  tab.type(css("input[type=file]"), "game.json")
+  wait(1s)
+}
+
+// Opens the game from a file, and shows the map once its first group has finished.
+pub fn play_through(game: Game) -> BrowserTab {
+  tab = open_design()
+  open_text(tab, json.encode(game))
+  tab.click("Switch")
+  tab.click("Map")
+  play_to_the_end(tab)
+  tab
+}

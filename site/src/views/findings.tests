@@ -1,5 +1,6 @@
-import test_tabs { css, open_tab, wait }
-import ../pages { play_to_the_end, tally }
+import test_tabs { BrowserTab, css, open_tab, wait }
+import ../pages { audit, pick, play_through, play_to_the_end, tally }
+import ../rules/traps
 
 with test_tabs
 
@@ -50,4 +51,62 @@ test "a search that can't see far enough writes nobody off, and a longer one doe
   tab.type("Look ahead", "40")
   wait(2s)
   expect tally(tab) == ["5", "0", "23", "12", "0"]
+}
+
+fn offers(tab: BrowserTab) -> List<Text> { tab.texts(css(".dead-ends footer button")) }
+
+fn ticked(tab: BrowserTab) -> List<Text> { tab.texts(css(".dead-ends button.made:has(svg)")) }
+
+test "the ferry's coin isn't offered for moving until there's a way back to spend it" {
+  set_time_limit(120s)
+  tab = play_through(traps.ferry())
+  expect tab.texts(css(".dead-ends h3")) == ["Square → Island", "Square → Island"]
+  expect tab.is_visible("It’s one way, and they had yet to pick up the coin.")
+  expect offers(tab) == ["Make it two-way", "Make it two-way"]
+
+  tab.click("Design")
+  expect audit(tab) == "It can be won, in 5 moves at best."
+  tab.click("Map")
+  tab.click(css(".dead-ends article:first-of-type footer button"))
+  expect offers(tab).has("Move the coin across")
+}
+
+fn need_matches_for_the_boat(tab: BrowserTab) {
+  tab.click("Design")
+  tab.click("Edit “Rig the rowboat”")
+  pick(tab, "Needs these items", "matches")
+  tab.press("escape")
+}
+
+test "the offer to move the matches follows the draft through an edit and its undo" {
+  set_time_limit(120s)
+  tab = open_tab("/")
+  play_to_the_end(tab)
+  all_three: List<Text> = [
+    "Let them keep the herring",
+    "Move the matches across",
+    "Make it two-way",
+  ]
+  expect offers(tab) == all_three
+
+  need_matches_for_the_boat(tab)
+  expect audit(tab) == "It can be won, in 27 moves at best."
+  tab.click("Map")
+  expect offers(tab) == ["Let them keep the herring", "Make it two-way"]
+
+  tab.click("Undo")
+  expect offers(tab) == all_three and ticked(tab).is_empty()
+  tab.click("Move the matches across")
+  expect ticked(tab) == ["Move the matches across"]
+}
+
+test "a move that has been made keeps its tick, even once the draft can't be won" {
+  set_time_limit(120s)
+  tab = open_tab("/")
+  play_to_the_end(tab)
+  tab.click("Move the matches across")
+  need_matches_for_the_boat(tab)
+  expect audit(tab).starts_with("It can’t be won")
+  tab.click("Map")
+  expect ticked(tab) == ["Move the matches across"]
 }

@@ -1,12 +1,7 @@
-import test_tabs { BrowserTab, css, role }
-import ../pages { audit, open_design }
+import test_tabs { css }
+import ../pages { audit, open_design, pick }
 
 with test_tabs
-
-fn pick(tab: BrowserTab, field: Str, name: Str) {
-  tab.type(role(:field, field), name)
-  tab.click(role(:option, name))
-}
 
 test "what a puzzle needs, uses up and gives decides whether the game can be won" {
   set_time_limit(120s)

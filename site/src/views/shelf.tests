@@ -1,14 +1,8 @@
-import test_tabs { BrowserTab, css, wait }
-import ../pages { audit, open_design, play_to_the_end, tally }
+import test_tabs { css, wait }
+import ../pages { audit, open_design, open_text, play_to_the_end, tally }
 import ../rules/fixtures
 
 with test_tabs
-
-fn open_text(tab: BrowserTab, text: Str) {
-  tab.add_file("game.json", "application/json", text.bytes)
-  tab.type(css("input[type=file]"), "game.json")
-  wait(1s)
-}
 
 test "a game is made from nothing, and its dead end is found" {
   tab = open_design()

@@ -3,6 +3,7 @@ import ./findings { Cause }
 import ./flags { Id }
 import ./game { Game }
 import ./play { Action }
+import ./search { can_be_won }
 import ./words
 
 pub type Remedy =
@@ -45,9 +46,17 @@ pub fn Remedy.label(self, game: Game) -> Text {
   }
 }
 
+// Whether a finding from the version `played` shows this remedy, as a button or as a tick.
+pub fn Remedy.is_offered(self, played: Game, draft: Game) -> Bool {
+  // No remedy on offer turns a draft that can be won into one that can't.
+  claim if result and can_be_won(draft) { can_be_won(@applied_to(draft)) }
+
+  not @is_in(played) and @fits(played, draft)
+}
+
 // A remedy comes from the version that a group played. Since then the makers may have deleted what
 // it names, and given its id to something else.
-pub fn Remedy.fits(self, played: Game, draft: Game) -> Bool {
+fn Remedy.fits(self, played: Game, draft: Game) -> Bool {
   match self {
     :hint_at_item(item) | :show_item(item) => is_same_item(played, draft, item)
     :hint_at_puzzle(puzzle) | :clarify(puzzle) => is_same_puzzle(played, draft, puzzle)
@@ -87,8 +96,10 @@ pub fn Remedy.apply(self, edit game: Game) {
   }
 }
 
-pub fn Remedy.is_in(self, game: Game) -> Bool {
+fn Remedy.applied_to(self, game: Game) -> Game {
   var remedied = copy game
   @apply(edit remedied)
-  remedied == game
+  remedied
 }
+
+pub fn Remedy.is_in(self, game: Game) -> Bool { @applied_to(game) == game }

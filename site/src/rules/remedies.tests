@@ -1,3 +1,4 @@
+import random
 import ./changes
 import ./edits
 import ./fixtures { finished_group }
@@ -42,4 +43,37 @@ test "each remedy makes just the change that it promises" {
   expect effects_of(
     for_dead_end(:no_way_back(sample.jetty, sample.beach, :pick_up(sample.matches)))
   ) == ["Moved the matches to Island Beach", "Made Jetty – Island Beach two-way"]
+}
+
+// Every remedy that a finding in this game could come with.
+fn all_remedies(game: Game) -> List<Remedy> {
+  var found = fixtures.all_actions(game).flat_map(action => for_bottleneck(action))
+  for item, _ in game.items {
+    for puzzle, _ in game.puzzles { found.extend(for_dead_end(:spent(puzzle, item, game.goal))) }
+    for door in game.doors {
+      found.extend(for_dead_end(:no_way_back(door.from, door.to, :pick_up(item))))
+    }
+  }
+
+  Set.of(found).keys()
+}
+
+fn has_a_win(game: Game) -> Bool {
+  fixtures.reachable(game, play.opening(game)).any(position => play.has_won(game, position))
+}
+
+test "a move is offered just when it leaves a win, and no other remedy takes one away" (seed: Int) {
+  played = fixtures.random_game(seed)
+  candidates = all_remedies(played).filter(remedy => not remedy.is_in(played))
+  made = random.new(seed).choice(candidates) else return
+  draft = made.applied_to(played)
+  had_a_win = has_a_win(draft)
+  for remedy in candidates {
+    leaves_a_win = has_a_win(remedy.applied_to(draft))
+    if remedy is :move_item(_, _) and remedy != made {
+      expect remedy.is_offered(played, draft) == leaves_a_win
+    } else {
+      expect remedy.is_offered(played, draft) and (leaves_a_win or not had_a_win)
+    }
+  }
 }

@@ -25,6 +25,10 @@ pub spec fn wins(game: Game, from: Position, route: [Action]) -> Bool {
   is_possible(game, from, action) and wins(game, after(game, from, action), route[1..])
 }
 
+pub spec fn can_be_won(game: Game) -> Bool {
+  any route: List<Action> { wins(game, play.opening(game), route) }
+}
+
 pub spec fn is_true_of(verdict: Verdict, game: Game, position: Position) -> Bool {
   match verdict {
     :winnable(route) => wins(game, position, route)

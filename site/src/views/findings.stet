@@ -85,7 +85,7 @@ view BottleneckCard(game: Game, bottleneck: Bottleneck, most_turns: Int) {
 // A remedy changes the draft, and so only reaches groups that are sent in later.
 view Remedies(played: Game, offered: [Remedy], subject: Str = "") {
   for remedy in offered key remedy {
-    if remedy.is_in(played) or not remedy.fits(played, workshop.draft) { continue }
+    if not remedy.is_offered(played, workshop.draft) { continue }
     is_made = remedy.is_in(workshop.draft)
     label = remedy.label(played)
     <button

@@ -14,7 +14,7 @@ It's a web page with no server, written in Stet. Stet's pages are experimental, 
 It opens on a sample game, *The Last Light*, which has two dead ends and two bottlenecks to find.
 
 - **Map** and **Players** show a group at play, beside the dead ends and the three worst bottlenecks that it has met. Click a player to read their history, and rewind it to the step that lost the game.
-- **Remedies** beside each finding add a hint, move an item and so on. They change the draft while play goes on. **Send in a new group** to try the draft.
+- **Remedies** beside each finding add a hint, move an item and so on. They change the draft while play goes on. A move is only offered if Design would say that the draft can be won with that move made, and a remedy that has been made keeps its tick. **Send in a new group** to try the draft.
 - **Compare** shows how far each group got, and what was changed for it.
 - **Design** edits rooms, doors, items and puzzles, and says whether the draft can be won. It can also start a blank game, or download and open one as a file.
 
@@ -39,12 +39,13 @@ These are proved for every game, of the code in site/src/rules. A proof says not
 2. **Nobody is written off who could still win.** If a position is called unwinnable, then no sequence of actions of any length wins from it. That covers the search's shortcut of picking up all that it passes, its cache, and the standing that's worked out for each player (search.stet, chart.stet, group.stet).
 3. **Nobody who has lost is passed off as merely stuck.** A player is only called stuck or on their way if a winning route exists. That rule is checked on every call: the search plays its route through before reporting it, and panics if it doesn't win.
 4. **Hints name only actions that are possible at that moment.** A hint is either for something that the makers hinted, or a walk that the player can take straight back (hints.stet, history.stet).
+5. **No remedy on offer turns a draft that can be won into one that can't** (remedies.stet). For a move, that rests on the check in rule 3.
 
 These are only tested:
 
 - **What "possible" and "won" mean.** The proofs take play.stet as the definition, and examples check it.
 - **That the search gives an answer when it should.** One that always said unknown would satisfy the proofs. On small random games it's compared with trying everything, for its verdict, its shortest route and its limit.
-- **The findings:** the cause of each dead end, the bottlenecks, the remedies and the comparisons.
+- **The findings:** the cause of each dead end, the bottlenecks, the comparisons, and that a remedy is offered when it should be.
 - **The players' behavior,** including that they get hints when they're stuck, and that those lead to the right room.
 - **The page:** that it shows what the rules worked out, that a new group gets the draft, and editing, undo, saving and files.
 

@@ -1,10 +1,12 @@
 // Small changes that might cure a finding. Only a new group can tell whether one does.
 import ./findings { Cause }
 import ./flags { Id }
-import ./game { Game }
-import ./play { Action }
-import ./search { can_be_won }
+import ./game { Door, Game, Puzzle }
+import ./play { Action, Position, after, opening }
+import ./search { can_be_won, wins }
 import ./words
+
+part proofs/remedies
 
 pub type Remedy =
   | hint_at_item(Id)
@@ -51,7 +53,16 @@ pub fn Remedy.is_offered(self, played: Game, draft: Game) -> Bool {
   // No remedy on offer turns a draft that can be won into one that can't.
   claim if result and can_be_won(draft) { can_be_won(@applied_to(draft)) }
 
-  not @is_in(played) and @fits(played, draft)
+  if @is_in(played) or not @fits(played, draft) { return false }
+
+  // A move can put an item where it's no use. The other remedies only make a game easier.
+  remedied = @applied_to(draft)
+  if self is :move_item(_, _) {
+    return remedied == draft or search.audit(remedied) is :winnable(_)
+  }
+
+  proof can_still_be_won(remedied, draft)
+  true
 }
 
 // A remedy comes from the version that a group played. Since then the makers may have deleted what
@@ -97,6 +108,8 @@ pub fn Remedy.apply(self, edit game: Game) {
 }
 
 fn Remedy.applied_to(self, game: Game) -> Game {
+  claim if self is not :move_item(_, _) { is_no_harder(result, game) }
+
   var remedied = copy game
   @apply(edit remedied)
   remedied

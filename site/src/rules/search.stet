@@ -100,6 +100,13 @@ pub fn search(game: Game, from: Position, limits: Limits) -> Report {
   Report { verdict: :unwinnable(queue.size), work: queue.size }
 }
 
+// Whether a game can be won at all. It looks as far as it has room for.
+pub fn audit(game: Game) -> Verdict {
+  claim if result is :winnable(_) { can_be_won(game) }
+
+  search(game, play.opening(game), Limits { moves: 4000, positions: 4000 }).verdict
+}
+
 // The position after picking up all that lies in the room.
 fn gather(game: Game, position: Position) -> Position {
   claim result == Position { ..position, found: result.found }

@@ -1,7 +1,6 @@
 // The screen where the makers describe their game.
 import ../rules/game { Game }
-import ../rules/play
-import ../rules/search { Limits }
+import ../rules/search
 import ../state/selection
 import ../state/workshop
 import ./blueprint { Blueprint }
@@ -11,9 +10,6 @@ import ./pawn { Pawn }
 import ./puzzle_editor { PuzzleEditor }
 import ./room_editor { RoomEditor }
 import ./shelf { Shelf }
-
-// There's only one search to make here, so it may go as far as it has room for.
-const audit_limits = Limits { moves: 4000, positions: 4000 }
 
 pub view Design() {
   <div class="workspace">
@@ -38,7 +34,7 @@ pub view Design() {
 }
 
 view Audit(game: Game) {
-  live verdict = search.search(game, play.opening(game), audit_limits).verdict
+  live verdict = search.audit(game)
 
   <p class="audit" role="status">
     match @verdict {

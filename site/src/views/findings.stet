@@ -82,23 +82,32 @@ view BottleneckCard(game: Game, bottleneck: Bottleneck, most_turns: Int) {
   </article>
 }
 
-// A remedy changes the draft, and so only reaches groups that are sent in later.
 view Remedies(played: Game, offered: [Remedy], subject: Str = "") {
   for remedy in offered key remedy {
-    if not remedy.is_offered(played, workshop.draft) { continue }
-    is_made = remedy.is_in(workshop.draft)
-    label = remedy.label(played)
-    <button
-      class="small"
-      class.made={is_made}
-      disabled={is_made}
-      aria-label={if subject.is_empty() { label } else { "{label}: {subject}" }}
-      on.click={workshop.revise(game => remedy.apply(edit game))}
-    >
-      if is_made { <Icon name={icons.check}/> }
-      {label}
-    </button>
+    <RemedyButton played={played} remedy={remedy} subject={subject}/>
   }
+}
+
+// A remedy changes the draft, and so only reaches groups that are sent in later.
+view RemedyButton(played: Game, remedy: Remedy, subject: Str) {
+  // This can take a search, so it isn't worked out again at each turn.
+  live is_offered = remedy.is_offered(played, workshop.draft)
+
+  if not @is_offered { return }
+
+  is_made = remedy.is_in(workshop.draft)
+  label = remedy.label(played)
+
+  <button
+    class="small"
+    class.made={is_made}
+    disabled={is_made}
+    aria-label={if subject.is_empty() { label } else { "{label}: {subject}" }}
+    on.click={workshop.revise(game => remedy.apply(edit game))}
+  >
+    if is_made { <Icon name={icons.check}/> }
+    {label}
+  </button>
 }
 
 view Follow(players: [Size]) {

@@ -1,0 +1,57 @@
+// Why only a move has to be searched: every other remedy leaves each winning route as it was.
+part of remedies
+
+// `easy` has all of `hard`'s ways through, its items in the same rooms, and puzzles that cost no
+// more.
+spec fn is_no_harder(easy: Game, hard: Game) -> Bool {
+  easy.start == hard.start
+    and easy.goal == hard.goal
+    and easy.doors.size == hard.doors.size
+    and (every i in 0..hard.doors.size {
+      easy.doors[i] == hard.doors[i] or easy.doors[i] == Door { ..hard.doors[i], is_one_way: false }
+    })
+    and (every id, item in hard.items {
+      easy.items.get(id) is some(same) and same.room == item.room
+    })
+    and (every id, puzzle in hard.puzzles {
+      easy.puzzles.get(id) is some(same) and costs_no_more(same, puzzle)
+    })
+}
+
+spec fn costs_no_more(cheap: Puzzle, dear: Puzzle) -> Bool {
+  cheap.room == dear.room
+    and identical(cheap.needs, dear.needs)
+    and identical(cheap.after, dear.after)
+    and identical(cheap.gives, dear.gives)
+    and every item in cheap.uses_up { dear.uses_up.has(item) }
+}
+
+// `rich` is the same as `poor`, except that it may have spent less.
+spec fn has_spent_no_more(rich: Position, poor: Position) -> Bool {
+  rich.room == poor.room and every id: Id {
+    rich.found.has(id) == poor.found.has(id)
+      and rich.solved.has(id) == poor.solved.has(id)
+      and (poor.spent.has(id) or not rich.spent.has(id))
+  }
+}
+
+proof fn route_still_wins(easy: Game, hard: Game, rich: Position, poor: Position, route: [Action]) {
+  require is_no_harder(easy, hard) and has_spent_no_more(rich, poor) and wins(hard, poor, route)
+  claim wins(easy, rich, route)
+
+  action = route.first() else return
+  route_still_wins(easy, hard, after(easy, rich, action), after(hard, poor, action), route[1..])
+}
+
+proof fn can_still_be_won(easy: Game, hard: Game) {
+  require is_no_harder(easy, hard)
+  claim if can_be_won(hard) { can_be_won(easy) }
+
+  prove every route: List<Action> {
+    if wins(hard, opening(hard), route) { wins(easy, opening(easy), route) }
+  } by {
+    if wins(hard, opening(hard), route) {
+      route_still_wins(easy, hard, opening(easy), opening(hard), route)
+    }
+  }
+}

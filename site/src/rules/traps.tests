@@ -1,4 +1,5 @@
 // Small games that each have a dead end, for the tests of what's blamed and what's offered.
+import ./flags { Id }
 import ./game { Cell, Door, Game, Item, Puzzle, Room }
 
 // Things are numbered in the order given. Players start in the first room, and the last puzzle
@@ -41,5 +42,88 @@ pub fn ferry() -> Game {
       },
       Puzzle { name: "Explore the cave", room: island, needs: [lantern] },
     ],
+  )
+}
+
+// The key is needed, and the rope only opens a shortcut. Either can be added first.
+pub fn temple(rope: Id = 0, key: Id = 1) -> Game {
+  (camp, valley, path, ford, shrine) = (0, 1, 2, 3, 4)
+  var items = List.filled(2, Item { name: "rope", room: camp, visibility: :tucked_away })
+  items[key].name = "key"
+  game_of(
+    ["Camp", "Valley", "Path", "Ford", "Temple"],
+    [
+      Door { from: camp, to: valley, is_one_way: true },
+      Door { from: valley, to: path },
+      Door { from: path, to: ford },
+      Door { from: ford, to: shrine },
+      Door { from: valley, to: shrine, opened_by: 0 },
+    ],
+    items,
+    [
+      Puzzle { name: "Climb down", room: valley, needs: [rope] },
+      Puzzle { name: "Open the shrine", room: shrine, needs: [key] },
+    ],
+  )
+}
+
+// The goat eats the bread, which is needed, and the apple, which only opens a shortcut.
+pub fn goat() -> Game {
+  (yard, lane, field, wood, bridge) = (0, 1, 2, 3, 4)
+  (apple, bread) = (0, 1)
+  game_of(
+    ["Yard", "Lane", "Field", "Wood", "Bridge"],
+    [
+      Door { from: yard, to: lane },
+      Door { from: lane, to: field },
+      Door { from: field, to: wood },
+      Door { from: wood, to: bridge },
+      Door { from: yard, to: bridge, opened_by: 1 },
+    ],
+    [Item { name: "apple", room: yard }, Item { name: "bread", room: yard }],
+    [
+      Puzzle { name: "Feed the goat", room: lane, needs: [apple, bread], uses_up: [apple, bread] },
+      Puzzle { name: "Tempt the horse", room: yard, clue: :obscure, needs: [apple] },
+      Puzzle { name: "Pay the troll", room: bridge, needs: [bread] },
+    ],
+  )
+}
+
+// Either the rope or the ladder will do.
+pub fn cliff() -> Game {
+  (camp, valley, ledge, summit) = (0, 1, 2, 3)
+  (rope, ladder) = (0, 1)
+  game_of(
+    ["Camp", "Valley", "Ledge", "Summit"],
+    [
+      Door { from: camp, to: valley, is_one_way: true },
+      Door { from: valley, to: summit, opened_by: 0 },
+      Door { from: valley, to: ledge, opened_by: 1 },
+      Door { from: ledge, to: summit },
+    ],
+    [
+      Item { name: "rope", room: camp, visibility: :hidden },
+      Item { name: "ladder", room: camp, visibility: :hidden },
+    ],
+    [
+      Puzzle { name: "Tie the rope", room: valley, needs: [rope] },
+      Puzzle { name: "Set the ladder", room: valley, needs: [ladder] },
+      Puzzle { name: "Plant the flag", room: summit },
+    ],
+  )
+}
+
+// The shortest win goes straight to the hut. The marsh leads there too, for a player with the pole.
+pub fn marsh() -> Game {
+  (camp, bog, hut) = (0, 1, 2)
+  game_of(
+    ["Camp", "Marsh", "Hut"],
+    [
+      Door { from: camp, to: hut },
+      Door { from: camp, to: bog, is_one_way: true },
+      Door { from: bog, to: hut, opened_by: 0 },
+    ],
+    [Item { name: "pole", room: camp, visibility: :hidden }],
+    [Puzzle { name: "Vault across", room: bog, needs: [0] }, Puzzle { name: "Rest", room: hut }],
   )
 }

@@ -1,5 +1,6 @@
 import test_tabs { BrowserTab, css, open_tab, wait }
 import ../pages { audit, pick, play_through, play_to_the_end, tally }
+import ../rules/game { Game }
 import ../rules/traps
 
 with test_tabs
@@ -109,4 +110,62 @@ test "a move that has been made keeps its tick, even once the draft can't be won
   expect audit(tab).starts_with("It can’t be won")
   tab.click("Map")
   expect ticked(tab) == ["Move the matches across"]
+}
+
+// The game has just one dead end, which has all who are lost, and its first remedy cures it.
+fn expect_one_card(game: Game, title: Str, detail: Str, buttons: List<Text>) {
+  tab = play_through(game)
+  lost = tally(tab)[3]
+  expect tab.texts(css(".dead-ends :is(h3, strong, p)")) == [title, "{lost} players", detail]
+  expect offers(tab) == buttons
+
+  tab.click(css(".dead-ends header button"))
+  expect tab.texts(css(".verdict p")).last() == "{title}. {detail}"
+  tab.click("Back to the findings")
+
+  tab.click(buttons[0])
+  tab.click("Send in a new group")
+  play_to_the_end(tab)
+  expect tally(tab)[3] == "0" and tab.is_visible("Nobody in this group walked into one.")
+}
+
+test "the temple is lost for want of the key, whether or not the rope was added first" {
+  set_time_limit(120s)
+  rope = each(0, 1)
+  expect_one_card(
+    traps.temple(rope: rope, key: 1 - rope),
+    "Camp → Valley",
+    "It’s one way, and they had yet to pick up the key.",
+    ["Move the key across", "Make it two-way"],
+  )
+}
+
+test "feeding the goat loses the game for want of the bread, and not the apple" {
+  set_time_limit(120s)
+  expect_one_card(
+    traps.goat(),
+    "Feed the goat",
+    "It uses up the bread, which “Pay the troll” still needs.",
+    ["Let them keep the bread"],
+  )
+}
+
+test "where a rope or a ladder would do, one of them is named" {
+  set_time_limit(120s)
+  expect_one_card(
+    traps.cliff(),
+    "Camp → Valley",
+    "It’s one way, and they had yet to pick up the rope.",
+    ["Move the rope across", "Make it two-way"],
+  )
+}
+
+test "a door that the shortest win doesn't take is still blamed on what was missing" {
+  set_time_limit(120s)
+  expect_one_card(
+    traps.marsh(),
+    "Camp → Marsh",
+    "It’s one way, and they had yet to pick up the pole.",
+    ["Move the pole across", "Make it two-way"],
+  )
 }

@@ -77,7 +77,7 @@ fn random_puzzle(edit rng: random.Rng, id: Id) -> Puzzle {
   }
 }
 
-fn some_ids(edit rng: random.Rng, chance: F64) -> List<Id> {
+pub fn some_ids(edit rng: random.Rng, chance: F64) -> List<Id> {
   var ids = List<Id>()
   for id in 0..4 {
     if rng.chance(chance) { ids.push(id) }

@@ -1,4 +1,6 @@
 // Small games that each have a dead end, for the tests of what's blamed and what's offered.
+import random
+import ./fixtures
 import ./flags { Id }
 import ./game { Cell, Door, Game, Item, Puzzle, Room }
 
@@ -126,4 +128,38 @@ pub fn marsh() -> Game {
     [Item { name: "pole", room: camp, visibility: :hidden }],
     [Puzzle { name: "Vault across", room: bog, needs: [0] }, Puzzle { name: "Rest", room: hut }],
   )
+}
+
+// A corridor of five rooms with the goal at its end, and a one-way door on the way. The seed
+// scatters four items and three more puzzles along it, and side doors that those puzzles open.
+pub fn random_trap(seed: Int) -> Game {
+  var rng = random.new(seed), doors = List<Door>(), items = List<Item>(), puzzles = List<Puzzle>()
+  last_of_first_act = rng.below(3)
+  for to in 1..5 {
+    for from in 0..to {
+      is_corridor = from == to - 1
+      if not is_corridor and rng.chance(0.55) { continue }
+      doors.push(Door {
+        from,
+        to,
+        is_one_way: from <= last_of_first_act < to and (is_corridor or rng.chance(0.8)),
+        opened_by: if is_corridor and rng.chance(0.8) { none } else { rng.below(3) },
+      })
+    }
+  }
+
+  for id in 0..4 {
+    room = rng.below(last_of_first_act + 1)
+    items.push(Item { name: "item {id}", room, visibility: :tucked_away })
+    needs = fixtures.some_ids(edit rng, 0.35)
+    puzzles.push(Puzzle {
+      name: "Puzzle {id}",
+      room: if id == 3 { 4 } else { rng.below(4) },
+      uses_up: needs.filter(_ => rng.chance(0.5)),
+      needs,
+      gives: fixtures.some_ids(edit rng, 0.08),
+    })
+  }
+
+  game_of(["A", "B", "C", "D", "E"], doors, items, puzzles)
 }

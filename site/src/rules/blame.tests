@@ -1,0 +1,113 @@
+// Checks what each dead end is blamed on, by trying everything one action at a time.
+import ./findings { Cause }
+import ./fixtures { all_actions, finished_group }
+import ./flags { Id }
+import ./game { Game }
+import ./play { Action, Position, after, has_won, is_possible }
+import ./traps
+
+fn can_win(game: Game, from: Position, barred: [Action] = []) -> Bool {
+  allowed = all_actions(game).filter(action => not barred.has(action))
+  var seen = Set.of([from]), pending: List<Position> = [from]
+  while pending.pop() is some(position) {
+    if has_won(game, position) { return true }
+    for action in allowed {
+      if not is_possible(game, position, action) { continue }
+      reached = after(game, position, action)
+      if seen.add(reached) { pending.push(reached) }
+    }
+  }
+
+  false
+}
+
+fn subsets<T: Copy>(things: [T]) -> List<List<T>> {
+  var all: List<List<T>> = [[]]
+  for thing in things { all += all.map(subset => subset + [thing]) }
+
+  all
+}
+
+// Whether it ever makes the difference between losing and winning, which a mere shortcut never
+// does.
+fn decides<T: Equal + Copy>(thing: T, things: [T], wins_with: fn([T]) -> Bool) -> Bool {
+  subsets(things.filter(other => other != thing))
+    .any(others => not wins_with(others) and wins_with(others + [thing]))
+}
+
+// Each set of errands after which the player could have gone through this door, and still won.
+fn ways_to_prepare(game: Game, from: Position, to: Id) -> List<List<Action>> {
+  actions = all_actions(game)
+  var ways = List<List<Action>>(), pending = [(from, List<Action>())].list()
+  var seen = Set.of(pending)
+  while pending.pop() is some((position, done)) {
+    if has_won(game, position) { continue }
+    for action in actions {
+      if not is_possible(game, position, action) { continue }
+      reached = after(game, position, action)
+      if position.room == from.room and action == :go(to) {
+        if can_win(game, reached) { ways.push(done) }
+        continue
+      }
+
+      errands = actions.filter(one => one is not :go(_) and (one == action or done.has(one)))
+      if seen.add((reached, errands)) { pending.push((reached, errands)) }
+    }
+  }
+
+  ways
+}
+
+fn expect_fair_blame(game: Game, before: Position, fatal: Action, cause: Cause) {
+  match cause {
+    :no_way_back(from, to, undone) => {
+      expect from == before.room and fatal == :go(to)
+      ways = ways_to_prepare(game, before, to)
+      expect (undone is none) == ways.is_empty()
+      errand = undone else return
+      errands = Set.of(ways.flat_map(way => way)).keys()
+      expect decides(errand, errands, done => ways.any(way => way.all(one => done.has(one))))
+    }
+    :spent(puzzle, item, needed_for) => {
+      expect fatal == :solve(puzzle) and game.puzzles[needed_for].needs.has(item)
+      used = game.puzzles[puzzle].uses_up
+      expect decides(item, used, kept => can_win(game, keeping(game, before, puzzle, kept)))
+
+      puzzles = game.puzzles.map((id, _) => Action.solve(id))
+      expect subsets(used).any(
+        kept => kept.has(item)
+          and decides(
+            Action.solve(needed_for),
+            puzzles,
+            allowed => can_win(
+              game,
+              keeping(game, before, puzzle, kept),
+              barred: puzzles.filter(one => not allowed.has(one)),
+            ),
+          )
+      )
+    }
+    else => panic("a game this small can be searched to its end")
+  }
+}
+
+// Where the puzzle would have left the player, if it had let them keep these items.
+fn keeping(game: Game, before: Position, puzzle: Id, kept: [Id]) -> Position {
+  var kinder = copy game
+  kinder.puzzles[puzzle].uses_up.retain(item => not kept.has(item))
+  after(kinder, before, :solve(puzzle))
+}
+
+test "a dead end is only ever blamed on something whose lack can cost the game" (seed: Int) {
+  set_time_limit(120s)
+  for game in [traps.random_trap(seed), fixtures.random_game(seed)] {
+    if not can_win(game, play.opening(game)) { continue }
+    group = finished_group(game, 8, seed)
+    for index, player in group.players {
+      cause = findings.cause_of_loss(group, index) else continue
+      at = (group.reviews[index].lost_after else panic("they're lost")) - 1
+      :did(fatal) = player.history.steps[at].event else panic("only an action can lose the game")
+      expect_fair_blame(game, player.history.position_at(at), fatal, cause)
+    }
+  }
+}

@@ -28,6 +28,8 @@ The draft and the groups are kept in the browser. After a reload, the latest gro
 - A hint is put on an item or a puzzle, and the game words it. A stuck player who could do the hinted thing is told to, or is told the next step toward its room, and always follows. Hints don't lead through one-way doors. A hint that you put on a trap does lead into it.
 - The search looks 40 *moves* ahead, or from 0 to 120 if you choose. A move is a walk or a puzzle, and picking up is free. It also stops at about 4,000 positions, so in a large, open game players may stay unknown throughout. Unknown players count toward no dead end or bottleneck.
 - The brief says that a position that isn't unwinnable stays unknown. Here one where the search finds a win is called winnable, since that's what tells the merely stuck from the rest.
+- A dead end names the step that lost the game, and something whose lack cost it. What only shortens the way is never named. Where several things were needed, or any one of several would have done, it names one of them. If no preparation would have helped at a one-way door, it says that no win lies beyond it.
+- Telling what was missing takes more searches, each with something taken away. They look any number of moves ahead, but each stops at about 4,000 positions. If that keeps them from telling, the card names the step alone and says so, and its only remedy is to make a door two-way.
 - A bottleneck is the next thing on a stuck player's shortest way to a win. Puzzles are matched between versions by name.
 - A game has at most 64 rooms, 64 items and 64 puzzles, on a map of 8 by 8.
 
@@ -45,7 +47,7 @@ These are only tested:
 
 - **What "possible" and "won" mean.** The proofs take play.stet as the definition, and examples check it.
 - **That the search gives an answer when it should.** One that always said unknown would satisfy the proofs. On small random games it's compared with trying everything, for its verdict, its shortest route and its limit.
-- **The findings:** the cause of each dead end, the bottlenecks, the comparisons, and that a remedy is offered when it should be.
+- **The findings:** the cause of each dead end, the bottlenecks, the comparisons, and that a remedy is offered when it should be. On small random games, what each dead end is blamed on and which moves are offered are compared with trying everything.
 - **The players' behavior,** including that they get hints when they're stuck, and that those lead to the right room.
 - **The page:** that it shows what the rules worked out, that a new group gets the draft, and editing, undo, saving and files.
 

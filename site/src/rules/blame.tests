@@ -1,9 +1,12 @@
 // Checks what each dead end is blamed on, by trying everything one action at a time.
-import ./findings { Cause }
+import ./causes { Cause }
+import ./findings
 import ./fixtures { all_actions, finished_group }
 import ./flags { Id }
 import ./game { Game }
+import ./group { Group }
 import ./play { Action, Position, after, has_won, is_possible }
+import ./search { Limits }
 import ./traps
 
 fn can_win(game: Game, from: Position, barred: [Action] = []) -> Bool {
@@ -58,7 +61,7 @@ fn ways_to_prepare(game: Game, from: Position, to: Id) -> List<List<Action>> {
   ways
 }
 
-fn expect_fair_blame(game: Game, before: Position, fatal: Action, cause: Cause) {
+fn expect_fair_blame(game: Game, before: Position, fatal: Action, cause: Cause, is_cramped: Bool) {
   match cause {
     :no_way_back(from, to, undone) => {
       expect from == before.room and fatal == :go(to)
@@ -87,7 +90,10 @@ fn expect_fair_blame(game: Game, before: Position, fatal: Action, cause: Cause) 
           )
       )
     }
-    else => panic("a game this small can be searched to its end")
+    :unexplained_puzzle(puzzle) => expect is_cramped and fatal == :solve(puzzle)
+    :unexplained_door(from, to) => expect is_cramped and from == before.room and fatal == :go(to)
+    :untraced => expect is_cramped
+    :from_the_start => panic("this game can be won")
   }
 }
 
@@ -98,16 +104,28 @@ fn keeping(game: Game, before: Position, puzzle: Id, kept: [Id]) -> Position {
   after(kinder, before, :solve(puzzle))
 }
 
+fn expect_fair_review(game: Game, group: Group, is_cramped: Bool = false) {
+  for index, player in group.players {
+    cause = findings.cause_of_loss(group, index) else continue
+    at = (group.reviews[index].lost_after else panic("they're lost")) - 1
+    :did(fatal) = player.history.steps[at].event else panic("only an action can lose the game")
+    expect_fair_blame(game, player.history.position_at(at), fatal, cause, is_cramped)
+  }
+}
+
 test "a dead end is only ever blamed on something whose lack can cost the game" (seed: Int) {
   set_time_limit(120s)
   for game in [traps.random_trap(seed), fixtures.random_game(seed)] {
-    if not can_win(game, play.opening(game)) { continue }
-    group = finished_group(game, 8, seed)
-    for index, player in group.players {
-      cause = findings.cause_of_loss(group, index) else continue
-      at = (group.reviews[index].lost_after else panic("they're lost")) - 1
-      :did(fatal) = player.history.steps[at].event else panic("only an action can lose the game")
-      expect_fair_blame(game, player.history.position_at(at), fatal, cause)
-    }
+    if can_win(game, play.opening(game)) { expect_fair_review(game, finished_group(game, 8, seed)) }
   }
+}
+
+test "a search that's short of room may name less, but nothing wrong" (seed: Int, room: u8) {
+  set_time_limit(120s)
+  game = traps.random_trap(seed)
+  if not can_win(game, play.opening(game)) { return }
+  var group = finished_group(game, 8, seed)
+  group.set_limits(Limits { moves: 40, positions: 5 + Int(room) % 20 })
+  _ = group.review(Int.max_value())
+  expect_fair_review(game, group, is_cramped: true)
 }

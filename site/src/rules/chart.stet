@@ -3,11 +3,15 @@
 import ./game { Game }
 import ./play { Position }
 import ./search { Limits, Verdict, is_true_of }
+import ./what_if { WhatIf }
+
+pub data Unsearched { question: WhatIf }
 
 pub type Chart {
   pub readonly game: Frozen<Game>,
   pub readonly limits: Limits,
   verdicts: Map<Position, Verdict>,
+  answers: Map<WhatIf, Verdict> = Map(),
 }
   claim every position, verdict in @verdicts { is_true_of(verdict, @game.value, position) }
   claim every method { identical(@game, old @game) }
@@ -30,5 +34,16 @@ pub fn Chart.survey(edit self, position: Position) -> Size {
   if @verdicts.has(position) { return 1 }
   report = search.search(@game.value, position, @limits)
   @verdicts[position] = report.verdict
+  report.work
+}
+
+pub fn Chart.answer(self, question: WhatIf) -> Verdict {
+  @answers.get(question) else fail Unsearched { question }
+}
+
+// Returns how much work it took.
+pub fn Chart.look_into(edit self, question: WhatIf) -> Size {
+  report = question.search(@game.value, @limits.positions)
+  @answers[question] = report.verdict
   report.work
 }

@@ -1,5 +1,5 @@
 // Small changes that might cure a finding. Only a new group can tell whether one does.
-import ./findings { Cause }
+import ./causes { Cause }
 import ./flags { Id }
 import ./game { Door, Game, Puzzle }
 import ./play { Action, Position, after, opening }
@@ -24,8 +24,8 @@ pub fn for_dead_end(cause: Cause) -> List<Remedy> {
       :move_item(item, to),
       :open_both_ways(from, to),
     ]
-    :no_way_back(from, to, _) => [:open_both_ways(from, to)]
-    :from_the_start | :untraced => []
+    :no_way_back(from, to, _) | :unexplained_door(from, to) => [:open_both_ways(from, to)]
+    :unexplained_puzzle(_) | :from_the_start | :untraced => []
   }
 }
 

@@ -1,6 +1,7 @@
 import random
 import ./changes
 import ./edits
+import ./findings
 import ./fixtures { finished_group }
 import ./sample
 

@@ -1,5 +1,6 @@
-// Goes over a player's history with the search, to find where they were held up and where they lost
-// the game. It can stop at any step, and carry on later.
+// Goes over a player's history with the search, to find where they were held up, and where and why
+// they lost the game. It can stop at any step, and carry on later.
+import ./causes { Cause }
 import ./chart { Chart }
 import ./play { Action }
 import ./player { Player }
@@ -10,17 +11,29 @@ pub type Review {
   searched: Size = 0,
   // How many steps they had taken when they were first in a position that's known to be unwinnable.
   pub readonly lost_after: Size? = none,
+  // It's none until the loss has been traced, which can take several more searches.
+  pub readonly cause: Cause? = none,
   // The turns that they spent stuck but able to win, by what they needed to do next.
   pub readonly waits: Map<Action, Int> = Map(),
 }
 
 pub fn Review.new() -> Review { Review {} }
 
-pub fn Review.is_up_to_date(self, player: Player) -> Bool { @searched > player.history.steps.size }
+pub fn Review.is_up_to_date(self, player: Player) -> Bool {
+  @searched > player.history.steps.size and (@lost_after is none or @cause is not none)
+}
 
-// Searches the next position, and returns how much work that took.
+// Makes the next search, and returns how much work that took.
 pub fn Review.go_on(edit self, player: Player, edit chart: Chart) -> Size {
   claim identical(chart.game, old chart.game)
+
+  if @lost_after is some(steps_taken) and @cause is none {
+    @cause = causes.trace(chart, player.history, steps_taken) catch unsearched {
+      return chart.look_into(unsearched.question)
+    }
+
+    return 1
+  }
 
   position = player.history.position_at(@searched)
   work = chart.survey(position)

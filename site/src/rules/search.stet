@@ -107,6 +107,38 @@ pub fn audit(game: Game) -> Verdict {
   search(game, play.opening(game), Limits { moves: 4000, positions: 4000 }).verdict
 }
 
+// Looks for a win that takes the door from the room of `from` to `to`. Until they've gone through,
+// the player only has the items and puzzles of `near`, which is `game` with some left out.
+pub fn search_through(game: Game, near: Game, from: Position, to: Id, positions: Size) -> Report {
+  var queue: List<(Position, Bool)> = [(gather(near, from), false)], seen = Set.of(queue)
+  var arrivals: List<Arrival?> = [none], next = 0
+  while next < queue.size {
+    (position, is_through) = queue[next]
+    if is_through and has_won(game, position) {
+      route = route_through(game, from, moves_to(arrivals, next))
+      return Report { verdict: :winnable(route), work: queue.size }
+    }
+
+    distance = arrivals[next]?.distance else 0
+    for move in moves(if is_through { game } else { near }, position) {
+      if move == :solve(game.goal) and not is_through { continue }
+      is_past = is_through or (position.room == from.room and move == :go(to))
+      reached = gather(if is_past { game } else { near }, after(game, position, move))
+      if not seen.add((reached, is_past)) { continue }
+      queue.push((reached, is_past))
+      arrivals.push(Arrival { from: next, by: move, distance: distance + 1 })
+    }
+
+    if queue.size > positions {
+      return Report { verdict: :unknown(:too_many_positions), work: queue.size }
+    }
+
+    next += 1
+  }
+
+  Report { verdict: :unwinnable(queue.size), work: queue.size }
+}
+
 // The position after picking up all that lies in the room.
 fn gather(game: Game, position: Position) -> Position {
   claim result == Position { ..position, found: result.found }

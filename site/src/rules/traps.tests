@@ -163,3 +163,29 @@ pub fn random_trap(seed: Int) -> Game {
 
   game_of(["A", "B", "C", "D", "E"], doors, items, puzzles)
 }
+
+// The goal needs the key and the gem, which can be left behind or fed to the goat. Each of them
+// also works a dozen toys in the attic, so a search from where only one is missing runs out of
+// room.
+pub fn attic() -> Game {
+  (camp, valley, stairs, loft) = (0, 1, 2, 3)
+  (key, gem) = (0, 1)
+  toys =
+    List.filled_by(24, i => Puzzle { name: "Toy {i}", room: loft, clue: :obscure, needs: [i % 2] })
+  game_of(
+    ["Camp", "Valley", "Stairs", "Attic"],
+    [
+      Door { from: camp, to: valley, is_one_way: true },
+      Door { from: valley, to: stairs },
+      Door { from: stairs, to: loft },
+    ],
+    [
+      Item { name: "key", room: camp, visibility: :tucked_away },
+      Item { name: "gem", room: camp, visibility: :tucked_away },
+    ],
+    toys + [
+      Puzzle { name: "Feed the goat", room: camp, needs: [key, gem], uses_up: [key, gem] },
+      Puzzle { name: "Open the shrine", room: valley, clue: :obvious, needs: [key, gem] },
+    ],
+  )
+}

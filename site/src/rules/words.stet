@@ -1,5 +1,5 @@
 // Puts what happens in a game into words.
-import ./findings { Cause }
+import ./causes { Cause }
 import ./flags { Id }
 import ./game { Game }
 import ./history { Event }
@@ -56,8 +56,9 @@ pub fn difficulty(game: Game, what: Action) -> Text {
 
 pub fn cause_title(game: Game, cause: Cause) -> Text {
   match cause {
-    :spent(id, _, _) => game.puzzles[id].name
-    :no_way_back(from, to, _) => "{room(game, from)} → {room(game, to)}"
+    :spent(id, _, _) | :unexplained_puzzle(id) => game.puzzles[id].name
+    :no_way_back(from, to, _) | :unexplained_door(from, to) =>
+      "{room(game, from)} → {room(game, to)}"
     :from_the_start => "Lost from the start"
     :untraced => "Cause not found"
   }
@@ -69,6 +70,8 @@ pub fn cause_detail(game: Game, cause: Cause) -> Text {
       "It uses up {item(game, id)}, which {puzzle(game, needed_for)} still needs."
     :no_way_back(_, _, some(undone)) => "It’s one way, and they had yet to {action(game, undone)}."
     :no_way_back(_, _, none) => "It’s one way, and no win lies beyond it."
+    :unexplained_puzzle(_) => "It loses the game, but the search couldn’t tell what was missing."
+    :unexplained_door(_, _) => "It’s one way, but the search couldn’t tell what was missing."
     :from_the_start => "No sequence of actions wins this version."
     :untraced =>
       "Just before, the search saw no win either. Look further ahead to find the mistake."

@@ -43,7 +43,10 @@ pub view Crowd(group: Group) {
 // How many players an item or a puzzle has lost the game for, and how many it's holding up.
 view Trouble(thing: Action) {
   live lost = lab.dead_ends
-    .filter(end => end.cause is :spent(puzzle, _, _) and thing == :solve(puzzle))
+    .filter(
+      end => end.cause is :spent(puzzle, _, _) | :unexplained_puzzle(puzzle)
+        and thing == :solve(puzzle)
+    )
     .sum(end => end.players.size)
   live stuck = lab.bottlenecks.first_where(found => found.action == thing)?.players.size else 0
 
@@ -57,7 +60,10 @@ view Trouble(thing: Action) {
 
 fn lost_at_door(door: Door) -> Int {
   lab.dead_ends
-    .filter(end => end.cause is :no_way_back(from, to, _) and door.joins(from, to))
+    .filter(
+      end => end.cause is :no_way_back(from, to, _) | :unexplained_door(from, to)
+        and door.joins(from, to)
+    )
     .sum(end => end.players.size)
 }
 

@@ -169,3 +169,20 @@ test "a door that the shortest win doesn't take is still blamed on what was miss
     ["Move the pole across", "Make it two-way"],
   )
 }
+
+test "where the search can't tell what was missing, the fatal step is named alone" {
+  set_time_limit(120s)
+  tab = play_through(traps.attic())
+
+  // Those who cross with one of the two are unknown, until they've played with enough of the toys.
+  expect tab.texts(css(".dead-ends h3")) == ["Cause not found", "Feed the goat", "Camp → Valley"]
+  expect tab.texts(css(".dead-ends strong")) == ["16 players", "11 players", "10 players"]
+  expect tab.texts(css(".dead-ends p"))[1..] == [
+    "It loses the game, but the search couldn’t tell what was missing.",
+    "It’s one way, but the search couldn’t tell what was missing.",
+  ]
+
+  expect offers(tab) == ["Make it two-way"] and tally(tab)[3] == "37"
+  expect tab.texts(css(".room .trouble.is-doomed")) == ["11"]
+  expect tab.texts(css(".at-door")) == ["10"]
+}

@@ -25,10 +25,10 @@ pub type Cause =
 pub fn trace(chart: Chart, history: History, steps_taken: Size) -> Cause {
   if steps_taken == 0 { return :from_the_start }
   before = history.position_at(steps_taken - 1)
-  if chart.verdict(before) is not some(:winnable(_)) { return :untraced }
+  some(:winnable(route)) = chart.verdict(before) else return :untraced
   match history.steps[steps_taken - 1].event {
     :did(:go(to)) => blame_door(chart, before, to) else :unexplained_door(before.room, to)
-    :did(:solve(puzzle)) => blame_puzzle(chart, before, puzzle) else :unexplained_puzzle(puzzle)
+    :did(:solve(puzzle)) => blame_puzzle(chart, before, puzzle, route) else :unexplained_puzzle(puzzle)
     else => panic("only a walk or a puzzle can lose the game")
   }
 }
@@ -74,26 +74,35 @@ fn errands_before_door(route: [Action], from: Id, to: Id) -> List<Action> {
   panic("the route doesn't take the door")
 }
 
-fn blame_puzzle(chart: Chart, before: Position, puzzle: Id) -> Cause? {
+// `route` is the shortest win from before the puzzle.
+fn blame_puzzle(chart: Chart, before: Position, puzzle: Id, route: [Action]) -> Cause? {
   game = chart.game.value
+  used = game.puzzles[puzzle].uses_up
   lost = play.after(game, before, :solve(puzzle))
-  item = try find_need(game.puzzles[puzzle].uses_up, gone => chart.answer(WhatIf {
-    from: Position { ..lost, spent: before.spent.plus_all(gone) },
-  }))
+  kept_all = Position { ..lost, spent: before.spent }
+  need = try find_need(used, gone => chart.answer(WhatIf { from: spending(kept_all, gone) }))
+  item = need.thing
 
-  // The item may be wanted for a shortcut too, so the puzzle to name is searched for as well.
-  users = game.puzzles
-    .filter((id, other) => other.needs.has(item.thing) and not lost.solved.has(id))
-    .keys()
-  if users.has(game.goal) { return :spent(puzzle, item.thing, game.goal) }
+  users = game.puzzles.filter((id, other) => other.needs.has(item) and not lost.solved.has(id)).keys()
+  if users.has(game.goal) { return :spent(puzzle, item, game.goal) }
 
-  from = Position { ..lost, spent: before.spent.plus_all(item.spare) }
-  user = try find_need(users, barred => chart.answer(WhatIf {
-    from,
-    barred: barred.map(id => Action.solve(id)),
-  }))
+  // A shortcut may want the item too. So they keep no more than a win takes, and the puzzles on the
+  // shortest way go last in the list, to be taken away first.
+  var from = spending(kept_all, need.spare)
+  for other in used {
+    poorer = spending(from, [other])
+    if other != item and chart.answer(WhatIf { from: poorer }) is :winnable(_) { from = poorer }
+  }
 
-  :spent(puzzle, item.thing, user.thing)
+  user = try find_need(
+    users.sorted_by(id => route.has(:solve(id))),
+    barred => chart.answer(WhatIf { from, barred: barred.map(id => Action.solve(id)) }),
+  )
+  :spent(puzzle, item, user.thing)
+}
+
+fn spending(position: Position, items: [Id]) -> Position {
+  Position { ..position, spent: position.spent.plus_all(items) }
 }
 
 // The game can be won without all of `spare`, but not without `thing` as well.

@@ -1,5 +1,9 @@
 import ./fixtures { finished_group }
+import ./flags { Id }
+import ./game { Cell, Door, Game, Item, Puzzle, Room }
 import ./sample
+import ./traps
+import ./words
 
 const fed_the_cat: Cause = :spent(sample.feed_cat, sample.herring, sample.lure_seal)
 const left_the_matches: Cause = :no_way_back(sample.jetty, sample.beach, :pick_up(sample.matches))
@@ -71,4 +75,99 @@ test "every doomed player is in one dead end, and every stuck one at one bottlen
     expect doomed.count(other => other == index) == if standing == :doomed { 1 } else { 0 }
     expect stuck.count(other => other == index) == if standing == :stuck { 1 } else { 0 }
   }
+}
+
+// What each dead end's card says.
+fn blames(game: Game, moves: Size = 40) -> List<Text> {
+  dead_ends(finished_group(game, 40, moves: moves)).map(end => words.cause_detail(game, end.cause))
+}
+
+test "a shortcut's puzzle isn't named, even when it needs the item that mattered" {
+  (bread, horse) = (1, 1)
+  var game = traps.goat()
+  game.puzzles[horse].needs = [bread]
+  game.puzzles[3] = Puzzle { name: "Go home", room: 4, after: [game.goal] }
+  game.goal = 3
+  expect blames(game) == ["It uses up the bread, which “Pay the troll” still needs."]
+}
+
+// The troll guards the long way home, and the horse goes round him.
+fn goat_with_a_toll(horse_needs: [Id]) -> Game {
+  (horse, troll, wood, bridge) = (1, 2, 3, 4)
+  var game = traps.goat()
+  game.puzzles[horse].needs = horse_needs
+  game.puzzles[troll].room = wood
+  game.doors[3].opened_by = troll
+  game.puzzles[3] = Puzzle { name: "Go home", room: bridge }
+  game.goal = 3
+  game
+}
+
+test "a shortcut isn't named where the long way takes a puzzle that needs no more" {
+  (apple, bread) = (0, 1)
+  game = goat_with_a_toll(if each(true, false) { [apple, bread] } else { [bread] })
+  expect blames(game) == ["It uses up the bread, which “Pay the troll” still needs."]
+}
+
+test "a shortcut that needs more isn't named, even to a player who is nearer the long way" {
+  (apple, bread, goat, wood) = (0, 1, 0, 3)
+  var game = goat_with_a_toll([apple, bread])
+  game.puzzles[goat].room = wood
+  expect blames(game) == ["It uses up the bread, which “Pay the troll” still needs."]
+}
+
+// The key lies in a cellar, which is reached down a rope, or the long way round through a gate.
+fn cellar() -> Game {
+  (camp, lane, yard, cellar_room, valley, summit) = (0, 1, 2, 3, 4, 5)
+  traps.game_of(
+    ["Camp", "Lane", "Yard", "Cellar", "Valley", "Summit"],
+    [
+      Door { from: camp, to: cellar_room, opened_by: 0 },
+      Door { from: camp, to: lane, opened_by: 1 },
+      Door { from: lane, to: yard },
+      Door { from: yard, to: cellar_room },
+      Door { from: camp, to: valley, is_one_way: true },
+      Door { from: valley, to: summit, opened_by: 2 },
+    ],
+    [Item { name: "rope", room: camp }, Item { name: "key", room: cellar_room }],
+    [
+      Puzzle { name: "Climb down", room: camp, needs: [0] },
+      Puzzle { name: "Open the gate", room: camp },
+      Puzzle { name: "Unlock the pass", room: valley, needs: [1] },
+      Puzzle { name: "Plant the flag", room: summit },
+    ],
+  )
+}
+
+test "a shortcut to the missing item isn't named, though the long way takes a puzzle too" {
+  expect blames(cellar()) == ["It’s one way, and they had yet to pick up the key."]
+}
+
+test "a shortcut to the missing item isn't named when another item would have done too" {
+  var game = cellar()
+  game.items[2] = Item { name: "ladder", room: game.items[1].room }
+  game.puzzles[4] = Puzzle { name: "Set the ladder", room: 4, needs: [2] }
+  game.rooms[6] = Room { name: "Ledge", cell: Cell { column: 6, row: 0 } }
+  game.doors += [Door { from: 4, to: 6, opened_by: 4 }, Door { from: 6, to: 5 }]
+  expect blames(game) == ["It’s one way, and they had yet to pick up the key."]
+}
+
+test "a shortcut isn't named just because the long way is beyond the look-ahead" {
+  var game = traps.temple()
+  game.rooms[5] = Room { name: "Hut", cell: Cell { column: 5, row: 0 } }
+  game.doors[2].to = 5
+  game.doors.push(Door { from: 5, to: 4 })
+
+  // From the camp, a win takes four moves with the rope, and six without it.
+  expect blames(game, moves: 4).has("It’s one way, and they had yet to pick up the key.")
+  expect not blames(game, moves: 4).any(text => text.contains("rope"))
+}
+
+test "no win lies beyond a pit, however much there is to do before it" {
+  var game = traps.attic()
+  game.doors[0].is_one_way = false
+  game.rooms[4] = Room { name: "Pit", cell: Cell { column: 4, row: 0 } }
+  game.doors.push(Door { from: 0, to: 4, is_one_way: true })
+  expect blames(game).has("It’s one way, and no win lies beyond it.")
+  expect not blames(game).has("It’s one way, but the search couldn’t tell what was missing.")
 }

@@ -78,3 +78,18 @@ test "a move is offered just when it leaves a win, and no other remedy takes one
     }
   }
 }
+
+test "a move isn't offered if it's unknown whether the draft could then be won" {
+  game = fixtures.largest_game()
+  expect search.audit(game) is :unknown(_)
+  expect not Remedy.move_item(0, 1).is_offered(game, game)
+  expect Remedy.keep_item(0, 3).is_offered(game, game)
+}
+
+test "a move that mends an unwinnable draft is offered" {
+  played = sample.last_light()
+  var draft = sample.last_light()
+  draft.items[sample.matches].room = none
+  expect search.audit(draft) is :unwinnable(_)
+  expect Remedy.move_item(sample.matches, sample.beach).is_offered(played, draft)
+}

@@ -14,7 +14,7 @@ It's a web page with no server, written in Stet. Stet's pages are experimental, 
 It opens on a sample game, *The Last Light*, which has two dead ends and two bottlenecks to find.
 
 - **Map** and **Players** show a group at play, beside the dead ends and the three worst bottlenecks that it has met. Click a player to read their history, and rewind it to the step that lost the game.
-- **Remedies** beside each finding add a hint, move an item and so on. They change the draft while play goes on. A move is only offered if Design would say that the draft can be won with that move made, and a remedy that has been made keeps its tick. **Send in a new group** to try the draft.
+- **Remedies** beside each finding add a hint, move an item and so on. They change the draft while play goes on. A move is only offered if Design would say that the draft can be won once that move is made, whether or not it can be now. A remedy that has been made keeps its tick. **Send in a new group** to try the draft.
 - **Compare** shows how far each group got, and what was changed for it.
 - **Design** edits rooms, doors, items and puzzles, and says whether the draft can be won. It can also start a blank game, or download and open one as a file.
 
@@ -29,7 +29,7 @@ The draft and the groups are kept in the browser. After a reload, the latest gro
 - The search looks 40 *moves* ahead, or from 0 to 120 if you choose. A move is a walk or a puzzle, and picking up is free. It also stops at about 4,000 positions, so in a large, open game players may stay unknown throughout. Unknown players count toward no dead end or bottleneck.
 - The brief says that a position that isn't unwinnable stays unknown. Here one where the search finds a win is called winnable, since that's what tells the merely stuck from the rest.
 - A dead end names the step that lost the game, and something whose lack cost it. What only shortens the way is never named. Where several things were needed, or any one of several would have done, it names one of them. If no preparation would have helped at a one-way door, it says that no win lies beyond it.
-- Telling what was missing takes more searches, each with something taken away. They look any number of moves ahead, but each stops at about 4,000 positions. If that keeps them from telling, the card names the step alone and says so, and its only remedy is to make a door two-way.
+- Telling what was missing takes more searches, each with something taken away. They look any number of moves ahead, but each stops at about 4,000 positions. If that keeps them from telling, the card names the step alone and says so. It then offers no remedy, except to make a one-way door two-way.
 - A bottleneck is the next thing on a stuck player's shortest way to a win. Puzzles are matched between versions by name.
 - A game has at most 64 rooms, 64 items and 64 puzzles, on a map of 8 by 8.
 

@@ -28,7 +28,8 @@ pub fn trace(chart: Chart, history: History, steps_taken: Size) -> Cause {
   some(:winnable(route)) = chart.verdict(before) else return :untraced
   match history.steps[steps_taken - 1].event {
     :did(:go(to)) => blame_door(chart, before, to) else :unexplained_door(before.room, to)
-    :did(:solve(puzzle)) => blame_puzzle(chart, before, puzzle, route) else :unexplained_puzzle(puzzle)
+    :did(:solve(puzzle)) =>
+      blame_puzzle(chart, before, puzzle, route) else :unexplained_puzzle(puzzle)
     else => panic("only a walk or a puzzle can lose the game")
   }
 }
@@ -83,7 +84,8 @@ fn blame_puzzle(chart: Chart, before: Position, puzzle: Id, route: [Action]) -> 
   need = try find_need(used, gone => chart.answer(WhatIf { from: spending(kept_all, gone) }))
   item = need.thing
 
-  users = game.puzzles.filter((id, other) => other.needs.has(item) and not lost.solved.has(id)).keys()
+  users =
+    game.puzzles.filter((id, other) => other.needs.has(item) and not lost.solved.has(id)).keys()
   if users.has(game.goal) { return :spent(puzzle, item, game.goal) }
 
   // A shortcut may want the item too. So they keep no more than a win takes, and the puzzles on the
@@ -94,10 +96,11 @@ fn blame_puzzle(chart: Chart, before: Position, puzzle: Id, route: [Action]) -> 
     if other != item and chart.answer(WhatIf { from: poorer }) is :winnable(_) { from = poorer }
   }
 
-  user = try find_need(
-    users.sorted_by(id => route.has(:solve(id))),
-    barred => chart.answer(WhatIf { from, barred: barred.map(id => Action.solve(id)) }),
-  )
+  user = try find_need(users.sorted_by(id => route.has(:solve(id))), barred => chart.answer(WhatIf {
+    from,
+    barred: barred.map(id => Action.solve(id)),
+  }))
+
   :spent(puzzle, item, user.thing)
 }
 

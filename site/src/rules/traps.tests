@@ -164,9 +164,8 @@ pub fn random_trap(seed: Int) -> Game {
   game_of(["A", "B", "C", "D", "E"], doors, items, puzzles)
 }
 
-// The goal needs the key and the gem, which can be left behind or fed to the goat. Each of them
-// also works a dozen toys in the attic, so a search from where only one is missing runs out of
-// room.
+// The goal needs the key and the gem, which can be left behind or fed to the goat. Each also works
+// a dozen toys in the attic, so a search with only one of them runs out of room.
 pub fn attic() -> Game {
   (camp, valley, stairs, loft) = (0, 1, 2, 3)
   (key, gem) = (0, 1)

@@ -1,28 +1,14 @@
 // Checks what each dead end is blamed on, by trying everything one action at a time.
 import ./causes { Cause }
 import ./findings
-import ./fixtures { all_actions, finished_group }
+import ./fixtures { finished_group }
 import ./flags { Id }
 import ./game { Game }
 import ./group { Group }
-import ./play { Action, Position, after, has_won, is_possible }
+import ./play { Action }
+import ./referee { State, all_actions, can_win }
 import ./search { Limits }
 import ./traps
-
-fn can_win(game: Game, from: Position, barred: [Action] = []) -> Bool {
-  allowed = all_actions(game).filter(action => not barred.has(action))
-  var seen = Set.of([from]), pending: List<Position> = [from]
-  while pending.pop() is some(position) {
-    if has_won(game, position) { return true }
-    for action in allowed {
-      if not is_possible(game, position, action) { continue }
-      reached = after(game, position, action)
-      if seen.add(reached) { pending.push(reached) }
-    }
-  }
-
-  false
-}
 
 fn subsets<T: Copy>(things: [T]) -> List<List<T>> {
   var all: List<List<T>> = [[]]
@@ -39,16 +25,15 @@ fn decides<T: Equal + Copy>(thing: T, things: [T], wins_with: fn([T]) -> Bool) -
 }
 
 // Each set of errands after which the player could have gone through this door, and still won.
-fn ways_to_prepare(game: Game, from: Position, to: Id) -> List<List<Action>> {
+fn ways_to_prepare(game: Game, from: State, to: Id) -> List<List<Action>> {
   actions = all_actions(game)
   var ways = List<List<Action>>(), pending = [(from, List<Action>())].list()
   var seen = Set.of(pending)
-  while pending.pop() is some((position, done)) {
-    if has_won(game, position) { continue }
+  while pending.pop() is some((state, done)) {
+    if referee.is_win(game, state) { continue }
     for action in actions {
-      if not is_possible(game, position, action) { continue }
-      reached = after(game, position, action)
-      if position.room == from.room and action == :go(to) {
+      reached = referee.next(game, state, action) else continue
+      if state.room == from.room and action == :go(to) {
         if can_win(game, reached) { ways.push(done) }
         continue
       }
@@ -61,7 +46,7 @@ fn ways_to_prepare(game: Game, from: Position, to: Id) -> List<List<Action>> {
   ways
 }
 
-fn expect_fair_blame(game: Game, before: Position, fatal: Action, cause: Cause, is_cramped: Bool) {
+fn expect_fair_blame(game: Game, before: State, fatal: Action, cause: Cause, is_cramped: Bool) {
   match cause {
     :no_way_back(from, to, undone) => {
       expect from == before.room and fatal == :go(to)
@@ -98,10 +83,10 @@ fn expect_fair_blame(game: Game, before: Position, fatal: Action, cause: Cause, 
 }
 
 // Where the puzzle would have left the player, if it had let them keep these items.
-fn keeping(game: Game, before: Position, puzzle: Id, kept: [Id]) -> Position {
+fn keeping(game: Game, before: State, puzzle: Id, kept: [Id]) -> State {
   var kinder = copy game
   kinder.puzzles[puzzle].uses_up.retain(item => not kept.has(item))
-  after(kinder, before, :solve(puzzle))
+  referee.next(kinder, before, :solve(puzzle)) else panic("they did solve it")
 }
 
 fn expect_fair_review(game: Game, group: Group, is_cramped: Bool = false) {
@@ -109,21 +94,24 @@ fn expect_fair_review(game: Game, group: Group, is_cramped: Bool = false) {
     cause = findings.cause_of_loss(group, index) else continue
     at = (group.reviews[index].lost_after else panic("they're lost")) - 1
     :did(fatal) = player.history.steps[at].event else panic("only an action can lose the game")
-    expect_fair_blame(game, player.history.position_at(at), fatal, cause, is_cramped)
+    before = referee.state_of(player.history.position_at(at))
+    expect_fair_blame(game, before, fatal, cause, is_cramped)
   }
 }
 
 test "a dead end is only ever blamed on something whose lack can cost the game" (seed: Int) {
   set_time_limit(120s)
   for game in [traps.random_trap(seed), fixtures.random_game(seed)] {
-    if can_win(game, play.opening(game)) { expect_fair_review(game, finished_group(game, 8, seed)) }
+    if can_win(game, referee.start(game)) {
+      expect_fair_review(game, finished_group(game, 8, seed))
+    }
   }
 }
 
 test "a search that's short of room may name less, but nothing wrong" (seed: Int, room: u8) {
   set_time_limit(120s)
   game = traps.random_trap(seed)
-  if not can_win(game, play.opening(game)) { return }
+  if not can_win(game, referee.start(game)) { return }
   var group = finished_group(game, 8, seed)
   group.set_limits(Limits { moves: 40, positions: 5 + Int(room) % 20 })
   _ = group.review(Int.max_value())

@@ -4,6 +4,7 @@ import ./flags { Id }
 import ./game { Cell, Door, Game, Item, Puzzle, Room }
 import ./group { Group }
 import ./play { Action, Position }
+import ./referee
 import ./sample
 import ./search { Limits }
 
@@ -86,19 +87,12 @@ pub fn some_ids(edit rng: random.Rng, chance: F64) -> List<Id> {
   ids
 }
 
-// Every action that names something in the game, whether or not it's possible.
-pub fn all_actions(game: Game) -> List<Action> {
-  game.rooms.map((id, _) => Action.go(id))
-    + game.items.map((id, _) => Action.pick_up(id))
-    + game.puzzles.map((id, _) => Action.solve(id))
-}
-
-// Every position that can be reached, one action at a time and with no shortcuts.
-pub fn reachable(game: Game, from: Position) -> List<Position> {
-  var found: List<Position> = [from], next = 0
+// Every position that a player could get to, for a test to start from.
+pub fn reachable(game: Game) -> List<Position> {
+  var found: List<Position> = [play.opening(game)], next = 0
   while next < found.size {
     position = found[next]
-    for action in all_actions(game) {
+    for action in referee.all_actions(game) {
       if not play.is_possible(game, position, action) { continue }
       reached = play.after(game, position, action)
       if not found.has(reached) { found.push(reached) }

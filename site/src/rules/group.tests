@@ -1,12 +1,14 @@
 import ./fixtures { finished_group }
+import ./referee
 import ./sample
 
 test "each standing agrees with trying everything from the player's position" (seed: Int) {
   game = fixtures.random_game(seed)
   group = finished_group(game, 2, seed, moves: 99)
   for i, player in group.players {
-    can_win = fixtures.reachable(game, player.position()).any(end => play.has_won(game, end))
-    expected: Standing = if player.has_won() { :won } else if can_win { :stuck } else { :doomed }
+    end = referee.state_of(player.position())
+    (has_won, can_win) = (referee.is_win(game, end), referee.can_win(game, end))
+    expected: Standing = if has_won { :won } else if can_win { :stuck } else { :doomed }
     expect group.standing(i) == expected
   }
 }

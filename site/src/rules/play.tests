@@ -1,4 +1,5 @@
 import ./fixtures { fetch_matches, over_the_island, position_after, to_the_boat, to_the_fed_cat }
+import ./referee
 import ./sample
 
 test "the sample is won by lighting the lamp, which takes the matches" {
@@ -42,4 +43,20 @@ test "a puzzle is solved once, in its own room, after those that come first" {
 
   opened = after(game, informed, :solve(sample.open_chest))
   expect opened.holds(sample.lens) and not is_possible(game, opened, :solve(sample.open_chest))
+}
+
+test "every action from every position comes out as the referee says" (seed: Int) {
+  game = fixtures.random_game(seed)
+  expect referee.state_of(opening(game)) == referee.start(game)
+  for position in fixtures.reachable(game) {
+    state = referee.state_of(position)
+    expect has_won(game, position) == referee.is_win(game, state)
+    for action in referee.all_actions(game) {
+      expected = referee.next(game, state, action)
+      expect is_possible(game, position, action) == (expected is not none)
+      if expected is some(end) {
+        expect referee.state_of(after(game, position, action)) == end
+      }
+    }
+  }
 }

@@ -1,5 +1,6 @@
 import ./fixtures
 import ./play { Action }
+import ./referee
 import ./sample
 
 fn played_out(game: Game, temperament: Temperament, seed: Int) -> Player {
@@ -20,6 +21,8 @@ test "anyone's play comes to an end, and can be replayed" (seed: Int, temperamen
   game = fixtures.random_game(seed)
   player = played_out(game, temperament, seed)
   expect fixtures.position_after(game, actions_of(player)) == player.position()
+  expect referee.follow(game, referee.start(game), actions_of(player))
+    == referee.state_of(player.position())
   expect player.has_won() != player.has_given_up()
 }
 

@@ -3,6 +3,7 @@ import ./changes
 import ./edits
 import ./findings
 import ./fixtures { finished_group }
+import ./referee
 import ./sample
 
 test "with a way back and a herring to keep, nobody can lose the sample" {
@@ -48,7 +49,7 @@ test "each remedy makes just the change that it promises" {
 
 // Every remedy that a finding in this game could come with.
 fn all_remedies(game: Game) -> List<Remedy> {
-  var found = fixtures.all_actions(game).flat_map(action => for_bottleneck(action))
+  var found = referee.all_actions(game).flat_map(action => for_bottleneck(action))
   for item, _ in game.items {
     for puzzle, _ in game.puzzles { found.extend(for_dead_end(:spent(puzzle, item, game.goal))) }
     for door in game.doors {
@@ -59,9 +60,7 @@ fn all_remedies(game: Game) -> List<Remedy> {
   Set.of(found).keys()
 }
 
-fn has_a_win(game: Game) -> Bool {
-  fixtures.reachable(game, play.opening(game)).any(position => play.has_won(game, position))
-}
+fn has_a_win(game: Game) -> Bool { referee.can_win(game, referee.start(game)) }
 
 test "a move is offered just when it leaves a win, and no other remedy takes one away" (seed: Int) {
   played = fixtures.random_game(seed)

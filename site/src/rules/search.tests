@@ -1,4 +1,5 @@
 import ./fixtures { fetch_matches, over_the_island, position_after, to_the_boat, to_the_fed_cat }
+import ./referee
 import ./sample
 
 fn verdict_after(route: [Action], moves: Size = 40) -> Verdict {
@@ -36,41 +37,23 @@ test "a game that has been won is winnable with no moves at all" {
 
 test "with room to finish, the search agrees with trying everything" (seed: Int, pick: u8) {
   game = fixtures.random_game(seed)
-  positions = fixtures.reachable(game, play.opening(game))
+  positions = fixtures.reachable(game)
   from = positions[Int(pick) % positions.size]
-  can_win = fixtures.reachable(game, from).any(position => has_won(game, position))
+  can_win = referee.can_win(game, referee.state_of(from))
   match search(game, from, Limits { moves: 99 }).verdict {
-    :winnable(_) => expect can_win
+    :winnable(route) => {
+      end = referee.follow(game, referee.state_of(from), route)
+      expect can_win and end is some(state) and referee.is_win(game, state)
+    }
     :unwinnable(_) => expect not can_win
     :unknown(_) => panic("a game this small can be searched to its end")
   }
 }
 
-// Tries one action at a time, and keeps lowering each position's cost until none can be lowered.
-fn fewest_moves_to_win(game: Game) -> Int? {
-  var costs = Map<Position, Int>(), has_changed = true
-  costs[play.opening(game)] = 0
-  while has_changed {
-    has_changed = false
-    for position in costs.keys() {
-      for action in fixtures.all_actions(game) {
-        if not is_possible(game, position, action) { continue }
-        cost = costs[position] + if action is :pick_up(_) { 0 } else { 1 }
-        reached = after(game, position, action)
-        if costs.get(reached) is some(known) and known <= cost { continue }
-        costs[reached] = cost
-        has_changed = true
-      }
-    }
-  }
-
-  costs.filter((position, _) => has_won(game, position)).values().min()
-}
-
 test "the search finds the shortest win, just when that's within its reach" (seed: Int, reach: u8) {
   game = fixtures.random_game(seed)
   limits = Limits { moves: Int(reach) % 7 }
-  fewest = fewest_moves_to_win(game)
+  fewest = referee.moves_to_win(game, referee.start(game))
   match search(game, play.opening(game), limits).verdict {
     :winnable(route) => expect fewest == count_moves(route) and count_moves(route) <= limits.moves
     :unwinnable(_) => expect fewest is none

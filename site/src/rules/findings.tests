@@ -1,6 +1,8 @@
+import random
 import ./fixtures { finished_group }
 import ./flags { Id }
 import ./game { Cell, Door, Game, Item, Puzzle, Room }
+import ./numbering
 import ./sample
 import ./traps
 import ./words
@@ -51,6 +53,28 @@ test "the hidden key and the sea chest are the sample's worst bottlenecks" {
   )
 }
 
+test "the sample plays and reads the same, whatever ids its parts have" (seed: Int) {
+  set_time_limit(120s)
+  var rng = random.new(seed)
+  ids = numbering.drawn(edit rng)
+  plain = finished_group(sample.last_light(), 8, seed)
+  renumbered = finished_group(ids.of_game(plain.game()), 8, seed)
+  expect diaries(renumbered) == diaries(plain) and renumbered.standings() == plain.standings()
+  expect cards(renumbered) == cards(plain)
+  expect bottlenecks(renumbered)
+    == bottlenecks(plain).map(found => Bottleneck { ..found, action: ids.of_action(found.action) })
+}
+
+fn diaries(group: Group) -> List<List<Text>> {
+  group.players.map(
+    player => player.history.steps.map(step => words.event(group.game(), step.event))
+  )
+}
+
+fn cards(group: Group) -> List<(Text, List<Size>)> {
+  dead_ends(group).map(end => (words.cause_detail(group.game(), end.cause), end.players))
+}
+
 test "a game that can't be won at all is lost from the start" {
   var game = sample.last_light()
   game.items[sample.oars].room = none
@@ -79,7 +103,7 @@ test "every doomed player is in one dead end, and every stuck one at one bottlen
 
 // What each dead end's card says.
 fn blames(game: Game, moves: Size = 40) -> List<Text> {
-  dead_ends(finished_group(game, 40, moves: moves)).map(end => words.cause_detail(game, end.cause))
+  cards(finished_group(game, 40, moves: moves)).map(card => card.0)
 }
 
 test "a shortcut's puzzle isn't named, even when it needs the item that mattered" {

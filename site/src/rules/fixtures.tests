@@ -3,6 +3,7 @@ import random
 import ./flags { Id }
 import ./game { Cell, Door, Game, Item, Puzzle, Room }
 import ./group { Group }
+import ./numbering
 import ./play { Action, Position }
 import ./referee
 import ./sample
@@ -41,7 +42,8 @@ pub fn position_after(game: Game, route: [Action]) -> Position {
   position
 }
 
-// A game of up to four rooms, four items and four puzzles, all chosen by the seed.
+// A game of up to four rooms, four items and four puzzles, all chosen by the seed, as are their
+// ids.
 pub fn random_game(seed: Int) -> Game {
   var rng = random.new(seed)
   var game = Game { title: "Random", start: 0, goal: 0, rooms: Map(), puzzles: Map() }
@@ -62,7 +64,7 @@ pub fn random_game(seed: Int) -> Game {
     }
   }
 
-  game
+  numbering.drawn(edit rng).of_game(game)
 }
 
 fn random_puzzle(edit rng: random.Rng, id: Id) -> Puzzle {
@@ -126,4 +128,32 @@ pub fn largest_game() -> Game {
   }
 
   game
+}
+
+// It has 64 of everything too, but in a line, so it can be searched to its end. Each room's puzzle
+// opens the way on, and needs an item from that room or the one before. Every fourth door is one
+// way, so now and then an item can be left behind.
+pub fn random_quest(seed: Int) -> Game {
+  var rng = random.new(seed)
+  var game = Game { title: "Quest", start: 0, goal: 63, rooms: Map(), puzzles: Map() }
+  for id in 0..64 {
+    is_early = id > 0 and rng.chance(0.25)
+    is_given = is_early and rng.chance(0.3)
+    game.rooms[id] = Room { name: "Room {id}", cell: Cell { column: id % 8, row: id / 8 } }
+    game.items[id] = Item {
+      name: "item {id}",
+      room: if is_given { none } else if is_early { id - 1 } else { id },
+      visibility: if rng.chance(0.3) { :tucked_away } else { :plain },
+      has_hint: rng.chance(0.2),
+    }
+
+    game.puzzles[id] = Puzzle { name: "Puzzle {id}", room: id, clue: :obvious, needs: [id] }
+    if rng.chance(0.7) { game.puzzles[id].uses_up = [id] }
+    if is_given { game.puzzles[id - 1].gives = [id] }
+    if id > 0 {
+      game.doors.push(Door { from: id - 1, to: id, is_one_way: id % 4 == 0, opened_by: id - 1 })
+    }
+  }
+
+  numbering.drawn(edit rng).of_game(game)
 }

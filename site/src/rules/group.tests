@@ -1,10 +1,22 @@
 import ./fixtures { finished_group }
+import ./flaws
 import ./referee
 import ./sample
 
 test "each standing agrees with trying everything from the player's position" (seed: Int) {
-  game = fixtures.random_game(seed)
-  group = finished_group(game, 2, seed, moves: 99)
+  expect_true_standings(finished_group(fixtures.random_game(seed), 2, seed, moves: 99))
+}
+
+test "so does each in a game with 64 of everything" {
+  set_time_limit(120s)
+  seed = each(0..3)
+  game = fixtures.random_quest(seed)
+  expect flaws.first_flaw(game) is none
+  expect_true_standings(finished_group(game, 4, seed, moves: 200))
+}
+
+fn expect_true_standings(group: Group) {
+  game = group.game()
   for i, player in group.players {
     end = referee.state_of(player.position())
     (has_won, can_win) = (referee.is_win(game, end), referee.can_win(game, end))

@@ -3,6 +3,7 @@ import random
 import ./fixtures
 import ./flags { Id }
 import ./game { Cell, Door, Game, Item, Puzzle, Room }
+import ./numbering
 
 // Things are numbered in the order given. Players start in the first room, and the last puzzle
 // wins.
@@ -161,7 +162,7 @@ pub fn random_trap(seed: Int) -> Game {
     })
   }
 
-  game_of(["A", "B", "C", "D", "E"], doors, items, puzzles)
+  numbering.drawn(edit rng).of_game(game_of(["A", "B", "C", "D", "E"], doors, items, puzzles))
 }
 
 // The goal needs the key and the gem, which can be left behind or fed to the goat. Each also works

@@ -2,7 +2,7 @@
 // positions again and again, so each is searched only once.
 import ./game { Game }
 import ./play { Position }
-import ./search { Limits, Verdict, is_true_of }
+import ./search { Limits, Verdict, is_beyond, is_true_of }
 import ./what_if { WhatIf }
 
 pub data Unsearched { question: WhatIf }
@@ -14,10 +14,17 @@ pub type Chart {
   answers: Map<WhatIf, Verdict> = Map(),
 }
   claim every position, verdict in @verdicts { is_true_of(verdict, @game.value, position) }
-  claim every method { identical(@game, old @game) }
+  claim every position, verdict in @verdicts {
+    if verdict is :unknown(limit) { is_beyond(limit, @game.value, position, @limits) }
+  }
+  claim every method { identical(@game, old @game) and @limits == old @limits }
+  // No verdict is ever forgotten or changed.
+  claim every method {
+    every position, verdict in old @verdicts { @verdicts.get(position) == verdict }
+  }
 
 pub fn Chart.new(take game: Frozen<Game>, limits: Limits) -> Chart {
-  claim identical(result.game, old game)
+  claim identical(result.game, old game) and result.limits == limits
 
   Chart { game, limits, verdicts: Map() }
 }
@@ -25,12 +32,15 @@ pub fn Chart.new(take game: Frozen<Game>, limits: Limits) -> Chart {
 // It's none for a position that hasn't been searched.
 pub fn Chart.verdict(self, position: Position) -> read Verdict? {
   claim if result is some(verdict) { is_true_of(verdict, @game.value, position) }
+  claim if result is some(:unknown(limit)) { is_beyond(limit, @game.value, position, @limits) }
 
   @verdicts.get(position)
 }
 
 // Returns how much work it took.
 pub fn Chart.survey(edit self, position: Position) -> Size {
+  claim @verdict(position) is not none
+
   if @verdicts.has(position) { return 1 }
   report = search.search(@game.value, position, @limits)
   @verdicts[position] = report.verdict

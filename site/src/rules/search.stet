@@ -37,6 +37,41 @@ pub spec fn is_true_of(verdict: Verdict, game: Game, position: Position) -> Bool
   }
 }
 
+// Whether a player who picks up all that they pass can get to `end` in this many moves, or fewer.
+pub spec fn is_within(game: Game, from: Position, end: Position, moves: Int) -> Bool {
+  decreases max(moves, 0)
+
+  if moves <= 0 { return end == gather(game, from) }
+  is_within(game, from, end, moves - 1) or any last: Position {
+    is_within(game, from, last, moves - 1) and any move: Action {
+      is_move(game, last, move) and end == gather(game, after(game, last, move))
+    }
+  }
+}
+
+spec fn is_move(game: Game, position: Position, action: Action) -> Bool {
+  is_possible(game, position, action) and action is not :pick_up(_)
+}
+
+pub spec fn takes_at_least(game: Game, from: Position, moves: Int) -> Bool {
+  every route: List<Action> {
+    if wins(game, from, route) { count_moves(route) >= moves }
+  }
+}
+
+// The search can't give up on this position, or name this limit, unless the game is that large.
+pub spec fn is_beyond(limit: Limit, game: Game, from: Position, limits: Limits) -> Bool {
+  match limit {
+    :too_far => takes_at_least(game, from, limits.moves + 1) and any end: Position {
+      is_within(game, from, end, limits.moves + 1) and not is_within(game, from, end, limits.moves)
+    }
+    :too_many_positions => any ends: Set<Position> {
+      ends.size > limits.positions
+        and every end in ends { is_within(game, from, end, limits.moves) }
+    }
+  }
+}
+
 // `work` counts the positions that were seen, so that a caller can spread searches over time.
 pub data Report { verdict: Verdict, work: Size }
 
@@ -45,23 +80,35 @@ data Arrival { from: Size, by: Action, distance: Size }
 
 pub fn search(game: Game, from: Position, limits: Limits) -> Report {
   claim is_true_of(result.verdict, game, from)
+  claim if result.verdict is :unknown(limit) { is_beyond(limit, game, from, limits) }
+  claim if result.verdict is :winnable(route) {
+    count_moves(route) <= limits.moves and takes_at_least(game, from, count_moves(route))
+  }
 
   start = gather(game, from)
   var queue: List<Position> = [start], seen = Set<Position>(), arrivals: List<Arrival?> = [none]
   var next = 0, is_cut_short = false
   seen.add(start)
+  spec var depths = SpecMap<Position, Int>().with_entry(start, 0)
   while next < queue.size {
     // Unless the limit has cut a move off, all that's one move from `queue[..next]` has been seen.
     invariant 0 <= next <= queue.size and seen.has(start) and is_all_queued(game, queue, seen)
     invariant is_cut_short or every i in 0..next { is_explored(game, seen, queue[i]) }
+    invariant is_in_step(queue, seen, arrivals, depths) and depths.get(start) == 0
+    invariant is_chained(arrivals) and is_nearest_first(arrivals, next)
+    invariant is_all_within(game, from, depths, limits.moves)
+    invariant every i in 0..next { is_expanded(game, depths, queue[i], limits.moves) }
+    invariant if is_cut_short { has_more_beyond(game, from, limits.moves) }
 
     position = queue[next]
+    distance = arrivals[next]?.distance else 0
     if has_won(game, position) {
+      proof nearer_ones_are_done(game, queue, seen, arrivals, depths, next, limits.moves)
+      proof no_win_is_nearer(game, from, depths, distance, limits.moves)
       route = route_through(game, from, moves_to(arrivals, next))
       return Report { verdict: :winnable(route), work: queue.size }
     }
 
-    distance = arrivals[next]?.distance else 0
     choices = moves(game, position)
     for at, move in choices {
       invariant next < queue.size and queue[next] == position
@@ -69,20 +116,38 @@ pub fn search(game: Game, from: Position, limits: Limits) -> Report {
       invariant is_cut_short or every i in 0..next { is_explored(game, seen, queue[i]) }
       invariant is_cut_short
         or every tried in choices[..at] { seen.has(gather(game, after(game, position, tried))) }
+      invariant is_in_step(queue, seen, arrivals, depths) and depths.get(start) == 0
+      invariant is_chained(arrivals) and is_nearest_first(arrivals, next)
+      invariant is_all_within(game, from, depths, limits.moves)
+      invariant every i in 0..next { is_expanded(game, depths, queue[i], limits.moves) }
+      invariant depth(arrivals[next]) == distance
+      invariant if is_cut_short { has_more_beyond(game, from, limits.moves) }
+      invariant distance >= limits.moves or every tried in choices[..at] {
+        depths.get(gather(game, after(game, position, tried))) is some(found)
+          and found <= distance + 1
+      }
 
       reached = gather(game, after(game, position, move))
       if seen.has(reached) { continue }
+      prove is_within(game, from, reached, distance + 1)
       if distance >= limits.moves {
+        proof nearer_ones_are_done(game, queue, seen, arrivals, depths, next, limits.moves)
+        proof all_within_is_seen(game, from, depths, reached, distance, limits.moves)
         is_cut_short = true
         continue
       }
 
       seen.add(reached)
       queue.push(reached)
+      spec depths = depths.with_entry(reached, distance + 1)
       arrivals.push(Arrival { from: next, by: move, distance: distance + 1 })
     }
 
     if queue.size > limits.positions {
+      prove every end in seen { is_within(game, from, end, limits.moves) } by {
+        is_within_more(game, from, end, depths[end], limits.moves)
+      }
+
       return Report { verdict: :unknown(:too_many_positions), work: queue.size }
     }
 
@@ -90,6 +155,7 @@ pub fn search(game: Game, from: Position, limits: Limits) -> Report {
   }
 
   if is_cut_short {
+    proof no_win_is_nearer(game, from, depths, limits.moves + 1, limits.moves)
     return Report { verdict: :unknown(:too_far), work: queue.size }
   }
 
@@ -155,12 +221,11 @@ fn gather(game: Game, position: Position) -> Position {
 }
 
 fn moves(game: Game, position: Position) -> List<Action> {
-  claim every action: Action {
-    if is_possible(game, position, action) and action is not :pick_up(_) { result.has(action) }
-  }
+  claim every action: Action { result.has(action) == is_move(game, position, action) }
 
   var found = List<Action>()
   for id, puzzle in game.puzzles {
+    invariant every action in found { is_move(game, position, action) }
     invariant every other: Id {
       if is_possible(game, position, :solve(other)) and not _rest.has(other) {
         found.has(:solve(other))
@@ -176,8 +241,16 @@ fn moves(game: Game, position: Position) -> List<Action> {
 }
 
 fn moves_to(arrivals: [Arrival?], end: Size) -> List<Action> {
+  claim if is_chained(arrivals) and end < arrivals.size {
+    count_moves(result) == depth(arrivals[end])
+  }
+
   var path = List<Action>(), at = end
   while arrivals[at] is some(arrival) {
+    invariant if is_chained(arrivals) and end < arrivals.size {
+      at < arrivals.size and count_moves(path) + depth(arrivals[at]) == depth(arrivals[end])
+    }
+
     path.push(arrival.by)
     at = arrival.from
   }
@@ -187,7 +260,7 @@ fn moves_to(arrivals: [Arrival?], end: Size) -> List<Action> {
 
 // Turns the search's moves into a route that a player could follow, and checks it by playing it.
 fn route_through(game: Game, from: Position, path: [Action]) -> List<Action> {
-  claim wins(game, from, result)
+  claim wins(game, from, result) and count_moves(result) == count_moves(path)
 
   var wanted = Set<Id>()
   for move in path {

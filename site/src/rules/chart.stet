@@ -17,6 +17,7 @@ pub type Chart {
   claim every position, verdict in @verdicts {
     if verdict is :unknown(limit) { is_beyond(limit, @game.value, position, @limits) }
   }
+  claim every question, verdict in @answers { question.has_answer(@game.value, verdict) }
   claim every method { identical(@game, old @game) and @limits == old @limits }
   // No verdict is ever forgotten or changed.
   claim every method {
@@ -48,6 +49,8 @@ pub fn Chart.survey(edit self, position: Position) -> Size {
 }
 
 pub fn Chart.answer(self, question: WhatIf) -> Verdict {
+  claim if succeeds { question.has_answer(@game.value, result) }
+
   @answers.get(question) else fail Unsearched { question }
 }
 

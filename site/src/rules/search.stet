@@ -7,7 +7,9 @@ import ./flags { Id }
 import ./game { Game }
 import ./play { Action, Position, after, has_won, is_possible, lies_in }
 
+part search_through
 part proofs/search
+part proofs/search_through
 
 // A search goes no further than `moves` from where it starts, and keeps at most about `positions`.
 pub data Limits { moves: Size, positions: Size = 4000 }
@@ -105,7 +107,11 @@ pub fn search(game: Game, from: Position, limits: Limits) -> Report {
     if has_won(game, position) {
       proof nearer_ones_are_done(game, queue, seen, arrivals, depths, next, limits.moves)
       proof no_win_is_nearer(game, from, depths, distance, limits.moves)
-      route = route_through(game, from, moves_to(arrivals, next))
+      route = route_along(game, game, none, from, moves_to(arrivals, next))
+      if not plays_to_a_win(game, from, route) {
+        panic("the search found a route that doesn't win")
+      }
+
       return Report { verdict: :winnable(route), work: queue.size }
     }
 
@@ -173,38 +179,6 @@ pub fn audit(game: Game) -> Verdict {
   search(game, play.opening(game), Limits { moves: 4000, positions: 4000 }).verdict
 }
 
-// Looks for a win that takes the door from the room of `from` to `to`. Until they've gone through,
-// the player only has the items and puzzles of `near`, which is `game` with some left out.
-pub fn search_through(game: Game, near: Game, from: Position, to: Id, positions: Size) -> Report {
-  var queue: List<(Position, Bool)> = [(gather(near, from), false)], seen = Set.of(queue)
-  var arrivals: List<Arrival?> = [none], next = 0
-  while next < queue.size {
-    (position, is_through) = queue[next]
-    if is_through and has_won(game, position) {
-      route = route_through(game, from, moves_to(arrivals, next))
-      return Report { verdict: :winnable(route), work: queue.size }
-    }
-
-    distance = arrivals[next]?.distance else 0
-    for move in moves(if is_through { game } else { near }, position) {
-      if move == :solve(game.goal) and not is_through { continue }
-      is_past = is_through or (position.room == from.room and move == :go(to))
-      reached = gather(if is_past { game } else { near }, after(game, position, move))
-      if not seen.add((reached, is_past)) { continue }
-      queue.push((reached, is_past))
-      arrivals.push(Arrival { from: next, by: move, distance: distance + 1 })
-    }
-
-    if queue.size > positions {
-      return Report { verdict: :unknown(:too_many_positions), work: queue.size }
-    }
-
-    next += 1
-  }
-
-  Report { verdict: :unwinnable(queue.size), work: queue.size }
-}
-
 // The position after picking up all that lies in the room.
 fn gather(game: Game, position: Position) -> Position {
   claim result == Position { ..position, found: result.found }
@@ -258,28 +232,38 @@ fn moves_to(arrivals: [Arrival?], end: Size) -> List<Action> {
   path.reversed()
 }
 
-// Turns the search's moves into a route that a player could follow, and checks it by playing it.
-fn route_through(game: Game, from: Position, path: [Action]) -> List<Action> {
-  claim wins(game, from, result) and count_moves(result) == count_moves(path)
+// Turns the search's moves into a route that a player could follow. Until they've been through the
+// door, if there is one, they only pick up the items of `near`.
+fn route_along(
+  game: Game,
+  near: Game,
+  door: (Id, Id)?,
+  from: Position,
+  path: [Action],
+) -> List<Action> {
+  claim count_moves(result) == count_moves(path)
 
   var wanted = Set<Id>()
   for move in path {
     if move is :solve(id) { wanted.extend(game.puzzles[id].needs) }
   }
 
-  var route = List<Action>(), position = from
+  var route = List<Action>(), position = from, is_through = false
   for move in path {
     for item in wanted {
-      if not is_possible(game, position, :pick_up(item)) { continue }
+      if not is_possible(if is_through { game } else { near }, position, :pick_up(item)) {
+        continue
+      }
+
       route.push(:pick_up(item))
       position = after(game, position, :pick_up(item))
     }
 
+    if door is some(ends) and is_crossing(ends, position, move) { is_through = true }
     route.push(move)
     position = after(game, position, move)
   }
 
-  if not plays_to_a_win(game, from, route) { panic("the search found a route that doesn't win") }
   route
 }
 

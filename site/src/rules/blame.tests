@@ -52,14 +52,23 @@ fn expect_fair_blame(game: Game, before: State, fatal: Action, cause: Cause, is_
       expect from == before.room and fatal == :go(to)
       ways = ways_to_prepare(game, before, to)
       expect (undone is none) == ways.is_empty()
+      expect referee.next(game, State { ..before, room: to }, :go(from)) is none
       errand = undone else return
       errands = Set.of(ways.flat_map(way => way)).keys()
       expect decides(errand, errands, done => ways.any(way => way.all(one => done.has(one))))
+
+      // If no win can do without some errand, then what's named is such a one.
+      essential = errands.filter(one => ways.all(way => way.has(one)))
+      expect is_cramped or essential.is_empty() or essential.has(errand)
     }
     :spent(puzzle, item, needed_for) => {
       expect fatal == :solve(puzzle) and game.puzzles[needed_for].needs.has(item)
       used = game.puzzles[puzzle].uses_up
       expect decides(item, used, kept => can_win(game, keeping(game, before, puzzle, kept)))
+      essential = used.filter(
+        one => not can_win(game, keeping(game, before, puzzle, used.filter(other => other != one)))
+      )
+      expect is_cramped or essential.is_empty() or essential.has(item)
 
       puzzles = game.puzzles.map((id, _) => Action.solve(id))
       expect subsets(used).any(

@@ -1,12 +1,18 @@
 // Works out why a player lost. The shortest way to a win can't tell what they needed from what only
 // made it shorter, so each suspect is taken away, to see whether the game could still be won.
 import ./chart { Chart, Unsearched }
+import ./fairness {
+  can_win_through, can_win_without, decides_the_game, explains, is_fair, is_lost_without, is_missed,
+  keeps_some, spending_one,
+}
 import ./flags { Flags, Id }
 import ./game { Game }
 import ./history { History }
-import ./play { Action, Position }
-import ./search { Verdict }
+import ./play { Action, Position, after, has_won, is_possible }
+import ./search { Verdict, can_win, wins, wins_through, wins_without }
 import ./what_if { WhatIf }
+
+part proofs/causes
 
 pub type Cause =
   // Solving a puzzle used up an item that a win needed for another.
@@ -23,6 +29,10 @@ pub type Cause =
 // Why a player could no longer win after `steps_taken` steps. If that takes a search that the chart
 // doesn't have yet, it fails with Unsearched, so that the caller can spread the searches over time.
 pub fn trace(chart: Chart, history: History, steps_taken: Size) -> Cause {
+  proved require identical(chart.game, history.game) and steps_taken <= history.steps.size
+  proved require not can_win(history.game.value, history.position_at(steps_taken))
+  claim if succeeds { explains(result, history, steps_taken) }
+
   if steps_taken == 0 { return :from_the_start }
   before = history.position_at(steps_taken - 1)
   some(:winnable(route)) = chart.verdict(before) else return :untraced
@@ -35,7 +45,18 @@ pub fn trace(chart: Chart, history: History, steps_taken: Size) -> Cause {
 }
 
 fn blame_door(chart: Chart, before: Position, to: Id) -> Cause? {
+  proved require can_win(chart.game.value, before)
+  proved require not can_win(chart.game.value, Position { ..before, room: to })
+  claim if succeeds and result is some(cause) {
+    is_fair(cause, chart.game.value, before, :did(:go(to)))
+  }
+
   game = chart.game.value
+  proof if has_won(game, before) {
+    prove wins(game, Position { ..before, room: to }, List<Action>())
+  }
+
+  proof nothing_beats_having_it_all(game, before, to)
   verdict = chart.answer(WhatIf { from: before, through: to })
   :winnable(route) = verdict else {
     is_hopeless = verdict is :unwinnable(_)
@@ -46,24 +67,43 @@ fn blame_door(chart: Chart, before: Position, to: Id) -> Cause? {
   errands = errands_before_door(route, before.room, to)
   all_errands =
     game.items.map((id, _) => Action.pick_up(id)) + game.puzzles.map((id, _) => Action.solve(id))
+  prove bars_every_errand(game, all_errands)
+  spare = all_errands.filter(errand => not errands.has(errand))
+  proof other_errands_can_be_barred(game, spare, (before.room, to), before, route)
   need = try find_need(
     errands,
     barred => chart.answer(WhatIf { from: before, barred, through: to }),
-    spare: all_errands.filter(errand => not errands.has(errand)),
+    spare: spare,
   )
+  prove every errand in all_errands { (spare + errands).has(errand) }
+  proof walking_is_no_help(game, need.spare + [need.thing], before, to)
+  prove can_win_through(game, need.spare, before, to)
+  prove if every one in spare + errands { one == need.thing or need.spare.has(one) } {
+    bars_every_errand(game, need.spare + [need.thing])
+  }
+
+  prove not can_win_through(game, need.spare + [need.thing], before, to)
   :no_way_back(before.room, to, need.thing)
 }
 
 // The best that anyone could hope for in a room. With nothing left to do, it's quick to search.
 fn with_all_but_the_goal(game: Game, room: Id) -> Position {
-  solved = Flags().plus_all(game.puzzles.keys().filter(id => id != game.goal))
-  Position { room, found: Flags().plus_all(game.items.keys()), spent: Flags(), solved }
+  Position { room, found: Flags.all(), spent: Flags(), solved: Flags.all_but(game.goal) }
 }
 
 // The route starts in `from`, and may come to `to` by other doors before it takes this one.
 fn errands_before_door(route: [Action], from: Id, to: Id) -> List<Action> {
+  claim every errand: Action {
+    result.has(errand) == is_done_before(route, from, (from, to), errand)
+  }
+
   var errands = List<Action>(), room = from
-  for action in route {
+  for at, action in route {
+    invariant every errand: Action {
+      is_done_before(route, from, (from, to), errand)
+        == (errands.has(errand) or is_done_before(route[at..], room, (from, to), errand))
+    }
+
     if action is :go(next) {
       if (room, next) == (from, to) { return errands }
       room = next
@@ -77,34 +117,112 @@ fn errands_before_door(route: [Action], from: Id, to: Id) -> List<Action> {
 
 // `route` is the shortest win from before the puzzle.
 fn blame_puzzle(chart: Chart, before: Position, puzzle: Id, route: [Action]) -> Cause? {
+  proved require can_win(chart.game.value, before)
+    and is_possible(chart.game.value, before, :solve(puzzle))
+  proved require not can_win(chart.game.value, after(chart.game.value, before, :solve(puzzle)))
+  claim if succeeds and result is some(cause) {
+    is_fair(cause, chart.game.value, before, :did(:solve(puzzle)))
+  }
+
   game = chart.game.value
   used = game.puzzles[puzzle].uses_up
-  lost = play.after(game, before, :solve(puzzle))
+  lost = after(game, before, :solve(puzzle))
   kept_all = Position { ..lost, spent: before.spent }
   need = try find_need(used, gone => chart.answer(WhatIf { from: spending(kept_all, gone) }))
   item = need.thing
-
-  users =
-    game.puzzles.filter((id, other) => other.needs.has(item) and not lost.solved.has(id)).keys()
-  if users.has(game.goal) { return :spent(puzzle, item, game.goal) }
-
-  // A shortcut may want the item too. So they keep no more than a win takes, and the puzzles on the
-  // shortest way go last in the list, to be taken away first.
   var from = spending(kept_all, need.spare)
-  for other in used {
-    poorer = spending(from, [other])
-    if other != item and chart.answer(WhatIf { from: poorer }) is :winnable(_) { from = poorer }
+  proof being_ahead_is_no_worse(game, kept_all, before)
+  proof if need.spare.is_empty() { being_ahead_is_no_worse(game, from, kept_all) }
+  prove can_win(game, from)
+  prove every lacking: List<Id> {
+    if lacking == need.spare + [item] and can_win(game, spending_one(from, item)) {
+      can_win(game, spending(kept_all, lacking))
+    }
+  } by {
+    being_ahead_is_no_worse(game, spending(kept_all, lacking), spending_one(from, item))
   }
 
-  user = try find_need(users.sorted_by(id => route.has(:solve(id))), barred => chart.answer(WhatIf {
+  proof if every one in used { one == item or need.spare.has(one) } {
+    being_ahead_is_no_worse(game, lost, spending_one(from, item))
+  }
+
+  prove is_lost_without(game, from, item)
+
+  users = users_of(game, lost, item)
+  if users.has(game.goal) {
+    proof the_goal_decides(game, from)
+    prove keeps_some(from, before, lost)
+    prove is_missed(game, before, puzzle, item, game.goal)
+    return :spent(puzzle, item, game.goal)
+  }
+
+  // A shortcut may want the item too. So they keep no more than a win takes.
+  for other in used {
+    invariant keeps_some(from, before, lost)
+      and can_win(game, from)
+      and is_lost_without(game, from, item)
+
+    poorer = spending(from, [other])
+    proof being_ahead_is_no_worse(game, spending_one(from, item), spending_one(poorer, item))
+    prove keeps_some(poorer, before, lost)
+    if other != item and can_still_win(chart, poorer) { from = poorer }
+  }
+
+  :spent(puzzle, item, try find_user(chart, from, item, route))
+}
+
+fn can_still_win(chart: Chart, from: Position) -> Bool {
+  claim if succeeds and result { can_win(chart.game.value, from) }
+
+  chart.answer(WhatIf { from }) is :winnable(_)
+}
+
+// The puzzles that have yet to be solved, and that need the item.
+fn users_of(game: Game, position: Position, item: Id) -> List<Id> {
+  claim every id: Id {
+    result.has(id)
+      == (game.puzzles.get(id) is some(user)
+        and user.needs.has(item)
+        and not position.solved.has(id))
+  }
+
+  game.puzzles.filter((id, user) => user.needs.has(item) and not position.solved.has(id)).keys()
+}
+
+// The puzzles on the shortest way go last in the list, to be taken away first.
+fn find_user(chart: Chart, from: Position, item: Id, shortest_way: [Action]) -> Id? {
+  spec game = chart.game.value
+  proved require can_win(game, from) and is_lost_without(game, from, item)
+  claim if succeeds and result is some(id) {
+    game.puzzles.get(id) is some(user)
+      and user.needs.has(item)
+      and decides_the_game(game, from, :solve(id))
+  }
+
+  users = users_of(chart.game.value, from, item).sorted_by(id => shortest_way.has(:solve(id)))
+  prove every id: Id { users.has(id) == users_of(game, from, item).has(id) }
+  need = try find_need(users.map(id => Action.solve(id)), barred => chart.answer(WhatIf {
     from,
-    barred: barred.map(id => Action.solve(id)),
+    barred,
   }))
 
-  :spent(puzzle, item, user.thing)
+  proof an_item_needs_a_user(game, need.spare + [need.thing], from, item)
+  prove can_win_without(game, need.spare, from)
+  prove if every id in users { need.thing == :solve(id) or need.spare.has(:solve(id)) } {
+    bars_every_user(game, need.spare + [need.thing], from, item)
+  }
+
+  prove not can_win_without(game, need.spare + [need.thing], from)
+  :solve(user) = need.thing else panic("each suspect is a puzzle")
+  user
 }
 
 fn spending(position: Position, items: [Id]) -> Position {
+  claim result == Position { ..position, spent: result.spent }
+  claim every id: Id {
+    result.spent.has(id) == (items.has(id) or position.spent.has(id))
+  }
+
   Position { ..position, spent: position.spent.plus_all(items) }
 }
 
@@ -118,6 +236,19 @@ fn find_need<T: Equal + Copy>(
   verdict_without: fn([T]) -> Verdict fails Unsearched,
   spare: [T] = [],
 ) -> Need<T>? {
+  claim if succeeds and result is some(need) {
+    suspects.has(need.thing)
+      and (every one in need.spare { spare.has(one) or suspects.has(one) })
+      and (need.spare.is_empty()
+        or identical(need.spare, spare)
+        or verdict_without(need.spare) returns :winnable(_))
+      and ((every one in spare + suspects { one == need.thing or need.spare.has(one) })
+        or any lacking: List<T> {
+          identical(lacking, need.spare + [need.thing])
+            and verdict_without(lacking) returns :unwinnable(_)
+        })
+  }
+
   if suspects is [only] { return Need { thing: only, spare } }
 
   // It's best to name something that no win can do without.

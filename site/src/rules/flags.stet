@@ -13,6 +13,18 @@ pub fn Flags.new() -> Flags {
   Flags {}
 }
 
+pub fn Flags.all() -> Flags {
+  claim every id: Id { result.has(id) }
+
+  Flags { bits: ~u64(0) }
+}
+
+pub fn Flags.all_but(id: Id) -> Flags {
+  claim every other: Id { result.has(other) == (other != id) }
+
+  Flags { bits: ~(u64(1) << id) }
+}
+
 pub fn Flags.has(self, id: Id) -> Bool { ((@bits >> id) & 1) == 1 }
 
 pub fn Flags.plus(self, id: Id) -> Flags {
@@ -32,4 +44,11 @@ pub fn Flags.plus_all(self, ids: [Id]) -> Flags {
 
 test "flags hold just the ids that were added" (ids: List<Id>, other: Id) {
   expect Flags().plus_all(ids).has(other) == ids.has(other)
+}
+
+test "a full set has every id, but for one that's left out" {
+  left_out = each(0..id_count)
+  for id in 0..id_count {
+    expect Flags.all().has(id) and Flags.all_but(left_out).has(id) == (id != left_out)
+  }
 }

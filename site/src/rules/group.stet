@@ -6,7 +6,7 @@ import ./mind { Temperament }
 import ./play
 import ./player { Player }
 import ./review { Review }
-import ./search { Limits, wins }
+import ./search { Limit, Limits, is_beyond, wins }
 
 pub table Standing | label: Str {
   won              | "Won"
@@ -24,6 +24,9 @@ pub type Group {
   // Everyone plays, and is judged by, the version that the group started on.
   claim every player in @players { identical(player.history.game, @chart.game) }
   claim every method { identical(@chart.game, old @chart.game) }
+  // Each review is of its own player.
+  claim @reviews.size == @players.size
+    and every i in 0..@players.size { @reviews[i].is_true_of(@players[i].history, @chart) }
 
 // Every group has the same mix of temperaments, so that groups can be compared.
 pub fn Group.new(take game: Game, size: Size, seed: Int, limits: Limits) -> Group {
@@ -89,6 +92,11 @@ pub fn Group.standing_at(self, index: Size, steps_taken: Size) -> Standing {
   // Nobody who has lost the game is passed off as merely stuck.
   claim if result is :moving | :stuck {
     any route: List<play.Action> { wins(started, there, route) }
+  }
+
+  // Once the searches have caught up, a player is only unknown if theirs came to a limit.
+  claim if result == :unknown and @is_reviewed() {
+    any limit: Limit { is_beyond(limit, started, there, @chart.limits) }
   }
 
   claim (result == :won) == play.has_won(started, there)

@@ -15,7 +15,10 @@ pub type Player {
   // The turns on which they found a room or an item, or solved a puzzle.
   progress_turns: List<Int> = [],
 }
-  claim every method { identical(@history.game, old @history.game) }
+  claim every method {
+    identical(@history.game, old @history.game)
+      and (old @history.steps).is_prefix_of(@history.steps)
+  }
 
 pub fn Player.new(
   take game: Frozen<Game>,

@@ -2,9 +2,11 @@
 // they lost the game. It can stop at any step, and carry on later.
 import ./causes { Cause }
 import ./chart { Chart }
-import ./play { Action }
+import ./fairness { explains }
+import ./history { History }
+import ./play { Action, Position }
 import ./player { Player }
-import ./search { Verdict }
+import ./search { Verdict, can_win }
 
 pub type Review {
   // How many of the player's positions have been searched. The opening is the first.
@@ -17,6 +19,18 @@ pub type Review {
   pub readonly waits: Map<Action, Int> = Map(),
 }
 
+// Whether all that the review says is true of this history, and the chart has what it has searched.
+pub spec fn Review.is_true_of(self, history: History, chart: Chart) -> Bool {
+  @searched <= history.steps.size + 1
+    and (every count in 0..@searched { chart.verdict(history.position_at(count)) is not none })
+    and (if @lost_after is some(count) {
+      count < @searched and not can_win(history.game.value, history.position_at(count))
+    })
+    and if @cause is some(cause) {
+      @lost_after is some(count) and explains(cause, history, count)
+    }
+}
+
 pub fn Review.new() -> Review { Review {} }
 
 pub fn Review.is_up_to_date(self, player: Player) -> Bool {
@@ -25,7 +39,13 @@ pub fn Review.is_up_to_date(self, player: Player) -> Bool {
 
 // Makes the next search, and returns how much work that took.
 pub fn Review.go_on(edit self, player: Player, edit chart: Chart) -> Size {
-  claim identical(chart.game, old chart.game)
+  proved require identical(chart.game, player.history.game) and @is_true_of(player.history, chart)
+  proved require not @is_up_to_date(player)
+  claim @is_true_of(player.history, chart)
+  claim identical(chart.game, old chart.game) and chart.limits == old chart.limits
+  claim every position: Position {
+    if (old chart).verdict(position) is not none { chart.verdict(position) is not none }
+  }
 
   if @lost_after is some(steps_taken) and @cause is none {
     @cause = causes.trace(chart, player.history, steps_taken) catch unsearched {

@@ -27,6 +27,10 @@ pub spec fn wins(game: Game, from: Position, route: [Action]) -> Bool {
   is_possible(game, from, action) and wins(game, after(game, from, action), route[1..])
 }
 
+pub spec fn can_win(game: Game, from: Position) -> Bool {
+  any route: List<Action> { wins(game, from, route) }
+}
+
 pub spec fn can_be_won(game: Game) -> Bool {
   any route: List<Action> { wins(game, play.opening(game), route) }
 }

@@ -1,9 +1,10 @@
 // What a group has shown about its version of the game: where players lose it for good, and where
 // they're only held up.
 import ./causes { Cause }
+import ./fairness { explains }
 import ./group { Group }
 import ./play { Action }
-import ./review
+import ./review { Review }
 
 pub data DeadEnd { key cause: Cause, players: List<Size> }
 
@@ -12,24 +13,78 @@ pub data Bottleneck { key action: Action, turns_lost: Int, players: List<Size> }
 
 // Those that have caught the most players come first.
 pub fn dead_ends(group: Group) -> List<DeadEnd> {
-  var victims = Map<Cause, List<Size>>()
-  for index in 0..group.players.size {
-    if cause_of_loss(group, index) is some(cause) { victims.get_or_insert(cause, []).push(index) }
+  // Each card has just the players who lost for its cause, and nobody's cause is left out.
+  claim every end in result {
+    not end.players.is_empty() and end.players == victims(group, end.cause, group.players.size)
   }
 
-  victims.map((cause, players) => DeadEnd { cause, players }).sorted_by(end => -end.players.size)
+  claim every index in 0..group.players.size {
+    if cause_of_loss(group, index) is some(cause) { result.any(end => end.cause == cause) }
+  }
+
+  var lost = Map<Cause, List<Size>>()
+  for index in 0..group.players.size {
+    invariant every cause, players in lost {
+      not players.is_empty() and players == victims(group, cause, index)
+    }
+
+    invariant every cause: Cause { lost.has(cause) or victims(group, cause, index).is_empty() }
+    invariant every earlier in 0..index {
+      if cause_of_loss(group, earlier) is some(cause) { lost.has(cause) }
+    }
+
+    if cause_of_loss(group, index) is some(cause) { lost.get_or_insert(cause, []).push(index) }
+  }
+
+  lost.map((cause, players) => DeadEnd { cause, players }).sorted_by(end => -end.players.size)
+}
+
+// Those of the first `count` players who have lost for this cause.
+spec fn victims(group: Group, cause: Cause, count: Int) -> [Int] {
+  require 0 <= count <= group.players.size
+
+  range_list(0, count).filter(index => cause_of_loss(group, index) == cause)
 }
 
 // It's none unless the player can no longer win, and their review has traced why.
 pub fn cause_of_loss(group: Group, index: Size) -> Cause? {
+  claim if result is some(cause) {
+    index < group.players.size
+      and group.reviews[index].lost_after is some(steps_taken)
+      and explains(cause, group.players[index].history, steps_taken)
+  }
+
   if group.standing(index) == :doomed { group.reviews[index].cause } else { none }
 }
 
 // Those that have cost the most turns come first.
 pub fn bottlenecks(group: Group) -> List<Bottleneck> {
+  // No stuck turn is dropped, counted twice, or put down to something else.
+  claim every found in result {
+    found.turns_lost == turns_waited(group.reviews, found.action)
+  }
+
+  claim every action: Action {
+    turns_waited(group.reviews, action) == 0 or result.any(found => found.action == action)
+  }
+
+  claim every i in 1..result.size { result[i - 1].turns_lost >= result[i].turns_lost }
+
   var found = Map<Action, Bottleneck>()
   for index, player_review in group.reviews {
+    invariant every action, bottleneck in found { bottleneck.action == action }
+    invariant every action: Action {
+      turns_lost(found, action) == turns_waited(group.reviews[..index], action)
+    }
+
     for action, turns in player_review.waits {
+      invariant every other, bottleneck in found { bottleneck.action == other }
+      invariant every other: Action {
+        turns_lost(found, other)
+          == turns_waited(group.reviews[..index], other)
+            + if _rest.has(other) { 0 } else { player_review.waits.get(other) else 0 }
+      }
+
       found.get_or_insert(action, Bottleneck {
         action,
         turns_lost: 0,
@@ -43,6 +98,14 @@ pub fn bottlenecks(group: Group) -> List<Bottleneck> {
   }
 
   found.values().sorted_by(bottleneck => -bottleneck.turns_lost)
+}
+
+spec fn turns_waited(reviews: [Review], action: Action) -> Int {
+  reviews.sum(one => one.waits.get(action) else 0)
+}
+
+spec fn turns_lost(found: Map<Action, Bottleneck>, action: Action) -> Int {
+  found.get(action)?.turns_lost else 0
 }
 
 // It's none unless the player is stuck, and can still win.

@@ -21,17 +21,55 @@ pub fn milestones(group: Group) -> List<Milestone> {
 
 // It's none if the group's version has no such puzzle.
 pub fn count_solved(group: Group, name: Str) -> Int? {
+  spec puzzles = group.chart.game.value.puzzles
+  claim (result is none) == every _, puzzle in puzzles { puzzle.name != name }
+  claim if result is some(count) {
+    any id, puzzle in puzzles {
+      puzzle.name == name
+        and count == group.players.count(player => player.position().solved.has(id))
+    }
+  }
+
   game = group.game()
   id = try game.puzzles.keys().first_where(id => game.puzzles[id].name == name)
   group.players.count(player => player.position().solved.has(id))
 }
 
 // It's rounded to the nearest whole number.
-pub fn percent(count: Int, size: Int) -> Int { (200 * count + size) / (2 * size) }
+pub fn percent(count: Int, size: Int) -> Int {
+  claim if 0 <= count <= size {
+    0 <= result <= 100 and -size < 2 * (result * size - 100 * count) <= size
+  }
+
+  (200 * count + size) / (2 * size)
+}
 
 // The middle one of the winners' turns, or the later of the middle two.
 pub fn typical_turns_to_win(group: Group) -> Int? {
+  spec times = group.players.filter(player => player.has_won()).map(player => player.turns_played())
+  claim (result is none) == times.is_empty()
+  claim if result is some(typical) {
+    times.has(typical)
+      and 2 * times.count(time => time < typical) <= times.size
+      and 2 * times.count(time => time > typical) < times.size
+  }
+
   turns =
     group.players.filter(player => player.has_won()).map(player => player.turns_played()).sorted()
+  proof if not turns.is_empty() { few_are_either_side(turns, turns.size / 2) }
   turns.get(turns.size / 2)
+}
+
+proof fn few_are_either_side(sorted: [Int], at: Int) {
+  require 0 <= at < sorted.size and every j in 0..sorted.size {
+    every i in 0..j { sorted[i] <= sorted[j] }
+  }
+
+  spec middle = sorted[at]
+  claim sorted.count(time => time < middle) <= at
+  claim sorted.count(time => time > middle) < sorted.size - at
+
+  prove sorted == sorted[..at] + sorted[at..] and sorted[at..].count(time => time < middle) == 0
+  prove sorted == sorted[..=at] + sorted[at + 1..]
+    and sorted[..=at].count(time => time > middle) == 0
 }

@@ -1,7 +1,7 @@
 // Games, positions and routes for the tests of the rules.
 import random
 import ./flags { Id }
-import ./game { Cell, Door, Game, Item, Puzzle, Room }
+import ./game { Cell, Clue, Door, Game, Item, Puzzle, Room, Visibility }
 import ./group { Group }
 import ./numbering
 import ./play { Action, Position }
@@ -87,6 +87,14 @@ pub fn some_ids(edit rng: random.Rng, chance: F64) -> List<Id> {
   }
 
   ids
+}
+
+// Hides some of the game's items and clues, so that its players get stuck.
+pub fn made_harder(game: Game, seed: Int) -> Game {
+  var rng = random.stream(seed, 1), harder = copy game
+  for _, edit item in harder.items { item.visibility = Visibility.all[rng.below(3)] }
+  for _, edit puzzle in harder.puzzles { puzzle.clue = Clue.all[rng.below(3)] }
+  harder
 }
 
 // Every position that a player could get to, for a test to start from.

@@ -1,0 +1,102 @@
+// Works out a group's figures again, from nothing but the events in its histories and the referee.
+import ./flags { Id }
+import ./game { Game }
+import ./group { Group, Standing }
+import ./play { Action }
+import ./player { Player }
+import ./referee { State }
+
+// README.md gives this number.
+const turns_until_stuck = 15
+
+// How a player stood at the end of a turn. `obstacle` is none unless they were stuck, with a win in
+// sight.
+pub data Turn { state: State, is_stuck: Bool, obstacle: Action? }
+
+pub fn turns_of(group: Group, player: Player) -> List<Turn> {
+  game = group.game()
+  var turns = List<Turn>(), state = referee.start(game), visited: List<Id> = [game.start], idle = 0
+  var obstacles = Map<State, Action?>()
+  for at, step in player.history.steps {
+    if step.event is :hinted(_) { continue }
+    idle += 1
+    if step.event is :did(action) {
+      state = referee.next(game, state, action) else panic("the history isn't legal")
+      if action is not :go(_) or not visited.has(state.room) { idle = 0 }
+      visited.push(state.room)
+    }
+
+    is_stuck = idle >= turns_until_stuck
+    if is_stuck and not obstacles.has(state) {
+      obstacles[state] = next_errand(group, state, player.history.position_at(at + 1))
+    }
+
+    turns.push(Turn { state, is_stuck, obstacle: if is_stuck { obstacles[state] } else { none } })
+  }
+
+  turns
+}
+
+// There may be several shortest ways, so this takes the chart's, once the referee has passed it.
+fn next_errand(group: Group, state: State, position: play.Position) -> Action? {
+  game = group.game()
+  fewest = try referee.moves_to_win(game, state)
+  if fewest > group.chart.limits.moves { return none }
+  some(:winnable(route)) = group.chart.verdict(position) else panic("the search missed a win")
+  expect referee.follow(game, state, route) is some(end) and referee.is_win(game, end)
+  expect route.count(action => action is not :pick_up(_)) == fewest
+  route.first_where(action => action is not :go(_))
+}
+
+// Each list has an entry for each player.
+pub type Recount { game: Game, stories: List<List<Turn>> }
+
+pub fn Recount.new(group: Group) -> Recount {
+  Recount { game: group.game(), stories: group.players.map(player => turns_of(group, player)) }
+}
+
+fn Recount.last_turns(self) -> List<Turn> {
+  unplayed = Turn { state: referee.start(@game), is_stuck: false, obstacle: none }
+  @stories.map(turns => turns.last() else unplayed)
+}
+
+pub fn Recount.turns_lost(self) -> Map<Action, Int> {
+  var lost = Map<Action, Int>()
+  for turn in @stories.flat_map(turns => turns) {
+    if turn.obstacle is some(action) { lost.get_or_insert(action, 0) += 1 }
+  }
+
+  lost
+}
+
+pub fn Recount.stuck_on(self, action: Action) -> List<Size> {
+  last = @last_turns()
+  List.filled_by(last.size, index => Size(index)).filter(index => last[index].obstacle == action)
+}
+
+pub fn Recount.solved(self, puzzle: Id) -> Int {
+  @last_turns().count(turn => turn.state.solved.has(puzzle))
+}
+
+// These are for a search that has room to finish.
+pub fn Recount.standings(self) -> List<Standing> {
+  @last_turns().map(turn => if referee.is_win(@game, turn.state) {
+    Standing.won
+  } else if not referee.can_win(@game, turn.state) {
+    :doomed
+  } else if turn.is_stuck {
+    :stuck
+  } else {
+    :moving
+  })
+}
+
+pub fn Recount.typical_win(self) -> Int? {
+  var times = @stories
+    .filter(turns => turns.any(turn => referee.is_win(@game, turn.state)))
+    .map(turns => Int(turns.size))
+    .sorted()
+  while times.size > 2 { times = times[1..times.size - 1] }
+
+  times.last()
+}

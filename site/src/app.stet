@@ -4,7 +4,9 @@ import widgets/tabs
 import widgets/toasts
 import widgets/tooltips
 import ./state/lab
+import ./state/register
 import ./state/screen { Screen }
+import ./state/workshop
 import ./views/compare { Compare }
 import ./views/crowd { Crowd }
 import ./views/design { Design }
@@ -12,6 +14,13 @@ import ./views/groups { Groups }
 import ./views/roster { Roster }
 import ./views/transport { Transport }
 import ./views/watch { Watch }
+
+// On every screen, the groups only change by one being sent in with the draft, or by a dismissal
+// that the makers have confirmed. So no edit, remedy or undo can touch them.
+claim before register.add(game, _) { identical(game, workshop.draft) }
+claim never uses register.add except [lab.send_group]
+claim before register.remove(_) { dialog.confirm returned true }
+claim before register.clear() { dialog.confirm returned true }
 
 view Page() {
   <div class="console dark">

@@ -23,14 +23,24 @@ pub type Group {
 }
   // Everyone plays, and is judged by, the version that the group started on.
   claim every player in @players { identical(player.history.game, @chart.game) }
-  claim every method { identical(@chart.game, old @chart.game) }
+  claim every method {
+    identical(@chart.game, old @chart.game) and carries_on(@players, old @players)
+  }
   // Each review is of its own player.
   claim @reviews.size == @players.size
     and every i in 0..@players.size { @reviews[i].is_true_of(@players[i].history, @chart) }
 
+// They're the same players, and their histories have only been added to.
+pub spec fn carries_on(players: [Player], earlier: [Player]) -> Bool {
+  players.size == earlier.size and every i in 0..players.size {
+    earlier[i].history.steps.is_prefix_of(players[i].history.steps)
+  }
+}
+
 // Every group has the same mix of temperaments, so that groups can be compared.
 pub fn Group.new(take game: Game, size: Size, seed: Int, limits: Limits) -> Group {
   claim identical(result.chart.game.value, old game) and result.players.size == size
+  claim every player in result.players { player.history.steps.is_empty() }
 
   shared = Frozen.of(game)
   var players = List<Player>()
@@ -62,6 +72,8 @@ pub fn Group.is_reviewed(self) -> Bool {
 
 // Searches until every history has been reviewed or the budget is spent, and returns what's left.
 pub fn Group.review(edit self, budget: Int) -> Int {
+  claim identical(@players, old @players)
+
   var left = budget
   for i, edit review in @reviews {
     while left > 0 and not review.is_up_to_date(@players[i]) {

@@ -12,6 +12,14 @@ pub data Plan is Json { number: u32, version: u32, size: GroupSize, game: Playab
 
 // A game that's the same as an earlier group's has that group's version number.
 pub fn next(earlier: [Plan], game: Playable, size: GroupSize) -> Plan {
+  claim identical(result.game, game) and result.size == size
+  claim every plan in earlier { plan.number < result.number }
+  claim if earlier.any(plan => plan.game == game) {
+    earlier.any(plan => plan.game == game and plan.version == result.version)
+  } else {
+    every plan in earlier { plan.version != result.version }
+  }
+
   number = (earlier.map(plan => plan.number).max() else 0) + 1
   new_version = (earlier.map(plan => plan.version).max() else 0) + 1
   version = earlier.first_where(plan => plan.game == game)?.version else new_version
@@ -21,7 +29,8 @@ pub fn next(earlier: [Plan], game: Playable, size: GroupSize) -> Plan {
 // Each group has its own luck. The seeds start at 2, whose crowd shows off both of the sample's
 // dead ends.
 pub fn Plan.start(self, limits: Limits) -> Group {
-  claim identical(result.chart.game.value, @game)
+  claim identical(result.chart.game.value, @game) and result.players.size == @size
+  claim every player in result.players { player.history.steps.is_empty() }
 
   Group(@game, @size, Int(@number) + 1, limits)
 }

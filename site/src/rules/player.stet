@@ -25,7 +25,7 @@ pub fn Player.new(
   temperament: Temperament,
   take rng: random.Rng,
 ) -> Player {
-  claim identical(result.history.game, old game)
+  claim identical(result.history.game, old game) and result.history.steps.is_empty()
 
   var mind = Mind(temperament, rng)
   mind.look_around(game.value, play.opening(game.value), 0)

@@ -3,17 +3,12 @@ import storage
 import widgets/dialog
 import ../rules/changes
 import ../rules/findings
-import ../rules/group { Group }
-import ../rules/plans { GroupSize, Plan }
+import ../rules/plans { GroupSize }
+import ../rules/runs { Run, follow, start_all, work_between_frames }
 import ../rules/search { Limits }
 import ./register
 import ./spotlight
 import ./workshop
-
-// The searches pause for the page to draw after about this many positions, and a group that's
-// hurried after this many turns.
-const work_between_frames = 3000
-const turns_between_frames = 20
 
 const usual_look_ahead: LookAhead = 40
 pub const furthest_look_ahead = 120
@@ -26,15 +21,12 @@ pub table Speed | label: Str | turn_ms: Int {
   fast          | "20×"      | 40
 }
 
-// A group from an earlier visit is hurried to its end, whatever the clock says.
-pub data Run { plan: Plan, group: Group, is_hurried: Bool }
-
 live saved_look_ahead =
   storage.slot("look-ahead", usual_look_ahead, on.outside_change: search_again())
 
 pub live look_ahead = @saved_look_ahead.value
 
-pub var runs: List<Run> = register.all.map(plan => start(plan))
+pub var runs: List<Run> = start_all(register.all, Limits { moves: @look_ahead })
 pub var is_paused = false
 pub var speed = Speed.normal
 var chosen_number: u32? = none
@@ -43,27 +35,19 @@ pub live watched = @runs.first_where(run => run.plan.number == @chosen_number) e
 pub live dead_ends = if @watched is some(run) { findings.dead_ends(run.group) } else { [] }
 pub live bottlenecks = if @watched is some(run) { findings.bottlenecks(run.group) } else { [] }
 pub live is_playing = @runs.any(run => run.group.is_playing())
-live is_busy = @runs.any(run => needs_work(run))
+live is_busy = @runs.any(run => run.needs_work())
 live latest_game = @runs.last()?.plan.game
+
+// There's a group for each plan in the register, and no other.
+tested claim @runs.map(run => run.plan) == register.all
 
 // What the next group will find different from the latest.
 pub live unplayed_changes = @latest_game.map(game => changes.between(game, workshop.draft)) else []
 
-fn start(take plan: Plan) -> Run {
-  var group = plan.start(Limits { moves: @look_ahead })
-  _ = group.review(work_between_frames)
-  is_hurried = register.all.last()?.number != plan.number
-  Run { plan, group, is_hurried }
-}
-
 // Makes the runs match the register, which another tab may have changed too.
 fn follow_register() {
   watched_plan = copy @watched?.plan
-  @runs.retain(run => register.all.has(run.plan))
-  for plan in register.all {
-    if not @runs.any(run => run.plan.number == plan.number) { @runs.push(start(plan)) }
-  }
-
+  follow(edit @runs, register.all, Limits { moves: @look_ahead })
   if @watched?.plan != watched_plan { spotlight.clear() }
 }
 
@@ -116,7 +100,7 @@ pub fn set_look_ahead(moves: LookAhead) {
 
 fn search_again() {
   moves = @look_ahead
-  for edit run in @runs { run.group.set_limits(Limits { moves }) }
+  for edit run in @runs { run.set_limits(Limits { moves }) }
   work_a_while()
 }
 
@@ -129,7 +113,7 @@ pub fn step() {
 fn play_turn() {
   if @is_busy { return }
   for index in 0..@runs.size {
-    if @runs[index].group.is_playing() { @runs[index].group.play_turn() }
+    if @runs[index].group.is_playing() { @runs[index].play_turn() }
   }
 
   work_a_while()
@@ -139,18 +123,8 @@ fn play_turn() {
 fn work_a_while() {
   var budget = work_between_frames
   for index in reverse 0..@runs.size {
-    if budget <= 0 or not needs_work(@runs[index]) { continue }
-    edit run = @runs[index]
-    if run.is_hurried and run.group.is_reviewed() {
-      for _ in 0..turns_between_frames { run.group.play_turn() }
-    }
-
-    budget = run.group.review(budget)
+    if budget > 0 and @runs[index].needs_work() { budget = @runs[index].work(budget) }
   }
-}
-
-fn needs_work(run: Run) -> Bool {
-  not run.group.is_reviewed() or (run.is_hurried and run.group.is_playing())
 }
 
 task keep_playing {

@@ -6,7 +6,8 @@ import ../rules/changes
 import ../rules/group { Standing }
 import ../rules/plans { Plan }
 import ../rules/progress { Milestone }
-import ../state/lab { Run }
+import ../rules/runs { Run }
+import ../state/lab
 import ./funnel { Funnel, color_of }
 
 data PuzzleRow is fields.Fields { name: Text, is_on_the_way: Bool }

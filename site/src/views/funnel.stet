@@ -1,6 +1,7 @@
 // A line for each group, which falls wherever its players stop getting further.
 import ../rules/progress { Milestone }
-import ../state/lab { Run }
+import ../rules/runs { Run }
+import ../state/lab
 import ./layout { Point }
 
 const width = 860.0

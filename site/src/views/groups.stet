@@ -3,7 +3,8 @@ import icons { Icon }
 import widgets/menus
 import ../rules/group { Group, Standing }
 import ../rules/plans { GroupSize }
-import ../state/lab { Run }
+import ../rules/runs { Run }
+import ../state/lab
 import ../state/register
 import ../state/screen
 import ../state/workshop

@@ -68,4 +68,7 @@ pub fn follow(edit runs: List<Run>, plans: [Plan], limits: Limits) {
     if runs.any(run => run.plan.number == plan.number) { continue }
     runs.push(Run(plan, limits, plans.last()?.number != plan.number))
   }
+
+  // A tab that was asleep can hear of several changes at once.
+  runs.sort_by(run => plans.find(run.plan) else panic("each run has its plan"))
 }

@@ -1,7 +1,10 @@
 // Steps and questions that the page's tests share.
 import json
-import test_tabs { BrowserTab, css, open_tab, role, wait }
+import test_tabs { BrowserTab, css, open_blank_tab, open_tab, role, wait }
 import ./rules/game { Game }
+import ./rules/group { Group }
+import ./rules/names
+import ./rules/plans { Plan }
 
 pub fn play_to_the_end(tab: BrowserTab) {
   tab.set_frame_rate(1)
@@ -41,4 +44,28 @@ pub fn play_through(game: Game) -> BrowserTab {
   tab.click("Map")
   play_to_the_end(tab)
   tab
+}
+
+// How the page saves these plans.
+pub fn register_of(plans: List<Plan>) -> Text { `{"plans":` + json.encode(plans) + "}" }
+
+// Opens the page as if it had saved this group, with its game for the draft. Nobody has moved yet.
+pub fn open_saved(plan: Plan) -> BrowserTab {
+  tab = open_blank_tab()
+  tab.visit("/")
+  tab.store(:local, "groups", register_of([plan]), is_heard: false)
+  tab.store(:local, "draft", `{"game":` + json.encode(plan.game) + "}", is_heard: false)
+  tab.reload()
+  tab.click("Pause")
+  tab
+}
+
+// The map has each of this group's players in their room, with their standing.
+pub fn expect_crowd(tab: BrowserTab, group: Group) {
+  expect tab.count(css(".walker")) == group.players.size
+  for index, player in group.players {
+    room = group.game().rooms[player.position().room]
+    label = "{names.of_player(index)}, {room.name}: {group.standing(index).label}"
+    expect tab.count(css(`.walker[aria-label="` + label + `"]`)) == 1
+  }
 }

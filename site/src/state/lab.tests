@@ -1,0 +1,134 @@
+// Works the page at random, beside a plain model of the draft and the groups.
+import random
+import test_tabs { BrowserTab, css, wait }
+import ../pages { expect_crowd, open_saved, register_of }
+import ../rules/game { Game }
+import ../rules/group { Group }
+import ../rules/plans { Plan }
+import ../rules/traps
+
+with test_tabs
+
+type Step = set_start | set_goal | remedy | undo | redo | send | play | dismiss | reload
+
+data Sent { plan: Plan, group: Group }
+
+type Model { draft: Game, sent: List<Sent>, undone: List<Game> = [], done: List<Game> = [] }
+
+fn started(plan: Plan) -> Sent { Sent { plan, group: plan.start(Limits { moves: 40 }) } }
+
+fn Model.revise(edit self, change: fn(edit Game)) {
+  @done.push(@draft)
+  @undone.clear()
+  change(edit @draft)
+}
+
+fn Model.take_step(edit self, tab: BrowserTab, step: Step) {
+  match step {
+    :set_start => {
+      @revise(game => game.start = 1 - game.start)
+      tab.click("Design")
+      tab.type("Players start in", @draft.rooms[@draft.start].name)
+    }
+    :set_goal => {
+      @revise(game => game.goal = 1 - game.goal)
+      tab.click("Design")
+      tab.type("And win by", @draft.puzzles[@draft.goal].name)
+    }
+    :remedy => if @draft.doors[1].is_one_way {
+      @revise(game => game.doors[1].is_one_way = false)
+      tab.click("Watch group 1")
+      tab.click(css(".dead-ends article:first-of-type footer button", text: "Make it two-way"))
+    }
+    :undo => if @done.pop() is some(earlier) {
+      @undone.push(replace(edit @draft, earlier))
+      tab.click("Undo")
+    }
+    :redo => if @undone.pop() is some(later) {
+      @done.push(replace(edit @draft, later))
+      tab.click("Redo")
+    }
+    :send => {
+      @sent.push(started(plans.next(@sent.map(one => one.plan), @draft, 20)))
+      tab.type("Group size", "20")
+      tab.click("Send in a new group")
+      tab.click("Pause")
+    }
+    :play => if @sent.any(one => one.group.is_playing()) {
+      for edit one in @sent { one.group.play_turn() }
+      tab.click("Play one turn")
+    }
+    :dismiss => if @sent.size > 2 {
+      number = @sent.remove(1).plan.number
+      tab.click("Compare")
+      tab.click("Dismiss group {number}")
+      tab.click("Dismiss")
+    }
+    :reload => if @sent.size > 1 {
+      @reload()
+      tab.reload()
+      tab.click("Pause")
+      wait(2s)
+    }
+  }
+
+  for edit one in @sent { _ = one.group.review(Int.max_value()) }
+}
+
+fn Model.reload(edit self) {
+  @done.clear()
+  @undone.clear()
+  latest = @sent.remove(@sent.size - 1)
+  for edit one in @sent {
+    while one.group.is_playing() { one.group.play_turn() }
+  }
+
+  @sent.push(started(latest.plan))
+}
+
+fn Model.expect_cards(self, tab: BrowserTab) {
+  expect tab.stored(:local, "groups") == register_of(@sent.map(one => one.plan))
+  expect tab.texts(css(".group small")) == @sent.flat_map(
+    one => [
+      "version {one.plan.version}",
+      "{one.group.players.count(player => player.has_won())} of {one.plan.size} won",
+      if one.group.is_playing() { "turn {one.group.turn()}" } else { Text("finished") },
+    ].list()
+  )
+}
+
+test "a new group gets the draft, and no edit, remedy or undo touches those sent before" {
+  set_time_limit(120s)
+  var rng = random.new(each(0..3))
+  first = plans.next([], traps.ferry(), 8)
+  var model = Model { draft: first.game, sent: [started(first)] }
+  tab = open_saved(first)
+
+  // The first group has to meet its dead end, for there to be a remedy.
+  for _ in 0..4 { model.take_step(tab, :play) }
+
+  var steps = Step.all + Step.all.filter(step => step is not :reload) + [:send, :undo, :play, :play]
+  rng.shuffle(edit steps)
+  for step in steps + [:send, :play] {
+    model.take_step(tab, step)
+    model.expect_cards(tab)
+  }
+
+  for one in model.sent {
+    tab.click("Watch group {one.plan.number}")
+    expect_crowd(tab, one.group)
+  }
+}
+
+test "a tab that hears of several changes at once keeps the groups in order" {
+  first = plans.next([], traps.ferry(), 4)
+  second = plans.next([first], traps.goat(), 4)
+  tab = open_saved(first)
+  tab.store(:local, "groups", register_of([first, second]))
+  wait(1s)
+  tab.click("Play one turn")
+  tab.store(:local, "groups", register_of([Plan { ..first, game: traps.marsh() }, second]))
+  wait(1s)
+  expect tab.texts(css(".group b")) == ["Group 1", "Group 2"]
+  expect tab.texts(css(".group .line:last-child small:last-child"))[1] == "turn 1"
+}

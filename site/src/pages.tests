@@ -49,12 +49,12 @@ pub fn play_through(game: Game) -> BrowserTab {
 // How the page saves these plans.
 pub fn register_of(plans: List<Plan>) -> Text { `{"plans":` + json.encode(plans) + "}" }
 
-// Opens the page as if it had saved this group, with its game for the draft. Nobody has moved yet.
-pub fn open_saved(plan: Plan) -> BrowserTab {
+// Opens the page as if it had saved these groups, with the first's game for the draft. Play is paused.
+pub fn open_saved(plans: List<Plan>) -> BrowserTab {
   tab = open_blank_tab()
   tab.visit("/")
-  tab.store(:local, "groups", register_of([plan]), is_heard: false)
-  tab.store(:local, "draft", `{"game":` + json.encode(plan.game) + "}", is_heard: false)
+  tab.store(:local, "groups", register_of(plans), is_heard: false)
+  tab.store(:local, "draft", `{"game":` + json.encode(plans[0].game) + "}", is_heard: false)
   tab.reload()
   tab.click("Pause")
   tab

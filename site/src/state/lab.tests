@@ -102,7 +102,7 @@ test "a new group gets the draft, and no edit, remedy or undo touches those sent
   var rng = random.new(each(0..3))
   first = plans.next([], traps.ferry(), 8)
   var model = Model { draft: first.game, sent: [started(first)] }
-  tab = open_saved(first)
+  tab = open_saved([first])
 
   // The first group has to meet its dead end, for there to be a remedy.
   for _ in 0..4 { model.take_step(tab, :play) }
@@ -123,7 +123,7 @@ test "a new group gets the draft, and no edit, remedy or undo touches those sent
 test "a tab that hears of several changes at once keeps the groups in order" {
   first = plans.next([], traps.ferry(), 4)
   second = plans.next([first], traps.goat(), 4)
-  tab = open_saved(first)
+  tab = open_saved([first])
   tab.store(:local, "groups", register_of([first, second]))
   wait(1s)
   tab.click("Play one turn")

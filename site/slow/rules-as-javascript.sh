@@ -1,0 +1,3 @@
+#!/bin/sh
+# Runs the rules' own tests as JavaScript, which is what the page runs. It takes about two minutes.
+cd "$(dirname "$0")/../.." && exec stet test --js site/src/rules

@@ -26,6 +26,8 @@ pub type Group {
   claim every method {
     identical(@chart.game, old @chart.game) and carries_on(@players, old @players)
   }
+  // Nothing else changes how far its searches look.
+  claim every method except [set_limits] { @chart.limits == old @chart.limits }
   // Each review is of its own player.
   claim @reviews.size == @players.size
     and every i in 0..@players.size { @reviews[i].is_true_of(@players[i].history, @chart) }
@@ -40,6 +42,7 @@ pub spec fn carries_on(players: [Player], earlier: [Player]) -> Bool {
 // Every group has the same mix of temperaments, so that groups can be compared.
 pub fn Group.new(take game: Game, size: Size, seed: Int, limits: Limits) -> Group {
   claim identical(result.chart.game.value, old game) and result.players.size == size
+  claim result.chart.limits == limits
   claim every player in result.players { player.history.steps.is_empty() }
 
   shared = Frozen.of(game)
@@ -86,6 +89,8 @@ pub fn Group.review(edit self, budget: Int) -> Int {
 
 // Forgets every verdict, so that the histories are reviewed again within the new limits.
 pub fn Group.set_limits(edit self, limits: Limits) {
+  claim @chart.limits == limits
+
   @chart = Chart(@chart.game, limits)
   @reviews.fill(Review())
 }

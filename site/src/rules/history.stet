@@ -47,12 +47,21 @@ pub fn History.new(take game: Frozen<Game>) -> History {
 
 // Where the player was after the first `count` steps.
 pub fn History.position_at(self, count: Size) -> Position {
+  claim if count == 0 { result == play.opening(@game.value) }
+  claim if count > 0 {
+    count <= @steps.size and result == @steps[count - 1].position
+  }
+
   position_after(@game.value, @steps, count)
 }
 
 pub fn History.turn_at(self, count: Size) -> Int { @steps[..count].last()?.turn else 0 }
 
-pub fn History.position(self) -> Position { @position_at(@steps.size) }
+pub fn History.position(self) -> Position {
+  claim result == (@steps.last()?.position else play.opening(@game.value))
+
+  @position_at(@steps.size)
+}
 
 pub fn can_happen(game: Game, position: Position, event: Event) -> Bool {
   match event {

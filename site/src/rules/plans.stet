@@ -30,6 +30,7 @@ pub fn next(earlier: [Plan], game: Playable, size: GroupSize) -> Plan {
 // dead ends.
 pub fn Plan.start(self, limits: Limits) -> Group {
   claim identical(result.chart.game.value, @game) and result.players.size == @size
+  claim result.chart.limits == limits
   claim every player in result.players { player.history.steps.is_empty() }
 
   Group(@game, @size, Int(@number) + 1, limits)

@@ -67,3 +67,9 @@ test "the search finds the shortest win through 64 rooms, items and puzzles" {
   expect count_moves(route) == referee.moves_to_win(game, referee.start(game))
   expect referee.follow(game, referee.start(game), route) is some(end) and end.solved.size == 64
 }
+
+test "a search stops at about 4,000 positions" {
+  game = fixtures.largest_game()
+  report = search(game, play.opening(game), Limits { moves: 120 })
+  expect report.verdict == :unknown(:too_many_positions) and 4000 < report.work < 4010
+}

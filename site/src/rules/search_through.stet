@@ -23,11 +23,11 @@ pub spec fn wins_through(
   if not is_possible(game, from, action) { return false }
   if is_barred(barred, action) or action == :solve(game.goal) { return false }
   next = after(game, from, action)
-  if is_crossing(door, from, action) { return wins(game, next, route[1..]) }
+  if (from.room, action) == (door.0, Action.go(door.1)) { return wins(game, next, route[1..]) }
   wins_through(game, barred, door, next, route[1..])
 }
 
-pub fn is_crossing(door: (Id, Id), position: Position, action: Action) -> Bool {
+fn is_crossing(door: (Id, Id), position: Position, action: Action) -> Bool {
   position.room == door.0 and action == :go(door.1)
 }
 

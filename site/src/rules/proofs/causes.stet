@@ -49,7 +49,7 @@ proof fn beyond_the_door(game: Game, door: (Id, Id), from: Position, route: List
 
   action = route.first() else return
   next = after(game, from, action)
-  if search.is_crossing(door, from, action) {
+  if from.room == door.0 and action == :go(door.1) {
     prove wins(game, next, route[1..])
     being_ahead_is_no_worse(game, with_all_but_the_goal(game, door.1), next)
   } else {
@@ -89,7 +89,7 @@ proof fn other_errands_can_be_barred(
   claim wins_through(game, barred, door, from, route)
 
   action = route.first() else return
-  if search.is_crossing(door, from, action) { return }
+  if from.room == door.0 and action == :go(door.1) { return }
   other_errands_can_be_barred(game, barred, door, after(game, from, action), route[1..])
 }
 
@@ -111,7 +111,7 @@ proof fn walking_changes_nothing(
 
   action = route.first() else return
   next = after(game, from, action)
-  if search.is_crossing(door, from, action) {
+  if from.room == door.0 and action == :go(door.1) {
     prove wins(game, next, route[1..])
   } else {
     walking_changes_nothing(game, barred, door, next, route[1..])

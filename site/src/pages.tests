@@ -49,7 +49,8 @@ pub fn play_through(game: Game) -> BrowserTab {
 // How the page saves these plans.
 pub fn register_of(plans: List<Plan>) -> Text { `{"plans":` + json.encode(plans) + "}" }
 
-// Opens the page as if it had saved these groups, with the first's game for the draft. Play is paused.
+// Opens the page as if it had saved these groups, with the first's game for the draft. Play is
+// paused.
 pub fn open_saved(plans: List<Plan>) -> BrowserTab {
   tab = open_blank_tab()
   tab.visit("/")

@@ -75,6 +75,8 @@ fn blame_door(chart: Chart, before: Position, to: Id) -> Cause? {
     barred => chart.answer(WhatIf { from: before, barred, through: to }),
     spare: spare,
   )
+
+  // Either a search has lost without these, or they're all the errands that there are.
   prove every errand in all_errands { (spare + errands).has(errand) }
   proof walking_is_no_help(game, need.spare + [need.thing], before, to)
   prove can_win_through(game, need.spare, before, to)
@@ -82,6 +84,7 @@ fn blame_door(chart: Chart, before: Position, to: Id) -> Cause? {
     bars_every_errand(game, need.spare + [need.thing])
   }
 
+  // So the errand that's named makes the difference.
   prove not can_win_through(game, need.spare + [need.thing], before, to)
   :no_way_back(before.room, to, need.thing)
 }
@@ -131,6 +134,8 @@ fn blame_puzzle(chart: Chart, before: Position, puzzle: Id, route: [Action]) -> 
   need = try find_need(used, gone => chart.answer(WhatIf { from: spending(kept_all, gone) }))
   item = need.thing
   var from = spending(kept_all, need.spare)
+
+  // They could still win from there, but not without the item as well.
   proof being_ahead_is_no_worse(game, kept_all, before)
   proof if need.spare.is_empty() { being_ahead_is_no_worse(game, from, kept_all) }
   prove can_win(game, from)
@@ -152,7 +157,6 @@ fn blame_puzzle(chart: Chart, before: Position, puzzle: Id, route: [Action]) -> 
   if users.has(game.goal) {
     proof the_goal_decides(game, from)
     prove keeps_some(from, before, lost)
-    prove is_missed(game, before, puzzle, item, game.goal)
     return :spent(puzzle, item, game.goal)
   }
 
@@ -206,12 +210,11 @@ fn find_user(chart: Chart, from: Position, item: Id, shortest_way: [Action]) -> 
     barred,
   }))
 
+  // Either a search has lost without these puzzles, or they're all that need the item.
   proof an_item_needs_a_user(game, need.spare + [need.thing], from, item)
   prove can_win_without(game, need.spare, from)
-  prove if every id in users { need.thing == :solve(id) or need.spare.has(:solve(id)) } {
-    bars_every_user(game, need.spare + [need.thing], from, item)
-  }
 
+  // So the puzzle that's named makes the difference.
   prove not can_win_without(game, need.spare + [need.thing], from)
   :solve(user) = need.thing else panic("each suspect is a puzzle")
   user

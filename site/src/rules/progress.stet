@@ -68,8 +68,4 @@ proof fn few_are_either_side(sorted: [Int], at: Int) {
   spec middle = sorted[at]
   claim sorted.count(time => time < middle) <= at
   claim sorted.count(time => time > middle) < sorted.size - at
-
-  prove sorted == sorted[..at] + sorted[at..] and sorted[at..].count(time => time < middle) == 0
-  prove sorted == sorted[..=at] + sorted[at + 1..]
-    and sorted[..=at].count(time => time > middle) == 0
 }

@@ -65,7 +65,8 @@ pub spec fn takes_at_least(game: Game, from: Position, moves: Int) -> Bool {
   }
 }
 
-// The search can't give up on this position, or name this limit, unless the game is that large.
+// Whether this limit really stands between the position and an answer. No win is in reach and
+// there's more beyond, or else there are more positions in reach than the search has room for.
 pub spec fn is_beyond(limit: Limit, game: Game, from: Position, limits: Limits) -> Bool {
   match limit {
     :too_far => takes_at_least(game, from, limits.moves + 1) and any end: Position {
@@ -84,6 +85,7 @@ pub data Report { verdict: Verdict, work: Size }
 // How the search first came to a position.
 data Arrival { from: Size, by: Action, distance: Size }
 
+// A route that it reports has been played through first.
 pub fn search(game: Game, from: Position, limits: Limits) -> Report {
   claim is_true_of(result.verdict, game, from)
   claim if result.verdict is :unknown(limit) { is_beyond(limit, game, from, limits) }
@@ -100,6 +102,8 @@ pub fn search(game: Game, from: Position, limits: Limits) -> Report {
     // Unless the limit has cut a move off, all that's one move from `queue[..next]` has been seen.
     invariant 0 <= next <= queue.size and seen.has(start) and is_all_queued(game, queue, seen)
     invariant is_cut_short or every i in 0..next { is_explored(game, seen, queue[i]) }
+
+    // The queue goes nearest first, and only a move from the furthest that's allowed is cut off.
     invariant is_in_step(queue, seen, arrivals, depths) and depths.get(start) == 0
     invariant is_chained(arrivals) and is_nearest_first(arrivals, next)
     invariant is_all_within(game, from, depths, limits.moves)

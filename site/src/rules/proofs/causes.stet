@@ -50,7 +50,6 @@ proof fn beyond_the_door(game: Game, door: (Id, Id), from: Position, route: List
   action = route.first() else return
   next = after(game, from, action)
   if from.room == door.0 and action == :go(door.1) {
-    prove wins(game, next, route[1..])
     being_ahead_is_no_worse(game, with_all_but_the_goal(game, door.1), next)
   } else {
     beyond_the_door(game, door, next, route[1..])
@@ -110,12 +109,8 @@ proof fn walking_changes_nothing(
   claim can_win(game, Position { ..from, room: door.1 })
 
   action = route.first() else return
-  next = after(game, from, action)
-  if from.room == door.0 and action == :go(door.1) {
-    prove wins(game, next, route[1..])
-  } else {
-    walking_changes_nothing(game, barred, door, next, route[1..])
-  }
+  if from.room == door.0 and action == :go(door.1) { return }
+  walking_changes_nothing(game, barred, door, after(game, from, action), route[1..])
 }
 
 proof fn walking_is_no_help(game: Game, barred: [Action], from: Position, to: Id) {
@@ -145,7 +140,6 @@ proof fn the_goal_decides(game: Game, from: Position) {
   claim decides_the_game(game, from, :solve(game.goal))
 
   spec nothing = List<Action>()
-  prove can_win_without(game, nothing, from)
   prove every route: List<Action> {
     not wins_without(game, nothing + [Action.solve(game.goal)], from, route)
   } by {

@@ -162,12 +162,6 @@ proof fn nearer_ones_are_done(
     and every i in 0..next { is_expanded(game, depths, queue[i], most) }
   require is_all_queued(game, queue, seen)
   claim is_expanded_below(game, depths, depth(arrivals[next]), most)
-
-  prove every position, moves in depths {
-    if moves < depth(arrivals[next]) { is_expanded(game, depths, position, most) }
-  } by {
-    if queue.find(position) is some(i) { prove i < next }
-  }
 }
 
 proof fn is_within_more(game: Game, from: Position, end: Position, few: Int, more: Int) {

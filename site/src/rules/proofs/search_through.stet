@@ -87,7 +87,6 @@ proof fn no_route_wins_through(
   action = route.first() else return
   if not is_possible(game, poor, action) { return }
   if not rich.1 and (is_barred(barred, action) or action == :solve(game.goal)) { return }
-  same_action(near, game, barred, poor, action)
   same_action(near, game, barred, rich.0, action)
   next = after(game, poor, action)
   if action is :pick_up(_) {

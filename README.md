@@ -28,34 +28,45 @@ The draft and the groups are kept in the browser. After a reload, the latest gro
 - A hint is put on an item or a puzzle, and the game words it. A stuck player who could do the hinted thing is told to, or is told the next step toward its room, and always follows. Hints don't lead through one-way doors. A hint that you put on a trap does lead into it.
 - The search looks 40 *moves* ahead, or from 0 to 120 if you choose. A move is a walk or a puzzle, and picking up is free. It also stops at about 4,000 positions, so in a large, open game players may stay unknown throughout. Unknown players count toward no dead end or bottleneck.
 - The brief says that a position that isn't unwinnable stays unknown. Here one where the search finds a win is called winnable, since that's what tells the merely stuck from the rest.
-- A dead end names the step that lost the game, and something whose lack cost it. What only shortens the way is never named. Where several things were needed, or any one of several would have done, it names one of them. If no preparation would have helped at a one-way door, it says that no win lies beyond it.
+- A dead end names the step that lost the game, and something whose lack cost it. What only shortens the way is never named. Where several things were needed, or any one of several would have done, it names one of them. If nothing that the player could still have done would have helped at a one-way door, it says that no win lies beyond it.
 - Telling what was missing takes more searches, each with something taken away. They look any number of moves ahead, but each stops at about 4,000 positions. If that keeps them from telling, the card names the step alone and says so. It then offers no remedy, except to make a one-way door two-way.
 - A bottleneck is the next thing on a stuck player's shortest way to a win. Puzzles are matched between versions by name.
 - A game has at most 64 rooms, 64 items and 64 puzzles, on a map of 8 by 8.
 
 ## The rules that it keeps
 
-These are proved for every game, of the code in site/src/rules. A proof says nothing about a call that panics or never ends.
+These are proved for every game, of the code in site/src/rules. A proof says nothing about a call that panics or never ends, or about what a view draws. An *errand* is picking up an item or solving a puzzle.
 
 1. **Every player's history is a legal sequence of actions under the version that they started.** Each action was possible where it was done, each position follows from the one before, and nothing changes a player's or a group's version (history.stet, group.stet).
-2. **Nobody is written off who could still win.** If a position is called unwinnable, then no sequence of actions of any length wins from it. That covers the search's shortcut of picking up all that it passes, its cache, and the standing that's worked out for each player (search.stet, chart.stet, group.stet).
-3. **Nobody who has lost is passed off as merely stuck.** A player is only called stuck or on their way if a winning route exists. That rule is checked on every call: the search plays its route through before reporting it, and panics if it doesn't win.
+2. **Nobody is written off who could still win.** If a position is called unwinnable, then no sequence of actions of any length wins from it. That covers the search's shortcut of picking up all that it passes, its cache, the standing that's worked out for each player, and Design's verdict (search.stet, chart.stet, group.stet).
+3. **Nobody who has lost is passed off as merely stuck.** A player is only called stuck or on their way if a winning route exists. That rule is checked on every call: the search plays its route through before reporting it, and panics if it doesn't win. It's proved that no win takes fewer moves than that route.
 4. **Hints name only actions that are possible at that moment.** A hint is either for something that the makers hinted, or a walk that the player can take straight back (hints.stet, history.stet).
 5. **No remedy on offer turns a draft that can be won into one that can't** (remedies.stet). For a move, that rests on the check in rule 3.
+6. **"Possible" and "won" mean what the first two points under "How a game works" say.** rulebook.stet states them again, and play.stet is proved to agree. It also proves that along any route only the goal wins, no item comes from nowhere or is dropped, a spent item solves nothing, and no errand is done twice.
+7. **A verdict is unknown only at a limit.** Either no win lies within the look-ahead and some position lies beyond it, or more positions lie within it than the search has room for. That holds for Design, and for every player once their group's searches have caught up (search.stet, group.stet). That they do catch up, and that they're given the slider's number and 4,000, is only tested.
+8. **A dead end is never blamed on something that only shortens the way** (fairness.stet, causes.stet, findings.stet). The step that a card names took each of its players from a position that could be won to one that can't. Whatever else it says is true of each of them:
+   - An errand that they had yet to do makes the difference. With some set of other errands left undone, they could have gone through the door and won with it, and not without it.
+   - An item that was used up makes the difference in the same way, and so does the puzzle that's said to need it.
+   - If it says that no win lies beyond a door, then no route from where they stood goes through that door and wins.
+
+   That they could have won rests on the check in rule 3, which the search through a door makes too. Where a shortcut and the long way each take an errand, either counts as making the difference. That a card prefers something that no win can do without, and that it names a cause whenever the searches can tell, are only tested.
+9. **A new group gets the draft, and no edit, remedy or undo changes a group that has been sent in.** On every screen, a group is only added with the draft as it is then, and only dismissed after a confirmation (app.stet). A group plays its plan's game, its histories are only ever added to, and it's left just as it was when others come and go (plans.stet, runs.stet). The rules in app.stet rest on Stet's experimental model of a page. That state/ saves each plan as it was given, and holds on to each group, is only tested.
+10. **The figures add up** (findings.stet, progress.stet). A dead end lists just the players who lost for its cause. A bottleneck's lost turns are the sum of its players' own, and the worst comes first. Under Compare, a count is of the players who solved the puzzle with that name, a percentage is the nearest whole one, and the typical win is the middle one. Which turns a player lost, and to what, is only tested.
 
 These are only tested:
 
-- **What "possible" and "won" mean.** The proofs take play.stet as the definition, and examples check it.
-- **That the search gives an answer when it should.** One that always said unknown would satisfy the proofs. On small random games it's compared with trying everything, for its verdict, its shortest route and its limit.
-- **The findings:** the cause of each dead end, the bottlenecks, the comparisons, and that a remedy is offered when it should be. On small random games, what each dead end is blamed on and which moves are offered are compared with trying everything.
-- **The players' behavior,** including that they get hints when they're stuck, and that those lead to the right room.
-- **The page:** that it shows what the rules worked out, that a new group gets the draft, and editing, undo, saving and files.
+- **The findings,** where the rules above stop. On drawn games, what each dead end is blamed on and which moves are offered are compared with trying everything. The bottlenecks, the standings and Compare's figures are recounted from the players' histories.
+- **The players' behavior,** including when they're stuck, that they then get hints, and that those lead to the right room.
+- **The page:** that it shows what the rules worked out, and editing, undo, saving and files. One test edits, undoes, sends groups and reloads at random, beside a model of the draft and the groups.
+- **That the page's JavaScript does what was proved.** The proofs are of the Stet code, and the rules' tests run natively. agreement.tests plays drawn games both ways, and compares the players, cards and figures. `site/slow/rules-as-javascript.sh` runs the rules' own tests as JavaScript. It takes about two minutes, so the gate leaves it out: run it after changing the rules or the compiler.
+
+The tests that try everything go by referee.tests, which shares no rules with play.stet. Most drawn games have four or five rooms, with ids from all over 0 to 63, and a few have 64 of everything.
 
 ## The code
 
 | In site/src | What it has |
 |-|-|
-| rules/ | The game, the search, the players and the findings, with no vars or views |
+| rules/ | The game, the search, the players and the findings, with no vars or views. The lemmas are in rules/proofs |
 | state/ | The draft, the groups and their clock, and what's selected |
 | views/ | The screens and their parts, each with its styles and page tests |
 
@@ -66,4 +77,4 @@ The page uses Stet's look, tabs, dialog, toasts, tooltips, menus, combobox, uplo
 - extra/diff_view compares text, and the changes between versions are told as sentences.
 - extra/panes and widgets/shortcuts: the side panel has one useful width, and there are no shortcuts.
 
-Don't write `optional == some(:case)` in this code. In the page's JavaScript, Stet 56 finds that true for other cases too. Use `is`, or leave out the `some`.
+Don't write `optional == some(:case)` in this code. In the page's JavaScript, Stet 56 finds that true for other cases too. Use `is`, or leave out the `some`. A script in site/test looks for it.

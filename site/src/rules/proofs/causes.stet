@@ -50,6 +50,8 @@ proof fn beyond_the_door(game: Game, door: (Id, Id), from: Position, route: List
   action = route.first() else return
   next = after(game, from, action)
   if from.room == door.0 and action == :go(door.1) {
+    // The rest of the route wins from just beyond the door.
+    prove wins(game, next, route[1..])
     being_ahead_is_no_worse(game, with_all_but_the_goal(game, door.1), next)
   } else {
     beyond_the_door(game, door, next, route[1..])

@@ -58,7 +58,7 @@ These are only tested:
 - **The findings,** where the rules above stop. On drawn games, what each dead end is blamed on and which moves are offered are compared with trying everything. The bottlenecks, the standings and Compare's figures are recounted from the players' histories.
 - **The players' behavior,** including when they're stuck, that they then get hints, and that those lead to the right room.
 - **The page:** that it shows what the rules worked out, and editing, undo, saving and files. One test edits, undoes, sends groups and reloads at random, beside a model of the draft and the groups.
-- **That the page's JavaScript does what was proved.** The proofs are of the Stet code, and the rules' tests run natively. agreement.tests plays drawn games both ways, and compares the players, cards and figures. `site/slow/rules-as-javascript.sh` runs the rules' own tests as JavaScript. It takes about two minutes, so the gate leaves it out: run it after changing the rules or the compiler.
+- **That the page's JavaScript does what was proved.** The proofs are of the Stet code, and the rules' tests run natively. agreement.tests plays drawn games both ways, and compares the players, cards and figures. `site/slow/rules-as-javascript.sh` runs the rules' own tests as JavaScript. It takes a minute or two, so the gate leaves it out: run it after changing the rules or the compiler.
 
 The tests that try everything go by referee.tests, which shares no rules with play.stet. Most drawn games have four or five rooms, with ids from all over 0 to 63, and a few have 64 of everything.
 

@@ -26,3 +26,36 @@ test "an edit in a tab that was asleep doesn't erase what another tab has made" 
   tab.type("And win by", "Buy the rum")
   expect saved_title(tab) == "An hour’s work" and tab.is_visible("2 changes for the next group")
 }
+
+// Each way that the page has of saving the draft.
+type Saving = revise | name | go_on_naming | refused_name | undo | redo | switch_games
+
+fn save_by(tab: BrowserTab, saving: Saving) {
+  match saving {
+    :revise => tab.type("Players start in", "Jetty")
+    :name | :go_on_naming => tab.type("Title", "Stale")
+    :refused_name => tab.type("Title", "")
+    :undo => tab.click("Undo")
+    :redo => tab.click("Redo")
+    :switch_games => {
+      tab.click("New game")
+      tab.click("Switch")
+    }
+  }
+}
+
+test "nothing that a tab does replaces a draft that it hasn't shown" {
+  saving = each(Saving.all)
+  tab = open_design()
+  for room in ["Tavern", "Chapel"] { tab.type("Players start in", room) }
+  tab.click("Undo")
+  if saving is :go_on_naming | :refused_name { tab.type("Title", "St") }
+
+  miss_another_tabs_work(tab)
+  theirs = tab.stored(:local, "draft")
+  save_by(tab, saving)
+  wait(1s)
+  expect tab.stored(:local, "draft") == theirs and tab.count(css(".group")) == 1
+  expect tab.texts(css(".stage h2")) == ["An hour’s work"]
+  expect tab.is_disabled("Undo") and tab.is_disabled("Redo")
+}

@@ -27,20 +27,17 @@ pub fn open(part: Part) { @chosen = part }
 pub fn add_room(cell: Cell) {
   id = edits.free_id(workshop.draft.rooms) else return say_full("rooms")
   beside: Id? = if @current is :room(room) { room } else { none }
-  workshop.revise(game => edits.add_room(edit game, id, cell, beside))
-  open_to_name(:room(id))
+  if workshop.revise(game => edits.add_room(edit game, id, cell, beside)) { open_to_name(:room(id)) }
 }
 
 pub fn add_item(room: Id) {
   id = edits.free_id(workshop.draft.items) else return say_full("items")
-  workshop.revise(game => edits.add_item(edit game, id, room))
-  open_to_name(:item(id))
+  if workshop.revise(game => edits.add_item(edit game, id, room)) { open_to_name(:item(id)) }
 }
 
 pub fn add_puzzle(room: Id) {
   id = edits.free_id(workshop.draft.puzzles) else return say_full("puzzles")
-  workshop.revise(game => edits.add_puzzle(edit game, id, room))
-  open_to_name(:puzzle(id))
+  if workshop.revise(game => edits.add_puzzle(edit game, id, room)) { open_to_name(:puzzle(id)) }
 }
 
 // The new part's name is selected, so that typing replaces it.

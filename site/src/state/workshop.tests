@@ -33,7 +33,7 @@ type Saving = revise | name | go_on_naming | refused_name | undo | redo | switch
 fn save_by(tab: BrowserTab, saving: Saving) {
   match saving {
     :revise => tab.type("Players start in", "Jetty")
-    :name | :go_on_naming => tab.type("Title", "Stale")
+    :name | :go_on_naming => tab.press_in("Title", "x")
     :refused_name => tab.type("Title", "")
     :undo => tab.click("Undo")
     :redo => tab.click("Redo")
@@ -58,4 +58,16 @@ test "nothing that a tab does replaces a draft that it hasn't shown" {
   expect tab.stored(:local, "draft") == theirs and tab.count(css(".group")) == 1
   expect tab.texts(css(".stage h2")) == ["An hour’s work"]
   expect tab.is_disabled("Undo") and tab.is_disabled("Redo")
+}
+
+test "an edit that couldn't be saved isn't taken for another tab's" {
+  tab = open_design()
+  tab.type("Players start in", "Tavern")
+  tab.set_storage_full(true)
+  tab.type("Players start in", "Chapel")
+  tab.type("Title", "Lights Out")
+  expect tab.is_visible("2 changes for the next group")
+  tab.click("Undo")
+  tab.click("Undo")
+  expect tab.value("Title") == "The Last Light" and tab.is_visible("1 change for the next group")
 }

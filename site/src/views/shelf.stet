@@ -53,7 +53,7 @@ fn switch_to(game: Playable, sends_group: Bool = true) {
     return
   }
 
-  workshop.revise(draft => draft = game)
+  if not workshop.revise(draft => draft = game) { return }
   selection.open(:whole_game)
   lab.dismiss_all()
   if sends_group { lab.send_group(register.usual_group_size) }

@@ -1,5 +1,6 @@
 import test_tabs { css, open_tab, wait }
-import ../pages { audit, open_design, tally }
+import ../pages { audit, open_design, open_saved, register_of, tally }
+import ../rules/traps
 
 with test_tabs
 
@@ -61,4 +62,15 @@ test "editing and new groups still work when the browser's storage is full" {
   tab.type("And win by", "Buy the rum")
   tab.click("Send in a new group")
   expect tab.texts(css(".group small"))[3] == "version 2"
+}
+
+test "a dismissal doesn't take a newer group that has been given the same number" {
+  first = plans.next([], traps.ferry(), 4)
+  tab = open_saved([first])
+  tab.click("Compare")
+  tab.click("Dismiss group 1")
+  theirs = register_of([plans.next([], traps.goat(), 4)])
+  tab.store(:local, "groups", theirs, is_heard: false)
+  tab.click("Dismiss")
+  expect tab.stored(:local, "groups") == theirs
 }

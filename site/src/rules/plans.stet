@@ -26,6 +26,14 @@ pub fn next(earlier: [Plan], game: Playable, size: GroupSize) -> Plan {
   Plan { number, version, size, game }
 }
 
+pub fn without(plans: [Plan], dismissed: Plan) -> List<Plan> {
+  // No other group goes with it.
+  claim every plan in plans { plan == dismissed or result.has(plan) }
+  claim every plan in result { plans.has(plan) and plan != dismissed }
+
+  plans.filter(plan => plan.number != dismissed.number)
+}
+
 // Each group has its own luck. The seeds start at 2, whose crowd shows off both of the sample's
 // dead ends.
 pub fn Plan.start(self, limits: Limits) -> Group {

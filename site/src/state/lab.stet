@@ -3,7 +3,7 @@ import storage
 import widgets/dialog
 import ../rules/changes
 import ../rules/findings
-import ../rules/plans { GroupSize }
+import ../rules/plans { GroupSize, Plan }
 import ../rules/runs { Run, follow, start_all, work_between_frames }
 import ../rules/search { Limits }
 import ./register
@@ -65,10 +65,10 @@ pub fn send_group(size: GroupSize) {
   @is_paused = false
 }
 
-pub fn dismiss(number: u32) {
+pub fn dismiss(take plan: Plan) {
   detail = "Its results will be gone. The game that you’re working on stays as it is."
   if not await dialog.confirm(
-    "Dismiss group {number}?",
+    "Dismiss group {plan.number}?",
     detail: detail,
     accept: "Dismiss",
     is_destructive: true,
@@ -76,7 +76,7 @@ pub fn dismiss(number: u32) {
     return
   }
 
-  register.remove(number)
+  register.remove(plan)
 }
 
 pub fn dismiss_all() {

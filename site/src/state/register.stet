@@ -20,8 +20,8 @@ pub fn add(game: Playable, size: GroupSize) {
   @saved.change(it => it.plans.push(plans.next(it.plans, game, size)))
 }
 
-pub fn remove(number: u32) {
-  @saved.change(it => it.plans.retain(plan => plan.number != number))
+pub fn remove(plan: Plan) {
+  @saved.change(it => it.plans = plans.without(it.plans, plan))
 }
 
 pub fn clear() { @saved.set(Register { plans: [] }) }

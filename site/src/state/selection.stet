@@ -27,7 +27,9 @@ pub fn open(part: Part) { @chosen = part }
 pub fn add_room(cell: Cell) {
   id = edits.free_id(workshop.draft.rooms) else return say_full("rooms")
   beside: Id? = if @current is :room(room) { room } else { none }
-  if workshop.revise(game => edits.add_room(edit game, id, cell, beside)) { open_to_name(:room(id)) }
+  if workshop.revise(game => edits.add_room(edit game, id, cell, beside)) {
+    open_to_name(:room(id))
+  }
 }
 
 pub fn add_item(room: Id) {

@@ -85,7 +85,7 @@ view Summary(run: Run, earlier: Plan?) {
         class="ghost icon small"
         aria-label="Dismiss group {run.plan.number}"
         data-tip="Dismiss this group"
-        on.click={await lab.dismiss(run.plan.number)}
+        on.click={await lab.dismiss(run.plan)}
       >
         <Icon name={icons.trash_2}/>
       </button>

@@ -27,11 +27,11 @@ pub fn next(earlier: [Plan], game: Playable, size: GroupSize) -> Plan {
 }
 
 pub fn without(plans: [Plan], dismissed: Plan) -> List<Plan> {
-  // No other group goes with it.
+  // No other group goes with it, though another tab may have given one its number.
   claim every plan in plans { plan == dismissed or result.has(plan) }
   claim every plan in result { plans.has(plan) and plan != dismissed }
 
-  plans.filter(plan => plan.number != dismissed.number)
+  plans.filter(plan => plan != dismissed)
 }
 
 // Each group has its own luck. The seeds start at 2, whose crowd shows off both of the sample's

@@ -71,3 +71,11 @@ test "an edit that couldn't be saved isn't taken for another tab's" {
   tab.click("Undo")
   expect tab.value("Title") == "The Last Light" and tab.is_visible("1 change for the next group")
 }
+
+test "a name that's refused leaves nothing to redo" {
+  tab = open_design()
+  tab.press_in("Edit Tower", "enter")
+  tab.type("Name", "jetty")
+  expect tab.is_visible("Another room is called “jetty”.")
+  expect tab.is_disabled("Redo") and tab.is_disabled("Undo")
+}

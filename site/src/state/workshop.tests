@@ -1,4 +1,5 @@
 import json
+import random
 import test_tabs { BrowserTab, css, wait }
 import ../pages { open_design }
 
@@ -78,4 +79,41 @@ test "a name that's refused leaves nothing to redo" {
   tab.type("Name", "jetty")
   expect tab.is_visible("Another room is called “jetty”.")
   expect tab.is_disabled("Redo") and tab.is_disabled("Undo")
+}
+
+type Naming = rename | same_name | too_long | undo | redo
+
+test "undo and redo go through just the names that were finished" {
+  set_time_limit(120s)
+  var steps = Naming.all.list() + Naming.all + [:rename, :undo]
+  random.new(each(0..3)).shuffle(edit steps)
+  tab = open_design()
+  var titles: List<Text> = ["The Last Light"], at = 0
+  for i, step in steps {
+    match step {
+      :rename => {
+        titles = titles[..=at] + ["No. {i}"]
+        at += 1
+        tab.type("Title", titles[at])
+      }
+      :same_name => tab.type("Title", titles[at])
+      :too_long => {
+        tab.type("Title", "A")
+        tab.paste("Title", "a".repeat(flaws.longest_name))
+      }
+      :undo => if at > 0 {
+        at -= 1
+        tab.click("Undo")
+      }
+      :redo => if at + 1 < titles.size {
+        at += 1
+        tab.click("Redo")
+      }
+    }
+
+    expect tab.texts(css(".stage h2")) == [titles[at]]
+    expect tab.is_disabled("Undo") == (at == 0)
+      and tab.is_disabled("Redo") == (at + 1 == titles.size)
+    tab.focus("Players start in")
+  }
 }

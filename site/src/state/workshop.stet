@@ -17,62 +17,52 @@ live saved =
 pub live draft = @saved.value.game
 var history = undo.History<Playable>.new(max_steps: 200)
 
-// Whether the latest step in the history is a name that's still being typed.
-var is_typing = false
+// The draft as it was before the name that's being typed, which joins the history once it's
+// finished.
+var before_typing: Playable? = none
+live has_typed = @before_typing is some(before) and before != @draft
 
-pub live can_undo = @history.can_undo()
-pub live can_redo = @history.can_redo()
+pub live can_undo = @has_typed or @history.can_undo()
+pub live can_redo = not @has_typed and @history.can_redo()
 
 const missed_a_save = "Another tab had changed the draft, so that wasn’t done. This is the latest."
 
 // An edit that would leave a flaw is refused, and the makers are told why. Then it returns false.
 pub fn revise(change: fn(edit Game)) -> ignorable Bool {
   finish_typing()
-  :refused(reason) = try_to_revise(change) else return true
-  toasts.show(reason, kind: :error)
-  false
+  refusal = retype(change)
+  finish_typing()
+  if refusal is some(reason) { toasts.show(reason, kind: :error) }
+  refusal is none
 }
 
 // Each keystroke takes the place of the one before, so that a whole name is one step to undo. It
 // returns the reason, if the name is refused.
 pub fn retype(change: fn(edit Game)) -> Text? {
-  if @is_typing and not step_back() { return missed_a_save }
-  outcome = try_to_revise(change)
-  @is_typing = outcome is :made
-  if outcome is :refused(reason) { reason } else { none }
-}
-
-pub fn finish_typing() { @is_typing = false }
-
-type Outcome = made | no_change | refused(reason: Text)
-
-fn try_to_revise(change: fn(edit Game)) -> Outcome {
-  before = copy @draft
+  before: Playable = copy (@before_typing else @draft)
   var revised: Game = copy before
   change(edit revised)
-  if flaws.first_flaw(revised) is some(flaw) { return :refused(flaw) }
-  if not save(revised) { return :refused(missed_a_save) }
-  if @draft == before { return :no_change }
-  @history.record(before)
-  :made
+  flaw = flaws.first_flaw(revised)
+  if flaw is not none { revised = before }
+  if not save(revised) { return missed_a_save }
+  @before_typing = before
+  flaw
+}
+
+pub fn finish_typing() {
+  if @before_typing.take() is some(before) and before != @draft { @history.record(before) }
 }
 
 pub fn undo_edit() {
-  if not step_back() { toasts.show(missed_a_save, kind: :error) }
-}
-
-fn step_back() -> Bool {
   finish_typing()
   var game: Playable = copy @draft
-  @history.undo(edit game)
-  save(game)
+  if @history.undo(edit game) and not save(game) { toasts.show(missed_a_save, kind: :error) }
 }
 
 pub fn redo_edit() {
   finish_typing()
   var game: Playable = copy @draft
-  @history.redo(edit game)
-  if not save(game) { toasts.show(missed_a_save, kind: :error) }
+  if @history.redo(edit game) and not save(game) { toasts.show(missed_a_save, kind: :error) }
 }
 
 // A tab that's asleep misses what another saves. If this one has, it takes up that draft instead,
@@ -90,6 +80,6 @@ fn save(take game: Playable) -> Bool {
 }
 
 fn forget_history() {
-  finish_typing()
+  @before_typing = none
   @history.clear()
 }

@@ -195,3 +195,8 @@ test "no win lies beyond a pit, however much there is to do before it" {
   expect blames(game).has("It’s one way, and no win lies beyond it.")
   expect not blames(game).has("It’s one way, but the search couldn’t tell what was missing.")
 }
+
+test "a loss that the search had no room to trace doesn't send the makers to the look-ahead" {
+  expect blames(traps.attic(), moves: 120)
+    .has("Just before, the search ran out of room, so the mistake may have come earlier.")
+}

@@ -9,6 +9,7 @@ import ./play { Action }
 import ./referee { State, all_actions, can_win }
 import ./search { Limits }
 import ./traps
+import ./words
 
 fn subsets<T: Copy>(things: [T]) -> List<List<T>> {
   var all: List<List<T>> = [[]]
@@ -125,4 +126,24 @@ test "a search that's short of room may name less, but nothing wrong" (seed: Int
   group.set_limits(Limits { moves: 40, positions: 5 + Int(room) % 20 })
   _ = group.review(Int.max_value())
   expect_fair_review(game, group, is_cramped: true)
+}
+
+test "a card speaks of the look-ahead just when that's what hid the mistake" (seed: Int, size: u8) {
+  set_time_limit(120s)
+  game = traps.random_trap(seed)
+
+  // Of each pair of limits, one is far more than a game of five rooms could reach.
+  for limits in [
+    Limits { moves: Int(size) % 6 },
+    Limits { moves: 4000, positions: Int(size) % 12 },
+  ] {
+    var group = finished_group(game, 8, seed)
+    group.set_limits(limits)
+    _ = group.review(Int.max_value())
+    for end in findings.dead_ends(group) {
+      is_untraced = words.cause_title(game, end.cause) == "Cause not found"
+      expect words.cause_detail(game, end.cause).contains("ahead")
+        == (is_untraced and limits.moves < 4000)
+    }
+  }
 }

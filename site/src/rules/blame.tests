@@ -87,7 +87,7 @@ fn expect_fair_blame(game: Game, before: State, fatal: Action, cause: Cause, is_
     }
     :unexplained_puzzle(puzzle) => expect is_cramped and fatal == :solve(puzzle)
     :unexplained_door(from, to) => expect is_cramped and from == before.room and fatal == :go(to)
-    :untraced => expect is_cramped
+    :untraced(limit) => expect is_cramped and limit is :too_many_positions
     :from_the_start => panic("this game can be won")
   }
 }

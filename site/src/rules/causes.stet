@@ -9,7 +9,7 @@ import ./flags { Flags, Id }
 import ./game { Game }
 import ./history { History }
 import ./play { Action, Position, after, has_won, is_possible }
-import ./search { Verdict, can_win, wins, wins_through, wins_without }
+import ./search { Limit, Verdict, can_win, is_beyond, wins, wins_through, wins_without }
 import ./what_if { WhatIf }
 
 part proofs/causes
@@ -23,8 +23,8 @@ pub type Cause =
   | unexplained_puzzle(puzzle: Id)
   | unexplained_door(from: Id, to: Id)
   | from_the_start
-  // The position before was unknown, so the mistake may have come earlier.
-  | untraced
+  // This limit left the position before unknown, so the mistake may have come earlier.
+  | untraced(Limit)
 
 // Why a player could no longer win after `steps_taken` steps. If that takes a search that the chart
 // doesn't have yet, it fails with Unsearched, so that the caller can spread the searches over time.
@@ -32,10 +32,16 @@ pub fn trace(chart: Chart, history: History, steps_taken: Size) -> Cause {
   proved require identical(chart.game, history.game) and steps_taken <= history.steps.size
   proved require not can_win(history.game.value, history.position_at(steps_taken))
   claim if succeeds { explains(result, history, steps_taken) }
+  claim if succeeds and result is :untraced(limit) {
+    steps_taken > 0
+      and is_beyond(limit, chart.game.value, history.position_at(steps_taken - 1), chart.limits)
+  }
 
   if steps_taken == 0 { return :from_the_start }
   before = history.position_at(steps_taken - 1)
-  some(:winnable(route)) = chart.verdict(before) else return :untraced
+  verdict = chart.verdict(before) else panic("a history is searched in order")
+  if verdict is :unknown(limit) { return :untraced(limit) }
+  :winnable(route) = verdict else panic("this is the first position that's known to be lost")
   match history.steps[steps_taken - 1].event {
     :did(:go(to)) => blame_door(chart, before, to) else :unexplained_door(before.room, to)
     :did(:solve(puzzle)) =>
@@ -48,7 +54,7 @@ fn blame_door(chart: Chart, before: Position, to: Id) -> Cause? {
   proved require can_win(chart.game.value, before)
   proved require not can_win(chart.game.value, Position { ..before, room: to })
   claim if succeeds and result is some(cause) {
-    is_fair(cause, chart.game.value, before, :did(:go(to)))
+    cause is not :untraced(_) and is_fair(cause, chart.game.value, before, :did(:go(to)))
   }
 
   game = chart.game.value
@@ -124,7 +130,7 @@ fn blame_puzzle(chart: Chart, before: Position, puzzle: Id, route: [Action]) -> 
     and is_possible(chart.game.value, before, :solve(puzzle))
   proved require not can_win(chart.game.value, after(chart.game.value, before, :solve(puzzle)))
   claim if succeeds and result is some(cause) {
-    is_fair(cause, chart.game.value, before, :did(:solve(puzzle)))
+    cause is not :untraced(_) and is_fair(cause, chart.game.value, before, :did(:solve(puzzle)))
   }
 
   game = chart.game.value

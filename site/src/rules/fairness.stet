@@ -61,7 +61,7 @@ pub spec fn is_missed(game: Game, before: Position, puzzle: Id, item: Id, user: 
 
 // Whether a card tells the truth about a step that left the game unwinnable.
 pub spec fn is_fair(cause: Cause, game: Game, before: Position, event: Event) -> Bool {
-  if cause is :untraced { return true }
+  if cause is :untraced(_) { return true }
   can_win(game, before) and match cause {
     :spent(puzzle, item, user) =>
       event == :did(:solve(puzzle)) and is_missed(game, before, puzzle, item, user)
@@ -73,7 +73,7 @@ pub spec fn is_fair(cause: Cause, game: Game, before: Position, event: Event) ->
       }
     :unexplained_puzzle(puzzle) => event == :did(:solve(puzzle))
     :unexplained_door(from, to) => from == before.room and event == :did(:go(to))
-    :from_the_start | :untraced => false
+    :from_the_start | :untraced(_) => false
   }
 }
 

@@ -85,7 +85,7 @@ test "a game that can't be won at all is lost from the start" {
 
 test "a mistake isn't named when the search couldn't see a win just before it" {
   group = finished_group(sample.last_light(), 40, moves: 8)
-  expect dead_ends(group).map(end => end.cause) == [:untraced]
+  expect dead_ends(group).map(end => end.cause) == [:untraced(:too_far)]
 }
 
 test "every doomed player is in one dead end, and every stuck one at one bottleneck" (

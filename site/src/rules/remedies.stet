@@ -25,7 +25,7 @@ pub fn for_dead_end(cause: Cause) -> List<Remedy> {
       :open_both_ways(from, to),
     ]
     :no_way_back(from, to, _) | :unexplained_door(from, to) => [:open_both_ways(from, to)]
-    :unexplained_puzzle(_) | :from_the_start | :untraced => []
+    :unexplained_puzzle(_) | :from_the_start | :untraced(_) => []
   }
 }
 

@@ -60,7 +60,7 @@ pub fn cause_title(game: Game, cause: Cause) -> Text {
     :no_way_back(from, to, _) | :unexplained_door(from, to) =>
       "{room(game, from)} → {room(game, to)}"
     :from_the_start => "Lost from the start"
-    :untraced => "Cause not found"
+    :untraced(_) => "Cause not found"
   }
 }
 
@@ -73,7 +73,9 @@ pub fn cause_detail(game: Game, cause: Cause) -> Text {
     :unexplained_puzzle(_) => "It loses the game, but the search couldn’t tell what was missing."
     :unexplained_door(_, _) => "It’s one way, but the search couldn’t tell what was missing."
     :from_the_start => "No sequence of actions wins this version."
-    :untraced =>
-      "Just before, the search saw no win either. Look further ahead to find the mistake."
+    :untraced(:too_far) =>
+      "Just before, the search saw no win either. Looking further ahead may find the mistake."
+    :untraced(:too_many_positions) =>
+      "Just before, the search ran out of room, so the mistake may have come earlier."
   }
 }

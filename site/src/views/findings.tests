@@ -177,7 +177,8 @@ test "where the search can't tell what was missing, the fatal step is named alon
   // Those who cross with one of the two are unknown, until they've played with enough of the toys.
   expect tab.texts(css(".dead-ends h3")) == ["Cause not found", "Feed the goat", "Camp → Valley"]
   expect tab.texts(css(".dead-ends strong")) == ["16 players", "11 players", "10 players"]
-  expect tab.texts(css(".dead-ends p"))[1..] == [
+  expect tab.texts(css(".dead-ends p")) == [
+    "Just before, the search ran out of room, so the mistake may have come earlier.",
     "It loses the game, but the search couldn’t tell what was missing.",
     "It’s one way, but the search couldn’t tell what was missing.",
   ]

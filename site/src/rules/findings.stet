@@ -5,6 +5,7 @@ import ./fairness { explains }
 import ./group { Group }
 import ./play { Action }
 import ./review { Review }
+import ./search { can_win }
 
 pub data DeadEnd { key cause: Cause, players: List<Size> }
 
@@ -55,6 +56,20 @@ pub fn cause_of_loss(group: Group, index: Size) -> Cause? {
   }
 
   if group.standing(index) == :doomed { group.reviews[index].cause } else { none }
+}
+
+// How many steps the player had taken when they lost the game. It's none if that isn't known.
+pub fn moment_of_loss(group: Group, index: Size) -> Size? {
+  require index < group.players.size
+  spec history = group.players[index].history
+
+  // No step is blamed unless it took them from a position that could be won to one that can't.
+  claim if result is some(count) {
+    not can_win(history.game.value, history.position_at(count))
+      and (count == 0 or can_win(history.game.value, history.position_at(count - 1)))
+  }
+
+  group.reviews[index].lost_after
 }
 
 // Those that have cost the most turns come first.

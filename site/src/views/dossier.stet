@@ -134,6 +134,8 @@ view Timeline(group: Group, index: Size, shown: Size) {
 }
 
 view Diary(group: Group, index: Size, shown: Size) {
+  live lost_at = findings.moment_of_loss(group, index)
+
   history = group.players[index].history
 
   <ol class="diary" aria-label="History, latest first">
@@ -142,7 +144,7 @@ view Diary(group: Group, index: Size, shown: Size) {
       <li
         class.did={step.event is :did(_)}
         class.hinted={step.event is :hinted(_)}
-        class.fatal={group.reviews[index].lost_after == at + 1}
+        class.fatal={@lost_at == at + 1}
       >
         <small>"{step.turn}"</small>
         <Icon name={event_icon(step.event)}/>

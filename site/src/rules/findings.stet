@@ -69,6 +69,7 @@ pub fn moment_of_loss(group: Group, index: Size) -> Size? {
       and (count == 0 or can_win(history.game.value, history.position_at(count - 1)))
   }
 
+  if (try group.reviews[index].cause) is :untraced(_) { return none }
   group.reviews[index].lost_after
 }
 

@@ -123,7 +123,11 @@ view Timeline(group: Group, index: Size, shown: Size) {
           disabled={shown == steps_taken}
           on.click={spotlight.rewind_to(steps_taken)}
         >
-          "Rewind to the loss"
+          if findings.moment_of_loss(group, index) is none {
+            "Rewind to the first sign"
+          } else {
+            "Rewind to the loss"
+          }
         </button>
       }
       <button class="small" disabled={spotlight.rewound_to is none} on.click={spotlight.catch_up()}>

@@ -200,3 +200,21 @@ test "a loss that the search had no room to trace doesn't send the makers to the
   expect blames(traps.attic(), moves: 120)
     .has("Just before, the search ran out of room, so the mistake may have come earlier.")
 }
+
+// The hole drops into the middle of a tunnel. Three moves reach all of it from there, but not from
+// its ends.
+fn tunnel() -> Game {
+  traps.game_of(
+    ["Camp", "West end", "West", "Middle", "East", "East end"],
+    List.filled_by(4, i => Door { from: i + 1, to: i + 2 })
+      + [Door { from: 0, to: 3, is_one_way: true }],
+    [],
+    [Puzzle { name: "Strike camp", room: 0, clue: :obscure }],
+  )
+}
+
+test "a dead end keeps the players who wander on to where the search can't finish" {
+  group = finished_group(tunnel(), 40, moves: 3)
+  expect group.standings().has(:unknown)
+  expect dead_ends(group).map(end => end.players) == [players_where(group, end => end.room != 0)]
+}

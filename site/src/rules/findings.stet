@@ -55,6 +55,14 @@ pub fn cause_of_loss(group: Group, index: Size) -> Cause? {
       and explains(cause, group.players[index].history, steps_taken)
   }
 
+  // Once the searches have caught up, nobody who was ever found lost goes without a cause.
+  claim if result is none and group.is_reviewed() {
+    every count in 0..=group.players[index].history.steps.size {
+      group.chart.verdict(group.players[index].history.position_at(count))
+        is not some(:unwinnable(_))
+    }
+  }
+
   if group.standing(index) == :doomed { group.reviews[index].cause } else { none }
 }
 

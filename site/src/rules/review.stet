@@ -25,6 +25,10 @@ pub spec fn Review.is_true_of(self, history: History, chart: Chart) -> Bool {
     and (every count in 0..@searched { chart.verdict(history.position_at(count)) is not none })
     and (if @lost_after is some(count) {
       count < @searched and not can_win(history.game.value, history.position_at(count))
+    } else {
+      every count in 0..@searched {
+        chart.verdict(history.position_at(count)) is not some(:unwinnable(_))
+      }
     })
     and if @cause is some(cause) {
       @lost_after is some(count) and explains(cause, history, count)
@@ -44,7 +48,9 @@ pub fn Review.go_on(edit self, player: Player, edit chart: Chart) -> Size {
   claim @is_true_of(player.history, chart)
   claim identical(chart.game, old chart.game) and chart.limits == old chart.limits
   claim every position: Position {
-    if (old chart).verdict(position) is not none { chart.verdict(position) is not none }
+    if (old chart).verdict(position) is not none {
+      chart.verdict(position) == (old chart).verdict(position)
+    }
   }
 
   if @lost_after is some(steps_taken) and @cause is none {

@@ -47,7 +47,8 @@ spec fn victims(group: Group, cause: Cause, count: Int) -> [Int] {
   range_list(0, count).filter(index => cause_of_loss(group, index) == cause)
 }
 
-// It's none unless the player can no longer win, and their review has traced why.
+// It's none until the player has been found lost, and their review has traced why. It stays if they
+// walk on to where the search can't finish, and so are unknown again.
 pub fn cause_of_loss(group: Group, index: Size) -> Cause? {
   claim if result is some(cause) {
     index < group.players.size
@@ -63,7 +64,7 @@ pub fn cause_of_loss(group: Group, index: Size) -> Cause? {
     }
   }
 
-  if group.standing(index) == :doomed { group.reviews[index].cause } else { none }
+  group.reviews[index].cause
 }
 
 // How many steps the player had taken when they lost the game. It's none if that isn't known.

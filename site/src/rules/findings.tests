@@ -88,7 +88,7 @@ test "a mistake isn't named when the search couldn't see a win just before it" {
   expect dead_ends(group).map(end => end.cause) == [:untraced(:too_far)]
 }
 
-test "every doomed player is in one dead end, and every stuck one at one bottleneck" (
+test "everyone who was ever doomed is in one dead end, and every stuck one at one bottleneck" (
   seed: Int,
   moves: u8,
 ) {
@@ -96,7 +96,9 @@ test "every doomed player is in one dead end, and every stuck one at one bottlen
   doomed = dead_ends(group).flat_map(end => end.players)
   stuck = bottlenecks(group).flat_map(found => found.players)
   for index, standing in group.standings() {
-    expect doomed.count(other => other == index) == if standing == :doomed { 1 } else { 0 }
+    steps = group.players[index].history.steps.size
+    was_doomed = List.filled_by(steps + 1, count => group.standing_at(index, count)).has(:doomed)
+    expect doomed.count(other => other == index) == if was_doomed { 1 } else { 0 }
     expect stuck.count(other => other == index) == if standing == :stuck { 1 } else { 0 }
   }
 }

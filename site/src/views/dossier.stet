@@ -16,6 +16,7 @@ pub view Dossier(group: Group, index: Size) {
   live shown = min(spotlight.rewound_to else @last_step, @last_step)
   live position = group.players[index].history.position_at(@shown)
   live standing = group.standing_at(index, @shown)
+  live has_lost = group.reviews[index].lost_after is some(steps_taken) and steps_taken <= @shown
   live held = @game.items.filter((id, _) => @position.holds(id)).map((_, item) => item.name)
 
   player = group.players[index]
@@ -39,7 +40,7 @@ pub view Dossier(group: Group, index: Size) {
         moves={group.chart.limits.moves}
       />
     }
-    if @standing == :doomed and findings.cause_of_loss(group, index) is some(cause) {
+    if @has_lost and findings.cause_of_loss(group, index) is some(cause) {
       <p>
         <b>"{words.cause_title(@game.value, cause)}. "</b>{words.cause_detail(@game.value, cause)}
       </p>

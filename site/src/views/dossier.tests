@@ -17,7 +17,7 @@ test "a doomed player can be rewound to the step that lost the game" {
   expect tab.attribute(css(".followed"), "aria-label") == "Bram, Boathouse: Can no longer win"
 
   tab.type("Rewind", "38")
-  expect tab.texts(css(".verdict h3")) == ["On their way"]
+  expect tab.texts(css(".verdict :is(h3, p)")) == ["On their way"]
   tab.click(css(".verdict summary"))
   expect tab.texts(css(".verdict li"))[..3]
     == ["go to Jetty", "solve “Rig the rowboat”", "go to Island Beach"]

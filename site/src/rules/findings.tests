@@ -220,3 +220,33 @@ test "a dead end keeps the players who wander on to where the search can't finis
   expect group.standings().has(:unknown)
   expect dead_ends(group).map(end => end.players) == [players_where(group, end => end.room != 0)]
 }
+
+// The ferry leads to the castle, for a player who hasn't spent the coin. So does the gate.
+fn castle() -> Game {
+  (camp, island, keep) = (0, 1, 2)
+  traps.game_of(
+    ["Camp", "Island", "Castle"],
+    [
+      Door { from: camp, to: keep, opened_by: 0 },
+      Door { from: camp, to: island, is_one_way: true },
+      Door { from: island, to: keep, opened_by: 1 },
+    ],
+    [Item { name: "coin", room: camp }],
+    [
+      Puzzle { name: "Force the gate", room: camp, clue: :obscure },
+      Puzzle { name: "Pay the guard", room: island, needs: [0] },
+      Puzzle { name: "Buy a pie", room: camp, needs: [0], uses_up: [0] },
+      Puzzle { name: "Meet the queen", room: keep },
+    ],
+  )
+}
+
+test "a card doesn't say that no win lies beyond a door that others have won by" {
+  group = finished_group(castle(), 40)
+  expect group.players.any(player => player.has_won() and player.position().solved.has(1))
+  texts = cards(group).map(card => card.0)
+  expect not texts.has("It’s one way, and no win lies beyond it.")
+  expect texts.has(
+    "It’s one way, and nothing that they could still have done would have won beyond it."
+  )
+}

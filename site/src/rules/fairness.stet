@@ -3,11 +3,20 @@ import ./causes { Cause }
 import ./flags { Id }
 import ./game { Game }
 import ./history { Event, History }
-import ./play { Action, Position, after }
+import ./play { Action, Position, after, has_won }
 import ./search { can_win, wins_through, wins_without }
 
 pub spec fn can_win_through(game: Game, barred: [Action], from: Position, to: Id) -> Bool {
   any route: List<Action> { wins_through(game, barred, (from.room, to), from, route) }
+}
+
+// Nobody can win by way of this door, whatever they have or have done.
+pub spec fn leads_to_no_win(game: Game, from: Id, to: Id) -> Bool {
+  every anyone: Position {
+    if anyone.room == from and not has_won(game, anyone) {
+      not can_win_through(game, [], anyone, to)
+    }
+  }
 }
 
 // With some other errands left undone, this one makes the difference between winning and losing. A
@@ -69,7 +78,7 @@ pub spec fn is_fair(cause: Cause, game: Game, before: Position, event: Event) ->
       and event == :did(:go(to))
       and match undone {
         some(errand) => decides_the_crossing(game, before, to, errand)
-        none => not can_win_through(game, [], before, to)
+        none => leads_to_no_win(game, from, to)
       }
     :unexplained_puzzle(puzzle) => event == :did(:solve(puzzle))
     :unexplained_door(from, to) => from == before.room and event == :did(:go(to))

@@ -47,6 +47,18 @@ fn ways_to_prepare(game: Game, from: State, to: Id) -> List<List<Action>> {
   ways
 }
 
+// Whether anyone who plays the game could take this door and win.
+fn is_way_to_a_win(game: Game, from: Id, to: Id) -> Bool {
+  fixtures.reachable(game)
+    .map(position => referee.state_of(position))
+    .any(
+      state => state.room == from
+        and not referee.is_win(game, state)
+        and referee.next(game, state, :go(to)) is some(beyond)
+        and can_win(game, beyond)
+    )
+}
+
 fn expect_fair_blame(game: Game, before: State, fatal: Action, cause: Cause, is_cramped: Bool) {
   match cause {
     :no_way_back(from, to, undone) => {
@@ -54,13 +66,21 @@ fn expect_fair_blame(game: Game, before: State, fatal: Action, cause: Cause, is_
       ways = ways_to_prepare(game, before, to)
       expect (undone is none) == ways.is_empty()
       expect referee.next(game, State { ..before, room: to }, :go(from)) is none
-      errand = undone else return
+      errand = undone else {
+        expect not is_way_to_a_win(game, from, to)
+        return
+      }
+
       errands = Set.of(ways.flat_map(way => way)).keys()
       expect decides(errand, errands, done => ways.any(way => way.all(one => done.has(one))))
 
       // If no win can do without some errand, then what's named is such a one.
       essential = errands.filter(one => ways.all(way => way.has(one)))
       expect is_cramped or essential.is_empty() or essential.has(errand)
+    }
+    :past_helping(from, to) => {
+      expect from == before.room and fatal == :go(to)
+      expect ways_to_prepare(game, before, to).is_empty()
     }
     :spent(puzzle, item, needed_for) => {
       expect fatal == :solve(puzzle) and game.puzzles[needed_for].needs.has(item)

@@ -3,7 +3,7 @@
 import ./chart { Chart, Unsearched }
 import ./fairness {
   can_win_through, can_win_without, decides_the_game, explains, is_fair, is_lost_without, is_missed,
-  keeps_some, spending_one,
+  keeps_some, leads_to_no_win, spending_one,
 }
 import ./flags { Flags, Id }
 import ./game { Game }
@@ -17,8 +17,11 @@ part proofs/causes
 pub type Cause =
   // Solving a puzzle used up an item that a win needed for another.
   | spent(puzzle: Id, item: Id, needed_for: Id)
-  // They went through a one-way door, before doing something that a win beyond it needed.
+  // They went through a one-way door, before doing something that a win beyond it needed. If that's
+  // none, nobody can win beyond it.
   | no_way_back(from: Id, to: Id, undone: Action?)
+  // Nothing that they could still have done would have won beyond the door, though others may.
+  | past_helping(from: Id, to: Id)
   // This step lost the game, but the search ran out of room before it could tell what was missing.
   | unexplained_puzzle(puzzle: Id)
   | unexplained_door(from: Id, to: Id)
@@ -58,16 +61,14 @@ fn blame_door(chart: Chart, before: Position, to: Id) -> Cause? {
   }
 
   game = chart.game.value
-  proof if has_won(game, before) {
-    prove wins(game, Position { ..before, room: to }, List<Action>())
-  }
-
-  proof nothing_beats_having_it_all(game, before, to)
+  proof nothing_beats_having_it_all(game, before.room, to)
   verdict = chart.answer(WhatIf { from: before, through: to })
   :winnable(route) = verdict else {
-    is_hopeless = verdict is :unwinnable(_)
-      or chart.answer(WhatIf { from: with_all_but_the_goal(game, to) }) is :unwinnable(_)
-    return if is_hopeless { :no_way_back(before.room, to, none) } else { none }
+    if chart.answer(WhatIf { from: with_all_but_the_goal(game, to) }) is :unwinnable(_) {
+      return :no_way_back(before.room, to, none)
+    }
+
+    return if verdict is :unwinnable(_) { :past_helping(before.room, to) } else { none }
   }
 
   errands = errands_before_door(route, before.room, to)

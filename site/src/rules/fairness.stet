@@ -80,6 +80,8 @@ pub spec fn is_fair(cause: Cause, game: Game, before: Position, event: Event) ->
         some(errand) => decides_the_crossing(game, before, to, errand)
         none => leads_to_no_win(game, from, to)
       }
+    :past_helping(from, to) =>
+      from == before.room and event == :did(:go(to)) and not can_win_through(game, [], before, to)
     :unexplained_puzzle(puzzle) => event == :did(:solve(puzzle))
     :unexplained_door(from, to) => from == before.room and event == :did(:go(to))
     :from_the_start | :untraced(_) => false

@@ -24,7 +24,9 @@ pub fn for_dead_end(cause: Cause) -> List<Remedy> {
       :move_item(item, to),
       :open_both_ways(from, to),
     ]
-    :no_way_back(from, to, _) | :unexplained_door(from, to) => [:open_both_ways(from, to)]
+    :no_way_back(from, to, _) | :past_helping(from, to) | :unexplained_door(from, to) => [
+      :open_both_ways(from, to),
+    ]
     :unexplained_puzzle(_) | :from_the_start | :untraced(_) => []
   }
 }

@@ -57,7 +57,7 @@ pub fn difficulty(game: Game, what: Action) -> Text {
 pub fn cause_title(game: Game, cause: Cause) -> Text {
   match cause {
     :spent(id, _, _) | :unexplained_puzzle(id) => game.puzzles[id].name
-    :no_way_back(from, to, _) | :unexplained_door(from, to) =>
+    :no_way_back(from, to, _) | :past_helping(from, to) | :unexplained_door(from, to) =>
       "{room(game, from)} → {room(game, to)}"
     :from_the_start => "Lost from the start"
     :untraced(_) => "Cause not found"
@@ -70,6 +70,8 @@ pub fn cause_detail(game: Game, cause: Cause) -> Text {
       "It uses up {item(game, id)}, which {puzzle(game, needed_for)} still needs."
     :no_way_back(_, _, some(undone)) => "It’s one way, and they had yet to {action(game, undone)}."
     :no_way_back(_, _, none) => "It’s one way, and no win lies beyond it."
+    :past_helping(_, _) =>
+      "It’s one way, and nothing that they could still have done would have won beyond it."
     :unexplained_puzzle(_) => "It loses the game, but the search couldn’t tell what was missing."
     :unexplained_door(_, _) => "It’s one way, but the search couldn’t tell what was missing."
     :from_the_start => "No sequence of actions wins this version."

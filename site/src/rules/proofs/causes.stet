@@ -58,7 +58,7 @@ proof fn beyond_the_door(game: Game, door: (Id, Id), from: Position, route: List
   }
 }
 
-proof fn nothing_beats_having_it_all(game: Game, from: Position, to: Id) {
+proof fn having_it_all_is_no_worse(game: Game, from: Position, to: Id) {
   require not has_won(game, from)
   claim if can_win_through(game, [], from, to) { can_win(game, with_all_but_the_goal(game, to)) }
 
@@ -68,6 +68,18 @@ proof fn nothing_beats_having_it_all(game: Game, from: Position, to: Id) {
     }
   } by {
     beyond_the_door(game, (from.room, to), from, route)
+  }
+}
+
+proof fn nothing_beats_having_it_all(game: Game, from: Id, to: Id) {
+  claim can_win(game, with_all_but_the_goal(game, to)) or leads_to_no_win(game, from, to)
+
+  prove every anyone: Position {
+    if not has_won(game, anyone) and can_win_through(game, [], anyone, to) {
+      can_win(game, with_all_but_the_goal(game, to))
+    }
+  } by {
+    having_it_all_is_no_worse(game, anyone, to)
   }
 }
 

@@ -35,3 +35,8 @@ test "any two games can be compared" (one: u8, other: u8) {
   (a, b) = (fixtures.random_game(one), fixtures.random_game(other))
   expect between(a, b).is_empty() == (a == b)
 }
+
+test "a door that's made two-way and unlocked has both told" {
+  expect changes_from(game => game.doors[5] = Door { from: sample.jetty, to: sample.beach })
+    == ["Made Jetty – Island Beach two-way", "Unlocked the door between Jetty and Island Beach"]
+}

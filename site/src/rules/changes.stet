@@ -42,10 +42,25 @@ fn in_doors(before: Game, now: Game) -> List<Text> {
   for door in now.doors {
     match same_door(before, door) {
       none => changes.push("Added the door {ends(now, door)}")
-      some(was) if was.is_one_way and not door.is_one_way =>
-        changes.push("Made {ends(now, door)} two-way")
-      some(was) => if was != door { changes.push("Changed the door {ends(now, door)}") }
+      some(was) => changes += in_door(now, was, door)
     }
+  }
+
+  changes
+}
+
+fn in_door(now: Game, was: Door, door: Door) -> List<Text> {
+  var changes = List<Text>()
+  if was.is_one_way != door.is_one_way or (door.is_one_way and was.from != door.from) {
+    changes.push("Made {ends(now, door)} {if door.is_one_way { "one-way" } else { "two-way" }}")
+  }
+
+  if was.opened_by != door.opened_by {
+    name = "the door between {words.room(now, door.from)} and {words.room(now, door.to)}"
+    changes.push(match door.opened_by {
+      some(puzzle) => "{words.puzzle(now, puzzle)} opens {name}"
+      none => "Unlocked {name}"
+    })
   }
 
   changes

@@ -20,6 +20,14 @@ test "each small change is told in a line" {
     == ["“Feed the cat” uses up nothing"]
   expect changes_from(game => game.doors[5].is_one_way = false)
     == ["Made Jetty – Island Beach two-way"]
+  expect changes_from(game => game.doors[5] = Door {
+    ..game.doors[5],
+    from: sample.beach,
+    to: sample.jetty,
+  }) == ["Made Island Beach → Jetty one-way"]
+
+  expect changes_from(game => game.doors[0].opened_by = sample.feed_cat)
+    == ["“Feed the cat” opens the door between Market and Tavern"]
   expect changes_from(game => game.rooms[sample.cave].cell.row = 5) == ["Rearranged the map"]
 }
 

@@ -81,3 +81,20 @@ test "a group is charted by its own size and version, and compared with the one 
     "“Buy the rum” is now “Buy a round”",
   ]
 }
+
+test "a puzzle that has been renamed or deleted keeps its row for the groups that played it" {
+  set_time_limit(120s)
+  tab = open_design()
+  tab.click("Edit “Light the lamp”")
+  tab.type("Name", "Light it")
+  tab.click("Edit “Feed the cat”")
+  tab.click("Delete")
+  tab.click("Send in a new group")
+  tab.click("Pause")
+  tab.click("Compare")
+  expect tab.texts(css(".figures tr:has(.of)"))[7..] == [
+    "Light it not in this version 0%0 of 40",
+    "Light the lamp 0%0 of 40 not in this version",
+    "Feed the cat 0%0 of 40 not in this version",
+  ]
+}

@@ -1,6 +1,8 @@
 // How far groups got, in terms that carry over from one version of a game to the next.
+import fields
 import ./group { Group }
 import ./play
+import ./runs { Run }
 
 // A puzzle is known by its name, since a later version may give its id to another.
 pub data Milestone { key name: Text, is_on_the_way: Bool }
@@ -17,6 +19,20 @@ pub fn milestones(group: Group) -> List<Milestone> {
 
   aside = game.puzzles.keys().filter(id => not way.has(id))
   (way + aside).map(id => Milestone { name: game.puzzles[id].name, is_on_the_way: way.has(id) })
+}
+
+// `is_aside` is for a puzzle that the latest version has, off its shortest way.
+pub data PuzzleRow is fields.Fields { name: Text, is_aside: Bool }
+
+// The latest group's milestones come first.
+pub fn puzzle_rows(runs: [Run]) -> List<PuzzleRow> {
+  // No group's figure for any of its puzzles is left out.
+  claim every run in runs {
+    every _, puzzle in run.plan.game.puzzles { result.any(row => row.name == puzzle.name) }
+  }
+
+  latest = runs.last() else return []
+  milestones(latest.group).map(one => PuzzleRow { name: one.name, is_aside: not one.is_on_the_way })
 }
 
 // It's none if the group's version has no such puzzle.

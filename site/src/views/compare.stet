@@ -1,16 +1,13 @@
 // How far each group got, beside what was changed for it.
-import fields
 import icons { Icon }
 import extra/data_table
 import ../rules/changes
 import ../rules/group { Standing }
 import ../rules/plans { Plan }
-import ../rules/progress { Milestone }
+import ../rules/progress
 import ../rules/runs { Run }
 import ../state/lab
 import ./funnel { Funnel, color_of }
-
-data PuzzleRow is fields.Fields { name: Text, is_on_the_way: Bool }
 
 pub view Compare() {
   live milestones = if lab.runs.last() is some(run) { progress.milestones(run.group) } else { [] }
@@ -26,7 +23,7 @@ pub view Compare() {
         </ul>
       </header>
       <div class="chart"><Funnel milestones={@milestones.filter(one => one.is_on_the_way)}/></div>
-      <Figures milestones={@milestones}/>
+      <Figures/>
     </div>
     <aside class="panel side">
       <div class="scrolls">
@@ -43,12 +40,12 @@ pub view Compare() {
   </div>
 }
 
-view Figures(milestones: [Milestone]) {
+view Figures() {
   live numbers = lab.runs.map(run => run.plan.number)
   live columns = [data_table.column("name", "Puzzle solved", sortable: false)] + @numbers.map(
     number => data_table.column("{number}", "Group {number}", numeric: true, has_data: false)
   )
-  live rows = milestones.map(one => PuzzleRow { name: one.name, is_on_the_way: one.is_on_the_way })
+  live rows = progress.puzzle_rows(lab.runs)
   live table = data_table.table(@rows, row => row.name, @columns, is_paged: false)
 
   <data_table.Table table={@table} label="Puzzles solved" cards={false} class="figures pin-first">
@@ -57,7 +54,7 @@ view Figures(milestones: [Milestone]) {
         <Share count={progress.count_solved(run.group, row.name)} size={run.plan.size}/>
       } else {
         {row.name}
-        if not row.is_on_the_way { <small>" (off the shortest way)"</small> }
+        if row.is_aside { <small>" (off the shortest way)"</small> }
       }
     }
   </data_table.Table>

@@ -61,7 +61,9 @@ view Trouble(thing: Action) {
 fn lost_at_door(door: Door) -> Int {
   lab.dead_ends
     .filter(
-      end => end.cause is :no_way_back(from, to, _) | :past_helping(from, to) | :unexplained_door(from, to)
+      end => end.cause is :no_way_back(from, to, _)
+          | :past_helping(from, to)
+          | :unexplained_door(from, to)
         and door.joins(from, to)
     )
     .sum(end => end.players.size)

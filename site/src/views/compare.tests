@@ -94,7 +94,7 @@ test "a puzzle that has been renamed or deleted keeps its row for the groups tha
   tab.click("Compare")
   expect tab.texts(css(".figures tr:has(.of)"))[7..] == [
     "Light it not in this version 0%0 of 40",
-    "Light the lamp 0%0 of 40 not in this version",
     "Feed the cat 0%0 of 40 not in this version",
+    "Light the lamp 0%0 of 40 not in this version",
   ]
 }

@@ -77,3 +77,9 @@ pub view Funnel(milestones: [Milestone]) {
     }
   </svg>
 }
+
+test "a long label keeps as many letters in any alphabet" {
+  letter = each("a", "я", "灯")
+  expect shortened(letter.repeat(20)) == letter.repeat(20)
+  expect shortened(letter.repeat(21)) == letter.repeat(19) + "…"
+}

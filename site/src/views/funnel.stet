@@ -41,7 +41,7 @@ fn line_of(run: Run, milestones: [Milestone]) -> List<Point> {
 }
 
 fn shortened(name: Str) -> Text {
-  if name.char_count() <= longest_label { name } else { "{name.first_bytes(longest_label - 1)}…" }
+  if name.char_count() <= longest_label { name } else { "{name.first_chars(longest_label - 1)}…" }
 }
 
 pub view Funnel(milestones: [Milestone]) {

@@ -43,3 +43,16 @@ test "a crowded room says how much more is in it" {
 
   expect tab.texts(css(".scenery-market li")) == ["herring", "rubber chicken", "and 2 more"]
 }
+
+test "the keyboard can find out what opens a door in a group's version" {
+  set_time_limit(120s)
+  tab = open_tab("/")
+  tab.click("Pause")
+  sign = "Between Cliff Path and Tower, opened by “Unlock the tower”"
+  for _ in 0..40 {
+    if not tab.is_focused(css(`.door-sign[aria-label="` + sign + `"]`)) { tab.press("tab") }
+  }
+
+  wait(1s)
+  expect tab.texts(css("[role=tooltip]")) == [sign]
+}

@@ -51,3 +51,17 @@ test "every screen fits a phone" {
     expect not tab.overflows_horizontally(css("html"))
   }
 }
+
+// A badge on the map only repeats a card, or the Trouble column under Players.
+test "the keyboard can reach every other tooltip, on every screen" {
+  set_time_limit(120s)
+  tab = open_tab("/")
+  wait(12s)
+  tab.click("Pause")
+  for name in ["Map", "Players", "Compare", "Design"] {
+    tab.click(name)
+    expect tab.count(css("[data-tip]")) > 0
+    expect tab.count(css(`[data-tip]:not(.trouble, button:not([tabindex="-1"]), [tabindex="0"])`))
+      == 0
+  }
+}

@@ -64,6 +64,7 @@ view DoorSign(game: Game, frame: Frame, door: Door) {
     class="door-sign"
     class.one-way={door.is_one_way}
     role="img"
+    tabindex="0"
     aria-label="{@way} {@ends}{@lock}"
     data-tip="{@way} {@ends}{@lock}"
     style.left="{@passage.middle.x}em"

@@ -187,3 +187,12 @@ test "where the search can't tell what was missing, the fatal step is named alon
   expect tab.texts(css(".room .trouble.is-doomed")) == ["11"]
   expect tab.texts(css(".at-door")) == ["10"]
 }
+
+test "having no bottlenecks isn't passed off as good news when the search can't see" {
+  set_time_limit(120s)
+  tab = open_tab("/")
+  tab.type("Look ahead", "0")
+  play_to_the_end(tab)
+  expect tab.texts(css(".bottlenecks .nothing"))
+    == ["None found, but 35 players are beyond what the search can see."]
+}

@@ -196,3 +196,14 @@ test "having no bottlenecks isn't passed off as good news when the search can't 
   expect tab.texts(css(".bottlenecks .nothing"))
     == ["None found, but 35 players are beyond what the search can see."]
 }
+
+test "each empty list of findings owns up to the unknown players, if there are any" {
+  tab = open_tab("/")
+  tab.click("Pause")
+  moves = each(26, 27)
+  tab.type("Look ahead", "{moves}")
+  wait(1s)
+  expect tally(tab)[4] == if moves < 27 { "40" } else { "0" }
+  expect tab.texts(css(".side section")).map(text => text.contains("40 players are beyond"))
+    == List.filled(2, moves < 27)
+}

@@ -15,22 +15,19 @@ const bottlenecks_shown = 3
 
 pub view Findings(group: Group) {
   live game = group.chart.game
-  live unknown = group.standings().count(standing => standing == :unknown)
   live worst = lab.bottlenecks[..min(lab.bottlenecks.size, bottlenecks_shown)].list()
 
   <section class="is-doomed dead-ends">
     <h2><Icon name={icons.skull}/>"Dead ends"</h2>
     for dead_end in lab.dead_ends { <DeadEndCard game={@game.value} dead_end={dead_end}/> }
     if lab.dead_ends.is_empty() {
-      <p class="nothing">
-        if @unknown > 0 {
-          "None found, but {@unknown.with_noun("player is", "players are")} beyond what the search can see."
-        } else if group.is_playing() {
+      <NoneFound group={group}>
+        if group.is_playing() {
           "Nobody has walked into one yet. Players turn red here long before they’d notice."
         } else {
           "Nobody in this group walked into one."
         }
-      </p>
+      </NoneFound>
     }
   </section>
   <section class="is-stuck bottlenecks">
@@ -39,11 +36,24 @@ pub view Findings(group: Group) {
       <BottleneckCard game={@game.value} bottleneck={bottleneck} most_turns={@worst[0].turns_lost}/>
     }
     if @worst.is_empty() {
-      <p class="nothing">
+      <NoneFound group={group}>
         "None so far. One shows here when a player who can still win goes {player.stuck_after} turns without progress."
-      </p>
+      </NoneFound>
     }
   </section>
+}
+
+// The children are the good news, which only holds if the search can see how everyone stands.
+view NoneFound(group: Group, children: view()) {
+  live unknown = group.standings().count(standing => standing == :unknown)
+
+  <p class="nothing">
+    if @unknown > 0 {
+      "None found, but {@unknown.with_noun("player is", "players are")} beyond what the search can see."
+    } else {
+      children()
+    }
+  </p>
 }
 
 view DeadEndCard(game: Game, dead_end: DeadEnd) {

@@ -149,3 +149,28 @@ test "after a reload, the latest group plays while an earlier one is still being
   tab.click("Play one turn")
   expect stages(tab)[0] != "finished" and stages(tab)[1] == "turn 1"
 }
+
+// Each leaves a group with searches to make, though it doesn't play by the clock.
+type Backlog = after_reload | after_new_look_ahead | from_another_tab
+
+test "the clock only waits for the groups that play by it" {
+  set_time_limit(180s)
+  quick = plans.next([], traps.goat(), 4)
+  slow = plans.next([quick], traps.attic(), 8)
+  all: List<Plan> = [quick, slow, plans.next([quick, slow], traps.goat(), 4)]
+  backlog = each(Backlog.all)
+  tab = open_saved(if backlog == :from_another_tab { [quick] } else { all })
+  match backlog {
+    :after_reload => {}
+    :after_new_look_ahead => {
+      wait(20s)
+      expect stages(tab)[1] == "finished"
+      tab.type("Look ahead", "41")
+    }
+    :from_another_tab => tab.store(:local, "groups", register_of(all))
+  }
+
+  for _ in 0..3 { tab.click("Play one turn") }
+  expect stages(tab)[2] == "turn 3"
+  if backlog == :from_another_tab { expect stages(tab)[0] == "turn 3" }
+}

@@ -25,6 +25,8 @@ fn Run.new(take plan: Plan, limits: Limits, is_hurried: Bool) -> Run {
   Run { plan, group, is_hurried }
 }
 
+pub fn Run.plays_by_the_clock(self) -> Bool { not @is_hurried and @group.is_playing() }
+
 pub fn Run.play_turn(edit self) { @group.play_turn() }
 
 pub fn Run.set_limits(edit self, limits: Limits) { @group.set_limits(limits) }

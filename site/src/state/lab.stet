@@ -109,20 +109,24 @@ pub fn step() {
   play_turn()
 }
 
-// Play waits for the searches, so that it can't run ahead of them in a large game.
+// Play waits for its own groups' searches, so that it can't run ahead of them in a large game.
 fn play_turn() {
-  if @is_busy { return }
+  if @runs.any(run => run.plays_by_the_clock() and run.needs_work()) { return }
   for index in 0..@runs.size {
-    if @runs[index].group.is_playing() { @runs[index].play_turn() }
+    if @runs[index].plays_by_the_clock() { @runs[index].play_turn() }
   }
 
   work_a_while()
 }
 
-// The newest group goes first, since it's the likeliest to be watched.
+// The groups that play waits for go first, and then the newest, which is the likeliest to be
+// watched.
 fn work_a_while() {
   var budget = work_between_frames
-  for index in reverse 0..@runs.size {
+  order = List
+    .filled_by(@runs.size, index => index)
+    .sorted_by(index => (@runs[index].plays_by_the_clock(), index))
+  for index in reverse order {
     if budget > 0 and @runs[index].needs_work() { budget = @runs[index].work(budget) }
   }
 }

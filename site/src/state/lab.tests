@@ -130,22 +130,18 @@ test "a tab that hears of several changes at once keeps the groups in order" {
   tab.store(:local, "groups", register_of([Plan { ..first, game: traps.marsh() }, second]))
   wait(1s)
   expect tab.texts(css(".group b")) == ["Group 1", "Group 2"]
-  expect tab.texts(css(".group .line:last-child small:last-child"))[1] == "turn 1"
+  expect stages(tab)[1] == "turn 1"
 }
 
 fn stages(tab: BrowserTab) -> List<Text> {
   tab.texts(css(".group .line:last-child small:last-child"))
 }
 
-// The first group's searches take many frames, and the second's hardly any.
-fn slow_and_quick() -> List<Plan> {
-  first = plans.next([], traps.attic(), 8)
-  [first, plans.next([first], traps.goat(), 4)]
-}
-
+// The attic's searches take many frames, and the goat's hardly any.
 test "after a reload, the latest group plays while an earlier one is still being hurried" {
   set_time_limit(120s)
-  tab = open_saved(slow_and_quick())
+  slow = plans.next([], traps.attic(), 8)
+  tab = open_saved([slow, plans.next([slow], traps.goat(), 4)])
   tab.click("Play one turn")
   expect stages(tab)[0] != "finished" and stages(tab)[1] == "turn 1"
 }

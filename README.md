@@ -9,16 +9,28 @@ It's a web page with no server, written in Stet. Stet's pages are experimental, 
     stet prove          # proves the claims
     stet release        # writes the site to site/dist
 
+## Questions for the owner
+
+The brief leaves these open. Each is built as it says here.
+
+1. **Should the console offer a hint that can lead into a trap?** A hint only has to be possible. Where a bottleneck's puzzle loses the game if it's done too early, "Add a hint" is still offered, and stuck players follow it. In one small game that took the lost from 45 of 100 to 53. The alternative is to withhold a hint that the search knows will lose, which a real game couldn't do.
+2. **Should a used-up item be able to come back?** It can't, so Design says that a game can't be won if it has a coin that's earned and spent twice, and doesn't say why. Makers have to enter two coins. Allowing it means reworking the search, which relies on picking up never doing harm.
+3. **Should a renamed puzzle or item count as the same one?** They're matched between versions by name. So a renamed puzzle gets a second row under Compare, earlier groups' lines skip it on the chart, and its remedies and their ticks go from their cards. The list of changes goes by id, and so tells a deletion and an addition as a rename. The alternative is a lasting id for each part, which changes what's saved and downloaded.
+4. **Are 4,000 positions enough?** Each optional puzzle can double the count. With six more that do nothing, Design can't tell whether the sample can be won. A higher limit would make Design slower at each keystroke.
+5. **Should a player who has been found lost stay "Can no longer win"?** The brief goes by each position's own search, so they turn unknown if they walk on to where it can't finish. They stay on their dead end's card.
+6. **May a bottleneck be a shortcut?** It's read off the shortest way, so something optional can get a card. In one game with a hidden rope, the shortcut took 22% of the lost turns. The alternative is to name only what no win can do without, at the cost of more searches.
+7. **Should Compare show how much is luck?** Twenty groups of 40 on the unchanged sample had from 5 to 14 winners, and the page only says that groups "differ a little".
+
 ## Using it
 
 It opens on a sample game, *The Last Light*, which has two dead ends and two bottlenecks to find.
 
-- **Map** and **Players** show a group at play, beside the dead ends and the three worst bottlenecks that it has met. Click a player to read their history, and rewind it to the step that lost the game.
-- **Remedies** beside each finding add a hint, move an item and so on. They change the draft while play goes on. A move is only offered if Design would say that the draft can be won once that move is made, whether or not it can be now. A remedy that has been made keeps its tick. **Send in a new group** to try the draft.
+- **Map** and **Players** show a group at play, beside the dead ends and the three worst bottlenecks that it has met. Click a player to read their history, and rewind it to the step that lost the game. If that isn't known, it rewinds to the first sign of the loss, and marks no step.
+- **Remedies** beside each finding add a hint, move an item and so on. They change the draft while play goes on. A move is only offered if Design would say that the draft can be won once that move is made, whether or not it can be now. A remedy that has been made keeps its tick, unless what it names is renamed or deleted. **Send in a new group** to try the draft.
 - **Compare** shows how far each group got, and what was changed for it.
 - **Design** edits rooms, doors, items and puzzles, and says whether the draft can be won. It can also start a blank game, or download and open one as a file.
 
-The draft and the groups are kept in the browser. After a reload, the latest group plays again from its start, exactly as before, and the earlier ones are hurried to their ends.
+The draft and the groups are kept in the browser. After a reload, the latest group plays again from its start, exactly as before, and the earlier ones are hurried to their ends meanwhile. Tabs share both. If a tab has missed another's change to the draft, its next edit is refused, and it shows the newer draft. A browser that crashes can lose the last minute's work, and a saved draft that can't be read is set aside for the sample, without a word.
 
 ## How a game works
 
@@ -26,10 +38,11 @@ The draft and the groups are kept in the browser. After a reload, the latest gro
 - An item is found once. One that has been used up doesn't come back, even if a puzzle gives it. Nothing can be dropped.
 - A player is *stuck* after 15 turns without a new room, item or puzzle, and gives up when their patience runs out. Every group has the same mix of four temperaments, and its own luck. The odds are made up, so use them to compare versions, and not to predict people.
 - A hint is put on an item or a puzzle, and the game words it. A stuck player who could do the hinted thing is told to, or is told the next step toward its room, and always follows. Hints don't lead through one-way doors. A hint that you put on a trap does lead into it.
-- The search looks 40 *moves* ahead, or from 0 to 120 if you choose. A move is a walk or a puzzle, and picking up is free. It also stops at about 4,000 positions, so in a large, open game players may stay unknown throughout. Unknown players count toward no dead end or bottleneck.
+- The search looks 40 *moves* ahead, or from 0 to 120 if you choose. A move is a walk or a puzzle, and picking up is free. It also stops at about 4,000 positions, so in a large, open game players may stay unknown throughout. A turn spent unknown counts toward no bottleneck, and a player is only on a dead end's card once they've been found lost.
 - The brief says that a position that isn't unwinnable stays unknown. Here one where the search finds a win is called winnable, since that's what tells the merely stuck from the rest.
-- A dead end names the step that lost the game, and something whose lack cost it. What only shortens the way is never named. Where several things were needed, or any one of several would have done, it names one of them. If nothing that the player could still have done would have helped at a one-way door, it says that no win lies beyond it.
+- A dead end names the step that lost the game, and something whose lack cost it. What only shortens the way is never named. Where several things were needed, or any one of several would have done, it names one of them. If nothing that the player could still have done would have helped at a one-way door, it says so. It only says that no win lies beyond the door if nobody could win there, whatever they had.
 - Telling what was missing takes more searches, each with something taken away. They look any number of moves ahead, but each stops at about 4,000 positions. If that keeps them from telling, the card names the step alone and says so. It then offers no remedy, except to make a one-way door two-way.
+- If the position just before a loss was unknown, the card says "Cause not found", and which limit stopped the search.
 - A bottleneck is the next thing on a stuck player's shortest way to a win. Puzzles are matched between versions by name.
 - A game has at most 64 rooms, 64 items and 64 puzzles, on a map of 8 by 8.
 
@@ -44,20 +57,21 @@ These are proved for every game, of the code in site/src/rules. A proof says not
 5. **No remedy on offer turns a draft that can be won into one that can't** (remedies.stet). For a move, that rests on the check in rule 3.
 6. **"Possible" and "won" mean what the first two points under "How a game works" say.** rulebook.stet states them again, and play.stet is proved to agree. It also proves that along any route only the goal wins, no item comes from nowhere or is dropped, a spent item solves nothing, and no errand is done twice.
 7. **A verdict is unknown only at a limit.** Either no win lies within the look-ahead and some position lies beyond it, or more positions lie within it than the search has room for. That holds for Design, and for every player once their group's searches have caught up (search.stet, group.stet). That they do catch up, and that they're given the slider's number and 4,000, is only tested.
-8. **A dead end is never blamed on something that only shortens the way** (fairness.stet, causes.stet, findings.stet). The step that a card names took each of its players from a position that could be won to one that can't. Whatever else it says is true of each of them:
+8. **A dead end is never blamed on something that only shortens the way** (fairness.stet, causes.stet, findings.stet). The step that a card names, or that a history marks as the loss, took each of its players from a position that could be won to one that can't. Whatever else it says is true of each of them:
    - An errand that they had yet to do makes the difference. With some set of other errands left undone, they could have gone through the door and won with it, and not without it.
    - An item that was used up makes the difference in the same way, and so does the puzzle that's said to need it.
-   - If it says that no win lies beyond a door, then no route from where they stood goes through that door and wins.
+   - If it says that nothing they could still have done would have won beyond a door, then no route from where they stood goes through that door and wins. If it says that no win lies beyond it, that's so from every position in that room.
+   - If it says "Cause not found", the limit that it gives really stopped the search just before.
 
    That they could have won rests on the check in rule 3, which the search through a door makes too. Where a shortcut and the long way each take an errand, either counts as making the difference. That a card prefers something that no win can do without, and that it names a cause whenever the searches can tell, are only tested.
-9. **A new group gets the draft, and no edit, remedy or undo changes a group that has been sent in.** On every screen, a group is only added with the draft as it is then, and only dismissed after a confirmation (app.stet). A group plays its plan's game, its histories are only ever added to, and it's left just as it was when others come and go (plans.stet, runs.stet). The rules in app.stet rest on Stet's experimental model of a page. That state/ saves each plan as it was given, and holds on to each group, is only tested.
-10. **The figures add up** (findings.stet, progress.stet). A dead end lists just the players who lost for its cause. A bottleneck's lost turns are the sum of its players' own, and the worst comes first. Under Compare, a count is of the players who solved the puzzle with that name, a percentage is the nearest whole one, and the typical win is the middle one. Which turns a player lost, and to what, is only tested.
+9. **A new group gets the draft, and no edit, remedy or undo changes a group that has been sent in.** On every screen, a group is only added with the draft as it is then, and only dismissed after a confirmation (app.stet). A group plays its plan's game, its histories are only ever added to, and it's left just as it was when others come and go. Dismissing one takes no other (plans.stet, runs.stet). The rules in app.stet rest on Stet's experimental model of a page. That state/ saves each plan as it was given, dismisses the one that was asked about, and holds on to each group, is only tested.
+10. **The figures add up** (findings.stet, progress.stet). A dead end lists just the players who lost for its cause, and once the searches have caught up, everyone who was ever found lost is on one. A bottleneck's lost turns are the sum of its players' own, and the worst comes first. Under Compare, every puzzle of every group has a row, a count is of the players who solved the puzzle with that name, a percentage is the nearest whole one, and the typical win is the middle one. Which turns a player lost, and to what, is only tested.
 
 These are only tested:
 
 - **The findings,** where the rules above stop. On drawn games, what each dead end is blamed on and which moves are offered are compared with trying everything. The bottlenecks, the standings and Compare's figures are recounted from the players' histories.
 - **The players' behavior,** including when they're stuck, that they then get hints, and that those lead to the right room.
-- **The page:** that it shows what the rules worked out, and editing, undo, saving and files. One test edits, undoes, sends groups and reloads at random, beside a model of the draft and the groups.
+- **The page:** that it shows what the rules worked out, and editing, undo, saving, files, the lists of changes and what happens between tabs. One test edits, undoes, sends groups and reloads at random, beside a model of the draft and the groups.
 - **That the page's JavaScript does what was proved.** The proofs are of the Stet code, and the rules' tests run natively. agreement.tests plays drawn games both ways, and compares the players, cards and figures. `site/slow/rules-as-javascript.sh` runs the rules' own tests as JavaScript. It takes a minute or two, so the gate leaves it out: run it after changing the rules or the compiler.
 
 The tests that try everything go by referee.tests, which shares no rules with play.stet. Most drawn games have four or five rooms, with ids from all over 0 to 63, and a few have 64 of everything.
@@ -77,4 +91,4 @@ The page uses Stet's look, tabs, dialog, toasts, tooltips, menus, combobox, uplo
 - extra/diff_view compares text, and the changes between versions are told as sentences.
 - extra/panes and widgets/shortcuts: the side panel has one useful width, and there are no shortcuts.
 
-Don't write `optional == some(:case)` in this code. In the page's JavaScript, Stet 56 finds that true for other cases too. Use `is`, or leave out the `some`. A script in site/test looks for it.
+Don't write `optional == some(:case)` in this code. In the page's JavaScript, Stet 56 finds that true for other cases too. Use `is`, or leave out the `some`. A script in site/test looks for it, but can't see the same constant under a name, as in `held: E? = E.b` and then `optional == held`, which goes wrong too.

@@ -32,7 +32,8 @@ pub fn puzzle_rows(runs: [Run]) -> List<PuzzleRow> {
   }
 
   latest = runs.last() else return []
-  var rows = milestones(latest.group).map(one => PuzzleRow { name: one.name, is_aside: not one.is_on_the_way })
+  var rows = milestones(latest.group)
+    .map(one => PuzzleRow { name: one.name, is_aside: not one.is_on_the_way })
   for run in runs {
     for _, puzzle in run.plan.game.puzzles {
       if not rows.any(row => row.name == puzzle.name) {

@@ -117,3 +117,11 @@ test "undo and redo go through just the names that were finished" {
     tab.focus("Players start in")
   }
 }
+
+test "a saved draft that has been wiped or damaged isn't taken for another tab's" {
+  tab = open_design()
+  tab.type("Title", "Lights Out")
+  tab.store(:local, "draft", if each(true, false) { none } else { "[1, 2]" }, is_heard: false)
+  tab.type("And win by", "Buy the rum")
+  expect saved_title(tab) == "Lights Out" and tab.is_visible("2 changes for the next group")
+}

@@ -69,14 +69,10 @@ pub fn redo_edit() {
 // and returns false. The edit can't be made to that one, whose ids may stand for other things.
 fn save(take game: Playable) -> Bool {
   shown = copy @draft
-  is_saved = @saved.change(it => {
-    if it.game != shown { return false }
-    it.game = game
-    true
-  })
-
-  if not is_saved { forget_history() }
-  is_saved
+  @saved.read_again()
+  if @saved.found is some(latest) and latest.game != shown { return false }
+  @saved.set(Draft { game })
+  true
 }
 
 fn forget_history() {

@@ -9,25 +9,13 @@ It's a web page with no server, written in Stet. Stet's pages are experimental, 
     stet prove          # proves the claims
     stet release        # writes the site to site/dist
 
-## Questions for the owner
-
-The brief leaves these open. Each is built as it says here.
-
-1. **Should the console offer a hint that can lead into a trap?** A hint only has to be possible. Where a bottleneck's puzzle loses the game if it's done too early, "Add a hint" is still offered, and stuck players follow it. In one small game that took the lost from 45 of 100 to 53. The alternative is to withhold a hint that the search knows will lose, which a real game couldn't do.
-2. **Should a used-up item be able to come back?** It can't, so Design says that a game can't be won if it has a coin that's earned and spent twice, and doesn't say why. Makers have to enter two coins. Allowing it means reworking the search, which relies on picking up never doing harm.
-3. **Should a renamed puzzle or item count as the same one?** They're matched between versions by name. So a renamed puzzle gets a second row under Compare, earlier groups' lines skip it on the chart, and its remedies and their ticks go from their cards. The list of changes goes by id, and so tells a deletion and an addition as a rename. The alternative is a lasting id for each part, which changes what's saved and downloaded.
-4. **Are 4,000 positions enough?** Each optional puzzle can double the count. With six more that do nothing, Design can't tell whether the sample can be won. A higher limit would make Design slower at each keystroke.
-5. **Should a player who has been found lost stay "Can no longer win"?** The brief goes by each position's own search, so they turn unknown if they walk on to where it can't finish. They stay on their dead end's card.
-6. **May a bottleneck be a shortcut?** It's read off the shortest way, so something optional can get a card. In one game with a hidden rope, the shortcut took 22% of the lost turns. The alternative is to name only what no win can do without, at the cost of more searches.
-7. **Should Compare show how much is luck?** Twenty groups of 40 on the unchanged sample had from 5 to 14 winners, and the page only says that groups "differ a little".
-
 ## Using it
 
 It opens on a sample game, *The Last Light*, which has two dead ends and two bottlenecks to find.
 
 - **Map** and **Players** show a group at play, beside the dead ends and the three worst bottlenecks that it has met. Click a player to read their history, and rewind it to the step that lost the game. If that isn't known, it rewinds to the first sign of the loss, and marks no step.
 - **Remedies** beside each finding add a hint, move an item and so on. They change the draft while play goes on. A move is only offered if Design would say that the draft can be won once that move is made, whether or not it can be now. A remedy that has been made keeps its tick, unless what it names is renamed or deleted. **Send in a new group** to try the draft.
-- **Compare** shows how far each group got, and what was changed for it.
+- **Compare** shows how far each group got, and what was changed for it. Once a group and the one listed before it have both finished, its summary says whether the difference in their shares of winners could be luck.
 - **Design** edits rooms, doors, items and puzzles, and says whether the draft can be won. It can also start a blank game, or download and open one as a file.
 
 The draft and the groups are kept in the browser. After a reload, the latest group plays again from its start, exactly as before, and the earlier ones are hurried to their ends meanwhile. Tabs share both. If a tab has missed another's change to the draft, its next edit is refused, and it shows the newer draft. A browser that crashes can lose the last minute's work, and a saved draft that can't be read is set aside for the sample, without a word.
@@ -35,15 +23,19 @@ The draft and the groups are kept in the browser. After a reload, the latest gro
 ## How a game works
 
 - A player can walk through an open door, pick up an item, or solve a puzzle. A door may be one way, and may be shut until a puzzle is solved. A puzzle may need items and earlier puzzles, use items up, and give others. Solving the goal wins.
-- An item is found once. One that has been used up doesn't come back, even if a puzzle gives it. Nothing can be dropped.
+- An item is found once. One that has been used up doesn't come back, even if a puzzle gives it, so one that's needed again must be entered as a second item. Nothing can be dropped.
+- An item's *sources* are its room, if it has one, and each puzzle that gives it. If it has two or more, and some puzzle uses it up, its editor says that it doesn't come back. Unless Design says that the draft can be won, a note beside the verdict names every such item. No edit is refused for this.
 - A player is *stuck* after 15 turns without a new room, item or puzzle, and gives up when their patience runs out. Every group has the same mix of four temperaments, and its own luck. The odds are made up, so use them to compare versions, and not to predict people.
-- A hint is put on an item or a puzzle, and the game words it. A stuck player who could do the hinted thing is told to, or is told the next step toward its room, and always follows. Hints don't lead through one-way doors. A hint that you put on a trap does lead into it.
-- The search looks 40 *moves* ahead, or from 0 to 120 if you choose. A move is a walk or a puzzle, and picking up is free. It also stops at about 4,000 positions, so in a large, open game players may stay unknown throughout. A turn spent unknown counts toward no bottleneck, and a player is only on a dead end's card once they've been found lost.
+- Between two groups on the same version, any difference is luck, however large. Otherwise, say that a of m won in one and b of n in the other, and p is (a + b) / (m + n). If a/m and b/n differ by more than 2 × √(p × (1 − p) × (1/m + 1/n)), then more or fewer won, and that's unlikely to be luck. If they differ by that much or less, it could be luck. This goes by the exact counts, and not by the percentages that are shown.
+- A hint is put on an item or a puzzle, and the game words it. A stuck player who could do the hinted thing is told to, or is told the next step toward its room, and always follows. Hints don't lead through one-way doors. A hint only has to be possible, so one that you put on a trap does lead into it. "Add a hint" is offered even for a puzzle that loses the game if it's done too early.
+- The search looks 40 *moves* ahead, or from 0 to 120 if you choose. A move is a walk or a puzzle, and picking up is free. It also stops at about 4,000 positions, so in a large, open game players may stay unknown throughout. Design's search stops there too. Each optional puzzle can double the count, and with six more that do nothing, Design can't tell whether the sample can be won.
+- A turn spent unknown counts toward no bottleneck, and a player is only on a dead end's card once they've been found lost. Their standing goes by each position's own search, so they turn unknown again if they walk on to where it can't finish. They stay on the card.
 - The brief says that a position that isn't unwinnable stays unknown. Here one where the search finds a win is called winnable, since that's what tells the merely stuck from the rest.
 - A dead end names the step that lost the game, and something whose lack cost it. What only shortens the way is never named. Where several things were needed, or any one of several would have done, it names one of them. If nothing that the player could still have done would have helped at a one-way door, it says so. It only says that no win lies beyond the door if nobody could win there, whatever they had.
 - Telling what was missing takes more searches, each with something taken away. They look any number of moves ahead, but each stops at about 4,000 positions. If that keeps them from telling, the card names the step alone and says so. It then offers no remedy, except to make a one-way door two-way.
 - If the position just before a loss was unknown, the card says "Cause not found", and which limit stopped the search.
-- A bottleneck is the next thing on a stuck player's shortest way to a win. Puzzles are matched between versions by name.
+- A bottleneck is the next thing on a stuck player's shortest way to a win, so it can be a shortcut that a win could do without.
+- Puzzles and items are matched between versions by name. So a renamed puzzle gets a second row under Compare, earlier groups' lines skip it on the chart, and its remedies and their ticks go from their cards. The list of changes goes by id, and so can tell a deletion and an addition as a rename.
 - A game has at most 64 rooms, 64 items and 64 puzzles, on a map of 8 by 8.
 
 ## The rules that it keeps

@@ -131,6 +131,27 @@ pub fn marsh() -> Game {
   )
 }
 
+// The kitchen has more things than the map can list, and the bread is the swan's.
+pub fn kitchen() -> Game {
+  (indoors, garden) = (0, 1)
+  (spoon, bread, key) = (0, 1, 2)
+  game_of(
+    ["Kitchen", "Garden"],
+    [Door { from: indoors, to: garden }],
+    [
+      Item { name: "spoon", room: indoors },
+      Item { name: "bread", room: indoors },
+      Item { name: "key", room: indoors, visibility: :hidden },
+    ],
+    [
+      Puzzle { name: "Stir the pot", room: indoors, needs: [spoon] },
+      Puzzle { name: "Wind the clock", room: indoors },
+      Puzzle { name: "Eat the bread", room: indoors, needs: [bread], uses_up: [bread] },
+      Puzzle { name: "Feed the swan", room: garden, needs: [key, bread], uses_up: [bread] },
+    ],
+  )
+}
+
 // A corridor of five rooms with the goal at its end, and a one-way door on the way. The seed
 // scatters four items and three more puzzles along it, and side doors that those puzzles open.
 pub fn random_trap(seed: Int) -> Game {

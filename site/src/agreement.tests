@@ -4,7 +4,8 @@ import test_tabs { BrowserTab, css, wait }
 import ./pages { audit, expect_crowd, open_saved }
 import ./rules/findings
 import ./rules/fixtures { made_harder }
-import ./rules/game { Game }
+import ./rules/flags { id_count }
+import ./rules/game { Game, Puzzle }
 import ./rules/group { Group, Standing }
 import ./rules/names
 import ./rules/plans { GroupSize, Plan }
@@ -38,6 +39,7 @@ fn expect_agreement(game: Game, size: GroupSize, moves: Size = 40) {
   expect_crowd(tab, group)
   expect_dead_ends(tab, group)
   expect_bottlenecks(tab, group)
+  expect_badges(tab, group)
   expect_diary(tab, group)
   expect_audit(tab, game)
 }
@@ -68,6 +70,18 @@ fn expect_bottlenecks(tab: BrowserTab, group: Group) {
     stuck = recount.stuck_on(action).size
     words.difficulty(game, action) + if stuck > 0 { " {stuck} stuck on it." } else { "" }
   })
+}
+
+fn total_of(tab: BrowserTab, badges: Str) -> Int {
+  tab.texts(css(badges)).sum(text => text.to_int() else panic("a badge is a number"))
+}
+
+// However the map lists a room's things, it counts each player who lost at a puzzle or a door, or
+// is stuck, just once.
+fn expect_badges(tab: BrowserTab, group: Group) {
+  blamed = findings.dead_ends(group).filter(end => end.cause is not :from_the_start | :untraced(_))
+  expect total_of(tab, ".map .trouble.is-doomed") == blamed.sum(end => end.players.size)
+  expect total_of(tab, ".map .trouble.is-stuck") == group.standings().count(one => one == :stuck)
 }
 
 // It's that of the player who did the most.
@@ -117,6 +131,26 @@ fn trap(seed: Int) -> Game { made_harder(traps.random_trap(seed), seed) }
 test "the page agrees with native code on drawn traps" {
   set_time_limit(180s)
   expect_agreement(trap(each(0, 1, 2, 3, 4, 8, 9, 17, 21, 23, 28, 33)), 7)
+}
+
+// Idle puzzles come first in every room, and push the others down its list, or off it.
+fn cluttered(game: Game, count: Int) -> Game {
+  var busy = Game { ..game, puzzles: Map() }
+  spare = List.filled_by(id_count, id => id).filter(id => not game.puzzles.has(id))
+  for i, room in game.rooms.keys().flat_map(room => List.filled(count, room)) {
+    busy.puzzles[spare[i]] = Puzzle { name: "Idle {i}", room, after: [game.goal] }
+  }
+
+  for id, puzzle in game.puzzles { busy.puzzles[id] = puzzle }
+  busy
+}
+
+test "the map's badges add up, however busy its rooms are" {
+  set_time_limit(180s)
+  game = cluttered(trap(each(3, 8, 14, 17)), each(1, 3))
+  (tab, group) = play_in_both(game, 12)
+  expect total_of(tab, ".map .trouble") > 0
+  expect_badges(tab, group)
 }
 
 test "it agrees on a tangled game, however far it looks" {

@@ -65,6 +65,7 @@ pub view Blueprint(game: Game) {
               on.keydown.escape={@drag = none}
             ></button>
             view note(thing) { <ThingButton game={game} thing={thing}/> }
+            view rest(things) { {map.and_more(things)} }
           </RoomCard>
         }
       </GameMap>

@@ -30,7 +30,16 @@
   background: var(--tone);
   color: var(--night);
   font-size: 0.9em;
+  font-style: normal;
 }
+
+.summary, .unlisted li { display: flex; align-items: center; gap: 0.35em }
+.summary { width: max-content; outline-offset: -1px; cursor: default }
+
+/* The card's words keep their size, however small the map is drawn. */
+.crowd :global(.unlisted-card) { --popover-width: max-content }
+.unlisted { margin: 0; padding: 0; font-size: 0.9rem; font-style: normal }
+.unlisted li { margin: 0; line-height: 1.5 }
 
 .at-door { position: absolute; z-index: 1; translate: -50% -2.1em }
 

@@ -1,12 +1,13 @@
 // A group's version of the game, with its players wandering about in it.
 import icons { Icon }
 import extra/zoomable { Zoomable }
-import ../rules/game { Door }
+import widgets/tooltips
+import ../rules/game { Door, Game }
 import ../rules/group { Group }
 import ../rules/play { Action }
 import ../state/lab
 import ./layout
-import ./map { GameMap, RoomCard }
+import ./map { GameMap, RoomCard, Thing }
 import ./walkers { Walkers }
 
 pub view Crowd(group: Group) {
@@ -22,7 +23,8 @@ pub view Crowd(group: Group) {
       <GameMap game={@game.value} frame={@frame}>
         for id, _ in @game.rooms key id {
           <RoomCard game={@game.value} frame={@frame} id={id}>
-            view note(thing) { <Trouble thing={thing}/> }
+            view note(thing) { <Trouble things={[thing]}/> }
+            view rest(things) { <Unlisted game={@game.value} things={things}/> }
           </RoomCard>
         }
         for door in @game.doors key (door.from, door.to) {
@@ -40,21 +42,44 @@ pub view Crowd(group: Group) {
   </div>
 }
 
-// How many players an item or a puzzle has lost the game for, and how many it's holding up.
-view Trouble(thing: Action) {
+// The things that a room has no space to list. Their trouble is added up on its last line.
+view Unlisted(game: Game, things: [Action]) {
+  <tooltips.HoverCard popup_class="unlisted-card" delay={300ms}>
+    view label() {
+      <span class="summary" tabindex="0">
+        {map.and_more(things)}
+        <Trouble things={things} has_tips={false}/>
+      </span>
+    }
+    // It takes the focus, so that the keyboard can scroll a long one.
+    <ul class="unlisted" tabindex="0" aria-label="Also in this room">
+      for thing in things key thing {
+        <li><Thing game={game} thing={thing}/><Trouble things={[thing]} has_tips={false}/></li>
+      }
+    </ul>
+  </tooltips.HoverCard>
+}
+
+// How many players these items and puzzles have lost the game for, and how many they're holding up.
+view Trouble(things: [Action], has_tips: Bool = true) {
   live lost = lab.dead_ends
     .filter(
       end => end.cause is :spent(puzzle, _, _) | :unexplained_puzzle(puzzle)
-        and thing == :solve(puzzle)
+        and things.has(:solve(puzzle))
     )
     .sum(end => end.players.size)
-  live stuck = lab.bottlenecks.first_where(found => found.action == thing)?.players.size else 0
+  live stuck =
+    lab.bottlenecks.filter(found => things.has(found.action)).sum(found => found.players.size)
 
-  if @lost > 0 { <Lost count={@lost}/> }
+  if @lost > 0 { <Lost count={@lost} has_tip={has_tips}/> }
   if @stuck > 0 {
-    <b class="trouble is-stuck" data-tip="{@stuck} stuck on this">
-      <Icon name={icons.hourglass}/>"{@stuck}"
-    </b>
+    <Badge
+      class="is-stuck"
+      icon={icons.hourglass}
+      count={@stuck}
+      words="stuck on this"
+      has_tip={has_tips}
+    />
   }
 }
 
@@ -69,9 +94,27 @@ fn lost_at_door(door: Door) -> Int {
     .sum(end => end.players.size)
 }
 
-view Lost(count: Int) {
-  <b class="trouble is-doomed" data-tip="{count} lost the game here">
-    <Icon name={icons.skull}/>"{count}"
+view Lost(count: Int, has_tip: Bool = true) {
+  <Badge
+    class="is-doomed"
+    icon={icons.skull}
+    count={count}
+    words="lost the game here"
+    has_tip={has_tip}
+  />
+}
+
+view Badge(icon: icons.Drawing, count: Int, words: Str, has_tip: Bool, ...b) {
+  live label = "{count} {words}"
+
+  <b
+    class="trouble"
+    role="img"
+    aria-label={@label}
+    data-tip={if has_tip { @label } else { none }}
+    ...
+  >
+    <Icon name={icon}/>"{count}"
   </b>
 }
 

@@ -1,5 +1,7 @@
-import test_tabs { css }
-import ../pages { play_through }
+import test_tabs { css, wait }
+import ../pages { open_saved, play_through }
+import ../rules/game { Puzzle }
+import ../rules/plans
 import ../rules/traps
 
 with test_tabs
@@ -9,4 +11,58 @@ test "those who lose at a puzzle that a busy room doesn't list are counted on it
   tab = play_through(traps.kitchen())
   expect tab.texts(css(".dead-ends :is(h3, strong)")) == ["Eat the bread", "33 players"]
   expect tab.texts(css(".more .is-doomed")) == ["33"] and tab.count(css(".is-stuck.trouble")) == 0
+  expect tab.texts(css(".room li"))
+    == ["Stir the pot", "Wind the clock", "and 4 more 33", "Feed the swan"]
+}
+
+test "that line names its things with their own counts, to the pointer and to the keyboard" {
+  set_time_limit(120s)
+  tab = play_through(traps.kitchen())
+  expect tab.count(css(".unlisted")) == 0
+  if each(true, false) {
+    tab.hover(css(".more .trouble"))
+  } else {
+    for _ in 0..40 {
+      if not tab.is_focused(css(".summary")) { tab.press("tab") }
+    }
+  }
+
+  wait(1s)
+  expect tab.texts(css(".unlisted li")) == ["Eat the bread 33", "spoon", "bread", "key"]
+  expect tab.attribute(css(".unlisted .trouble"), "aria-label") == "33 lost the game here"
+  expect tab.count(css("[role=tooltip]")) == 0
+}
+
+test "those who are stuck on an item that it doesn't list are counted there, turn by turn" {
+  set_time_limit(120s)
+  var game = traps.kitchen()
+  game.puzzles.retain((_, puzzle) => puzzle.name != "Eat the bread")
+  tab = open_saved([plans.next([], game, 40)])
+  var turns_with_some_stuck = 0
+  for _ in 0..30 {
+    tab.click("Play one turn")
+    stuck = tab.texts(css(".bottlenecks article p"))
+      .filter_map(
+        text => text.strip_prefix("Well hidden, in Kitchen. ")?.strip_suffix(" stuck on it.")
+      )
+      .map(count => Text(count))
+    expect tab.texts(css(".more .is-stuck")) == stuck and tab.count(css(".trouble.is-doomed")) == 0
+    expect tab.texts(css(".more"))[0].starts_with("and 3 more")
+    if not stuck.is_empty() { turns_with_some_stuck += 1 }
+  }
+
+  expect turns_with_some_stuck > 0
+}
+
+test "the last line adds up the trouble of several things" {
+  set_time_limit(120s)
+  var game = traps.kitchen()
+  game.puzzles[4] = Puzzle { ..game.puzzles[2], name: "Toast the bread" }
+  tab = play_through(game)
+  expect tab.texts(css(".dead-ends :is(h3, strong)"))
+    == ["Toast the bread", "27 players", "Eat the bread", "12 players"]
+  tab.hover(css(".summary"))
+  wait(1s)
+  expect tab.texts(css(".summary, .unlisted li"))
+    == ["and 5 more 39", "Eat the bread 12", "Toast the bread 27", "spoon", "bread", "key"]
 }

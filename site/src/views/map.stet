@@ -77,8 +77,17 @@ view DoorSign(game: Game, frame: Frame, door: Door) {
   </span>
 }
 
-// `note` draws whatever goes beside an item or a puzzle.
-pub view RoomCard(game: Game, frame: Frame, id: Id, note: view(Action), children: view(), ...div) {
+// `note` draws whatever goes beside an item or a puzzle, and `rest` the line that stands for those
+// that don't fit.
+pub view RoomCard(
+  game: Game,
+  frame: Frame,
+  id: Id,
+  note: view(Action),
+  rest: view([Action]),
+  children: view(),
+  ...div,
+) {
   live room = game.rooms[id]
   live center = frame.center_of(@room.cell)
   live things = things_in(game, id)
@@ -102,7 +111,7 @@ pub view RoomCard(game: Game, frame: Frame, id: Id, note: view(Action), children
       for thing in @things[..@shown] key thing {
         <li><Thing game={game} thing={thing}/>note(thing)</li>
       }
-      if @things.size > @shown { <li class="more">"and {@things.size - @shown} more"</li> }
+      if @things.size > @shown { <li class="more">rest(@things[@shown..])</li> }
     </ul>
   </div>
 }
@@ -113,7 +122,9 @@ fn things_in(game: Game, room: Id) -> List<Action> {
     + game.items.filter((_, item) => item.room == room).map((id, _) => Action.pick_up(id))
 }
 
-view Thing(game: Game, thing: Action) {
+pub fn and_more(things: [Action]) -> Text { "and {things.size} more" }
+
+pub view Thing(game: Game, thing: Action) {
   match thing {
     :solve(id) => {
       <Icon name={if id == game.goal { icons.trophy } else { icons.puzzle }}/>

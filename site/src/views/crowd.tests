@@ -1,6 +1,6 @@
-import test_tabs { css, wait }
-import ../pages { open_saved, play_through }
-import ../rules/game { Puzzle }
+import test_tabs { BrowserTab, css, wait }
+import ../pages { open_saved, play_through, tally }
+import ../rules/game { Cell, Door, Game, Puzzle }
 import ../rules/plans
 import ../rules/traps
 
@@ -65,4 +65,54 @@ test "the last line adds up the trouble of several things" {
   wait(1s)
   expect tab.texts(css(".summary, .unlisted li"))
     == ["and 5 more 39", "Eat the bread 12", "Toast the bread 27", "spoon", "bread", "key"]
+}
+
+// Players start in the first of these cells, and win in the second. A one-way door leads from one
+// of those two into each of the rest, which are pits.
+fn pits(cells: [(Int, Int)]) -> Game {
+  names = List.filled_by(cells.size, id => "Room {id}")
+  doors = List.filled_by(cells.size - 2, i => Door { from: i % 2, to: i + 2, is_one_way: true })
+  var game = traps.game_of(
+    names.map(name => name[..]),
+    doors + [Door { from: 0, to: 1 }],
+    [],
+    [Puzzle { name: "Win", room: 1, clue: :obscure }],
+  )
+
+  for id, (column, row) in cells { game.rooms[id].cell = Cell { column, row } }
+  game
+}
+
+// The sum of the doors' skulls that are wholly on the map, and that no other is drawn over.
+fn skulls_in_sight(tab: BrowserTab) -> Int {
+  ground = tab.bounding_box(css(".map"))
+  counts = tab.texts(css(".at-door"))
+  boxes = List.filled_by(counts.size, i => tab.bounding_box(css(":nth-child({i + 1} of .at-door)")))
+  var total = 0
+  for i, a in boxes {
+    is_on_the_map = ground.x <= a.x
+      and a.x + a.width <= ground.x + ground.width
+      and ground.y <= a.y
+      and a.y + a.height <= ground.y + ground.height
+    is_covered = boxes[i + 1..].any(
+      b => a.x < b.x + b.width
+        and b.x < a.x + a.width
+        and a.y < b.y + b.height
+        and b.y < a.y + a.height
+    )
+    if is_on_the_map and not is_covered { total += counts[i].to_int() else panic("it's a number") }
+  }
+
+  total
+}
+
+fn expect_skulls_in_sight(game: Game) {
+  tab = play_through(game)
+  expect tab.count(css(".dead-ends article")) > 0
+  expect "{skulls_in_sight(tab)}" == tally(tab)[3]
+}
+
+test "the skulls of doors that cross, or that run along the map's edge, can all be seen" {
+  set_time_limit(120s)
+  expect_skulls_in_sight(pits([(0, 0), (1, 0), (1, 1), (0, 1), (3, 0), (3, 2), (0, 2)]))
 }

@@ -1,3 +1,4 @@
+import random
 import test_tabs { BrowserTab, css, wait }
 import ../pages { open_saved, play_through, tally }
 import ../rules/game { Cell, Door, Game, Puzzle }
@@ -115,4 +116,11 @@ fn expect_skulls_in_sight(game: Game) {
 test "the skulls of doors that cross, or that run along the map's edge, can all be seen" {
   set_time_limit(120s)
   expect_skulls_in_sight(pits([(0, 0), (1, 0), (1, 1), (0, 1), (3, 0), (3, 2), (0, 2)]))
+}
+
+test "so can they all, wherever the rooms are" {
+  set_time_limit(120s)
+  var cells = List.filled_by(16, i => (i % 4, i / 4))
+  random.new(each(0..4)).shuffle(edit cells)
+  expect_skulls_in_sight(pits(cells[..12]))
 }

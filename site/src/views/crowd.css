@@ -41,5 +41,5 @@
 .unlisted { margin: 0; padding: 0; font-size: 0.9rem; font-style: normal }
 .unlisted li { margin: 0; line-height: 1.5 }
 
-.at-door { position: absolute; z-index: 1; translate: -50% -2.1em }
+.at-door { position: absolute; z-index: 1; translate: -50% }
 

@@ -6,7 +6,7 @@ import ../rules/game { Door, Game }
 import ../rules/group { Group }
 import ../rules/play { Action }
 import ../state/lab
-import ./layout
+import ./layout { Frame, Point }
 import ./map { GameMap, RoomCard, Thing }
 import ./walkers { Walkers }
 
@@ -27,12 +27,9 @@ pub view Crowd(group: Group) {
             view rest(things) { <Unlisted game={@game.value} things={things}/> }
           </RoomCard>
         }
-        for door in @game.doors key (door.from, door.to) {
-          lost = lost_at_door(door)
-          if lost == 0 { continue }
-          middle = map.passage_of(@game.value, @frame, door).middle
-          <span class="at-door" style.left="{middle.x}em" style.top="{middle.y}em">
-            <Lost count={lost}/>
+        for i, skull in door_skulls(@game.value, @frame) key i {
+          <span class="at-door" style.left="{skull.spot.x}em" style.top="{skull.spot.y}em">
+            <Lost count={skull.count}/>
           </span>
         }
         <Walkers group={group} frame={@frame}/>
@@ -81,6 +78,25 @@ view Trouble(things: [Action], has_tips: Bool = true) {
       has_tip={has_tips}
     />
   }
+}
+
+data Skull { spot: Point, count: Int }
+
+// Doors whose signs are in one place, as where two cross, share a skull.
+fn door_skulls(game: Game, frame: Frame) -> List<Skull> {
+  var skulls = List<Skull>()
+  for door in game.doors {
+    count = lost_at_door(door)
+    if count == 0 { continue }
+    spot = map.passage_of(game, frame, door).badge_spot()
+    if skulls.find_where(skull => skull.spot == spot) is some(shared) {
+      skulls[shared].count += count
+    } else {
+      skulls.push(Skull { spot, count })
+    }
+  }
+
+  skulls
 }
 
 fn lost_at_door(door: Door) -> Int {

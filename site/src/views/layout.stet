@@ -84,6 +84,14 @@ pub fn Frame.passage(self, from: Cell, to: Cell) -> Passage {
   }
 }
 
+// The middle of the top of a door's badge. It's above the door's sign, unless the map's top or left
+// edge would cut it off there.
+pub fn Passage.badge_spot(self) -> Point {
+  (rise, half_width) = (2.1, 1.8)
+  if @middle.y < rise { return Point { x: @middle.x + 3.0, y: 0.1 } }
+  Point { x: max(@middle.x, half_width), y: @middle.y - rise }
+}
+
 fn corner(center: Point, is_east: Bool, is_south: Bool) -> Point {
   Point {
     x: center.x + cell_width * if is_east { 0.5 } else { -0.5 },

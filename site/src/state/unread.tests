@@ -1,3 +1,4 @@
+import random
 import test_tabs { BrowserTab, css }
 import ../pages { open_design }
 
@@ -47,4 +48,76 @@ test "a damaged draft is owned up to, and outlasts edits and reloads until it's 
   expect tab.count(css(".unread")) == 0
   reopen(tab)
   expect tab.value("Title") == "Second Try" and tab.count(css(".unread")) == 0
+}
+
+type Damage = cut_short | flawed | emptied | prose | another_shape
+
+fn damaged_by(damage: Damage, text: Str) -> Text {
+  match damage {
+    :cut_short => text.first_bytes(200)
+    :flawed => text.replace(`"start":0`, `"start":60`)
+    :emptied => ""
+    :prose => " “Café” 🐟\r\n\t{text}\n"
+    :another_shape => "[{text}]"
+  }
+}
+
+type Step =
+  | damage_and_reload
+  | damage_behind_its_back
+  | edit_draft
+  | edit_when_full
+  | switch_games
+  | reload
+  | decline
+  | discard
+
+test "every text that can't be read is on offer, to the letter, until its discard is confirmed" {
+  set_time_limit(120s)
+  var rng = random.new(each(0..4))
+  var steps = Step.all.list() + Step.all + [:damage_and_reload]
+  rng.shuffle(edit steps)
+  tab = open_design()
+  var kept = List<Text>()
+  for i, step in [Step.damage_and_reload] + steps {
+    match step {
+      :damage_and_reload | :damage_behind_its_back => {
+        tab.type("Title", "Good {i}")
+        damaged = damaged_by(Damage.all[rng.below(Damage.all.size)], saved_text(tab))
+        tab.store(:local, "draft", damaged, is_heard: rng.chance(0.5))
+        if not kept.has(damaged) { kept.push(damaged) }
+        if step == :damage_behind_its_back { tab.type("Title", "Unaware {i}") }
+        reopen(tab)
+      }
+      :edit_draft => tab.type("Title", "Edit {i}")
+      :edit_when_full => {
+        tab.set_storage_full(true)
+        tab.type("Title", "Full {i}")
+        expect tab.texts(css(".stage h2")) == ["Full {i}"]
+        reopen(tab)
+        tab.set_storage_full(false)
+      }
+      :switch_games => {
+        tab.click("Sample")
+        tab.click("Switch")
+      }
+      :reload => reopen(tab)
+      :decline => if not kept.is_empty() {
+        ask_to_discard(tab, 0)
+        tab.press("escape")
+        reopen(tab)
+      }
+      :discard => if not kept.is_empty() {
+        (index, title) = (rng.below(kept.size), tab.value("Title"))
+        doomed = texts_on_offer(tab)[index]
+        kept.retain(text => text != doomed)
+        ask_to_discard(tab, index)
+        tab.click("Discard")
+        if rng.chance(0.5) { reopen(tab) }
+        expect tab.value("Title") == title
+      }
+    }
+
+    expect texts_on_offer(tab).sorted() == kept.sorted()
+  }
 }

@@ -19,7 +19,9 @@ It opens on a sample game, *The Last Light*, which has two dead ends and two bot
 - **Compare** shows how far each group got, and what was changed for it. Once a group and the one listed before it have both finished, its summary says whether the difference in their shares of winners could be luck.
 - **Design** edits rooms, doors, items and puzzles, and says whether the draft can be won. It can also start a blank game, or download and open one as a file.
 
-The draft and the groups are kept in the browser. After a reload, the latest group plays again from its start, exactly as before, and the earlier ones are hurried to their ends meanwhile. Tabs share both. If a tab has missed another's change to the draft, its next edit is refused, and it shows the newer draft. A browser that crashes can lose the last minute's work, and a saved draft that can't be read is set aside for the sample, without a word.
+The draft and the groups are kept in the browser. After a reload, the latest group plays again from its start, exactly as before, and the earlier ones are hurried to their ends meanwhile. Tabs share both. If a tab has missed another's change to the draft, its next edit is refused, and it shows the newer draft. A browser that crashes can lose the last minute's work.
+
+If the page opens on a saved draft that can't be read, the sample stands in, and a message on every screen says so. It offers to download the saved text exactly as it was, or to discard it after a confirmation. The message and the text outlast edits and reloads until then, and each such text has a message of its own. If the browser has no room for both that text and an edit, the text is kept, and the page says that the edit couldn't be saved. A tab that's already open when the draft is damaged goes on with its own, and gives the message the next time that it's loaded. Saved groups that can't be read give way to the sample's first group, with no message.
 
 ## How a game works
 
@@ -59,12 +61,13 @@ These are proved for every game, of the code in site/src/rules. A proof says not
    That they could have won rests on the check in rule 3, which the search through a door makes too. Where a shortcut and the long way each take an errand, either counts as making the difference. That a card prefers something that no win can do without, and that it names a cause whenever the searches can tell, are only tested.
 9. **A new group gets the draft, and no edit, remedy or undo changes a group that has been sent in.** On every screen, a group is only added with the draft as it is then, and only dismissed after a confirmation (app.stet). A group plays its plan's game, its histories are only ever added to, and it's left just as it was when others come and go. Dismissing one takes no other (plans.stet, runs.stet). The rules in app.stet rest on Stet's experimental model of a page. That state/ saves each plan as it was given, dismisses the one that was asked about, and holds on to each group, is only tested.
 10. **The figures add up** (findings.stet, progress.stet). A dead end lists just the players who lost for its cause, and once the searches have caught up, everyone who was ever found lost is on one. A bottleneck's lost turns are the sum of its players' own, and the worst comes first. Under Compare, every puzzle of every group has a row, a count is of the players who solved the puzzle with that name, a percentage is the nearest whole one, and the typical win is the middle one. Which turns a player lost, and to what, is only tested.
+11. **The page only erases a draft that it couldn't read after a confirmation** (app.stet). Whatever else it writes goes through Stet's storage slots. That a slot keeps a copy of such a text before saving over it, and that a discard erases just the text that was asked about, are only tested.
 
 These are only tested:
 
 - **The findings,** where the rules above stop. On drawn games, what each dead end is blamed on and which moves are offered are compared with trying everything. The bottlenecks, the standings and Compare's figures are recounted from the players' histories.
 - **The players' behavior,** including when they're stuck, that they then get hints, and that those lead to the right room.
-- **The page:** that it shows what the rules worked out, and editing, undo, saving, files, the lists of changes and what happens between tabs. One test edits, undoes, sends groups and reloads at random, beside a model of the draft and the groups.
+- **The page:** that it shows what the rules worked out, that the map's badges add up and can be seen, and editing, undo, saving, files, the lists of changes and what happens between tabs. One test edits, undoes, sends groups and reloads at random, beside a model of the draft and the groups, and another damages the saved draft at random.
 - **That the page's JavaScript does what was proved.** The proofs are of the Stet code, and the rules' tests run natively. agreement.tests plays drawn games both ways, and compares the players, cards and figures. `site/slow/rules-as-javascript.sh` runs the rules' own tests as JavaScript. It takes a minute or two, so the gate leaves it out: run it after changing the rules or the compiler.
 
 The tests that try everything go by referee.tests, which shares no rules with play.stet. Most drawn games have four or five rooms, with ids from all over 0 to 63, and a few have 64 of everything.

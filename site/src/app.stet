@@ -6,11 +6,13 @@ import widgets/tooltips
 import ./state/lab
 import ./state/register
 import ./state/screen { Screen }
+import ./state/unread
 import ./state/workshop
 import ./views/compare { Compare }
 import ./views/crowd { Crowd }
 import ./views/design { Design }
 import ./views/groups { Groups }
+import ./views/rescue { Rescue }
 import ./views/roster { Roster }
 import ./views/transport { Transport }
 import ./views/watch { Watch }
@@ -21,6 +23,12 @@ claim before register.add(game, _) { identical(game, workshop.draft) }
 claim never uses register.add except [lab.send_group]
 claim before register.remove(_) { dialog.confirm returned true }
 claim before register.clear() { dialog.confirm returned true }
+
+// A saved draft that can't be read is only erased once the makers have confirmed it. Whatever
+// else writes to storage saves a slot, which keeps a copy of any such text.
+claim before unread.erase(_) { dialog.confirm returned true }
+claim never uses workshop.save_over_unreadable except [unread.erase]
+claim never uses Storage.set except [unread.erase, workshop.save, register.add, register.remove, register.clear, lab.set_look_ahead]
 
 view Page() {
   <div class="console dark">
@@ -41,6 +49,7 @@ view Page() {
       </tabs.Tabs>
       <Transport/>
     </header>
+    <Rescue/>
     <Groups/>
     <main><tabs.Panel id="screens"><CurrentScreen/></tabs.Panel></main>
     <dialog.ConfirmDialog/>

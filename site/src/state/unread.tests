@@ -1,5 +1,5 @@
 import random
-import test_tabs { BrowserTab, css }
+import test_tabs { BrowserTab, css, wait }
 import ../pages { open_design }
 
 with test_tabs
@@ -19,7 +19,7 @@ fn saved_text(tab: BrowserTab) -> Text { tab.stored(:local, "draft") else panic(
 fn texts_on_offer(tab: BrowserTab) -> List<Text> {
   List.filled_by(tab.count(css(".unread")), i => {
     tab.click(css(".unread:nth-child({i + 1}) button", text: "Download the saved text"))
-    test_tabs.wait(1s)
+    wait(1s)
     tab.downloads().last()?.text() else panic("it's downloaded")
   })
 }
@@ -48,6 +48,75 @@ test "a damaged draft is owned up to, and outlasts edits and reloads until it's 
   expect tab.count(css(".unread")) == 0
   reopen(tab)
   expect tab.value("Title") == "Second Try" and tab.count(css(".unread")) == 0
+}
+
+fn open_on(text: Str) -> BrowserTab {
+  tab = open_design()
+  tab.store(:local, "draft", text)
+  reopen(tab)
+  tab
+}
+
+test "there's no message with nothing saved, or with a draft that can be read" {
+  tab = open_design()
+  expect tab.count(css(".unread")) == 0
+  tab.type("Title", "Lights Out")
+  reopen(tab)
+  expect tab.count(css(".unread")) == 0
+}
+
+test "no number of later texts pushes out an earlier one" {
+  set_time_limit(120s)
+  tab = open_design()
+  damaged = List.filled_by(40, i => "Damaged {i}")
+  for i, text in damaged {
+    tab.store(:local, "draft", text, is_heard: false)
+    tab.type("Title", "{i}")
+  }
+
+  reopen(tab)
+  expect texts_on_offer(tab).sorted() == damaged.sorted()
+}
+
+test "a text that leaves the browser no room for a copy is kept, and its discard saves the edit" {
+  set_time_limit(120s)
+  huge = "x".repeat(3_000_000)
+  tab = open_on(huge)
+
+  // Measuring moves the test to Chromium, whose storage has a real limit.
+  expect not tab.overflows_horizontally(css("html"))
+  tab.type("Title", "Second Try")
+  expect tab.is_visible("Your changes couldn't be saved on this device.")
+  expect saved_text(tab) == huge and texts_on_offer(tab) == [huge]
+
+  ask_to_discard(tab, 0)
+  tab.click("Discard")
+  reopen(tab)
+  expect tab.value("Title") == "Second Try" and tab.count(css(".unread")) == 0
+}
+
+test "one tab discards a text while another edits, and both keep the edit and lose the message" {
+  one = open_on("Damaged")
+  other = open_design()
+  ask_to_discard(one, 0)
+  other.type("Title", "Second Try")
+  wait(1s)
+  expect texts_on_offer(other) == ["Damaged"]
+
+  one.click("Discard")
+  wait(1s)
+  for tab in [one, other] {
+    expect tab.value("Title") == "Second Try" and tab.count(css(".unread")) == 0
+  }
+}
+
+test "a discard doesn't take another text that has come meanwhile" {
+  tab = open_on("Damaged")
+  ask_to_discard(tab, 0)
+  tab.store(:local, "draft", "From a newer page", is_heard: false)
+  tab.click("Discard")
+  reopen(tab)
+  expect texts_on_offer(tab) == ["From a newer page"]
 }
 
 type Damage = cut_short | flawed | emptied | prose | another_shape

@@ -8,11 +8,13 @@ import ../rules/game { Game }
 import ../rules/plans { Playable }
 import ../rules/sample
 
+pub const draft_key = "draft"
+
 data Draft is Json { game: Playable }
 
 // After another tab has changed the draft, an undo here would erase that tab's work.
 live saved =
-  storage.slot("draft", Draft { game: sample.last_light() }, on.outside_change: forget_history())
+  storage.slot(draft_key, Draft { game: sample.last_light() }, on.outside_change: forget_history())
 
 pub live draft = @saved.value.game
 var history = undo.History<Playable>.new(max_steps: 200)
@@ -73,6 +75,15 @@ fn save(take game: Playable) -> Bool {
   if @saved.found is some(latest) and latest.game != shown { return false }
   @saved.set(Draft { game })
   true
+}
+
+pub fn can_read(text: Str) -> Bool { json.try_decode<Draft>(text) is not none }
+
+// The text goes first, since it may be what left no room for the draft that's shown.
+pub fn save_over_unreadable() {
+  shown = Draft { game: @draft }
+  _ = Storage.set(:local, draft_key, none)
+  @saved.set(shown)
 }
 
 fn forget_history() {

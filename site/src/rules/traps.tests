@@ -152,6 +152,18 @@ pub fn kitchen() -> Game {
   )
 }
 
+// The rose and the fire each use up the water, and drawing more doesn't bring it back.
+pub fn well() -> Game {
+  (wellhead, garden) = (0, 1)
+  (water, rose) = (0, 2)
+  game_of(["Well", "Garden"], [Door { from: wellhead, to: garden }], [Item { name: "water" }], [
+    Puzzle { name: "Draw water", room: wellhead, gives: [water] },
+    Puzzle { name: "Draw more water", room: wellhead, gives: [water], after: [rose] },
+    Puzzle { name: "Water the rose", room: garden, needs: [water], uses_up: [water] },
+    Puzzle { name: "Douse the fire", room: garden, needs: [water], uses_up: [water], after: [rose] },
+  ])
+}
+
 // A corridor of five rooms with the goal at its end, and a one-way door on the way. The seed
 // scatters four items and three more puzzles along it, and side doors that those puzzles open.
 pub fn random_trap(seed: Int) -> Game {

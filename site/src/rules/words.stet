@@ -20,6 +20,13 @@ pub fn action(game: Game, what: Action) -> Text {
   }
 }
 
+pub fn never_comes_back(game: Game, ids: [Id]) -> Text {
+  names = ids.map(id => item(game, id))
+  last = names.last() else panic("the note is about some item")
+  listed = if names.size == 1 { last } else { "{names[..names.size - 1].join(", ")} and {last}" }
+  "An item doesn’t come back once it’s used up, so one that’s needed again must be entered as a second item. That goes for {listed}."
+}
+
 pub fn event(game: Game, what: Event) -> Text {
   match what {
     :did(:go(id)) => "Went to {room(game, id)}"

@@ -1,6 +1,8 @@
 // The screen where the makers describe their game.
 import ../rules/game { Game }
 import ../rules/search
+import ../rules/supply
+import ../rules/words
 import ../state/selection
 import ../state/workshop
 import ./blueprint { Blueprint }
@@ -35,6 +37,7 @@ pub view Design() {
 
 view Audit(game: Game) {
   live verdict = search.audit(game)
+  live not_coming_back = supply.all_that_seem_to_come_back(game)
 
   <p class="audit" role="status">
     match @verdict {
@@ -51,4 +54,7 @@ view Audit(game: Game) {
       }
     }
   </p>
+  if @verdict is not :winnable(_) and not @not_coming_back.is_empty() {
+    <p class="warning used-up" role="status">{words.never_comes_back(game, @not_coming_back)}</p>
+  }
 }

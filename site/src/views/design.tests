@@ -1,5 +1,9 @@
-import test_tabs { css }
-import ../pages { audit, open_design }
+import test_tabs { BrowserTab, css }
+import ../pages { audit, open_design, open_saved }
+import ../rules/fixtures
+import ../rules/game { Game }
+import ../rules/plans
+import ../rules/traps
 
 with test_tabs
 
@@ -90,4 +94,49 @@ test "the next group starts in the room that was chosen" {
   tab.type("Players start in", "Chapel")
   tab.click("Send in a new group")
   expect tab.count(css(`.walker[aria-label$="Chapel: On their way"]`)) == 40
+}
+
+fn design_of(game: Game) -> BrowserTab {
+  tab = open_saved([plans.next([], game, 1)])
+  tab.click("Design")
+  tab
+}
+
+const advice = "An item doesn’t come back once it’s used up, so one that’s needed again must be entered as a second item."
+
+test "the water's editor says that it doesn't come back, and so does the verdict until it's a win" {
+  note = "{advice} That goes for the water."
+  tab = design_of(traps.well())
+  expect audit(tab) == "It can’t be won: no sequence of actions reaches the goal."
+  expect tab.texts(css(".stage .used-up")) == [note]
+  tab.click("water")
+  expect tab.texts(css(".editor .used-up")) == [note]
+
+  tab.click("Edit “Water the rose”")
+  tab.click("Uses up the water")
+  tab.click("Back to the whole game")
+  tab.click("water")
+  expect audit(tab) == "It can be won, in 4 moves at best."
+  expect tab.texts(css(".editor .used-up")) == [note] and tab.count(css(".used-up")) == 1
+  tab.click("Delete")
+  expect tab.count(css(".used-up")) == 0
+}
+
+test "the note beside an unknown verdict names every such item, and no other" {
+  set_time_limit(120s)
+  var game = fixtures.largest_game()
+  game.puzzles[0].gives = [5, 9]
+  game.puzzles[1].gives = [20, 30]
+  game.items[30].room = none
+  tab = design_of(game)
+  expect audit(tab).starts_with("Whether it can be won is unknown")
+  expect tab.texts(css(".used-up"))
+    == ["{advice} That goes for the item 5, the item 9 and the item 20."]
+}
+
+test "a game that can't be won for another reason has no note, and nor has its item" {
+  tab = open_design()
+  tab.click("Edit the herring")
+  tab.type("Lies in", "Lamp Room")
+  expect audit(tab).starts_with("It can’t be won") and tab.count(css(".used-up")) == 0
 }

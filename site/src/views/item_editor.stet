@@ -2,6 +2,8 @@
 import ../rules/edits
 import ../rules/flags { Id }
 import ../rules/game { Game, Puzzle, Visibility }
+import ../rules/supply
+import ../rules/words
 import ../state/workshop
 import ./controls { EditorHeader, HintSwitch, NameField, Picker, room_choices }
 
@@ -44,6 +46,9 @@ pub view ItemEditor(game: Game, id: Id) {
     <p class="alert warning">
       "Nobody can get this, since it’s in no room and no puzzle gives it."
     </p>
+  }
+  if supply.seems_to_come_back(game, id) {
+    <p class="alert warning used-up">{words.never_comes_back(game, [id])}</p>
   }
   <p class="muted relations">
     if not @sources.is_empty() { "It’s given by {@sources}. " }

@@ -28,7 +28,15 @@ claim before register.clear() { dialog.confirm returned true }
 // else writes to storage saves a slot, which keeps a copy of any such text.
 claim before unread.erase(_) { dialog.confirm returned true }
 claim never uses workshop.save_over_unreadable except [unread.erase]
-claim never uses Storage.set except [unread.erase, workshop.save, register.add, register.remove, register.clear, lab.set_look_ahead]
+
+claim never uses Storage.set except [
+  unread.erase,
+  workshop.save,
+  register.add,
+  register.remove,
+  register.clear,
+  lab.set_look_ahead,
+]
 
 view Page() {
   <div class="console dark">

@@ -156,12 +156,23 @@ pub fn kitchen() -> Game {
 pub fn well() -> Game {
   (wellhead, garden) = (0, 1)
   (water, rose) = (0, 2)
-  game_of(["Well", "Garden"], [Door { from: wellhead, to: garden }], [Item { name: "water" }], [
-    Puzzle { name: "Draw water", room: wellhead, gives: [water] },
-    Puzzle { name: "Draw more water", room: wellhead, gives: [water], after: [rose] },
-    Puzzle { name: "Water the rose", room: garden, needs: [water], uses_up: [water] },
-    Puzzle { name: "Douse the fire", room: garden, needs: [water], uses_up: [water], after: [rose] },
-  ])
+  game_of(
+    ["Well", "Garden"],
+    [Door { from: wellhead, to: garden }],
+    [Item { name: "water" }],
+    [
+      Puzzle { name: "Draw water", room: wellhead, gives: [water] },
+      Puzzle { name: "Draw more water", room: wellhead, gives: [water], after: [rose] },
+      Puzzle { name: "Water the rose", room: garden, needs: [water], uses_up: [water] },
+      Puzzle {
+        name: "Douse the fire",
+        room: garden,
+        needs: [water],
+        uses_up: [water],
+        after: [rose],
+      },
+    ],
+  )
 }
 
 // A corridor of five rooms with the goal at its end, and a one-way door on the way. The seed

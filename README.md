@@ -63,6 +63,7 @@ These are proved for every game, of the code in site/src/rules. A proof says not
 10. **The figures add up** (findings.stet, progress.stet). A dead end lists just the players who lost for its cause, and once the searches have caught up, everyone who was ever found lost is on one. A bottleneck's lost turns are the sum of its players' own, and the worst comes first. Under Compare, every puzzle of every group has a row, a count is of the players who solved the puzzle with that name, a percentage is the nearest whole one, and the typical win is the middle one. Which turns a player lost, and to what, is only tested.
 11. **The page only erases a draft that it couldn't read after a confirmation** (app.stet). Whatever else it writes goes through Stet's storage slots. That a slot keeps a copy of such a text before saving over it, and that a discard erases just the text that was asked about, are only tested.
 12. **The items that get a note about not coming back are just those with two or more sources that some puzzle uses up** (supply.stet). Where the note is shown, and that no other item is ever given in vain, are only tested.
+13. **Two groups' winners are compared just when both have finished, and on the same version it's always called luck** (luck.stet). The counts are of the players who won. "More won" is only said if the share rose, and "Fewer won" if it fell. Where luck ends is only tested, for every pair of results in groups of 20, 40 and 100, and so is which two groups the page compares.
 
 These are only tested:
 

@@ -23,6 +23,7 @@ p, small { margin: 0; color: var(--faint); font-size: 0.85rem }
 
 article { display: grid; gap: 0.35rem; padding: 0.5rem 0.75rem 0.7rem; border-radius: 8px; background: var(--raised) }
 article header small { flex: 1 }
+.luck { color: inherit }
 h3 { font-size: 1.05rem }
 dl { display: grid; grid-template-columns: repeat(4, 1fr); gap: 0; margin: 0 }
 dl div { display: flex; flex-direction: column-reverse }

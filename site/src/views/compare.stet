@@ -3,7 +3,7 @@ import icons { Icon }
 import extra/data_table
 import ../rules/changes
 import ../rules/group { Standing }
-import ../rules/plans { Plan }
+import ../rules/luck { Comparison }
 import ../rules/progress
 import ../rules/runs { Run }
 import ../state/lab
@@ -28,12 +28,12 @@ pub view Compare() {
     <aside class="panel side">
       <div class="scrolls">
         for i, run in reverse lab.runs key run.plan.number {
-          <Summary run={run} earlier={if i > 0 { lab.runs[i - 1].plan } else { none }}/>
+          <Summary run={run} earlier={if i > 0 { lab.runs[i - 1] } else { none }}/>
         }
       </div>
       <footer>
         <p>
-          "Each group has its own luck, so two on the same version will differ a little. Larger groups differ less."
+          "Each group has its own luck, so two on the same version can differ. Larger groups differ less."
         </p>
       </footer>
     </aside>
@@ -68,9 +68,9 @@ view Share(count: Int?, size: Int) {
   }
 }
 
-view Summary(run: Run, earlier: Plan?) {
+view Summary(run: Run, earlier: Run?) {
   live standings = run.group.standings()
-  live changed = earlier.map(plan => changes.between(plan.game, run.plan.game)) else []
+  live changed = earlier.map(other => changes.between(other.plan.game, run.plan.game)) else []
 
   <article class={color_of(run)}>
     <header>
@@ -103,10 +103,13 @@ view Summary(run: Run, earlier: Plan?) {
         </div>
       }
     </dl>
+    if earlier is some(other) and luck.compare(other, run) is some(comparison) {
+      <Luck comparison={comparison} earlier_number={other.plan.number}/>
+    }
     if progress.typical_turns_to_win(run.group) is some(turns) {
       <p>"A typical win took {turns.with_noun("turn", "turns")}."</p>
     }
-    if earlier is some(plan) {
+    if earlier?.plan is some(plan) {
       <p>
         if @changed.is_empty() {
           "The same game as group {plan.number}’s."
@@ -119,4 +122,19 @@ view Summary(run: Run, earlier: Plan?) {
       </ul>
     }
   </article>
+}
+
+view Luck(comparison: Comparison, earlier_number: u32) {
+  now = progress.percent(comparison.later.won, comparison.later.size)
+  before = progress.percent(comparison.earlier.won, comparison.earlier.size)
+
+  <p class="luck">
+    "{now}% won, against {before}% of group {earlier_number}. "
+    match comparison.difference {
+      :only_luck => "They played the same version, so any difference is luck."
+      :could_be_luck => "This could be luck, and larger groups would tell better."
+      :more_won => "More won, and this is unlikely to be luck."
+      :fewer_won => "Fewer won, and this is unlikely to be luck."
+    }
+  </p>
 }

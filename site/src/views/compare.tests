@@ -3,12 +3,12 @@ import ../pages { open_design, play_to_the_end }
 
 with test_tabs
 
-// The first group plays the sample, and a second of 20 plays it with the herring kept.
-fn two_groups() -> BrowserTab {
+// The first group plays the sample, and a second plays it with the herring kept.
+fn two_groups(size: Int = 20) -> BrowserTab {
   tab = open_tab("/")
   play_to_the_end(tab)
   tab.click("Let them keep the herring")
-  tab.type("Group size", "20")
+  tab.type("Group size", "{size}")
   tab.click("Send in a new group")
   tab.click("Pause")
   tab.click("Compare")
@@ -96,5 +96,71 @@ test "a puzzle that has been renamed or deleted keeps its row for the groups tha
     "Light it not in this version 0%0 of 40",
     "Feed the cat 0%0 of 40 not in this version",
     "Light the lamp 0%0 of 40 not in this version",
+  ]
+}
+
+// What each group's summary says of luck, with the latest group's first.
+fn comparisons(tab: BrowserTab) -> List<Text> {
+  tab.click("Compare")
+  tab.texts(css(".luck"))
+}
+
+test "once a group has finished, its summary says whether its gain could be luck" {
+  set_time_limit(180s)
+  tab = two_groups(size: 40)
+  tab.click("Play")
+  wait(1s)
+  expect comparisons(tab).is_empty()
+  play_to_the_end(tab)
+  second =
+    "28% won, against 13% of group 1. This could be luck, and larger groups would tell better."
+  expect comparisons(tab) == [second] and tab.is_visible("11 of 40 won")
+
+  tab.click("Watch group 2")
+  for subject in ["Find the iron key", "Open the sea chest"] { tab.click("Add a hint: {subject}") }
+  tab.click("Send in a new group")
+  play_to_the_end(tab)
+  expect comparisons(tab)
+    == ["90% won, against 28% of group 2. More won, and this is unlikely to be luck.", second]
+  expect tab.is_visible("36 of 40 won") and tab.count(css("article.series-0 .luck")) == 0
+  expect not tab.has_text(css(".side footer"), "a little")
+}
+
+test "on the same version any difference is luck, from whichever group is listed before" {
+  set_time_limit(180s)
+  tab = open_tab("/")
+  for _ in 0..4 { tab.click("Send in a new group") }
+  tab.click("Compare")
+  for number in 2..=4 {
+    tab.click("Dismiss group {number}")
+    tab.click("Dismiss")
+  }
+
+  play_to_the_end(tab)
+  expect tab.is_visible("5 of 40 won") and tab.is_visible("14 of 40 won")
+  expect comparisons(tab)
+    == ["35% won, against 13% of group 1. They played the same version, so any difference is luck."]
+}
+
+test "a group that finishes first waits for the one before it, and is compared by its share" {
+  set_time_limit(120s)
+  tab = open_design()
+  tab.type("And win by", "Buy the rum")
+  tab.click("Edit the silver coin")
+  tab.type("How easy to spot", "In plain sight")
+  tab.type("Group size", "20")
+  tab.click("Send in a new group")
+  expect test_tabs.becomes_true(30s, () => tab.is_visible("finished"))
+  expect comparisons(tab).is_empty()
+  expect tab.texts(css("article header small")) == ["version 2", "version 1, still playing"]
+
+  tab.click("Undo")
+  tab.click("Undo")
+  tab.click("Send in a new group")
+  play_to_the_end(tab)
+  expect ["5 of 40 won", "20 of 20 won", "4 of 20 won"].all(text => tab.is_visible(text))
+  expect comparisons(tab) == [
+    "20% won, against 100% of group 2. Fewer won, and this is unlikely to be luck.",
+    "100% won, against 13% of group 1. More won, and this is unlikely to be luck.",
   ]
 }

@@ -61,7 +61,7 @@ These are proved for every game, of the code in site/src/rules. A proof says not
    That they could have won rests on the check in rule 3, which the search through a door makes too. Where a shortcut and the long way each take an errand, either counts as making the difference. That a card prefers something that no win can do without, and that it names a cause whenever the searches can tell, are only tested.
 9. **A new group gets the draft, and no edit, remedy or undo changes a group that has been sent in.** On every screen, a group is only added with the draft as it is then, and only dismissed after a confirmation (app.stet). A group plays its plan's game, its histories are only ever added to, and it's left just as it was when others come and go. Dismissing one takes no other (plans.stet, runs.stet). The rules in app.stet rest on Stet's experimental model of a page. That state/ saves each plan as it was given, dismisses the one that was asked about, and holds on to each group, is only tested.
 10. **The figures add up** (findings.stet, progress.stet). A dead end lists just the players who lost for its cause, and once the searches have caught up, everyone who was ever found lost is on one. A bottleneck's lost turns are the sum of its players' own, and the worst comes first. Under Compare, every puzzle of every group has a row, a count is of the players who solved the puzzle with that name, a percentage is the nearest whole one, and the typical win is the middle one. Which turns a player lost, and to what, is only tested.
-11. **The page only erases a draft that it couldn't read after a confirmation** (app.stet). Whatever else it writes goes through Stet's storage slots. That a slot keeps a copy of such a text before saving over it, and that a discard erases just the text that was asked about, are only tested.
+11. **A draft that couldn't be read is only discarded after a confirmation** (app.stet). Apart from a discard, only saving the draft, the groups or the look-ahead writes to storage. That a save keeps a copy of such a text before writing over it, and that a discard erases just the text that was asked about, are only tested.
 12. **The items that get a note about not coming back are just those with two or more sources that some puzzle uses up** (supply.stet). Where the note is shown, and that no other item is ever given in vain, are only tested.
 13. **Two groups' winners are compared just when both have finished, and on the same version it's always called luck** (luck.stet). The counts are of the players who won. "More won" is only said if the share rose, and "Fewer won" if it fell. Where luck ends is only tested, for every pair of results in groups of 20, 40 and 100, and so is which two groups the page compares.
 

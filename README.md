@@ -13,7 +13,7 @@ It's a web page with no server, written in Stet. Stet's pages are experimental, 
 
 It opens on a sample game, *The Last Light*, which has two dead ends and two bottlenecks to find.
 
-- **Map** and **Players** show a group at play, beside the dead ends and the three worst bottlenecks that it has met. Click a player to read their history, and rewind it to the step that lost the game. If that isn't known, it rewinds to the first sign of the loss, and marks no step.
+- **Map** and **Players** show a group at play, beside the dead ends and the three worst bottlenecks that it has met. A button shows the rest. Click a player to read their history, and rewind it to the step that lost the game. If that isn't known, it rewinds to the first sign of the loss, and marks no step.
 - On a group's map, a skull counts those who lost at a puzzle or a door, and an hourglass those who are stuck on something. The skulls add up to the players on the cards that name a puzzle or a door, and doors that cross at their signs share one. A busy room's "and N more" carries the sums for the things that it stands for. Point at it, or reach it by keyboard, to see each with its own counts.
 - **Remedies** beside each finding add a hint, move an item and so on. They change the draft while play goes on. A move is only offered if Design would say that the draft can be won once that move is made, whether or not it can be now. A remedy that has been made keeps its tick, unless what it names is renamed or deleted. **Send in a new group** to try the draft.
 - **Compare** shows how far each group got, and what was changed for it. Once a group and the one listed before it have both finished, its summary says whether the difference in their shares of winners could be luck.
@@ -31,19 +31,24 @@ If the page opens on a saved draft that can't be read, the sample stands in, and
 - A player is *stuck* after 15 turns without a new room, item or puzzle, and gives up when their patience runs out. Every group has the same mix of four temperaments, and its own luck. The odds are made up, so use them to compare versions, and not to predict people.
 - Between two groups on the same version, any difference is luck, however large. Otherwise, say that a of m won in one and b of n in the other, and p is (a + b) / (m + n). If a/m and b/n differ by more than 2 × √(p × (1 − p) × (1/m + 1/n)), then more or fewer won, and that's unlikely to be luck. If they differ by that much or less, it could be luck. This goes by the exact counts, and not by the percentages that are shown.
 - A hint is put on an item or a puzzle, and the game words it. A stuck player who could do the hinted thing is told to, or is told the next step toward its room, and always follows. Hints don't lead through one-way doors. A hint only has to be possible, so one that you put on a trap does lead into it. "Add a hint" is offered even for a puzzle that loses the game if it's done too early.
-- The search looks 40 *moves* ahead, or from 0 to 120 if you choose. A move is a walk or a puzzle, and picking up is free. It also stops at about 4,000 positions, so in a large, open game players may stay unknown throughout. Design's search stops there too. Each optional puzzle can double the count, and with six more that do nothing, Design can't tell whether the sample can be won.
+- A *risk* is a walk that can't be taken straight back, or solving a puzzle, other than the goal, that uses up an item which another unsolved puzzle needs. Every other action is *safe*, and never loses the game.
+- The search looks 20 risks ahead, or from 0 to 40 if you choose. A look-ahead that was saved in moves is ignored. Safe actions cost it no distance and no room. It stops at about 4,000 positions, counting only those that risks lead to.
+- Room permitting, a player is found able to win just when some win takes no more risks than the look-ahead. They can no longer win only if the search finishes without one. Otherwise they're unknown, and their story says which limit stopped it. Design's verdict and the check on a move look any number of risks ahead.
+- Design, a player's story and Compare give the shortest way to a win, if a second search finds it within about 4,000 positions. That one counts *moves*, which are walks and puzzles, and picking up is free. Otherwise they give a way that has no puzzle or item to spare, and say that it takes so many moves "or fewer". A story marks the risks on the way that it shows. The look-ahead doesn't choose that way, so it may have more risks than the player has to take.
 - A turn spent unknown counts toward no bottleneck, and a player is only on a dead end's card once they've been found lost. Their standing goes by each position's own search, so they turn unknown again if they walk on to where it can't finish. They stay on the card.
 - The brief says that a position that isn't unwinnable stays unknown. Here one where the search finds a win is called winnable, since that's what tells the merely stuck from the rest.
 - A dead end names the step that lost the game, and something whose lack cost it. What only shortens the way is never named. Where several things were needed, or any one of several would have done, it names one of them. If nothing that the player could still have done would have helped at a one-way door, it says so. It only says that no win lies beyond the door if nobody could win there, whatever they had.
-- Telling what was missing takes more searches, each with something taken away. They look any number of moves ahead, but each stops at about 4,000 positions. If that keeps them from telling, the card names the step alone and says so. It then offers no remedy, except to make a one-way door two-way.
+- Telling what was missing takes more searches, each with something taken away. They look any number of risks ahead, but each stops at about 4,000 positions. If that keeps them from telling, the card names the step alone and says so. It then offers no remedy, except to make a one-way door two-way.
 - If the position just before a loss was unknown, the card says "Cause not found", and which limit stopped the search.
-- A bottleneck is the next thing on a stuck player's shortest way to a win, so it can be a shortcut that a win could do without.
+- An *errand* is picking up an item or solving a puzzle. It's *at hand* if the player can get to it by walking alone, through one-way doors too, do it, and still win. It's *needed* if no win from where they stand does without it.
+- A stuck player's bottleneck is the needed errand at hand that's fewest walks away. On a tie, items come before puzzles, and then they go in the order that Design lists them. If nothing at hand is needed, it's one that makes the difference: with some other errands left undone, they could win with it and not without it. So it's never something that only shortens the way.
+- Telling that looks any number of risks ahead. If it runs out of room, the turn counts toward no bottleneck, and the player still shows as stuck, with no hourglass on the map.
 - Puzzles and items are matched between versions by name. So a renamed puzzle gets a second row under Compare, earlier groups' lines skip it on the chart, and its remedies and their ticks go from their cards. The list of changes goes by id, and so can tell a deletion and an addition as a rename.
 - A game has at most 64 rooms, 64 items and 64 puzzles, on a map of 8 by 8.
 
 ## The rules that it keeps
 
-These are proved for every game, of the code in site/src/rules. A proof says nothing about a call that panics or never ends, or about what a view draws. An *errand* is picking up an item or solving a puzzle.
+These are proved for every game, of the code in site/src/rules. A proof says nothing about a call that panics or never ends, or about what a view draws.
 
 1. **Every player's history is a legal sequence of actions under the version that they started.** Each action was possible where it was done, each position follows from the one before, and nothing changes a player's or a group's version (history.stet, group.stet).
 2. **Nobody is written off who could still win.** If a position is called unwinnable, then no sequence of actions of any length wins from it. That covers the search's shortcut of picking up all that it passes, its cache, the standing that's worked out for each player, and Design's verdict (search.stet, chart.stet, group.stet).

@@ -6,24 +6,10 @@ import ./flags { Id }
 import ./game { Game }
 import ./group { Group }
 import ./play { Action }
-import ./referee { State, all_actions, can_win }
+import ./referee { State, all_actions, can_win, decides, subsets }
 import ./search { Limits }
 import ./traps
 import ./words
-
-fn subsets<T: Copy>(things: [T]) -> List<List<T>> {
-  var all: List<List<T>> = [[]]
-  for thing in things { all += all.map(subset => subset + [thing]) }
-
-  all
-}
-
-// Whether it ever makes the difference between losing and winning, which a mere shortcut never
-// does.
-fn decides<T: Equal + Copy>(thing: T, things: [T], wins_with: fn([T]) -> Bool) -> Bool {
-  subsets(things.filter(other => other != thing))
-    .any(others => not wins_with(others) and wins_with(others + [thing]))
-}
 
 // Each set of errands after which the player could have gone through this door, and still won.
 fn ways_to_prepare(game: Game, from: State, to: Id) -> List<List<Action>> {

@@ -1,6 +1,7 @@
 // What the searches have learned about one version of the game. A crowd passes through the same
 // positions again and again, so each is searched only once.
 import ./game { Game }
+import ./holdups { Holdup }
 import ./play { Position }
 import ./search { Limits, Verdict, is_beyond, is_true_of }
 import ./what_if { WhatIf }
@@ -12,6 +13,7 @@ pub type Chart {
   pub readonly limits: Limits,
   verdicts: Map<Position, Verdict>,
   answers: Map<WhatIf, Verdict> = Map(),
+  holdups: Map<Position, Holdup> = Map(),
 }
   claim every position, verdict in @verdicts { is_true_of(verdict, @game.value, position) }
   claim every position, verdict in @verdicts {
@@ -59,4 +61,14 @@ pub fn Chart.look_into(edit self, question: WhatIf) -> Size {
   report = question.search(@game.value, @limits.positions)
   @answers[question] = report.verdict
   report.work
+}
+
+// It's none until `look_for_holdup` has found it.
+pub fn Chart.holdup(self, position: Position) -> Holdup? { @holdups.get(position) }
+
+// Makes the next search that telling the holdup takes, and returns how much work that took.
+pub fn Chart.look_for_holdup(edit self, position: Position) -> Size {
+  holdup = holdups.find(self, position) catch unsearched { return @look_into(unsearched.question) }
+  @holdups[position] = holdup
+  1
 }

@@ -133,8 +133,9 @@ spec fn turns_lost(found: Map<Action, Bottleneck>, action: Action) -> Int {
   found.get(action)?.turns_lost else 0
 }
 
-// It's none unless the player is stuck, and can still win.
+// It's none unless the player is stuck, and can still win, and the searches could tell why.
 pub fn held_up_by(group: Group, index: Size) -> Action? {
   if group.standing(index) != :stuck { return none }
-  review.obstacle(try group.chart.verdict(group.players[index].position()))
+  :errand(action) = try group.chart.holdup(group.players[index].position()) else return none
+  action
 }

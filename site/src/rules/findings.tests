@@ -53,6 +53,17 @@ test "the hidden key and the sea chest are the sample's worst bottlenecks" {
   )
 }
 
+test "the sample's first group loses its turns to eight errands" {
+  group = finished_group(sample.last_light(), 40, seed: 2)
+  expect bottlenecks(group)
+      .map(one => "{words.task_title(group.game(), one.action)}: {one.turns_lost}")
+    == [
+      "Open the sea chest: 826", "Find the iron key: 406", "Lure the seal: 97",
+      "Bribe the boatman: 77", "Rig the rowboat: 49", "Find the silver coin: 26",
+      "Find the matches: 5", "Buy the rum: 3",
+    ]
+}
+
 test "the sample plays and reads the same, whatever ids its parts have" (seed: Int) {
   set_time_limit(120s)
   var rng = random.new(seed)

@@ -54,7 +54,7 @@ test "with no room to look ahead, everyone who hasn't won is unknown" {
   expect group.reviews.all(review => review.lost_after is none and review.waits.is_empty())
 }
 
-test "a review counts each stuck turn once, against what the player needed next" {
+test "a review counts each stuck turn once, against what held the player up" {
   var game = sample.last_light()
   game.items[sample.iron_key].has_hint = true
   group = finished_group(game, 12)

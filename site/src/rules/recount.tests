@@ -28,7 +28,7 @@ pub fn turns_of(group: Group, player: Player) -> List<Turn> {
 
     is_stuck = idle >= turns_until_stuck
     if is_stuck and not obstacles.has(state) {
-      obstacles[state] = next_errand(group, state, player.history.position_at(at + 1))
+      obstacles[state] = obstacle_at(group, state, player.history.position_at(at + 1))
     }
 
     turns.push(Turn { state, is_stuck, obstacle: if is_stuck { obstacles[state] } else { none } })
@@ -37,15 +37,54 @@ pub fn turns_of(group: Group, player: Player) -> List<Turn> {
   turns
 }
 
-// There may be several shortest ways, so this takes the chart's, once the referee has passed it.
-fn next_errand(group: Group, state: State, position: play.Position) -> Action? {
+// Where there's a choice of ways, several errands may do. So this takes the chart's, once the
+// referee has passed it.
+fn obstacle_at(group: Group, state: State, position: play.Position) -> Action? {
   game = group.game()
-  fewest = try referee.moves_to_win(game, state)
-  if fewest > group.chart.limits.moves { return none }
-  some(:winnable(route)) = group.chart.verdict(position) else panic("the search missed a win")
-  expect referee.follow(game, state, route) is some(end) and referee.is_win(game, end)
-  expect route.count(action => action is not :pick_up(_)) == fewest
-  route.first_where(action => action is not :go(_))
+  if (try referee.moves_to_win(game, state)) > group.chart.limits.moves { return none }
+  some(:errand(action)) = group.chart.holdup(position) else panic("the search had room to tell")
+  expect may_hold_up(game, state, action)
+  action
+}
+
+// Whether README.md lets this be the bottleneck of a player who's stuck here.
+pub fn may_hold_up(game: Game, state: State, action: Action) -> Bool {
+  errands = referee.all_actions(game).filter(one => one is not :go(_))
+  at_hand = errands_at_hand(game, state, errands)
+  if at_hand.first_where(one => not referee.can_win(game, state, barred: [one])) is some(needed) {
+    return action == needed
+  }
+
+  at_hand.has(action)
+    and referee.decides(
+      action,
+      errands,
+      allowed => referee.can_win(game, state, barred: errands.filter(one => not allowed.has(one))),
+    )
+}
+
+// The nearest come first.
+fn errands_at_hand(game: Game, from: State, errands: [Action]) -> List<Action> {
+  var found = List<Action>(), ring: List<State> = [from], seen = Set.of(ring)
+  while not ring.is_empty() {
+    found += errands.filter(
+      errand => ring.any(
+        state => referee.next(game, state, errand) is some(done) and referee.can_win(game, done)
+      )
+    )
+
+    var further = List<State>()
+    for state in ring {
+      for room, _ in game.rooms {
+        reached = referee.next(game, state, :go(room)) else continue
+        if seen.add(reached) { further.push(reached) }
+      }
+    }
+
+    ring = further
+  }
+
+  found
 }
 
 // Each list has an entry for each player.

@@ -105,3 +105,17 @@ pub fn moves_to_win(game: Game, from: State, barred: [Action] = []) -> Int? {
 pub fn can_win(game: Game, from: State, barred: [Action] = []) -> Bool {
   moves_to_win(game, from, barred: barred) is not none
 }
+
+pub fn subsets<T: Copy>(things: [T]) -> List<List<T>> {
+  var all: List<List<T>> = [[]]
+  for thing in things { all += all.map(subset => subset + [thing]) }
+
+  all
+}
+
+// Whether it ever makes the difference between losing and winning, which a mere shortcut never
+// does.
+pub fn decides<T: Equal + Copy>(thing: T, things: [T], wins_with: fn([T]) -> Bool) -> Bool {
+  subsets(things.filter(other => other != thing))
+    .any(others => not wins_with(others) and wins_with(others + [thing]))
+}

@@ -6,7 +6,7 @@ import ./fairness { explains }
 import ./history { History }
 import ./play { Action, Position }
 import ./player { Player }
-import ./search { Verdict, can_win }
+import ./search { can_win }
 
 pub type Review {
   // How many of the player's positions have been searched. The opening is the first.
@@ -15,7 +15,7 @@ pub type Review {
   pub readonly lost_after: Size? = none,
   // It's none until the loss has been traced, which can take several more searches.
   pub readonly cause: Cause? = none,
-  // The turns that they spent stuck but able to win, by what they needed to do next.
+  // The turns that they spent stuck but able to win, by what was holding them up.
   pub readonly waits: Map<Action, Int> = Map(),
 }
 
@@ -65,8 +65,9 @@ pub fn Review.go_on(edit self, player: Player, edit chart: Chart) -> Size {
   work = chart.survey(position)
   verdict = chart.verdict(position) else panic("it has just been surveyed")
   if verdict is :unwinnable(_) and @lost_after is none { @lost_after = @searched }
-  if is_stuck_turn(player, @searched) and obstacle(verdict) is some(action) {
-    @waits.get_or_insert(action, 0) += 1
+  if verdict is :winnable(_) and is_stuck_turn(player, @searched) {
+    holdup = chart.holdup(position) else return work + chart.look_for_holdup(position)
+    if holdup is :errand(action) { @waits.get_or_insert(action, 0) += 1 }
   }
 
   @searched += 1
@@ -77,10 +78,4 @@ pub fn Review.go_on(edit self, player: Player, edit chart: Chart) -> Size {
 fn is_stuck_turn(player: Player, steps_taken: Size) -> Bool {
   step = player.history.steps[..steps_taken].last() else return false
   step.event is not :hinted(_) and player.was_stuck_at(step.turn)
-}
-
-// The first thing on the way to a win that's more than a walk.
-pub fn obstacle(verdict: Verdict) -> Action? {
-  :winnable(route) = verdict else return none
-  route.first_where(action => action is not :go(_))
 }

@@ -70,6 +70,17 @@ pub fn temple(rope: Id = 0, key: Id = 1) -> Game {
   )
 }
 
+// The lever only opens a shortcut.
+pub fn lever() -> Game {
+  (camp, shrine) = (0, 4)
+  var game = temple()
+  game.items = Map()
+  game.items[0] = Item { name: "key", room: camp }
+  game.puzzles[0] = Puzzle { name: "Pull the lever", room: camp }
+  game.puzzles[1] = Puzzle { name: "Open the shrine", room: shrine, needs: [0] }
+  game
+}
+
 // The goat eats the bread, which is needed, and the apple, which only opens a shortcut.
 pub fn goat() -> Game {
   (yard, lane, field, wood, bridge) = (0, 1, 2, 3, 4)

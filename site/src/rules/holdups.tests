@@ -1,0 +1,74 @@
+import ./chart { Chart }
+import ./fixtures { fetch_matches, position_after, to_the_boat }
+import ./game { Door, Game, Item, Puzzle }
+import ./recount
+import ./referee
+import ./sample
+import ./search { Limits }
+import ./traps
+import ./words
+
+fn holdup_at(game: Game, from: Position, positions: Size = 4000) -> Holdup {
+  var chart = Chart(Frozen.of(game), Limits { moves: 0, positions })
+  while chart.holdup(from) is none { _ = chart.look_for_holdup(from) }
+
+  chart.holdup(from) else panic("it has been found")
+}
+
+fn title_after(game: Game, route: [Action]) -> Text {
+  :errand(action) = holdup_at(game, position_after(game, route)) else return "Untold"
+  words.task_title(game, action)
+}
+
+test "on the jetty, a player is held up by the matches, and then by the seal beyond the door" {
+  game = sample.last_light()
+  expect title_after(game, to_the_boat) == "Find the matches"
+  expect title_after(game, to_the_boat + fetch_matches) == "Lure the seal"
+}
+
+test "the lever only shortens the way, so it holds nobody up" {
+  expect title_after(traps.lever(), []) == "Find the key"
+  expect title_after(traps.lever(), [:pick_up(0)]) == "Open the shrine"
+}
+
+test "where a crank or a bucket would do, one of them is named" {
+  (camp, ford, lever, shrine, bail) = (0, 3, 0, 1, 2)
+  var game = traps.lever()
+  game.items[0] = Item { name: "crank", room: camp }
+  game.items[1] = Item { name: "bucket", room: camp }
+  game.puzzles[lever].needs = [0]
+  game.puzzles[shrine].needs = []
+  game.puzzles[bail] = Puzzle { name: "Bail the ford", room: ford, needs: [1] }
+  game.doors[3].opened_by = bail
+  expect title_after(game, []) is "Find the crank" | "Find the bucket"
+}
+
+test "on a tie, items come first, and then the order that Design lists them in" {
+  var game = traps.game_of(["Hall"], [], [], [Puzzle { name: "Win", room: 0 }])
+  game.puzzles[9] = Puzzle { name: "Listed first", room: 0 }
+  game.puzzles[2] = Puzzle { name: "Listed second", room: 0 }
+  game.items[7] = Item { name: "first", room: 0 }
+  game.items[3] = Item { name: "second", room: 0 }
+  game.puzzles[0].needs = [3, 7]
+  game.puzzles[0].after = [2, 9]
+  expect title_after(game, []) == "Find the first"
+  expect title_after(game, [:pick_up(7)]) == "Find the second"
+  expect title_after(game, [:pick_up(7), :pick_up(3)]) == "Listed first"
+}
+
+test "each holdup is one that trying everything allows, and with less room it may be untold" (
+  seed: Int,
+  pick: u8,
+  room: u8,
+) {
+  for game in [traps.random_trap(seed), fixtures.random_game(seed)] {
+    positions = fixtures.reachable(game)
+    from = positions[Int(pick) % positions.size]
+    state = referee.state_of(from)
+    if referee.is_win(game, state) or not referee.can_win(game, state) { continue }
+    expect holdup_at(game, from) is :errand(action) and recount.may_hold_up(game, state, action)
+    if holdup_at(game, from, positions: Int(room) % 6) is :errand(action) {
+      expect recount.may_hold_up(game, state, action)
+    }
+  }
+}

@@ -9,6 +9,7 @@ strong { color: var(--tone); font-size: 0.85rem; font-variant-numeric: tabular-n
 p { margin: 0; color: var(--faint); font-size: 0.85rem; line-height: 1.35 }
 
 .nothing { padding: 0.7rem; border: 1px dashed var(--line); border-radius: 8px }
+.lesser { color: var(--faint) }
 .meter { height: 3px; border-radius: 2px; background: var(--tone); transition: width 0.3s }
 
 .look-ahead { gap: 0.2rem; font-weight: normal }

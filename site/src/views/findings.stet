@@ -14,8 +14,10 @@ import ../state/workshop
 const bottlenecks_shown = 3
 
 pub view Findings(group: Group) {
+  var shows_all = false
   live game = group.chart.game
-  live worst = lab.bottlenecks[..min(lab.bottlenecks.size, bottlenecks_shown)].list()
+  live lesser = max(lab.bottlenecks.size - bottlenecks_shown, 0)
+  live worst = lab.bottlenecks[..lab.bottlenecks.size - if @shows_all { 0 } else { @lesser }].list()
 
   <section class="is-doomed dead-ends">
     <h2><Icon name={icons.skull}/>"Dead ends"</h2>
@@ -34,6 +36,15 @@ pub view Findings(group: Group) {
     <h2><Icon name={icons.hourglass}/>"Bottlenecks"</h2>
     for bottleneck in @worst {
       <BottleneckCard game={@game.value} bottleneck={bottleneck} most_turns={@worst[0].turns_lost}/>
+    }
+    if @lesser > 0 {
+      <button
+        class="small ghost lesser"
+        aria-expanded={@shows_all}
+        on.click={@shows_all = not @shows_all}
+      >
+        if @shows_all { "Show just the three worst" } else { "Show {@lesser} more" }
+      </button>
     }
     if @worst.is_empty() {
       <NoneFound group={group}>

@@ -31,6 +31,24 @@ test "the first group shows both dead ends, and the worst bottlenecks" {
   ]
 }
 
+test "a button shows the other bottlenecks with their remedies, and another hides them" {
+  set_time_limit(120s)
+  tab = open_tab("/")
+  expect tab.count(css(".bottlenecks > button")) == 0
+  play_to_the_end(tab)
+  tab.click("Show 5 more")
+  expect tab.texts(css(".bottlenecks :is(h3, strong)"))[6..] == [
+    "Bribe the boatman", "77 turns lost", "Rig the rowboat", "49 turns lost",
+    "Find the silver coin", "26 turns lost", "Find the matches", "5 turns lost",
+    "Buy the rum", "3 turns lost",
+  ]
+
+  tab.click("Unhide it: Find the matches")
+  expect tab.is_visible("1 change for the next group")
+  tab.click("Show just the three worst")
+  expect tab.count(css(".bottlenecks article")) == 3 and tab.is_visible("Show 5 more")
+}
+
 test "the map marks where players were lost and where they're stuck" {
   tab = open_tab("/")
   play_to_the_end(tab)

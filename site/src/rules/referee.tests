@@ -61,6 +61,16 @@ fn is_new(state: State, item: Id) -> Bool {
   not state.carried.has(item) and not state.used_up.has(item)
 }
 
+// The action has to be possible.
+pub fn is_risk(game: Game, state: State, action: Action) -> Bool {
+  reached = next(game, state, action) else panic("it isn't possible")
+  if action is :go(_) { return walk(game, reached, state.room) is none }
+  gone = reached.used_up.filter(item => not state.used_up.has(item))
+  action != :solve(game.goal) and game.puzzles.any(
+    (id, puzzle) => not reached.solved.has(id) and puzzle.needs.any(item => gone.has(item))
+  )
+}
+
 // What a position says about each id, for comparing with a state.
 pub fn state_of(position: Position) -> State {
   ids = List.filled_by(id_count, id => Id(id))

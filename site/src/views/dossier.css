@@ -12,6 +12,7 @@ summary { padding: 0; font-weight: normal }
 details ol { margin: 0.4rem 0 0; padding-left: 1.8em; list-style: decimal }
 details li { margin: 0 }
 details li::first-letter { text-transform: uppercase }
+.risk { color: var(--lantern); white-space: nowrap }
 
 .timeline { display: grid; gap: 0.2rem }
 .timeline input { width: 100% }

@@ -5,6 +5,8 @@ import ../rules/game { Game }
 import ../rules/group { Group, Standing }
 import ../rules/history { Event }
 import ../rules/names
+import ../rules/play { Position }
+import ../rules/risks
 import ../rules/search { Verdict }
 import ../rules/words
 import ../state/spotlight
@@ -36,6 +38,7 @@ pub view Dossier(group: Group, index: Size) {
     if @standing != :won {
       <Reasons
         game={@game.value}
+        from={@position}
         verdict={group.chart.verdict(@position)}
         moves={group.chart.limits.moves}
       />
@@ -53,7 +56,7 @@ pub view Dossier(group: Group, index: Size) {
   <Diary group={group} index={index} shown={@shown}/>
 }
 
-view Reasons(game: Game, verdict: Verdict?, moves: Size) {
+view Reasons(game: Game, from: Position, verdict: Verdict?, moves: Size) {
   match verdict {
     some(:winnable(route)) => {
       <details>
@@ -61,7 +64,12 @@ view Reasons(game: Game, verdict: Verdict?, moves: Size) {
           "The search found a win {search.count_moves(route).with_noun("move", "moves")} away."
         </summary>
         <ol>
-          for i, action in route key i { <li>{words.action(game, action)}</li> }
+          for i, is_risk in risks.along(game, from, route) key i {
+            <li>
+              {words.action(game, route[i])}
+              if is_risk { " " <b class="risk">"(a risk)"</b> }
+            </li>
+          }
         </ol>
       </details>
     }

@@ -20,8 +20,17 @@ test "a doomed player can be rewound to the step that lost the game" {
   expect tab.texts(css(".verdict :is(h3, p)")) == ["On their way"]
   tab.click(css(".verdict summary"))
   expect tab.texts(css(".verdict li"))[..3]
-    == ["go to Jetty", "solve “Rig the rowboat”", "go to Island Beach"]
+    == ["go to Jetty", "solve “Rig the rowboat”", "go to Island Beach (a risk)"]
   expect tab.texts(css(".verdict summary")) == ["The search found a win 17 moves away."]
+}
+
+test "the way from the sample's start has two risks marked" {
+  tab = open_tab("/")
+  tab.click("Pause")
+  tab.click("Ada, Market: On their way")
+  tab.click(css(".verdict summary"))
+  expect tab.texts(css(".verdict li:has(.risk)"))
+    == ["go to Island Beach (a risk)", "solve “Lure the seal” (a risk)"]
 }
 
 test "the ribbon turns from winnable to lost at the fatal step" {

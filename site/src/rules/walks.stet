@@ -6,6 +6,8 @@ import ./play { Action, Position, after, is_possible }
 // An action, and the room to walk to for it.
 pub data Stop { room: Id, action: Action }
 
+pub fn from_to(from: Id, to: Id) -> Stop { Stop { room: from, action: :go(to) } }
+
 pub fn Stop.is_possible(self, game: Game, from: Position) -> Bool {
   is_possible(game, Position { ..from, room: @room }, @action)
 }

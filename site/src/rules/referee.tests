@@ -66,9 +66,10 @@ pub fn is_risk(game: Game, state: State, action: Action) -> Bool {
   reached = next(game, state, action) else panic("it isn't possible")
   if action is :go(_) { return walk(game, reached, state.room) is none }
   gone = reached.used_up.filter(item => not state.used_up.has(item))
-  action != :solve(game.goal) and game.puzzles.any(
-    (id, puzzle) => not reached.solved.has(id) and puzzle.needs.any(item => gone.has(item))
-  )
+  action != :solve(game.goal)
+    and game.puzzles.any(
+      (id, puzzle) => not reached.solved.has(id) and puzzle.needs.any(item => gone.has(item))
+    )
 }
 
 // What a position says about each id, for comparing with a state.
@@ -92,21 +93,34 @@ pub fn follow(game: Game, from: State, route: [Action]) -> State? {
 
 // The fewest walks and puzzles that win, or none if nothing does.
 pub fn moves_to_win(game: Game, from: State, barred: [Action] = []) -> Int? {
+  fewest_to_win(game, from, barred, (_, action) => action is not :pick_up(_))
+}
+
+pub fn risks_to_win(game: Game, from: State) -> Int? {
+  fewest_to_win(game, from, [], (state, action) => is_risk(game, state, action))
+}
+
+fn fewest_to_win(
+  game: Game,
+  from: State,
+  barred: [Action],
+  counts: fn(State, Action) -> Bool,
+) -> Int? {
   allowed = all_actions(game).filter(action => not barred.has(action))
-  var done = Set<State>(), pending: List<State> = [from], moves = 0
+  var done = Set<State>(), pending: List<State> = [from], count = 0
   while not pending.is_empty() {
     var further = List<State>()
     while pending.pop() is some(state) {
-      if is_win(game, state) { return moves }
+      if is_win(game, state) { return count }
       if not done.add(state) { continue }
       for action in allowed {
         reached = next(game, state, action) else continue
-        if action is :pick_up(_) { pending.push(reached) } else { further.push(reached) }
+        if counts(state, action) { further.push(reached) } else { pending.push(reached) }
       }
     }
 
     pending = further
-    moves += 1
+    count += 1
   }
 
   none

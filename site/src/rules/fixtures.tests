@@ -32,6 +32,16 @@ pub const over_the_island: List<Action> = [
 pub const to_the_fed_cat: List<Action> =
   to_the_boat + [:go(sample.boathouse), :solve(sample.feed_cat)]
 
+// Six puzzles in the market need and do nothing. Each doubles the positions that moves lead to.
+pub fn sample_with_idle_puzzles() -> Game {
+  var game = sample.last_light()
+  for i in 1..=6 {
+    game.puzzles[10 + i] = Puzzle { name: "Idle {i}", room: sample.market }
+  }
+
+  game
+}
+
 pub fn position_after(game: Game, route: [Action]) -> Position {
   var position = play.opening(game)
   for action in route {
@@ -123,7 +133,7 @@ pub fn finished_group(game: Game, size: Size, seed: Int = 1, moves: Size = 40) -
 }
 
 // It has as many rooms, items and puzzles as a game can, on an open grid. Each room has an item and
-// a puzzle that uses up another room's, so there are far too many positions to search.
+// a puzzle that uses up another room's, so moves lead to far too many positions to search.
 pub fn largest_game() -> Game {
   var game = Game { title: "Largest", start: 0, goal: 63, rooms: Map(), puzzles: Map() }
   for id in 0..64 {
@@ -135,6 +145,16 @@ pub fn largest_game() -> Game {
     if id >= 8 { game.doors.push(Door { from: id - 8, to: id }) }
   }
 
+  game
+}
+
+// A puzzle that comes after the goal needs every item, so the others are all risks. There are far
+// too many of those to search.
+pub fn riskiest_game() -> Game {
+  var game = largest_game()
+  game.puzzles[0].needs = game.items.keys()
+  game.puzzles[0].after = [game.goal]
+  game.puzzles[game.goal].after = [40, 41, 42]
   game
 }
 

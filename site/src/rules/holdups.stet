@@ -13,7 +13,7 @@ pub type Holdup =
 // doesn't have yet, it fails with Unsearched, so that the caller can spread the searches over time.
 pub fn find(chart: Chart, from: Position) -> Holdup {
   var optional = List<Stop>()
-  for stop in walks.errands_nearest_first(chart.game.value, from) {
+  for stop in walks.errands_nearest_first(chart.game.value, from, (_, _) => true) {
     without = chart.answer(WhatIf { from, barred: [stop.action] })
     if without is :winnable(_) {
       optional.push(stop)

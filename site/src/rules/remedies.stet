@@ -4,6 +4,7 @@ import ./flags { Id }
 import ./game { Door, Game, Puzzle }
 import ./play { Action, Position, after, opening }
 import ./search { can_be_won, wins }
+import ./ways
 import ./words
 
 part proofs/remedies
@@ -60,7 +61,7 @@ pub fn Remedy.is_offered(self, played: Game, draft: Game) -> Bool {
   // A move can put an item where it's no use. The other remedies only make a game easier.
   remedied = @applied_to(draft)
   if self is :move_item(_, _) {
-    return remedied == draft or search.audit(remedied) is :winnable(_)
+    return remedied == draft or ways.audit(remedied) is :winnable(_)
   }
 
   proof can_still_be_won(remedied, draft)

@@ -3,6 +3,7 @@ import ./changes
 import ./edits
 import ./findings
 import ./fixtures { finished_group }
+import ./pilgrimage
 import ./referee
 import ./sample
 
@@ -79,16 +80,23 @@ test "a move is offered just when it leaves a win, and no other remedy takes one
 }
 
 test "a move isn't offered if it's unknown whether the draft could then be won" {
-  game = fixtures.largest_game()
-  expect search.audit(game) is :unknown(_)
+  game = fixtures.riskiest_game()
+  expect ways.audit(game) is :unknown(_)
   expect not Remedy.move_item(0, 1).is_offered(game, game)
   expect Remedy.keep_item(0, 3).is_offered(game, game)
+}
+
+test "a move is checked in a full-size game too" {
+  game = pilgrimage.with_candle()
+  beyond = pilgrimage.room(game, "Square 3")
+  expect Remedy.move_item(pilgrimage.item(game, "candle"), beyond).is_offered(game, game)
+  expect not Remedy.move_item(pilgrimage.item(game, "token 2B"), beyond).is_offered(game, game)
 }
 
 test "a move that mends an unwinnable draft is offered" {
   played = sample.last_light()
   var draft = sample.last_light()
   draft.items[sample.matches].room = none
-  expect search.audit(draft) is :unwinnable(_)
+  expect ways.audit(draft) is :unwinnable
   expect Remedy.move_item(sample.matches, sample.beach).is_offered(played, draft)
 }

@@ -180,23 +180,6 @@ pub fn search(game: Game, from: Position, limits: Limits) -> Report {
   Report { verdict: :unwinnable(queue.size), work: queue.size }
 }
 
-// Whether a game can be won at all. It looks as far as it has room for.
-pub fn audit(game: Game) -> Verdict {
-  spec opening = play.opening(game)
-  claim if result is :winnable(route) {
-    wins(game, opening, route)
-      and can_be_won(game)
-      and takes_at_least(game, opening, count_moves(route))
-  }
-
-  claim if result is :unwinnable(_) { not can_be_won(game) }
-  claim if result is :unknown(limit) {
-    is_beyond(limit, game, opening, Limits { moves: 4000, positions: 4000 })
-  }
-
-  search(game, play.opening(game), Limits { moves: 4000, positions: 4000 }).verdict
-}
-
 // The position after picking up all that lies in the room.
 fn gather(game: Game, position: Position) -> Position {
   claim result == Position { ..position, found: result.found }

@@ -63,7 +63,8 @@ test "the search finds the shortest win, just when that's within its reach" (see
 
 test "the search finds the shortest win through 64 rooms, items and puzzles" {
   game = fixtures.random_quest(each(0..3))
-  :winnable(route) = audit(game) else panic("a quest can be won")
+  :winnable(route) = search(game, play.opening(game), Limits { moves: 4000 }).verdict
+    else panic("a quest can be won")
   expect count_moves(route) == referee.moves_to_win(game, referee.start(game))
   expect referee.follow(game, referee.start(game), route) is some(end) and end.solved.size == 64
 }

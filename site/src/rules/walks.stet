@@ -16,16 +16,24 @@ pub fn Stop.after(self, game: Game, from: Position) -> Position {
   after(game, Position { ..from, room: @room }, @action)
 }
 
-// The fewest walks to each room that walking leads to, through one-way doors too.
-fn distances(game: Game, from: Position) -> Map<Id, Int> {
-  var found = Map<Id, Int>(), queue: List<Id> = [from.room], next = 0
-  found[from.room] = 0
-  while next < queue.size {
-    room = queue[next]
-    for further in play.exits(game, Position { ..from, room }) {
-      if found.has(further) { continue }
-      found[further] = found[room] + 1
-      queue.push(further)
+// How walking first came to a room.
+data Arrival { from: Id, walks: Size }
+
+// It stops once it has come to `end`, if that's given.
+fn explore(
+  game: Game,
+  from: Position,
+  end: Id?,
+  may_take: fn(Position, Action) -> Bool,
+) -> Map<Id, Arrival> {
+  var found = Map<Id, Arrival>(), queue: List<Id> = [from.room], next = 0
+  found[from.room] = Arrival { from: from.room, walks: 0 }
+  while next < queue.size and queue[next] != end {
+    there = Position { ..from, room: queue[next] }
+    for room in play.exits(game, there) {
+      if found.has(room) or not may_take(there, :go(room)) { continue }
+      found[room] = Arrival { from: there.room, walks: found[there.room].walks + 1 }
+      queue.push(room)
     }
 
     next += 1
@@ -34,9 +42,26 @@ fn distances(game: Game, from: Position) -> Map<Id, Int> {
   found
 }
 
-// On a tie, items come before puzzles, and then they go in the game's order.
-pub fn errands_nearest_first(game: Game, from: Position) -> List<Stop> {
-  walks = distances(game, from)
+// The fewest walks that lead to the room, through one-way doors too. It's none if none do.
+pub fn to(game: Game, from: Position, end: Id) -> List<Action>? {
+  arrivals = explore(game, from, end, (_, _) => true)
+  var backward = List<Action>(), room = end
+  while room != from.room {
+    backward.push(:go(room))
+    room = (try arrivals.get(room)).from
+  }
+
+  backward.reversed()
+}
+
+// The errands that the player could do after some walks. On a tie, items come before puzzles, and
+// then they go in the game's order.
+pub fn errands_nearest_first(
+  game: Game,
+  from: Position,
+  may_take: fn(Position, Action) -> Bool,
+) -> List<Stop> {
+  arrivals = explore(game, from, none, may_take)
   var all = List<Stop>()
   for id, item in game.items {
     if item.room is some(room) { all.push(Stop { room, action: :pick_up(id) }) }
@@ -45,6 +70,6 @@ pub fn errands_nearest_first(game: Game, from: Position) -> List<Stop> {
   for id, puzzle in game.puzzles { all.push(Stop { room: puzzle.room, action: :solve(id) }) }
 
   all
-    .filter(stop => walks.has(stop.room) and stop.is_possible(game, from))
-    .sorted_by(stop => walks[stop.room])
+    .filter(stop => arrivals.has(stop.room) and stop.is_possible(game, from))
+    .sorted_by(stop => arrivals[stop.room].walks)
 }

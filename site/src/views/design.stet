@@ -2,6 +2,7 @@
 import ../rules/game { Game }
 import ../rules/search
 import ../rules/supply
+import ../rules/ways
 import ../rules/words
 import ../state/selection
 import ../state/workshop
@@ -36,16 +37,16 @@ pub view Design() {
 }
 
 view Audit(game: Game) {
-  live verdict = search.audit(game)
+  live verdict = ways.audit(game)
   live not_coming_back = supply.all_that_seem_to_come_back(game)
 
   <p class="audit" role="status">
     match @verdict {
-      :winnable(route) => {
+      :winnable(way) => {
         <Pawn standing={:won}/>
-        "It can be won, in {search.count_moves(route).with_noun("move", "moves")} at best."
+        "It can be won, in {search.count_moves(way.route).with_noun("move", "moves")} {if way.is_shortest { "at best" } else { "or fewer" }}."
       }
-      :unwinnable(_) => {
+      :unwinnable => {
         <Pawn standing={:doomed}/>"It can’t be won: no sequence of actions reaches the goal."
       }
       :unknown(_) => {

@@ -2,6 +2,7 @@ import test_tabs { BrowserTab, css }
 import ../pages { audit, open_design, open_saved }
 import ../rules/fixtures
 import ../rules/game { Game }
+import ../rules/pilgrimage
 import ../rules/plans
 import ../rules/traps
 
@@ -102,6 +103,12 @@ fn design_of(game: Game) -> BrowserTab {
   tab
 }
 
+test "a way that may not be the shortest isn't called the best" {
+  set_time_limit(120s)
+  (game, moves) = each((pilgrimage.plain(), 163), (fixtures.sample_with_idle_puzzles(), 31))
+  expect audit(design_of(game)) == "It can be won, in {moves} moves or fewer."
+}
+
 const advice = "An item doesn’t come back once it’s used up, so one that’s needed again must be entered as a second item."
 
 test "the water's editor says that it doesn't come back, and so does the verdict until it's a win" {
@@ -124,7 +131,7 @@ test "the water's editor says that it doesn't come back, and so does the verdict
 
 test "the note beside an unknown verdict names every such item, and no other" {
   set_time_limit(120s)
-  var game = fixtures.largest_game()
+  var game = fixtures.riskiest_game()
   game.puzzles[0].gives = [5, 9]
   game.puzzles[1].gives = [20, 30]
   game.items[30].room = none

@@ -74,7 +74,7 @@ test "a file that isn't a playable game is refused, with the reason" {
 test "the largest game opens and plays, with its players unknown and none written off" {
   set_time_limit(120s)
   tab = open_design()
-  open_text(tab, json.encode(fixtures.largest_game()))
+  open_text(tab, json.encode(fixtures.riskiest_game()))
   tab.click("Switch")
   expect audit(tab).starts_with("Whether it can be won is unknown")
   tab.click("Add an item")

@@ -99,7 +99,7 @@ fn expect_comparison(tab: BrowserTab, group: Group) {
   (game, recount, size) = (group.game(), Recount(group), group.players.size)
   tab.click("Compare")
   expect tab.texts(css(".figures tr:has(.of) > :nth-child(-n + 2)"))
-    == progress.milestones(group).flat_map(milestone => {
+    == progress.course(game).milestones.flat_map(milestone => {
       solved = recount.solved(game.puzzles.filter((_, one) => one.name == milestone.name).keys()[0])
       aside = if milestone.is_on_the_way { "" } else { " (off the shortest way)" }
       ["{milestone.name}{aside}", "{percent(solved, size)}{solved} of {size}"].list()

@@ -72,7 +72,7 @@ test "the drawn games do hold players up, at items and at puzzles" {
 
 test "each puzzle is one milestone, and those on the way are a shortest win's" (seed: Int) {
   for game in drawn_games(seed) {
-    milestones = progress.milestones(group_after(0, game, seed))
+    milestones = progress.course(game).milestones
     expect milestones.map(one => one.name).sorted()
       == game.puzzles.map((_, one) => one.name).sorted()
 

@@ -1,39 +1,47 @@
 // How far groups got, in terms that carry over from one version of a game to the next.
 import fields
+import ./flags { Id }
+import ./game { Game }
 import ./group { Group }
-import ./play
+import ./play { Action }
 import ./runs { Run }
+import ./ways
 
 // A puzzle is known by its name, since a later version may give its id to another.
 pub data Milestone { key name: Text, is_on_the_way: Bool }
 
-// The puzzles on the shortest way to a win come first, in its order. If the search found none, they
-// all count, and the goal is last.
-pub fn milestones(group: Group) -> List<Milestone> {
-  game = group.game()
-  way = match group.chart.verdict(play.opening(game)) {
-    some(:winnable(route)) =>
-      route.filter_map(action => if action is :solve(id) { some(id) } else { none })
-    else => game.puzzles.keys().sorted_by(id => id == game.goal)
+// `is_shortest` says whether the way that the milestones are on is known to be the shortest.
+pub data Course { milestones: List<Milestone> = [], is_shortest: Bool = false }
+
+// The puzzles on Design's way to a win come first, in its order. If it has none, they all count,
+// and the goal is last.
+pub fn course(game: Game) -> Course {
+  (way, is_shortest) = match ways.audit(game) {
+    :winnable(found) => (found.route.filter_map(puzzle_of), found.is_shortest)
+    else => (game.puzzles.keys().sorted_by(id => id == game.goal), false)
   }
 
   aside = game.puzzles.keys().filter(id => not way.has(id))
-  (way + aside).map(id => Milestone { name: game.puzzles[id].name, is_on_the_way: way.has(id) })
+  milestones =
+    (way + aside).map(id => Milestone { name: game.puzzles[id].name, is_on_the_way: way.has(id) })
+  Course { milestones, is_shortest }
 }
 
-// `is_aside` is for a puzzle that the latest version has, off its shortest way.
+fn puzzle_of(action: Action) -> Id? {
+  if action is :solve(id) { id } else { none }
+}
+
+// `is_aside` is for a puzzle that the latest version has, off its way.
 pub data PuzzleRow is fields.Fields { name: Text, is_aside: Bool }
 
-// The latest group's milestones come first.
-pub fn puzzle_rows(runs: [Run]) -> List<PuzzleRow> {
+// The latest version's milestones come first.
+pub fn puzzle_rows(runs: [Run], latest: [Milestone]) -> List<PuzzleRow> {
   // No group's figure for any of its puzzles is left out.
   claim every run in runs {
     every _, puzzle in run.plan.game.puzzles { result.any(row => row.name == puzzle.name) }
   }
 
-  latest = runs.last() else return []
-  var rows = milestones(latest.group)
-    .map(one => PuzzleRow { name: one.name, is_aside: not one.is_on_the_way })
+  var rows = latest.map(one => PuzzleRow { name: one.name, is_aside: not one.is_on_the_way })
   for run in runs {
     for _, puzzle in run.plan.game.puzzles {
       if not rows.any(row => row.name == puzzle.name) {

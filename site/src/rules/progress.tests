@@ -7,7 +7,7 @@ expect percent(5, 40) == 13
   and percent(20, 20) == 100
 
 test "milestones follow the way to a win, and the cat is beside it" {
-  found = milestones(finished_group(sample.last_light(), 1))
+  found = course(sample.last_light()).milestones
   expect found.filter(one => one.is_on_the_way).map(one => one.name) == [
     "Buy the rum", "Bribe the boatman", "Rig the rowboat", "Lure the seal", "Unlock the tower",
     "Read the logbook", "Open the sea chest", "Light the lamp",
@@ -19,7 +19,8 @@ test "milestones follow the way to a win, and the cat is beside it" {
 test "with no known way to a win, every puzzle counts and the goal is last" {
   var game = sample.last_light()
   game.goal = sample.rig_boat
-  found = milestones(finished_group(game, 1, moves: 0))
+  game.items[sample.oars].room = none
+  found = course(game).milestones
   expect found.all(one => one.is_on_the_way) and found.last()?.name == "Rig the rowboat"
 }
 

@@ -36,7 +36,7 @@ pub live dead_ends = if @watched is some(run) { findings.dead_ends(run.group) } 
 pub live bottlenecks = if @watched is some(run) { findings.bottlenecks(run.group) } else { [] }
 pub live is_playing = @runs.any(run => run.group.is_playing())
 live is_busy = @runs.any(run => run.needs_work())
-live latest_game = @runs.last()?.plan.game
+pub live latest_game = @runs.last()?.plan.game
 
 // There's a group for each plan in the register, and no other.
 tested claim @runs.map(run => run.plan) == register.all

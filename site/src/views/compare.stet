@@ -4,13 +4,14 @@ import extra/data_table
 import ../rules/changes
 import ../rules/group { Standing }
 import ../rules/luck { Comparison }
-import ../rules/progress
+import ../rules/progress { Course }
 import ../rules/runs { Run }
 import ../state/lab
 import ./funnel { Funnel, color_of }
 
 pub view Compare() {
-  live milestones = if lab.runs.last() is some(run) { progress.milestones(run.group) } else { [] }
+  // This takes a search, so it isn't worked out again at each turn.
+  live course = lab.latest_game.map(game => progress.course(game)) else Course {}
 
   <div class="workspace">
     <div class="panel comparison">
@@ -22,8 +23,10 @@ pub view Compare() {
           }
         </ul>
       </header>
-      <div class="chart"><Funnel milestones={@milestones.filter(one => one.is_on_the_way)}/></div>
-      <Figures/>
+      <div class="chart">
+        <Funnel milestones={@course.milestones.filter(one => one.is_on_the_way)}/>
+      </div>
+      <Figures course={@course}/>
     </div>
     <aside class="panel side">
       <div class="scrolls">
@@ -40,12 +43,12 @@ pub view Compare() {
   </div>
 }
 
-view Figures() {
+view Figures(course: Course) {
   live numbers = lab.runs.map(run => run.plan.number)
   live columns = [data_table.column("name", "Puzzle solved", sortable: false)] + @numbers.map(
     number => data_table.column("{number}", "Group {number}", numeric: true, has_data: false)
   )
-  live rows = progress.puzzle_rows(lab.runs)
+  live rows = progress.puzzle_rows(lab.runs, course.milestones)
   live table = data_table.table(@rows, row => row.name, @columns, is_paged: false)
 
   <data_table.Table table={@table} label="Puzzles solved" cards={false} class="figures pin-first">
@@ -54,7 +57,9 @@ view Figures() {
         <Share count={progress.count_solved(run.group, row.name)} size={run.plan.size}/>
       } else {
         {row.name}
-        if row.is_aside { <small>" (off the shortest way)"</small> }
+        if row.is_aside {
+          <small>" (off the {if course.is_shortest { "shortest way" } else { "way" }})"</small>
+        }
       }
     }
   </data_table.Table>

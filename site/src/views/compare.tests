@@ -1,5 +1,7 @@
 import test_tabs { BrowserTab, css, open_tab, wait }
-import ../pages { open_design, play_to_the_end }
+import ../pages { open_design, open_saved, play_to_the_end }
+import ../rules/fixtures
+import ../rules/plans
 
 with test_tabs
 
@@ -38,6 +40,16 @@ test "the table, the chart and the summaries give each group's progress" {
   expect tab.texts(css("article.series-0 p")) == ["A typical win took 141 turns."]
   expect tab.texts(css("article.series-1 :is(p, li)"))
     == ["Changed since group 1:", "“Feed the cat” uses up nothing"]
+}
+
+test "puzzles that do nothing are listed as off the way, which isn't called the shortest" {
+  set_time_limit(120s)
+  tab = open_saved([plans.next([], fixtures.sample_with_idle_puzzles(), 4)])
+  tab.click("Compare")
+  expect tab.texts(css(".figures tr:has(.of) > :first-child"))[7..]
+    == ["Light the lamp", "Feed the cat (off the way)"].map(text => Text(text))
+      + List.filled_by(6, i => "Idle {i + 1} (off the way)")
+  expect tab.count(css(".milestone")) == 8
 }
 
 test "a group is only dismissed once that's confirmed" {

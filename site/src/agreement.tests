@@ -20,22 +20,22 @@ import ./rules/search { Limits }
 with test_tabs
 
 // The page has a second group too, which never moves, so that the first is hurried to its end.
-fn play_in_both(game: Game, size: GroupSize, moves: Size = 40) -> (BrowserTab, Group) {
+fn play_in_both(game: Game, size: GroupSize, risks: Size = 20) -> (BrowserTab, Group) {
   plan = plans.next([], game, size)
-  var group = plan.start(Limits { moves })
+  var group = plan.start(Limits { risks })
   while group.is_playing() { group.play_turn() }
   _ = group.review(Int.max_value())
 
   tab = open_saved([plan, plans.next([plan], game, 1)])
   tab.set_frame_rate(1)
-  tab.type("Look ahead", "{moves}")
+  tab.type("Look ahead", "{risks}")
   wait(1m)
   tab.click("Watch group 1")
   (tab, group)
 }
 
-fn expect_agreement(game: Game, size: GroupSize, moves: Size = 40) {
-  (tab, group) = play_in_both(game, size, moves: moves)
+fn expect_agreement(game: Game, size: GroupSize, risks: Size = 20) {
+  (tab, group) = play_in_both(game, size, risks: risks)
   expect_crowd(tab, group)
   expect_dead_ends(tab, group)
   expect_bottlenecks(tab, group)
@@ -155,17 +155,17 @@ test "the map's badges add up, however busy its rooms are" {
 
 test "it agrees on a tangled game, however far it looks" {
   set_time_limit(120s)
-  expect_agreement(made_harder(fixtures.random_game(15), 15), 7, moves: each(2, 40))
+  expect_agreement(made_harder(fixtures.random_game(15), 15), 7, risks: each(0, 20))
 }
 
 test "it agrees on a game with 64 of everything" {
   set_time_limit(180s)
-  expect_agreement(fixtures.random_quest(0), 3, moves: 120)
+  expect_agreement(fixtures.random_quest(0), 3, risks: 40)
 }
 
 test "Compare has the figures that a recount gives" {
   set_time_limit(120s)
-  (seed, size, moves) = each((1, 7, 40), (9, 11, 40), (3, 8, 3))
-  (tab, group) = play_in_both(trap(seed), size, moves: moves)
+  (seed, size, risks) = each((1, 7, 20), (9, 11, 20), (3, 8, 0))
+  (tab, group) = play_in_both(trap(seed), size, risks: risks)
   expect_comparison(tab, group)
 }

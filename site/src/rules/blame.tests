@@ -129,7 +129,7 @@ test "a search that's short of room may name less, but nothing wrong" (seed: Int
   game = traps.random_trap(seed)
   if not can_win(game, referee.start(game)) { return }
   var group = finished_group(game, 8, seed)
-  group.set_limits(Limits { moves: 40, positions: 5 + Int(room) % 20 })
+  group.set_limits(Limits { risks: 20, positions: Int(room) % 8 })
   _ = group.review(Int.max_value())
   expect_fair_review(game, group, is_cramped: true)
 }
@@ -140,8 +140,8 @@ test "a card speaks of the look-ahead just when that's what hid the mistake" (se
 
   // Of each pair of limits, one is far more than a game of five rooms could reach.
   for limits in [
-    Limits { moves: Int(size) % 6 },
-    Limits { moves: 4000, positions: Int(size) % 12 },
+    Limits { risks: Int(size) % 3 },
+    Limits { risks: 4000, positions: Int(size) % 4 },
   ] {
     var group = finished_group(game, 8, seed)
     group.set_limits(limits)
@@ -149,7 +149,7 @@ test "a card speaks of the look-ahead just when that's what hid the mistake" (se
     for end in findings.dead_ends(group) {
       is_untraced = words.cause_title(game, end.cause) == "Cause not found"
       expect words.cause_detail(game, end.cause).contains("ahead")
-        == (is_untraced and limits.moves < 4000)
+        == (is_untraced and limits.risks < 4000)
     }
   }
 }

@@ -9,8 +9,9 @@ import ./flags { Flags, Id }
 import ./game { Game }
 import ./history { History }
 import ./play { Action, Position, after, has_won, is_possible }
-import ./search { Limit, Verdict, can_win, is_beyond, wins, wins_through, wins_without }
+import ./search { Limit, Verdict, is_beyond }
 import ./what_if { WhatIf }
+import ./winning { Route, can_win, wins, wins_through, wins_without }
 
 part proofs/causes
 
@@ -44,11 +45,10 @@ pub fn trace(chart: Chart, history: History, steps_taken: Size) -> Cause {
   before = history.position_at(steps_taken - 1)
   verdict = chart.verdict(before) else panic("a history is searched in order")
   if verdict is :unknown(limit) { return :untraced(limit) }
-  :winnable(route) = verdict else panic("this is the first position that's known to be lost")
+  if verdict is :unwinnable(_) { panic("this is the first position that's known to be lost") }
   match history.steps[steps_taken - 1].event {
     :did(:go(to)) => blame_door(chart, before, to) else :unexplained_door(before.room, to)
-    :did(:solve(puzzle)) =>
-      blame_puzzle(chart, before, puzzle, route) else :unexplained_puzzle(puzzle)
+    :did(:solve(puzzle)) => blame_puzzle(chart, before, puzzle) else :unexplained_puzzle(puzzle)
     else => panic("only a walk or a puzzle can lose the game")
   }
 }
@@ -63,7 +63,7 @@ fn blame_door(chart: Chart, before: Position, to: Id) -> Cause? {
   game = chart.game.value
   proof nothing_beats_having_it_all(game, before.room, to)
   verdict = chart.answer(WhatIf { from: before, through: to })
-  :winnable(route) = verdict else {
+  if verdict is not :winnable(_) {
     if chart.answer(WhatIf { from: with_all_but_the_goal(game, to) }) is :unwinnable(_) {
       return :no_way_back(before.room, to, none)
     }
@@ -71,6 +71,7 @@ fn blame_door(chart: Chart, before: Position, to: Id) -> Cause? {
     return if verdict is :unwinnable(_) { :past_helping(before.room, to) } else { none }
   }
 
+  route = chart.route(WhatIf { from: before, through: to })
   errands = errands_before_door(route, before.room, to)
   all_errands =
     game.items.map((id, _) => Action.pick_up(id)) + game.puzzles.map((id, _) => Action.solve(id))
@@ -125,8 +126,7 @@ fn errands_before_door(route: [Action], from: Id, to: Id) -> List<Action> {
   panic("the route doesn't take the door")
 }
 
-// `route` is the shortest win from before the puzzle.
-fn blame_puzzle(chart: Chart, before: Position, puzzle: Id, route: [Action]) -> Cause? {
+fn blame_puzzle(chart: Chart, before: Position, puzzle: Id) -> Cause? {
   proved require can_win(chart.game.value, before)
     and is_possible(chart.game.value, before, :solve(puzzle))
   proved require not can_win(chart.game.value, after(chart.game.value, before, :solve(puzzle)))
@@ -179,7 +179,7 @@ fn blame_puzzle(chart: Chart, before: Position, puzzle: Id, route: [Action]) -> 
     if other != item and can_still_win(chart, poorer) { from = poorer }
   }
 
-  :spent(puzzle, item, try find_user(chart, from, item, route))
+  :spent(puzzle, item, try find_user(chart, from, item, chart.route(WhatIf { from: before })))
 }
 
 fn can_still_win(chart: Chart, from: Position) -> Bool {
@@ -200,8 +200,9 @@ fn users_of(game: Game, position: Position, item: Id) -> List<Id> {
   game.puzzles.filter((id, user) => user.needs.has(item) and not position.solved.has(id)).keys()
 }
 
-// The puzzles on the shortest way go last in the list, to be taken away first.
-fn find_user(chart: Chart, from: Position, item: Id, shortest_way: [Action]) -> Id? {
+// The puzzles on the way to a win, which is the shortest if that's known, go last in the list, to
+// be taken away first.
+fn find_user(chart: Chart, from: Position, item: Id, way: [Action]) -> Id? {
   spec game = chart.game.value
   proved require can_win(game, from) and is_lost_without(game, from, item)
   claim if succeeds and result is some(id) {
@@ -210,7 +211,7 @@ fn find_user(chart: Chart, from: Position, item: Id, shortest_way: [Action]) -> 
       and decides_the_game(game, from, :solve(id))
   }
 
-  users = users_of(chart.game.value, from, item).sorted_by(id => shortest_way.has(:solve(id)))
+  users = users_of(chart.game.value, from, item).sorted_by(id => way.has(:solve(id)))
   prove every id: Id { users.has(id) == users_of(game, from, item).has(id) }
   need = try find_need(users.map(id => Action.solve(id)), barred => chart.answer(WhatIf {
     from,

@@ -1,18 +1,29 @@
 // What the searches have learned about one version of the game. A crowd passes through the same
-// positions again and again, so each is searched only once.
+// positions again and again, and safe actions lead from most of them to the same few. So each of
+// those is searched only once.
 import ./game { Game }
 import ./holdups { Holdup }
-import ./play { Position }
-import ./search { Limits, Verdict, is_beyond, is_true_of }
+import ./play { Action, Position }
+import ./reach { Reach }
+import ./search { Limits, Report, Verdict, is_beyond, is_true_of }
+import ./terms { Terms }
 import ./what_if { WhatIf }
 
-pub data Unsearched { question: WhatIf }
+// What these take, against trying one risk.
+const work_of_a_start = 5
+const work_of_an_action = 3
+
+pub type Unsearched = answer(WhatIf) | route(WhatIf)
+
+data Inquiry { terms: Terms, start: Reach, limits: Limits }
 
 pub type Chart {
   pub readonly game: Frozen<Game>,
   pub readonly limits: Limits,
-  verdicts: Map<Position, Verdict>,
+  searched: Map<Inquiry, Verdict> = Map(),
+  verdicts: Map<Position, Verdict> = Map(),
   answers: Map<WhatIf, Verdict> = Map(),
+  routes: Map<WhatIf, List<Action>> = Map(),
   holdups: Map<Position, Holdup> = Map(),
 }
   claim every position, verdict in @verdicts { is_true_of(verdict, @game.value, position) }
@@ -20,6 +31,7 @@ pub type Chart {
     if verdict is :unknown(limit) { is_beyond(limit, @game.value, position, @limits) }
   }
   claim every question, verdict in @answers { question.has_answer(@game.value, verdict) }
+  claim every question, route in @routes { question.is_won_by(@game.value, route) }
   claim every method { identical(@game, old @game) and @limits == old @limits }
   // No verdict is ever forgotten or changed.
   claim every method {
@@ -29,7 +41,7 @@ pub type Chart {
 pub fn Chart.new(take game: Frozen<Game>, limits: Limits) -> Chart {
   claim identical(result.game, old game) and result.limits == limits
 
-  Chart { game, limits, verdicts: Map() }
+  Chart { game, limits }
 }
 
 // It's none for a position that hasn't been searched.
@@ -45,7 +57,7 @@ pub fn Chart.survey(edit self, position: Position) -> Size {
   claim @verdict(position) is not none
 
   if @verdicts.has(position) { return 1 }
-  report = search.search(@game.value, position, @limits)
+  report = @search(Terms {}, position, copy @limits)
   @verdicts[position] = report.verdict
   report.work
 }
@@ -53,14 +65,29 @@ pub fn Chart.survey(edit self, position: Position) -> Size {
 pub fn Chart.answer(self, question: WhatIf) -> Verdict {
   claim if succeeds { question.has_answer(@game.value, result) }
 
-  @answers.get(question) else fail Unsearched { question }
+  @answers.get(question) else fail Unsearched.answer(question)
+}
+
+// It's only to be asked for a question that the search can find a win for.
+pub fn Chart.route(self, question: WhatIf) -> List<Action> {
+  claim if succeeds { question.is_won_by(@game.value, result) }
+
+  @routes.get(question) else fail Unsearched.route(question)
 }
 
 // Returns how much work it took.
-pub fn Chart.look_into(edit self, question: WhatIf) -> Size {
-  report = question.search(@game.value, @limits.positions)
+pub fn Chart.look_into(edit self, unsearched: Unsearched) -> Size {
+  :answer(question) | :route(question) = unsearched
+
+  // Doing without something may take more risks, so this looks as far as it has room for.
+  report = @search(question.terms(), question.from, search.any_distance(@limits.positions))
   @answers[question] = report.verdict
-  report.work
+  if unsearched is :answer(_) { return report.work }
+
+  :winnable(risks) = report.verdict else panic("only a win has a route")
+  route = question.route(@game.value, risks)
+  @routes[question] = route
+  report.work + work_of_an_action * route.size
 }
 
 // It's none until `look_for_holdup` has found it.
@@ -68,7 +95,18 @@ pub fn Chart.holdup(self, position: Position) -> Holdup? { @holdups.get(position
 
 // Makes the next search that telling the holdup takes, and returns how much work that took.
 pub fn Chart.look_for_holdup(edit self, position: Position) -> Size {
-  holdup = holdups.find(self, position) catch unsearched { return @look_into(unsearched.question) }
+  holdup = holdups.find(self, position) catch unsearched {
+    return work_of_a_start + @look_into(unsearched)
+  }
+
   @holdups[position] = holdup
-  1
+  work_of_a_start
+}
+
+fn Chart.search(edit self, terms: Terms, from: Position, limits: Limits) -> Report {
+  inquiry = Inquiry { terms, start: reach.around(@game.value, terms, from), limits }
+  if @searched.get(inquiry) is some(verdict) { return Report { verdict, work: work_of_a_start } }
+  report = search.search(@game.value, terms, inquiry.start, limits)
+  @searched[inquiry] = report.verdict
+  Report { ..report, work: work_of_a_start + report.work }
 }

@@ -4,10 +4,12 @@ import ./flags { Id }
 import ./game { Game }
 import ./history { Event, History }
 import ./play { Action, Position, after, has_won }
-import ./search { can_win, wins_through, wins_without }
+import ./winning { Route, can_win, wins_through, wins_without }
 
 pub spec fn can_win_through(game: Game, barred: [Action], from: Position, to: Id) -> Bool {
-  any route: List<Action> { wins_through(game, barred, (from.room, to), from, route) }
+  any route: Route {
+    wins_through(game, barred, (from.room, to), from, route.actions)
+  }
 }
 
 // Nobody can win by way of this door, whatever they have or have done.
@@ -37,7 +39,7 @@ pub spec fn keeps_some(kept: Position, before: Position, lost: Position) -> Bool
 }
 
 pub spec fn can_win_without(game: Game, barred: [Action], from: Position) -> Bool {
-  any route: List<Action> { wins_without(game, barred, from, route) }
+  any route: Route { wins_without(game, barred, from, route.actions) }
 }
 
 pub spec fn decides_the_game(game: Game, from: Position, errand: Action) -> Bool {

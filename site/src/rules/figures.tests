@@ -15,8 +15,8 @@ fn drawn_games(seed: Int) -> List<Game> {
 }
 
 // It may still be playing.
-fn group_after(turns: Int, game: Game, seed: Int, moves: Size = 99) -> Group {
-  var group = Group(game, 1 + random.new(seed).below(8), seed, Limits { moves })
+fn group_after(turns: Int, game: Game, seed: Int, risks: Size = 99) -> Group {
+  var group = Group(game, 1 + random.new(seed).below(8), seed, Limits { risks })
   for _ in 0..turns { group.play_turn() }
   _ = group.review(Int.max_value())
   group
@@ -40,9 +40,9 @@ fn expect_true_progress(group: Group) {
 }
 
 test "each bottleneck has the turns and the players that a recount gives" (seed: Int) {
-  (turns, moves) = (each(25, 300), each(3, 99))
+  (turns, risks) = (each(25, 300), each(0, 1, 99))
   for game in drawn_games(seed) {
-    expect_true_bottlenecks(group_after(turns, game, seed, moves: moves))
+    expect_true_bottlenecks(group_after(turns, game, seed, risks: risks))
   }
 }
 
@@ -55,7 +55,7 @@ test "so are the figures of a game with 64 of everything" {
   set_time_limit(120s)
   seed = each(0..2)
   group =
-    fixtures.finished_group(made_harder(fixtures.random_quest(seed), seed), 2, seed, moves: 200)
+    fixtures.finished_group(made_harder(fixtures.random_quest(seed), seed), 2, seed, risks: 200)
   expect not findings.bottlenecks(group).is_empty()
   expect_true_bottlenecks(group)
   expect_true_progress(group)

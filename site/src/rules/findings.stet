@@ -5,7 +5,7 @@ import ./fairness { explains }
 import ./group { Group }
 import ./play { Action }
 import ./review { Review }
-import ./search { can_win }
+import ./winning { can_win }
 
 pub data DeadEnd { key cause: Cause, players: List<Size> }
 

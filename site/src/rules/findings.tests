@@ -95,15 +95,15 @@ test "a game that can't be won at all is lost from the start" {
 }
 
 test "a mistake isn't named when the search couldn't see a win just before it" {
-  group = finished_group(sample.last_light(), 40, moves: 8)
+  group = finished_group(sample.last_light(), 40, risks: 1)
   expect dead_ends(group).map(end => end.cause) == [:untraced(:too_far)]
 }
 
 test "everyone who was ever doomed is in one dead end, and every stuck one at one bottleneck" (
   seed: Int,
-  moves: u8,
+  risks: u8,
 ) {
-  group = finished_group(fixtures.random_game(seed), 3, seed, moves: Int(moves) % 12)
+  group = finished_group(fixtures.random_game(seed), 3, seed, risks: Int(risks) % 4)
   doomed = dead_ends(group).flat_map(end => end.players)
   stuck = bottlenecks(group).flat_map(found => found.players)
   for index, standing in group.standings() {
@@ -115,8 +115,8 @@ test "everyone who was ever doomed is in one dead end, and every stuck one at on
 }
 
 // What each dead end's card says.
-fn blames(game: Game, moves: Size = 40) -> List<Text> {
-  cards(finished_group(game, 40, moves: moves)).map(card => card.0)
+fn blames(game: Game, risks: Size = 20) -> List<Text> {
+  cards(finished_group(game, 40, risks: risks)).map(card => card.0)
 }
 
 test "a shortcut's puzzle isn't named, even when it needs the item that mattered" {
@@ -192,12 +192,13 @@ test "a shortcut to the missing item isn't named when another item would have do
 test "a shortcut isn't named just because the long way is beyond the look-ahead" {
   var game = traps.temple()
   game.rooms[5] = Room { name: "Hut", cell: Cell { column: 5, row: 0 } }
-  game.doors[2].to = 5
-  game.doors.push(Door { from: 5, to: 4 })
+  game.doors[2] = Door { from: 3, to: 5, is_one_way: true }
+  game.doors[3] = Door { from: 5, to: 4, is_one_way: true }
+  game.doors.push(Door { from: 2, to: 3 })
 
-  // From the camp, a win takes four moves with the rope, and six without it.
-  expect blames(game, moves: 4).has("It’s one way, and they had yet to pick up the key.")
-  expect not blames(game, moves: 4).any(text => text.contains("rope"))
+  // From the camp, a win takes one risk with the rope, and three without it.
+  expect blames(game, risks: 2).has("It’s one way, and they had yet to pick up the key.")
+  expect not blames(game, risks: 2).any(text => text.contains("rope"))
 }
 
 test "no win lies beyond a pit, however much there is to do before it" {
@@ -210,24 +211,27 @@ test "no win lies beyond a pit, however much there is to do before it" {
 }
 
 test "a loss that the search had no room to trace doesn't send the makers to the look-ahead" {
-  expect blames(traps.attic(), moves: 120)
+  expect blames(traps.attic(), risks: 40)
     .has("Just before, the search ran out of room, so the mistake may have come earlier.")
 }
 
-// The hole drops into the middle of a tunnel. Three moves reach all of it from there, but not from
-// its ends.
+// The hole drops into the middle of two one-way loops. Two risks reach all of them from there, but
+// not from further round.
 fn tunnel() -> Game {
   traps.game_of(
     ["Camp", "West end", "West", "Middle", "East", "East end"],
-    List.filled_by(4, i => Door { from: i + 1, to: i + 2 })
-      + [Door { from: 0, to: 3, is_one_way: true }],
+    [(0, 3), (3, 2), (2, 1), (1, 3), (3, 4), (4, 5), (5, 3)].map(((from, to)) => Door {
+      from,
+      to,
+      is_one_way: true,
+    }),
     [],
     [Puzzle { name: "Strike camp", room: 0, clue: :obscure }],
   )
 }
 
 test "a dead end keeps the players who wander on to where the search can't finish" {
-  group = finished_group(tunnel(), 40, moves: 3)
+  group = finished_group(tunnel(), 40, risks: 2)
   expect group.standings().has(:unknown)
   expect dead_ends(group).map(end => end.players) == [players_where(group, end => end.room != 0)]
 }

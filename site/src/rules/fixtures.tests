@@ -125,8 +125,8 @@ pub fn reachable(game: Game) -> List<Position> {
 }
 
 // A group that has played to its end, and has been reviewed.
-pub fn finished_group(game: Game, size: Size, seed: Int = 1, moves: Size = 40) -> Group {
-  var group = Group(game, size, seed, Limits { moves })
+pub fn finished_group(game: Game, size: Size, seed: Int = 1, risks: Size = 20) -> Group {
+  var group = Group(game, size, seed, Limits { risks })
   while group.is_playing() { group.play_turn() }
   _ = group.review(Int.max_value())
   group

@@ -6,7 +6,8 @@ import ./mind { Temperament }
 import ./play
 import ./player { Player }
 import ./review { Review }
-import ./search { Limit, Limits, is_beyond, wins }
+import ./search { Limit, Limits, is_beyond }
+import ./winning { can_win }
 
 pub table Standing | label: Str {
   won              | "Won"
@@ -102,14 +103,10 @@ pub fn Group.standing_at(self, index: Size, steps_taken: Size) -> Standing {
   spec there = @players[index].history.position_at(steps_taken)
 
   // Nobody is written off who could still win the game that they started.
-  claim if result == :doomed {
-    every route: List<play.Action> { not wins(started, there, route) }
-  }
+  claim if result == :doomed { not can_win(started, there) }
 
   // Nobody who has lost the game is passed off as merely stuck.
-  claim if result is :moving | :stuck {
-    any route: List<play.Action> { wins(started, there, route) }
-  }
+  claim if result is :moving | :stuck { can_win(started, there) }
 
   // Once the searches have caught up, a player is only unknown if theirs came to a limit.
   claim if result == :unknown and @is_reviewed() {

@@ -2,9 +2,10 @@ import ./fixtures { finished_group }
 import ./flaws
 import ./referee
 import ./sample
+import ./traps
 
 test "each standing agrees with trying everything from the player's position" (seed: Int) {
-  expect_true_standings(finished_group(fixtures.random_game(seed), 2, seed, moves: 99))
+  expect_true_standings(finished_group(fixtures.random_game(seed), 2, seed, risks: 99))
 }
 
 test "so does each in a game with 64 of everything" {
@@ -12,7 +13,7 @@ test "so does each in a game with 64 of everything" {
   seed = each(0..3)
   game = fixtures.random_quest(seed)
   expect flaws.first_flaw(game) is none
-  expect_true_standings(finished_group(game, 4, seed, moves: 200))
+  expect_true_standings(finished_group(game, 4, seed, risks: 200))
 }
 
 fn expect_true_standings(group: Group) {
@@ -26,7 +27,7 @@ fn expect_true_standings(group: Group) {
 }
 
 test "a player is unknown until their position has been searched" {
-  var group = Group(sample.last_light(), 2, 1, Limits { moves: 40 })
+  var group = Group(sample.last_light(), 2, 1, Limits { risks: 20 })
   expect group.standings() == [:unknown, :unknown]
   _ = group.review(1000)
   expect group.is_reviewed() and group.standings() == [:moving, :moving]
@@ -34,21 +35,21 @@ test "a player is unknown until their position has been searched" {
 
 test "a review in small pieces comes to the same answers as one in a single go" {
   whole = finished_group(sample.last_light(), 6)
-  var pieces = Group(sample.last_light(), 6, 1, Limits { moves: 40 })
+  var pieces = Group(sample.last_light(), 6, 1, Limits { risks: 20 })
   while pieces.is_playing() or not pieces.is_reviewed() {
     pieces.play_turn()
-    _ = pieces.review(50)
+    _ = pieces.review(12)
   }
 
   expect pieces.standings() == whole.standings() and pieces.reviews == whole.reviews
 }
 
-test "with no room to look ahead, everyone who hasn't won is unknown" {
-  var group = finished_group(sample.last_light(), 12)
+test "with no room to look ahead, everyone who has a risk left to take is unknown" {
+  var group = finished_group(traps.vault(), 12)
   before = group.standings()
-  expect before.has(:doomed) and before.has(:stuck)
+  expect before.has(:won) and before.has(:stuck)
 
-  group.set_limits(Limits { moves: 0 })
+  group.set_limits(Limits { risks: 0 })
   _ = group.review(Int.max_value())
   expect group.standings() == before.map(was => if was == :won { was } else { :unknown })
   expect group.reviews.all(review => review.lost_after is none and review.waits.is_empty())

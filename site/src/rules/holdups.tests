@@ -9,7 +9,7 @@ import ./traps
 import ./words
 
 fn holdup_at(game: Game, from: Position, positions: Size = 4000) -> Holdup {
-  var chart = Chart(Frozen.of(game), Limits { moves: 0, positions })
+  var chart = Chart(Frozen.of(game), Limits { risks: 0, positions })
   while chart.holdup(from) is none { _ = chart.look_for_holdup(from) }
 
   chart.holdup(from) else panic("it has been found")
@@ -67,7 +67,7 @@ test "each holdup is one that trying everything allows, and with less room it ma
     state = referee.state_of(from)
     if referee.is_win(game, state) or not referee.can_win(game, state) { continue }
     expect holdup_at(game, from) is :errand(action) and recount.may_hold_up(game, state, action)
-    if holdup_at(game, from, positions: Int(room) % 6) is :errand(action) {
+    if holdup_at(game, from, positions: Int(room) % 4) is :errand(action) {
       expect recount.may_hold_up(game, state, action)
     }
   }

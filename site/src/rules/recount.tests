@@ -41,7 +41,7 @@ pub fn turns_of(group: Group, player: Player) -> List<Turn> {
 // referee has passed it.
 fn obstacle_at(group: Group, state: State, position: play.Position) -> Action? {
   game = group.game()
-  if (try referee.moves_to_win(game, state)) > group.chart.limits.moves { return none }
+  if (try referee.risks_to_win(game, state)) > group.chart.limits.risks { return none }
   some(:errand(action)) = group.chart.holdup(position) else panic("the search had room to tell")
   expect may_hold_up(game, state, action)
   action

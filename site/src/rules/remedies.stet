@@ -3,8 +3,8 @@ import ./causes { Cause }
 import ./flags { Id }
 import ./game { Door, Game, Puzzle }
 import ./play { Action, Position, after, opening }
-import ./search { can_be_won, wins }
 import ./ways
+import ./winning { Route, can_be_won, wins }
 import ./words
 
 part proofs/remedies

@@ -6,7 +6,7 @@ import ./fairness { explains }
 import ./history { History }
 import ./play { Action, Position }
 import ./player { Player }
-import ./search { can_win }
+import ./winning { can_win }
 
 pub type Review {
   // How many of the player's positions have been searched. The opening is the first.
@@ -55,7 +55,7 @@ pub fn Review.go_on(edit self, player: Player, edit chart: Chart) -> Size {
 
   if @lost_after is some(steps_taken) and @cause is none {
     @cause = causes.trace(chart, player.history, steps_taken) catch unsearched {
-      return chart.look_into(unsearched.question)
+      return chart.look_into(unsearched)
     }
 
     return 1

@@ -77,7 +77,7 @@ fn walking(game: Game, from: Position, stops: [Stop]) -> List<Action>? {
   route
 }
 
-fn plays_to_a_win(game: Game, terms: Terms, from: Position, route: [Action]) -> Bool {
+pub fn plays_to_a_win(game: Game, terms: Terms, from: Position, route: [Action]) -> Bool {
   var position = from, is_through = false
   for action in route {
     if not play.is_possible(game, position, action) or not terms.allows(game, is_through, action) {

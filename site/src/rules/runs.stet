@@ -3,9 +3,9 @@ import ./group { Group, carries_on }
 import ./plans { Plan }
 import ./search { Limits }
 
-// The searches pause for the page to draw after about this many positions, and a group that's
-// hurried after this many turns.
-pub const work_between_frames = 3000
+// The searches pause for the page to draw after about as much work as trying this many risks, and a
+// group that's hurried after this many turns.
+pub const work_between_frames = 750
 const turns_between_frames = 20
 
 // A group from an earlier visit is hurried to its end, whatever the clock says.

@@ -19,7 +19,7 @@ test "the runs follow the plans in order, and only a new plan's is started" (
   earlier: [Slot; 3],
   later: [Slot; 3],
 ) {
-  limits = Limits { moves: 40 }
+  limits = Limits { risks: 20 }
   var runs = start_all(plans_of(earlier), limits)
   for edit run in runs { run.play_turn() }
 
@@ -31,7 +31,7 @@ test "the runs follow the plans in order, and only a new plan's is started" (
 }
 
 test "a group that takes an earlier one's number goes before those that are kept" {
-  limits = Limits { moves: 40 }
+  limits = Limits { risks: 20 }
   var runs = start_all(plans_of([:ferry, :ferry]), limits)
   follow(edit runs, plans_of([:goat, :ferry]), limits)
   expect runs.map(run => Int(run.plan.number)) == [1, 2]

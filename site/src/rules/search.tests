@@ -1,16 +1,18 @@
 import ./fixtures { fetch_matches, over_the_island, position_after, to_the_boat, to_the_fed_cat }
+import ./flaws
+import ./pilgrimage
+import ./play { Action, Position }
 import ./referee
 import ./sample
+import ./traps
 
-fn verdict_after(route: [Action], moves: Size = 40) -> Verdict {
-  game = sample.last_light()
-  search(game, position_after(game, route), Limits { moves }).verdict
+fn verdict_at(game: Game, from: Position, limits: Limits) -> Verdict {
+  search(game, Terms {}, reach.around(game, Terms {}, from), limits).verdict
 }
 
-test "the sample can be won, by a route that leaves the chicken and the cat alone" {
-  :winnable(route) = verdict_after([]) else panic("it should be winnable")
-  expect count_moves(route) == 27
-  expect not route.has(:pick_up(sample.chicken)) and not route.has(:solve(sample.feed_cat))
+fn verdict_after(route: [Action], risks: Size = 20) -> Verdict {
+  game = sample.last_light()
+  verdict_at(game, position_after(game, route), Limits { risks })
 }
 
 test "feeding the cat is a dead end, and so is sailing without the matches" {
@@ -21,56 +23,58 @@ test "feeding the cat is a dead end, and so is sailing without the matches" {
 }
 
 test "a search that's cut short says unknown, whether or not there's a win further on" {
-  expect verdict_after([], moves: 26) == :unknown(:too_far)
-  expect verdict_after([], moves: 27) is :winnable(_)
-  expect verdict_after(to_the_fed_cat, moves: 3) == :unknown(:too_far)
+  expect verdict_after([], risks: 1) == :unknown(:too_far)
+  expect verdict_after([], risks: 2) is :winnable([_, _])
+  expect verdict_after(to_the_fed_cat, risks: 0) == :unknown(:too_far)
 
   game = sample.last_light()
-  cramped = search(game, position_after(game, to_the_fed_cat), Limits { moves: 40, positions: 4 })
-  expect cramped.verdict == :unknown(:too_many_positions)
+  expect verdict_at(game, position_after(game, to_the_fed_cat), Limits { risks: 20, positions: 0 })
+    == :unknown(:too_many_positions)
 }
 
-test "a game that has been won is winnable with no moves at all" {
+test "a game that has been won is winnable with no risks at all" {
   route = to_the_boat + fetch_matches + over_the_island + [:solve(sample.light_lamp)]
-  expect verdict_after(route, moves: 0) == :winnable([])
+  expect verdict_after(route, risks: 0) == :winnable([])
 }
 
-test "with room to finish, the search agrees with trying everything" (seed: Int, pick: u8) {
-  game = fixtures.random_game(seed)
-  positions = fixtures.reachable(game)
-  from = positions[Int(pick) % positions.size]
-  can_win = referee.can_win(game, referee.state_of(from))
-  match search(game, from, Limits { moves: 99 }).verdict {
-    :winnable(route) => {
-      end = referee.follow(game, referee.state_of(from), route)
-      expect can_win and end is some(state) and referee.is_win(game, state)
+test "safe actions cost no distance and no room" {
+  game = pilgrimage.plain()
+  expect flaws.first_flaw(game) is none and game.rooms.size == 40
+  expect verdict_at(game, play.opening(game), Limits { risks: 0, positions: 0 }) == :winnable([])
+}
+
+test "the search finds a win just when one takes no more risks than it looks ahead" (
+  seed: Int,
+  pick: u8,
+) {
+  for game in [fixtures.random_game(seed), traps.random_trap(seed)] {
+    positions = fixtures.reachable(game)
+    from = positions[Int(pick) % positions.size]
+    fewest = referee.risks_to_win(game, referee.state_of(from))
+    for risks in [0, 1, 2, 3, 99] {
+      match verdict_at(game, from, Limits { risks }) {
+        :winnable(taken) => expect fewest == taken.size and taken.size <= risks
+        :unwinnable(_) => expect fewest is none
+        :unknown(limit) =>
+          expect limit is :too_far and risks < 99 and (fewest else Int.max_value()) > risks
+      }
     }
-    :unwinnable(_) => expect not can_win
-    :unknown(_) => panic("a game this small can be searched to its end")
   }
 }
 
-test "the search finds the shortest win, just when that's within its reach" (seed: Int, reach: u8) {
-  game = fixtures.random_game(seed)
-  limits = Limits { moves: Int(reach) % 7 }
-  fewest = referee.moves_to_win(game, referee.start(game))
-  match search(game, play.opening(game), limits).verdict {
-    :winnable(route) => expect fewest == count_moves(route) and count_moves(route) <= limits.moves
-    :unwinnable(_) => expect fewest is none
-    :unknown(_) => expect (fewest else Int.max_value()) > limits.moves
-  }
-}
-
-test "the search finds the shortest win through 64 rooms, items and puzzles" {
+test "it finds the fewest risks through 64 rooms, items and puzzles" {
   game = fixtures.random_quest(each(0..3))
-  :winnable(route) = search(game, play.opening(game), Limits { moves: 4000 }).verdict
-    else panic("a quest can be won")
-  expect count_moves(route) == referee.moves_to_win(game, referee.start(game))
-  expect referee.follow(game, referee.start(game), route) is some(end) and end.solved.size == 64
+  expect verdict_at(game, play.opening(game), any_distance()) is :winnable(taken)
+    and taken.size == referee.risks_to_win(game, referee.start(game))
 }
 
-test "a search stops at about 4,000 positions" {
-  game = fixtures.largest_game()
-  report = search(game, play.opening(game), Limits { moves: 120 })
-  expect report.verdict == :unknown(:too_many_positions) and 4000 < report.work < 4010
+// README.md gives these numbers.
+test "eleven risks that are open at once can be searched to the end, and twelve can't" {
+  set_time_limit(120s)
+  open = each(11, 12)
+  game = pilgrimage.with_cakes(open + 1)
+  cake = pilgrimage.item(game, "cake 1")
+  lost = position_after(game, [:pick_up(cake), :go(1), :solve(40)])
+  expect verdict_at(game, lost, Limits { risks: 20 })
+    == if open == 11 { :unwinnable(2048) } else { :unknown(:too_many_positions) }
 }

@@ -220,13 +220,39 @@ pub fn random_trap(seed: Int) -> Game {
   numbering.drawn(edit rng).of_game(game_of(["A", "B", "C", "D", "E"], doors, items, puzzles))
 }
 
+// The only risk is the last step, and nobody can lose.
+pub fn vault() -> Game {
+  game_of(
+    ["Hall", "Vault", "Stairs", "Landing", "Study"],
+    [
+      Door { from: 0, to: 1, is_one_way: true, opened_by: 0 },
+      Door { from: 0, to: 2 },
+      Door { from: 2, to: 3 },
+      Door { from: 3, to: 4 },
+    ],
+    [Item { name: "pin", room: 4, visibility: :hidden }],
+    [
+      Puzzle { name: "Pick the lock", room: 0, clue: :obscure, needs: [0] },
+      Puzzle { name: "Take the gold", room: 1, clue: :obvious },
+    ],
+  )
+}
+
 // The goal needs the key and the gem, which can be left behind or fed to the goat. Each also works
-// a dozen toys in the attic, so a search with only one of them runs out of room.
+// a dozen toys in the attic. Those are risks, since each uses up a spring that the clock needs, so
+// a search with only one of the two runs out of room.
 pub fn attic() -> Game {
   (camp, valley, stairs, loft) = (0, 1, 2, 3)
-  (key, gem) = (0, 1)
-  toys =
-    List.filled_by(24, i => Puzzle { name: "Toy {i}", room: loft, clue: :obscure, needs: [i % 2] })
+  (key, gem, shrine) = (0, 1, 26)
+  springs = List.filled_by(24, i => Id(i + 2))
+  toys = List.filled_by(24, i => Puzzle {
+    name: "Toy {i}",
+    room: loft,
+    clue: :obscure,
+    needs: [i % 2, springs[i]],
+    uses_up: [springs[i]],
+  })
+
   game_of(
     ["Camp", "Valley", "Stairs", "Attic"],
     [
@@ -237,8 +263,9 @@ pub fn attic() -> Game {
     [
       Item { name: "key", room: camp, visibility: :tucked_away },
       Item { name: "gem", room: camp, visibility: :tucked_away },
-    ],
+    ].list() + springs.map(id => Item { name: "spring {id}", room: loft }),
     toys + [
+      Puzzle { name: "Mend the clock", room: loft, needs: springs, after: [shrine] },
       Puzzle { name: "Feed the goat", room: camp, needs: [key, gem], uses_up: [key, gem] },
       Puzzle { name: "Open the shrine", room: valley, clue: :obvious, needs: [key, gem] },
     ],

@@ -1,10 +1,10 @@
 // The way to a win that's shown, and Design's verdict on a game.
-import ./explore
 import ./game { Game }
 import ./play { Action, Position }
 import ./reach
 import ./routes
-import ./search { Limit, Limits }
+import ./search { Limit }
+import ./shortest
 import ./terms { Terms }
 import ./walks { Stop }
 
@@ -15,7 +15,7 @@ pub type Audit = winnable(Way) | unwinnable | unknown(Limit)
 
 // `risks` are those of a win that the search has found from here.
 pub fn to_win(game: Game, from: Position, risks: [Stop]) -> Way {
-  shortest(game, from) else along(game, from, risks)
+  shortest_way(game, from) else along(game, from, risks)
 }
 
 // Whether a game can be won at all. It looks as far as it has room for.
@@ -23,18 +23,17 @@ pub fn audit(game: Game) -> Audit {
   from = play.opening(game)
 
   // A win may be a few moves away, though too many risks are open to try them all.
-  if shortest(game, from) is some(way) { return :winnable(way) }
+  if shortest_way(game, from) is some(way) { return :winnable(way) }
   start = reach.around(game, Terms {}, from)
-  match explore.search(game, Terms {}, start, explore.any_distance()).verdict {
+  match search.search(game, Terms {}, start, search.any_distance()).verdict {
     :winnable(risks) => :winnable(along(game, from, risks))
     :unwinnable(_) => :unwinnable
     :unknown(limit) => :unknown(limit)
   }
 }
 
-fn shortest(game: Game, from: Position) -> Way? {
-  :winnable(route) = search.search(game, from, Limits { moves: 4000 }).verdict else return none
-  Way { route, is_shortest: true }
+fn shortest_way(game: Game, from: Position) -> Way? {
+  Way { route: try shortest.search(game, from), is_shortest: true }
 }
 
 fn along(game: Game, from: Position, risks: [Stop]) -> Way {

@@ -18,12 +18,12 @@ fn expect_win(game: Game, from: Position, route: [Action]) {
 
 test "the sample's way is its shortest" {
   way = way_through(sample.last_light())
-  expect way.is_shortest and search.count_moves(way.route) == 27
+  expect way.is_shortest and shortest.count_moves(way.route) == 27
 }
 
 test "the Pilgrimage can be won, by a way that isn't called the shortest" {
   way = way_through(each(pilgrimage.plain(), pilgrimage.with_cake(), pilgrimage.with_candle()))
-  expect not way.is_shortest and search.count_moves(way.route) == 163
+  expect not way.is_shortest and shortest.count_moves(way.route) == 163
   expect way.route.count(action => action is :solve(_)) == 40
 }
 
@@ -49,7 +49,7 @@ test "a short way is still found, however many risks are open" {
 
   game.puzzles = Map.of(game.puzzles.keys().reversed(), id => (id, game.puzzles[id]))
   start = reach.around(game, Terms {}, play.opening(game))
-  expect explore.search(game, Terms {}, start, explore.any_distance()).verdict is :unknown(_)
+  expect search.search(game, Terms {}, start, search.any_distance()).verdict is :unknown(_)
   expect way_through(game).is_shortest
 }
 
@@ -72,7 +72,7 @@ test "a route along the search's risks wins, and has no errand to spare" (seed: 
     from = positions[Int(pick) % positions.size]
     start = reach.around(game, Terms {}, from)
     :winnable(risks) =
-      explore.search(game, Terms {}, start, explore.any_distance()).verdict else continue
+      search.search(game, Terms {}, start, search.any_distance()).verdict else continue
     route = routes.along(game, Terms {}, from, risks)
     expect_win(game, from, route)
     for at, action in route {

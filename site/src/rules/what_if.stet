@@ -1,8 +1,14 @@
 // Asks the search whether a player could have won, had things been a little different.
+import ./fairness { can_win_through, can_win_without }
 import ./flags { Id }
 import ./game { Game }
 import ./play { Action, Position }
-import ./search { Limits, Report, Verdict, wins_through, wins_without }
+import ./routes
+import ./search { Verdict }
+import ./terms { Terms }
+import ./walks { Stop }
+import ./ways
+import ./winning { wins_through, wins_without }
 
 // Could the game be won from here, without any of the errands that are barred? With `through`, the
 // win has to take the door from here to that room, and they're only barred until then.
@@ -13,21 +19,27 @@ pub spec fn WhatIf.is_won_by(self, game: Game, route: [Action]) -> Bool {
   wins_through(game, @barred, (@from.room, to), @from, route)
 }
 
+pub spec fn WhatIf.can_be_won(self, game: Game) -> Bool {
+  to = @through else return can_win_without(game, @barred, @from)
+  can_win_through(game, @barred, @from, to)
+}
+
 pub spec fn WhatIf.has_answer(self, game: Game, verdict: Verdict) -> Bool {
   match verdict {
-    :winnable(route) => @is_won_by(game, route)
-    :unwinnable(_) => every route: List<Action> { not @is_won_by(game, route) }
+    :winnable(_) => @can_be_won(game)
+    :unwinnable(_) => not @can_be_won(game)
     :unknown(_) => true
   }
 }
 
-// Doing without a shortcut makes the way longer, so this looks as far as it has room for.
-pub fn WhatIf.search(self, game: Game, positions: Size) -> Report {
-  claim @has_answer(game, result.verdict)
+pub fn WhatIf.terms(self) -> Terms {
+  Terms { barred: @barred, door: @through.map(to => (@from.room, to)) }
+}
 
-  if @through is some(room) {
-    return search.search_through(game, @barred, @from, room, positions)
-  }
+// `risks` are those of a win that the search has found.
+pub fn WhatIf.route(self, game: Game, risks: [Stop]) -> List<Action> {
+  claim @is_won_by(game, result)
 
-  search.search_without(game, @barred, @from, Limits { moves: positions, positions })
+  if @barred.is_empty() and @through is none { return ways.to_win(game, @from, risks).route }
+  routes.along(game, @terms(), @from, risks)
 }

@@ -10,8 +10,8 @@ import ./register
 import ./spotlight
 import ./workshop
 
-const usual_look_ahead: LookAhead = 40
-pub const furthest_look_ahead = 120
+const usual_look_ahead: LookAhead = 20
+pub const furthest_look_ahead = 40
 
 pub type LookAhead = Int where 0 <= it <= furthest_look_ahead
 
@@ -21,12 +21,13 @@ pub table Speed | label: Str | turn_ms: Int {
   fast          | "20×"      | 40
 }
 
+// "look-ahead" was the key of one that counted moves.
 live saved_look_ahead =
-  storage.slot("look-ahead", usual_look_ahead, on.outside_change: search_again())
+  storage.slot("risks-ahead", usual_look_ahead, on.outside_change: search_again())
 
 pub live look_ahead = @saved_look_ahead.value
 
-pub var runs: List<Run> = start_all(register.all, Limits { moves: @look_ahead })
+pub var runs: List<Run> = start_all(register.all, Limits { risks: @look_ahead })
 pub var is_paused = false
 pub var speed = Speed.normal
 var chosen_number: u32? = none
@@ -47,7 +48,7 @@ pub live unplayed_changes = @latest_game.map(game => changes.between(game, works
 // Makes the runs match the register, which another tab may have changed too.
 fn follow_register() {
   watched_plan = copy @watched?.plan
-  follow(edit @runs, register.all, Limits { moves: @look_ahead })
+  follow(edit @runs, register.all, Limits { risks: @look_ahead })
   if @watched?.plan != watched_plan { spotlight.clear() }
 }
 
@@ -93,14 +94,14 @@ pub fn toggle_pause() { @is_paused = not @is_paused }
 
 pub fn set_speed(chosen: Speed) { @speed = chosen }
 
-pub fn set_look_ahead(moves: LookAhead) {
-  @saved_look_ahead.set(moves)
+pub fn set_look_ahead(risks: LookAhead) {
+  @saved_look_ahead.set(risks)
   search_again()
 }
 
 fn search_again() {
-  moves = @look_ahead
-  for edit run in @runs { run.set_limits(Limits { moves }) }
+  risks = @look_ahead
+  for edit run in @runs { run.set_limits(Limits { risks }) }
   work_a_while()
 }
 

@@ -15,7 +15,7 @@ data Sent { plan: Plan, group: Group }
 
 type Model { draft: Game, sent: List<Sent>, undone: List<Game> = [], done: List<Game> = [] }
 
-fn started(plan: Plan) -> Sent { Sent { plan, group: plan.start(Limits { moves: 40 }) } }
+fn started(plan: Plan) -> Sent { Sent { plan, group: plan.start(Limits { risks: 20 }) } }
 
 fn Model.revise(edit self, change: fn(edit Game)) {
   @done.push(@draft)
@@ -161,7 +161,7 @@ test "the clock only waits for the groups that play by it" {
     :after_new_look_ahead => {
       wait(20s)
       expect stages(tab)[1] == "finished"
-      tab.type("Look ahead", "41")
+      tab.type("Look ahead", "21")
     }
     :from_another_tab => tab.store(:local, "groups", register_of(all))
   }

@@ -1,6 +1,6 @@
 // The screen where the makers describe their game.
 import ../rules/game { Game }
-import ../rules/search
+import ../rules/shortest
 import ../rules/supply
 import ../rules/ways
 import ../rules/words
@@ -44,7 +44,7 @@ view Audit(game: Game) {
     match @verdict {
       :winnable(way) => {
         <Pawn standing={:won}/>
-        "It can be won, in {search.count_moves(way.route).with_noun("move", "moves")} {if way.is_shortest { "at best" } else { "or fewer" }}."
+        "It can be won, in {shortest.count_moves(way.route).with_noun("move", "moves")} {if way.is_shortest { "at best" } else { "or fewer" }}."
       }
       :unwinnable => {
         <Pawn standing={:doomed}/>"It can’t be won: no sequence of actions reaches the goal."

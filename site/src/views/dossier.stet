@@ -8,6 +8,9 @@ import ../rules/names
 import ../rules/play { Position }
 import ../rules/risks
 import ../rules/search { Verdict }
+import ../rules/shortest
+import ../rules/walks { Stop }
+import ../rules/ways
 import ../rules/words
 import ../state/spotlight
 import ./pawn { Pawn }
@@ -40,7 +43,7 @@ pub view Dossier(group: Group, index: Size) {
         game={@game.value}
         from={@position}
         verdict={group.chart.verdict(@position)}
-        moves={group.chart.limits.moves}
+        look_ahead={group.chart.limits.risks}
       />
     }
     if @has_lost and findings.cause_of_loss(group, index) is some(cause) {
@@ -56,23 +59,9 @@ pub view Dossier(group: Group, index: Size) {
   <Diary group={group} index={index} shown={@shown}/>
 }
 
-view Reasons(game: Game, from: Position, verdict: Verdict?, moves: Size) {
+view Reasons(game: Game, from: Position, verdict: Verdict?, look_ahead: Size) {
   match verdict {
-    some(:winnable(route)) => {
-      <details>
-        <summary>
-          "The search found a win {search.count_moves(route).with_noun("move", "moves")} away."
-        </summary>
-        <ol>
-          for i, is_risk in risks.along(game, from, route) key i {
-            <li>
-              {words.action(game, route[i])}
-              if is_risk { " " <b class="risk">"(a risk)"</b> }
-            </li>
-          }
-        </ol>
-      </details>
-    }
+    some(:winnable(taken)) => <WayToAWin game={game} from={from} taken={taken}/>
     some(:unwinnable(positions)) => {
       <p>
         "The search finished after {positions.with_noun("position", "positions")}, and found no win."
@@ -80,7 +69,7 @@ view Reasons(game: Game, from: Position, verdict: Verdict?, moves: Size) {
     }
     some(:unknown(:too_far)) => {
       <p>
-        "The search found no win within {moves.with_noun("move", "moves")}, but there’s more beyond."
+        "The search found no win within {look_ahead.with_noun("risk", "risks")}, but there’s more beyond."
       </p>
     }
     some(:unknown(:too_many_positions)) => {
@@ -88,6 +77,30 @@ view Reasons(game: Game, from: Position, verdict: Verdict?, moves: Size) {
     }
     none => { <p>"The search hasn’t got to this position yet."</p> }
   }
+}
+
+view WayToAWin(game: Game, from: Position, taken: List<Stop>) {
+  // This takes a search, so it's only worked out again when the player has moved.
+  live way = ways.to_win(game, from, taken)
+  live moves = shortest.count_moves(@way.route).with_noun("move", "moves")
+
+  <details>
+    <summary>
+      if @way.is_shortest {
+        "The search found a win {@moves} away."
+      } else {
+        "The search found a win, in {@moves} or fewer."
+      }
+    </summary>
+    <ol>
+      for i, is_risk in risks.along(game, from, @way.route) key i {
+        <li>
+          {words.action(game, @way.route[i])}
+          if is_risk { " " <b class="risk">"(a risk)"</b> }
+        </li>
+      }
+    </ol>
+  </details>
 }
 
 // A run of positions, one after another, in which the player had the same standing.

@@ -67,20 +67,20 @@ test "an unknown player's page says why the search couldn't tell" {
   tab = open_tab("/")
   tab.click("Pause")
   tab.click("Ada, Market: On their way")
-  tab.type("Look ahead", "26")
+  tab.type("Look ahead", "1")
   wait(1s)
   expect tab.texts(css(".verdict > *"))
-    == ["Unknown", "The search found no win within 26 moves, but there’s more beyond."]
+    == ["Unknown", "The search found no win within 1 risk, but there’s more beyond."]
 }
 
 test "no step is marked as the loss when the search only saw it later" {
   set_time_limit(120s)
   tab = open_tab("/")
   play_to_the_end(tab)
-  tab.type("Look ahead", "5")
+  tab.type("Look ahead", "0")
   wait(2s)
 
-  // Bram lost the game by feeding the cat on turn 39, which is too far from the end to be seen.
+  // Bram lost the game by feeding the cat on turn 39, with the crossing still ahead of him.
   tab.press_in(css(`.walker[aria-label^="Bram,"]`), "enter")
   expect tab.texts(css(".verdict h3")) == ["Can no longer win"]
   expect tab.texts(css(".diary .fatal")) == [] and not tab.is_visible("Rewind to the loss")

@@ -147,7 +147,7 @@ view Follow(players: [Size]) {
 
 pub view LookAhead() {
   <label class="look-ahead">
-    <span>"Search looks " <b>{lab.look_ahead.with_noun("move", "moves")}</b> " ahead"</span>
+    <span>"Search looks " <b>{lab.look_ahead.with_noun("risk", "risks")}</b> " ahead"</span>
     <input
       type="range"
       aria-label="Look ahead"
@@ -156,6 +156,9 @@ pub view LookAhead() {
       value={lab.look_ahead}
       on.input={lab.set_look_ahead(value)}
     />
-    <small>"A search that’s cut short leaves its player unknown."</small>
+    <small>
+      "A risk is a walk that can’t be taken straight back, or a puzzle, other than the goal, that uses up an item which another unsolved puzzle needs. "
+      "A search that’s cut short leaves its player unknown."
+    </small>
   </label>
 }

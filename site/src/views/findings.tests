@@ -1,6 +1,7 @@
 import test_tabs { BrowserTab, css, open_tab, wait }
-import ../pages { audit, pick, play_through, play_to_the_end, tally }
+import ../pages { audit, open_saved, pick, play_through, play_to_the_end, tally }
 import ../rules/game { Game }
+import ../rules/plans
 import ../rules/traps
 
 with test_tabs
@@ -60,16 +61,16 @@ test "the map marks where players were lost and where they're stuck" {
 }
 
 test "a search that can't see far enough writes nobody off, and a longer one does again" {
-  tab = open_tab("/")
-  play_to_the_end(tab)
+  set_time_limit(120s)
+  tab = play_through(traps.vault())
   tab.type("Look ahead", "0")
   wait(2s)
-  expect tally(tab) == ["5", "0", "0", "0", "35"]
-  expect tab.is_visible("None found, but 35 players are beyond what the search can see.")
+  expect tally(tab) == ["22", "0", "0", "0", "18"]
+  expect tab.is_visible("None found, but 18 players are beyond what the search can see.")
 
-  tab.type("Look ahead", "40")
+  tab.type("Look ahead", "1")
   wait(2s)
-  expect tally(tab) == ["5", "0", "23", "12", "0"]
+  expect tally(tab) == ["22", "0", "18", "0", "0"]
 }
 
 fn offers(tab: BrowserTab) -> List<Text> { tab.texts(css(".dead-ends footer button")) }
@@ -208,20 +209,20 @@ test "where the search can't tell what was missing, the fatal step is named alon
 
 test "having no bottlenecks isn't passed off as good news when the search can't see" {
   set_time_limit(120s)
-  tab = open_tab("/")
+  tab = open_saved([plans.next([], traps.vault(), 40)])
   tab.type("Look ahead", "0")
   play_to_the_end(tab)
   expect tab.texts(css(".bottlenecks .nothing"))
-    == ["None found, but 35 players are beyond what the search can see."]
+    == ["None found, but 18 players are beyond what the search can see."]
 }
 
 test "each empty list of findings owns up to the unknown players, if there are any" {
   tab = open_tab("/")
   tab.click("Pause")
-  moves = each(26, 27)
-  tab.type("Look ahead", "{moves}")
+  risks = each(1, 2)
+  tab.type("Look ahead", "{risks}")
   wait(1s)
-  expect tally(tab)[4] == if moves < 27 { "40" } else { "0" }
+  expect tally(tab)[4] == if risks < 2 { "40" } else { "0" }
   expect tab.texts(css(".side section")).map(text => text.contains("40 players are beyond"))
-    == List.filled(2, moves < 27)
+    == List.filled(2, risks < 2)
 }

@@ -36,14 +36,14 @@ proof fn being_ahead_is_no_worse(game: Game, rich: Position, poor: Position) {
   require is_ahead(game, rich, poor)
   claim if can_win(game, poor) { can_win(game, rich) }
 
-  prove every route: List<Action> {
-    if wins(game, poor, route) { can_win(game, rich) }
+  prove every route: Route {
+    if wins(game, poor, route.actions) { can_win(game, rich) }
   } by {
-    what_remains_wins(game, rich, poor, route)
+    what_remains_wins(game, rich, poor, route.actions)
   }
 }
 
-proof fn beyond_the_door(game: Game, door: (Id, Id), from: Position, route: List<Action>) {
+proof fn beyond_the_door(game: Game, door: (Id, Id), from: Position, route: [Action]) {
   require wins_through(game, [], door, from, route) and not has_won(game, from)
   claim can_win(game, with_all_but_the_goal(game, door.1))
 
@@ -62,12 +62,12 @@ proof fn having_it_all_is_no_worse(game: Game, from: Position, to: Id) {
   require not has_won(game, from)
   claim if can_win_through(game, [], from, to) { can_win(game, with_all_but_the_goal(game, to)) }
 
-  prove every route: List<Action> {
-    if wins_through(game, [], (from.room, to), from, route) {
+  prove every route: Route {
+    if wins_through(game, [], (from.room, to), from, route.actions) {
       can_win(game, with_all_but_the_goal(game, to))
     }
   } by {
-    beyond_the_door(game, (from.room, to), from, route)
+    beyond_the_door(game, (from.room, to), from, route.actions)
   }
 }
 
@@ -118,7 +118,6 @@ proof fn walking_changes_nothing(
   from: Position,
   route: [Action],
 ) {
-  require route.size <= Size.max_items()
   require bars_every_errand(game, barred) and wins_through(game, barred, door, from, route)
   claim can_win(game, Position { ..from, room: door.1 })
 
@@ -132,10 +131,10 @@ proof fn walking_is_no_help(game: Game, barred: [Action], from: Position, to: Id
   claim if bars_every_errand(game, barred) { not can_win_through(game, barred, from, to) }
 
   if not bars_every_errand(game, barred) { return }
-  prove every route: List<Action> {
-    not wins_through(game, barred, (from.room, to), from, route)
+  prove every route: Route {
+    not wins_through(game, barred, (from.room, to), from, route.actions)
   } by {
-    walking_changes_nothing(game, barred, (from.room, to), from, route)
+    walking_changes_nothing(game, barred, (from.room, to), from, route.actions)
   }
 }
 
@@ -154,10 +153,10 @@ proof fn the_goal_decides(game: Game, from: Position) {
   claim decides_the_game(game, from, :solve(game.goal))
 
   spec nothing = List<Action>()
-  prove every route: List<Action> {
-    not wins_without(game, nothing + [Action.solve(game.goal)], from, route)
+  prove every route: Route {
+    not wins_without(game, nothing + [Action.solve(game.goal)], from, route.actions)
   } by {
-    if wins(game, from, route) { a_win_solves_the_goal(game, from, route) }
+    if wins(game, from, route.actions) { a_win_solves_the_goal(game, from, route.actions) }
   }
 }
 
@@ -197,7 +196,7 @@ proof fn an_item_needs_a_user(game: Game, barred: [Action], from: Position, item
   claim if bars_every_user(game, barred, from, item) { not can_win_without(game, barred, from) }
 
   if not bars_every_user(game, barred, from, item) { return }
-  prove every route: List<Action> { not wins_without(game, barred, from, route) } by {
-    an_unused_item_is_no_help(game, barred, from, spending_one(from, item), item, route)
+  prove every route: Route { not wins_without(game, barred, from, route.actions) } by {
+    an_unused_item_is_no_help(game, barred, from, spending_one(from, item), item, route.actions)
   }
 }

@@ -47,11 +47,11 @@ proof fn can_still_be_won(easy: Game, hard: Game) {
   require is_no_harder(easy, hard)
   claim if can_be_won(hard) { can_be_won(easy) }
 
-  prove every route: List<Action> {
-    if wins(hard, opening(hard), route) { wins(easy, opening(easy), route) }
+  prove every route: Route {
+    if wins(hard, opening(hard), route.actions) { wins(easy, opening(easy), route.actions) }
   } by {
-    if wins(hard, opening(hard), route) {
-      route_still_wins(easy, hard, opening(easy), opening(hard), route)
+    if wins(hard, opening(hard), route.actions) {
+      route_still_wins(easy, hard, opening(easy), opening(hard), route.actions)
     }
   }
 }

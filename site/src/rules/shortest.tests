@@ -1,0 +1,35 @@
+import ./fixtures
+import ./referee
+import ./sample
+
+test "the sample can be won, by a route that leaves the chicken and the cat alone" {
+  game = sample.last_light()
+  route = search(game, play.opening(game)) else panic("it should be winnable")
+  expect count_moves(route) == 27
+  expect not route.has(:pick_up(sample.chicken)) and not route.has(:solve(sample.feed_cat))
+}
+
+test "with room to finish, it finds the shortest win just when there is one" (seed: Int, pick: u8) {
+  game = fixtures.random_game(seed)
+  positions = fixtures.reachable(game)
+  for from in [play.opening(game), positions[Int(pick) % positions.size]] {
+    found = search(game, from)
+    expect found.map(route => count_moves(route))
+      == referee.moves_to_win(game, referee.state_of(from))
+    route = found else continue
+    expect referee.follow(game, referee.state_of(from), route) is some(end)
+      and referee.is_win(game, end)
+  }
+}
+
+test "it finds the shortest win through 64 rooms, items and puzzles" {
+  game = fixtures.random_quest(each(0..3))
+  route = search(game, play.opening(game)) else panic("a quest can be won")
+  expect count_moves(route) == referee.moves_to_win(game, referee.start(game))
+  expect referee.follow(game, referee.start(game), route) is some(end) and end.solved.size == 64
+}
+
+test "it gives up where there are too many positions" {
+  game = fixtures.largest_game()
+  expect search(game, play.opening(game)) is none
+}

@@ -64,6 +64,11 @@ test "the sample's first group loses its turns to eight errands" {
     ]
 }
 
+test "puzzles that do nothing hold nobody up" {
+  found = bottlenecks(finished_group(fixtures.sample_with_idle_puzzles(), 40, seed: 2))
+  expect found.size > 3 and found.all(one => one.action is not :solve(11..=16))
+}
+
 test "the sample plays and reads the same, whatever ids its parts have" (seed: Int) {
   set_time_limit(120s)
   var rng = random.new(seed)
@@ -95,8 +100,9 @@ test "a game that can't be won at all is lost from the start" {
 }
 
 test "a mistake isn't named when the search couldn't see a win just before it" {
-  group = finished_group(sample.last_light(), 40, risks: 1)
-  expect dead_ends(group).map(end => end.cause) == [:untraced(:too_far)]
+  group = finished_group(sample.last_light(), 40, seed: 2, risks: 1)
+  expect dead_ends(group).map(end => (end.cause, Int(end.players.size)))
+    == [(:untraced(:too_far), 12)]
 }
 
 test "everyone who was ever doomed is in one dead end, and every stuck one at one bottleneck" (

@@ -1,6 +1,7 @@
 import ./fixtures { finished_group }
 import ./flaws
 import ./referee
+import ./remedies { Remedy }
 import ./sample
 import ./traps
 
@@ -70,4 +71,30 @@ test "a review counts each stuck turn once, against what held the player up" {
   }
 
   expect group.reviews.any(review => review.waits.has(:solve(sample.open_chest)))
+}
+
+test "two risks ahead, nobody in the sample's first group is ever unknown" {
+  group = finished_group(sample.last_light(), 40, seed: 2, risks: 2)
+  for index, player in group.players {
+    for count in 0..=player.history.steps.size {
+      expect group.standing_at(index, count) != :unknown
+    }
+  }
+}
+
+test "each of the sample's remedies takes a risk out of the way" {
+  var game = sample.last_light()
+  expect look_ahead_needed(game) == 2
+  Remedy.keep_item(sample.feed_cat, sample.herring).apply(edit game)
+  expect look_ahead_needed(game) == 1
+  Remedy.open_both_ways(sample.jetty, sample.beach).apply(edit game)
+  expect look_ahead_needed(game) == 0
+}
+
+// With any less, a player at the start is unknown.
+fn look_ahead_needed(game: Game) -> Int {
+  at_the_start = List.filled_by(4, risks => finished_group(game, 1, risks: risks).standing_at(0, 0))
+  needed = at_the_start.count(standing => standing == :unknown)
+  expect at_the_start[needed..].all(standing => standing == :moving)
+  needed
 }

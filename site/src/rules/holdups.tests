@@ -1,6 +1,7 @@
 import ./chart { Chart }
 import ./fixtures { fetch_matches, position_after, to_the_boat }
 import ./game { Door, Game, Item, Puzzle }
+import ./pilgrimage
 import ./recount
 import ./referee
 import ./sample
@@ -24,6 +25,16 @@ test "on the jetty, a player is held up by the matches, and then by the seal bey
   game = sample.last_light()
   expect title_after(game, to_the_boat) == "Find the matches"
   expect title_after(game, to_the_boat + fetch_matches) == "Lure the seal"
+}
+
+test "in the Pilgrimage, it's the nearest thing that's needed" {
+  game = pilgrimage.plain()
+  street = ["1C1", "1C2", "1C3"].map(name => Action.go(pilgrimage.room(game, name)))
+  fetch =
+    street + [:pick_up(pilgrimage.item(game, "token 1C")), street[1], street[0], :go(game.start)]
+  expect title_after(game, []) == "Find the token 1A"
+  expect title_after(game, [:go(pilgrimage.room(game, "1B1"))]) == "Find the token 1B"
+  expect title_after(game, fetch) == "Task 1C1"
 }
 
 test "the lever only shortens the way, so it holds nobody up" {

@@ -139,3 +139,15 @@ pub fn held_up_by(group: Group, index: Size) -> Action? {
   :errand(action) = try group.chart.holdup(group.players[index].position()) else return none
   action
 }
+
+// How many players are stuck on something that the searches had no room to tell.
+pub fn count_untold(group: Group) -> Int {
+  var count = 0
+  for index, player in group.players {
+    if group.standing(index) == :stuck and group.chart.holdup(player.position()) is some(:untold) {
+      count += 1
+    }
+  }
+
+  count
+}

@@ -16,6 +16,7 @@ const bottlenecks_shown = 3
 pub view Findings(group: Group) {
   var shows_all = false
   live game = group.chart.game
+  live untold = findings.count_untold(group)
   live lesser = max(lab.bottlenecks.size - bottlenecks_shown, 0)
   live worst = lab.bottlenecks[..lab.bottlenecks.size - if @shows_all { 0 } else { @lesser }].list()
 
@@ -50,6 +51,11 @@ pub view Findings(group: Group) {
       <NoneFound group={group}>
         "None so far. One shows here when a player who can still win goes {player.stuck_after} turns without progress."
       </NoneFound>
+    }
+    if @untold > 0 {
+      <p class="nothing untold">
+        "The search ran out of room before it could tell what holds up {@untold.with_noun("stuck player", "stuck players")}."
+      </p>
     }
   </section>
 }

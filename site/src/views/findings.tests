@@ -1,6 +1,7 @@
 import test_tabs { BrowserTab, css, open_tab, wait }
 import ../pages { audit, open_saved, pick, play_through, play_to_the_end, tally }
-import ../rules/game { Game }
+import ../rules/flags { Id }
+import ../rules/game { Game, Item, Puzzle }
 import ../rules/plans
 import ../rules/traps
 
@@ -225,4 +226,34 @@ test "each empty list of findings owns up to the unknown players, if there are a
   expect tally(tab)[4] == if risks < 2 { "40" } else { "0" }
   expect tab.texts(css(".side section")).map(text => text.contains("40 players are beyond"))
     == List.filled(2, risks < 2)
+}
+
+// Without the pin, the search has twelve risks to try in every combination. The first players to
+// be stuck have yet to open the box, and so have taken none.
+fn vault_with_toys() -> Game {
+  var game = traps.vault()
+  springs = List.filled_by(12, i => Id(i + 2))
+  for id in springs {
+    game.items[id] = Item { name: "spring {id}" }
+    game.puzzles[id] = Puzzle { name: "Toy {id}", room: 0, needs: [id], uses_up: [id] }
+  }
+
+  game.puzzles[14] = Puzzle { name: "Open the toy box", room: 4, clue: :obscure, gives: springs }
+  game.puzzles[15] = Puzzle { name: "Mend the clock", room: 1, needs: springs, after: [game.goal] }
+  game
+}
+
+test "a stuck player whose holdup can't be told is on no card, and the page says so" {
+  set_time_limit(120s)
+  tab = open_saved([plans.next([], vault_with_toys(), 8)])
+  while tally(tab)[2] == "0" {
+    tab.click("Play one turn")
+    wait(200ms)
+  }
+
+  stuck = tally(tab)[2].to_int() else panic("it's a number")
+  expect tab.count(css(".bottlenecks article")) == 0 and tab.count(css(".trouble")) == 0
+  expect tab.texts(css(".untold")) == [
+    "The search ran out of room before it could tell what holds up {stuck.with_noun("stuck player", "stuck players")}.",
+  ]
 }

@@ -71,6 +71,6 @@ button svg { flex: none; width: 1.15em; height: 1.15em }
 .scrolls { display: flex; flex: 1; flex-direction: column; gap: 1rem; padding: 0.85rem 1rem; overflow-y: auto; scrollbar-width: thin }
 
 @media (width >= 60rem) {
-  .workspace { grid-template-columns: minmax(0, 1fr) 23rem; min-height: calc(100dvh - 11rem) }
+  .workspace { grid-template-columns: minmax(0, 1fr) 23rem }
   .side { contain: size }
 }

@@ -70,3 +70,8 @@ pub fn expect_crowd(tab: BrowserTab, group: Group) {
     expect tab.count(css(`.walker[aria-label="` + label + `"]`)) == 1
   }
 }
+
+pub fn is_inside(tab: BrowserTab, inner: Str, outer: Str) -> Bool {
+  (a, b) = (tab.bounding_box(css(inner)), tab.bounding_box(css(outer)))
+  b.x <= a.x and a.x + a.width <= b.x + b.width and b.y <= a.y and a.y + a.height <= b.y + b.height
+}

@@ -17,8 +17,12 @@ p, small { margin: 0; color: var(--faint); font-size: 0.85rem }
   content: "";
 }
 
-.chart { width: 100%; max-width: 64rem; margin-inline: auto; overflow-x: auto }
+.chart { flex: none; width: 100%; max-width: 64rem; margin-inline: auto; overflow-x: auto }
+
+/* Each column is as wide as its figures, so that many groups scroll sideways and none is cut short. */
+.figures :global(table) { table-layout: auto }
 .figures :global(td) { height: auto; padding-block: 0.25rem }
+.figures :global(td:first-child) { min-width: min(15.5rem, 40vw); white-space: normal; overflow-wrap: anywhere }
 .of { display: inline-block; min-width: 4.6rem }
 
 article { display: grid; gap: 0.35rem; padding: 0.5rem 0.75rem 0.7rem; border-radius: 8px; background: var(--raised) }
@@ -32,3 +36,9 @@ dd { margin: 0; color: var(--tone); font: 600 1.4rem / 1.2 var(--font-heading) }
 article ul { margin: 0; padding-left: 1.1rem; font-size: 0.88rem; list-style: disc }
 article ul:empty { display: none }
 article li { margin: 0 }
+
+/* Beside the summaries, the panel takes its height from the window, and the table scrolls in it. */
+@media (width >= 60rem) {
+  .comparison { contain: size; min-height: 24rem; overflow-y: auto; scrollbar-width: thin }
+  .figures { min-height: 10rem; scrollbar-width: thin }
+}

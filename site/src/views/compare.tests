@@ -1,7 +1,9 @@
 import test_tabs { BrowserTab, css, open_tab, wait }
-import ../pages { open_design, open_saved, play_to_the_end }
+import ../pages { is_inside, open_design, open_saved, play_to_the_end }
 import ../rules/fixtures
-import ../rules/plans
+import ../rules/pilgrimage
+import ../rules/plans { Plan }
+import ../rules/sample
 
 with test_tabs
 
@@ -175,4 +177,43 @@ test "a group that finishes first waits for the one before it, and is compared b
     "20% won, against 100% of group 2. Fewer won, and this is unlikely to be luck.",
     "100% won, against 13% of group 1. More won, and this is unlikely to be luck.",
   ]
+}
+
+fn expect_to_fit(tab: BrowserTab) {
+  tab.resize(1440, 900)
+  tab.click("Compare")
+  expect tab.bounding_box(css(".console")).height <= 900.0
+  expect is_inside(tab, ".comparison", ".console") and is_inside(tab, ".figures", ".comparison")
+  expect is_inside(tab, ".side", ".console") and not tab.overflows_horizontally(css("html"))
+}
+
+test "with twelve groups it fits the window, and its cells are whole" {
+  set_time_limit(180s)
+  var game = sample.last_light(), all = List<Plan>()
+  game.puzzles[sample.bribe_boatman].name = "W".repeat(40)
+  for i in 0..12 {
+    all.push(plans.next(all, game, if i == 0 { 100 } else { 2 }))
+  }
+
+  tab = open_saved(all)
+  tab.set_frame_rate(1)
+  wait(5s)
+  expect_to_fit(tab)
+  expect tab.is_visible("100 of 100") and tab.overflows_horizontally(css(".figures"))
+  for row in 1..=9 {
+    for column in [1, 2, 13] {
+      cell = ".figures :nth-child({row} of tr:has(.of)) > :nth-child({column})"
+      expect not tab.overflows_horizontally(css(cell))
+    }
+  }
+}
+
+test "with forty puzzles it fits too, and the table scrolls to the last" {
+  set_time_limit(120s)
+  tab = open_saved([plans.next([], pilgrimage.plain(), 1)])
+  expect_to_fit(tab)
+  tab.scroll_by(css(".figures"), 0, 5000)
+  wait(1s)
+  last = ".figures :nth-last-child(1 of tr:has(.of)) > :first-child"
+  expect tab.texts(css(last)) == ["Gate 4"] and is_inside(tab, last, ".comparison")
 }

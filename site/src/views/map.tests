@@ -1,12 +1,7 @@
-import test_tabs { BrowserTab, css, open_tab, wait }
-import ../pages { open_design }
+import test_tabs { css, open_tab, wait }
+import ../pages { is_inside, open_design }
 
 with test_tabs
-
-fn is_inside(tab: BrowserTab, inner: Str, outer: Str) -> Bool {
-  (a, b) = (tab.bounding_box(css(inner)), tab.bounding_box(css(outer)))
-  b.x <= a.x and a.x + a.width <= b.x + b.width and b.y <= a.y and a.y + a.height <= b.y + b.height
-}
 
 test "a player is drawn in the room that their history has brought them to" {
   set_time_limit(120s)

@@ -68,9 +68,13 @@ view StandingBar(group: Group) {
 view NextGroup() {
   var size: GroupSize = register.usual_group_size
 
-  fn send() {
+  action send() {
+    restart if running
+
     lab.send_group(@size)
     screen.show_players()
+    await next_draw()
+    if lab.watched is some(run) { Window.scroll_into_view("group-{run.plan.number}") }
   }
 
   <div class="next">

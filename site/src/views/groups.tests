@@ -1,5 +1,5 @@
 import test_tabs { css, open_tab, wait }
-import ../pages { play_to_the_end, tally }
+import ../pages { is_inside, play_to_the_end, tally }
 
 with test_tabs
 
@@ -91,4 +91,18 @@ test "a group's bar is divided as its tally is" {
   for (part, count) in [(".is-moving", 24.0), (".is-stuck", 7.0), (".is-doomed", 9.0)] {
     expect (tab.bounding_box(css(".bar {part}")).width - width * count / 40.0).abs() < 1.0
   }
+}
+
+test "a newly sent group is brought into sight in the strip" {
+  set_time_limit(120s)
+  tab = open_tab("/")
+  tab.resize(1440, 900)
+  tab.type("Group size", "20")
+  for number in 2..=8 {
+    tab.click("Send in a new group")
+    tab.click("Pause")
+    expect test_tabs.becomes_true(2s, () => is_inside(tab, "#group-{number}", ".cards"))
+  }
+
+  expect not is_inside(tab, "#group-1", ".cards")
 }

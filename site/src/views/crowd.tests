@@ -1,6 +1,6 @@
 import random
 import test_tabs { BrowserTab, css, wait }
-import ../pages { open_saved, play_through, tally }
+import ../pages { is_inside, open_saved, play_through, tally }
 import ../rules/game { Cell, Door, Game, Puzzle }
 import ../rules/plans
 import ../rules/traps
@@ -123,4 +123,20 @@ test "so can they all, wherever the rooms are" {
   var cells = List.filled_by(16, i => (i % 4, i / 4))
   random.new(each(0..4)).shuffle(edit cells)
   expect_skulls_in_sight(pits(cells[..12]))
+}
+
+test "a door's sign on the map's edge shows whole, here and under Design" {
+  set_time_limit(120s)
+  far = each(3, 7)
+  var game = pits([(0, 0), (far, far), (far, 0), (0, far), (0, 2), (far, 1)])
+  for edit door in game.doors { door.opened_by = game.goal }
+
+  tab = open_saved([plans.next([], game, 1)])
+  tab.resize(1440, 900)
+  for screen in ["Map", "Design"] {
+    tab.click(screen)
+    for i in 1..=game.doors.size {
+      expect is_inside(tab, ":nth-child({i} of .door-sign)", ".map")
+    }
+  }
 }

@@ -8,8 +8,11 @@ polyline { fill: none; stroke: #52637f; stroke-width: 0.45; stroke-linejoin: rou
 .casing { stroke: var(--panel); stroke-width: 1.2 }
 .passage.locked { stroke: #8d7f5c; stroke-dasharray: 0.35 0.2 }
 
+/* A passage may run along the map's top or left edge, so its sign keeps half its size from those. */
 .door-sign {
   position: absolute;
+  top: max(var(--y), 0.8em + 1px);
+  left: max(var(--x), 1.3em + 1px);
   z-index: 1;
   display: flex;
   padding: 0.3em;

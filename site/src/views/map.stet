@@ -67,8 +67,8 @@ view DoorSign(game: Game, frame: Frame, door: Door) {
     tabindex="0"
     aria-label="{@way} {@ends}{@lock}"
     data-tip="{@way} {@ends}{@lock}"
-    style.left="{@passage.middle.x}em"
-    style.top="{@passage.middle.y}em"
+    style.--x="{@passage.middle.x}em"
+    style.--y="{@passage.middle.y}em"
   >
     if door.opened_by is not none { <Icon name={icons.lock}/> }
     if door.is_one_way {

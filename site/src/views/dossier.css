@@ -9,7 +9,7 @@ b { color: var(--foreground) }
 h3 { margin: 0; color: var(--tone); font-size: 1.05rem }
 details { padding: 0; border: 0; color: var(--faint); font-size: 0.88rem }
 summary { padding: 0; font-weight: normal }
-details ol { margin: 0.4rem 0 0; padding-left: 1.8em; list-style: decimal }
+details ol { margin: 0.4rem 0 0; padding-left: 2.4em; list-style: decimal }
 details li { margin: 0 }
 details li::first-letter { text-transform: uppercase }
 .risk { color: var(--lantern); white-space: nowrap }

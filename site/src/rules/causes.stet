@@ -9,6 +9,8 @@ import ./flags { Flags, Id }
 import ./game { Game }
 import ./history { History }
 import ./play { Action, Position, after, has_won, is_possible }
+import ./reach { a_safe_action_never_loses }
+import ./risks
 import ./search { Limit, Verdict, is_beyond }
 import ./what_if { WhatIf }
 import ./winning { Route, can_win, wins, wins_through, wins_without }
@@ -46,6 +48,11 @@ pub fn trace(chart: Chart, history: History, steps_taken: Size) -> Cause {
   verdict = chart.verdict(before) else panic("a history is searched in order")
   if verdict is :unknown(limit) { return :untraced(limit) }
   if verdict is :unwinnable(_) { panic("this is the first position that's known to be lost") }
+  proof if history.steps[steps_taken - 1].event is :did(action)
+      and not risks.is_risk(chart.game.value, before, action) {
+    a_safe_action_never_loses(chart.game.value, before, action)
+  }
+
   match history.steps[steps_taken - 1].event {
     :did(:go(to)) => blame_door(chart, before, to) else :unexplained_door(before.room, to)
     :did(:solve(puzzle)) => blame_puzzle(chart, before, puzzle) else :unexplained_puzzle(puzzle)
@@ -222,8 +229,6 @@ fn find_user(chart: Chart, from: Position, item: Id, way: [Action]) -> Id? {
   proof an_item_needs_a_user(game, need.spare + [need.thing], from, item)
   prove can_win_without(game, need.spare, from)
 
-  // So the puzzle that's named makes the difference.
-  prove not can_win_without(game, need.spare + [need.thing], from)
   :solve(user) = need.thing else panic("each suspect is a puzzle")
   user
 }

@@ -1,9 +1,11 @@
-// What a dead end's card may say. causes.stet is proved to keep to this.
+// What a card may say. causes.stet and holdups.stet are proved to keep to this.
 import ./causes { Cause }
 import ./flags { Id }
 import ./game { Game }
 import ./history { Event, History }
 import ./play { Action, Position, after, has_won }
+import ./risks { is_risk }
+import ./walks { Stop }
 import ./winning { Route, can_win, wins_through, wins_without }
 
 pub spec fn can_win_through(game: Game, barred: [Action], from: Position, to: Id) -> Bool {
@@ -90,6 +92,10 @@ pub spec fn is_fair(cause: Cause, game: Game, before: Position, event: Event) ->
   }
 }
 
+pub spec fn is_a_risk_taken(game: Game, before: Position, event: Event) -> Bool {
+  event is :did(action) and is_risk(game, before, action)
+}
+
 // Whether the player could no longer win after this many steps, and for this cause.
 pub spec fn explains(cause: Cause, history: History, steps_taken: Int) -> Bool {
   game = history.game.value
@@ -98,5 +104,27 @@ pub spec fn explains(cause: Cause, history: History, steps_taken: Int) -> Bool {
   }
 
   if steps_taken == 0 { return cause is :from_the_start }
-  is_fair(cause, game, history.position_at(steps_taken - 1), history.steps[steps_taken - 1].event)
+  (before, event) = (history.position_at(steps_taken - 1), history.steps[steps_taken - 1].event)
+  is_fair(cause, game, before, event)
+    and (cause is :untraced(_) or is_a_risk_taken(game, before, event))
+}
+
+// The player could get to the errand by walking alone, do it, and still win.
+pub spec fn is_at_hand(game: Game, from: Position, errand: Action) -> Bool {
+  any stop: Stop {
+    stop.action == errand
+      and stop.is_a_walk_away(game, from)
+      and can_win(game, stop.after(game, from))
+  }
+}
+
+// Whether the errand may be called the bottleneck of a player who's stuck here.
+pub spec fn holds_up(game: Game, from: Position, errand: Action) -> Bool {
+  is_at_hand(game, from, errand) and decides_the_game(game, from, errand)
+}
+
+pub spec fn has_held_up(history: History, errand: Action) -> Bool {
+  any count in 0..=history.steps.size {
+    holds_up(history.game.value, history.position_at(count), errand)
+  }
 }

@@ -1,7 +1,7 @@
 // What a group has shown about its version of the game: where players lose it for good, and where
 // they're only held up.
 import ./causes { Cause }
-import ./fairness { explains }
+import ./fairness { explains, has_held_up, holds_up, is_a_risk_taken }
 import ./group { Group }
 import ./play { Action }
 import ./review { Review }
@@ -78,6 +78,15 @@ pub fn moment_of_loss(group: Group, index: Size) -> Size? {
       and (count == 0 or can_win(history.game.value, history.position_at(count - 1)))
   }
 
+  // A safe action is never blamed.
+  claim if result is some(count) and count > 0 {
+    is_a_risk_taken(
+      history.game.value,
+      history.position_at(count - 1),
+      history.steps[count - 1].event,
+    )
+  }
+
   if (try group.reviews[index].cause) is :untraced(_) { return none }
   group.reviews[index].lost_after
 }
@@ -93,17 +102,26 @@ pub fn bottlenecks(group: Group) -> List<Bottleneck> {
     turns_waited(group.reviews, action) == 0 or result.any(found => found.action == action)
   }
 
+  // No card is for something that only shortens the way.
+  claim every found in result { has_held_someone_up(group, found.action) }
+
   claim every i in 1..result.size { result[i - 1].turns_lost >= result[i].turns_lost }
 
   var found = Map<Action, Bottleneck>()
   for index, player_review in group.reviews {
-    invariant every action, bottleneck in found { bottleneck.action == action }
+    invariant every action, bottleneck in found {
+      bottleneck.action == action and has_held_someone_up(group, action)
+    }
+
     invariant every action: Action {
       turns_lost(found, action) == turns_waited(group.reviews[..index], action)
     }
 
     for action, turns in player_review.waits {
-      invariant every other, bottleneck in found { bottleneck.action == other }
+      invariant every other, bottleneck in found {
+        bottleneck.action == other and has_held_someone_up(group, other)
+      }
+
       invariant every other: Action {
         turns_lost(found, other)
           == turns_waited(group.reviews[..index], other)
@@ -125,6 +143,10 @@ pub fn bottlenecks(group: Group) -> List<Bottleneck> {
   found.values().sorted_by(bottleneck => -bottleneck.turns_lost)
 }
 
+spec fn has_held_someone_up(group: Group, errand: Action) -> Bool {
+  any player in group.players { has_held_up(player.history, errand) }
+}
+
 spec fn turns_waited(reviews: [Review], action: Action) -> Int {
   reviews.sum(one => one.waits.get(action) else 0)
 }
@@ -135,6 +157,10 @@ spec fn turns_lost(found: Map<Action, Bottleneck>, action: Action) -> Int {
 
 // It's none unless the player is stuck, and can still win, and the searches could tell why.
 pub fn held_up_by(group: Group, index: Size) -> Action? {
+  claim if result is some(errand) {
+    index < group.players.size and holds_up(group.game(), group.players[index].position(), errand)
+  }
+
   if group.standing(index) != :stuck { return none }
   :errand(action) = try group.chart.holdup(group.players[index].position()) else return none
   action

@@ -27,14 +27,23 @@ pub fn Flags.all_but(id: Id) -> Flags {
 
 pub fn Flags.has(self, id: Id) -> Bool { ((@bits >> id) & 1) == 1 }
 
+// How much could still be added, for showing that a loop ends.
+pub spec fn Flags.slack(self) -> Int {
+  claim result >= 0
+
+  ~@bits
+}
+
 pub fn Flags.plus(self, id: Id) -> Flags {
   claim every other: Id { result.has(other) == (other == id or @has(other)) }
+  claim if @has(id) { result == self } else { result.slack() < @slack() }
 
   Flags { bits: @bits | (u64(1) << id) }
 }
 
 pub fn Flags.plus_all(self, ids: [Id]) -> Flags {
   claim every other: Id { result.has(other) == (ids.has(other) or @has(other)) }
+  claim result.slack() <= @slack()
 
   var flags = self
   for id in ids { flags = flags.plus(id) }

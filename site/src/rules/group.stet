@@ -6,7 +6,7 @@ import ./mind { Temperament }
 import ./play
 import ./player { Player }
 import ./review { Review }
-import ./search { Limit, Limits, is_beyond }
+import ./search { Limit, Limits, can_win_within, is_beyond }
 import ./winning { can_win }
 
 pub table Standing | label: Str {
@@ -107,6 +107,9 @@ pub fn Group.standing_at(self, index: Size, steps_taken: Size) -> Standing {
 
   // Nobody who has lost the game is passed off as merely stuck.
   claim if result is :moving | :stuck { can_win(started, there) }
+
+  // And nobody is found able to win by more risks than the search looks ahead.
+  claim if result is :moving | :stuck { can_win_within(started, there, @chart.limits.risks) }
 
   // Once the searches have caught up, a player is only unknown if theirs came to a limit.
   claim if result == :unknown and @is_reviewed() {

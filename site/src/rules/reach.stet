@@ -3,8 +3,12 @@
 import ./flags { Flags, Id }
 import ./game { Game }
 import ./play { Action, Position }
-import ./terms { Terms }
+import ./risks
+import ./terms { Terms, no_terms_ask_for_any_win, step_back }
 import ./walks { Stop }
+import ./winning { Route, can_win }
+
+part proofs/reach
 
 // A position, but in any of several rooms that safe walks join. `is_through` says whether the
 // player has taken the door that the terms insist on.
@@ -35,17 +39,33 @@ pub fn Reach.is_won(self, game: Game, terms: Terms) -> Bool {
 
 // The risks that could be taken next.
 pub fn Reach.risks(self, game: Game, terms: Terms) -> List<Stop> {
+  claim every stop: Stop { result.has(stop) == @can_risk(game, terms, stop) }
+
   var found = List<Stop>()
   for id, puzzle in game.puzzles {
-    stop = Stop { room: puzzle.room, action: :solve(id) }
-    if @can_risk(game, terms, stop) { found.push(stop) }
+    invariant every stop: Stop {
+      found.has(stop)
+        == (@can_risk(game, terms, stop) and stop.action is :solve(other) and not _rest.has(other))
+    }
+
+    solving = Stop { room: puzzle.room, action: :solve(id) }
+    if @can_risk(game, terms, solving) { found.push(solving) }
   }
 
-  for door in game.doors {
-    if not door.is_one_way and not terms.is_door_between(door.from, door.to) { continue }
-    for stop in [walks.from_to(door.from, door.to), walks.from_to(door.to, door.from)] {
-      if @can_risk(game, terms, stop) { found.push(stop) }
+  for at, door in game.doors {
+    invariant every stop in found { @can_risk(game, terms, stop) }
+    invariant every stop: Stop {
+      if @can_risk(game, terms, stop) and not found.has(stop) {
+        stop.action is :go(to) and every i in 0..at {
+          not (game.doors[i].leads(stop.room, to) and play.is_open(game.doors[i], @at(to)))
+        }
+      }
     }
+
+    if not door.is_one_way and not terms.is_door_between(door.from, door.to) { continue }
+    (there, back) = (walks.from_to(door.from, door.to), walks.from_to(door.to, door.from))
+    if @can_risk(game, terms, there) { found.push(there) }
+    if @can_risk(game, terms, back) { found.push(back) }
   }
 
   found
@@ -53,12 +73,56 @@ pub fn Reach.risks(self, game: Game, terms: Terms) -> List<Stop> {
 
 // Where a player gets to by taking the risk, and then doing all that's safe.
 pub fn Reach.beyond(self, game: Game, terms: Terms, risk: Stop) -> Reach {
-  if risk.action is :go(room) {
-    is_through = @is_through or terms.is_crossing(risk.room, risk.action)
-    return settle(game, terms, just(@at(room), is_through))
-  }
+  settle(game, terms, @taking(game, terms, risk))
+}
 
-  settle(game, terms, @after(game, risk))
+// Any number of risks, since a route may have more than an Int can count.
+pub spec data Count { risks: Int }
+
+// Whether this many risks or fewer win, for a player who does all that's safe between them.
+pub spec fn Reach.leads_to_a_win(self, game: Game, terms: Terms, most: Int) -> Bool {
+  decreases max(most + 1, 0)
+
+  if most < 0 { return false }
+  @is_won(game, terms) or any risk: Stop {
+    @can_risk(game, terms, risk)
+      and @beyond(game, terms, risk).leads_to_a_win(game, terms, most - 1)
+  }
+}
+
+// Doing all that's safe loses no win, finds none that wasn't there, and changes nobody's count of
+// risks.
+pub proof fn only_risks_matter(game: Game, terms: Terms, from: Position, most: Int) {
+  claim around(game, terms, from).leads_to_a_win(game, terms, most)
+    == terms.wins_within(game, false, from, most)
+
+  no_win_is_lost(game, terms, around(game, terms, from), from, most)
+  no_win_is_made_up(game, terms, from, most)
+}
+
+// Whatever is safe leaves a game that can be won one that still can.
+pub proof fn a_safe_action_never_loses(game: Game, from: Position, action: Action) {
+  require play.is_possible(game, from, action) and not risks.is_risk(game, from, action)
+  claim if can_win(game, from) { can_win(game, play.after(game, from, action)) }
+
+  spec next = play.after(game, from, action)
+  no_terms_ask_for_any_win(game, from)
+  no_terms_ask_for_any_win(game, next)
+  prove every route: Route {
+    if Terms {}.wins(game, false, from, route.actions) { Terms {}.can_win(game, next) }
+  } by {
+    a_safe_action_costs_nothing(
+      game,
+      from,
+      action,
+      Terms {}.risks_on(game, false, from, route.actions),
+    )
+  }
+}
+
+fn Reach.taking(self, game: Game, terms: Terms, risk: Stop) -> Reach {
+  :go(room) = risk.action else return @after(game, risk)
+  just(@at(room), @is_through or terms.is_crossing(risk.room, risk.action))
 }
 
 fn Reach.can_do(self, game: Game, terms: Terms, stop: Stop) -> Bool {
@@ -67,7 +131,7 @@ fn Reach.can_do(self, game: Game, terms: Terms, stop: Stop) -> Bool {
     and terms.allows(game, @is_through, stop.action)
 }
 
-fn Reach.can_risk(self, game: Game, terms: Terms, stop: Stop) -> Bool {
+pub fn Reach.can_risk(self, game: Game, terms: Terms, stop: Stop) -> Bool {
   @can_do(game, terms, stop) and terms.is_risk(game, @is_through, @at(stop.room), stop.action)
 }
 
@@ -94,9 +158,18 @@ fn Reach.after(self, game: Game, stop: Stop) -> Reach {
 }
 
 fn settle(game: Game, terms: Terms, from: Reach) -> Reach {
+  claim never panics
+  claim terminates
+  claim is_settled(game, terms, result) and follows_safely(game, terms, result, from)
+
   var reach = from
+  proof staying_is_safe(game, terms, from)
   loop {
+    invariant follows_safely(game, terms, reach, from)
+    decreases slack(reach)
+
     further = sweep(game, terms, reach)
+    proof safety_carries_over(game, terms, further, reach, from)
     if further == reach { return reach }
     reach = further
   }
@@ -104,19 +177,38 @@ fn settle(game: Game, terms: Terms, from: Reach) -> Reach {
 
 // Goes once over the whole game, doing whatever is safe by then.
 fn sweep(game: Game, terms: Terms, from: Reach) -> Reach {
+  claim follows_safely(game, terms, result, from)
+  claim slack(result) < slack(from) or (result == from and is_settled(game, terms, from))
+
   var reach = from
-  for door in game.doors {
+  proof staying_is_safe(game, terms, from)
+  for at, door in game.doors {
+    invariant follows_safely(game, terms, reach, from)
+    invariant slack(reach) < slack(from) or (reach == from and are_walked(game, terms, from, at))
+
     reach = reach.doing(game, terms, walks.from_to(door.from, door.to))
     reach = reach.doing(game, terms, walks.from_to(door.to, door.from))
   }
 
   for id, item in game.items {
+    invariant follows_safely(game, terms, reach, from)
+    invariant slack(reach) < slack(from)
+      or (reach == from and are_walked(game, terms, from, game.doors.size) and every stop: Stop {
+        if stop.action is :pick_up(other) and from.is_left(game, terms, stop) { _rest.has(other) }
+      })
+
     if item.room is some(room) {
       reach = reach.doing(game, terms, Stop { room, action: :pick_up(id) })
     }
   }
 
   for id, puzzle in game.puzzles {
+    invariant follows_safely(game, terms, reach, from)
+    invariant slack(reach) < slack(from)
+      or (reach == from and every stop: Stop {
+        if from.is_left(game, terms, stop) { stop.action is :solve(other) and _rest.has(other) }
+      })
+
     reach = reach.doing(game, terms, Stop { room: puzzle.room, action: :solve(id) })
   }
 
@@ -124,5 +216,20 @@ fn sweep(game: Game, terms: Terms, from: Reach) -> Reach {
 }
 
 fn Reach.doing(self, game: Game, terms: Terms, stop: Stop) -> Reach {
-  if @is_left(game, terms, stop) { @after(game, stop) } else { self }
+  claim if @is_left(game, terms, stop) { slack(result) < slack(self) } else { result == self }
+  claim every origin: Reach {
+    if follows_safely(game, terms, self, origin) { follows_safely(game, terms, result, origin) }
+  }
+
+  if not @is_left(game, terms, stop) { return self }
+  proof a_safe_stop_is_safe(game, terms, self, stop)
+  prove every origin: Reach {
+    if follows_safely(game, terms, self, origin) {
+      follows_safely(game, terms, @after(game, stop), origin)
+    }
+  } by {
+    safety_carries_over(game, terms, @after(game, stop), self, origin)
+  }
+
+  @after(game, stop)
 }

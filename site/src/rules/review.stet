@@ -2,7 +2,7 @@
 // they lost the game. It can stop at any step, and carry on later.
 import ./causes { Cause }
 import ./chart { Chart }
-import ./fairness { explains }
+import ./fairness { explains, has_held_up }
 import ./history { History }
 import ./play { Action, Position }
 import ./player { Player }
@@ -30,6 +30,7 @@ pub spec fn Review.is_true_of(self, history: History, chart: Chart) -> Bool {
         chart.verdict(history.position_at(count)) is not some(:unwinnable(_))
       }
     })
+    and (every errand, _ in @waits { has_held_up(history, errand) })
     and if @cause is some(cause) {
       @lost_after is some(count) and explains(cause, history, count)
     }

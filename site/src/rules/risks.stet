@@ -14,7 +14,7 @@ pub fn is_risk(game: Game, position: Position, action: Action) -> Bool {
   }
 }
 
-fn is_wanted_elsewhere(game: Game, position: Position, item: Id, user: Id) -> Bool {
+pub fn is_wanted_elsewhere(game: Game, position: Position, item: Id, user: Id) -> Bool {
   game.puzzles.any(
     (id, puzzle) => id != user and puzzle.needs.has(item) and not position.solved.has(id)
   )

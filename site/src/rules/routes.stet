@@ -6,6 +6,8 @@ import ./walks { Stop }
 
 // The route has no errand to spare, though there may be a shorter one. It has been played through.
 pub fn along(game: Game, terms: Terms, from: Position, risks: [Stop]) -> List<Action> {
+  claim terms.wins(game, false, from, result)
+
   stops = trimmed(game, from, every_errand(game, terms, from, risks))
   route = walking(game, from, stops) else panic("the stops can't be walked between")
   if not plays_to_a_win(game, terms, from, route) { panic("the route doesn't win") }
@@ -78,8 +80,13 @@ fn walking(game: Game, from: Position, stops: [Stop]) -> List<Action>? {
 }
 
 pub fn plays_to_a_win(game: Game, terms: Terms, from: Position, route: [Action]) -> Bool {
+  claim result == terms.wins(game, false, from, route)
+
   var position = from, is_through = false
-  for action in route {
+  for at, action in route {
+    invariant terms.wins(game, false, from, route)
+      == terms.wins(game, is_through, position, route[at..])
+
     if not play.is_possible(game, position, action) or not terms.allows(game, is_through, action) {
       return false
     }

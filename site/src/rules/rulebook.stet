@@ -1,8 +1,10 @@
-// What "possible" and "won" mean, as README.md has it under "How a game works". Every other proof
-// goes by play.stet, and these hold play.stet to those words. They call none of its helpers.
+// What "possible", "won" and "a risk" mean, as README.md has it under "How a game works". Every
+// other proof goes by play.stet, and these hold play.stet to those words. They call none of its
+// helpers.
 import ./flags { Id }
 import ./game { Door, Game }
 import ./play { Action, Position, after, has_won, is_possible, opening }
+import ./risks { is_risk }
 
 spec fn is_carrying(position: Position, item: Id) -> Bool {
   position.found.has(item) and not position.spent.has(item)
@@ -52,6 +54,19 @@ pub proof fn an_action_changes_just_this(game: Game, position: Position, action:
   claim next.found.has(id) == (position.found.has(id) or action == :pick_up(id) or is_given)
   claim next.spent.has(id) == (position.spent.has(id) or is_used_up)
   claim next.solved.has(id) == (position.solved.has(id) or action == :solve(id))
+}
+
+pub proof fn just_these_are_risks(game: Game, position: Position, action: Action) {
+  require is_possible(game, position, action)
+  claim is_risk(game, position, action) == match action {
+    :go(_) => not is_possible(game, after(game, position, action), :go(position.room))
+    :pick_up(_) => false
+    :solve(id) => id != game.goal and any item in game.puzzles[id].uses_up {
+      any other, puzzle in game.puzzles {
+        other != id and not position.solved.has(other) and puzzle.needs.has(item)
+      }
+    }
+  }
 }
 
 // The rest are about whole routes, and say what must never come of those rules.

@@ -6,7 +6,7 @@ import ./flags { Id }
 import ./game { Game }
 import ./play { Action, Position, after, has_won, is_possible, lies_in }
 import ./routes
-import ./terms { Terms }
+import ./terms { Terms, what_terms_mean }
 import ./winning { Route, wins }
 
 part proofs/shortest
@@ -56,6 +56,7 @@ pub fn search(game: Game, from: Position) -> List<Action>? {
         panic("the search found a route that doesn't win")
       }
 
+      proof what_terms_mean(Terms {}, game, from, found)
       return found
     }
 

@@ -16,6 +16,24 @@ pub fn Stop.after(self, game: Game, from: Position) -> Position {
   after(game, Position { ..from, room: @room }, @action)
 }
 
+// Whether this many walks, and nothing else, lead to the room.
+pub spec fn walks_lead_to(game: Game, from: Position, room: Id, walks: Int) -> Bool {
+  decreases max(walks, 0)
+
+  if walks <= 0 { return room == from.room }
+  any last: Id {
+    walks_lead_to(game, from, last, walks - 1)
+      and is_possible(game, Position { ..from, room: last }, :go(room))
+  }
+}
+
+// Whether it's an errand that the player could get to by walking alone, and do.
+pub spec fn Stop.is_a_walk_away(self, game: Game, from: Position) -> Bool {
+  @action is not :go(_)
+    and @is_possible(game, from)
+    and any walks: Size { walks_lead_to(game, from, @room, walks) }
+}
+
 // How walking first came to a room.
 data Arrival { from: Id, walks: Size }
 
@@ -26,11 +44,17 @@ fn explore(
   end: Id?,
   may_take: fn(Position, Action) -> Bool,
 ) -> Map<Id, Arrival> {
+  claim every room, arrival in result { walks_lead_to(game, from, room, arrival.walks) }
+
   var found = Map<Id, Arrival>(), queue: List<Id> = [from.room], next = 0
   found[from.room] = Arrival { from: from.room, walks: 0 }
   while next < queue.size and queue[next] != end {
+    invariant every room, arrival in found { walks_lead_to(game, from, room, arrival.walks) }
+
     there = Position { ..from, room: queue[next] }
     for room in play.exits(game, there) {
+      invariant every other, arrival in found { walks_lead_to(game, from, other, arrival.walks) }
+
       if found.has(room) or not may_take(there, :go(room)) { continue }
       found[room] = Arrival { from: there.room, walks: found[there.room].walks + 1 }
       queue.push(room)
@@ -61,6 +85,8 @@ pub fn errands_nearest_first(
   from: Position,
   may_take: fn(Position, Action) -> Bool,
 ) -> List<Stop> {
+  claim every stop in result { stop.is_a_walk_away(game, from) }
+
   arrivals = explore(game, from, none, may_take)
   var all = List<Stop>()
   for id, item in game.items {

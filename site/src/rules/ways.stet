@@ -3,29 +3,43 @@ import ./game { Game }
 import ./play { Action, Position }
 import ./reach
 import ./routes
-import ./search { Limit }
-import ./shortest
-import ./terms { Terms }
+import ./search { Limit, is_beyond, what_it_settles }
+import ./shortest { count_moves, takes_at_least }
+import ./terms { Terms, what_terms_mean }
 import ./walks { Stop }
+import ./winning { can_be_won, wins }
 
 // If it isn't known to be the shortest, it has no errand to spare.
 pub data Way { route: List<Action>, is_shortest: Bool }
+
+pub spec fn Way.is_true_of(self, game: Game, from: Position) -> Bool {
+  wins(game, from, @route) and if @is_shortest { takes_at_least(game, from, count_moves(@route)) }
+}
 
 pub type Audit = winnable(Way) | unwinnable | unknown(Limit)
 
 // `risks` are those of a win that the search has found from here.
 pub fn to_win(game: Game, from: Position, risks: [Stop]) -> Way {
+  claim result.is_true_of(game, from)
+
   shortest_way(game, from) else along(game, from, risks)
 }
 
 // Whether a game can be won at all. It looks as far as it has room for.
 pub fn audit(game: Game) -> Audit {
+  spec opening = play.opening(game)
+  claim if result is :winnable(way) { way.is_true_of(game, opening) and can_be_won(game) }
+  claim if result is :unwinnable { not can_be_won(game) }
+  claim if result is :unknown(limit) { is_beyond(limit, game, opening, search.any_distance()) }
+
   from = play.opening(game)
 
   // A win may be a few moves away, though too many risks are open to try them all.
   if shortest_way(game, from) is some(way) { return :winnable(way) }
   start = reach.around(game, Terms {}, from)
-  match search.search(game, Terms {}, start, search.any_distance()).verdict {
+  verdict = search.search(game, Terms {}, start, search.any_distance()).verdict
+  proof what_it_settles(verdict, game, Terms {}, from, search.any_distance())
+  match verdict {
     :winnable(risks) => :winnable(along(game, from, risks))
     :unwinnable(_) => :unwinnable
     :unknown(limit) => :unknown(limit)
@@ -37,5 +51,9 @@ fn shortest_way(game: Game, from: Position) -> Way? {
 }
 
 fn along(game: Game, from: Position, risks: [Stop]) -> Way {
-  Way { route: routes.along(game, Terms {}, from, risks), is_shortest: false }
+  claim result.is_true_of(game, from)
+
+  route = routes.along(game, Terms {}, from, risks)
+  proof what_terms_mean(Terms {}, game, from, route)
+  Way { route, is_shortest: false }
 }

@@ -35,7 +35,10 @@ test "a look-ahead that was saved in moves is ignored" {
   tab.reload()
   expect tab.value("Look ahead") == "20" and tab.attribute("Look ahead", "max") == "40"
   expect tab.is_visible("Search looks 20 risks ahead") and tally(tab)[1] == "40"
-  expect tab.has_text(css(".look-ahead small"), "A risk is a walk that can’t be taken straight back")
+  expect tab.has_text(
+    css(".look-ahead small"),
+    "A risk is a walk that can’t be taken straight back",
+  )
 }
 
 test "two tabs share the draft and the groups, and neither can undo the other's edit" {

@@ -1,6 +1,8 @@
 import ./fixtures
+import ./game { Door, Puzzle }
 import ./referee
 import ./sample
+import ./traps
 
 test "the sample can be won, by a route that leaves the chicken and the cat alone" {
   game = sample.last_light()
@@ -27,6 +29,20 @@ test "it finds the shortest win through 64 rooms, items and puzzles" {
   route = search(game, play.opening(game)) else panic("a quest can be won")
   expect count_moves(route) == referee.moves_to_win(game, referee.start(game))
   expect referee.follow(game, referee.start(game), route) is some(end) and end.solved.size == 64
+}
+
+test "a win that it has come to isn't given up for want of room to go past it" {
+  var game = traps.game_of(
+    ["Hall", "Stairs", "Attic"],
+    [Door { from: 0, to: 1 }, Door { from: 1, to: 2 }],
+    [],
+    [Puzzle { name: "Win", room: 2 }],
+  )
+
+  // Three moves lead to 2,652 positions, and four to far more than there's room for.
+  for id in 1..=24 { game.puzzles[id] = Puzzle { name: "Idle {id}", room: 0 } }
+
+  expect search(game, play.opening(game)) is some([:go(1), :go(2), :solve(0)])
 }
 
 test "it gives up where there are too many positions" {

@@ -94,7 +94,6 @@ fn blame_door(chart: Chart, before: Position, to: Id) -> Cause? {
   // Either a search has lost without these, or they're all the errands that there are.
   prove every errand in all_errands { (spare + errands).has(errand) }
   proof walking_is_no_help(game, need.spare + [need.thing], before, to)
-  prove can_win_through(game, need.spare, before, to)
   prove if every one in spare + errands { one == need.thing or need.spare.has(one) } {
     bars_every_errand(game, need.spare + [need.thing])
   }

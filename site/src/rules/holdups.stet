@@ -22,9 +22,6 @@ pub fn find(chart: Chart, from: Position) -> Holdup {
   prove can_win_without(game, nothing, from)
   var optional = List<Stop>()
   for stop in walks.errands_nearest_first(chart.game.value, from, (_, _) => true) {
-    invariant every other in optional { other.is_a_walk_away(game, from) }
-
-    prove nothing + [stop.action] == [stop.action]
     without = chart.answer(WhatIf { from, barred: [stop.action] })
     if without is :winnable(_) {
       optional.push(stop)

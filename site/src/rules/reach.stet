@@ -1,5 +1,6 @@
 // How far a player gets without taking a risk. A safe action never costs them anything, so the
-// search takes them all at once, and only branches on risks.
+// search takes them all at once, and only branches on risks. proofs/reach.stet shows that this
+// loses no win, and makes none up.
 import ./flags { Flags, Id }
 import ./game { Game }
 import ./play { Action, Position }
@@ -107,7 +108,6 @@ pub proof fn a_safe_action_never_loses(game: Game, from: Position, action: Actio
 
   spec next = play.after(game, from, action)
   no_terms_ask_for_any_win(game, from)
-  no_terms_ask_for_any_win(game, next)
   prove every route: Route {
     if Terms {}.wins(game, false, from, route.actions) { Terms {}.can_win(game, next) }
   } by {
@@ -163,8 +163,8 @@ fn settle(game: Game, terms: Terms, from: Reach) -> Reach {
   claim is_settled(game, terms, result) and follows_safely(game, terms, result, from)
 
   var reach = from
-  proof staying_is_safe(game, terms, from)
   loop {
+    // Each sweep but the last adds a room, an item or a puzzle, and does nothing that isn't safe.
     invariant follows_safely(game, terms, reach, from)
     decreases slack(reach)
 

@@ -83,10 +83,7 @@ pub fn plays_to_a_win(game: Game, terms: Terms, from: Position, route: [Action])
   claim result == terms.wins(game, false, from, route)
 
   var position = from, is_through = false
-  for at, action in route {
-    invariant terms.wins(game, false, from, route)
-      == terms.wins(game, is_through, position, route[at..])
-
+  for action in route {
     if not play.is_possible(game, position, action) or not terms.allows(game, is_through, action) {
       return false
     }

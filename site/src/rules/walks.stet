@@ -49,12 +49,8 @@ fn explore(
   var found = Map<Id, Arrival>(), queue: List<Id> = [from.room], next = 0
   found[from.room] = Arrival { from: from.room, walks: 0 }
   while next < queue.size and queue[next] != end {
-    invariant every room, arrival in found { walks_lead_to(game, from, room, arrival.walks) }
-
     there = Position { ..from, room: queue[next] }
     for room in play.exits(game, there) {
-      invariant every other, arrival in found { walks_lead_to(game, from, other, arrival.walks) }
-
       if found.has(room) or not may_take(there, :go(room)) { continue }
       found[room] = Arrival { from: there.room, walks: found[there.room].walks + 1 }
       queue.push(room)

@@ -60,7 +60,6 @@ proof fn a_safe_stop_is_safe(game: Game, terms: Terms, reach: Reach, stop: Stop)
     prove every most: Count {
       if has_a_win(game, terms, next, most.risks) { has_a_win(game, terms, reach, most.risks) }
     } by {
-      any_room_will_do(game, terms, next, stop.room, most.risks)
       prove next.at(stop.room) == play.after(game, reach.at(stop.room), stop.action)
       step_back(terms, game, reach.is_through, reach.at(stop.room), stop.action, most.risks)
     }
@@ -117,8 +116,6 @@ proof fn a_safe_stop_leads_ahead(game: Game, terms: Terms, reach: Reach, stop: S
 proof fn settling_stays_ahead(game: Game, terms: Terms, rich: Reach, poor: Reach) {
   require is_ahead(game, terms, rich, poor)
   claim is_ahead(game, terms, settle(game, terms, rich), poor)
-
-  being_ahead_carries_over(game, terms, settle(game, terms, rich), rich, poor)
 }
 
 // Whatever a player does next, either it has been done already, or it's a risk for both.
@@ -242,17 +239,6 @@ proof fn any_room_will_do(game: Game, terms: Terms, reach: Reach, room: Id, most
   require is_joined(game, terms, reach) and reach.rooms.has(room)
   claim has_a_win(game, terms, reach, most)
     == terms.wins_within(game, reach.is_through, reach.at(room), most)
-
-  spec count = Count { risks: most }
-  prove includes(reach.solved, reach.solved)
-  prove every other: Id {
-    if reach.rooms.has(other) {
-      terms.wins_within(game, reach.is_through, reach.at(other), count.risks)
-        == terms.wins_within(game, reach.is_through, reach.at(room), count.risks)
-    }
-  } by {
-    prove are_linked(game, terms, reach.is_through, reach.solved, other, room)
-  }
 }
 
 proof fn a_safe_walk_stays_safe(
@@ -270,24 +256,8 @@ proof fn a_safe_walk_stays_safe(
   claim terms.wins_within(game, reach.is_through, later.at(a), most)
     == terms.wins_within(game, reach.is_through, later.at(b), most)
 
-  prove play.is_possible(game, later.at(a), :go(b)) and play.is_possible(game, later.at(b), :go(a))
-
   step_back(terms, game, reach.is_through, later.at(a), :go(b), most)
   step_back(terms, game, reach.is_through, later.at(b), :go(a), most)
-}
-
-proof fn links_carry_over(
-  game: Game,
-  terms: Terms,
-  is_through: Bool,
-  solved: Flags,
-  a: Id,
-  b: Id,
-  hub: Id,
-) {
-  require are_linked(game, terms, is_through, solved, hub, a)
-    and are_linked(game, terms, is_through, solved, hub, b)
-  claim are_linked(game, terms, is_through, solved, a, b)
 }
 
 proof fn a_safe_walk_joins(game: Game, terms: Terms, reach: Reach, from: Id, to: Id) {
@@ -307,17 +277,6 @@ proof fn a_safe_walk_joins(game: Game, terms: Terms, reach: Reach, from: Id, to:
   } by {
     a_safe_walk_stays_safe(game, terms, reach, later, from, to, most.risks)
   }
-
-  prove are_linked(game, terms, reach.is_through, reach.solved, from, to)
-  prove every a: Id {
-    every b: Id {
-      if next.rooms.has(a) and next.rooms.has(b) {
-        are_linked(game, terms, reach.is_through, reach.solved, a, b)
-      }
-    }
-  } by {
-    links_carry_over(game, terms, reach.is_through, reach.solved, a, b, from)
-  }
 }
 
 proof fn an_errand_keeps_rooms_joined(game: Game, terms: Terms, reach: Reach, stop: Stop) {
@@ -327,10 +286,6 @@ proof fn an_errand_keeps_rooms_joined(game: Game, terms: Terms, reach: Reach, st
   prove includes(reach.after(game, stop).solved, reach.solved)
 }
 
-proof fn one_room_is_joined(game: Game, terms: Terms, position: Position, is_through: Bool) {
-  claim is_joined(game, terms, just(position, is_through))
-}
-
 proof fn settling_makes_up_no_win(game: Game, terms: Terms, from: Reach, most: Int) {
   spec settled = settle(game, terms, from)
 
@@ -338,12 +293,6 @@ proof fn settling_makes_up_no_win(game: Game, terms: Terms, from: Reach, most: I
 
   claim is_joined(game, terms, settled)
   claim if has_a_win(game, terms, settled, most) { has_a_win(game, terms, from, most) }
-
-  spec count = Count { risks: most }
-  prove follows_safely(game, terms, settled, from)
-  prove if has_a_win(game, terms, settled, count.risks) {
-    has_a_win(game, terms, from, count.risks)
-  }
 }
 
 proof fn a_risk_makes_up_no_win(game: Game, terms: Terms, reach: Reach, risk: Stop, most: Int) {
@@ -356,13 +305,8 @@ proof fn a_risk_makes_up_no_win(game: Game, terms: Terms, reach: Reach, risk: St
 
   spec taken = reach.taking(game, terms, risk)
   spec next = play.after(game, reach.at(risk.room), risk.action)
-  if risk.action is :go(_) {
-    one_room_is_joined(game, terms, next, taken.is_through)
-  } else {
-    an_errand_keeps_rooms_joined(game, terms, reach, risk)
-  }
+  if risk.action is not :go(_) { an_errand_keeps_rooms_joined(game, terms, reach, risk) }
 
-  settling_makes_up_no_win(game, terms, taken, most)
   any_room_will_do(game, terms, taken, next.room, most)
   prove taken.at(next.room) == next
   step_back(terms, game, reach.is_through, reach.at(risk.room), risk.action, most)
@@ -403,11 +347,8 @@ proof fn no_win_is_made_up(game: Game, terms: Terms, from: Position, most: Int) 
   spec start = around(game, terms, from)
   claim if start.leads_to_a_win(game, terms, most) { terms.wins_within(game, false, from, most) }
 
-  one_room_is_joined(game, terms, from, false)
   settling_makes_up_no_win(game, terms, just(from, false), most)
-  prove follows_safely(game, terms, start, just(from, false))
   a_player_can_follow(game, terms, start, from.room, most)
-  any_room_will_do(game, terms, just(from, false), from.room, most)
 }
 
 proof fn a_safe_action_costs_nothing(game: Game, from: Position, action: Action, most: Int) {
@@ -425,7 +366,6 @@ proof fn a_safe_action_costs_nothing(game: Game, from: Position, action: Action,
 
   spec stop = Stop { room: from.room, action }
   a_safe_stop_leads_ahead(game, terms, just(from, false), stop)
-  prove just(from, false).after(game, stop) == just(next, false)
   settling_stays_ahead(game, terms, just(next, false), just(from, false))
   no_win_is_lost(game, terms, around(game, terms, next), from, most)
   no_win_is_made_up(game, terms, next, most)

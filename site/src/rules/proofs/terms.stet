@@ -53,8 +53,6 @@ pub proof fn step_back(
     }
   } by {
     spec whole = Route { actions: [action] + rest.actions }
-    prove whole.actions[1..] == rest.actions
     prove terms.wins(game, is_through, from, whole.actions)
-    prove terms.risks_on(game, is_through, from, whole.actions) <= most + cost
   }
 }

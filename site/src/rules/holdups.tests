@@ -37,6 +37,14 @@ test "in the Pilgrimage, it's the nearest thing that's needed" {
   expect title_after(game, fetch) == "Task 1C1"
 }
 
+// README.md gives these numbers.
+test "it can be told with eleven risks open at once, but not with twelve" {
+  set_time_limit(120s)
+  (count, title) = each((11, "Find the token 1A"), (12, "Untold"))
+  game = pilgrimage.with_cakes(count)
+  expect title_after(game, game.puzzles[game.goal].needs.map(cake => Action.pick_up(cake))) == title
+}
+
 test "the lever only shortens the way, so it holds nobody up" {
   expect title_after(traps.lever(), []) == "Find the key"
   expect title_after(traps.lever(), [:pick_up(0)]) == "Open the shrine"

@@ -16,6 +16,9 @@ It opens on a sample game, *The Last Light*, which has two dead ends and two bot
 - **Map** and **Players** show a group at play, beside the dead ends and the three worst bottlenecks that it has met. A button shows the other bottlenecks. Click a player to read their history, and rewind it to the step that lost the game. If that isn't known, it rewinds to the first sign of the loss, and marks no step.
 - On a group's map, a skull counts those who lost at a puzzle or a door, and an hourglass those who are stuck on something. The skulls add up to the players on the cards that name a puzzle or a door, and doors that cross at their signs share one. A busy room's "and N more" carries the sums for the things that it stands for. Point at it, or reach it by keyboard, to see each with its own counts.
 - **Remedies** beside each finding add a hint, move an item and so on. They change the draft while play goes on. A move is only offered if Design would say that the draft can be won once that move is made, whether or not it can be now. A remedy that has been made keeps its tick, unless what it names is renamed or deleted. **Send in a new group** to try the draft.
+- **Make N remedies**, above the dead ends, makes the first remedy on each card that's shown. It passes over a card that offers none, or that has a tick at the time of the press. A remedy that cards share is made once, and counts once. A press is one edit, and sends in no group.
+  - Moves that are each on offer can be too much together. Unless Design would say that the draft can be won after them all, the cards are taken from the top, and one whose move is no longer on offer by then gets "Make it two-way" instead.
+  - An item can only lie in one room. So a card also gets "Make it two-way" instead of a move that would take away another card's tick, whether you made that or the same press did. In either case, a card that doesn't offer "Make it two-way" is passed over.
 - **Compare** shows how far each group got, and what was changed for it. Once a group and the one listed before it have both finished, its summary says whether the difference in their shares of winners could be luck.
 - **Design** edits rooms, doors, items and puzzles, and says whether the draft can be won. It can also start a blank game, or download and open one as a file.
 

@@ -119,3 +119,51 @@ fn Remedy.applied_to(self, game: Game) -> Game {
 }
 
 pub fn Remedy.is_in(self, game: Game) -> Bool { @applied_to(game) == game }
+
+pub fn all_applied(remedies: [Remedy], game: Game) -> Game {
+  var remedied = copy game
+  for remedy in remedies { remedy.apply(edit remedied) }
+
+  remedied
+}
+
+// The remedies that one press makes. Each card lists those that it shows, as a button or as a tick.
+pub fn first_of_each(cards: [List<Remedy>], played: Game, draft: Game) -> List<Remedy> {
+  firsts = choose(cards, draft, (_, _) => true)
+  if not firsts.any(remedy => remedy is :move_item(_, _)) { return firsts }
+
+  // Each move was only checked alone. Where either of two items will do, moving both leaves
+  // neither.
+  if ways.audit(all_applied(firsts, draft)) is :winnable(_) { return firsts }
+  choose(cards, draft, (remedy, remedied) => remedy.is_offered(played, remedied))
+}
+
+// Goes down the cards. `is_allowed` is given the draft as the remedies before have left it.
+fn choose(
+  cards: [List<Remedy>],
+  draft: Game,
+  is_allowed: fn(Remedy, Game) -> Bool,
+) -> List<Remedy> {
+  var chosen = List<Remedy>(), remedied = copy draft
+  var ticked = cards.flat_map(card => card.filter(remedy => remedy.is_in(draft)))
+  for card in cards {
+    if card.any(remedy => remedy.is_in(draft)) { continue }
+    first = card.first_where(
+      remedy => not ticked.any(other => remedy.undoes(other)) and is_allowed(remedy, remedied)
+    ) else continue
+    if first.is_in(remedied) { continue }
+    first.apply(edit remedied)
+    chosen.push(first)
+    ticked.push(first)
+  }
+
+  chosen
+}
+
+// An item can only lie in one room.
+fn Remedy.undoes(self, other: Remedy) -> Bool {
+  self is :move_item(item, room)
+    and other is :move_item(other_item, other_room)
+    and item == other_item
+    and room != other_room
+}

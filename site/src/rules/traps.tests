@@ -142,6 +142,50 @@ pub fn marsh() -> Game {
   )
 }
 
+// Either the rope or the ladder reaches the key to the gate, and the goal beyond it needs both. So
+// either can be moved across, but not the two of them.
+pub fn orchard() -> Game {
+  (yard, trees) = (0, 1)
+  (rope, ladder, key, gate) = (0, 1, 2, 2)
+  game_of(
+    ["Yard", "Orchard"],
+    [Door { from: yard, to: trees, is_one_way: true, opened_by: gate }],
+    [
+      Item { name: "rope", room: yard, visibility: :hidden },
+      Item { name: "ladder", room: yard, visibility: :hidden },
+      Item { name: "key" },
+    ],
+    [
+      Puzzle { name: "Lasso the key", room: yard, clue: :obvious, needs: [rope], gives: [key] },
+      Puzzle {
+        name: "Climb to the key",
+        room: yard,
+        clue: :obvious,
+        needs: [ladder],
+        gives: [key],
+      },
+      Puzzle { name: "Unlock the gate", room: yard, clue: :obvious, needs: [key] },
+      Puzzle { name: "Hang the swing", room: trees, needs: [rope, ladder] },
+    ],
+  )
+}
+
+// Two one-way roads lead to the mine, and the lamp can be left behind on either.
+pub fn fork() -> Game {
+  (camp, high, low, mine) = (0, 1, 2, 3)
+  game_of(
+    ["Camp", "High Road", "Low Road", "Mine"],
+    [
+      Door { from: camp, to: high, is_one_way: true },
+      Door { from: camp, to: low, is_one_way: true },
+      Door { from: high, to: mine, is_one_way: true },
+      Door { from: low, to: mine, is_one_way: true },
+    ],
+    [Item { name: "lamp", room: camp, visibility: :hidden }],
+    [Puzzle { name: "Dig", room: mine, needs: [0] }],
+  )
+}
+
 // The kitchen has more things than the map can list, and the bread is the swan's.
 pub fn kitchen() -> Game {
   (indoors, garden) = (0, 1)

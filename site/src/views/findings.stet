@@ -20,9 +20,27 @@ pub view Findings(group: Group) {
   live lesser = max(lab.bottlenecks.size - bottlenecks_shown, 0)
   live worst = lab.bottlenecks[..lab.bottlenecks.size - if @shows_all { 0 } else { @lesser }].list()
 
+  // Checking a move takes a search. These are sorted, so that the searches aren't made again at
+  // each turn, or when cards change places.
+  live candidates =
+    lab.dead_ends.flat_map(end => remedies.for_dead_end(end.cause)).sorted_by(remedy => "{remedy}")
+  live on_offer = @candidates.filter(remedy => remedy.is_offered(@game.value, workshop.draft))
+
+  // The remedies that each card shows, as buttons or as ticks.
+  live cures = lab.dead_ends.map(
+    end => remedies.for_dead_end(end.cause).filter(remedy => @on_offer.has(remedy))
+  )
+  live errands = @worst.map(bottleneck => bottleneck.action)
+  live aids = @errands.map(
+    errand => remedies.for_bottleneck(errand)
+      .filter(remedy => remedy.is_offered(@game.value, workshop.draft))
+  )
+
   <section class="is-doomed dead-ends">
     <h2><Icon name={icons.skull}/>"Dead ends"</h2>
-    for dead_end in lab.dead_ends { <DeadEndCard game={@game.value} dead_end={dead_end}/> }
+    for i, dead_end in lab.dead_ends {
+      <DeadEndCard game={@game.value} dead_end={dead_end} offered={@cures[i]}/>
+    }
     if lab.dead_ends.is_empty() {
       <NoneFound group={group}>
         if group.is_playing() {
@@ -35,8 +53,13 @@ pub view Findings(group: Group) {
   </section>
   <section class="is-stuck bottlenecks">
     <h2><Icon name={icons.hourglass}/>"Bottlenecks"</h2>
-    for bottleneck in @worst {
-      <BottleneckCard game={@game.value} bottleneck={bottleneck} most_turns={@worst[0].turns_lost}/>
+    for i, bottleneck in @worst {
+      <BottleneckCard
+        game={@game.value}
+        bottleneck={bottleneck}
+        offered={@aids[i]}
+        most_turns={@worst[0].turns_lost}
+      />
     }
     if @lesser > 0 {
       <button
@@ -73,7 +96,7 @@ view NoneFound(group: Group, children: view()) {
   </p>
 }
 
-view DeadEndCard(game: Game, dead_end: DeadEnd) {
+view DeadEndCard(game: Game, dead_end: DeadEnd, offered: [Remedy]) {
   <article>
     <header>
       <h3>{words.cause_title(game, dead_end.cause)}</h3>
@@ -82,12 +105,12 @@ view DeadEndCard(game: Game, dead_end: DeadEnd) {
     </header>
     <p>{words.cause_detail(game, dead_end.cause)}</p>
     <footer>
-      <Remedies played={game} offered={remedies.for_dead_end(dead_end.cause)}/>
+      <Remedies played={game} offered={offered}/>
     </footer>
   </article>
 }
 
-view BottleneckCard(game: Game, bottleneck: Bottleneck, most_turns: Int) {
+view BottleneckCard(game: Game, bottleneck: Bottleneck, offered: [Remedy], most_turns: Int) {
   <article>
     <header>
       <h3>{words.task_title(game, bottleneck.action)}</h3>
@@ -102,7 +125,7 @@ view BottleneckCard(game: Game, bottleneck: Bottleneck, most_turns: Int) {
     <footer>
       <Remedies
         played={game}
-        offered={remedies.for_bottleneck(bottleneck.action)}
+        offered={offered}
         subject={words.task_title(game, bottleneck.action)}
       />
     </footer>
@@ -117,11 +140,6 @@ view Remedies(played: Game, offered: [Remedy], subject: Str = "") {
 
 // A remedy changes the draft, and so only reaches groups that are sent in later.
 view RemedyButton(played: Game, remedy: Remedy, subject: Str) {
-  // This can take a search, so it isn't worked out again at each turn.
-  live is_offered = remedy.is_offered(played, workshop.draft)
-
-  if not @is_offered { return }
-
   is_made = remedy.is_in(workshop.draft)
   label = remedy.label(played)
 

@@ -1,8 +1,11 @@
+import json
 import test_tabs { BrowserTab, css, open_tab, wait }
 import ../pages { audit, open_saved, pick, play_through, play_to_the_end, tally }
+import ../rules/edits
 import ../rules/flags { Id }
 import ../rules/game { Game, Item, Puzzle }
 import ../rules/plans
+import ../rules/sample
 import ../rules/traps
 
 with test_tabs
@@ -130,6 +133,20 @@ test "a move that has been made keeps its tick, even once the draft can't be won
   expect audit(tab).starts_with("It can’t be won")
   tab.click("Map")
   expect ticked(tab) == ["Move the matches across"]
+}
+
+test "the remedies for things that another tab deletes go from their cards" {
+  set_time_limit(120s)
+  tab = open_tab("/")
+  play_to_the_end(tab)
+  var theirs = sample.last_light()
+  for item in [sample.matches, sample.iron_key] { edits.remove_item(edit theirs, item) }
+
+  tab.store(:local, "draft", `{"game":` + json.encode(theirs) + "}")
+  wait(1s)
+  expect offers(tab) == ["Let them keep the herring", "Make it two-way"]
+  expect tab.texts(css(".bottlenecks footer button"))
+    == ["Add a hint", "Clearer clue", "Add a hint", "Clearer clue"]
 }
 
 // The game has just one dead end, which has all who are lost, and its first remedy cures it.

@@ -9,6 +9,7 @@ strong { color: var(--tone); font-size: 0.85rem; font-variant-numeric: tabular-n
 p { margin: 0; color: var(--faint); font-size: 0.85rem; line-height: 1.35 }
 
 .nothing { padding: 0.7rem; border: 1px dashed var(--line); border-radius: 8px }
+.make-all { flex: none; background: var(--accent) }
 .lesser { color: var(--faint) }
 .meter { height: 3px; border-radius: 2px; background: var(--tone); transition: width 0.3s }
 
@@ -18,6 +19,6 @@ p { margin: 0; color: var(--faint); font-size: 0.85rem; line-height: 1.35 }
 article footer { display: flex; flex-wrap: wrap; gap: 0.35rem }
 article footer:empty { display: none }
 article button:not(.ghost) { max-width: 100%; background: var(--accent); white-space: normal }
-article button:not(.ghost, .made):hover { background: #435676 }
+article button:not(.ghost, .made):hover, .make-all:hover { background: #435676 }
 article .ghost { flex: none; margin: -0.3rem -0.4rem -0.3rem 0 }
 article button.made { background: none; color: var(--won); opacity: 1 }

@@ -1,5 +1,6 @@
 // What the console has found out from a group so far.
 import icons { Icon }
+import widgets/toasts
 import ../rules/findings { Bottleneck, DeadEnd }
 import ../rules/game { Game }
 import ../rules/group { Group }
@@ -36,6 +37,7 @@ pub view Findings(group: Group) {
       .filter(remedy => remedy.is_offered(@game.value, workshop.draft))
   )
 
+  <MakeAll played={@game.value} cures={@cures} aids={@aids}/>
   <section class="is-doomed dead-ends">
     <h2><Icon name={icons.skull}/>"Dead ends"</h2>
     for i, dead_end in lab.dead_ends {
@@ -81,6 +83,30 @@ pub view Findings(group: Group) {
       </p>
     }
   </section>
+}
+
+// The dead ends' remedies are chosen apart, since that can take a search, and the bottlenecks
+// change places from turn to turn.
+view MakeAll(played: Game, cures: [List<Remedy>], aids: [List<Remedy>]) {
+  live first_cures = remedies.first_of_each(cures, played, workshop.draft)
+  live cured = remedies.all_applied(@first_cures, workshop.draft)
+  live chosen = @first_cures + remedies.first_of_each(aids, played, @cured)
+
+  if @chosen.is_empty() { return }
+
+  batch = @chosen
+  counted = batch.size.with_noun("remedy", "remedies")
+
+  <button
+    class="make-all"
+    on.click={
+      if workshop.revise(game => game = remedies.all_applied(batch, game)) {
+        toasts.show("Made {counted}.", kind: :success)
+      }
+    }
+  >
+    <Icon name={icons.list_checks}/>"Make {counted}"
+  </button>
 }
 
 // The children are the good news, which only holds if the search can see how everyone stands.

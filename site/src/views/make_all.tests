@@ -1,0 +1,197 @@
+// The button that makes every card's first remedy.
+import json { Json }
+import test_tabs { BrowserTab, css, open_tab, wait }
+import ../pages { audit, open_saved, play_through, play_to_the_end, tally }
+import ../rules/game { Game }
+import ../rules/plans
+import ../rules/sample
+import ../rules/traps
+
+with test_tabs
+
+data Saved is Json { game: Game }
+
+fn saved_draft(tab: BrowserTab) -> Game {
+  json.decode<Saved>(tab.stored(:local, "draft") else panic("the draft is saved")).game
+}
+
+// It's empty if there's no button.
+fn label(tab: BrowserTab) -> Text { tab.texts(css(".make-all")).join("") }
+
+fn ticks(tab: BrowserTab) -> List<Text> { tab.texts(css("article button.made:has(svg)")) }
+
+fn finished_sample() -> BrowserTab {
+  tab = open_tab("/")
+  play_to_the_end(tab)
+  tab
+}
+
+fn with_three_hints() -> Game {
+  var game = sample.last_light()
+  game.puzzles[sample.open_chest].has_hint = true
+  game.items[sample.iron_key].has_hint = true
+  game.puzzles[sample.lure_seal].has_hint = true
+  game
+}
+
+fn with_five_remedies() -> Game {
+  var game = with_three_hints()
+  game.puzzles[sample.feed_cat].uses_up = []
+  game.items[sample.matches].room = sample.beach
+  game
+}
+
+test "one press makes the sample's five remedies, and leaves the groups alone" {
+  set_time_limit(120s)
+  tab = finished_sample()
+  groups = tab.stored(:local, "groups")
+  tab.click(each("Map", "Players"))
+  expect tab.texts(css(".make-all:has(+ .dead-ends)")) == ["Make 5 remedies"]
+  tab.click("Make 5 remedies")
+  expect saved_draft(tab) == with_five_remedies()
+  expect label(tab) == "" and tab.is_visible("Made 5 remedies.")
+  expect ticks(tab) == [
+    "Let them keep the herring",
+    "Move the matches across",
+    "Add a hint",
+    "Add a hint",
+    "Add a hint",
+  ]
+  expect tally(tab) == ["5", "0", "23", "12", "0"] and tab.count(css(".group")) == 1
+  expect tab.stored(:local, "groups") == groups
+
+  tab.click("5 changes for the next group")
+  expect tab.texts(css(".pending li")) == [
+    "Moved the matches to Island Beach",
+    "Added a hint for the iron key",
+    "“Feed the cat” uses up nothing",
+    "Added a hint for “Lure the seal”",
+    "Added a hint for “Open the sea chest”",
+  ]
+
+  tab.press("escape")
+  tab.click("Design")
+  expect audit(tab) == "It can be won, in 27 moves at best."
+}
+
+test "a press is one edit to undo and redo, and outlasts a reload" {
+  set_time_limit(120s)
+  tab = finished_sample()
+  tab.click("Make 5 remedies")
+  tab.click("Undo")
+  expect tab.is_visible("No changes since the last group") and label(tab) == "Make 5 remedies"
+  expect tab.is_disabled("Undo")
+  expect json.encode(saved_draft(tab)) == json.encode(sample.last_light())
+
+  tab.click("Redo")
+  expect ticks(tab).size == 5 and tab.is_disabled("Redo")
+  tab.reload()
+  play_to_the_end(tab)
+  expect saved_draft(tab) == with_five_remedies() and ticks(tab).size == 5 and label(tab) == ""
+}
+
+test "a bottleneck whose group already had its hint gets a clearer clue" {
+  set_time_limit(120s)
+  tab = finished_sample()
+  tab.click("Make 5 remedies")
+  tab.click("Send in a new group")
+  play_to_the_end(tab)
+  expect tally(tab)[0] == "40" and tab.count(css(".dead-ends article")) == 0
+  expect tab.texts(css(".bottlenecks h3"))
+    == ["Bribe the boatman", "Find the matches", "Open the sea chest"]
+
+  tab.click("Make 3 remedies")
+  var expected = with_five_remedies()
+  expected.puzzles[sample.bribe_boatman].has_hint = true
+  expected.items[sample.matches].has_hint = true
+  expected.puzzles[sample.open_chest].clue = :obvious
+  expect saved_draft(tab) == expected
+}
+
+test "it goes by the bottlenecks that are shown" {
+  set_time_limit(120s)
+  tab = finished_sample()
+  tab.click("Show 5 more")
+  expect label(tab) == "Make 10 remedies"
+  tab.click("Show just the three worst")
+  expect label(tab) == "Make 5 remedies"
+
+  tab.click("Show 5 more")
+  tab.click("Make 10 remedies")
+  var expected = with_five_remedies()
+  for id in [sample.bribe_boatman, sample.rig_boat, sample.buy_rum] {
+    expected.puzzles[id].has_hint = true
+  }
+
+  for id in [sample.coin, sample.matches] { expected.items[id].has_hint = true }
+
+  expect saved_draft(tab) == expected and ticks(tab).size == 10
+}
+
+test "a card that has a tick is passed over, and an undo leaves that tick" {
+  set_time_limit(120s)
+  tab = finished_sample()
+  tab.click("Make it two-way")
+  tab.click("Unhide it: Find the iron key")
+  mine = saved_draft(tab)
+
+  tab.click("Make 3 remedies")
+  var expected = copy mine
+  expected.puzzles[sample.feed_cat].uses_up = []
+  for id in [sample.open_chest, sample.lure_seal] { expected.puzzles[id].has_hint = true }
+
+  expect saved_draft(tab) == expected
+  tab.click("Undo")
+  expect saved_draft(tab) == mine and ticks(tab) == ["Make it two-way", "Unhide it"]
+}
+
+test "a cause that wasn't found is passed over" {
+  set_time_limit(120s)
+  tab = finished_sample()
+  tab.type("Look ahead", "1")
+  wait(2s)
+  expect tab.texts(css(".dead-ends h3")) == ["Cause not found"]
+  tab.click("Make 3 remedies")
+  expect saved_draft(tab) == with_three_hints()
+}
+
+test "so is a puzzle that has been renamed" {
+  set_time_limit(120s)
+  tab = finished_sample()
+  tab.click("Design")
+  tab.click("Edit “Feed the cat”")
+  tab.type("Name", "Feed the tabby")
+  tab.click("Map")
+
+  tab.click("Make 4 remedies")
+  var expected = with_five_remedies()
+  expected.puzzles[sample.feed_cat].name = "Feed the tabby"
+  expected.puzzles[sample.feed_cat].uses_up = [sample.herring]
+  expect saved_draft(tab) == expected
+  tab.click("Undo")
+  expect tab.is_visible("1 change for the next group")
+}
+
+test "the ferry's two dead ends share one remedy" {
+  set_time_limit(120s)
+  tab = open_saved([plans.next([], traps.ferry(), 40)])
+  expect label(tab) == ""
+  play_to_the_end(tab)
+  expect tab.texts(css(".dead-ends footer")) == ["Make it two-way", "Make it two-way"]
+  expect tab.texts(css(".bottlenecks h3")) == ["Explore the cave"]
+  expect label(tab) == "Make 2 remedies"
+
+  if each(true, false) {
+    tab.click("Add a hint: Explore the cave")
+    tab.click("Make 1 remedy")
+    expect tab.is_visible("Made 1 remedy.")
+  } else {
+    tab.click("Make 2 remedies")
+  }
+
+  // The door puts the coin's move on offer, but its card has a tick by then.
+  var expected = traps.ferry()
+  expected.doors[1].is_one_way = false
+  expected.puzzles[expected.goal].has_hint = true
+  expect saved_draft(tab) == expected and label(tab) == ""
+}

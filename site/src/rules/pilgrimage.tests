@@ -110,6 +110,35 @@ pub fn with_cakes(count: Int) -> Game {
   game
 }
 
+// Each act has a cake to eat, and a candle to leave behind a one-way door. The goal needs them all.
+pub fn with_eight_traps() -> Game {
+  var game = plain()
+  last = add_room(edit game, "Shrine", 4, 0, 2)
+  game.doors.push(Door { from: room(game, "Square 4"), to: last, opened_by: game.goal })
+  game.goal = game.puzzles.size
+  game.puzzles[game.goal] = Puzzle { name: "Kneel", room: last, clue: :obvious }
+  for edit door in game.doors { door.is_one_way = door.opened_by is not none }
+
+  for act in 1..=4 {
+    _ = add_to_the_goal(edit game, Item {
+      name: "candle {act}",
+      room: room(game, "{act}A3"),
+      visibility: :tucked_away,
+    })
+
+    cake = add_to_the_goal(edit game, Item { name: "cake {act}", room: room(game, "Square {act}") })
+    game.puzzles[game.puzzles.size] = Puzzle {
+      name: "Eat cake {act}",
+      room: room(game, "{act}B3"),
+      clue: :obscure,
+      needs: [cake],
+      uses_up: [cake],
+    }
+  }
+
+  game
+}
+
 fn add_to_the_goal(edit game: Game, needed: Item) -> Id {
   id = Id(game.items.size)
   game.items[id] = needed

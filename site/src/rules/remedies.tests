@@ -151,6 +151,15 @@ test "an item isn't moved away from where another card has put it" {
   expect pressed(cards, game, cards[1][0].applied_to(game)) == [:open_both_ways(0, 1)]
 }
 
+test "a press makes several moves in a full-size game" {
+  set_time_limit(120s)
+  game = pilgrimage.with_eight_traps()
+  cards = findings.dead_ends(finished_group(game, 100, seed: 2)).map(end => for_dead_end(end.cause))
+  made = pressed(cards, game, game)
+  expect made == cards.map(card => card[0])
+    and made.count(remedy => remedy is :move_item(_, _)) == 2
+}
+
 // Up to six cards that findings in this game could have.
 fn drawn_cards(edit rng: random.Rng, game: Game) -> List<List<Remedy>> {
   var cards = referee.all_actions(game).map(action => for_bottleneck(action))

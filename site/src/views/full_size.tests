@@ -1,6 +1,6 @@
 // The page, with a full-size game.
-import test_tabs { css, wait }
-import ../pages { open_saved, tally }
+import test_tabs { becomes_true, css, wait }
+import ../pages { open_saved, play_to_the_end, tally }
 import ../rules/fixtures
 import ../rules/pilgrimage
 import ../rules/plans
@@ -29,4 +29,14 @@ test "a story gives a way that isn't called the shortest, with its risk marked" 
   tab.click(css(".verdict summary"))
   expect tab.texts(css(".verdict summary")) == ["The search found a win, in 163 moves or fewer."]
   expect tab.texts(css(".verdict li:has(.risk)")) == ["go to Square 3 (a risk)"]
+}
+
+test "one press makes the remedies for eight dead ends and two bottlenecks" {
+  set_time_limit(300s)
+  tab = open_saved([plans.next([], pilgrimage.with_cakes(8), 40)])
+  play_to_the_end(tab)
+  expect becomes_true(5m, () => tab.is_visible("finished"))
+  tab.click("Make 10 remedies")
+  expect tab.count(css(".dead-ends .made")) == 8 and tab.count(css(".bottlenecks .made")) == 2
+  expect tab.is_visible("10 changes for the next group") and tab.count(css(".make-all")) == 0
 }

@@ -2,6 +2,7 @@
 import json { Json }
 import test_tabs { BrowserTab, css, open_tab, wait }
 import ../pages { audit, open_saved, play_through, play_to_the_end, tally }
+import ../rules/edits
 import ../rules/game { Game }
 import ../rules/plans
 import ../rules/sample
@@ -194,4 +195,79 @@ test "the ferry's two dead ends share one remedy" {
   expected.doors[1].is_one_way = false
   expected.puzzles[expected.goal].has_hint = true
   expect saved_draft(tab) == expected and label(tab) == ""
+}
+
+test "while the group plays, the number follows the cards, and is what a press makes" {
+  set_time_limit(120s)
+  tab = open_tab("/")
+  tab.set_frame_rate(1)
+  tab.click("20×")
+  var presses = 0
+  while not tab.is_visible("finished") {
+    wait(200ms)
+    untouched = tab.count(css("article:has(footer button):not(:has(.made))"))
+    if untouched == 0 {
+      expect label(tab) == ""
+      continue
+    }
+
+    before = ticks(tab).size
+    tab.click("Make {untouched.with_noun("remedy", "remedies")}")
+    expect ticks(tab).size == before + untouched and label(tab) == ""
+    presses += 1
+  }
+
+  expect presses >= 3 and tally(tab) == ["5", "0", "23", "12", "0"]
+  for _ in 0..presses { tab.click("Undo") }
+
+  expect saved_draft(tab) == sample.last_light() and tab.is_disabled("Undo")
+}
+
+test "a tab that has missed another's change makes nothing, and doesn't say that it has" {
+  set_time_limit(120s)
+  tab = finished_sample()
+  var theirs = sample.last_light()
+  edits.remove_item(edit theirs, sample.iron_key)
+  tab.store(:local, "draft", json.encode(Saved { game: theirs }), is_heard: false)
+
+  tab.click("Make 5 remedies")
+  expect saved_draft(tab) == theirs and ticks(tab).is_empty() and tab.is_disabled("Undo")
+  expect tab.is_visible(
+    "Another tab had changed the draft, so that wasn’t done. This is the latest."
+  )
+  expect not tab.screen().contains("Made ")
+
+  tab.click("Make 4 remedies")
+  expect ticks(tab).size == 4 and tab.screen().contains("Made 4 remedies.")
+}
+
+test "the button follows a press in another tab, and its undo" {
+  set_time_limit(120s)
+  first = finished_sample()
+  second = finished_sample()
+  expect label(first) == "Make 5 remedies"
+  second.click("Make 5 remedies")
+  wait(1s)
+  expect label(first) == "" and ticks(first).size == 5
+
+  second.click("Undo")
+  wait(1s)
+  first.click("Make 5 remedies")
+  wait(1s)
+  expect saved_draft(second) == with_five_remedies() and label(second) == ""
+}
+
+test "where two moves don't go together, the second card's door is made two-way" {
+  set_time_limit(120s)
+  tab = play_through([traps.orchard(), traps.fork()][each(0, 1)])
+  firsts = tab.texts(css(".dead-ends footer button:first-child"))
+  expect firsts.size == 2 and firsts.all(first => first.starts_with("Move "))
+  count = tab.count(css(".side article"))
+
+  tab.click("Make {count} remedies")
+  expect tab.texts(css(".dead-ends article:first-of-type .made"))[0] == firsts[0]
+  expect tab.texts(css(".dead-ends article:last-of-type .made")) == ["Make it two-way"]
+  expect tab.is_visible("{count} changes for the next group") and label(tab) == ""
+  tab.click("Design")
+  expect audit(tab).starts_with("It can be won")
 }

@@ -60,9 +60,7 @@ pub fn Remedy.is_offered(self, played: Game, draft: Game) -> Bool {
 
   // A move can put an item where it's no use. The other remedies only make a game easier.
   remedied = @applied_to(draft)
-  if self is :move_item(_, _) {
-    return remedied == draft or ways.audit(remedied) is :winnable(_)
-  }
+  if self is :move_item(_, _) { return remedied == draft or ways.has_a_way(remedied) }
 
   proof can_still_be_won(remedied, draft)
   true
@@ -134,7 +132,7 @@ pub fn first_of_each(cards: [List<Remedy>], played: Game, draft: Game) -> List<R
 
   // Each move was only checked alone. Where either of two items will do, moving both leaves
   // neither.
-  if ways.audit(all_applied(firsts, draft)) is :winnable(_) { return firsts }
+  if ways.has_a_way(all_applied(firsts, draft)) { return firsts }
   choose(cards, draft, (remedy, remedied) => remedy.is_offered(played, remedied))
 }
 

@@ -46,6 +46,22 @@ pub fn audit(game: Game) -> Audit {
   }
 }
 
+// Whether the audit would find a way. A small search by risks can usually tell, and it's much
+// quicker, since it needs no way to show.
+pub fn has_a_way(game: Game) -> Bool {
+  claim if result { can_be_won(game) }
+
+  from = play.opening(game)
+  limits = search.any_distance(positions: 200)
+  verdict = search.search(game, Terms {}, reach.around(game, Terms {}, from), limits).verdict
+  proof what_it_settles(verdict, game, Terms {}, from, limits)
+  match verdict {
+    :winnable(_) => true
+    :unwinnable(_) => false
+    :unknown(_) => audit(game) is :winnable(_)
+  }
+}
+
 fn shortest_way(game: Game, from: Position) -> Way? {
   Way { route: try shortest.search(game, from), is_shortest: true }
 }

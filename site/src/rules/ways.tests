@@ -80,3 +80,19 @@ test "a route along the search's risks wins, and has no errand to spare" (seed: 
     }
   }
 }
+
+test "the quick answer is the audit's, in drawn games" (seed: Int) {
+  game = each(fixtures.random_game(seed), traps.random_trap(seed))
+  expect has_a_way(game) == (audit(game) is :winnable(_))
+}
+
+test "and where the small search runs out of room" {
+  var game = pilgrimage.with_cakes(10)
+  for edit door in game.doors { door.is_one_way = door.opened_by is not none }
+
+  start = reach.around(game, Terms {}, play.opening(game))
+  expect search.search(game, Terms {}, start, search.any_distance(positions: 200)).verdict
+    is :unknown(_)
+  expect has_a_way(game) and audit(game) is :winnable(_)
+  expect not has_a_way(fixtures.riskiest_game())
+}

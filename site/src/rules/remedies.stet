@@ -110,53 +110,104 @@ pub fn Remedy.apply(self, edit game: Game) {
 
 fn Remedy.applied_to(self, game: Game) -> Game {
   claim if self is not :move_item(_, _) { is_no_harder(result, game) }
+  claim is_made(self, result)
+  claim if is_made(self, game) { result == game }
+  claim every other: Remedy {
+    if is_made(other, game) and not @undoes(other) { is_made(other, result) }
+  }
 
   var remedied = copy game
   @apply(edit remedied)
   remedied
 }
 
-pub fn Remedy.is_in(self, game: Game) -> Bool { @applied_to(game) == game }
+pub fn Remedy.is_in(self, game: Game) -> Bool {
+  claim result == is_made(self, game)
+
+  @applied_to(game) == game
+}
 
 pub fn all_applied(remedies: [Remedy], game: Game) -> Game {
+  claim identical(result, one_by_one(remedies, game))
+
   var remedied = copy game
-  for remedy in remedies { remedy.apply(edit remedied) }
+  for at, remedy in remedies {
+    invariant identical(remedied, one_by_one(remedies[..at], game))
+
+    remedy.apply(edit remedied)
+  }
 
   remedied
 }
 
 // The remedies that one press makes. Each card lists those that it shows, as a button or as a tick.
 pub fn first_of_each(cards: [List<Remedy>], played: Game, draft: Game) -> List<Remedy> {
-  firsts = choose(cards, draft, (_, _) => true)
-  if not firsts.any(remedy => remedy is :move_item(_, _)) { return firsts }
+  claim is_a_fair_press(result, cards, draft)
+
+  // Together they never turn a draft that can be won into one that can't.
+  claim if can_be_won(draft) { can_be_won(one_by_one(result, draft)) }
 
   // Each move was only checked alone. Where either of two items will do, moving both leaves
   // neither.
-  if ways.has_a_way(all_applied(firsts, draft)) { return firsts }
-  choose(cards, draft, (remedy, remedied) => remedy.is_offered(played, remedied))
+  firsts = choose(cards, played, draft)
+  if not has_a_move(firsts) or ways.has_a_way(all_applied(firsts, draft)) { return firsts }
+  choose(cards, played, draft, checks_each: true)
 }
 
-// Goes down the cards. `is_allowed` is given the draft as the remedies before have left it.
+// Goes down the cards. With `checks_each`, a move has to be on offer still, after those before it.
 fn choose(
   cards: [List<Remedy>],
+  played: Game,
   draft: Game,
-  is_allowed: fn(Remedy, Game) -> Bool,
+  checks_each: Bool = false,
 ) -> List<Remedy> {
+  claim is_a_fair_press(result, cards, draft)
+  claim if can_be_won(draft) and (checks_each or not has_a_move(result)) {
+    can_be_won(one_by_one(result, draft))
+  }
+
   var chosen = List<Remedy>(), remedied = copy draft
   var ticked = cards.flat_map(card => card.filter(remedy => remedy.is_in(draft)))
-  for card in cards {
+  for at, card in cards {
+    invariant identical(remedied, one_by_one(chosen, draft))
+    invariant are_distinct(chosen) and chosen.size <= at
+    invariant every remedy in chosen { ticked.has(remedy) and is_wanted(remedy, cards, draft) }
+    invariant every remedy in ticked { is_made(remedy, remedied) }
+    invariant every one in cards {
+      every remedy in one {
+        if is_made(remedy, draft) { ticked.has(remedy) }
+      }
+    }
+
+    invariant every i in 0..at {
+      has_only_moves(cards[i]) or any remedy in cards[i] { ticked.has(remedy) }
+    }
+
+    invariant if can_be_won(draft) and (checks_each or not has_a_move(chosen)) {
+      can_be_won(remedied)
+    }
+
     if card.any(remedy => remedy.is_in(draft)) { continue }
-    first = card.first_where(
-      remedy => not ticked.any(other => remedy.undoes(other)) and is_allowed(remedy, remedied)
-    ) else continue
-    if first.is_in(remedied) { continue }
-    first.apply(edit remedied)
+    first = card.first_where(remedy => {
+      if remedy is not :move_item(_, _) { return true }
+      if ticked.any(other => remedy.undoes(other)) { return false }
+      not checks_each or remedy.is_offered(played, remedied)
+    }) else continue
+
+    if ticked.has(first) { continue }
+    proof if first is not :move_item(_, _) {
+      can_still_be_won(first.applied_to(remedied), remedied)
+    }
+
+    remedied = first.applied_to(remedied)
     chosen.push(first)
     ticked.push(first)
   }
 
   chosen
 }
+
+fn has_a_move(remedies: [Remedy]) -> Bool { remedies.any(remedy => remedy is :move_item(_, _)) }
 
 // An item can only lie in one room.
 fn Remedy.undoes(self, other: Remedy) -> Bool {

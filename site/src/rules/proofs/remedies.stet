@@ -1,5 +1,61 @@
-// Why only a move has to be searched: every other remedy leaves each winning route as it was.
+// What a tick and a press mean, and why only a move has to be searched: every other remedy leaves
+// each winning route as it was.
 part of remedies
+
+spec fn is_made(remedy: Remedy, game: Game) -> Bool {
+  match remedy {
+    :hint_at_item(id) => game.items.get(id) is some(item) and item.has_hint
+    :hint_at_puzzle(id) => game.puzzles.get(id) is some(puzzle) and puzzle.has_hint
+    :show_item(id) => game.items.get(id) is some(item) and item.visibility == :plain
+    :clarify(id) => game.puzzles.get(id) is some(puzzle) and puzzle.clue == :obvious
+    :move_item(id, room) => game.items.get(id) is some(item) and item.room == room
+    :keep_item(id, item) => game.puzzles.get(id) is some(puzzle) and not puzzle.uses_up.has(item)
+    :open_both_ways(from, to) => every door in game.doors {
+      not (door.joins(from, to) and door.is_one_way)
+    }
+  }
+}
+
+// The game as it would be after a click on each.
+spec fn one_by_one(remedies: [Remedy], game: Game) -> Game {
+  last = remedies.last() else return game
+  last.applied_to(one_by_one(remedies[..remedies.size - 1], game))
+}
+
+// Each remedy counts once, comes from a card that had no tick, and gets its tick. No card loses a
+// tick, and each ends with one, unless it offers nothing but a move.
+spec fn is_a_fair_press(made: [Remedy], cards: [List<Remedy>], draft: Game) -> Bool {
+  remedied = one_by_one(made, draft)
+  are_distinct(made)
+    and made.size <= cards.size
+    and (every remedy in made {
+      is_wanted(remedy, cards, draft) and is_made(remedy, remedied)
+    })
+    and (every card in cards {
+      every remedy in card {
+        if is_made(remedy, draft) { is_made(remedy, remedied) }
+      }
+    })
+    and every card in cards {
+      has_only_moves(card) or any remedy in card { is_made(remedy, remedied) }
+    }
+}
+
+spec fn are_distinct(remedies: [Remedy]) -> Bool {
+  every later in 0..remedies.size {
+    every earlier in 0..later { remedies[earlier] != remedies[later] }
+  }
+}
+
+spec fn is_wanted(remedy: Remedy, cards: [List<Remedy>], draft: Game) -> Bool {
+  any card in cards {
+    card.has(remedy) and every one in card { not is_made(one, draft) }
+  }
+}
+
+spec fn has_only_moves(card: [Remedy]) -> Bool {
+  every remedy in card { remedy is :move_item(_, _) }
+}
 
 // `easy` has all of `hard`'s ways through, its items in the same rooms, and puzzles that cost no
 // more.

@@ -15,7 +15,7 @@ It opens on a sample game, *The Last Light*, which has two dead ends and two bot
 
 - **Map** and **Players** show a group at play, beside the dead ends and the three worst bottlenecks that it has met. A button shows the other bottlenecks. Click a player to read their history, and rewind it to the step that lost the game. If that isn't known, it rewinds to the first sign of the loss, and marks no step.
 - On a group's map, a skull counts those who lost at a puzzle or a door, and an hourglass those who are stuck on something. The skulls add up to the players on the cards that name a puzzle or a door, and doors that cross at their signs share one. A busy room's "and N more" carries the sums for the things that it stands for. Point at it, or reach it by keyboard, to see each with its own counts.
-- **Remedies** beside each finding add a hint, move an item and so on. They change the draft while play goes on. A move is only offered if Design would say that the draft can be won once that move is made, whether or not it can be now. A remedy that has been made keeps its tick, unless what it names is renamed or deleted. **Send in a new group** to try the draft.
+- **Remedies** beside each finding add a hint, move an item and so on. They change the draft while play goes on. A move is only offered if Design would say that the draft can be won once that move is made, whether or not it can be now. A remedy that has been made keeps its tick, unless what it names is renamed or deleted, or you move its item again. **Send in a new group** to try the draft.
 - **Make N remedies**, above the dead ends, makes the first remedy on each card that's shown. It passes over a card that offers none, or that has a tick at the time of the press. A remedy that cards share is made once, and counts once. A press is one edit, and sends in no group.
   - Moves that are each on offer can be too much together. Unless Design would say that the draft can be won after them all, the cards are taken from the top, and one whose move is no longer on offer by then gets "Make it two-way" instead.
   - An item can only lie in one room. So a card also gets "Make it two-way" instead of a move that would take away another card's tick, whether you made that or the same press did. In either case, a card that doesn't offer "Make it two-way" is passed over.
@@ -58,7 +58,7 @@ These are proved for every game, of the code in site/src/rules. A proof says not
 2. **Nobody is written off who could still win.** If a position is called unwinnable, then no sequence of actions of any length wins from it. That covers the search's shortcut of doing all that's safe at once, its caches, the standing that's worked out for each player, and Design's verdict (reach.stet, search.stet, chart.stet, group.stet, ways.stet).
 3. **Nobody who has lost is passed off as merely stuck.** A player is only called stuck or on their way if some win takes no more risks than the look-ahead (group.stet). That a way which is shown wins is checked on every call: it's played through first, and there's a panic if it doesn't. It's proved that a way is only called the shortest if no win takes fewer moves (ways.stet). That the shortest is found whenever there's room, and that any other has nothing to spare, are only tested.
 4. **Hints name only actions that are possible at that moment.** A hint is either for something that the makers hinted, or a walk that the player can take straight back (hints.stet, history.stet).
-5. **No remedy on offer turns a draft that can be won into one that can't** (remedies.stet). For a move, that rests on the check of Design's way in rule 3.
+5. **No remedy on offer turns a draft that can be won into one that can't, and nor do those that one press makes together** (remedies.stet). For a move, that rests on a search that finds a win, or on the check of Design's way in rule 3. That the check on a move agrees with Design's verdict is only tested.
 6. **"Possible", "won" and "a risk" mean what "How a game works" says.** rulebook.stet states them again, and play.stet and risks.stet are proved to agree. It also proves that along any route only the goal wins, no item comes from nowhere or is dropped, a spent item solves nothing, and no errand is done twice.
 7. **A verdict is unknown only at a limit.** Either every win takes more risks than the look-ahead and some position lies beyond it, or risks within it lead to more positions than the search has room for. Those are the positions of a player who does all that's safe before and after each risk. That holds for Design, and for every player once their group's searches have caught up (search.stet, group.stet). That they do catch up, and that they're given the slider's number and 4,000, is only tested.
 8. **A safe action never loses the game, and a dead end is never blamed on one, or on something that only shortens the way** (reach.stet, fairness.stet, causes.stet, findings.stet). The step that a card names, or that a history marks as the loss, was a risk, and took each of its players from a position that could be won to one that can't. Whatever else it says is true of each of them:
@@ -74,6 +74,7 @@ These are proved for every game, of the code in site/src/rules. A proof says not
 12. **The items that get a note about not coming back are just those with two or more sources that some puzzle uses up** (supply.stet). Where the note is shown, and that no other item is ever given in vain, are only tested.
 13. **Two groups' winners are compared just when both have finished, and on the same version it's always called luck** (luck.stet). The counts are of the players who won. "More won" is only said if the share rose, and "Fewer won" if it fell. Where luck ends is only tested, for every pair of results in groups of 20, 40 and 100, and so is which two groups the page compares.
 14. **A bottleneck is never something that only shortens the way** (fairness.stet, holdups.stet, findings.stet). What a player is said to be stuck on is at hand where they stand, and makes the difference there. Every card's errand was so for one of its group's players, at some step. As with a dead end, where a shortcut and the long way each take an errand, either counts as making the difference. That it's the nearest needed errand whenever there is one, and that one is named whenever the searches have room, are only tested.
+15. **Each remedy that a press makes counts once, and gets its tick** (remedies.stet). It comes from a card that had no tick, and there are no more of them than cards. No card that's shown loses a tick, and each ends with one, unless it offers nothing or just a move. This and rule 5 are proved of choosing for a list of cards, which the page does for the dead ends and then for the bottlenecks. That it passes the cards that are shown, that each gets its first remedy wherever it can, that the button shows their number, and that one Undo takes them all back, are only tested.
 
 These are only tested:
 

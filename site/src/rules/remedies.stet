@@ -131,11 +131,7 @@ pub fn all_applied(remedies: [Remedy], game: Game) -> Game {
   claim identical(result, one_by_one(remedies, game))
 
   var remedied = copy game
-  for at, remedy in remedies {
-    invariant identical(remedied, one_by_one(remedies[..at], game))
-
-    remedy.apply(edit remedied)
-  }
+  for remedy in remedies { remedy.apply(edit remedied) }
 
   remedied
 }

@@ -52,29 +52,40 @@ If the page opens on a saved draft that can't be read, the sample stands in, and
 
 ## The rules that it keeps
 
-These are proved for every game, of the code in site/src/rules. A proof says nothing about a call that panics or never ends, or about what a view draws.
+These are proved for every game, except where a rule says that a part is only tested. The files are in site/src/rules, but for app.stet. Three limits apply throughout:
+
+- No proof covers what the page draws or how it words it, or a call that panics or never ends.
+- That a way to a win really wins is checked on every call: it's played through first, and there's a panic if it doesn't. The ways that are shown rest on that check, and so in part do Design's "It can be won", the offer of a move, and the blame at a one-way door.
+- What app.stet proves rests on Stet's experimental model of a page.
+
+In rules 8 and 14, something *makes the difference* if a player who left some other errands undone could win with it, and not without it. So where a shortcut and the long way each take an errand, either can be named.
 
 1. **Every player's history is a legal sequence of actions under the version that they started.** Each action was possible where it was done, each position follows from the one before, and nothing changes a player's or a group's version (history.stet, group.stet).
-2. **Nobody is written off who could still win.** If a position is called unwinnable, then no sequence of actions of any length wins from it. That covers the search's shortcut of doing all that's safe at once, its caches, the standing that's worked out for each player, and Design's verdict (reach.stet, search.stet, chart.stet, group.stet, ways.stet).
-3. **Nobody who has lost is passed off as merely stuck.** A player is only called stuck or on their way if some win takes no more risks than the look-ahead (group.stet). That a way which is shown wins is checked on every call: it's played through first, and there's a panic if it doesn't. It's proved that a way is only called the shortest if no win takes fewer moves (ways.stet). That the shortest is found whenever there's room, and that any other has nothing to spare, are only tested.
+2. **Nobody is written off who could still win.** If a player "can no longer win", or Design says that the draft can't be won, then no sequence of actions wins, however long (reach.stet, search.stet, chart.stet, group.stet, ways.stet).
+3. **Nobody who has lost is passed off as merely stuck.** A player is only called stuck or on their way if some win takes no more risks than the look-ahead (group.stet). A way is only called the shortest if no win takes fewer moves (ways.stet). Only tested: that the shortest is found whenever there's room, and that any other way has nothing to spare.
 4. **Hints name only actions that are possible at that moment.** A hint is either for something that the makers hinted, or a walk that the player can take straight back (hints.stet, history.stet).
-5. **No remedy on offer turns a draft that can be won into one that can't, and nor do those that one press makes together** (remedies.stet). For a move, that rests on a search that finds a win, or on the check of Design's way in rule 3. That the check on a move agrees with Design's verdict is only tested.
-6. **"Possible", "won" and "a risk" mean what "How a game works" says.** rulebook.stet states them again, and play.stet and risks.stet are proved to agree. It also proves that along any route only the goal wins, no item comes from nowhere or is dropped, a spent item solves nothing, and no errand is done twice.
-7. **A verdict is unknown only at a limit.** Either every win takes more risks than the look-ahead and some position lies beyond it, or risks within it lead to more positions than the search has room for. Those are the positions of a player who does all that's safe before and after each risk. That holds for Design, and for every player once their group's searches have caught up (search.stet, group.stet). That they do catch up, and that they're given the slider's number and 4,000, is only tested.
-8. **A safe action never loses the game, and a dead end is never blamed on one, or on something that only shortens the way** (reach.stet, fairness.stet, causes.stet, findings.stet). The step that a card names, or that a history marks as the loss, was a risk, and took each of its players from a position that could be won to one that can't. Whatever else it says is true of each of them:
-   - An errand that they had yet to do makes the difference. With some set of other errands left undone, they could have gone through the door and won with it, and not without it.
-   - An item that was used up makes the difference in the same way, and so does the puzzle that's said to need it.
-   - If it says that nothing they could still have done would have won beyond a door, then no route from where they stood goes through that door and wins. If it says that no win lies beyond it, that's so from every position in that room.
-   - If it says "Cause not found", the limit that it gives really stopped the search just before.
+5. **A draft that can be won still can after any remedy on offer, or a press of "Make N remedies"** (remedies.stet). That doesn't mean that a remedy helps: fewer players may win after it, and only a new group can tell. Only tested: that each remedy is offered when it should be, and changes nothing but what it names.
+6. **"Possible", "won" and "a risk" mean what "How a game works" says** (rulebook.stet). Only the goal wins, no item comes from nowhere or is dropped, a used-up item solves nothing, and no errand is done twice.
+7. **A verdict is only unknown when the search has met a limit** (search.stet, group.stet). Either no win lies within the look-ahead and there's more beyond it, or risks lead to more positions than the search has room for. That holds for Design, and for every player once their group's searches have caught up. Only tested: that they do catch up, and that their limits are the slider's number and 4,000.
+8. **A safe action never loses the game, and a dead end is only blamed on something that makes the difference** (reach.stet, fairness.stet, causes.stet, findings.stet). The step that a card names, or that a history marks as the loss, was a risk. It took each of its players from a position that could be won to one that can't. The rest of the card is true of each of them too:
+   - An errand that they "had yet to" do makes the difference to winning through that door.
+   - An item that was used up makes the difference, and so does the puzzle that's said to need it.
+   - If "nothing that they could still have done would have won beyond" a door, then no route from where they stood goes through it and wins.
+   - If "no win lies beyond" a door, then nobody can win through it, whatever they have.
 
-   The errands that are suspected come from a way through the door, which is checked on every call as in rule 3. Where a shortcut and the long way each take an errand, either counts as making the difference. That a card prefers something that no win can do without, and that it names a cause whenever the searches can tell, are only tested.
-9. **A new group gets the draft, and no edit, remedy or undo changes a group that has been sent in.** On every screen, a group is only added with the draft as it is then, and only dismissed after a confirmation (app.stet). A group plays its plan's game, its histories are only ever added to, and it's left just as it was when others come and go. Dismissing one takes no other (plans.stet, runs.stet). The rules in app.stet rest on Stet's experimental model of a page. That state/ saves each plan as it was given, dismisses the one that was asked about, and holds on to each group, is only tested.
-10. **The figures add up** (findings.stet, progress.stet). A dead end lists just the players who lost for its cause, and once the searches have caught up, everyone who was ever found lost is on one. A bottleneck's lost turns are the sum of its players' own, and the worst comes first. Under Compare, every puzzle of every group has a row, a count is of the players who solved the puzzle with that name, a percentage is the nearest whole one, and the typical win is the middle one. Which turns a player lost, and to what, is only tested.
-11. **A draft that couldn't be read is only discarded after a confirmation** (app.stet). Apart from a discard, only saving the draft, the groups or the look-ahead writes to storage. That a save keeps a copy of such a text before writing over it, and that a discard erases just the text that was asked about, are only tested.
-12. **The items that get a note about not coming back are just those with two or more sources that some puzzle uses up** (supply.stet). Where the note is shown, and that no other item is ever given in vain, are only tested.
-13. **Two groups' winners are compared just when both have finished, and on the same version it's always called luck** (luck.stet). The counts are of the players who won. "More won" is only said if the share rose, and "Fewer won" if it fell. Where luck ends is only tested, for every pair of results in groups of 20, 40 and 100, and so is which two groups the page compares.
-14. **A bottleneck is never something that only shortens the way** (fairness.stet, holdups.stet, findings.stet). What a player is said to be stuck on is at hand where they stand, and makes the difference there. Every card's errand was so for one of its group's players, at some step. As with a dead end, where a shortcut and the long way each take an errand, either counts as making the difference. That it's the nearest needed errand whenever there is one, and that one is named whenever the searches have room, are only tested.
-15. **Each remedy that a press makes counts once, and gets its tick** (remedies.stet). It comes from a card that had no tick, and there are no more of them than cards. No card that's shown loses a tick, and each ends with one, unless it offers nothing or just a move. This and rule 5 are proved of choosing for a list of cards, which the page does for the dead ends and then for the bottlenecks. That it passes the cards that are shown, that each gets its first remedy wherever it can, that the button shows their number, and that one Undo takes them all back, are only tested.
+   Only tested: that a card prefers something that no win can do without, and that it names a cause whenever the searches can tell. For "Cause not found", working out which limit stopped the search is proved, and passing that to the card is only tested.
+9. **A new group gets the draft, and no edit, remedy or undo changes a group that has been sent in** (app.stet, plans.stet, runs.stet). A group keeps its game, its histories are only ever added to, and it's left as it was when other groups come and go. It's only dismissed after a confirmation, and takes no other with it. Only tested: that each group is saved as it was sent and stays on the page, and that the one dismissed is the one that you were asked about.
+10. **The cards' totals and Compare's figures add up** (findings.stet, progress.stet).
+    - A dead end lists just the players who lost for its cause. Once the searches have caught up, everyone who was ever found lost is on one.
+    - A bottleneck's lost turns are the sum of those that each player lost to it, and the worst comes first.
+    - Under Compare, every puzzle of every group has a row, which counts the players who solved the puzzle with that name. A percentage is the nearest whole one, and the typical win is the middle one.
+
+    Only tested: which turns a player lost and to what, how many are "stuck on it", and the counts of each standing.
+11. **A draft that couldn't be read is only discarded after a confirmation** (app.stet). Nothing else writes to storage, but for saving the draft, the groups or the look-ahead. Only tested: that a save copies such a text before writing over it, and that a discard erases just the text that you were asked about.
+12. **An item gets the note about not coming back just when it has two or more sources, and some puzzle uses it up** (supply.stet). Only tested: where the note is shown, and that no puzzle ever gives any other item after it has been used up.
+13. **Two groups' winners are compared just when both have finished, and on the same version any difference is called luck** (luck.stet). The counts are of the players who won. "More won" is only said if the share rose, and "Fewer won" if it fell. Only tested: which two groups are compared, and how large a difference could be luck (for every pair of results in groups of 20, 40 and 100).
+14. **A bottleneck is always something that makes the difference** (fairness.stet, holdups.stet, findings.stet). What a player is said to be stuck on is at hand where they stand, and makes the difference there. Each card's errand was like that for some player in its group, at some step. Only tested: that it's the nearest needed errand whenever there is one, and that one is named whenever the searches have room.
+15. **A press of "Make N remedies" makes each remedy that it counts, and counts none twice** (remedies.stet). Each comes from a card none of whose remedies was in the draft, and there are no more of them than cards. Afterward every card has a remedy in the draft, unless it offers nothing or just a move, and none that it had there has been undone. This and rule 5 are proved for one list of cards, and a press takes two in turn: the dead ends, and then the bottlenecks. Only tested: that it goes by the cards that are shown, that each gets its first remedy wherever it can, the ticks, the number on the button, and that one Undo takes it all back.
 
 These are only tested:
 

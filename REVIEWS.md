@@ -23,3 +23,37 @@ README.md allows each of these, or doesn't rule it out.
 6. **The list of changes can tell of a rename that never happened.** Delete "Feed the cat" and add a puzzle. The list has five changes, starting with "“Feed the cat” is now “New puzzle”", and none says that a puzzle was removed.
 7. **A second move of one item, clicked by hand, undoes the first.** With one-way doors from the start to East and to West, and a key to leave behind, "Move the key across" on one card takes the other card's tick, with no message.
 8. **Saved groups that are cut short all go, with no message.** You've already accepted this.
+
+## 2027-01-09, at ef75364
+
+**One small bug, under Design.** I found no wrong verdict, card or figure.
+
+### The bug
+
+**Choosing one room by keyboard in "Add a door to…" can add doors to others too.**
+
+- **Input:** on the sample, open the Lamp Room under Design. Tab to "Add a door to…" and type `cottage`, without opening the list.
+- **Right answer:** one new door, to the Cottage, which is the only room that was named. Design then says 23 moves at best. That's what happens if you open the list first, type the same and press Enter.
+- **What it did:** it added and saved two doors, to the Chapel and to the Cottage, and Design said 10 moves at best. The Chapel's door skips the boat, the seal and the tower's lock. Both doors show in the room's list, but one Undo takes back the Cottage's and leaves the Chapel's. Likewise, three presses of the down arrow added doors to the Market, the Tavern and the Graveyard.
+
+### What I tried
+
+All of it was on the released page, in Chromium on Linux, and away from what the review above covered.
+
+- **Design's editors:** 1,074 random steps, with drags, deletions, names, doors, needs, Undo and Redo. After each, the saved draft and the open editor's fields matched a model of my own.
+- **336 drawn games** of 5 to 18 rooms, with the look-ahead changed during the run, against a model that tries everything. From all 6,720 histories I recounted the bottlenecks' turns, "stuck on it" and Compare's table, and checked the step that each loss is blamed on. I rewound each story twice, and played through 6,634 ways to a win, checking their lengths and marked risks.
+- **Players:** search, filters and sorting.
+- **Saving:** two tabs, with an edit in one while a name is typed in the other, coming back by the Back button, blocked storage, and a killed browser. That lost the 20 seconds of edits before it, as README.md warns, and the older draft opened.
+- **Files and screens:** a byte order mark, the same file twice, titles that can't be file names, and a phone's width with a swipe over Design's map.
+- **Size:** 30 saved groups of 100, and 15 versions of the Pilgrimage with one-way doors, trades or up to 40 spare items. The slowest took 77 s at 20×, and the longest stop was 1 s.
+
+### For the owner to decide
+
+The eight above are still open. README.md allows each of these too, or doesn't rule it out.
+
+1. **Compare can credit a change that has no effect on play.** On a fresh page, send in two groups of 100. Move the Lamp Room east, send in another 100, and dismiss group 3. Group 4 says "30% won, against 17% of group 2. More won, and this is unlikely to be luck", and its only change is "Rearranged the map". Should a game that plays the same count as the same version?
+2. **A group that replaces a dismissed one has the same luck.** On a fresh page, send in a group, dismiss it and send in another. All three times that I did so, 15% won, 40% were stuck and 45% lost, with a typical win of 128 turns. Compare says "Each group has its own luck", so that looks like three results that agree.
+3. **Design can call a game unknown that players have just won.** Take the Pilgrimage, and make the doors between its squares one-way. Leave nine gifts in act 1, and 20 hidden spare items about. In act 4, each gift is used up either by an obvious puzzle that the goal comes after, or by an obscure sale. 10 of 40 win, yet Design says "Whether it can be won is unknown". Nobody ends up as stuck, and 12 are unknown. With seven gifts, all is told. So choices like these fill the search sooner than README.md's 12 cakes suggest.
+4. **Deleting a room moves what's in it to the start, with no message.** Delete the Jetty, and "Bribe the boatman" and "Rig the rowboat" are now solved in the Market. Only the map and the list of changes show it, and README.md doesn't give the rule.
+5. **A misspelt field in a file is ignored.** Change `uses_up` to `usesUp` in the sample's download. It opens with no warning, and no puzzle uses anything up. This only matters if you edit files by hand.
+6. **Putting a door back as it was can count as a change.** In the Jetty, set the way to the Market to "Only out", and then to "Both ways". The list of changes says "Rearranged the map", though no room has moved, and the next group plays version 2.

@@ -1,0 +1,41 @@
+import test_tabs { BrowserTab, css }
+import ../pages { audit, open_design }
+
+with test_tabs
+
+fn lamp_room_editor() -> BrowserTab {
+  tab = open_design()
+  tab.press_in("Edit Lamp Room", "enter")
+  tab
+}
+
+fn doors(tab: BrowserTab) -> List<Text> { tab.texts(css(".door b")) }
+
+fn tab_to_add_a_door(tab: BrowserTab) {
+  tab.press_in("What opens the door to Tower", "tab")
+  expect tab.is_focused("Add a door")
+}
+
+test "a room that's typed and confirmed gets the only new door, in one edit" {
+  tab = lamp_room_editor()
+  tab_to_add_a_door(tab)
+  for letter in "cottage".chars { tab.press("{letter}") }
+  tab.press("enter")
+  expect doors(tab) == ["Tower", "Cottage"]
+  expect audit(tab) == "It can be won, in 23 moves at best."
+  tab.click("1 change for the next group")
+  expect tab.texts(css(".pending li")) == ["Added the door Lamp Room – Cottage"]
+
+  tab.press("escape")
+  tab.click("Undo")
+  expect audit(tab) == "It can be won, in 27 moves at best."
+  expect tab.is_visible("No changes since the last group")
+}
+
+test "arrowing past rooms and leaving adds nothing" {
+  tab = lamp_room_editor()
+  tab_to_add_a_door(tab)
+  for _ in 0..3 { tab.press("down") }
+  tab.press("tab")
+  expect doors(tab) == ["Tower"] and tab.is_visible("No changes since the last group")
+}

@@ -1,5 +1,5 @@
 // Steps and questions that the page's tests share.
-import json
+import json { Json }
 import test_tabs { BrowserTab, css, open_blank_tab, open_tab, role, wait }
 import ./rules/game { Game }
 import ./rules/group { Group }
@@ -44,6 +44,12 @@ pub fn play_through(game: Game) -> BrowserTab {
   tab.click("Map")
   play_to_the_end(tab)
   tab
+}
+
+pub data Saved is Json { game: Game }
+
+pub fn saved_draft(tab: BrowserTab) -> Game {
+  json.decode<Saved>(tab.stored(:local, "draft") else panic("the draft is saved")).game
 }
 
 // How the page saves these plans.

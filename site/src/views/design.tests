@@ -1,9 +1,12 @@
+import random
 import test_tabs { BrowserTab, css }
-import ../pages { audit, open_design, open_saved }
+import ../pages { audit, open_design, open_saved, saved_draft }
 import ../rules/fixtures
+import ../rules/flags { Id }
 import ../rules/game { Game }
 import ../rules/pilgrimage
 import ../rules/plans
+import ../rules/sample
 import ../rules/traps
 
 with test_tabs
@@ -95,6 +98,36 @@ test "the next group starts in the room that was chosen" {
   tab.type("Players start in", "Chapel")
   tab.click("Send in a new group")
   expect tab.count(css(`.walker[aria-label$="Chapel: On their way"]`)) == 40
+}
+
+// What the makers add to a game one at a time, as against a field that holds one value.
+fn additions(game: Game) -> List<List<Id>> {
+  game.doors.map(door => [door.from, door.to].sorted())
+    + [game.rooms.keys(), game.items.keys(), game.puzzles.keys()]
+    + game.puzzles.values().flat_map(one => [one.needs, one.uses_up, one.after, one.gives].list())
+}
+
+const passing_keys: List<Text> = ["down", "up", "home", "end", "pagedown", "b", "c", "o", "r", "t"]
+
+test "in no field of any editor does typing or arrowing past a choice add anything" {
+  set_time_limit(120s)
+  var rng = random.new(each(0..2)), fields = 0
+  tab = open_design()
+  tab.type("Title", "Saved")
+  opener = each("Title", "Edit Lamp Room", "Edit the herring", "Edit “Lure the seal”")
+  tab.press_in(opener, "enter")
+  tab.focus(css("#name-field"))
+  while tab.count(css(".editor :focus")) > 0 {
+    if tab.count(css(":is(select, input):focus")) > 0 {
+      fields += 1
+      for _ in 0..4 { tab.press(passing_keys[rng.below(passing_keys.size)]) }
+    }
+
+    tab.press("tab")
+    expect additions(saved_draft(tab)) == additions(sample.last_light())
+  }
+
+  expect fields == tab.count(css(".editor :is(select, input)"))
 }
 
 fn design_of(game: Game) -> BrowserTab {

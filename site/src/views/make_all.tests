@@ -1,7 +1,7 @@
 // The button that makes every card's first remedy.
-import json { Json }
+import json
 import test_tabs { BrowserTab, css, open_tab, wait }
-import ../pages { audit, open_saved, play_through, play_to_the_end, tally }
+import ../pages { Saved, audit, open_saved, play_through, play_to_the_end, saved_draft, tally }
 import ../rules/edits
 import ../rules/game { Game }
 import ../rules/plans
@@ -9,12 +9,6 @@ import ../rules/sample
 import ../rules/traps
 
 with test_tabs
-
-data Saved is Json { game: Game }
-
-fn saved_draft(tab: BrowserTab) -> Game {
-  json.decode<Saved>(tab.stored(:local, "draft") else panic("the draft is saved")).game
-}
 
 // It's empty if there's no button.
 fn label(tab: BrowserTab) -> Text { tab.texts(css(".make-all")).join("") }

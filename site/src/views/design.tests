@@ -1,6 +1,6 @@
 import random
 import test_tabs { BrowserTab, css }
-import ../pages { audit, open_design, open_saved, saved_draft }
+import ../pages { audit, open_design, open_saved, pick, saved_draft }
 import ../rules/fixtures
 import ../rules/flags { Id }
 import ../rules/game { Game }
@@ -21,7 +21,7 @@ test "the audit follows the doors" {
 
   // This is the way of 27 moves, less one step through the tower at the end.
   tab.press_in("Edit Cliff Path", "enter")
-  tab.type("Add a door", "Lamp Room")
+  pick(tab, "Add a door", "Lamp Room")
   expect audit(tab) == "It can be won, in 26 moves at best." and tab.value("Add a door") == ""
   tab.click("Remove the door to Lamp Room")
   expect audit(tab).starts_with("It can’t be won")

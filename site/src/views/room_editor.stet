@@ -1,11 +1,13 @@
 // The editor for a room and its doors.
 import icons { Icon }
+import unicode
+import widgets/combobox
 import ../rules/edits
 import ../rules/flags { Id }
 import ../rules/game { Cell, Column, Door, Game, Row, Scenery }
 import ../state/workshop
 import ./contents { Contents }
-import ./controls { EditorHeader, NameField, Picker, puzzle_choices, room_choices }
+import ./controls { Choice, EditorHeader, NameField, Picker, puzzle_choices, room_choices }
 import ./map { scenery_icon }
 
 table Way | label: Str {
@@ -85,20 +87,39 @@ view Doors(game: Game, id: Id) {
         <DoorEditor game={game} index={index} door={door} here={id}/>
       }
     }
-    if not @unjoined.is_empty() {
-      <Picker
-        aria-label="Add a door"
-        choices={@unjoined}
-        chosen={none}
-        nothing="Add a door to…"
-        on.pick={
-          if value is some(to) {
-            workshop.revise(draft => draft.doors.push(Door { from: id, to }))
-          }
-        }
-      />
-    }
+    if not @unjoined.is_empty() { <AddDoor from={id} rooms={@unjoined}/> }
   </section>
+}
+
+// A <select> won't do here, since it picks each room that the keys pass on their way.
+view AddDoor(from: Id, rooms: [Choice]) {
+  var query = ""
+  live typed = unicode.name_key(@query)
+
+  // Enter takes the first, so the room with just that name leads, and then those that start so.
+  live matching = rooms
+    .filter(room => unicode.name_key(room.name).contains(@typed))
+    .sorted_by(room => {
+      name = unicode.name_key(room.name)
+      (name != @typed, not name.starts_with(@typed))
+    })
+
+  <combobox.Combobox
+    aria-label="Add a door"
+    placeholder="Add a door to…"
+    mode={:auto_highlight}
+    text={@query}
+    options={@matching}
+    no_options="There’s no room by that name to add a door to."
+    on.input={@query = value}
+    on.blur={@query = ""}
+    on.pick={
+      @query = ""
+      workshop.revise(draft => draft.doors.push(Door { from, to: value.id }))
+    }
+  >
+    view row(room) { {room.name} }
+  </combobox.Combobox>
 }
 
 view DoorEditor(game: Game, index: Size, door: Door, here: Id) {

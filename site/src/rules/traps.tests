@@ -186,6 +186,22 @@ pub fn fork() -> Game {
   )
 }
 
+// The key can be left behind on the way to either bank, and the shrine joins the two.
+pub fn river_fork() -> Game {
+  (camp, left, right, shrine) = (0, 1, 2, 3)
+  game_of(
+    ["Camp", "Left bank", "Right bank", "Shrine"],
+    [
+      Door { from: camp, to: left, is_one_way: true },
+      Door { from: camp, to: right, is_one_way: true },
+      Door { from: left, to: shrine },
+      Door { from: right, to: shrine },
+    ],
+    [Item { name: "key", room: camp, visibility: :tucked_away }],
+    [Puzzle { name: "Open the shrine", room: shrine, needs: [0] }],
+  )
+}
+
 // The kitchen has more things than the map can list, and the bread is the swan's.
 pub fn kitchen() -> Game {
   (indoors, garden) = (0, 1)

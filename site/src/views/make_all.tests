@@ -265,3 +265,42 @@ test "where two moves don't go together, the second card's door is made two-way"
   tab.click("Design")
   expect audit(tab).starts_with("It can be won")
 }
+
+fn put_the_matches_in(tab: BrowserTab, room: Str) {
+  tab.click("Design")
+  tab.click("Edit the matches")
+  tab.type("Lies in", room)
+  tab.click("Map")
+}
+
+test "a dead end whose missing item has been moved is passed over, cured or not" {
+  set_time_limit(120s)
+  tab = finished_sample()
+  (name, room) = each(("Cottage", sample.cottage), ("Graveyard", sample.graveyard))
+  put_the_matches_in(tab, name)
+  mine = saved_draft(tab)
+  expect label(tab) == "Make 4 remedies"
+
+  tab.click("Make 4 remedies")
+  var expected = with_five_remedies()
+  expected.items[sample.matches].room = room
+  expect saved_draft(tab) == expected and label(tab) == ""
+  expect tab.is_enabled("Move the matches across") and tab.is_enabled("Make it two-way")
+  tab.click("Undo")
+  expect saved_draft(tab) == mine
+
+  put_the_matches_in(tab, "Chapel")
+  expect label(tab) == "Make 5 remedies"
+}
+
+test "where that move is another card's tick, the door is made two-way" {
+  set_time_limit(120s)
+  tab = play_through(traps.river_fork())
+  left = tab.texts(css(".dead-ends h3")).find("Camp → Left bank") else panic("it has a card")
+  tab.click(css(".dead-ends article:nth-of-type({left + 1}) button", text: "Move the key across"))
+  tab.click("Make 1 remedy")
+  var expected = traps.river_fork()
+  expected.items[0].room = 1
+  expected.doors[1].is_one_way = false
+  expect saved_draft(tab) == expected
+}

@@ -143,6 +143,9 @@ pub fn first_of_each(cards: [List<Remedy>], played: Game, draft: Game) -> List<R
   // Together they never turn a draft that can be won into one that can't.
   claim if can_be_won(draft) { can_be_won(one_by_one(result, draft)) }
 
+  // Nor do they override a move that the makers have made.
+  claim keeps_their_moves(one_by_one(result, draft), played, draft)
+
   // Each move was only checked alone. Where either of two items will do, moving both leaves
   // neither.
   firsts = choose(cards, played, draft)

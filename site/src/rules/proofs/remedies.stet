@@ -41,6 +41,15 @@ spec fn is_a_fair_press(made: [Remedy], cards: [List<Remedy>], draft: Game) -> B
     }
 }
 
+// Each item that the draft has elsewhere than it was played is still where the draft has it.
+spec fn keeps_their_moves(remedied: Game, played: Game, draft: Game) -> Bool {
+  every id, item in draft.items {
+    if played.items.get(id) is some(was) and was.room != item.room {
+      remedied.items.get(id) is some(now) and now.room == item.room
+    }
+  }
+}
+
 spec fn are_distinct(remedies: [Remedy]) -> Bool {
   every later in 0..remedies.size {
     every earlier in 0..later { remedies[earlier] != remedies[later] }

@@ -17,6 +17,7 @@ It opens on a sample game, *The Last Light*, which has two dead ends and two bot
 - On a group's map, a skull counts those who lost at a puzzle or a door, and an hourglass those who are stuck on something. The skulls add up to the players on the cards that name a puzzle or a door, and doors that cross at their signs share one. A busy room's "and N more" carries the sums for the things that it stands for. Point at it, or reach it by keyboard, to see each with its own counts.
 - **Remedies** beside each finding add a hint, move an item and so on. They change the draft while play goes on. A move is only offered if Design would say that the draft can be won once that move is made, whether or not it can be now. A remedy that has been made keeps its tick, unless what it names is renamed or deleted, or you move its item again. **Send in a new group** to try the draft.
 - **Make N remedies**, above the dead ends, makes the first remedy on each card that's shown. It passes over a card that offers none, or that has a tick at the time of the press. A remedy that cards share is made once, and counts once. A press is one edit, and sends in no group.
+  - It also passes over a one-way door's card if you've moved the item that its players left behind since that group's version, whether or not that cured it. If your move is another card's tick, the card gets "Make it two-way" instead. The cards' own buttons stay as they are. An item has been moved if the list of changes would say so, and so a new name doesn't hide a move. A card for an item that was used up is never passed over for this.
   - Moves that are each on offer can be too much together. Unless Design would say that the draft can be won after them all, the cards are taken from the top, and one whose move is no longer on offer by then gets "Make it two-way" instead.
   - An item can only lie in one room. So a card also gets "Make it two-way" instead of a move that would take away another card's tick, whether you made that or the same press did. In either case, a card that doesn't offer "Make it two-way" is passed over.
 - **Compare** shows how far each group got, and what was changed for it. Once a group and the one listed before it have both finished, its summary says whether the difference in their shares of winners could be luck.
@@ -86,7 +87,7 @@ In rules 8 and 14, something *makes the difference* if a player who left some ot
 12. **An item gets the note about not coming back just when it has two or more sources, and some puzzle uses it up** (supply.stet). Only tested: where the note is shown, and that no puzzle ever gives any other item after it has been used up.
 13. **Two groups' winners are compared just when both have finished, and on the same version any difference is called luck** (luck.stet). The counts are of the players who won. "More won" is only said if the share rose, and "Fewer won" if it fell. Only tested: which two groups are compared, and how large a difference could be luck (for every pair of results in groups of 20, 40 and 100).
 14. **A bottleneck is always something that makes the difference** (fairness.stet, holdups.stet, findings.stet). What a player is said to be stuck on is at hand where they stand, and makes the difference there. Each card's errand was like that for some player in its group, at some step. Only tested: that it's the nearest needed errand whenever there is one, and that one is named whenever the searches have room.
-15. **A press of "Make N remedies" makes each remedy that it counts, and counts none twice** (remedies.stet). Each comes from a card none of whose remedies was in the draft, and there are no more of them than cards. Afterward every card has a remedy in the draft, unless it offers nothing or just a move, and none that it had there has been undone. This and rule 5 are proved for one list of cards, and a press takes two in turn: the dead ends, and then the bottlenecks. Only tested: that it goes by the cards that are shown, that each gets its first remedy wherever it can, the ticks, the number on the button, and that one Undo takes it all back.
+15. **A press of "Make N remedies" makes each remedy that it counts, counts none twice, and never moves an item that you've moved since that group's version** (remedies.stet). Each comes from a card none of whose remedies was in the draft, and that isn't passed over for your move. There are no more of them than cards. Afterward every card has a remedy in the draft, unless it's passed over for your move or offers nothing or just a move, and none that it had there has been undone. This and rule 5 are proved for one list of cards, and a press takes two in turn: the dead ends, and then the bottlenecks. Only tested: that it goes by the cards that are shown, which of them are passed over for your move, that each gets its first remedy wherever it can, the ticks, the number on the button, and that one Undo takes it all back.
 
 These are only tested:
 

@@ -112,6 +112,10 @@ fn Remedy.applied_to(self, game: Game) -> Game {
   claim if self is not :move_item(_, _) { is_no_harder(result, game) }
   claim is_made(self, result)
   claim if is_made(self, game) { result == game }
+  claim every id, item in game.items {
+    item_moved_by(self) == id or (result.items.get(id) is some(same) and same.room == item.room)
+  }
+
   claim every other: Remedy {
     if is_made(other, game) and not @undoes(other) { is_made(other, result) }
   }
@@ -136,9 +140,17 @@ pub fn all_applied(remedies: [Remedy], game: Game) -> Game {
   remedied
 }
 
-// The remedies that one press makes. Each card lists those that it shows, as a button or as a tick.
-pub fn first_of_each(cards: [List<Remedy>], played: Game, draft: Game) -> List<Remedy> {
-  claim is_a_fair_press(result, cards, draft)
+// `shown` are a finding's buttons and ticks. `missing` is the item that its players left behind,
+// whether or not its move is on offer.
+pub data Card { shown: List<Remedy>, missing: Id? }
+
+pub fn card_of(remedies: [Remedy], is_shown: fn(Remedy) -> Bool) -> Card {
+  Card { shown: remedies.filter(is_shown), missing: remedies.filter_map(item_moved_by).first() }
+}
+
+// The remedies that one press makes.
+pub fn first_of_each(cards: [Card], played: Game, draft: Game) -> List<Remedy> {
+  claim is_a_fair_press(result, cards, played, draft)
 
   // Together they never turn a draft that can be won into one that can't.
   claim if can_be_won(draft) { can_be_won(one_by_one(result, draft)) }
@@ -154,42 +166,48 @@ pub fn first_of_each(cards: [List<Remedy>], played: Game, draft: Game) -> List<R
 }
 
 // Goes down the cards. With `checks_each`, a move has to be on offer still, after those before it.
-fn choose(
-  cards: [List<Remedy>],
-  played: Game,
-  draft: Game,
-  checks_each: Bool = false,
-) -> List<Remedy> {
-  claim is_a_fair_press(result, cards, draft)
+fn choose(cards: [Card], played: Game, draft: Game, checks_each: Bool = false) -> List<Remedy> {
+  claim is_a_fair_press(result, cards, played, draft)
+  claim keeps_their_moves(one_by_one(result, draft), played, draft)
   claim if can_be_won(draft) and (checks_each or not has_a_move(result)) {
     can_be_won(one_by_one(result, draft))
   }
 
   var chosen = List<Remedy>(), remedied = copy draft
-  var ticked = cards.flat_map(card => card.filter(remedy => remedy.is_in(draft)))
+  var ticked = cards.flat_map(card => card.shown.filter(remedy => remedy.is_in(draft)))
   for at, card in cards {
     invariant identical(remedied, one_by_one(chosen, draft))
     invariant are_distinct(chosen) and chosen.size <= at
-    invariant every remedy in chosen { ticked.has(remedy) and is_wanted(remedy, cards, draft) }
+    invariant every remedy in chosen {
+      ticked.has(remedy) and is_wanted(remedy, cards, played, draft)
+    }
+
     invariant every remedy in ticked { is_made(remedy, remedied) }
     invariant every one in cards {
-      every remedy in one {
+      every remedy in one.shown {
         if is_made(remedy, draft) { ticked.has(remedy) }
       }
     }
 
     invariant every i in 0..at {
-      has_only_moves(cards[i]) or any remedy in cards[i] { ticked.has(remedy) }
+      may_go_without(cards[i], cards, played, draft)
+        or any remedy in cards[i].shown { ticked.has(remedy) }
     }
+
+    invariant keeps_their_moves(remedied, played, draft)
 
     invariant if can_be_won(draft) and (checks_each or not has_a_move(chosen)) {
       can_be_won(remedied)
     }
 
-    if card.any(remedy => remedy.is_in(draft)) { continue }
-    first = card.first_where(remedy => {
-      if remedy is not :move_item(_, _) { return true }
-      if ticked.any(other => remedy.undoes(other)) { return false }
+    if card.shown.any(remedy => remedy.is_in(draft)) { continue }
+    if is_left_to_the_makers(card, cards, played, draft) { continue }
+    first = card.shown.first_where(remedy => {
+      :move_item(item, _) = remedy else return true
+      if has_moved(item, played, draft) or ticked.any(other => remedy.undoes(other)) {
+        return false
+      }
+
       not checks_each or remedy.is_offered(played, remedied)
     }) else continue
 
@@ -204,6 +222,26 @@ fn choose(
   }
 
   chosen
+}
+
+// They've moved its missing item, and that isn't any card's tick.
+fn is_left_to_the_makers(card: Card, cards: [Card], played: Game, draft: Game) -> Bool {
+  item = card.missing else return false
+  has_moved(item, played, draft)
+    and not cards.any(
+      other => other.shown.any(remedy => item_moved_by(remedy) == item and remedy.is_in(draft))
+    )
+}
+
+// This goes by ids, as the list of changes does, so a new name doesn't hide a move.
+fn has_moved(item: Id, played: Game, draft: Game) -> Bool {
+  played.items.get(item) is some(was)
+    and draft.items.get(item) is some(now)
+    and was.room != now.room
+}
+
+fn item_moved_by(remedy: Remedy) -> Id? {
+  if remedy is :move_item(item, _) { item } else { none }
 }
 
 fn has_a_move(remedies: [Remedy]) -> Bool { remedies.any(remedy => remedy is :move_item(_, _)) }

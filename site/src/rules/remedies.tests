@@ -104,7 +104,7 @@ test "a move that mends an unwinnable draft is offered" {
 
 // What a press makes, where each card comes with these remedies and shows those that are on offer.
 fn pressed(cards: [List<Remedy>], played: Game, draft: Game) -> List<Remedy> {
-  shown = cards.map(card => card.filter(remedy => remedy.is_offered(played, draft)))
+  shown = cards.map(card => card_of(card, remedy => remedy.is_offered(played, draft)))
   first_of_each(shown, played, draft)
 }
 
@@ -149,6 +149,36 @@ test "an item isn't moved away from where another card has put it" {
   cards = [left_behind(0, 0, 1), left_behind(0, 0, 2)]
   expect pressed(cards, game, game) == [:move_item(0, 1), :open_both_ways(0, 2)]
   expect pressed(cards, game, cards[1][0].applied_to(game)) == [:open_both_ways(0, 1)]
+}
+
+test "a card whose missing item has been moved is passed over, even with no move on offer" {
+  played = sample.last_light()
+  card = left_behind(sample.matches, sample.jetty, sample.beach)
+  var draft = copy played
+  draft.items[sample.matches].room = [some(sample.cottage), none][each(0, 1)]
+  match each(0..3) {
+    0 => {}
+    1 => draft.items[sample.matches].name = "tinder"
+    else => draft.items[sample.oil].room = none
+  }
+
+  expect pressed([card], played, draft).is_empty()
+}
+
+test "no other card is, and nor is one whose item has only been renamed or deleted" {
+  played = sample.last_light()
+  door = Remedy.open_both_ways(sample.jetty, sample.beach)
+  keep = for_dead_end(:spent(sample.feed_cat, sample.herring, sample.lure_seal))
+  hint = for_bottleneck(:pick_up(sample.herring))
+  cards = [left_behind(sample.matches, sample.jetty, sample.beach), keep, hint]
+  var draft = copy played
+  draft.items[sample.herring].room = sample.tavern
+  expect pressed(cards, played, draft) == cards.map(card => card[0])
+
+  draft.items[sample.matches].name = "tinder"
+  expect pressed(cards, played, draft) == [door, keep[0], hint[0]]
+  edits.remove_item(edit draft, sample.matches)
+  expect pressed(cards, played, draft) == [door, keep[0], hint[0]]
 }
 
 test "a press makes several moves in a full-size game" {
@@ -197,5 +227,27 @@ test "a press adds a tick for each remedy, loses none, and leaves a win" (seed: 
   plain = all_applied(firsts, draft)
   if has_a_win(plain) and (had + firsts).all(remedy => remedy.is_in(plain)) {
     expect made == Set.of(firsts).keys()
+  }
+}
+
+test "after a move by hand, a press goes as if that item's cards weren't there" (seed: Int) {
+  var rng = random.new(seed)
+  played = [traps.random_trap(seed), traps.orchard(), traps.fork()][each(0..3)]
+  cards = drawn_cards(edit rng, played)
+  item = rng.choice(played.items.keys()) else panic("each has an item")
+  room = rng.choice(played.rooms.keys().filter(id => played.items[item].room != id)) else return
+  move = Remedy.move_item(item, room)
+  draft = move.applied_to(played)
+  made = pressed(cards, played, draft)
+  expect all_applied(made, draft).items[item].room == room
+
+  others = cards.filter(card => not (card.first() is some(:move_item(moved, _)) and moved == item))
+  if cards.any(card => card.has(move)) {
+    // It's a tick, so the item's other cards get their doors instead.
+    for card in cards.filter(one => not others.has(one) and not one.has(move)) {
+      expect made.has(card[1])
+    }
+  } else {
+    expect made == pressed(others, played, draft)
   }
 }

@@ -6,7 +6,7 @@ import ../rules/game { Game }
 import ../rules/group { Group }
 import ../rules/names
 import ../rules/player
-import ../rules/remedies { Remedy }
+import ../rules/remedies { Card, Remedy }
 import ../rules/words
 import ../state/lab
 import ../state/spotlight
@@ -27,21 +27,22 @@ pub view Findings(group: Group) {
     lab.dead_ends.flat_map(end => remedies.for_dead_end(end.cause)).sorted_by(remedy => "{remedy}")
   live on_offer = @candidates.filter(remedy => remedy.is_offered(@game.value, workshop.draft))
 
-  // The remedies that each card shows, as buttons or as ticks.
   live cures = lab.dead_ends.map(
-    end => remedies.for_dead_end(end.cause).filter(remedy => @on_offer.has(remedy))
+    end => remedies.card_of(remedies.for_dead_end(end.cause), remedy => @on_offer.has(remedy))
   )
   live errands = @worst.map(bottleneck => bottleneck.action)
   live aids = @errands.map(
-    errand => remedies.for_bottleneck(errand)
-      .filter(remedy => remedy.is_offered(@game.value, workshop.draft))
+    errand => remedies.card_of(
+      remedies.for_bottleneck(errand),
+      remedy => remedy.is_offered(@game.value, workshop.draft),
+    )
   )
 
   <MakeAll played={@game.value} cures={@cures} aids={@aids}/>
   <section class="is-doomed dead-ends">
     <h2><Icon name={icons.skull}/>"Dead ends"</h2>
     for i, dead_end in lab.dead_ends {
-      <DeadEndCard game={@game.value} dead_end={dead_end} offered={@cures[i]}/>
+      <DeadEndCard game={@game.value} dead_end={dead_end} offered={@cures[i].shown}/>
     }
     if lab.dead_ends.is_empty() {
       <NoneFound group={group}>
@@ -59,7 +60,7 @@ pub view Findings(group: Group) {
       <BottleneckCard
         game={@game.value}
         bottleneck={bottleneck}
-        offered={@aids[i]}
+        offered={@aids[i].shown}
         most_turns={@worst[0].turns_lost}
       />
     }
@@ -87,7 +88,7 @@ pub view Findings(group: Group) {
 
 // The dead ends' remedies are chosen apart, since that can take a search, and the bottlenecks
 // change places from turn to turn.
-view MakeAll(played: Game, cures: [List<Remedy>], aids: [List<Remedy>]) {
+view MakeAll(played: Game, cures: [Card], aids: [Card]) {
   live first_cures = remedies.first_of_each(cures, played, workshop.draft)
   live cured = remedies.all_applied(@first_cures, workshop.draft)
   live chosen = @first_cures + remedies.first_of_each(aids, played, @cured)

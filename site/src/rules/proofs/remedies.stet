@@ -22,22 +22,23 @@ spec fn one_by_one(remedies: [Remedy], game: Game) -> Game {
   last.applied_to(one_by_one(remedies[..remedies.size - 1], game))
 }
 
-// Each remedy counts once, comes from a card that had no tick, and gets its tick. No card loses a
-// tick, and each ends with one, unless it offers nothing but a move.
-spec fn is_a_fair_press(made: [Remedy], cards: [List<Remedy>], draft: Game) -> Bool {
+// Each remedy counts once, comes from a card that wasn't to be passed over, and gets its tick. No
+// card loses a tick, and each ends with one, unless it may go without.
+spec fn is_a_fair_press(made: [Remedy], cards: [Card], played: Game, draft: Game) -> Bool {
   remedied = one_by_one(made, draft)
   are_distinct(made)
     and made.size <= cards.size
     and (every remedy in made {
-      is_wanted(remedy, cards, draft) and is_made(remedy, remedied)
+      is_wanted(remedy, cards, played, draft) and is_made(remedy, remedied)
     })
     and (every card in cards {
-      every remedy in card {
+      every remedy in card.shown {
         if is_made(remedy, draft) { is_made(remedy, remedied) }
       }
     })
     and every card in cards {
-      has_only_moves(card) or any remedy in card { is_made(remedy, remedied) }
+      may_go_without(card, cards, played, draft)
+        or any remedy in card.shown { is_made(remedy, remedied) }
     }
 }
 
@@ -56,14 +57,17 @@ spec fn are_distinct(remedies: [Remedy]) -> Bool {
   }
 }
 
-spec fn is_wanted(remedy: Remedy, cards: [List<Remedy>], draft: Game) -> Bool {
+spec fn is_wanted(remedy: Remedy, cards: [Card], played: Game, draft: Game) -> Bool {
   any card in cards {
-    card.has(remedy) and every one in card { not is_made(one, draft) }
+    card.shown.has(remedy)
+      and not is_left_to_the_makers(card, cards, played, draft)
+      and every one in card.shown { not is_made(one, draft) }
   }
 }
 
-spec fn has_only_moves(card: [Remedy]) -> Bool {
-  every remedy in card { remedy is :move_item(_, _) }
+spec fn may_go_without(card: Card, cards: [Card], played: Game, draft: Game) -> Bool {
+  is_left_to_the_makers(card, cards, played, draft)
+    or every remedy in card.shown { remedy is :move_item(_, _) }
 }
 
 // `easy` has all of `hard`'s ways through, its items in the same rooms, and puzzles that cost no

@@ -23,6 +23,12 @@ pub fn open_design() -> BrowserTab {
   tab
 }
 
+pub fn dismiss(tab: BrowserTab, number: Int) {
+  tab.click("Compare")
+  tab.click("Dismiss group {number}")
+  tab.click("Dismiss")
+}
+
 pub fn audit(tab: BrowserTab) -> Text { tab.texts(css(".audit")).join("") }
 
 pub fn pick(tab: BrowserTab, field: Str, name: Str) {

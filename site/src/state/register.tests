@@ -1,5 +1,5 @@
 import test_tabs { css, open_tab, wait }
-import ../pages { audit, open_design, open_saved, register_of, tally }
+import ../pages { audit, dismiss, open_design, open_saved, play_to_the_end, register_of, tally }
 import ../rules/traps
 
 with test_tabs
@@ -85,4 +85,35 @@ test "a dismissal doesn't take a newer group that has been given the same number
   tab.store(:local, "groups", theirs, is_heard: false)
   tab.click("Dismiss")
   expect tab.stored(:local, "groups") == theirs
+}
+
+test "a dismissed group's number and luck aren't used again, until the game is switched" {
+  set_time_limit(180s)
+  tab = open_tab("/")
+  tab.click("Send in a new group")
+  play_to_the_end(tab)
+  tab.click("Compare")
+  expect tab.texts(css("article h3"))[0] == "Group 2" and tab.texts(css("article dd"))[0] == "15%"
+
+  dismiss(tab, 2)
+  tab.reload()
+  tab.click("Send in a new group")
+  expect tab.texts(css(".group b")) == ["Group 1", "Group 3"]
+  play_to_the_end(tab)
+  tab.click("Compare")
+  expect tab.texts(css("article dd"))[..3] == ["23%", "50%", "28%"]
+  expect tab.is_visible("A typical win took 104 turns.")
+
+  for number in [1, 3] { dismiss(tab, number) }
+  sender = if each(true, false) { tab } else { open_tab("/") }
+  sender.click("Send in a new group")
+  expect sender.texts(css(".group b")) == ["Group 4"]
+
+  sender.click("Design")
+  sender.click("Sample")
+  sender.click("Switch")
+  sender.click("Map")
+  play_to_the_end(sender)
+  expect sender.texts(css(".group b")) == ["Group 1"]
+  expect tally(sender) == ["5", "0", "23", "12", "0"]
 }

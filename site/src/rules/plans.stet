@@ -10,6 +10,41 @@ pub type Playable = Game where flaws.first_flaw(it) is none, "isn't fit to play"
 
 pub data Plan is Json { number: u32, version: u32, size: GroupSize, game: Playable }
 
+// The groups that have been sent in since the makers last switched games.
+pub type Register { pub readonly plans: List<Plan> }
+  where Set.of(plans.map(plan => plan.number)).size == plans.size, "has two groups with one number"
+  // A number that has been given out stays taken. A group's luck comes from its number.
+  claim every method {
+    every number: u32 {
+      if (old self).is_taken(number) { @is_taken(number) }
+    }
+  }
+
+pub Register is Json
+
+spec fn Register.is_taken(self, number: u32) -> Bool {
+  any plan in @plans { number <= plan.number }
+}
+
+pub fn Register.new() -> Register { Register { plans: [] } }
+
+pub fn Register.add(edit self, game: Playable, size: GroupSize) {
+  claim @plans.last() is some(added)
+    and @plans == old @plans + [added]
+    and not (old self).is_taken(added.number)
+    and @is_taken(added.number)
+
+  @plans.push(next(@plans, game, size))
+}
+
+pub fn Register.dismiss(edit self, dismissed: Plan) {
+  // No other group goes with it, though another tab may have given one its number.
+  claim every plan in old @plans { plan == dismissed or @plans.has(plan) }
+  claim every plan in @plans { (old @plans).has(plan) and plan != dismissed }
+
+  @plans.retain(plan => plan != dismissed)
+}
+
 // A game that's the same as an earlier group's has that group's version number.
 pub fn next(earlier: [Plan], game: Playable, size: GroupSize) -> Plan {
   claim identical(result.game, game) and result.size == size
@@ -24,14 +59,6 @@ pub fn next(earlier: [Plan], game: Playable, size: GroupSize) -> Plan {
   new_version = (earlier.map(plan => plan.version).max() else 0) + 1
   version = earlier.first_where(plan => plan.game == game)?.version else new_version
   Plan { number, version, size, game }
-}
-
-pub fn without(plans: [Plan], dismissed: Plan) -> List<Plan> {
-  // No other group goes with it, though another tab may have given one its number.
-  claim every plan in plans { plan == dismissed or result.has(plan) }
-  claim every plan in result { plans.has(plan) and plan != dismissed }
-
-  plans.filter(plan => plan != dismissed)
 }
 
 // Each group has its own luck. The seeds start at 2, whose crowd shows off both of the sample's

@@ -1,5 +1,7 @@
+import random
 import test_tabs { css, open_tab, wait }
 import ../pages { audit, dismiss, open_design, open_saved, play_to_the_end, register_of, tally }
+import ../rules/plans
 import ../rules/traps
 
 with test_tabs
@@ -116,4 +118,40 @@ test "a dismissed group's number and luck aren't used again, until the game is s
   play_to_the_end(sender)
   expect sender.texts(css(".group b")) == ["Group 1"]
   expect tally(sender) == ["5", "0", "23", "12", "0"]
+}
+
+type Step = send | dismiss_latest | dismiss_any | reload | new_game
+
+test "whatever two tabs do, the groups that they send in are numbered 1, 2, 3 and so on" {
+  set_time_limit(180s)
+  var rng = random.new(each(0..3)), listed: List<Int> = [1], sent = 1
+  tabs = [open_saved([plans.next([], traps.ferry(), 4)]), open_tab("/")]
+  for tab in tabs { tab.set_frame_rate(1) }
+  var steps = Step.all.list() + Step.all[..3] + [:send, :send, :dismiss_latest]
+  rng.shuffle(edit steps)
+  for step in steps + [Step.send] {
+    tab = tabs[rng.below(2)]
+    match step {
+      :send => {
+        sent += 1
+        listed.push(sent)
+        tab.click("Send in a new group")
+      }
+      :dismiss_latest => if listed.pop() is some(number) { dismiss(tab, number) }
+      :dismiss_any => if not listed.is_empty() {
+        dismiss(tab, listed.remove(rng.below(listed.size)))
+      }
+      :reload => tab.reload()
+      :new_game => {
+        listed.clear()
+        sent = 0
+        for label in ["Design", "New game", "Switch"] { tab.click(label) }
+      }
+    }
+
+    wait(100ms)
+    for one in tabs {
+      expect one.texts(css(".group b")) == listed.map(number => "Group {number}")
+    }
+  }
 }

@@ -24,9 +24,11 @@ It opens on a sample game, *The Last Light*, which has two dead ends and two bot
 - **Design** edits rooms, doors, items and puzzles, and says whether the draft can be won. It can also start a blank game, or download and open one as a file.
   - "Add a door to…" only adds a door once you confirm its room, by Enter or a click. Typing or arrowing past a room adds nothing. A new room comes with a door to a room beside it, if there is one.
 
+A group's luck comes from its number. A dismissed group's number and luck are never used again, even after a reload, from another tab, or once every group has been dismissed. Only New game, Sample and Open start again at group 1.
+
 The draft and the groups are kept in the browser. After a reload, the latest group plays again from its start, exactly as before, and the earlier ones are hurried to their ends meanwhile. Tabs share both. If a tab has missed another's change to the draft, its next edit is refused, and it shows the newer draft. A browser that crashes can lose the last minute's work.
 
-If the page opens on a saved draft that can't be read, the sample stands in, and a message on every screen says so. It offers to download the saved text exactly as it was, or to discard it after a confirmation. The message and the text outlast edits and reloads until then, and each such text has a message of its own. If the browser has no room for both that text and an edit, the text is kept, and the page says that the edit couldn't be saved. A tab that's already open when the draft is damaged goes on with its own, and gives the message the next time that it's loaded. Saved groups that can't be read give way to the sample's first group, with no message.
+If the page opens on a saved draft that can't be read, the sample stands in, and a message on every screen says so. It offers to download the saved text exactly as it was, or to discard it after a confirmation. The message and the text outlast edits and reloads until then, and each such text has a message of its own. If the browser has no room for both that text and an edit, the text is kept, and the page says that the edit couldn't be saved. A tab that's already open when the draft is damaged goes on with its own, and gives the message the next time that it's loaded. Saved groups that can't be read give way to the sample's first group, with no message, and the record of which numbers were used goes with them.
 
 ## How a game works
 
@@ -88,6 +90,7 @@ In rules 8 and 14, something *makes the difference* if a player who left some ot
 13. **Two groups' winners are compared just when both have finished, and on the same version any difference is called luck** (luck.stet). The counts are of the players who won. "More won" is only said if the share rose, and "Fewer won" if it fell. Only tested: which two groups are compared, and how large a difference could be luck (for every pair of results in groups of 20, 40 and 100).
 14. **A bottleneck is always something that makes the difference** (fairness.stet, holdups.stet, findings.stet). What a player is said to be stuck on is at hand where they stand, and makes the difference there. Each card's errand was like that for some player in its group, at some step. Only tested: that it's the nearest needed errand whenever there is one, and that one is named whenever the searches have room.
 15. **A press of "Make N remedies" makes each remedy that it counts, counts none twice, and never moves an item that you've moved since that group's version** (remedies.stet). Each comes from a card none of whose remedies was in the draft, and that isn't passed over for your move. There are no more of them than cards. Afterward every card has a remedy in the draft, unless it's passed over for your move or offers nothing or just a move, and none that it had there has been undone. This and rule 5 are proved for one list of cards, and a press takes two in turn: the dead ends, and then the bottlenecks. Only tested: that it goes by the cards that are shown, which of them are passed over for your move, that each gets its first remedy wherever it can, the ticks, the number on the button, and that one Undo takes it all back.
+16. **Until you switch games, no group gets a number that another has had, even one that was dismissed** (plans.stet). Only tested: that this outlasts a reload and holds between tabs, that no number is skipped, and that another number gives other luck.
 
 These are only tested:
 

@@ -26,7 +26,7 @@ pub fn open_design() -> BrowserTab {
 pub fn dismiss(tab: BrowserTab, number: Int) {
   tab.click("Compare")
   tab.click("Dismiss group {number}")
-  tab.click("Dismiss")
+  tab.click(css(".confirm-buttons button", text: "Dismiss"))
 }
 
 pub fn audit(tab: BrowserTab) -> Text { tab.texts(css(".audit")).join("") }
@@ -59,7 +59,9 @@ pub fn saved_draft(tab: BrowserTab) -> Game {
 }
 
 // How the page saves these plans.
-pub fn register_of(plans: List<Plan>) -> Text { `{"plans":` + json.encode(plans) + "}" }
+pub fn register_of(plans: List<Plan>, highest_dismissed: u32 = 0) -> Text {
+  `{"plans":` + json.encode(plans) + `,"highest_dismissed":` + "{highest_dismissed}}"
+}
 
 // Opens the page as if it had saved these groups, with the first's game for the draft. Play is
 // paused.

@@ -11,7 +11,7 @@ pub type Playable = Game where flaws.first_flaw(it) is none, "isn't fit to play"
 pub data Plan is Json { number: u32, version: u32, size: GroupSize, game: Playable }
 
 // The groups that have been sent in since the makers last switched games.
-pub type Register { pub readonly plans: List<Plan> }
+pub type Register { pub readonly plans: List<Plan>, highest_dismissed: u32 = 0 }
   where Set.of(plans.map(plan => plan.number)).size == plans.size, "has two groups with one number"
   // A number that has been given out stays taken. A group's luck comes from its number.
   claim every method {
@@ -23,7 +23,7 @@ pub type Register { pub readonly plans: List<Plan> }
 pub Register is Json
 
 spec fn Register.is_taken(self, number: u32) -> Bool {
-  any plan in @plans { number <= plan.number }
+  number <= @highest_dismissed or any plan in @plans { number <= plan.number }
 }
 
 pub fn Register.new() -> Register { Register { plans: [] } }
@@ -34,7 +34,7 @@ pub fn Register.add(edit self, game: Playable, size: GroupSize) {
     and not (old self).is_taken(added.number)
     and @is_taken(added.number)
 
-  @plans.push(next(@plans, game, size))
+  @plans.push(next(@plans, game, size, above: @highest_dismissed))
 }
 
 pub fn Register.dismiss(edit self, dismissed: Plan) {
@@ -42,20 +42,24 @@ pub fn Register.dismiss(edit self, dismissed: Plan) {
   claim every plan in old @plans { plan == dismissed or @plans.has(plan) }
   claim every plan in @plans { (old @plans).has(plan) and plan != dismissed }
 
+  if @plans.has(dismissed) {
+    @highest_dismissed = max(@highest_dismissed, dismissed.number)
+  }
+
   @plans.retain(plan => plan != dismissed)
 }
 
 // A game that's the same as an earlier group's has that group's version number.
-pub fn next(earlier: [Plan], game: Playable, size: GroupSize) -> Plan {
+pub fn next(earlier: [Plan], game: Playable, size: GroupSize, above: u32 = 0) -> Plan {
   claim identical(result.game, game) and result.size == size
-  claim every plan in earlier { plan.number < result.number }
+  claim above < result.number and every plan in earlier { plan.number < result.number }
   claim if earlier.any(plan => plan.game == game) {
     earlier.any(plan => plan.game == game and plan.version == result.version)
   } else {
     every plan in earlier { plan.version != result.version }
   }
 
-  number = (earlier.map(plan => plan.number).max() else 0) + 1
+  number = max(earlier.map(plan => plan.number).max() else 0, above) + 1
   new_version = (earlier.map(plan => plan.version).max() else 0) + 1
   version = earlier.first_where(plan => plan.game == game)?.version else new_version
   Plan { number, version, size, game }

@@ -13,7 +13,13 @@ type Step = set_start | set_goal | remedy | undo | redo | send | play | dismiss 
 
 data Sent { plan: Plan, group: Group }
 
-type Model { draft: Game, sent: List<Sent>, undone: List<Game> = [], done: List<Game> = [] }
+type Model {
+  draft: Game,
+  sent: List<Sent>,
+  undone: List<Game> = [],
+  done: List<Game> = [],
+  highest_dismissed: u32 = 0,
+}
 
 fn started(plan: Plan) -> Sent { Sent { plan, group: plan.start(Limits { risks: 20 }) } }
 
@@ -60,9 +66,8 @@ fn Model.take_step(edit self, tab: BrowserTab, step: Step) {
     }
     :dismiss => if @sent.size > 2 {
       number = @sent.remove(1).plan.number
-      tab.click("Compare")
-      tab.click("Dismiss group {number}")
-      tab.click("Dismiss")
+      @highest_dismissed = number
+      pages.dismiss(tab, number)
     }
     :reload => if @sent.size > 1 {
       @reload()
@@ -87,7 +92,7 @@ fn Model.reload(edit self) {
 }
 
 fn Model.expect_cards(self, tab: BrowserTab) {
-  expect tab.stored(:local, "groups") == register_of(@sent.map(one => one.plan))
+  expect tab.stored(:local, "groups") == register_of(@sent.map(one => one.plan), @highest_dismissed)
   expect tab.texts(css(".group small")) == @sent.flat_map(
     one => [
       "version {one.plan.version}",

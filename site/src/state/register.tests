@@ -1,3 +1,4 @@
+import json
 import random
 import test_tabs { css, open_tab, wait }
 import ../pages { audit, dismiss, open_design, open_saved, play_to_the_end, register_of, tally }
@@ -154,4 +155,35 @@ test "whatever two tabs do, the groups that they send in are numbered 1, 2, 3 an
       expect one.texts(css(".group b")) == listed.map(number => "Group {number}")
     }
   }
+}
+
+test "nor is a number used again when the browser's storage is full" {
+  tab = open_saved([plans.next([], traps.ferry(), 4)])
+  tab.set_storage_full(true)
+  tab.click("Send in a new group")
+  dismiss(tab, 2)
+  tab.click("Send in a new group")
+  expect tab.texts(css(".group b")) == ["Group 1", "Group 3"]
+}
+
+test "nor by a tab that has missed another's group and its dismissal" {
+  first = plans.next([], traps.ferry(), 4)
+  tab = open_saved([first])
+  tab.store(:local, "groups", register_of([first], highest_dismissed: 2), is_heard: false)
+  tab.click("Send in a new group")
+  expect tab.texts(css(".group b")) == ["Group 1", "Group 3"]
+}
+
+test "groups that were saved with no record of dismissals keep their numbers and their luck" {
+  set_time_limit(120s)
+  third = plans.Plan { number: 3, version: 1, size: 40, game: sample.last_light() }
+  tab = open_tab("/")
+  tab.store(:local, "groups", `{"plans":` + json.encode([third]) + "}", is_heard: false)
+  tab.reload()
+  play_to_the_end(tab)
+  expect tally(tab) == ["9", "0", "20", "11", "0"]
+
+  dismiss(tab, 3)
+  tab.click("Send in a new group")
+  expect tab.texts(css(".group b")) == ["Group 4"]
 }

@@ -1,5 +1,5 @@
 import test_tabs { BrowserTab, css, open_tab, wait }
-import ../pages { is_inside, open_design, open_saved, play_to_the_end }
+import ../pages { dismiss, is_inside, open_design, open_saved, pick, play_to_the_end }
 import ../rules/fixtures
 import ../rules/pilgrimage
 import ../rules/plans { Plan }
@@ -177,6 +177,69 @@ test "a group that finishes first waits for the one before it, and is compared b
     "20% won, against 100% of group 2. Fewer won, and this is unlikely to be luck.",
     "100% won, against 13% of group 1. More won, and this is unlikely to be luck.",
   ]
+}
+
+const nothing_changed = "Nothing that affects play changed, so any difference is luck."
+
+fn move_the_lamp_room(tab: BrowserTab) {
+  tab.click("Design")
+  tab.press_in("Edit Lamp Room", "enter")
+  tab.click("Move east")
+}
+
+test "a room that's moved on the map gets no credit, however many more win" {
+  set_time_limit(240s)
+  tab = open_design()
+  tab.type("Group size", "100")
+  for _ in 0..2 { tab.click("Send in a new group") }
+  tab.click("Pause")
+  move_the_lamp_room(tab)
+  tab.click("Send in a new group")
+  dismiss(tab, 3)
+  play_to_the_end(tab)
+  expect comparisons(tab)[0] == "30% won, against 17% of group 2. {nothing_changed}"
+  expect tab.texts(css("article.series-3 :is(h3, header small, li)"))
+    == ["Group 4", "version 2", "Rearranged the map"]
+}
+
+test "nor do names, scenery, or doors that are put back as they were" {
+  set_time_limit(180s)
+  tab = open_design()
+  tab.type("Title", "Lights Out")
+  tab.click("Edit the herring")
+  tab.type("Name", "kipper")
+  tab.press_in("Edit Jetty", "enter")
+  tab.click("woods")
+  for way in ["Only out", "Both ways"] { tab.type("Way to Market", way) }
+  tab.press_in("Edit Tavern", "enter")
+  tab.click("Remove the door to Market")
+  pick(tab, "Add a door", "Market")
+  tab.click("Send in a new group")
+  play_to_the_end(tab)
+  expect comparisons(tab) is [only] and only.ends_with("of group 1. {nothing_changed}")
+}
+
+test "a remedy that comes with a moved room still goes by the counts" {
+  set_time_limit(180s)
+  (remedy, expected) = each(
+    (
+      "Make 5 remedies",
+      "100% won, against 13% of group 1. More won, and this is unlikely to be luck.",
+    ),
+    (
+      "Add a hint: Lure the seal",
+      "13% won, against 13% of group 1. This could be luck, and larger groups would tell better.",
+    ),
+  )
+
+  tab = open_tab("/")
+  play_to_the_end(tab)
+  move_the_lamp_room(tab)
+  tab.click("Map")
+  tab.click(remedy)
+  tab.click("Send in a new group")
+  play_to_the_end(tab)
+  expect comparisons(tab) == [expected]
 }
 
 fn expect_to_fit(tab: BrowserTab) {

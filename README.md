@@ -36,7 +36,9 @@ If the page opens on a saved draft that can't be read, the sample stands in, and
 - An item is found once. One that has been used up doesn't come back, even if a puzzle gives it, so one that's needed again must be entered as a second item. Nothing can be dropped.
 - An item's *sources* are its room, if it has one, and each puzzle that gives it. If it has two or more, and some puzzle uses it up, its editor says that it doesn't come back. Unless Design says that the draft can be won, a note beside the verdict names every such item. No edit is refused for this.
 - A player is *stuck* after 15 turns without a new room, item or puzzle, and gives up when their patience runs out. Every group has the same mix of four temperaments, and its own luck. The odds are made up, so use them to compare versions, and not to predict people.
-- Between two groups on the same version, any difference is luck, however large. Otherwise, say that a of m won in one and b of n in the other, and p is (a + b) / (m + n). If a/m and b/n differ by more than 2 × √(p × (1 − p) × (1/m + 1/n)), then more or fewer won, and that's unlikely to be luck. If they differ by that much or less, it could be luck. This goes by the exact counts, and not by the percentages that are shown.
+- Between two groups on the same version, any difference is luck, however large. So it is if *nothing that affects play* changed, which means that their versions differ only in the title, names, scenery, where rooms sit on the map, or the order in which doors, a two-way door's ends, or a puzzle's lists were entered. They still have their own version numbers and lists of changes.
+  - The order of Design's lists only affects play among one room's items, or its hinted puzzles, since it says which comes first. Things are matched by id for this, so one that's deleted and entered again counts as a change if it gets another id.
+  - Otherwise, say that a of m won in one and b of n in the other, and p is (a + b) / (m + n). If a/m and b/n differ by more than 2 × √(p × (1 − p) × (1/m + 1/n)), then more or fewer won, and that's unlikely to be luck. If they differ by that much or less, it could be luck. This goes by the exact counts, and not by the percentages that are shown.
 - A hint is put on an item or a puzzle, and the game words it. A stuck player who could do the hinted thing is told to, or is told the next step toward its room, and always follows. Hints don't lead through one-way doors. A hint only has to be possible, so one that you put on a trap does lead into it. "Add a hint" is offered even for a puzzle that loses the game if it's done too early.
 - A *risk* is a walk that can't be taken straight back, or solving a puzzle, other than the goal, that uses up an item which another unsolved puzzle needs. Every other action is *safe*, and never loses the game.
 - The search looks 20 risks ahead, or from 0 to 40 if you choose. A look-ahead that was saved in moves is ignored. Safe actions cost it no distance and no room. It stops at about 4,000 positions, counting only those that risks lead to.
@@ -87,7 +89,7 @@ In rules 8 and 14, something *makes the difference* if a player who left some ot
     Only tested: which turns a player lost and to what, how many are "stuck on it", and the counts of each standing.
 11. **A draft that couldn't be read is only discarded after a confirmation** (app.stet). Nothing else writes to storage, but for saving the draft, the groups or the look-ahead. Only tested: that a save copies such a text before writing over it, and that a discard erases just the text that you were asked about.
 12. **An item gets the note about not coming back just when it has two or more sources, and some puzzle uses it up** (supply.stet). Only tested: where the note is shown, and that no puzzle ever gives any other item after it has been used up.
-13. **Two groups' winners are compared just when both have finished, and on the same version any difference is called luck** (luck.stet). The counts are of the players who won. "More won" is only said if the share rose, and "Fewer won" if it fell. Only tested: which two groups are compared, and how large a difference could be luck (for every pair of results in groups of 20, 40 and 100).
+13. **Two groups' winners are compared just when both have finished, and any difference is called luck on the same version, or on two that were found to play the same** (luck.stet). The counts are of the players who won. "More won" is only said if the share rose, and "Fewer won" if it fell. Only tested: finding that two versions play the same (likeness.stet), which two groups are compared, and how large a difference could be luck (for every pair of results in groups of 20, 40 and 100).
 14. **A bottleneck is always something that makes the difference** (fairness.stet, holdups.stet, findings.stet). What a player is said to be stuck on is at hand where they stand, and makes the difference there. Each card's errand was like that for some player in its group, at some step. Only tested: that it's the nearest needed errand whenever there is one, and that one is named whenever the searches have room.
 15. **A press of "Make N remedies" makes each remedy that it counts, counts none twice, and never moves an item that you've moved since that group's version** (remedies.stet). Each comes from a card none of whose remedies was in the draft, and that isn't passed over for your move. There are no more of them than cards. Afterward every card has a remedy in the draft, unless it's passed over for your move or offers nothing or just a move, and none that it had there has been undone. This and rule 5 are proved for one list of cards, and a press takes two in turn: the dead ends, and then the bottlenecks. Only tested: that it goes by the cards that are shown, which of them are passed over for your move, that each gets its first remedy wherever it can, the ticks, the number on the button, and that one Undo takes it all back.
 16. **Until you switch games, no group gets a number that another has had, even one that was dismissed** (plans.stet). Only tested: that this outlasts a reload and holds between tabs, that no number is skipped, and that another number gives other luck.

@@ -1,10 +1,11 @@
 // Whether the difference between two groups' shares of winners could be luck.
+import ./likeness { plays_the_same }
 import ./plans { GroupSize }
 import ./runs { Run }
 
 pub data Share { won: Size, size: GroupSize } where won <= size
 
-pub type Difference = only_luck | could_be_luck | more_won | fewer_won
+pub type Difference = same_version | same_play | could_be_luck | more_won | fewer_won
 
 pub data Comparison { earlier: Share, later: Share, difference: Difference }
 
@@ -16,7 +17,9 @@ pub fn compare(earlier: Run, later: Run) -> Comparison? {
       and is_share_of(found.later, later)
       and found.difference
         == if earlier.plan.version == later.plan.version {
-          Difference.only_luck
+          Difference.same_version
+        } else if plays_the_same(earlier.plan.game, later.plan.game) {
+          Difference.same_play
         } else {
           between_versions(found.earlier, found.later)
         }
@@ -24,12 +27,15 @@ pub fn compare(earlier: Run, later: Run) -> Comparison? {
 
   if earlier.group.is_playing() or later.group.is_playing() { return none }
   (before, after) = (share_of(earlier), share_of(later))
-  is_same_version = earlier.plan.version == later.plan.version
-  Comparison {
-    earlier: before,
-    later: after,
-    difference: if is_same_version { :only_luck } else { between_versions(before, after) },
+  difference: Difference = if earlier.plan.version == later.plan.version {
+    :same_version
+  } else if plays_the_same(earlier.plan.game, later.plan.game) {
+    :same_play
+  } else {
+    between_versions(before, after)
   }
+
+  Comparison { earlier: before, later: after, difference }
 }
 
 spec fn is_share_of(share: Share, run: Run) -> Bool {
@@ -46,7 +52,7 @@ fn between_versions(earlier: Share, later: Share) -> Difference {
   // No change is credited with more winners unless the share really rose, or blamed unless it fell.
   claim if result == :more_won { later.won * earlier.size > earlier.won * later.size }
   claim if result == :fewer_won { later.won * earlier.size < earlier.won * later.size }
-  claim result != :only_luck
+  claim result is not :same_version | :same_play
 
   (a, m, b, n): (Int, Int, Int, Int) = (earlier.won, earlier.size, later.won, later.size)
   gain = b * m - a * n

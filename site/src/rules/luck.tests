@@ -1,7 +1,9 @@
 import random
 import ./edits
 import ./fixtures
+import ./flags { Id }
 import ./game { Cell, Clue, Door, Game, Scenery, Visibility }
+import ./sample
 import ./search { Limits }
 
 fn judge(a: Size, m: GroupSize, b: Size, n: GroupSize) -> Difference {
@@ -92,8 +94,8 @@ fn turned(door: Door) -> Door { Door { ..door, from: door.to, to: door.from } }
 test "versions that differ only in looks never go by the counts" (seed: Int, looks: Set<Look>) {
   var rng = random.new(seed)
   game = fixtures.random_game(seed)
-  difference = difference_between(game, restyled(game, looks, edit rng))
-  expect difference is not :could_be_luck | :more_won | :fewer_won
+  other = restyled(game, looks, edit rng)
+  expect difference_between(game, other) == if other == game { :same_version } else { :same_play }
 }
 
 // Each other way that they can differ.
@@ -166,4 +168,31 @@ test "any other difference does, whatever looks come with it" (seed: Int, looks:
 
     expect difference is :could_be_luck | :more_won | :fewer_won
   }
+}
+
+// As when it's deleted and entered again.
+fn listed_last<T: Copy>(edit things: Map<Id, T>, id: Id) {
+  thing = copy things[id]
+  things.retain((other, _) => other != id)
+  things[id] = thing
+}
+
+test "the order of Design's lists only counts among a room's items, or its hinted puzzles" {
+  var game = sample.last_light()
+  game.puzzles[sample.bribe_boatman].has_hint = true
+  var other = Game { ..game, title: "Another title" }
+  listed_last(edit other.rooms, sample.market)
+  listed_last(edit other.items, sample.coin)
+  listed_last(edit other.items, sample.rum)
+  listed_last(edit other.puzzles, sample.bribe_boatman)
+  expect difference_between(game, other) == :same_play
+
+  if each(true, false) {
+    listed_last(edit other.items, sample.herring)
+  } else {
+    game.puzzles[sample.rig_boat].has_hint = true
+    other.puzzles[sample.rig_boat].has_hint = true
+  }
+
+  expect difference_between(game, other) == :could_be_luck
 }

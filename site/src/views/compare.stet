@@ -136,7 +136,8 @@ view Luck(comparison: Comparison, earlier_number: u32) {
   <p class="luck">
     "{now}% won, against {before}% of group {earlier_number}. "
     match comparison.difference {
-      :only_luck => "They played the same version, so any difference is luck."
+      :same_version => "They played the same version, so any difference is luck."
+      :same_play => "Nothing that affects play changed, so any difference is luck."
       :could_be_luck => "This could be luck, and larger groups would tell better."
       :more_won => "More won, and this is unlikely to be luck."
       :fewer_won => "Fewer won, and this is unlikely to be luck."

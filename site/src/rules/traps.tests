@@ -202,6 +202,16 @@ pub fn river_fork() -> Game {
   )
 }
 
+// Players get stuck on the key and on the desk, and each has a hint.
+pub fn study() -> Game {
+  game_of(
+    ["Study"],
+    [],
+    [Item { name: "key", room: 0, visibility: :hidden, has_hint: true }],
+    [Puzzle { name: "Open the desk", room: 0, clue: :obscure, needs: [0], has_hint: true }],
+  )
+}
+
 // The kitchen has more things than the map can list, and the bread is the swan's.
 pub fn kitchen() -> Game {
   (indoors, garden) = (0, 1)

@@ -1,5 +1,6 @@
 import test_tabs { css, open_tab, wait }
-import ../pages { play_to_the_end }
+import ../pages { play_through, play_to_the_end }
+import ../rules/traps
 
 with test_tabs
 
@@ -86,4 +87,28 @@ test "no step is marked as the loss when the search only saw it later" {
   expect tab.texts(css(".diary .fatal")) == [] and not tab.is_visible("Rewind to the loss")
   tab.click("Rewind to the first sign")
   expect tab.texts(css(".verdict h3")) == ["Can no longer win"] and not tab.is_visible("Turn 39")
+}
+
+test "at a hint's line, a player is still stuck" {
+  set_time_limit(120s)
+  tab = play_through(traps.study())
+  expect tab.texts(css(".bottlenecks article header"))
+    == ["Find the key 9 turns lost", "Open the desk 5 turns lost"]
+
+  tab.press_in(css(`.walker[aria-label^="Hana,"]`), "enter")
+  for (step, line, standing) in [
+    (15, "Overlooked the key", "Stuck, can still win"),
+    (16, "Hint: pick up the key", "Stuck, can still win"),
+    (17, "Picked up the key", "On their way"),
+    (33, "Hint: solve “Open the desk”", "Stuck, can still win"),
+    (34, "Solved “Open the desk”", "Won"),
+  ] {
+    tab.type("Rewind", "{step}")
+    expect tab.texts(css(".diary span"))[0] == line and tab.texts(css(".verdict h3")) == [standing]
+    expect tab.attribute(css(".followed"), "aria-label") == "Hana, Study: {standing}"
+  }
+
+  // Each stretch that she's stuck for has the step that made it so, and then the hint.
+  expect tab.count(css(".ribbon .is-stuck")) == 2
+  expect tab.count(css(`.ribbon .is-stuck[style*="flex-grow: 2"]`)) == 2
 }

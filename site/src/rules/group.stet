@@ -132,6 +132,13 @@ pub fn Group.standing_at(self, index: Size, steps_taken: Size) -> Standing {
   }
 }
 
+// At a hint's line, a player stands as they did just before it.
+pub proof fn a_hint_changes_no_standing(group: Group, index: Size, at: Size) {
+  require index < group.players.size and at < group.players[index].history.steps.size
+  require group.players[index].history.steps[at].event is :hinted(_)
+  claim group.standing_at(index, at + 1) == group.standing_at(index, at)
+}
+
 pub fn Group.standing(self, index: Size) -> Standing {
   @standing_at(index, @players[index].history.steps.size)
 }

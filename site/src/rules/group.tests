@@ -1,5 +1,6 @@
 import ./fixtures { finished_group }
 import ./flaws
+import ./recount
 import ./referee
 import ./remedies { Remedy }
 import ./sample
@@ -24,6 +25,20 @@ fn expect_true_standings(group: Group) {
     (has_won, can_win) = (referee.is_win(game, end), referee.can_win(game, end))
     expected: Standing = if has_won { :won } else if can_win { :stuck } else { :doomed }
     expect group.standing(i) == expected
+  }
+}
+
+test "at every step, a player is stuck or not by just what they had done by then" (seed: Int) {
+  game = if each(true, false) { traps.study() } else { fixtures.random_game(seed) }
+  group = finished_group(fixtures.made_harder(game, seed), 4, seed)
+  for index, player in group.players {
+    turns = recount.turns_of(group, player)
+    for count in 0..=player.history.steps.size {
+      standing = group.standing_at(index, count)
+      if standing is not :moving | :stuck { continue }
+      played = player.history.steps[..count].count(step => step.event is not :hinted(_))
+      expect (standing == :stuck) == (turns[..played].last()?.is_stuck else false)
+    }
   }
 }
 

@@ -39,7 +39,7 @@ If the page opens on a saved draft that can't be read, the sample stands in, and
 - Between two groups on the same version, any difference is luck, however large. So it is if *nothing that affects play* changed, which means that their versions differ only in the title, names, scenery, where rooms sit on the map, or the order in which doors, a two-way door's ends, or a puzzle's lists were entered. They still have their own version numbers and lists of changes.
   - The order of Design's lists only affects play among one room's items, or its hinted puzzles, since it says which comes first. Things are matched by id for this, so one that's deleted and entered again counts as a change if it gets another id.
   - Otherwise, say that a of m won in one and b of n in the other, and p is (a + b) / (m + n). If a/m and b/n differ by more than 2 × √(p × (1 − p) × (1/m + 1/n)), then more or fewer won, and that's unlikely to be luck. If they differ by that much or less, it could be luck. This goes by the exact counts, and not by the percentages that are shown.
-- A hint is put on an item or a puzzle, and the game words it. A stuck player who could do the hinted thing is told to, or is told the next step toward its room, and always follows. Hints don't lead through one-way doors. A hint only has to be possible, so one that you put on a trap does lead into it. "Add a hint" is offered even for a puzzle that loses the game if it's done too early.
+- A hint is put on an item or a puzzle, and the game words it. A stuck player who could do the hinted thing is told to, or is told the next step toward its room, and always follows. At a hint's line in their history, they stand as they did just before it. Hints don't lead through one-way doors. A hint only has to be possible, so one that you put on a trap does lead into it. "Add a hint" is offered even for a puzzle that loses the game if it's done too early.
 - A *risk* is a walk that can't be taken straight back, or solving a puzzle, other than the goal, that uses up an item which another unsolved puzzle needs. Every other action is *safe*, and never loses the game.
 - The search looks 20 risks ahead, or from 0 to 40 if you choose. A look-ahead that was saved in moves is ignored. Safe actions cost it no distance and no room. It stops at about 4,000 positions, counting only those that risks lead to.
 - Risks that are open at once still fill the search, since each can double the count. Take a game of 40 rooms and 40 puzzles, and add cakes that the goal needs and that can each be eaten. However many there are, a player who has eaten none is found able to win at once. One who has eaten a cake is found lost after 2,048 positions if 11 others are left to eat, and is unknown if 12 are. Likewise, the bottleneck of a player who's carrying 11 cakes can be told, and with 12 it can't. A search that fills up in that way takes about 0.2 seconds as JavaScript.
@@ -69,7 +69,7 @@ In rules 8 and 14, something *makes the difference* if a player who left some ot
 1. **Every player's history is a legal sequence of actions under the version that they started.** Each action was possible where it was done, each position follows from the one before, and nothing changes a player's or a group's version (history.stet, group.stet).
 2. **Nobody is written off who could still win.** If a player "can no longer win", or Design says that the draft can't be won, then no sequence of actions wins, however long (reach.stet, search.stet, chart.stet, group.stet, ways.stet).
 3. **Nobody who has lost is passed off as merely stuck.** A player is only called stuck or on their way if some win takes no more risks than the look-ahead (group.stet). A way is only called the shortest if no win takes fewer moves (ways.stet). Only tested: that the shortest is found whenever there's room, and that any other way has nothing to spare.
-4. **Hints name only actions that are possible at that moment.** A hint is either for something that the makers hinted, or a walk that the player can take straight back (hints.stet, history.stet).
+4. **Hints name only actions that are possible at that moment.** A hint is either for something that the makers hinted, or a walk that the player can take straight back (hints.stet, history.stet). At a hint's line, a player stands as they did just before it (group.stet).
 5. **A draft that can be won still can after any remedy on offer, or a press of "Make N remedies"** (remedies.stet). That doesn't mean that a remedy helps: fewer players may win after it, and only a new group can tell. Only tested: that each remedy is offered when it should be, and changes nothing but what it names.
 6. **"Possible", "won" and "a risk" mean what "How a game works" says** (rulebook.stet). Only the goal wins, no item comes from nowhere or is dropped, a used-up item solves nothing, and no errand is done twice.
 7. **A verdict is only unknown when the search has met a limit** (search.stet, group.stet). Either no win lies within the look-ahead and there's more beyond it, or risks lead to more positions than the search has room for. That holds for Design, and for every player once their group's searches have caught up. Only tested: that they do catch up, and that their limits are the slider's number and 4,000.

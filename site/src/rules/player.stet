@@ -43,6 +43,12 @@ pub fn Player.idle_turns_at(self, turn: Int) -> Int {
 
 pub fn Player.was_stuck_at(self, turn: Int) -> Bool { @idle_turns_at(turn) >= stuck_after }
 
+// A hint has the turn of the action that follows it, so that turn hasn't been played yet.
+pub fn Player.was_stuck_after(self, steps_taken: Size) -> Bool {
+  played = @history.steps[..steps_taken].last_where(step => step.event is not :hinted(_))
+  @was_stuck_at(played?.turn else 0)
+}
+
 pub fn Player.is_stuck(self) -> Bool { @was_stuck_at(@turns_played()) }
 
 pub fn Player.has_won(self) -> Bool { play.has_won(@history.game.value, @position()) }

@@ -20,9 +20,12 @@ It opens on a sample game, *The Last Light*, which has two dead ends and two bot
   - It also passes over a one-way door's card if you've moved the item that its players left behind since that group's version, whether or not that cured it. If your move is another card's tick, the card gets "Make it two-way" instead. The cards' own buttons stay as they are. An item has been moved if the list of changes would say so, and so a new name doesn't hide a move. A card for an item that was used up is never passed over for this.
   - Moves that are each on offer can be too much together. Unless Design would say that the draft can be won after them all, the cards are taken from the top, and one whose move is no longer on offer by then gets "Make it two-way" instead.
   - An item can only lie in one room. So a card also gets "Make it two-way" instead of a move that would take away another card's tick, whether you made that or the same press did. In either case, a card that doesn't offer "Make it two-way" is passed over.
+  - Many dead ends that offer moves slow the page in a very large game.
 - **Compare** shows how far each group got, and what was changed for it. Once a group and the one listed before it have both finished, its summary says whether the difference in their shares of winners could be luck.
 - **Design** edits rooms, doors, items and puzzles, and says whether the draft can be won. It can also start a blank game, or download and open one as a file.
   - "Add a door to…" only adds a door once you confirm its room, by Enter or a click. Typing or arrowing past a room adds nothing. A new room comes with a door to a room beside it, if there is one.
+  - Deleting a room moves what's in it to the start.
+  - A field that the page doesn't know in a file is ignored.
 
 A group's luck comes from its number. A dismissed group's number and luck are never used again, even after a reload, from another tab, or once every group has been dismissed. Only New game, Sample and Open start again at group 1.
 
@@ -36,13 +39,14 @@ If the page opens on a saved draft that can't be read, the sample stands in, and
 - An item is found once. One that has been used up doesn't come back, even if a puzzle gives it, so one that's needed again must be entered as a second item. Nothing can be dropped.
 - An item's *sources* are its room, if it has one, and each puzzle that gives it. If it has two or more, and some puzzle uses it up, its editor says that it doesn't come back. Unless Design says that the draft can be won, a note beside the verdict names every such item. No edit is refused for this.
 - A player is *stuck* after 15 turns without a new room, item or puzzle, and gives up when their patience runs out. Every group has the same mix of four temperaments, and its own luck. The odds are made up, so use them to compare versions, and not to predict people.
-- Between two groups on the same version, any difference is luck, however large. So it is if *nothing that affects play* changed, which means that their versions differ only in the title, names, scenery, where rooms sit on the map, or the order in which doors, a two-way door's ends, or a puzzle's lists were entered. They still have their own version numbers and lists of changes.
+- Between two groups on the same version, any difference is luck, however large. The same goes if *nothing that affects play* changed, which means that their versions differ only in the title, names, scenery, where rooms sit on the map, or the order in which doors, a two-way door's ends, or a puzzle's lists were entered. They still have their own version numbers and lists of changes.
   - The order of Design's lists only affects play among one room's items, or its hinted puzzles, since it says which comes first. Things are matched by id for this, so one that's deleted and entered again counts as a change if it gets another id.
   - Otherwise, say that a of m won in one and b of n in the other, and p is (a + b) / (m + n). If a/m and b/n differ by more than 2 × √(p × (1 − p) × (1/m + 1/n)), then more or fewer won, and that's unlikely to be luck. If they differ by that much or less, it could be luck. This goes by the exact counts, and not by the percentages that are shown.
 - A hint is put on an item or a puzzle, and the game words it. A stuck player who could do the hinted thing is told to, or is told the next step toward its room, and always follows. At a hint's line in their history, they stand as they did just before it. Hints don't lead through one-way doors. A hint only has to be possible, so one that you put on a trap does lead into it. "Add a hint" is offered even for a puzzle that loses the game if it's done too early.
 - A *risk* is a walk that can't be taken straight back, or solving a puzzle, other than the goal, that uses up an item which another unsolved puzzle needs. Every other action is *safe*, and never loses the game.
 - The search looks 20 risks ahead, or from 0 to 40 if you choose. A look-ahead that was saved in moves is ignored. Safe actions cost it no distance and no room. It stops at about 4,000 positions, counting only those that risks lead to.
 - Risks that are open at once still fill the search, since each can double the count. Take a game of 40 rooms and 40 puzzles, and add cakes that the goal needs and that can each be eaten. However many there are, a player who has eaten none is found able to win at once. One who has eaten a cake is found lost after 2,048 positions if 11 others are left to eat, and is unknown if 12 are. Likewise, the bottleneck of a player who's carrying 11 cakes can be told, and with 12 it can't. A search that fills up in that way takes about 0.2 seconds as JavaScript.
+- Nine items that each have a right and a wrong use can leave Design's verdict unknown, even where players win.
 - Room permitting, a player is found able to win just when some win takes no more risks than the look-ahead. They can no longer win only if the search finishes without one. Otherwise they're unknown, and their story says which limit stopped it. Design's verdict and the check on a move look any number of risks ahead.
 - Design, a player's story and Compare give the shortest way to a win, if a second search finds it within about 4,000 positions. That one counts *moves*, which are walks and puzzles, and picking up is free. Otherwise they give a way that has no puzzle or item to spare, and say that it takes so many moves "or fewer". A story marks the risks on the way that it shows. The look-ahead doesn't choose that way, so it may have more risks than the player has to take, and Compare goes by Design's way for the latest group's version.
 - A turn spent unknown counts toward no bottleneck, and a player is only on a dead end's card once they've been found lost. Their standing goes by each position's own search, so they turn unknown again if they walk on to where it can't finish. They stay on the card.
@@ -98,7 +102,7 @@ These are only tested:
 
 - **The findings,** where the rules above stop. On drawn games, what each dead end is blamed on and which moves are offered are compared with trying everything. The bottlenecks, the standings and Compare's figures are recounted from the players' histories. A full-size game is in pilgrimage.tests, and full_size.tests plays it.
 - **The players' behavior,** including when they're stuck, that they then get hints, and that those lead to the right room.
-- **The page:** that it shows what the rules worked out, that the map's badges add up and can be seen, that Compare fits the window, and editing, undo, saving, files, the lists of changes and what happens between tabs. One test edits, undoes, sends groups and reloads at random, beside a model of the draft and the groups, and another damages the saved draft at random.
+- **The page:** that it shows what the rules worked out, that the map's badges add up and can be seen, that Compare fits the window, that a door is only added once it's confirmed, and editing, undo, saving, files, the lists of changes and what happens between tabs. One test edits, undoes, sends groups and reloads at random, beside a model of the draft and the groups, and another damages the saved draft at random.
 - **That the page's JavaScript does what was proved.** The proofs are of the Stet code, and the rules' tests run natively. agreement.tests plays drawn games both ways, and compares the players, cards and figures. `site/slow/rules-as-javascript.sh` runs the rules' own tests as JavaScript. It takes a minute or two, so the gate leaves it out: run it after changing the rules or the compiler.
 
 The tests that try everything go by referee.tests, which shares no rules with play.stet. Most drawn games have four or five rooms, with ids from all over 0 to 63, and a few have 64 of everything.

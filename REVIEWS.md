@@ -1,5 +1,7 @@
 # Reviews
 
+The owner has settled every question below, and the bug is fixed. README.md says what holds today.
+
 ## 2027-01-09, at f45c97d
 
 **No bug found.**

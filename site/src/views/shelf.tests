@@ -1,6 +1,8 @@
+import json
 import test_tabs { css, wait }
-import ../pages { audit, open_design, open_text, play_to_the_end, tally }
+import ../pages { audit, open_design, open_text, play_to_the_end, saved_draft, tally }
 import ../rules/fixtures
+import ../rules/traps
 
 with test_tabs
 
@@ -83,4 +85,13 @@ test "the largest game opens and plays, with its players unknown and none writte
   tab.click("Map")
   wait(2s)
   expect tally(tab) == ["0", "0", "0", "0", "40"]
+}
+
+test "a field in a file that the page doesn't know is ignored" {
+  tab = open_design()
+  open_text(tab, json.encode(traps.ferry()).replace("uses_up", "usesUp"))
+  tab.click("Switch")
+  var expected = traps.ferry()
+  expected.puzzles[0].uses_up = []
+  expect saved_draft(tab) == expected
 }

@@ -34,8 +34,12 @@ fn bare(take game: Game) -> Game {
 // `==` ignores a Map's order. But that's the order in which a room's items are looked at, and in
 // which its puzzles' hints are given.
 fn precedence(game: Game) -> List<(List<Id>, List<Id>)> {
-  game.rooms.keys().sorted().map(room => (
-    game.items.filter((_, item) => item.room == room).keys(),
-    game.puzzles.filter((_, puzzle) => puzzle.room == room and puzzle.has_hint).keys(),
-  ))
+  game.rooms.keys()
+    .sorted()
+    .map(
+      room => (
+        game.items.filter((_, item) => item.room == room).keys(),
+        game.puzzles.filter((_, puzzle) => puzzle.room == room and puzzle.has_hint).keys(),
+      )
+    )
 }

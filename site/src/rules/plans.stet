@@ -49,7 +49,8 @@ pub fn Register.dismiss(edit self, dismissed: Plan) {
   @plans.retain(plan => plan != dismissed)
 }
 
-// A game that's the same as an earlier group's has that group's version number.
+// A game that's the same as an earlier group's has that group's version number. `above` is the
+// highest number of any group that's no longer among the earlier ones.
 pub fn next(earlier: [Plan], game: Playable, size: GroupSize, above: u32 = 0) -> Plan {
   claim identical(result.game, game) and result.size == size
   claim above < result.number and every plan in earlier { plan.number < result.number }

@@ -21,7 +21,7 @@ It opens on a sample game, *The Last Light*, which has two dead ends and two bot
   - Moves that are each on offer can be too much together. Unless Design would say that the draft can be won after them all, the cards are taken from the top, and one whose move is no longer on offer by then gets "Make it two-way" instead.
   - An item can only lie in one room. So a card also gets "Make it two-way" instead of a move that would take away another card's tick, whether you made that or the same press did. In either case, a card that doesn't offer "Make it two-way" is passed over.
   - Many dead ends that offer moves slow the page in a very large game.
-- **Compare** shows how far each group got, and what was changed for it. Once a group and the one listed before it have both finished, its summary says whether the difference in their shares of winners could be luck.
+- **Compare** shows how far each group got, and what was changed for it. Once a group and the one listed before it have both finished, its summary says whether the difference in their shares of winners could be luck. Its colors repeat every six group numbers.
 - **Design** edits rooms, doors, items and puzzles, and says whether the draft can be won. It can also start a blank game, or download and open one as a file.
   - "Add a door to…" only adds a door once you confirm its room, by Enter or a click. Typing or arrowing past a room adds nothing. A new room comes with a door to a room beside it, if there is one.
   - Deleting a room moves what's in it to the start.

@@ -1,5 +1,5 @@
 import test_tabs { css, open_tab, wait }
-import ./pages { open_design, play_to_the_end, tally }
+import ./pages { finished_sample, open_design, tally }
 
 with test_tabs
 
@@ -21,8 +21,7 @@ test "nobody moves while play is paused" {
 }
 
 test "play runs to its end" {
-  tab = open_tab("/")
-  play_to_the_end(tab)
+  tab = finished_sample()
   expect tally(tab) == ["5", "0", "23", "12", "0"]
   expect tab.texts(css(".tally .gave-up")) == ["23 gave up", "12 gave up"]
   expect tab.is_disabled("Pause")

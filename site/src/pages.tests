@@ -4,7 +4,7 @@ import test_tabs { BrowserTab, css, open_blank_tab, open_tab, role, wait }
 import ./rules/game { Game }
 import ./rules/group { Group }
 import ./rules/names
-import ./rules/plans { Plan }
+import ./rules/plans { Plan, Playable }
 
 pub fn play_to_the_end(tab: BrowserTab) {
   tab.set_frame_rate(1)
@@ -13,8 +13,18 @@ pub fn play_to_the_end(tab: BrowserTab) {
   wait(20s)
 }
 
+// A fresh page, on which the sample's first group has finished.
+pub fn finished_sample() -> BrowserTab {
+  tab = open_tab("/")
+  play_to_the_end(tab)
+  tab
+}
+
 // The counts of those who have won, are on their way, are stuck, can't win and are unknown.
 pub fn tally(tab: BrowserTab) -> List<Text> { tab.texts(css(".tally .count")) }
+
+// The remedies that have a tick, from the top card down.
+pub fn ticks(tab: BrowserTab) -> List<Text> { tab.texts(css("article button.made:has(svg)")) }
 
 pub fn open_design() -> BrowserTab {
   tab = open_tab("/")
@@ -52,11 +62,16 @@ pub fn play_through(game: Game) -> BrowserTab {
   tab
 }
 
-pub data Saved is Json { game: Game }
+data Saved is Json { game: Playable }
 
-pub fn saved_draft(tab: BrowserTab) -> Game {
-  json.decode<Saved>(tab.stored(:local, "draft") else panic("the draft is saved")).game
+// How the page saves this draft.
+pub fn draft_text(game: Game) -> Text { json.encode(Saved { game }) }
+
+pub fn saved_text(tab: BrowserTab) -> Text {
+  tab.stored(:local, "draft") else panic("the draft is saved")
 }
+
+pub fn saved_draft(tab: BrowserTab) -> Game { json.decode<Saved>(saved_text(tab)).game }
 
 // How the page saves these plans.
 pub fn register_of(plans: List<Plan>, highest_dismissed: u32 = 0) -> Text {
@@ -69,7 +84,7 @@ pub fn open_saved(plans: List<Plan>) -> BrowserTab {
   tab = open_blank_tab()
   tab.visit("/")
   tab.store(:local, "groups", register_of(plans), is_heard: false)
-  tab.store(:local, "draft", `{"game":` + json.encode(plans[0].game) + "}", is_heard: false)
+  tab.store(:local, "draft", draft_text(plans[0].game), is_heard: false)
   tab.reload()
   tab.click("Pause")
   tab

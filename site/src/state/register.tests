@@ -1,7 +1,9 @@
 import json
 import random
 import test_tabs { css, open_tab, wait }
-import ../pages { audit, dismiss, open_design, open_saved, play_to_the_end, register_of, tally }
+import ../pages {
+  audit, dismiss, open_design, open_saved, play_to_the_end, register_of, saved_text, tally,
+}
 import ../rules/plans
 import ../rules/traps
 
@@ -64,8 +66,7 @@ test "two tabs share the draft and the groups, and neither can undo the other's 
 test "saved text that isn't a playable game is set aside for the sample" {
   tab = open_design()
   tab.type("Title", "Lights Out")
-  text = tab.stored(:local, "draft") else panic("the draft is saved")
-  tab.store(:local, "draft", text.replace(`"start":0`, `"start":60`))
+  tab.store(:local, "draft", saved_text(tab).replace(`"start":0`, `"start":60`))
   tab.reload()
   tab.click("Design")
   expect tab.value("Title") == "The Last Light"

@@ -1,6 +1,6 @@
 import random
 import test_tabs { BrowserTab, css, wait }
-import ../pages { open_design }
+import ../pages { open_design, saved_text }
 
 with test_tabs
 
@@ -12,8 +12,6 @@ fn reopen(tab: BrowserTab) {
   tab.click("Pause")
   tab.click("Design")
 }
-
-fn saved_text(tab: BrowserTab) -> Text { tab.stored(:local, "draft") else panic("it's saved") }
 
 // What each message's button downloads.
 fn texts_on_offer(tab: BrowserTab) -> List<Text> {

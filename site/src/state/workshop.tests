@@ -1,31 +1,27 @@
-import json
 import random
 import test_tabs { BrowserTab, css, wait }
-import ../pages { open_design }
+import ../pages { draft_text, open_design, saved_draft }
 
 with test_tabs
 
-fn saved_title(tab: BrowserTab) -> Text {
-  json.decode<Draft>(tab.stored(:local, "draft") else panic("the draft is saved")).game.title
-}
-
 // A tab that's frozen, or in the back/forward cache, misses what another saves.
 fn miss_another_tabs_work(tab: BrowserTab) {
-  theirs = Draft { game: Game { ..sample.last_light(), title: "An hour’s work" } }
-  tab.store(:local, "draft", json.encode(theirs), is_heard: false)
+  theirs = Game { ..sample.last_light(), title: "An hour’s work" }
+  tab.store(:local, "draft", draft_text(theirs), is_heard: false)
 }
 
 test "an edit in a tab that was asleep doesn't erase what another tab has made" {
   tab = open_design()
   miss_another_tabs_work(tab)
   tab.type("And win by", "Buy the rum")
-  expect saved_title(tab) == "An hour’s work" and tab.value("Title") == "An hour’s work"
+  expect saved_draft(tab).title == "An hour’s work" and tab.value("Title") == "An hour’s work"
   expect tab.is_visible(
     "Another tab had changed the draft, so that wasn’t done. This is the latest."
   )
 
   tab.type("And win by", "Buy the rum")
-  expect saved_title(tab) == "An hour’s work" and tab.is_visible("2 changes for the next group")
+  expect saved_draft(tab).title == "An hour’s work"
+    and tab.is_visible("2 changes for the next group")
 }
 
 // Each way that the page has of saving the draft.
@@ -123,5 +119,5 @@ test "a saved draft that has been wiped or damaged isn't taken for another tab's
   tab.type("Title", "Lights Out")
   tab.store(:local, "draft", if each(true, false) { none } else { "[1, 2]" }, is_heard: false)
   tab.type("And win by", "Buy the rum")
-  expect saved_title(tab) == "Lights Out" and tab.is_visible("2 changes for the next group")
+  expect saved_draft(tab).title == "Lights Out" and tab.is_visible("2 changes for the next group")
 }

@@ -1,5 +1,7 @@
 import test_tabs { BrowserTab, css, open_tab, wait }
-import ../pages { dismiss, is_inside, open_design, open_saved, pick, play_to_the_end }
+import ../pages {
+  dismiss, finished_sample, is_inside, open_design, open_saved, pick, play_to_the_end,
+}
 import ../rules/fixtures
 import ../rules/pilgrimage
 import ../rules/plans { Plan }
@@ -9,8 +11,7 @@ with test_tabs
 
 // The first group plays the sample, and a second plays it with the herring kept.
 fn two_groups(size: Int = 20) -> BrowserTab {
-  tab = open_tab("/")
-  play_to_the_end(tab)
+  tab = finished_sample()
   tab.click("Let them keep the herring")
   tab.type("Group size", "{size}")
   tab.click("Send in a new group")
@@ -232,8 +233,7 @@ test "a remedy that comes with a moved room still goes by the counts" {
     ),
   )
 
-  tab = open_tab("/")
-  play_to_the_end(tab)
+  tab = finished_sample()
   move_the_lamp_room(tab)
   tab.click("Map")
   tab.click(remedy)

@@ -1,12 +1,11 @@
 import test_tabs { css, open_tab, wait }
-import ../pages { play_through, play_to_the_end }
+import ../pages { finished_sample, play_through }
 import ../rules/traps
 
 with test_tabs
 
 test "a doomed player can be rewound to the step that lost the game" {
-  tab = open_tab("/")
-  play_to_the_end(tab)
+  tab = finished_sample()
   tab.click("Follow Bram")
   expect tab.texts(css(".verdict h3")) == ["Can no longer win"]
   expect tab.texts(css(".diary span")).first() == "Gave up"
@@ -36,8 +35,7 @@ test "the way from the sample's start has two risks marked" {
 
 test "the ribbon turns from winnable to lost at the fatal step" {
   set_time_limit(120s)
-  tab = open_tab("/")
-  play_to_the_end(tab)
+  tab = finished_sample()
   tab.click("Follow Bram")
   expect tab.count(css(".ribbon span")) == 2
     and tab.count(css(".ribbon .is-moving + .is-doomed")) == 1
@@ -76,8 +74,7 @@ test "an unknown player's page says why the search couldn't tell" {
 
 test "no step is marked as the loss when the search only saw it later" {
   set_time_limit(120s)
-  tab = open_tab("/")
-  play_to_the_end(tab)
+  tab = finished_sample()
   tab.type("Look ahead", "0")
   wait(2s)
 

@@ -1,6 +1,7 @@
-import json
 import test_tabs { BrowserTab, css, open_tab, wait }
-import ../pages { audit, open_saved, pick, play_through, play_to_the_end, tally }
+import ../pages {
+  audit, draft_text, finished_sample, open_saved, pick, play_through, play_to_the_end, tally, ticks,
+}
 import ../rules/edits
 import ../rules/flags { Id }
 import ../rules/game { Game, Item, Puzzle }
@@ -16,8 +17,7 @@ test "at first there's nothing to report" {
 }
 
 test "the first group shows both dead ends, and the worst bottlenecks" {
-  tab = open_tab("/")
-  play_to_the_end(tab)
+  tab = finished_sample()
   expect tab.texts(css(".dead-ends h3")) == ["Feed the cat", "Jetty → Island Beach"]
   expect tab.texts(css(".dead-ends strong")) == ["8 players", "4 players"]
   expect tab.texts(css(".dead-ends p")) == [
@@ -55,8 +55,7 @@ test "a button shows the other bottlenecks with their remedies, and another hide
 }
 
 test "the map marks where players were lost and where they're stuck" {
-  tab = open_tab("/")
-  play_to_the_end(tab)
+  tab = finished_sample()
   expect tab.texts(css(".room li:has(.is-doomed) > *")).filter(text => not text.is_empty())
     == ["Feed the cat", "8"]
   expect tab.texts(css(".room li:has(.is-stuck) > *")).filter(text => not text.is_empty())
@@ -78,8 +77,6 @@ test "a search that can't see far enough writes nobody off, and a longer one doe
 }
 
 fn offers(tab: BrowserTab) -> List<Text> { tab.texts(css(".dead-ends footer button")) }
-
-fn ticked(tab: BrowserTab) -> List<Text> { tab.texts(css(".dead-ends button.made:has(svg)")) }
 
 test "the ferry's coin isn't offered for moving until there's a way back to spend it" {
   set_time_limit(120s)
@@ -104,8 +101,7 @@ fn need_matches_for_the_boat(tab: BrowserTab) {
 
 test "the offer to move the matches follows the draft through an edit and its undo" {
   set_time_limit(120s)
-  tab = open_tab("/")
-  play_to_the_end(tab)
+  tab = finished_sample()
   all_three: List<Text> = [
     "Let them keep the herring",
     "Move the matches across",
@@ -119,30 +115,28 @@ test "the offer to move the matches follows the draft through an edit and its un
   expect offers(tab) == ["Let them keep the herring", "Make it two-way"]
 
   tab.click("Undo")
-  expect offers(tab) == all_three and ticked(tab).is_empty()
+  expect offers(tab) == all_three and ticks(tab).is_empty()
   tab.click("Move the matches across")
-  expect ticked(tab) == ["Move the matches across"]
+  expect ticks(tab) == ["Move the matches across"]
 }
 
 test "a move that has been made keeps its tick, even once the draft can't be won" {
   set_time_limit(120s)
-  tab = open_tab("/")
-  play_to_the_end(tab)
+  tab = finished_sample()
   tab.click("Move the matches across")
   need_matches_for_the_boat(tab)
   expect audit(tab).starts_with("It can’t be won")
   tab.click("Map")
-  expect ticked(tab) == ["Move the matches across"]
+  expect ticks(tab) == ["Move the matches across"]
 }
 
 test "the remedies for things that another tab deletes go from their cards" {
   set_time_limit(120s)
-  tab = open_tab("/")
-  play_to_the_end(tab)
+  tab = finished_sample()
   var theirs = sample.last_light()
   for item in [sample.matches, sample.iron_key] { edits.remove_item(edit theirs, item) }
 
-  tab.store(:local, "draft", `{"game":` + json.encode(theirs) + "}")
+  tab.store(:local, "draft", draft_text(theirs))
   wait(1s)
   expect offers(tab) == ["Let them keep the herring", "Make it two-way"]
   expect tab.texts(css(".bottlenecks footer button"))

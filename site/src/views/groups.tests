@@ -1,5 +1,5 @@
 import test_tabs { css, open_tab, wait }
-import ../pages { is_inside, play_to_the_end, tally }
+import ../pages { finished_sample, is_inside, play_to_the_end, tally }
 
 with test_tabs
 
@@ -23,8 +23,7 @@ test "a remedy reaches the next group, and not the one that's playing" {
 }
 
 test "each card gives its group's version, turn and wins" {
-  tab = open_tab("/")
-  play_to_the_end(tab)
+  tab = finished_sample()
   tab.type("Group size", "20")
   tab.click("Send in a new group")
   tab.click("Play one turn")
@@ -39,8 +38,7 @@ test "each card gives its group's version, turn and wins" {
 
 test "a remedy can be undone and redone" {
   set_time_limit(120s)
-  tab = open_tab("/")
-  play_to_the_end(tab)
+  tab = finished_sample()
   tab.click("Move the matches across")
   tab.click("Add a hint: Find the iron key")
   tab.click("2 changes for the next group")
@@ -57,8 +55,7 @@ test "a remedy can be undone and redone" {
 
 test "hints show on the map of the group that has them, and in its players' histories" {
   set_time_limit(300s)
-  tab = open_tab("/")
-  play_to_the_end(tab)
+  tab = finished_sample()
   tab.click("Add a hint: Find the iron key")
   expect tab.count(css(".room .hinted")) == 0
   tab.click("Send in a new group")

@@ -1,7 +1,10 @@
 // The button that makes every card's first remedy.
 import json
 import test_tabs { BrowserTab, css, open_tab, wait }
-import ../pages { Saved, audit, open_saved, play_through, play_to_the_end, saved_draft, tally }
+import ../pages {
+  audit, draft_text, finished_sample, open_saved, play_through, play_to_the_end, saved_draft, tally,
+  ticks,
+}
 import ../rules/edits
 import ../rules/game { Game }
 import ../rules/plans
@@ -12,14 +15,6 @@ with test_tabs
 
 // It's empty if there's no button.
 fn label(tab: BrowserTab) -> Text { tab.texts(css(".make-all")).join("") }
-
-fn ticks(tab: BrowserTab) -> List<Text> { tab.texts(css("article button.made:has(svg)")) }
-
-fn finished_sample() -> BrowserTab {
-  tab = open_tab("/")
-  play_to_the_end(tab)
-  tab
-}
 
 fn with_three_hints() -> Game {
   var game = sample.last_light()
@@ -222,7 +217,7 @@ test "a tab that has missed another's change makes nothing, and doesn't say that
   tab = finished_sample()
   var theirs = sample.last_light()
   edits.remove_item(edit theirs, sample.iron_key)
-  tab.store(:local, "draft", json.encode(Saved { game: theirs }), is_heard: false)
+  tab.store(:local, "draft", draft_text(theirs), is_heard: false)
 
   tab.click("Make 5 remedies")
   expect saved_draft(tab) == theirs and ticks(tab).is_empty() and tab.is_disabled("Undo")

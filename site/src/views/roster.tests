@@ -1,12 +1,11 @@
-import test_tabs { css, open_tab }
-import ../pages { play_to_the_end }
+import test_tabs { css }
+import ../pages { finished_sample }
 
 with test_tabs
 
 test "the table says how each player fared, and opens their story" {
   set_time_limit(120s)
-  tab = open_tab("/")
-  play_to_the_end(tab)
+  tab = finished_sample()
   tab.click("Players")
   tab.type(css("input[type=search]"), "Bram")
   expect tab.texts(css(".players tbody :is(td, th)")).filter(text => not text.is_empty())
@@ -18,8 +17,7 @@ test "the table says how each player fared, and opens their story" {
 
 test "a search for a trouble lists as many players as the findings do" {
   set_time_limit(120s)
-  tab = open_tab("/")
-  play_to_the_end(tab)
+  tab = finished_sample()
   tab.click("Players")
   tab.type(css("input[type=search]"), "iron key")
   expect tab.count(css(".players .standing")) == 9

@@ -1,5 +1,5 @@
 import test_tabs { css, open_tab, wait }
-import ./pages { finished_sample, open_design, tally }
+import ./pages { finished_sample, open_design, play_to_the_end, tally }
 
 with test_tabs
 
@@ -25,6 +25,24 @@ test "play runs to its end" {
   expect tally(tab) == ["5", "0", "23", "12", "0"]
   expect tab.texts(css(".tally .gave-up")) == ["23 gave up", "12 gave up"]
   expect tab.is_disabled("Pause")
+}
+
+test "README.md's example runs as shown" {
+  set_time_limit(120s)
+  tab = finished_sample()
+  expect tally(tab) == ["5", "0", "23", "12", "0"]
+  expect tab.texts(css(".dead-ends :is(h3, strong)"))
+    == ["Feed the cat", "8 players", "Jetty → Island Beach", "4 players"]
+
+  tab.click("Make 5 remedies")
+  expect tab.value("Group size") == "40"
+  tab.click("Send in a new group")
+  play_to_the_end(tab)
+  tab.click("Compare")
+  expect tab.texts(css("article.series-1 p"))[..2] == [
+    "100% won, against 13% of group 1. More won, and this is unlikely to be luck.",
+    "A typical win took 122 turns.",
+  ]
 }
 
 test "no run of clicks, typing and reloads makes the page panic" {

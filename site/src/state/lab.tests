@@ -1,7 +1,7 @@
 // Works the page at random, beside a plain model of the draft and the groups.
 import random
-import test_tabs { BrowserTab, css, wait }
-import ../pages { expect_crowd, open_saved, register_of }
+import test_tabs { BrowserTab, css, open_tab, wait }
+import ../pages { expect_crowd, finished_sample, open_saved, register_of }
 import ../rules/game { Game }
 import ../rules/group { Group }
 import ../rules/plans { Plan }
@@ -174,4 +174,22 @@ test "the clock only waits for the groups that play by it" {
   for _ in 0..3 { tab.click("Play one turn") }
   expect stages(tab)[2] == "turn 3"
   if backlog == :from_another_tab { expect stages(tab)[0] == "turn 3" }
+}
+
+test "a tab's findings follow a look-ahead that's set in another" {
+  set_time_limit(120s)
+  tab = finished_sample()
+  other = open_tab("/")
+  other.click("Pause")
+  other.type("Look ahead", "1")
+  wait(2s)
+  expect tab.is_visible("Search looks 1 risk ahead") and tab.is_visible("Make 3 remedies")
+  expect tab.texts(css(".dead-ends :is(h3, strong)")) == ["Cause not found", "12 players"]
+  expect tab.texts(css(".bottlenecks :is(h3, strong)"))[4..] == ["Lure the seal", "7 turns lost"]
+
+  other.type("Look ahead", "2")
+  wait(2s)
+  expect tab.texts(css(".dead-ends h3")) == ["Feed the cat", "Jetty → Island Beach"]
+  expect tab.texts(css(".bottlenecks :is(h3, strong)"))[4..] == ["Lure the seal", "97 turns lost"]
+  expect tab.is_visible("Make 5 remedies")
 }

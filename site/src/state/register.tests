@@ -2,7 +2,8 @@ import json
 import random
 import test_tabs { css, open_tab, wait }
 import ../pages {
-  audit, dismiss, open_design, open_saved, play_to_the_end, register_of, saved_text, tally,
+  audit, dismiss, finished_sample, open_design, open_saved, play_to_the_end, register_of,
+  saved_text, tally,
 }
 import ../rules/plans
 import ../rules/traps
@@ -120,6 +121,25 @@ test "a dismissed group's number and luck aren't used again, until the game is s
   play_to_the_end(sender)
   expect sender.texts(css(".group b")) == ["Group 1"]
   expect tally(sender) == ["5", "0", "23", "12", "0"]
+}
+
+test "a dismissal frees its group's version number, but not the group's own" {
+  set_time_limit(180s)
+  tab = finished_sample()
+  tab.click("Let them keep the herring")
+  tab.click("Send in a new group")
+  expect tab.texts(css("#group-2 small"))[0] == "version 2"
+
+  dismiss(tab, 2)
+  for label in ["Undo", "Map", "Make it two-way", "Send in a new group"] { tab.click(label) }
+  play_to_the_end(tab)
+  tab.click("Compare")
+  expect tab.texts(css("article.series-2 :is(h3, header small, dd)"))[..3]
+    == ["Group 3", "version 2", "18%"]
+
+  for label in ["Undo", "Send in a new group", "Pause", "Compare"] { tab.click(label) }
+  expect tab.texts(css("article.series-3 :is(h3, header small, li)"))
+    == ["Group 4", "version 1, still playing", "Made Jetty → Island Beach one-way"]
 }
 
 type Step = send | dismiss_latest | dismiss_any | reload | new_game

@@ -55,6 +55,18 @@ test "puzzles that do nothing are listed as off the way, which isn't called the 
   expect tab.count(css(".milestone")) == 8
 }
 
+test "the legend's colors repeat every six group numbers" {
+  set_time_limit(120s)
+  tab = finished_sample()
+  for _ in 0..6 { tab.click("Send in a new group") }
+  tab.click("Pause")
+  tab.click("Compare")
+  expect tab.texts(css(".legend .series-0")) == ["Group 1", "Group 7"]
+  for color in 1..6 {
+    expect tab.texts(css(".legend .series-{color}")) == ["Group {color + 1}"]
+  }
+}
+
 test "a group is only dismissed once that's confirmed" {
   tab = open_tab("/")
   tab.click("Send in a new group")

@@ -24,6 +24,23 @@ test "a doomed player can be rewound to the step that lost the game" {
   expect tab.texts(css(".verdict summary")) == ["The search found a win 17 moves away."]
 }
 
+test "a player who gave up is only drawn as gone at their last step, on the map and in their story" {
+  set_time_limit(120s)
+  tab = finished_sample()
+  tab.click("Follow Bram")
+  gone = ".followed .pawn.left, .side header .pawn.left"
+  expect tab.value("Rewind") == "112" and tab.texts(css(".diary span"))[0] == "Gave up"
+  expect tab.count(css(gone)) == 2
+
+  tab.type("Rewind", "111")
+  expect tab.texts(css(".diary span"))[0] == "Went to Cliff Path" and tab.count(css(gone)) == 0
+
+  // The other 34 who gave up aren't rewound with him.
+  expect tab.count(css(".walker .pawn.left")) == 34
+  tab.click("Latest")
+  expect tab.count(css(gone)) == 2
+}
+
 test "the way from the sample's start has two risks marked" {
   tab = open_tab("/")
   tab.click("Pause")

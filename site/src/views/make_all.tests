@@ -261,9 +261,9 @@ test "where two moves don't go together, the second card's door is made two-way"
   expect audit(tab).starts_with("It can be won")
 }
 
-fn put_the_matches_in(tab: BrowserTab, room: Str) {
+fn put(tab: BrowserTab, item: Str, room: Str) {
   tab.click("Design")
-  tab.click("Edit the matches")
+  tab.click("Edit the {item}")
   tab.type("Lies in", room)
   tab.click("Map")
 }
@@ -272,7 +272,7 @@ test "a dead end whose missing item has been moved is passed over, cured or not"
   set_time_limit(120s)
   tab = finished_sample()
   (name, room) = each(("Cottage", sample.cottage), ("Graveyard", sample.graveyard))
-  put_the_matches_in(tab, name)
+  put(tab, "matches", name)
   mine = saved_draft(tab)
   expect label(tab) == "Make 4 remedies"
 
@@ -284,7 +284,7 @@ test "a dead end whose missing item has been moved is passed over, cured or not"
   tab.click("Undo")
   expect saved_draft(tab) == mine
 
-  put_the_matches_in(tab, "Chapel")
+  put(tab, "matches", "Chapel")
   expect label(tab) == "Make 5 remedies"
 }
 
@@ -297,5 +297,29 @@ test "where that move is another card's tick, the door is made two-way" {
   var expected = traps.river_fork()
   expected.items[0].room = 1
   expected.doors[1].is_one_way = false
+  expect saved_draft(tab) == expected
+}
+
+test "a press leaves three moved items where they are, and still makes their other remedies" {
+  set_time_limit(120s)
+  tab = finished_sample()
+  put(tab, "iron key", "Cottage")
+  put(tab, "herring", "Tavern")
+  put(tab, "matches", "Jetty")
+  expect label(tab) == "Make 4 remedies"
+  tab.click("Show 5 more")
+  tab.click("Make 9 remedies")
+  expect tab.is_visible("12 changes for the next group")
+
+  var expected = with_three_hints()
+  expected.items[sample.iron_key].room = sample.cottage
+  expected.items[sample.herring].room = sample.tavern
+  expected.items[sample.matches].room = sample.jetty
+  expected.puzzles[sample.feed_cat].uses_up = []
+  for id in [sample.coin, sample.matches] { expected.items[id].has_hint = true }
+  for id in [sample.bribe_boatman, sample.rig_boat, sample.buy_rum] {
+    expected.puzzles[id].has_hint = true
+  }
+
   expect saved_draft(tab) == expected
 }

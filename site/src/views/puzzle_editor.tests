@@ -1,4 +1,4 @@
-import test_tabs { css }
+import test_tabs { css, role }
 import ../pages { audit, open_design, pick }
 
 with test_tabs
@@ -54,4 +54,12 @@ test "a puzzle's room, clue and hint are each changed" {
     "Made the clue to “Lure the seal” obscure",
     "Added a hint for “Lure the seal”",
   ]
+}
+
+test "the items whose names contain what's typed are listed in the game's order" {
+  tab = open_design()
+  tab.click("Edit “Light the lamp”")
+  tab.type(role(:field, "Needs these items"), "r")
+  expect tab.texts(css("[role=option]"))
+    == ["herring", "silver coin", "bell rope", "rum", "oars", "iron key", "rubber chicken"]
 }

@@ -78,3 +78,10 @@ test "a whole name means that room, though earlier rooms' names have it too" {
   tab.press("enter")
   expect doors(tab) == ["Tower", "Cottage"]
 }
+
+test "the rooms whose names start with what's typed come before those that only contain it" {
+  tab = lamp_room_editor()
+  tab.type("Add a door", "c")
+  expect tab.texts(css("[role=option]"))
+    == ["Chapel", "Cliff Path", "Cottage", "Island Beach", "Sea Cave"]
+}

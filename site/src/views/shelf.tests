@@ -1,6 +1,8 @@
 import json
 import test_tabs { css, wait }
-import ../pages { audit, open_design, open_text, play_to_the_end, saved_draft, tally }
+import ../pages {
+  audit, finished_sample, open_design, open_text, play_to_the_end, saved_draft, tally,
+}
 import ../rules/fixtures
 import ../rules/traps
 
@@ -71,6 +73,17 @@ test "a file that isn't a playable game is refused, with the reason" {
   open_text(tab, json.encode(Game { ..sample.last_light(), goal: 50 }))
   expect tab.is_visible("That file can’t be opened. The puzzle that wins the game is missing.")
   expect tab.value("Title") == "The Last Light" and tab.count(css("dialog")) == 0
+}
+
+test "a file that's too large is refused, and the draft and its group stay" {
+  set_time_limit(120s)
+  tab = finished_sample()
+  tab.click("Design")
+  open_text(tab, " ".repeat(2_000_001))
+  expect tab.is_visible("That file can’t be opened. It’s too large to be a game.")
+  expect tab.value("Title") == "The Last Light"
+    and tab.is_visible("No changes since the last group")
+  expect tab.texts(css("#group-1 small")) == ["version 1", "5 of 40 won", "finished"]
 }
 
 test "the largest game opens and plays, with its players unknown and none written off" {

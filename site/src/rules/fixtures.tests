@@ -124,6 +124,8 @@ pub fn reachable(game: Game) -> List<Position> {
   found
 }
 
+pub fn has_a_win(game: Game) -> Bool { referee.can_win(game, referee.start(game)) }
+
 // A group that has played to its end, and has been reviewed.
 pub fn finished_group(game: Game, size: Size, seed: Int = 1, risks: Size = 20) -> Group {
   var group = Group(game, size, seed, Limits { risks })

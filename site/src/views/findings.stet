@@ -6,7 +6,8 @@ import ../rules/game { Game }
 import ../rules/group { Group }
 import ../rules/names
 import ../rules/player
-import ../rules/remedies { Card, Remedy }
+import ../rules/press { Card }
+import ../rules/remedies { Remedy }
 import ../rules/words
 import ../state/lab
 import ../state/spotlight
@@ -28,11 +29,11 @@ pub view Findings(group: Group) {
   live on_offer = @candidates.filter(remedy => remedy.is_offered(@game.value, workshop.draft))
 
   live cures = lab.dead_ends.map(
-    end => remedies.card_of(remedies.for_dead_end(end.cause), remedy => @on_offer.has(remedy))
+    end => press.card_of(remedies.for_dead_end(end.cause), remedy => @on_offer.has(remedy))
   )
   live errands = @worst.map(bottleneck => bottleneck.action)
   live aids = @errands.map(
-    errand => remedies.card_of(
+    errand => press.card_of(
       remedies.for_bottleneck(errand),
       remedy => remedy.is_offered(@game.value, workshop.draft),
     )
@@ -89,9 +90,9 @@ pub view Findings(group: Group) {
 // The dead ends' remedies are chosen apart, since that can take a search, and the bottlenecks
 // change places from turn to turn.
 view MakeAll(played: Game, cures: [Card], aids: [Card]) {
-  live first_cures = remedies.first_of_each(cures, played, workshop.draft)
-  live cured = remedies.all_applied(@first_cures, workshop.draft)
-  live chosen = @first_cures + remedies.first_of_each(aids, played, @cured)
+  live first_cures = press.first_of_each(cures, played, workshop.draft)
+  live cured = press.all_applied(@first_cures, workshop.draft)
+  live chosen = @first_cures + press.first_of_each(aids, played, @cured)
 
   if @chosen.is_empty() { return }
 
@@ -101,7 +102,7 @@ view MakeAll(played: Game, cures: [Card], aids: [Card]) {
   <button
     class="make-all"
     on.click={
-      if workshop.revise(game => game = remedies.all_applied(batch, game)) {
+      if workshop.revise(game => game = press.all_applied(batch, game)) {
         toasts.show("Made {counted}.", kind: :success)
       }
     }

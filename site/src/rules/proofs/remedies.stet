@@ -1,8 +1,8 @@
-// What a tick and a press mean, and why only a move has to be searched: every other remedy leaves
-// each winning route as it was.
+// What a tick means, and why only a move has to be searched: every other remedy leaves each winning
+// route as it was.
 part of remedies
 
-spec fn is_made(remedy: Remedy, game: Game) -> Bool {
+pub spec fn is_made(remedy: Remedy, game: Game) -> Bool {
   match remedy {
     :hint_at_item(id) => game.items.get(id) is some(item) and item.has_hint
     :hint_at_puzzle(id) => game.puzzles.get(id) is some(puzzle) and puzzle.has_hint
@@ -16,63 +16,9 @@ spec fn is_made(remedy: Remedy, game: Game) -> Bool {
   }
 }
 
-// The game as it would be after a click on each.
-spec fn one_by_one(remedies: [Remedy], game: Game) -> Game {
-  last = remedies.last() else return game
-  last.applied_to(one_by_one(remedies[..remedies.size - 1], game))
-}
-
-// Each remedy counts once, comes from a card that wasn't to be passed over, and gets its tick. No
-// card loses a tick, and each ends with one, unless it may go without.
-spec fn is_a_fair_press(made: [Remedy], cards: [Card], played: Game, draft: Game) -> Bool {
-  remedied = one_by_one(made, draft)
-  are_distinct(made)
-    and made.size <= cards.size
-    and (every remedy in made {
-      is_wanted(remedy, cards, played, draft) and is_made(remedy, remedied)
-    })
-    and (every card in cards {
-      every remedy in card.shown {
-        if is_made(remedy, draft) { is_made(remedy, remedied) }
-      }
-    })
-    and every card in cards {
-      may_go_without(card, cards, played, draft)
-        or any remedy in card.shown { is_made(remedy, remedied) }
-    }
-}
-
-// Each item that the draft has elsewhere than it was played is still where the draft has it.
-spec fn keeps_their_moves(remedied: Game, played: Game, draft: Game) -> Bool {
-  every id, item in draft.items {
-    if played.items.get(id) is some(was) and was.room != item.room {
-      remedied.items.get(id) is some(now) and now.room == item.room
-    }
-  }
-}
-
-spec fn are_distinct(remedies: [Remedy]) -> Bool {
-  every later in 0..remedies.size {
-    every earlier in 0..later { remedies[earlier] != remedies[later] }
-  }
-}
-
-spec fn is_wanted(remedy: Remedy, cards: [Card], played: Game, draft: Game) -> Bool {
-  any card in cards {
-    card.shown.has(remedy)
-      and not is_left_to_the_makers(card, cards, played, draft)
-      and every one in card.shown { not is_made(one, draft) }
-  }
-}
-
-spec fn may_go_without(card: Card, cards: [Card], played: Game, draft: Game) -> Bool {
-  is_left_to_the_makers(card, cards, played, draft)
-    or every remedy in card.shown { remedy is :move_item(_, _) }
-}
-
 // `easy` has all of `hard`'s ways through, its items in the same rooms, and puzzles that cost no
 // more.
-spec fn is_no_harder(easy: Game, hard: Game) -> Bool {
+pub spec fn is_no_harder(easy: Game, hard: Game) -> Bool {
   easy.start == hard.start
     and easy.goal == hard.goal
     and easy.doors.size == hard.doors.size
@@ -112,7 +58,7 @@ proof fn route_still_wins(easy: Game, hard: Game, rich: Position, poor: Position
   route_still_wins(easy, hard, after(easy, rich, action), after(hard, poor, action), route[1..])
 }
 
-proof fn can_still_be_won(easy: Game, hard: Game) {
+pub proof fn can_still_be_won(easy: Game, hard: Game) {
   require is_no_harder(easy, hard)
   claim if can_be_won(hard) { can_be_won(easy) }
 

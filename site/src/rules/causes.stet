@@ -1,10 +1,7 @@
 // Works out why a player lost. The shortest way to a win can't tell what they needed from what only
 // made it shorter, so each suspect is taken away, to see whether the game could still be won.
 import ./chart { Chart, Unsearched }
-import ./fairness {
-  can_win_through, can_win_without, decides_the_game, explains, is_fair, is_lost_without, is_missed,
-  keeps_some, leads_to_no_win, spending_one,
-}
+import ./fairness { can_win_through, can_win_without, decides_the_game, explains, is_fair, is_lost_without, keeps_some, leads_to_no_win, spending_one }
 import ./flags { Flags, Id }
 import ./game { Game }
 import ./history { History }
@@ -31,6 +28,11 @@ pub type Cause =
   | from_the_start
   // This limit left the position before unknown, so the mistake may have come earlier.
   | untraced(Limit)
+
+// The item that they left behind a one-way door.
+pub fn Cause.missing_item(self) -> Id? {
+  if self is :no_way_back(_, _, some(:pick_up(item))) { item } else { none }
+}
 
 // Why a player could no longer win after `steps_taken` steps. If that takes a search that the chart
 // doesn't have yet, it fails with Unsearched, so that the caller can spread the searches over time.

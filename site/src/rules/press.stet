@@ -1,11 +1,38 @@
 // What a press of "Make N remedies" makes.
+import ./cards { Card, Offers }
+import ./causes { Cause }
 import ./flags { Id }
 import ./game { Game }
-import ./remedies { Remedy, can_still_be_won, is_made, item_moved_by }
+import ./play { Action }
+import ./remedies { Remedy, can_still_be_won, is_made }
 import ./ways
 import ./winning { can_be_won }
 
 part proofs/press
+
+// A press that has been down the dead ends' cards, which can take a search. The bottlenecks' come
+// after, and take none, so they can change places from turn to turn.
+pub type Press { offers: Offers, cures: List<Remedy>, cured: Game }
+  claim identical(@cured, one_by_one(@cures, @offers.draft))
+  claim does_no_harm(@cures, @offers.played, @offers.draft)
+
+pub fn Press.new(offers: Offers, causes: [Cause]) -> Press {
+  claim identical(result.offers, offers)
+
+  cards = causes.map(cause => offers.card(:dead_end(cause)))
+  cures = first_of_each(cards, offers.played, offers.draft)
+  Press { offers, cures, cured: all_applied(cures, offers.draft) }
+}
+
+// All the remedies that the press makes.
+pub fn Press.finish(self, errands: [Action]) -> List<Remedy> {
+  claim does_no_harm(result, @offers.played, @offers.draft)
+
+  cards = errands.map(errand => @offers.card(:bottleneck(errand)))
+  aids = first_of_each(cards, @offers.played, @cured)
+  proof one_list_after_another(@cures, aids, @offers.draft)
+  @cures + aids
+}
 
 pub fn all_applied(remedies: [Remedy], game: Game) -> Game {
   claim identical(result, one_by_one(remedies, game))
@@ -16,23 +43,10 @@ pub fn all_applied(remedies: [Remedy], game: Game) -> Game {
   remedied
 }
 
-// `shown` are a finding's buttons and ticks. `missing` is the item that its players left behind,
-// whether or not its move is on offer.
-pub data Card { shown: List<Remedy>, missing: Id? }
-
-pub fn card_of(remedies: [Remedy], is_shown: fn(Remedy) -> Bool) -> Card {
-  Card { shown: remedies.filter(is_shown), missing: remedies.filter_map(item_moved_by).first() }
-}
-
-// The remedies that one press makes.
-pub fn first_of_each(cards: [Card], played: Game, draft: Game) -> List<Remedy> {
+// The remedies that a press makes for these cards.
+fn first_of_each(cards: [Card], played: Game, draft: Game) -> List<Remedy> {
   claim is_a_fair_press(result, cards, played, draft)
-
-  // Together they never turn a draft that can be won into one that can't.
-  claim if can_be_won(draft) { can_be_won(one_by_one(result, draft)) }
-
-  // Nor do they override a move that the makers have made.
-  claim keeps_their_moves(one_by_one(result, draft), played, draft)
+  claim does_no_harm(result, played, draft)
 
   // Each move was only checked alone. Where either of two items will do, moving both leaves
   // neither.
@@ -105,7 +119,7 @@ fn is_left_to_the_makers(card: Card, cards: [Card], played: Game, draft: Game) -
   item = card.missing else return false
   has_moved(item, played, draft)
     and not cards.any(
-      other => other.shown.any(remedy => item_moved_by(remedy) == item and remedy.is_in(draft))
+      other => other.shown.any(remedy => remedy.moves(item) and remedy.is_in(draft))
     )
 }
 

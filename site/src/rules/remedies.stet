@@ -59,10 +59,12 @@ pub fn Remedy.is_offered(self, played: Game, draft: Game) -> Bool {
   if @is_in(played) or not @fits(played, draft) { return false }
 
   // A move can put an item where it's no use. The other remedies only make a game easier.
-  remedied = @applied_to(draft)
-  if self is :move_item(_, _) { return remedied == draft or ways.has_a_way(remedied) }
+  if @is_a_move() {
+    remedied = @applied_to(draft)
+    return remedied == draft or ways.has_a_way(remedied)
+  }
 
-  proof can_still_be_won(remedied, draft)
+  proof can_still_be_won(@applied_to(draft), draft)
   true
 }
 
@@ -113,7 +115,7 @@ pub fn Remedy.applied_to(self, game: Game) -> Game {
   claim is_made(self, result)
   claim if is_made(self, game) { result == game }
   claim every id, item in game.items {
-    item_moved_by(self) == id or (result.items.get(id) is some(same) and same.room == item.room)
+    @moves(id) or (result.items.get(id) is some(same) and same.room == item.room)
   }
 
   claim every other: Remedy {
@@ -131,9 +133,9 @@ pub fn Remedy.is_in(self, game: Game) -> Bool {
   @applied_to(game) == game
 }
 
-pub fn item_moved_by(remedy: Remedy) -> Id? {
-  if remedy is :move_item(item, _) { item } else { none }
-}
+pub fn Remedy.is_a_move(self) -> Bool { self is :move_item(_, _) }
+
+pub fn Remedy.moves(self, item: Id) -> Bool { self is :move_item(moved, _) and moved == item }
 
 // An item can only lie in one room.
 pub fn Remedy.undoes(self, other: Remedy) -> Bool {

@@ -6,7 +6,6 @@ import ./fixtures { finished_group, has_a_win }
 import ./pilgrimage
 import ./referee
 import ./sample
-import ./traps
 
 test "with a way back and a herring to keep, nobody can lose the sample" {
   var game = sample.last_light()

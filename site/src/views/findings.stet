@@ -1,17 +1,17 @@
 // What the console has found out from a group so far.
 import icons { Icon }
-import widgets/toasts
+import ../rules/cards { Finding, Offers }
 import ../rules/findings { Bottleneck, DeadEnd }
 import ../rules/game { Game }
 import ../rules/group { Group }
 import ../rules/names
 import ../rules/player
-import ../rules/press { Card }
 import ../rules/remedies { Remedy }
 import ../rules/words
 import ../state/lab
 import ../state/spotlight
 import ../state/workshop
+import ./make_all { MakeAll }
 
 const bottlenecks_shown = 3
 
@@ -22,29 +22,16 @@ pub view Findings(group: Group) {
   live lesser = max(lab.bottlenecks.size - bottlenecks_shown, 0)
   live worst = lab.bottlenecks[..lab.bottlenecks.size - if @shows_all { 0 } else { @lesser }].list()
 
-  // Checking a move takes a search. These are sorted, so that the searches aren't made again at
-  // each turn, or when cards change places.
-  live candidates =
-    lab.dead_ends.flat_map(end => remedies.for_dead_end(end.cause)).sorted_by(remedy => "{remedy}")
-  live on_offer = @candidates.filter(remedy => remedy.is_offered(@game.value, workshop.draft))
-
-  live cures = lab.dead_ends.map(
-    end => press.card_of(remedies.for_dead_end(end.cause), remedy => @on_offer.has(remedy))
-  )
+  // The findings' figures change at each turn, but these seldom do, and so nor do the offers.
+  live causes = lab.dead_ends.map(end => end.cause)
   live errands = @worst.map(bottleneck => bottleneck.action)
-  live aids = @errands.map(
-    errand => press.card_of(
-      remedies.for_bottleneck(errand),
-      remedy => remedy.is_offered(@game.value, workshop.draft),
-    )
-  )
+  live moves = cards.moves_for(@causes)
+  live offers = Offers(@game.value, workshop.draft, @moves)
 
-  <MakeAll played={@game.value} cures={@cures} aids={@aids}/>
+  <MakeAll offers={@offers} causes={@causes} errands={@errands}/>
   <section class="is-doomed dead-ends">
     <h2><Icon name={icons.skull}/>"Dead ends"</h2>
-    for i, dead_end in lab.dead_ends {
-      <DeadEndCard game={@game.value} dead_end={dead_end} offered={@cures[i].shown}/>
-    }
+    for dead_end in lab.dead_ends { <DeadEndCard offers={@offers} dead_end={dead_end}/> }
     if lab.dead_ends.is_empty() {
       <NoneFound group={group}>
         if group.is_playing() {
@@ -57,13 +44,8 @@ pub view Findings(group: Group) {
   </section>
   <section class="is-stuck bottlenecks">
     <h2><Icon name={icons.hourglass}/>"Bottlenecks"</h2>
-    for i, bottleneck in @worst {
-      <BottleneckCard
-        game={@game.value}
-        bottleneck={bottleneck}
-        offered={@aids[i].shown}
-        most_turns={@worst[0].turns_lost}
-      />
+    for bottleneck in @worst {
+      <BottleneckCard offers={@offers} bottleneck={bottleneck} most_turns={@worst[0].turns_lost}/>
     }
     if @lesser > 0 {
       <button
@@ -87,30 +69,6 @@ pub view Findings(group: Group) {
   </section>
 }
 
-// The dead ends' remedies are chosen apart, since that can take a search, and the bottlenecks
-// change places from turn to turn.
-view MakeAll(played: Game, cures: [Card], aids: [Card]) {
-  live first_cures = press.first_of_each(cures, played, workshop.draft)
-  live cured = press.all_applied(@first_cures, workshop.draft)
-  live chosen = @first_cures + press.first_of_each(aids, played, @cured)
-
-  if @chosen.is_empty() { return }
-
-  batch = @chosen
-  counted = batch.size.with_noun("remedy", "remedies")
-
-  <button
-    class="make-all"
-    on.click={
-      if workshop.revise(game => game = press.all_applied(batch, game)) {
-        toasts.show("Made {counted}.", kind: :success)
-      }
-    }
-  >
-    <Icon name={icons.list_checks}/>"Make {counted}"
-  </button>
-}
-
 // The children are the good news, which only holds if the search can see how everyone stands.
 view NoneFound(group: Group, children: view()) {
   live unknown = group.standings().count(standing => standing == :unknown)
@@ -124,45 +82,43 @@ view NoneFound(group: Group, children: view()) {
   </p>
 }
 
-view DeadEndCard(game: Game, dead_end: DeadEnd, offered: [Remedy]) {
+view DeadEndCard(offers: Offers, dead_end: DeadEnd) {
   <article>
     <header>
-      <h3>{words.cause_title(game, dead_end.cause)}</h3>
+      <h3>{words.cause_title(offers.played, dead_end.cause)}</h3>
       <strong>{dead_end.players.size.with_noun("player", "players")}</strong>
       <Follow players={dead_end.players}/>
     </header>
-    <p>{words.cause_detail(game, dead_end.cause)}</p>
+    <p>{words.cause_detail(offers.played, dead_end.cause)}</p>
     <footer>
-      <Remedies played={game} offered={offered}/>
+      <Remedies offers={offers} finding={:dead_end(dead_end.cause)}/>
     </footer>
   </article>
 }
 
-view BottleneckCard(game: Game, bottleneck: Bottleneck, offered: [Remedy], most_turns: Int) {
+view BottleneckCard(offers: Offers, bottleneck: Bottleneck, most_turns: Int) {
+  title = words.task_title(offers.played, bottleneck.action)
+
   <article>
     <header>
-      <h3>{words.task_title(game, bottleneck.action)}</h3>
+      <h3>{title}</h3>
       <strong>"{bottleneck.turns_lost.with_noun("turn", "turns")} lost"</strong>
       <Follow players={bottleneck.players}/>
     </header>
     <div class="meter" style.width="{100 * bottleneck.turns_lost / max(most_turns, 1)}%"></div>
     <p>
-      {words.difficulty(game, bottleneck.action)}
+      {words.difficulty(offers.played, bottleneck.action)}
       if not bottleneck.players.is_empty() { " {bottleneck.players.size} stuck on it." }
     </p>
     <footer>
-      <Remedies
-        played={game}
-        offered={offered}
-        subject={words.task_title(game, bottleneck.action)}
-      />
+      <Remedies offers={offers} finding={:bottleneck(bottleneck.action)} subject={title}/>
     </footer>
   </article>
 }
 
-view Remedies(played: Game, offered: [Remedy], subject: Str = "") {
-  for remedy in offered key remedy {
-    <RemedyButton played={played} remedy={remedy} subject={subject}/>
+view Remedies(offers: Offers, finding: Finding, subject: Str = "") {
+  for remedy in offers.card(finding).shown key remedy {
+    <RemedyButton played={offers.played} remedy={remedy} subject={subject}/>
   }
 }
 

@@ -1,4 +1,3 @@
-// The button that makes every card's first remedy.
 import json
 import test_tabs { BrowserTab, css, open_tab, wait }
 import ../pages {

@@ -7,6 +7,21 @@ spec fn one_by_one(remedies: [Remedy], game: Game) -> Game {
   last.applied_to(one_by_one(remedies[..remedies.size - 1], game))
 }
 
+proof fn one_list_after_another(first: [Remedy], second: [Remedy], game: Game) {
+  claim identical(one_by_one(first + second, game), one_by_one(second, one_by_one(first, game)))
+
+  if not second.is_empty() {
+    one_list_after_another(first, second[..second.size - 1], game)
+  }
+}
+
+// Together they never turn a draft that can be won into one that can't. Nor do they override a move
+// that the makers have made.
+spec fn does_no_harm(made: [Remedy], played: Game, draft: Game) -> Bool {
+  remedied = one_by_one(made, draft)
+  keeps_their_moves(remedied, played, draft) and if can_be_won(draft) { can_be_won(remedied) }
+}
+
 // Each remedy counts once, comes from a card that wasn't to be passed over, and gets its tick. No
 // card loses a tick, and each ends with one, unless it may go without.
 spec fn is_a_fair_press(made: [Remedy], cards: [Card], played: Game, draft: Game) -> Bool {

@@ -1,7 +1,10 @@
 // Works out why a player lost. The shortest way to a win can't tell what they needed from what only
 // made it shorter, so each suspect is taken away, to see whether the game could still be won.
 import ./chart { Chart, Unsearched }
-import ./fairness { can_win_through, can_win_without, decides_the_game, explains, is_fair, is_lost_without, keeps_some, leads_to_no_win, spending_one }
+import ./fairness {
+  can_win_through, can_win_without, decides_the_game, explains, is_fair, is_lost_without,
+  keeps_some, leads_to_no_win, spending_one,
+}
 import ./flags { Flags, Id }
 import ./game { Game }
 import ./history { History }

@@ -48,79 +48,80 @@ fn first_of_each(cards: [Card], played: Game, draft: Game) -> List<Remedy> {
   claim is_a_fair_press(result, cards, played, draft)
   claim does_no_harm(result, played, draft)
 
+  choices = cards.map(card => choices_for(card, cards, played, draft))
+  var chosen = choose(choices, draft, (_, _) => true)
+
   // Each move was only checked alone. Where either of two items will do, moving both leaves
-  // neither.
-  firsts = choose(cards, played, draft)
-  if not has_a_move(firsts) or ways.has_a_way(all_applied(firsts, draft)) { return firsts }
-  choose(cards, played, draft, checks_each: true)
+  // neither. Then each has to be on offer still, after those before it.
+  if has_a_move(chosen) and not ways.has_a_way(all_applied(chosen, draft)) {
+    chosen = choose(choices, draft, (move, remedied) => move.is_offered(played, remedied))
+  }
+
+  proof fair_choices_make_a_fair_press(chosen, choices, cards, played, draft)
+  chosen
 }
 
-// Goes down the cards. With `checks_each`, a move has to be on offer still, after those before it.
-fn choose(cards: [Card], played: Game, draft: Game, checks_each: Bool = false) -> List<Remedy> {
-  claim is_a_fair_press(result, cards, played, draft)
-  claim keeps_their_moves(one_by_one(result, draft), played, draft)
-  claim if can_be_won(draft) and (checks_each or not has_a_move(result)) {
+// What a press may make for a card, best first. It's empty if the card is passed over.
+fn choices_for(card: Card, cards: [Card], played: Game, draft: Game) -> List<Remedy> {
+  claim are_fair_choices(result, card, cards, played, draft)
+
+  if card.shown.any(remedy => remedy.is_in(draft)) { return [] }
+  item = card.missing else return card.shown
+
+  // An item that has been moved stays put. If that was for another card, this one still wants its
+  // door. Otherwise the makers have dealt with it themselves.
+  if is_moved_by_a_tick(item, cards, draft) {
+    card.shown.filter(remedy => not remedy.is_a_move())
+  } else if has_moved(item, played, draft) {
+    []
+  } else {
+    card.shown
+  }
+}
+
+// Takes the first of each card's choices that can be made by then. Only a move may not be.
+fn choose(
+  choices: [List<Remedy>],
+  draft: Game,
+  may_move: fn(Remedy, Game) -> Bool,
+) -> List<Remedy> {
+  spec is_careful = every move: Remedy {
+    every game: Game {
+      if may_move(move, game) returns true and can_be_won(game) {
+        can_be_won(move.applied_to(game))
+      }
+    }
+  }
+
+  claim is_one_from_each(result, choices) and changes_just_what_it_names(result, draft)
+  claim if can_be_won(draft) and (is_careful or not has_a_move(result)) {
     can_be_won(one_by_one(result, draft))
   }
 
   var chosen = List<Remedy>(), remedied = copy draft
-  var ticked = cards.flat_map(card => card.shown.filter(remedy => remedy.is_in(draft)))
-  for at, card in cards {
+  for at, options in choices {
     invariant identical(remedied, one_by_one(chosen, draft))
-    invariant are_distinct(chosen) and chosen.size <= at
-    invariant every remedy in chosen {
-      ticked.has(remedy) and is_wanted(remedy, cards, played, draft)
-    }
-
-    invariant every remedy in ticked { is_made(remedy, remedied) }
-    invariant every one in cards {
-      every remedy in one.shown {
-        if is_made(remedy, draft) { ticked.has(remedy) }
-      }
-    }
-
-    invariant every i in 0..at {
-      may_go_without(cards[i], cards, played, draft)
-        or any remedy in cards[i].shown { ticked.has(remedy) }
-    }
-
-    invariant keeps_their_moves(remedied, played, draft)
-
-    invariant if can_be_won(draft) and (checks_each or not has_a_move(chosen)) {
+    invariant is_one_from_each(chosen, choices[..at]) and changes_just_what_it_names(chosen, draft)
+    invariant if can_be_won(draft) and (is_careful or not has_a_move(chosen)) {
       can_be_won(remedied)
     }
 
-    if card.shown.any(remedy => remedy.is_in(draft)) { continue }
-    if is_left_to_the_makers(card, cards, played, draft) { continue }
-    first = card.shown.first_where(remedy => {
-      :move_item(item, _) = remedy else return true
-      if has_moved(item, played, draft) or ticked.any(other => remedy.undoes(other)) {
-        return false
-      }
+    first = options.first_where(
+      remedy => not remedy.is_a_move()
+        or (not chosen.any(other => remedy.undoes(other)) and may_move(remedy, remedied))
+    ) else continue
 
-      not checks_each or remedy.is_offered(played, remedied)
-    }) else continue
-
-    if ticked.has(first) { continue }
-    proof if first is not :move_item(_, _) {
-      can_still_be_won(first.applied_to(remedied), remedied)
-    }
-
+    if chosen.has(first) { continue }
+    proof if not first.is_a_move() { can_still_be_won(first.applied_to(remedied), remedied) }
     remedied = first.applied_to(remedied)
     chosen.push(first)
-    ticked.push(first)
   }
 
   chosen
 }
 
-// They've moved its missing item, and that isn't any card's tick.
-fn is_left_to_the_makers(card: Card, cards: [Card], played: Game, draft: Game) -> Bool {
-  item = card.missing else return false
-  has_moved(item, played, draft)
-    and not cards.any(
-      other => other.shown.any(remedy => remedy.moves(item) and remedy.is_in(draft))
-    )
+fn is_moved_by_a_tick(item: Id, cards: [Card], draft: Game) -> Bool {
+  cards.any(card => card.shown.any(remedy => remedy.moves(item) and remedy.is_in(draft)))
 }
 
 // This goes by ids, as the list of changes does, so a new name doesn't hide a move.
@@ -130,4 +131,4 @@ fn has_moved(item: Id, played: Game, draft: Game) -> Bool {
     and was.room != now.room
 }
 
-fn has_a_move(remedies: [Remedy]) -> Bool { remedies.any(remedy => remedy is :move_item(_, _)) }
+fn has_a_move(remedies: [Remedy]) -> Bool { remedies.any(remedy => remedy.is_a_move()) }

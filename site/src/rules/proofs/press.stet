@@ -65,7 +65,114 @@ spec fn is_wanted(remedy: Remedy, cards: [Card], played: Game, draft: Game) -> B
   }
 }
 
+// They've moved its missing item, and that isn't any card's tick.
+spec fn is_left_to_the_makers(card: Card, cards: [Card], played: Game, draft: Game) -> Bool {
+  card.missing is some(item)
+    and lies_elsewhere(item, played, draft)
+    and not has_a_ticked_move(item, cards, draft)
+}
+
+spec fn lies_elsewhere(item: Id, played: Game, draft: Game) -> Bool {
+  played.items.has(item)
+    and draft.items.has(item)
+    and draft.items[item].room != played.items[item].room
+}
+
+spec fn has_a_ticked_move(item: Id, cards: [Card], draft: Game) -> Bool {
+  any card in cards {
+    any remedy in card.shown {
+      remedy is :move_item(moved, _) and moved == item and is_made(remedy, draft)
+    }
+  }
+}
+
 spec fn may_go_without(card: Card, cards: [Card], played: Game, draft: Game) -> Bool {
   is_left_to_the_makers(card, cards, played, draft)
     or every remedy in card.shown { remedy is :move_item(_, _) }
+}
+
+// None is made twice, and each list gives one, unless it has nothing but moves.
+spec fn is_one_from_each(made: [Remedy], choices: [List<Remedy>]) -> Bool {
+  are_distinct(made)
+    and made.size <= choices.size
+    and (every remedy in made {
+      any options in choices { options.has(remedy) }
+    })
+    and every options in choices {
+      (every remedy in options { remedy is :move_item(_, _) })
+        or any remedy in options { made.has(remedy) }
+    }
+}
+
+// Each is in the game afterward. Nothing else is undone or moved, unless one of them moves its
+// item.
+spec fn changes_just_what_it_names(made: [Remedy], draft: Game) -> Bool {
+  remedied = one_by_one(made, draft)
+  (every remedy in made { is_made(remedy, remedied) })
+    and (every other: Remedy {
+      if is_made(other, draft) and (every remedy in made { not remedy.undoes(other) }) {
+        is_made(other, remedied)
+      }
+    })
+    and every id, item in draft.items {
+      (any remedy in made { remedy.moves(id) })
+        or (remedied.items.get(id) is some(now) and now.room == item.room)
+    }
+}
+
+// Each is the card's own, and moves nothing that the makers or a tick have put somewhere. A card
+// that needs a remedy has one among them that can always be made.
+spec fn are_fair_choices(
+  options: [Remedy],
+  card: Card,
+  cards: [Card],
+  played: Game,
+  draft: Game,
+) -> Bool {
+  has_a_tick = any remedy in card.shown { is_made(remedy, draft) }
+  (every remedy in options {
+    card.shown.has(remedy)
+      and not has_a_tick
+      and not is_left_to_the_makers(card, cards, played, draft)
+      and if remedy is :move_item(item, _) {
+        not lies_elsewhere(item, played, draft) and not has_a_ticked_move(item, cards, draft)
+      }
+  })
+    and (has_a_tick
+      or may_go_without(card, cards, played, draft)
+      or any remedy in options { remedy is not :move_item(_, _) })
+}
+
+proof fn fair_choices_make_a_fair_press(
+  made: [Remedy],
+  choices: [List<Remedy>],
+  cards: [Card],
+  played: Game,
+  draft: Game,
+) {
+  require is_one_from_each(made, choices) and changes_just_what_it_names(made, draft)
+  require choices.size == cards.size
+    and every i in 0..cards.size { are_fair_choices(choices[i], cards[i], cards, played, draft) }
+  claim is_a_fair_press(made, cards, played, draft)
+  claim keeps_their_moves(one_by_one(made, draft), played, draft)
+
+  prove every remedy in made { is_wanted(remedy, cards, played, draft) }
+  prove every remedy in made {
+    if remedy is :move_item(item, _) {
+      not lies_elsewhere(item, played, draft) and not has_a_ticked_move(item, cards, draft)
+    }
+  }
+
+  prove every card in cards {
+    every tick in card.shown {
+      if is_made(tick, draft) {
+        every remedy in made { not remedy.undoes(tick) }
+      }
+    }
+  }
+
+  prove every card in cards {
+    may_go_without(card, cards, played, draft)
+      or any remedy in card.shown { is_made(remedy, draft) or made.has(remedy) }
+  }
 }

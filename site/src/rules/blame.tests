@@ -1,7 +1,7 @@
 // Checks what each dead end is blamed on, by trying everything one action at a time.
 import ./causes { Cause }
 import ./findings
-import ./fixtures { finished_group }
+import ./fixtures { finished_group, has_a_win }
 import ./flags { Id }
 import ./game { Game }
 import ./group { Group }
@@ -118,16 +118,14 @@ fn expect_fair_review(game: Game, group: Group, is_cramped: Bool = false) {
 test "a dead end is only ever blamed on something whose lack can cost the game" (seed: Int) {
   set_time_limit(120s)
   for game in [traps.random_trap(seed), fixtures.random_game(seed)] {
-    if can_win(game, referee.start(game)) {
-      expect_fair_review(game, finished_group(game, 8, seed))
-    }
+    if has_a_win(game) { expect_fair_review(game, finished_group(game, 8, seed)) }
   }
 }
 
 test "a search that's short of room may name less, but nothing wrong" (seed: Int, room: u8) {
   set_time_limit(120s)
   game = traps.random_trap(seed)
-  if not can_win(game, referee.start(game)) { return }
+  if not has_a_win(game) { return }
   var group = finished_group(game, 8, seed)
   group.set_limits(Limits { risks: 20, positions: Int(room) % 8 })
   _ = group.review(Int.max_value())

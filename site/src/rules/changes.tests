@@ -1,6 +1,7 @@
 import ./edits
 import ./fixtures
 import ./sample
+import ./tweaks { Target, Tweak }
 
 fn changes_from(change: fn(edit Game)) -> List<Text> {
   var game = sample.last_light()
@@ -49,43 +50,20 @@ test "a door that's made two-way and unlocked has both told" {
     == ["Made Jetty – Island Beach two-way", "Unlocked the door between Jetty and Island Beach"]
 }
 
-// Each changes another thing about how the sample plays.
-type Tweak =
-  | start
-  | goal
-  | way
-  | lock
-  | item_room
-  | visibility
-  | item_hint
-  | puzzle_room
-  | clue
-  | needs
-  | uses_up
-  | gives
-  | puzzle_hint
-
-fn tweak(edit game: Game, what: Tweak, door: Size) {
-  match what {
-    :start => game.start = sample.tavern
-    :goal => game.goal = sample.buy_rum
-    :way => game.doors[door].is_one_way = not game.doors[door].is_one_way
-    :lock => game.doors[door].opened_by = sample.feed_cat
-    :item_room => game.items[sample.oil].room = sample.tower
-    :visibility => game.items[sample.oil].visibility = :hidden
-    :item_hint => game.items[sample.oil].has_hint = true
-    :puzzle_room => game.puzzles[sample.rig_boat].room = sample.boathouse
-    :clue => game.puzzles[sample.rig_boat].clue = :obscure
-    :needs => game.puzzles[sample.rig_boat].needs.push(sample.chicken)
-    :uses_up => game.puzzles[sample.rig_boat].uses_up.clear()
-    :gives => game.puzzles[sample.rig_boat].gives = [sample.lens]
-    :puzzle_hint => game.puzzles[sample.rig_boat].has_hint = true
+test "no change hides another" (drawn: Set<Tweak>) {
+  target = Target {
+    room: sample.tower,
+    item: sample.oil,
+    puzzle: sample.feed_cat,
+    door: each(0..sample.last_light().doors.size),
+    visibility: :hidden,
+    clue: :fair,
   }
-}
 
-test "no change hides another" (tweaks: Set<Tweak>) {
-  door = each(0..sample.last_light().doors.size)
-  together = changes_from(game => for one in tweaks { tweak(edit game, one, door) })
-  apart = tweaks.keys().flat_map(one => changes_from(game => tweak(edit game, one, door)))
-  expect together.size == tweaks.size and together.sorted() == apart.sorted()
+  // But for these, each tweak changes one thing about this target, and removes nothing.
+  left_out: List<Tweak> = [:new_room, :no_door, :direction, :no_item, :no_puzzle, :after]
+  made = drawn.keys().filter(one => not left_out.has(one))
+  together = changes_from(game => for one in made { one.apply(edit game, target) })
+  apart = made.flat_map(one => changes_from(game => one.apply(edit game, target)))
+  expect together.size == made.size and together.sorted() == apart.sorted()
 }

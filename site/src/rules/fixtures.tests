@@ -124,6 +124,11 @@ pub fn reachable(game: Game) -> List<Position> {
   found
 }
 
+pub fn pick_reachable(game: Game, pick: u8) -> Position {
+  positions = reachable(game)
+  positions[Int(pick) % positions.size]
+}
+
 pub fn has_a_win(game: Game) -> Bool { referee.can_win(game, referee.start(game)) }
 
 // A group that has played to its end, and has been reviewed.

@@ -1,6 +1,6 @@
 import ./chart { Chart }
 import ./fixtures { fetch_matches, position_after, to_the_boat }
-import ./game { Door, Game, Item, Puzzle }
+import ./game { Game, Item, Puzzle }
 import ./pilgrimage
 import ./recount
 import ./referee
@@ -81,8 +81,7 @@ test "each holdup is one that trying everything allows, and with less room it ma
   room: u8,
 ) {
   for game in [traps.random_trap(seed), fixtures.random_game(seed)] {
-    positions = fixtures.reachable(game)
-    from = positions[Int(pick) % positions.size]
+    from = fixtures.pick_reachable(game, pick)
     state = referee.state_of(from)
     if referee.is_win(game, state) or not referee.can_win(game, state) { continue }
     expect holdup_at(game, from) is :errand(action) and recount.may_hold_up(game, state, action)

@@ -35,8 +35,7 @@ test "a barred errand is left undone, until the door that the terms name is behi
 
 test "a safe action leaves a player's reach as it was" (seed: Int, pick: u8) {
   for game in [fixtures.random_game(seed), traps.random_trap(seed)] {
-    positions = fixtures.reachable(game)
-    from = positions[Int(pick) % positions.size]
+    from = fixtures.pick_reachable(game, pick)
     (state, before) = (referee.state_of(from), around(game, Terms {}, from))
     for action in referee.all_actions(game) {
       if referee.next(game, state, action) is none or referee.is_risk(game, state, action) {

@@ -22,8 +22,7 @@ test "the risks are those that the referee counts, and nothing else loses the ga
   pick: u8,
 ) {
   for game in [fixtures.random_game(seed), traps.random_trap(seed)] {
-    positions = fixtures.reachable(game)
-    from = positions[Int(pick) % positions.size]
+    from = fixtures.pick_reachable(game, pick)
     state = referee.state_of(from)
     for action in referee.all_actions(game) {
       reached = referee.next(game, state, action) else continue

@@ -48,8 +48,7 @@ test "the search finds a win just when one takes no more risks than it looks ahe
   pick: u8,
 ) {
   for game in [fixtures.random_game(seed), traps.random_trap(seed)] {
-    positions = fixtures.reachable(game)
-    from = positions[Int(pick) % positions.size]
+    from = fixtures.pick_reachable(game, pick)
     fewest = referee.risks_to_win(game, referee.state_of(from))
     for risks in [0, 1, 2, 3, 99] {
       match verdict_at(game, from, Limits { risks }) {

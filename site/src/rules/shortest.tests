@@ -13,8 +13,7 @@ test "the sample can be won, by a route that leaves the chicken and the cat alon
 
 test "with room to finish, it finds the shortest win just when there is one" (seed: Int, pick: u8) {
   game = fixtures.random_game(seed)
-  positions = fixtures.reachable(game)
-  for from in [play.opening(game), positions[Int(pick) % positions.size]] {
+  for from in [play.opening(game), fixtures.pick_reachable(game, pick)] {
     found = search(game, from)
     expect found.map(route => count_moves(route))
       == referee.moves_to_win(game, referee.state_of(from))

@@ -68,8 +68,7 @@ fn is_depended_on(game: Game, from: Position, route: [Action], at: Int) -> Bool 
 
 test "a route along the search's risks wins, and has no errand to spare" (seed: Int, pick: u8) {
   for game in [fixtures.random_game(seed), traps.random_trap(seed)] {
-    positions = fixtures.reachable(game)
-    from = positions[Int(pick) % positions.size]
+    from = fixtures.pick_reachable(game, pick)
     start = reach.around(game, Terms {}, from)
     :winnable(risks) =
       search.search(game, Terms {}, start, search.any_distance()).verdict else continue

@@ -1,7 +1,7 @@
 // Works the page at random, beside a plain model of the draft and the groups.
 import random
 import test_tabs { BrowserTab, css, open_tab, wait }
-import ../pages { expect_crowd, finished_sample, open_saved, register_of }
+import ../pages { expect_crowd, finished_sample, open_saved, register_of, tally }
 import ../rules/game { Game }
 import ../rules/group { Group }
 import ../rules/plans { Plan }
@@ -174,6 +174,25 @@ test "the clock only waits for the groups that play by it" {
   for _ in 0..3 { tab.click("Play one turn") }
   expect stages(tab)[2] == "turn 3"
   if backlog == :from_another_tab { expect stages(tab)[0] == "turn 3" }
+}
+
+test "how far to look ahead is remembered" {
+  tab = open_tab("/")
+  tab.type("Look ahead", "1")
+  tab.reload()
+  expect tab.value("Look ahead") == "1" and tally(tab) == ["0", "0", "0", "0", "40"]
+}
+
+test "a look-ahead that was saved in moves is ignored" {
+  tab = open_tab("/")
+  tab.store(:local, "look-ahead", each("1", "120"), is_heard: false)
+  tab.reload()
+  expect tab.value("Look ahead") == "20" and tab.attribute("Look ahead", "max") == "40"
+  expect tab.is_visible("Search looks 20 risks ahead") and tally(tab)[1] == "40"
+  expect tab.has_text(
+    css(".look-ahead small"),
+    "A risk is a walk that can’t be taken straight back",
+  )
 }
 
 test "a tab's findings follow a look-ahead that's set in another" {

@@ -28,25 +28,6 @@ test "after a reload, earlier groups have their results and the latest plays aga
   expect tally(tab) == ["5", "0", "23", "12", "0"]
 }
 
-test "how far to look ahead is remembered" {
-  tab = open_tab("/")
-  tab.type("Look ahead", "1")
-  tab.reload()
-  expect tab.value("Look ahead") == "1" and tally(tab) == ["0", "0", "0", "0", "40"]
-}
-
-test "a look-ahead that was saved in moves is ignored" {
-  tab = open_tab("/")
-  tab.store(:local, "look-ahead", each("1", "120"), is_heard: false)
-  tab.reload()
-  expect tab.value("Look ahead") == "20" and tab.attribute("Look ahead", "max") == "40"
-  expect tab.is_visible("Search looks 20 risks ahead") and tally(tab)[1] == "40"
-  expect tab.has_text(
-    css(".look-ahead small"),
-    "A risk is a walk that can’t be taken straight back",
-  )
-}
-
 test "two tabs share the draft and the groups, and neither can undo the other's edit" {
   one = open_design()
   other = open_design()

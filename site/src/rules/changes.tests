@@ -1,7 +1,10 @@
 import ./edits
 import ./fixtures
+import ./parts
 import ./sample
 import ./tweaks { Target, Tweak }
+
+const crossing = parts.door(sample.last_light(), "Jetty", "Island Beach")
 
 fn changes_from(change: fn(edit Game)) -> List<Text> {
   var game = sample.last_light()
@@ -19,16 +22,17 @@ test "each small change is told in a line" {
     == ["Added a hint for “Open the sea chest”"]
   expect changes_from(game => game.puzzles[sample.feed_cat].uses_up.clear())
     == ["“Feed the cat” uses up nothing"]
-  expect changes_from(game => game.doors[5].is_one_way = false)
+  expect changes_from(game => game.doors[crossing].is_one_way = false)
     == ["Made Jetty – Island Beach two-way"]
-  expect changes_from(game => game.doors[5] = Door {
-    ..game.doors[5],
+  expect changes_from(game => game.doors[crossing] = Door {
+    ..game.doors[crossing],
     from: sample.beach,
     to: sample.jetty,
   }) == ["Made Island Beach → Jetty one-way"]
 
-  expect changes_from(game => game.doors[0].opened_by = sample.feed_cat)
-    == ["“Feed the cat” opens the door between Market and Tavern"]
+  expect changes_from(
+    game => game.doors[parts.door(game, "Market", "Tavern")].opened_by = sample.feed_cat
+  ) == ["“Feed the cat” opens the door between Market and Tavern"]
   expect changes_from(game => game.rooms[sample.cave].cell.row = 5) == ["Rearranged the map"]
 }
 
@@ -46,7 +50,7 @@ test "any two games can be compared" (one: u8, other: u8) {
 }
 
 test "a door that's made two-way and unlocked has both told" {
-  expect changes_from(game => game.doors[5] = Door { from: sample.jetty, to: sample.beach })
+  expect changes_from(game => game.doors[crossing] = Door { from: sample.jetty, to: sample.beach })
     == ["Made Jetty – Island Beach two-way", "Unlocked the door between Jetty and Island Beach"]
 }
 

@@ -1,8 +1,9 @@
 import random
 import ./fixtures { finished_group }
-import ./flags { Id }
-import ./game { Cell, Door, Game, Item, Puzzle, Room }
+import ./game { Door, Game, Item, Puzzle }
 import ./numbering
+import ./parts
+import ./safe_games
 import ./sample
 import ./traps
 import ./words
@@ -65,8 +66,10 @@ test "the sample's first group loses its turns to eight errands" {
 }
 
 test "puzzles that do nothing hold nobody up" {
-  found = bottlenecks(finished_group(fixtures.sample_with_idle_puzzles(), 40, seed: 2))
-  expect found.size > 3 and found.all(one => one.action is not :solve(11..=16))
+  game = fixtures.sample_with_idle_puzzles()
+  found = bottlenecks(finished_group(game, 40, seed: 2))
+  expect found.size > 3
+  expect not found.any(one => words.task_title(game, one.action).starts_with("Idle"))
 }
 
 test "the sample plays and reads the same, whatever ids its parts have" (seed: Int) {
@@ -89,6 +92,21 @@ fn diaries(group: Group) -> List<List<Text>> {
 
 fn cards(group: Group) -> List<(Text, List<Size>)> {
   dead_ends(group).map(end => (words.cause_detail(group.game(), end.cause), end.players))
+}
+
+test "players find a dead end in each of the traps, and none in the safe games" {
+  set_time_limit(120s)
+  for game in [
+    traps.ferry(), traps.temple(), traps.lever(), traps.goat(), traps.cliff(), traps.marsh(),
+    traps.orchard(), traps.separate_roads(), traps.joined_banks(), traps.kitchen(), traps.well(),
+    traps.attic(),
+  ] {
+    expect not dead_ends(finished_group(game, 40)).is_empty()
+  }
+
+  for game in [safe_games.study(), safe_games.vault()] {
+    expect dead_ends(finished_group(game, 40)).is_empty()
+  }
 }
 
 test "a game that can't be won at all is lost from the start" {
@@ -126,57 +144,56 @@ fn blames(game: Game, risks: Size = 20) -> List<Text> {
 }
 
 test "a shortcut's puzzle isn't named, even when it needs the item that mattered" {
-  (bread, horse) = (1, 1)
   var game = traps.goat()
-  game.puzzles[horse].needs = [bread]
-  game.puzzles[3] = Puzzle { name: "Go home", room: 4, after: [game.goal] }
-  game.goal = 3
+  game.puzzles[parts.puzzle(game, "Tempt the horse")].needs = [parts.item(game, "bread")]
+  go_home = Puzzle { name: "Go home", room: parts.room(game, "Bridge"), after: [game.goal] }
+  game.goal = parts.add_puzzle(edit game, go_home)
   expect blames(game) == ["It uses up the bread, which “Pay the troll” still needs."]
 }
 
 // The troll guards the long way home, and the horse goes round him.
-fn goat_with_a_toll(horse_needs: [Id]) -> Game {
-  (horse, troll, wood, bridge) = (1, 2, 3, 4)
+fn goat_with_a_toll(horse_needs: [Str]) -> Game {
   var game = traps.goat()
-  game.puzzles[horse].needs = horse_needs
-  game.puzzles[troll].room = wood
-  game.doors[3].opened_by = troll
-  game.puzzles[3] = Puzzle { name: "Go home", room: bridge }
-  game.goal = 3
+  (horse, troll) = (parts.puzzle(game, "Tempt the horse"), parts.puzzle(game, "Pay the troll"))
+  game.puzzles[horse].needs = horse_needs.map(name => parts.item(game, name))
+  game.puzzles[troll].room = parts.room(game, "Wood")
+  game.doors[parts.door(game, "Wood", "Bridge")].opened_by = troll
+  go_home = Puzzle { name: "Go home", room: parts.room(game, "Bridge") }
+  game.goal = parts.add_puzzle(edit game, go_home)
   game
 }
 
 test "a shortcut isn't named where the long way takes a puzzle that needs no more" {
-  (apple, bread) = (0, 1)
-  game = goat_with_a_toll(if each(true, false) { [apple, bread] } else { [bread] })
+  game = goat_with_a_toll(if each(true, false) { ["apple", "bread"] } else { ["bread"] })
   expect blames(game) == ["It uses up the bread, which “Pay the troll” still needs."]
 }
 
 test "a shortcut that needs more isn't named, even to a player who is nearer the long way" {
-  (apple, bread, goat, wood) = (0, 1, 0, 3)
-  var game = goat_with_a_toll([apple, bread])
-  game.puzzles[goat].room = wood
+  var game = goat_with_a_toll(["apple", "bread"])
+  game.puzzles[parts.puzzle(game, "Feed the goat")].room = parts.room(game, "Wood")
   expect blames(game) == ["It uses up the bread, which “Pay the troll” still needs."]
 }
 
 // The key lies in a cellar, which is reached down a rope, or the long way round through a gate.
 fn cellar() -> Game {
   (camp, lane, yard, cellar_room, valley, summit) = (0, 1, 2, 3, 4, 5)
-  traps.game_of(
+  (rope, key) = (0, 1)
+  (climb_down, open_the_gate, unlock_the_pass) = (0, 1, 2)
+  fixtures.game_of(
     ["Camp", "Lane", "Yard", "Cellar", "Valley", "Summit"],
     [
-      Door { from: camp, to: cellar_room, opened_by: 0 },
-      Door { from: camp, to: lane, opened_by: 1 },
+      Door { from: camp, to: cellar_room, opened_by: climb_down },
+      Door { from: camp, to: lane, opened_by: open_the_gate },
       Door { from: lane, to: yard },
       Door { from: yard, to: cellar_room },
       Door { from: camp, to: valley, is_one_way: true },
-      Door { from: valley, to: summit, opened_by: 2 },
+      Door { from: valley, to: summit, opened_by: unlock_the_pass },
     ],
     [Item { name: "rope", room: camp }, Item { name: "key", room: cellar_room }],
     [
-      Puzzle { name: "Climb down", room: camp, needs: [0] },
+      Puzzle { name: "Climb down", room: camp, needs: [rope] },
       Puzzle { name: "Open the gate", room: camp },
-      Puzzle { name: "Unlock the pass", room: valley, needs: [1] },
+      Puzzle { name: "Unlock the pass", room: valley, needs: [key] },
       Puzzle { name: "Plant the flag", room: summit },
     ],
   )
@@ -188,19 +205,26 @@ test "a shortcut to the missing item isn't named, though the long way takes a pu
 
 test "a shortcut to the missing item isn't named when another item would have done too" {
   var game = cellar()
-  game.items[2] = Item { name: "ladder", room: game.items[1].room }
-  game.puzzles[4] = Puzzle { name: "Set the ladder", room: 4, needs: [2] }
-  game.rooms[6] = Room { name: "Ledge", cell: Cell { column: 6, row: 0 } }
-  game.doors += [Door { from: 4, to: 6, opened_by: 4 }, Door { from: 6, to: 5 }]
+  (valley, summit) = (parts.room(game, "Valley"), parts.room(game, "Summit"))
+  beside_the_key = Item { name: "ladder", room: parts.room(game, "Cellar") }
+  ladder = parts.add_item(edit game, beside_the_key)
+  set_it =
+    parts.add_puzzle(edit game, Puzzle { name: "Set the ladder", room: valley, needs: [ladder] })
+  ledge = parts.add_room(edit game, "Ledge")
+  game.doors += [
+    Door { from: valley, to: ledge, opened_by: set_it },
+    Door { from: ledge, to: summit },
+  ]
   expect blames(game) == ["It’s one way, and they had yet to pick up the key."]
 }
 
 test "a shortcut isn't named just because the long way is beyond the look-ahead" {
   var game = traps.temple()
-  game.rooms[5] = Room { name: "Hut", cell: Cell { column: 5, row: 0 } }
-  game.doors[2] = Door { from: 3, to: 5, is_one_way: true }
-  game.doors[3] = Door { from: 5, to: 4, is_one_way: true }
-  game.doors.push(Door { from: 2, to: 3 })
+  (ford, temple) = (parts.room(game, "Ford"), parts.room(game, "Temple"))
+  hut = parts.add_room(edit game, "Hut")
+  game.doors[parts.door(game, "Path", "Ford")] = Door { from: ford, to: hut, is_one_way: true }
+  game.doors[parts.door(game, "Ford", "Temple")] = Door { from: hut, to: temple, is_one_way: true }
+  game.doors.push(Door { from: parts.room(game, "Path"), to: ford })
 
   // From the camp, a win takes one risk with the rope, and three without it.
   expect blames(game, risks: 2).has("It’s one way, and they had yet to pick up the key.")
@@ -209,9 +233,9 @@ test "a shortcut isn't named just because the long way is beyond the look-ahead"
 
 test "no win lies beyond a pit, however much there is to do before it" {
   var game = traps.attic()
-  game.doors[0].is_one_way = false
-  game.rooms[4] = Room { name: "Pit", cell: Cell { column: 4, row: 0 } }
-  game.doors.push(Door { from: 0, to: 4, is_one_way: true })
+  game.doors[parts.door(game, "Camp", "Valley")].is_one_way = false
+  pit = parts.add_room(edit game, "Pit")
+  game.doors.push(Door { from: parts.room(game, "Camp"), to: pit, is_one_way: true })
   expect blames(game).has("It’s one way, and no win lies beyond it.")
   expect not blames(game).has("It’s one way, but the search couldn’t tell what was missing.")
 }
@@ -224,39 +248,46 @@ test "a loss that the search had no room to trace doesn't send the makers to the
 // The hole drops into the middle of two one-way loops. Two risks reach all of them from there, but
 // not from further round.
 fn tunnel() -> Game {
-  traps.game_of(
+  (camp, west_end, west, middle, east, east_end) = (0, 1, 2, 3, 4, 5)
+  fixtures.game_of(
     ["Camp", "West end", "West", "Middle", "East", "East end"],
-    [(0, 3), (3, 2), (2, 1), (1, 3), (3, 4), (4, 5), (5, 3)].map(((from, to)) => Door {
-      from,
-      to,
-      is_one_way: true,
-    }),
+    [
+      (camp, middle),
+      (middle, west),
+      (west, west_end),
+      (west_end, middle),
+      (middle, east),
+      (east, east_end),
+      (east_end, middle),
+    ].map(((from, to)) => Door { from, to, is_one_way: true }),
     [],
-    [Puzzle { name: "Strike camp", room: 0, clue: :obscure }],
+    [Puzzle { name: "Strike camp", room: camp, clue: :obscure }],
   )
 }
 
 test "a dead end keeps the players who wander on to where the search can't finish" {
   group = finished_group(tunnel(), 40, risks: 2)
   expect group.standings().has(:unknown)
-  expect dead_ends(group).map(end => end.players) == [players_where(group, end => end.room != 0)]
+  expect dead_ends(group).map(end => end.players)
+    == [players_where(group, end => end.room != group.game().start)]
 }
 
 // The ferry leads to the castle, for a player who hasn't spent the coin. So does the gate.
 fn castle() -> Game {
   (camp, island, keep) = (0, 1, 2)
-  traps.game_of(
+  (coin, force_the_gate, pay_the_guard) = (0, 0, 1)
+  fixtures.game_of(
     ["Camp", "Island", "Castle"],
     [
-      Door { from: camp, to: keep, opened_by: 0 },
+      Door { from: camp, to: keep, opened_by: force_the_gate },
       Door { from: camp, to: island, is_one_way: true },
-      Door { from: island, to: keep, opened_by: 1 },
+      Door { from: island, to: keep, opened_by: pay_the_guard },
     ],
     [Item { name: "coin", room: camp }],
     [
       Puzzle { name: "Force the gate", room: camp, clue: :obscure },
-      Puzzle { name: "Pay the guard", room: island, needs: [0] },
-      Puzzle { name: "Buy a pie", room: camp, needs: [0], uses_up: [0] },
+      Puzzle { name: "Pay the guard", room: island, needs: [coin] },
+      Puzzle { name: "Buy a pie", room: camp, needs: [coin], uses_up: [coin] },
       Puzzle { name: "Meet the queen", room: keep },
     ],
   )
@@ -264,7 +295,8 @@ fn castle() -> Game {
 
 test "a card doesn't say that no win lies beyond a door that others have won by" {
   group = finished_group(castle(), 40)
-  expect group.players.any(player => player.has_won() and player.position().solved.has(1))
+  guard = parts.puzzle(group.game(), "Pay the guard")
+  expect group.players.any(player => player.has_won() and player.position().solved.has(guard))
   texts = cards(group).map(card => card.0)
   expect not texts.has("It’s one way, and no win lies beyond it.")
   expect texts.has(

@@ -42,6 +42,28 @@ pub fn sample_with_idle_puzzles() -> Game {
   game
 }
 
+// Things are numbered in the order given. Players start in the first room, and the last puzzle
+// wins.
+pub fn game_of(rooms: [Str], doors: [Door], items: [Item], puzzles: [Puzzle]) -> Game {
+  var game = Game {
+    title: "Trap",
+    start: 0,
+    goal: puzzles.size - 1,
+    rooms: Map(),
+    doors,
+    puzzles: Map(),
+  }
+
+  for id, name in rooms {
+    game.rooms[id] = Room { name, cell: Cell { column: id % 8, row: id / 8 } }
+  }
+
+  for id, item in items { game.items[id] = item }
+  for id, puzzle in puzzles { game.puzzles[id] = puzzle }
+
+  game
+}
+
 pub fn position_after(game: Game, route: [Action]) -> Position {
   var position = play.opening(game)
   for action in route {

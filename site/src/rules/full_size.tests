@@ -2,6 +2,7 @@
 import ./findings
 import ./fixtures { finished_group }
 import ./group { Group, Standing }
+import ./parts
 import ./pilgrimage
 import ./play { Position }
 import ./remedies
@@ -67,7 +68,7 @@ test "just those who eat the cake can no longer win" {
 test "just those who go through without the candle can no longer win" {
   set_time_limit(120s)
   game = pilgrimage.with_candle()
-  (beyond, candle) = (pilgrimage.room(game, "Square 3"), pilgrimage.item(game, "candle"))
+  (beyond, candle) = (parts.room(game, "Square 3"), parts.item(game, "candle"))
   expect_one_card(
     finished_group(game, 40, seed: 2),
     "Square 2 → Square 3",

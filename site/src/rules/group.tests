@@ -3,8 +3,8 @@ import ./flaws
 import ./recount
 import ./referee
 import ./remedies { Remedy }
+import ./safe_games
 import ./sample
-import ./traps
 
 test "each standing agrees with trying everything from the player's position" (seed: Int) {
   expect_true_standings(finished_group(fixtures.random_game(seed), 2, seed, risks: 99))
@@ -29,7 +29,7 @@ fn expect_true_standings(group: Group) {
 }
 
 test "at every step, a player is stuck or not by just what they had done by then" (seed: Int) {
-  game = if each(true, false) { traps.study() } else { fixtures.random_game(seed) }
+  game = if each(true, false) { safe_games.study() } else { fixtures.random_game(seed) }
   group = finished_group(fixtures.made_harder(game, seed), 4, seed)
   for index, player in group.players {
     turns = recount.turns_of(group, player)
@@ -61,7 +61,7 @@ test "a review in small pieces comes to the same answers as one in a single go" 
 }
 
 test "with no room to look ahead, everyone who has a risk left to take is unknown" {
-  var group = finished_group(traps.vault(), 12)
+  var group = finished_group(safe_games.vault(), 12)
   before = group.standings()
   expect before.has(:won) and before.has(:stuck)
 

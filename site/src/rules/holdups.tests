@@ -1,6 +1,7 @@
 import ./chart { Chart }
 import ./fixtures { fetch_matches, position_after, to_the_boat }
 import ./game { Game, Item, Puzzle }
+import ./parts
 import ./pilgrimage
 import ./recount
 import ./referee
@@ -29,11 +30,10 @@ test "on the jetty, a player is held up by the matches, and then by the seal bey
 
 test "in the Pilgrimage, it's the nearest thing that's needed" {
   game = pilgrimage.plain()
-  street = ["1C1", "1C2", "1C3"].map(name => Action.go(pilgrimage.room(game, name)))
-  fetch =
-    street + [:pick_up(pilgrimage.item(game, "token 1C")), street[1], street[0], :go(game.start)]
+  street = ["1C1", "1C2", "1C3"].map(name => Action.go(parts.room(game, name)))
+  fetch = street + [:pick_up(parts.item(game, "token 1C")), street[1], street[0], :go(game.start)]
   expect title_after(game, []) == "Find the token 1A"
-  expect title_after(game, [:go(pilgrimage.room(game, "1B1"))]) == "Find the token 1B"
+  expect title_after(game, [:go(parts.room(game, "1B1"))]) == "Find the token 1B"
   expect title_after(game, fetch) == "Task 1C1"
 }
 
@@ -63,7 +63,7 @@ test "where a crank or a bucket would do, one of them is named" {
 }
 
 test "on a tie, items come first, and then the order that Design lists them in" {
-  var game = traps.game_of(["Hall"], [], [], [Puzzle { name: "Win", room: 0 }])
+  var game = fixtures.game_of(["Hall"], [], [], [Puzzle { name: "Win", room: 0 }])
   game.puzzles[9] = Puzzle { name: "Listed first", room: 0 }
   game.puzzles[2] = Puzzle { name: "Listed second", room: 0 }
   game.items[7] = Item { name: "first", room: 0 }

@@ -1,6 +1,7 @@
 // A full-size game with no way to lose, and versions of it that have one.
 import ./flags { Id }
 import ./game { Cell, Door, Game, Item, Puzzle, Room }
+import ./parts
 
 // Four acts each have a square with three streets of three rooms. A token lies at the end of each
 // street, for a task at its start. The square's gate opens once every task has been done.
@@ -42,7 +43,7 @@ pub fn plain() -> Game {
     }
   }
 
-  game.items[item(game, "token 2B")].visibility = :hidden
+  game.items[parts.item(game, "token 2B")].visibility = :hidden
   game
 }
 
@@ -53,21 +54,13 @@ fn add_room(edit game: Game, name: Str, act: Int, column: Int, row: Int) -> Id {
   id
 }
 
-pub fn room(game: Game, name: Str) -> Id {
-  game.rooms.filter((_, one) => one.name == name).keys()[0]
-}
-
-pub fn item(game: Game, name: Str) -> Id {
-  game.items.filter((_, one) => one.name == name).keys()[0]
-}
-
 // The goal needs the cake, which can be eaten.
 pub fn with_cake() -> Game {
   var game = plain()
   cake = add_to_the_goal(edit game, Item { name: "cake", room: game.start })
   game.puzzles[40] = Puzzle {
     name: "Eat the cake",
-    room: room(game, "1A2"),
+    room: parts.room(game, "1A2"),
     clue: :obscure,
     needs: [cake],
     uses_up: [cake],
@@ -81,11 +74,11 @@ pub fn with_candle() -> Game {
   var game = plain()
   _ = add_to_the_goal(edit game, Item {
     name: "candle",
-    room: room(game, "2A3"),
+    room: parts.room(game, "2A3"),
     visibility: :hidden,
   })
 
-  third = room(game, "Square 3")
+  third = parts.room(game, "Square 3")
   for edit door in game.doors {
     if door.to == third { door.is_one_way = true }
   }
@@ -114,7 +107,7 @@ pub fn with_cakes(count: Int) -> Game {
 pub fn with_eight_traps() -> Game {
   var game = plain()
   last = add_room(edit game, "Shrine", 4, 0, 2)
-  game.doors.push(Door { from: room(game, "Square 4"), to: last, opened_by: game.goal })
+  game.doors.push(Door { from: parts.room(game, "Square 4"), to: last, opened_by: game.goal })
   game.goal = game.puzzles.size
   game.puzzles[game.goal] = Puzzle { name: "Kneel", room: last, clue: :obvious }
   for edit door in game.doors { door.is_one_way = door.opened_by is not none }
@@ -122,14 +115,18 @@ pub fn with_eight_traps() -> Game {
   for act in 1..=4 {
     _ = add_to_the_goal(edit game, Item {
       name: "candle {act}",
-      room: room(game, "{act}A3"),
+      room: parts.room(game, "{act}A3"),
       visibility: :tucked_away,
     })
 
-    cake = add_to_the_goal(edit game, Item { name: "cake {act}", room: room(game, "Square {act}") })
+    cake = add_to_the_goal(edit game, Item {
+      name: "cake {act}",
+      room: parts.room(game, "Square {act}"),
+    })
+
     game.puzzles[game.puzzles.size] = Puzzle {
       name: "Eat cake {act}",
-      room: room(game, "{act}B3"),
+      room: parts.room(game, "{act}B3"),
       clue: :obscure,
       needs: [cake],
       uses_up: [cake],

@@ -62,7 +62,7 @@ test "both moves are made if a remedy further down leaves a win after all" {
 }
 
 test "an item isn't moved away from where another card has put it" {
-  game = traps.fork()
+  game = traps.separate_roads()
   shown = [left_behind(0, 0, 1), left_behind(0, 0, 2)]
   expect pressed(shown, game, game) == [:move_item(0, 1), :open_both_ways(0, 2)]
   expect pressed(shown, game, Remedy.move_item(0, 2).applied_to(game)) == [:open_both_ways(0, 1)]
@@ -140,7 +140,7 @@ fn drawn_findings(edit rng: random.Rng, game: Game) -> List<Finding> {
 
 test "a press adds a tick for each remedy, loses none, and leaves a win" (seed: Int) {
   var rng = random.new(seed)
-  played = [traps.random_trap(seed), traps.orchard(), traps.fork()][each(0..3)]
+  played = [traps.random_trap(seed), traps.orchard(), traps.separate_roads()][each(0..3)]
   shown = drawn_findings(edit rng, played)
   all = Set.of(shown.flat_map(finding => finding.remedies())).keys()
   draft = all_applied(all.filter(_ => rng.chance(0.1)), played)
@@ -164,7 +164,7 @@ test "a press adds a tick for each remedy, loses none, and leaves a win" (seed: 
 
 test "after a move by hand, a press goes as if that item's cards weren't there" (seed: Int) {
   var rng = random.new(seed)
-  played = [traps.random_trap(seed), traps.orchard(), traps.fork()][each(0..3)]
+  played = [traps.random_trap(seed), traps.orchard(), traps.separate_roads()][each(0..3)]
   shown = drawn_findings(edit rng, played)
   item = rng.choice(played.items.keys()) else panic("each has an item")
   room = rng.choice(played.rooms.keys().filter(id => played.items[item].room != id)) else return

@@ -3,6 +3,7 @@ import ./changes
 import ./edits
 import ./findings
 import ./fixtures { finished_group, has_a_win }
+import ./parts
 import ./pilgrimage
 import ./referee
 import ./sample
@@ -86,9 +87,9 @@ test "a move isn't offered if it's unknown whether the draft could then be won" 
 
 test "a move is checked in a full-size game too" {
   game = pilgrimage.with_candle()
-  beyond = pilgrimage.room(game, "Square 3")
-  expect Remedy.move_item(pilgrimage.item(game, "candle"), beyond).is_offered(game, game)
-  expect not Remedy.move_item(pilgrimage.item(game, "token 2B"), beyond).is_offered(game, game)
+  beyond = parts.room(game, "Square 3")
+  expect Remedy.move_item(parts.item(game, "candle"), beyond).is_offered(game, game)
+  expect not Remedy.move_item(parts.item(game, "token 2B"), beyond).is_offered(game, game)
 }
 
 test "a move that mends an unwinnable draft is offered" {

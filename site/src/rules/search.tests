@@ -1,5 +1,6 @@
 import ./fixtures { fetch_matches, over_the_island, position_after, to_the_boat, to_the_fed_cat }
 import ./flaws
+import ./parts
 import ./pilgrimage
 import ./play { Action, Position }
 import ./referee
@@ -72,7 +73,7 @@ test "eleven risks that are open at once can be searched to the end, and twelve 
   set_time_limit(120s)
   open = each(11, 12)
   game = pilgrimage.with_cakes(open + 1)
-  cake = pilgrimage.item(game, "cake 1")
+  cake = parts.item(game, "cake 1")
   lost = position_after(game, [:pick_up(cake), :go(1), :solve(40)])
   expect verdict_at(game, lost, Limits { risks: 20 })
     == if open == 11 { :unwinnable(2048) } else { :unknown(:too_many_positions) }

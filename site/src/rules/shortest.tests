@@ -2,7 +2,6 @@ import ./fixtures
 import ./game { Door, Puzzle }
 import ./referee
 import ./sample
-import ./traps
 
 test "the sample can be won, by a route that leaves the chicken and the cat alone" {
   game = sample.last_light()
@@ -31,7 +30,7 @@ test "it finds the shortest win through 64 rooms, items and puzzles" {
 }
 
 test "a win that it has come to isn't given up for want of room to go past it" {
-  var game = traps.game_of(
+  var game = fixtures.game_of(
     ["Hall", "Stairs", "Attic"],
     [Door { from: 0, to: 1 }, Door { from: 1, to: 2 }],
     [],

@@ -1,31 +1,10 @@
-// Small games that each have a dead end, for the tests of what's blamed and what's offered.
+// Small games that each have a dead end, for the tests of what's blamed and what's offered. Only
+// `random_trap` may happen to have none.
 import random
-import ./fixtures
+import ./fixtures { game_of }
 import ./flags { Id }
-import ./game { Cell, Door, Game, Item, Puzzle, Room }
+import ./game { Door, Game, Item, Puzzle }
 import ./numbering
-
-// Things are numbered in the order given. Players start in the first room, and the last puzzle
-// wins.
-pub fn game_of(rooms: [Str], doors: [Door], items: [Item], puzzles: [Puzzle]) -> Game {
-  var game = Game {
-    title: "Trap",
-    start: 0,
-    goal: puzzles.size - 1,
-    rooms: Map(),
-    doors,
-    puzzles: Map(),
-  }
-
-  for id, name in rooms {
-    game.rooms[id] = Room { name, cell: Cell { column: id % 8, row: id / 8 } }
-  }
-
-  for id, item in items { game.items[id] = item }
-  for id, puzzle in puzzles { game.puzzles[id] = puzzle }
-
-  game
-}
 
 // The coin has to be spent before the crossing.
 pub fn ferry() -> Game {
@@ -170,8 +149,9 @@ pub fn orchard() -> Game {
   )
 }
 
-// Two one-way roads lead to the mine, and the lamp can be left behind on either.
-pub fn fork() -> Game {
+// Two one-way roads lead to the mine, and the lamp can be left behind on either. Neither can be
+// reached from the other, so moving the lamp to one is no help on the other.
+pub fn separate_roads() -> Game {
   (camp, high, low, mine) = (0, 1, 2, 3)
   game_of(
     ["Camp", "High Road", "Low Road", "Mine"],
@@ -186,8 +166,9 @@ pub fn fork() -> Game {
   )
 }
 
-// The key can be left behind on the way to either bank, and the shrine joins the two.
-pub fn river_fork() -> Game {
+// The key can be left behind on the way to either bank. The shrine joins the two, so moving the key
+// to one cures both.
+pub fn joined_banks() -> Game {
   (camp, left, right, shrine) = (0, 1, 2, 3)
   game_of(
     ["Camp", "Left bank", "Right bank", "Shrine"],
@@ -199,16 +180,6 @@ pub fn river_fork() -> Game {
     ],
     [Item { name: "key", room: camp, visibility: :tucked_away }],
     [Puzzle { name: "Open the shrine", room: shrine, needs: [0] }],
-  )
-}
-
-// Players get stuck on the key and on the desk, and each has a hint.
-pub fn study() -> Game {
-  game_of(
-    ["Study"],
-    [],
-    [Item { name: "key", room: 0, visibility: :hidden, has_hint: true }],
-    [Puzzle { name: "Open the desk", room: 0, clue: :obscure, needs: [0], has_hint: true }],
   )
 }
 
@@ -288,24 +259,6 @@ pub fn random_trap(seed: Int) -> Game {
   }
 
   numbering.drawn(edit rng).of_game(game_of(["A", "B", "C", "D", "E"], doors, items, puzzles))
-}
-
-// The only risk is the last step, and nobody can lose.
-pub fn vault() -> Game {
-  game_of(
-    ["Hall", "Vault", "Stairs", "Landing", "Study"],
-    [
-      Door { from: 0, to: 1, is_one_way: true, opened_by: 0 },
-      Door { from: 0, to: 2 },
-      Door { from: 2, to: 3 },
-      Door { from: 3, to: 4 },
-    ],
-    [Item { name: "pin", room: 4, visibility: :hidden }],
-    [
-      Puzzle { name: "Pick the lock", room: 0, clue: :obscure, needs: [0] },
-      Puzzle { name: "Take the gold", room: 1, clue: :obvious },
-    ],
-  )
 }
 
 // The goal needs the key and the gem, which can be left behind or fed to the goat. Each also works

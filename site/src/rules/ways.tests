@@ -1,5 +1,6 @@
 import ./fixtures
 import ./game { Puzzle }
+import ./parts
 import ./pilgrimage
 import ./referee
 import ./sample
@@ -55,7 +56,7 @@ test "a short way is still found, however many risks are open" {
 
 test "a full-size game that can't be won is said to be so" {
   var game = pilgrimage.with_cake()
-  game.items[pilgrimage.item(game, "token 4C")].room = none
+  game.items[parts.item(game, "token 4C")].room = none
   expect audit(game) is :unwinnable
 }
 

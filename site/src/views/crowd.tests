@@ -1,6 +1,7 @@
 import random
 import test_tabs { BrowserTab, css, wait }
 import ../pages { is_inside, open_saved, play_through, tally }
+import ../rules/fixtures
 import ../rules/game { Cell, Door, Game, Puzzle }
 import ../rules/plans
 import ../rules/traps
@@ -73,7 +74,7 @@ test "the last line adds up the trouble of several things" {
 fn pits(cells: [(Int, Int)]) -> Game {
   names = List.filled_by(cells.size, id => "Room {id}")
   doors = List.filled_by(cells.size - 2, i => Door { from: i % 2, to: i + 2, is_one_way: true })
-  var game = traps.game_of(
+  var game = fixtures.game_of(
     names.map(name => name[..]),
     doors + [Door { from: 0, to: 1 }],
     [],

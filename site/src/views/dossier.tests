@@ -1,6 +1,6 @@
 import test_tabs { css, open_tab, wait }
 import ../pages { finished_sample, play_through }
-import ../rules/traps
+import ../rules/safe_games
 
 with test_tabs
 
@@ -105,7 +105,7 @@ test "no step is marked as the loss when the search only saw it later" {
 
 test "at a hint's line, a player is still stuck" {
   set_time_limit(120s)
-  tab = play_through(traps.study())
+  tab = play_through(safe_games.study())
   expect tab.texts(css(".bottlenecks article header"))
     == ["Find the key 9 turns lost", "Open the desk 5 turns lost"]
 

@@ -6,6 +6,7 @@ import ../rules/edits
 import ../rules/flags { Id }
 import ../rules/game { Game, Item, Puzzle }
 import ../rules/plans
+import ../rules/safe_games
 import ../rules/sample
 import ../rules/traps
 
@@ -65,7 +66,7 @@ test "the map marks where players were lost and where they're stuck" {
 
 test "a search that can't see far enough writes nobody off, and a longer one does again" {
   set_time_limit(120s)
-  tab = play_through(traps.vault())
+  tab = play_through(safe_games.vault())
   tab.type("Look ahead", "0")
   wait(2s)
   expect tally(tab) == ["22", "0", "0", "0", "18"]
@@ -221,7 +222,7 @@ test "where the search can't tell what was missing, the fatal step is named alon
 
 test "having no bottlenecks isn't passed off as good news when the search can't see" {
   set_time_limit(120s)
-  tab = open_saved([plans.next([], traps.vault(), 40)])
+  tab = open_saved([plans.next([], safe_games.vault(), 40)])
   tab.type("Look ahead", "0")
   play_to_the_end(tab)
   expect tab.texts(css(".bottlenecks .nothing"))
@@ -242,7 +243,7 @@ test "each empty list of findings owns up to the unknown players, if there are a
 // Without the pin, the search has twelve risks to try in every combination. The first players to
 // be stuck have yet to open the box, and so have taken none.
 fn vault_with_toys() -> Game {
-  var game = traps.vault()
+  var game = safe_games.vault()
   springs = List.filled_by(12, i => Id(i + 2))
   for id in springs {
     game.items[id] = Item { name: "spring {id}" }

@@ -247,7 +247,7 @@ test "the button follows a press in another tab, and its undo" {
 
 test "where two moves don't go together, the second card's door is made two-way" {
   set_time_limit(120s)
-  tab = play_through([traps.orchard(), traps.fork()][each(0, 1)])
+  tab = play_through([traps.orchard(), traps.separate_roads()][each(0, 1)])
   firsts = tab.texts(css(".dead-ends footer button:first-child"))
   expect firsts.size == 2 and firsts.all(first => first.starts_with("Move "))
   count = tab.count(css(".side article"))
@@ -289,11 +289,11 @@ test "a dead end whose missing item has been moved is passed over, cured or not"
 
 test "where that move is another card's tick, the door is made two-way" {
   set_time_limit(120s)
-  tab = play_through(traps.river_fork())
+  tab = play_through(traps.joined_banks())
   left = tab.texts(css(".dead-ends h3")).find("Camp → Left bank") else panic("it has a card")
   tab.click(css(".dead-ends article:nth-of-type({left + 1}) button", text: "Move the key across"))
   tab.click("Make 1 remedy")
-  var expected = traps.river_fork()
+  var expected = traps.joined_banks()
   expected.items[0].room = 1
   expected.doors[1].is_one_way = false
   expect saved_draft(tab) == expected

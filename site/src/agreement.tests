@@ -8,7 +8,7 @@ import ./rules/flags { id_count }
 import ./rules/game { Game, Puzzle }
 import ./rules/group { Group, Standing }
 import ./rules/names
-import ./rules/plans { GroupSize, Plan }
+import ./rules/plans { GroupSize }
 import ./rules/progress
 import ./rules/recount { Recount }
 import ./rules/referee
@@ -153,12 +153,12 @@ test "the map's badges add up, however busy its rooms are" {
   expect_badges(tab, group)
 }
 
-test "it agrees on a tangled game, however far it looks" {
+test "the page agrees with native code on a tangled game, however far it looks" {
   set_time_limit(120s)
   expect_agreement(made_harder(fixtures.random_game(15), 15), 7, risks: each(0, 20))
 }
 
-test "it agrees on a game with 64 of everything" {
+test "the page agrees with native code on a game with 64 of everything" {
   set_time_limit(180s)
   expect_agreement(fixtures.random_quest(0), 3, risks: 40)
 }

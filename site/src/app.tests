@@ -52,7 +52,7 @@ test "no run of clicks, typing and reloads makes the page panic" {
   tab.run_random_steps(60)
 }
 
-test "nor does one that starts in the editor" {
+test "no run of clicks, typing and reloads that starts in the editor makes the page panic" {
   set_time_limit(300s)
   open_design().run_random_steps(80)
 }

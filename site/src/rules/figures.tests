@@ -51,7 +51,7 @@ test "the standings, the puzzles solved and the typical win are as a recount giv
   for game in drawn_games(seed) { expect_true_progress(group_after(turns, game, seed)) }
 }
 
-test "so are the figures of a game with 64 of everything" {
+test "the figures of a game with 64 of everything are as a recount gives" {
   set_time_limit(120s)
   seed = each(0..2)
   group =

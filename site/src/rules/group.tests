@@ -10,7 +10,7 @@ test "each standing agrees with trying everything from the player's position" (s
   expect_true_standings(finished_group(fixtures.random_game(seed), 2, seed, risks: 99))
 }
 
-test "so does each in a game with 64 of everything" {
+test "each standing agrees with trying everything, in a game with 64 of everything" {
   set_time_limit(120s)
   seed = each(0..3)
   game = fixtures.random_quest(seed)

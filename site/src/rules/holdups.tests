@@ -28,7 +28,7 @@ test "on the jetty, a player is held up by the matches, and then by the seal bey
   expect title_after(game, to_the_boat + fetch_matches) == "Lure the seal"
 }
 
-test "in the Pilgrimage, it's the nearest thing that's needed" {
+test "in the Pilgrimage, a player is held up by the nearest errand that's needed" {
   game = pilgrimage.plain()
   street = ["1C1", "1C2", "1C3"].map(name => Action.go(parts.room(game, name)))
   fetch = street + [:pick_up(parts.item(game, "token 1C")), street[1], street[0], :go(game.start)]
@@ -38,7 +38,7 @@ test "in the Pilgrimage, it's the nearest thing that's needed" {
 }
 
 // README.md gives these numbers.
-test "it can be told with eleven risks open at once, but not with twelve" {
+test "a holdup can be told with eleven risks open at once, but not with twelve" {
   set_time_limit(120s)
   (count, title) = each((11, "Find the token 1A"), (12, "Untold"))
   game = pilgrimage.with_cakes(count)
@@ -62,7 +62,7 @@ test "where a crank or a bucket would do, one of them is named" {
   expect title_after(game, []) is "Find the crank" | "Find the bucket"
 }
 
-test "on a tie, items come first, and then the order that Design lists them in" {
+test "of holdups that are equally near, items come first, and then Design's order" {
   var game = fixtures.game_of(["Hall"], [], [], [Puzzle { name: "Win", room: 0 }])
   game.puzzles[9] = Puzzle { name: "Listed first", room: 0 }
   game.puzzles[2] = Puzzle { name: "Listed second", room: 0 }

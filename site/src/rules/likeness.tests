@@ -60,7 +60,10 @@ test "versions that differ only in looks never go by the counts" (seed: Int, loo
   expect difference_between(game, other) == if other == game { :same_version } else { :same_play }
 }
 
-test "any other difference does, whatever looks come with it" (seed: Int, looks: Set<Look>) {
+test "a difference that affects play goes by the counts, whatever looks come with it" (
+  seed: Int,
+  looks: Set<Look>,
+) {
   var rng = random.new(seed)
   game = fixtures.random_game(seed)
   for what in Tweak.all {

@@ -33,6 +33,9 @@ test "every pair of results in the sizes on offer is judged as the rule is worde
   expect_the_worded_rule(each(20, 40, 100), each(20, 40, 100))
 }
 
-test "so is every pair in any other sizes" (m: GroupSize, n: GroupSize) {
+test "every pair of results in groups of any size is judged as the rule is worded" (
+  m: GroupSize,
+  n: GroupSize,
+) {
   expect_the_worded_rule(m, n)
 }

@@ -85,7 +85,7 @@ test "a move isn't offered if it's unknown whether the draft could then be won" 
   expect Remedy.keep_item(0, 3).is_offered(game, game)
 }
 
-test "a move is checked in a full-size game too" {
+test "a move is checked in a full-size game" {
   game = pilgrimage.with_candle()
   beyond = parts.room(game, "Square 3")
   expect Remedy.move_item(parts.item(game, "candle"), beyond).is_offered(game, game)

@@ -62,7 +62,7 @@ test "the search finds a win just when one takes no more risks than it looks ahe
   }
 }
 
-test "it finds the fewest risks through 64 rooms, items and puzzles" {
+test "the search finds the fewest risks through 64 rooms, items and puzzles" {
   game = fixtures.random_quest(each(0..3))
   expect verdict_at(game, play.opening(game), any_distance()) is :winnable(taken)
     and taken.size == referee.risks_to_win(game, referee.start(game))

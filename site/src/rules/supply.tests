@@ -5,7 +5,7 @@ import ./traps
 
 expect all_that_seem_to_come_back(sample.last_light()).is_empty()
 
-test "an item is named if it has a second source and is used up, and not otherwise" {
+test "an item gets the note if it has a second source and is used up, and not otherwise" {
   (has_room, givers, is_used_up) = (each(true, false), each(0..=2), each(true, false))
   var game = traps.well()
   game.items[0].room = if has_room { 0 } else { none }
@@ -18,7 +18,7 @@ test "an item is named if it has a second source and is used up, and not otherwi
 }
 
 // The harm that the note is there for: a puzzle gives an item, and the player doesn't get it.
-test "no item is given in vain after being used up, unless it's named" (seed: Int) {
+test "no item is given in vain after being used up, unless it has the note" (seed: Int) {
   game = fixtures.random_game(seed)
   named = all_that_seem_to_come_back(game)
   for position in fixtures.reachable(game) {

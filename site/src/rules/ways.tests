@@ -35,7 +35,7 @@ test "puzzles that do nothing are left off the way, and so are the cat and the c
     == [1, 2, 3, 4, 5, 6, 7, 8]
 }
 
-test "so is all but one puzzle of the largest game, and the riskiest is beyond the search" {
+test "the largest game's way has just one puzzle, and the riskiest game is beyond the search" {
   expect way_through(fixtures.largest_game()).route.filter(action => action is not :go(_))
     == [:pick_up(2), :solve(63)]
   expect audit(fixtures.riskiest_game()) == :unknown(:too_many_positions)
@@ -81,12 +81,12 @@ test "a route along the search's risks wins, and has no errand to spare" (seed: 
   }
 }
 
-test "the quick answer is the audit's, in drawn games" (seed: Int) {
+test "the quick check for a way agrees with the audit, in drawn games" (seed: Int) {
   game = each(fixtures.random_game(seed), traps.random_trap(seed))
   expect has_a_way(game) == (audit(game) is :winnable(_))
 }
 
-test "and where the small search runs out of room" {
+test "the quick check for a way agrees with the audit where its small search runs out of room" {
   var game = pilgrimage.with_cakes(10)
   for edit door in game.doors { door.is_one_way = door.opened_by is not none }
 

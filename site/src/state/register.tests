@@ -159,7 +159,7 @@ test "whatever two tabs do, the groups that they send in are numbered 1, 2, 3 an
   }
 }
 
-test "nor is a number used again when the browser's storage is full" {
+test "a dismissed group's number isn't used again when the browser's storage is full" {
   tab = open_saved([plans.next([], traps.ferry(), 4)])
   tab.set_storage_full(true)
   tab.click("Send in a new group")
@@ -168,7 +168,7 @@ test "nor is a number used again when the browser's storage is full" {
   expect tab.texts(css(".group b")) == ["Group 1", "Group 3"]
 }
 
-test "nor by a tab that has missed another's group and its dismissal" {
+test "a tab that has missed another's group and its dismissal doesn't use that number again" {
   first = plans.next([], traps.ferry(), 4)
   tab = open_saved([first])
   tab.store(:local, "groups", register_of([first], highest_dismissed: 2), is_heard: false)

@@ -215,7 +215,7 @@ test "a room that's moved on the map gets no credit, however many more win" {
     == ["Group 4", "version 2", "Rearranged the map"]
 }
 
-test "nor do names, scenery, or doors that are put back as they were" {
+test "names, scenery, and doors that are put back as they were get no credit" {
   set_time_limit(180s)
   tab = open_design()
   tab.type("Title", "Lights Out")
@@ -262,7 +262,7 @@ fn expect_to_fit(tab: BrowserTab) {
   expect is_inside(tab, ".side", ".console") and not tab.overflows_horizontally(css("html"))
 }
 
-test "with twelve groups it fits the window, and its cells are whole" {
+test "with twelve groups Compare fits the window, and its cells are whole" {
   set_time_limit(180s)
   var game = sample.last_light(), all = List<Plan>()
   game.puzzles[sample.bribe_boatman].name = "W".repeat(40)
@@ -283,7 +283,7 @@ test "with twelve groups it fits the window, and its cells are whole" {
   }
 }
 
-test "with forty puzzles it fits too, and the table scrolls to the last" {
+test "with forty puzzles Compare fits the window, and its table scrolls to the last" {
   set_time_limit(120s)
   tab = open_saved([plans.next([], pilgrimage.plain(), 1)])
   expect_to_fit(tab)

@@ -17,7 +17,7 @@ test "those who lose at a puzzle that a busy room doesn't list are counted on it
     == ["Stir the pot", "Wind the clock", "and 4 more 33", "Feed the swan"]
 }
 
-test "that line names its things with their own counts, to the pointer and to the keyboard" {
+test "a busy room's last line gives each errand's own counts, to the pointer and to the keyboard" {
   set_time_limit(120s)
   tab = play_through(traps.kitchen())
   expect tab.count(css(".unlisted")) == 0
@@ -35,7 +35,7 @@ test "that line names its things with their own counts, to the pointer and to th
   expect tab.count(css("[role=tooltip]")) == 0
 }
 
-test "those who are stuck on an item that it doesn't list are counted there, turn by turn" {
+test "a busy room's last line counts those who are stuck on an unlisted item, turn by turn" {
   set_time_limit(120s)
   var game = traps.kitchen()
   game.puzzles.retain((_, puzzle) => puzzle.name != "Eat the bread")
@@ -56,7 +56,7 @@ test "those who are stuck on an item that it doesn't list are counted there, tur
   expect turns_with_some_stuck > 0
 }
 
-test "the last line adds up the trouble of several things" {
+test "a busy room's last line adds up the trouble of several errands" {
   set_time_limit(120s)
   var game = traps.kitchen()
   game.puzzles[4] = Puzzle { ..game.puzzles[2], name: "Toast the bread" }
@@ -119,7 +119,7 @@ test "the skulls of doors that cross, or that run along the map's edge, can all 
   expect_skulls_in_sight(pits([(0, 0), (1, 0), (1, 1), (0, 1), (3, 0), (3, 2), (0, 2)]))
 }
 
-test "so can they all, wherever the rooms are" {
+test "every door's skull can be seen, wherever the rooms are" {
   set_time_limit(120s)
   var cells = List.filled_by(16, i => (i % 4, i / 4))
   random.new(each(0..4)).shuffle(edit cells)

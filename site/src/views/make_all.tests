@@ -97,7 +97,7 @@ test "a bottleneck whose group already had its hint gets a clearer clue" {
   expect saved_draft(tab) == expected
 }
 
-test "it goes by the bottlenecks that are shown" {
+test "a press goes by the bottlenecks that are shown" {
   set_time_limit(120s)
   tab = finished_sample()
   tab.click("Show 5 more")
@@ -134,7 +134,7 @@ test "a card that has a tick is passed over, and an undo leaves that tick" {
   expect saved_draft(tab) == mine and ticks(tab) == ["Make it two-way", "Unhide it"]
 }
 
-test "a cause that wasn't found is passed over" {
+test "a press passes over a cause that wasn't found" {
   set_time_limit(120s)
   tab = finished_sample()
   tab.type("Look ahead", "1")
@@ -144,7 +144,7 @@ test "a cause that wasn't found is passed over" {
   expect saved_draft(tab) == with_three_hints()
 }
 
-test "so is a puzzle that has been renamed" {
+test "a press passes over the card of a puzzle that has been renamed" {
   set_time_limit(120s)
   tab = finished_sample()
   tab.click("Design")
@@ -287,7 +287,7 @@ test "a dead end whose missing item has been moved is passed over, cured or not"
   expect label(tab) == "Make 5 remedies"
 }
 
-test "where that move is another card's tick, the door is made two-way" {
+test "where a missing item's move is another card's tick, a press makes the door two-way" {
   set_time_limit(120s)
   tab = play_through(traps.joined_banks())
   left = tab.texts(css(".dead-ends h3")).find("Camp → Left bank") else panic("it has a card")

@@ -21,12 +21,12 @@ with test_tabs
 
 // The page has a second group too, which never moves, so that the first is hurried to its end.
 fn play_in_both(game: Game, size: GroupSize, risks: Size = 20) -> (BrowserTab, Group) {
-  plan = plans.next([], game, size)
-  var group = plan.start(Limits { risks })
+  both = fixtures.plans_for([(game, size), (game, 1)])
+  var group = both[0].start(Limits { risks })
   while group.is_playing() { group.play_turn() }
   _ = group.review(Int.max_value())
 
-  tab = open_saved([plan, plans.next([plan], game, 1)])
+  tab = open_saved(both)
   tab.set_frame_rate(1)
   tab.type("Look ahead", "{risks}")
   wait(1m)

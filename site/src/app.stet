@@ -21,8 +21,8 @@ import ./views/watch { Watch }
 // that the makers have confirmed. So no edit, remedy or undo can touch them.
 claim before register.add(game, _) { identical(game, workshop.draft) }
 claim never uses register.add except [lab.send_group]
-claim before register.remove(_) { dialog.confirm returned true }
-claim before register.clear() { dialog.confirm returned true }
+claim before register.dismiss(_) { dialog.confirm returned true }
+claim before register.dismiss_all() { dialog.confirm returned true }
 
 // A saved draft that can't be read is only erased once the makers have confirmed it. Whatever
 // else writes to storage saves a slot, which keeps a copy of any such text.
@@ -33,8 +33,8 @@ claim never uses Storage.set except [
   unread.erase,
   workshop.save,
   register.add,
-  register.remove,
-  register.clear,
+  register.dismiss,
+  register.dismiss_all,
   lab.set_look_ahead,
 ]
 

@@ -1,10 +1,11 @@
 // Steps and questions that the page's tests share.
 import json { Json }
 import test_tabs { BrowserTab, css, open_blank_tab, open_tab, role, wait }
+import ./rules/fixtures { plans_for }
 import ./rules/game { Game }
 import ./rules/group { Group }
 import ./rules/names
-import ./rules/plans { Plan, Playable }
+import ./rules/plans { GroupSize, Plan, Playable }
 
 pub fn play_to_the_end(tab: BrowserTab) {
   tab.set_frame_rate(1)
@@ -88,6 +89,11 @@ pub fn open_saved(plans: List<Plan>) -> BrowserTab {
   tab.reload()
   tab.click("Pause")
   tab
+}
+
+// Opens the page as if it had saved one group on this game. Play is paused.
+pub fn open_group(game: Game, size: GroupSize) -> BrowserTab {
+  open_saved(plans_for([(game, size)]))
 }
 
 // The map has each of this group's players in their room, with their standing.

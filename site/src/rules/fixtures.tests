@@ -4,6 +4,7 @@ import ./flags { Id }
 import ./game { Cell, Clue, Door, Game, Item, Puzzle, Room, Visibility }
 import ./group { Group }
 import ./numbering
+import ./plans { GroupSize, Plan, Register }
 import ./play { Action, Position }
 import ./referee
 import ./sample
@@ -152,6 +153,14 @@ pub fn pick_reachable(game: Game, pick: u8) -> Position {
 }
 
 pub fn has_a_win(game: Game) -> Bool { referee.can_win(game, referee.start(game)) }
+
+// The plans of groups that are sent in one after another, with these games and sizes.
+pub fn plans_for(groups: [(Game, GroupSize)]) -> List<Plan> {
+  var register = Register()
+  for (game, size) in groups { register.add(game, size) }
+
+  register.plans
+}
 
 // A group that has played to its end, and has been reviewed.
 pub fn finished_group(game: Game, size: Size, seed: Int = 1, risks: Size = 20) -> Group {

@@ -3,7 +3,6 @@ import ./edits
 import ./fixtures
 import ./game { Scenery }
 import ./luck { Difference }
-import ./plans
 import ./runs
 import ./sample
 import ./search { Limits }
@@ -11,8 +10,7 @@ import ./tweaks { Target, Tweak, turned }
 
 // What's said of a finished group on each of these games.
 fn difference_between(earlier: Game, later: Game) -> Difference {
-  first = plans.next([], earlier, 2)
-  var both = runs.start_all([first, plans.next([first], later, 2)], Limits { risks: 0 })
+  var both = runs.start_all(fixtures.plans_for([(earlier, 2), (later, 2)]), Limits { risks: 0 })
   for edit run in both {
     while run.group.is_playing() { run.play_turn() }
   }

@@ -33,12 +33,25 @@ pub fn Register.add(edit self, game: Playable, size: GroupSize) {
     and @plans == old @plans + [added]
     and not (old self).is_taken(added.number)
     and @is_taken(added.number)
+  claim @plans.last() is some(added) and identical(added.game, game) and added.size == size
 
-  @plans.push(next(@plans, game, size, above: @highest_dismissed))
+  // A game that's the same as an earlier group's has that group's version number.
+  claim @plans.last() is some(added)
+    and if (old @plans).any(plan => plan.game == game) {
+      (old @plans).any(plan => plan.game == game and plan.version == added.version)
+    } else {
+      every plan in old @plans { plan.version != added.version }
+    }
+
+  number = max(@plans.map(plan => plan.number).max() else 0, @highest_dismissed) + 1
+  new_version = (@plans.map(plan => plan.version).max() else 0) + 1
+  version = @plans.first_where(plan => plan.game == game)?.version else new_version
+  @plans.push(Plan { number, version, size, game })
 }
 
 pub fn Register.dismiss(edit self, dismissed: Plan) {
-  // No other group goes with it, though another tab may have given one its number.
+  // No other group goes with it, though one may have its number, if another tab has switched
+  // games.
   claim every plan in old @plans { plan == dismissed or @plans.has(plan) }
   claim every plan in @plans { (old @plans).has(plan) and plan != dismissed }
 
@@ -47,23 +60,6 @@ pub fn Register.dismiss(edit self, dismissed: Plan) {
   }
 
   @plans.retain(plan => plan != dismissed)
-}
-
-// A game that's the same as an earlier group's has that group's version number. `above` is the
-// highest number of any group that's no longer among the earlier ones.
-pub fn next(earlier: [Plan], game: Playable, size: GroupSize, above: u32 = 0) -> Plan {
-  claim identical(result.game, game) and result.size == size
-  claim above < result.number and every plan in earlier { plan.number < result.number }
-  claim if earlier.any(plan => plan.game == game) {
-    earlier.any(plan => plan.game == game and plan.version == result.version)
-  } else {
-    every plan in earlier { plan.version != result.version }
-  }
-
-  number = max(earlier.map(plan => plan.number).max() else 0, above) + 1
-  new_version = (earlier.map(plan => plan.version).max() else 0) + 1
-  version = earlier.first_where(plan => plan.game == game)?.version else new_version
-  Plan { number, version, size, game }
 }
 
 // Each group has its own luck. The seeds start at 2, whose crowd shows off both of the sample's

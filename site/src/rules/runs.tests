@@ -1,7 +1,8 @@
 import ./plans
 import ./traps
 
-// Each group can have had one of two plans, as when another tab has dismissed it and sent another.
+// Each number can stand for one of two plans, as when another tab has switched games, which starts
+// the numbers again.
 type Slot = vacant | ferry | goat
 
 fn plans_of(slots: [Slot]) -> List<Plan> {

@@ -77,11 +77,11 @@ pub fn dismiss(take plan: Plan) {
     return
   }
 
-  register.remove(plan)
+  register.dismiss(plan)
 }
 
 pub fn dismiss_all() {
-  register.clear()
+  register.dismiss_all()
   follow_register()
 }
 

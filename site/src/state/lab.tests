@@ -2,6 +2,7 @@
 import random
 import test_tabs { BrowserTab, css, open_tab, wait }
 import ../pages { expect_crowd, finished_sample, open_saved, register_of, tally }
+import ../rules/fixtures { plans_for }
 import ../rules/game { Game }
 import ../rules/group { Group }
 import ../rules/plans { Plan }
@@ -19,6 +20,7 @@ type Model {
   undone: List<Game> = [],
   done: List<Game> = [],
   highest_dismissed: u32 = 0,
+  last_number: u32 = 1,
 }
 
 fn started(plan: Plan) -> Sent { Sent { plan, group: plan.start(Limits { risks: 20 }) } }
@@ -55,7 +57,7 @@ fn Model.take_step(edit self, tab: BrowserTab, step: Step) {
       tab.click("Redo")
     }
     :send => {
-      @sent.push(started(plans.next(@sent.map(one => one.plan), @draft, 20)))
+      @send()
       tab.type("Group size", "20")
       tab.click("Send in a new group")
       tab.click("Pause")
@@ -78,6 +80,13 @@ fn Model.take_step(edit self, tab: BrowserTab, step: Step) {
   }
 
   for edit one in @sent { _ = one.group.review(Int.max_value()) }
+}
+
+fn Model.send(edit self) {
+  @last_number += 1
+  new_version = (@sent.map(one => one.plan.version).max() else 0) + 1
+  version = @sent.first_where(one => one.plan.game == @draft)?.plan.version else new_version
+  @sent.push(started(Plan { number: @last_number, version, size: 20, game: @draft }))
 }
 
 fn Model.reload(edit self) {
@@ -105,7 +114,7 @@ fn Model.expect_cards(self, tab: BrowserTab) {
 test "a new group gets the draft, and no edit, remedy or undo touches those sent before" {
   set_time_limit(120s)
   var rng = random.new(each(0..3))
-  first = plans.next([], traps.ferry(), 8)
+  first = Plan { number: 1, version: 1, size: 8, game: traps.ferry() }
   var model = Model { draft: first.game, sent: [started(first)] }
   tab = open_saved([first])
 
@@ -126,8 +135,8 @@ test "a new group gets the draft, and no edit, remedy or undo touches those sent
 }
 
 test "a tab that hears of several changes at once keeps the groups in order" {
-  first = plans.next([], traps.ferry(), 4)
-  second = plans.next([first], traps.goat(), 4)
+  both = plans_for([(traps.ferry(), 4), (traps.goat(), 4)])
+  (first, second) = (both[0], both[1])
   tab = open_saved([first])
   tab.store(:local, "groups", register_of([first, second]))
   wait(1s)
@@ -145,8 +154,7 @@ fn stages(tab: BrowserTab) -> List<Text> {
 // The attic's searches take many frames, and the goat's hardly any.
 test "after a reload, the latest group plays while an earlier one is still being hurried" {
   set_time_limit(120s)
-  slow = plans.next([], traps.attic(), 8)
-  tab = open_saved([slow, plans.next([slow], traps.goat(), 4)])
+  tab = open_saved(plans_for([(traps.attic(), 8), (traps.goat(), 4)]))
   tab.click("Play one turn")
   expect stages(tab)[0] != "finished" and stages(tab)[1] == "turn 1"
 }
@@ -156,11 +164,9 @@ type Backlog = after_reload | after_new_look_ahead | from_another_tab
 
 test "the clock only waits for the groups that play by it" {
   set_time_limit(180s)
-  quick = plans.next([], traps.goat(), 4)
-  slow = plans.next([quick], traps.attic(), 8)
-  all: List<Plan> = [quick, slow, plans.next([quick, slow], traps.goat(), 4)]
+  all = plans_for([(traps.goat(), 4), (traps.attic(), 8), (traps.goat(), 4)])
   backlog = each(Backlog.all)
-  tab = open_saved(if backlog == :from_another_tab { [quick] } else { all })
+  tab = open_saved(if backlog == :from_another_tab { [all[0]] } else { all })
   match backlog {
     :after_reload => {}
     :after_new_look_ahead => {

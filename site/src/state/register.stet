@@ -18,6 +18,6 @@ fn with_the_sample() -> Register {
 
 pub fn add(game: Playable, size: GroupSize) { @saved.change(it => it.add(game, size)) }
 
-pub fn remove(plan: Plan) { @saved.change(it => it.dismiss(plan)) }
+pub fn dismiss(plan: Plan) { @saved.change(it => it.dismiss(plan)) }
 
-pub fn clear() { @saved.set(Register()) }
+pub fn dismiss_all() { @saved.set(Register()) }

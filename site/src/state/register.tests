@@ -2,9 +2,10 @@ import json
 import random
 import test_tabs { css, open_tab, wait }
 import ../pages {
-  audit, dismiss, finished_sample, open_design, open_saved, play_to_the_end, register_of,
+  audit, finished_sample, open_design, open_group, open_saved, play_to_the_end, register_of,
   saved_text, tally,
 }
+import ../rules/fixtures { plans_for }
 import ../rules/plans
 import ../rules/traps
 
@@ -63,11 +64,10 @@ test "editing and new groups still work when the browser's storage is full" {
 }
 
 test "a dismissal doesn't take a newer group that has been given the same number" {
-  first = plans.next([], traps.ferry(), 4)
-  tab = open_saved([first])
+  tab = open_group(traps.ferry(), 4)
   tab.click("Compare")
   tab.click("Dismiss group 1")
-  theirs = register_of([plans.next([], traps.goat(), 4)])
+  theirs = register_of(plans_for([(traps.goat(), 4)]))
   tab.store(:local, "groups", theirs, is_heard: false)
   tab.click("Dismiss")
   expect tab.stored(:local, "groups") == theirs
@@ -81,7 +81,7 @@ test "a dismissed group's number and luck aren't used again, until the game is s
   tab.click("Compare")
   expect tab.texts(css("article h3"))[0] == "Group 2" and tab.texts(css("article dd"))[0] == "15%"
 
-  dismiss(tab, 2)
+  pages.dismiss(tab, 2)
   tab.reload()
   tab.click("Send in a new group")
   expect tab.texts(css(".group b")) == ["Group 1", "Group 3"]
@@ -90,7 +90,7 @@ test "a dismissed group's number and luck aren't used again, until the game is s
   expect tab.texts(css("article dd"))[..3] == ["23%", "50%", "28%"]
   expect tab.is_visible("A typical win took 104 turns.")
 
-  for number in [1, 3] { dismiss(tab, number) }
+  for number in [1, 3] { pages.dismiss(tab, number) }
   sender = if each(true, false) { tab } else { open_tab("/") }
   sender.click("Send in a new group")
   expect sender.texts(css(".group b")) == ["Group 4"]
@@ -111,7 +111,7 @@ test "a dismissal frees its group's version number, but not the group's own" {
   tab.click("Send in a new group")
   expect tab.texts(css("#group-2 small"))[0] == "version 2"
 
-  dismiss(tab, 2)
+  pages.dismiss(tab, 2)
   for label in ["Undo", "Map", "Make it two-way", "Send in a new group"] { tab.click(label) }
   play_to_the_end(tab)
   tab.click("Compare")
@@ -128,7 +128,7 @@ type Step = send | dismiss_latest | dismiss_any | reload | new_game
 test "whatever two tabs do, the groups that they send in are numbered 1, 2, 3 and so on" {
   set_time_limit(180s)
   var rng = random.new(each(0..3)), listed: List<Int> = [1], sent = 1
-  tabs = [open_saved([plans.next([], traps.ferry(), 4)]), open_tab("/")]
+  tabs = [open_group(traps.ferry(), 4), open_tab("/")]
   for tab in tabs { tab.set_frame_rate(1) }
   var steps = Step.all.list() + Step.all[..3] + [:send, :send, :dismiss_latest]
   rng.shuffle(edit steps)
@@ -140,9 +140,9 @@ test "whatever two tabs do, the groups that they send in are numbered 1, 2, 3 an
         listed.push(sent)
         tab.click("Send in a new group")
       }
-      :dismiss_latest => if listed.pop() is some(number) { dismiss(tab, number) }
+      :dismiss_latest => if listed.pop() is some(number) { pages.dismiss(tab, number) }
       :dismiss_any => if not listed.is_empty() {
-        dismiss(tab, listed.remove(rng.below(listed.size)))
+        pages.dismiss(tab, listed.remove(rng.below(listed.size)))
       }
       :reload => tab.reload()
       :new_game => {
@@ -160,18 +160,18 @@ test "whatever two tabs do, the groups that they send in are numbered 1, 2, 3 an
 }
 
 test "a dismissed group's number isn't used again when the browser's storage is full" {
-  tab = open_saved([plans.next([], traps.ferry(), 4)])
+  tab = open_group(traps.ferry(), 4)
   tab.set_storage_full(true)
   tab.click("Send in a new group")
-  dismiss(tab, 2)
+  pages.dismiss(tab, 2)
   tab.click("Send in a new group")
   expect tab.texts(css(".group b")) == ["Group 1", "Group 3"]
 }
 
 test "a tab that has missed another's group and its dismissal doesn't use that number again" {
-  first = plans.next([], traps.ferry(), 4)
-  tab = open_saved([first])
-  tab.store(:local, "groups", register_of([first], highest_dismissed: 2), is_heard: false)
+  one_group = plans_for([(traps.ferry(), 4)])
+  tab = open_saved(one_group)
+  tab.store(:local, "groups", register_of(one_group, highest_dismissed: 2), is_heard: false)
   tab.click("Send in a new group")
   expect tab.texts(css(".group b")) == ["Group 1", "Group 3"]
 }
@@ -185,7 +185,7 @@ test "groups that were saved with no record of dismissals keep their numbers and
   play_to_the_end(tab)
   expect tally(tab) == ["9", "0", "20", "11", "0"]
 
-  dismiss(tab, 3)
+  pages.dismiss(tab, 3)
   tab.click("Send in a new group")
   expect tab.texts(css(".group b")) == ["Group 4"]
 }

@@ -1,10 +1,10 @@
 import test_tabs { BrowserTab, css, open_tab, wait }
 import ../pages {
-  dismiss, finished_sample, is_inside, open_design, open_saved, pick, play_to_the_end,
+  dismiss, finished_sample, is_inside, open_design, open_group, open_saved, pick, play_to_the_end,
 }
 import ../rules/fixtures
 import ../rules/pilgrimage
-import ../rules/plans { Plan }
+import ../rules/plans { Register }
 import ../rules/sample
 
 with test_tabs
@@ -47,7 +47,7 @@ test "the table, the chart and the summaries give each group's progress" {
 
 test "puzzles that do nothing are listed as off the way, which isn't called the shortest" {
   set_time_limit(120s)
-  tab = open_saved([plans.next([], fixtures.sample_with_idle_puzzles(), 4)])
+  tab = open_group(fixtures.sample_with_idle_puzzles(), 4)
   tab.click("Compare")
   expect tab.texts(css(".figures tr:has(.of) > :first-child"))[7..]
     == ["Light the lamp", "Feed the cat (off the way)"].map(text => Text(text))
@@ -264,13 +264,14 @@ fn expect_to_fit(tab: BrowserTab) {
 
 test "with twelve groups Compare fits the window, and its cells are whole" {
   set_time_limit(180s)
-  var game = sample.last_light(), all = List<Plan>()
+  var game = sample.last_light()
   game.puzzles[sample.bribe_boatman].name = "W".repeat(40)
+  var register = Register()
   for i in 0..12 {
-    all.push(plans.next(all, game, if i == 0 { 100 } else { 2 }))
+    register.add(game, if i == 0 { 100 } else { 2 })
   }
 
-  tab = open_saved(all)
+  tab = open_saved(register.plans)
   tab.set_frame_rate(1)
   wait(5s)
   expect_to_fit(tab)
@@ -285,7 +286,7 @@ test "with twelve groups Compare fits the window, and its cells are whole" {
 
 test "with forty puzzles Compare fits the window, and its table scrolls to the last" {
   set_time_limit(120s)
-  tab = open_saved([plans.next([], pilgrimage.plain(), 1)])
+  tab = open_group(pilgrimage.plain(), 1)
   expect_to_fit(tab)
   tab.scroll_by(css(".figures"), 0, 5000)
   wait(1s)

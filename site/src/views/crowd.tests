@@ -1,9 +1,8 @@
 import random
 import test_tabs { BrowserTab, css, wait }
-import ../pages { is_inside, open_saved, play_through, tally }
+import ../pages { is_inside, open_group, play_through, tally }
 import ../rules/fixtures
 import ../rules/game { Cell, Door, Game, Puzzle }
-import ../rules/plans
 import ../rules/traps
 
 with test_tabs
@@ -39,7 +38,7 @@ test "a busy room's last line counts those who are stuck on an unlisted item, tu
   set_time_limit(120s)
   var game = traps.kitchen()
   game.puzzles.retain((_, puzzle) => puzzle.name != "Eat the bread")
-  tab = open_saved([plans.next([], game, 40)])
+  tab = open_group(game, 40)
   var turns_with_some_stuck = 0
   for _ in 0..30 {
     tab.click("Play one turn")
@@ -132,7 +131,7 @@ test "a door's sign on the map's edge shows whole, here and under Design" {
   var game = pits([(0, 0), (far, far), (far, 0), (0, far), (0, 2), (far, 1)])
   for edit door in game.doors { door.opened_by = game.goal }
 
-  tab = open_saved([plans.next([], game, 1)])
+  tab = open_group(game, 1)
   tab.resize(1440, 900)
   for screen in ["Map", "Design"] {
     tab.click(screen)

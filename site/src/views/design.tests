@@ -1,11 +1,10 @@
 import random
 import test_tabs { BrowserTab, css }
-import ../pages { audit, open_design, open_saved, pick, saved_draft }
+import ../pages { audit, open_design, open_group, pick, saved_draft }
 import ../rules/fixtures
 import ../rules/flags { Id }
 import ../rules/game { Game }
 import ../rules/pilgrimage
-import ../rules/plans
 import ../rules/sample
 import ../rules/traps
 
@@ -131,7 +130,7 @@ test "in no field of any editor does typing or arrowing past a choice add anythi
 }
 
 fn design_of(game: Game) -> BrowserTab {
-  tab = open_saved([plans.next([], game, 1)])
+  tab = open_group(game, 1)
   tab.click("Design")
   tab
 }

@@ -1,11 +1,10 @@
 import test_tabs { BrowserTab, css, open_tab, wait }
 import ../pages {
-  audit, draft_text, finished_sample, open_saved, pick, play_through, play_to_the_end, tally, ticks,
+  audit, draft_text, finished_sample, open_group, pick, play_through, play_to_the_end, tally, ticks,
 }
 import ../rules/edits
 import ../rules/flags { Id }
 import ../rules/game { Game, Item, Puzzle }
-import ../rules/plans
 import ../rules/safe_games
 import ../rules/sample
 import ../rules/traps
@@ -222,7 +221,7 @@ test "where the search can't tell what was missing, the fatal step is named alon
 
 test "having no bottlenecks isn't passed off as good news when the search can't see" {
   set_time_limit(120s)
-  tab = open_saved([plans.next([], safe_games.vault(), 40)])
+  tab = open_group(safe_games.vault(), 40)
   tab.type("Look ahead", "0")
   play_to_the_end(tab)
   expect tab.texts(css(".bottlenecks .nothing"))
@@ -257,7 +256,7 @@ fn vault_with_toys() -> Game {
 
 test "a stuck player whose holdup can't be told is on no card, and the page says so" {
   set_time_limit(120s)
-  tab = open_saved([plans.next([], vault_with_toys(), 8)])
+  tab = open_group(vault_with_toys(), 8)
   while tally(tab)[2] == "0" {
     tab.click("Play one turn")
     wait(200ms)

@@ -1,6 +1,6 @@
 // The page, with a full-size game.
 import test_tabs { becomes_true, css, wait }
-import ../pages { open_saved, play_to_the_end, tally }
+import ../pages { open_group, play_to_the_end, tally }
 import ../rules/fixtures
 import ../rules/pilgrimage
 import ../rules/plans
@@ -11,7 +11,7 @@ test "at 20×, the Pilgrimage's group never waits for its searches" {
   set_time_limit(300s)
   game = pilgrimage.plain()
   group = fixtures.finished_group(game, 40, seed: 2)
-  tab = open_saved([plans.next([], game, 40)])
+  tab = open_group(game, 40)
   tab.set_frame_rate(1)
   tab.click("Players")
   tab.click("20×")
@@ -24,7 +24,7 @@ test "at 20×, the Pilgrimage's group never waits for its searches" {
 
 test "a story gives a way that isn't called the shortest, with its risk marked" {
   set_time_limit(120s)
-  tab = open_saved([plans.next([], pilgrimage.with_candle(), 1)])
+  tab = open_group(pilgrimage.with_candle(), 1)
   tab.press_in(css(".walker"), "enter")
   tab.click(css(".verdict summary"))
   expect tab.texts(css(".verdict summary")) == ["The search found a win, in 163 moves or fewer."]
@@ -33,7 +33,7 @@ test "a story gives a way that isn't called the shortest, with its risk marked" 
 
 test "one press makes the remedies for eight dead ends and two bottlenecks" {
   set_time_limit(300s)
-  tab = open_saved([plans.next([], pilgrimage.with_cakes(8), 40)])
+  tab = open_group(pilgrimage.with_cakes(8), 40)
   play_to_the_end(tab)
   expect becomes_true(5m, () => tab.is_visible("finished"))
   tab.click("Make 10 remedies")

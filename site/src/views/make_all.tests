@@ -1,12 +1,11 @@
 import json
 import test_tabs { BrowserTab, css, open_tab, wait }
 import ../pages {
-  audit, draft_text, finished_sample, open_saved, play_through, play_to_the_end, saved_draft, tally,
+  audit, draft_text, finished_sample, open_group, play_through, play_to_the_end, saved_draft, tally,
   ticks,
 }
 import ../rules/edits
 import ../rules/game { Game }
-import ../rules/plans
 import ../rules/sample
 import ../rules/traps
 
@@ -163,7 +162,7 @@ test "a press passes over the card of a puzzle that has been renamed" {
 
 test "the ferry's two dead ends share one remedy" {
   set_time_limit(120s)
-  tab = open_saved([plans.next([], traps.ferry(), 40)])
+  tab = open_group(traps.ferry(), 40)
   expect label(tab) == ""
   play_to_the_end(tab)
   expect tab.texts(css(".dead-ends footer")) == ["Make it two-way", "Make it two-way"]

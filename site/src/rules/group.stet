@@ -122,7 +122,7 @@ pub fn Group.standing_at(self, index: Size, steps_taken: Size) -> Standing {
   position = player.history.position_at(steps_taken)
   if play.has_won(@game(), position) { return :won }
   match @chart.verdict(position) {
-    some(:winnable(_)) => if player.was_stuck_after(steps_taken) { :stuck } else { :moving }
+    some(:winnable(_)) => if player.was_stuck_after_steps(steps_taken) { :stuck } else { :moving }
     some(:unwinnable(_)) => :doomed
     some(:unknown(_)) | none => :unknown
   }

@@ -79,7 +79,7 @@ test "a review counts each stuck turn once, against what held the player up" {
     if group.standing(i) == :doomed { continue }
     var stuck_turns = 0
     for turn in 1..=player.turns_played() {
-      if player.was_stuck_at(turn) { stuck_turns += 1 }
+      if player.was_stuck_after_turn(turn) { stuck_turns += 1 }
     }
 
     expect group.reviews[i].waits.values().sum() == stuck_turns

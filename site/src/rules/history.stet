@@ -16,6 +16,9 @@ pub type Event =
 // The position is the one that the event led to.
 pub data Step { event: Event, turn: Int, position: Position }
 
+// A hint shares its turn with the action that follows it. Every other step is a turn of its own.
+fn Step.ends_a_turn(self) -> Bool { @event is not :hinted(_) }
+
 pub type History { pub readonly game: Frozen<Game>, pub readonly steps: List<Step> }
   // Every action was possible when it was done, and every hint named one that was possible then.
   claim every i in 0..@steps.size {
@@ -56,6 +59,16 @@ pub fn History.position_at(self, count: Size) -> Position {
 }
 
 pub fn History.turn_at(self, count: Size) -> Int { @steps[..count].last()?.turn else 0 }
+
+// Whether a turn ended with the last of the first `count` steps.
+pub fn History.ends_a_turn_at(self, count: Size) -> Bool {
+  @steps[..count].last() is some(step) and step.ends_a_turn()
+}
+
+// The last turn that had ended after the first `count` steps.
+pub fn History.turn_ended_by(self, count: Size) -> Int {
+  @steps[..count].last_where(step => step.ends_a_turn())?.turn else 0
+}
 
 pub fn History.position(self) -> Position {
   claim result == (@steps.last()?.position else play.opening(@game.value))

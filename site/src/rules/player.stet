@@ -37,19 +37,19 @@ pub fn Player.position(self) -> Position { @history.position() }
 pub fn Player.turns_played(self) -> Int { @history.turn_at(@history.steps.size) }
 
 // How long they had gone without progress, at the end of this turn.
-pub fn Player.idle_turns_at(self, turn: Int) -> Int {
+pub fn Player.idle_after_turn(self, turn: Int) -> Int {
   turn - (@progress_turns.last_where(progress => progress <= turn) else 0)
 }
 
-pub fn Player.was_stuck_at(self, turn: Int) -> Bool { @idle_turns_at(turn) >= stuck_after }
-
-// A hint has the turn of the action that follows it, so that turn hasn't been played yet.
-pub fn Player.was_stuck_after(self, steps_taken: Size) -> Bool {
-  played = @history.steps[..steps_taken].last_where(step => step.event is not :hinted(_))
-  @was_stuck_at(played?.turn else 0)
+pub fn Player.was_stuck_after_turn(self, turn: Int) -> Bool {
+  @idle_after_turn(turn) >= stuck_after
 }
 
-pub fn Player.is_stuck(self) -> Bool { @was_stuck_at(@turns_played()) }
+pub fn Player.was_stuck_after_steps(self, steps_taken: Size) -> Bool {
+  @was_stuck_after_turn(@history.turn_ended_by(steps_taken))
+}
+
+pub fn Player.is_stuck(self) -> Bool { @was_stuck_after_turn(@turns_played()) }
 
 pub fn Player.has_won(self) -> Bool { play.has_won(@history.game.value, @position()) }
 
@@ -62,7 +62,7 @@ pub fn Player.is_playing(self) -> Bool { not @has_won() and not @has_given_up() 
 pub fn Player.take_turn(edit self) {
   if not @is_playing() { return }
   turn = @turns_played() + 1
-  if @idle_turns_at(@turns_played()) >= @mind.patience {
+  if @idle_after_turn(@turns_played()) >= @mind.patience {
     @history.record(:gave_up, turn)
   } else if @is_stuck() and hints.hint_for(@history.game.value, @position()) is some(action) {
     @history.record(:hinted(action), turn)

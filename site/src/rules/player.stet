@@ -57,6 +57,11 @@ pub fn Player.has_given_up(self) -> Bool {
   @history.steps.last() is some(step) and step.event is :gave_up
 }
 
+// Giving up is a player's last step.
+pub fn Player.had_left_after_steps(self, steps_taken: Size) -> Bool {
+  @has_given_up() and steps_taken == @history.steps.size
+}
+
 pub fn Player.is_playing(self) -> Bool { not @has_won() and not @has_given_up() }
 
 pub fn Player.take_turn(edit self) {

@@ -17,8 +17,7 @@ import ./pawn { Pawn }
 
 pub view Dossier(group: Group, index: Size) {
   live game = group.chart.game
-  live last_step = group.players[index].history.steps.size
-  live shown = min(spotlight.rewound_to else @last_step, @last_step)
+  live shown = spotlight.steps_shown(index, group.players[index].history.steps.size)
   live position = group.players[index].history.position_at(@shown)
   live standing = group.standing_at(index, @shown)
   live has_lost = group.reviews[index].lost_after is some(steps_taken) and steps_taken <= @shown
@@ -27,7 +26,7 @@ pub view Dossier(group: Group, index: Size) {
   player = group.players[index]
 
   <header>
-    <Pawn standing={@standing} has_left={player.has_given_up() and @shown == @last_step}/>
+    <Pawn standing={@standing} has_left={player.had_left_after_steps(@shown)}/>
     <div>
       <h2>{names.of_player(index)}</h2>
       <p>"{player.mind.temperament.label}, with patience for {player.mind.patience} turns"</p>

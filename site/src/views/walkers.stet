@@ -19,12 +19,7 @@ pub view Walkers(group: Group, frame: Frame) {
 
   for index, player in group.players key index {
     is_followed = spotlight.player == index
-    last_step = player.history.steps.size
-    shown = if is_followed {
-      min(spotlight.rewound_to else last_step, last_step)
-    } else {
-      last_step
-    }
+    shown = spotlight.steps_shown(index, player.history.steps.size)
     room = group.game().rooms[player.history.position_at(shown).room]
     spot = frame.spot(room.cell, index, group.players.size)
     standing = group.standing_at(index, shown)
@@ -38,7 +33,7 @@ pub view Walkers(group: Group, frame: Frame) {
       style.translate="{spot.x.round_to(2)}em {spot.y.round_to(2)}em"
       on.click={spotlight.follow(index)}
     >
-      <Pawn standing={standing} has_left={player.has_given_up() and shown == last_step}/>
+      <Pawn standing={standing} has_left={player.had_left_after_steps(shown)}/>
       if is_followed {
         <span class="bubble">{names.of_player(index)}</span>
       } else if @remark is some(remark) and remark.speaker == index {

@@ -66,7 +66,9 @@ pub fn Review.go_on(edit self, player: Player, edit chart: Chart) -> Size {
   work = chart.survey(position)
   verdict = chart.verdict(position) else panic("it has just been surveyed")
   if verdict is :unwinnable(_) and @lost_after is none { @lost_after = @searched }
-  if verdict is :winnable(_) and player.history.ends_a_turn_at(@searched) and player.was_stuck_after_steps(@searched) {
+  if verdict is :winnable(_)
+      and player.history.ends_a_turn_at(@searched)
+      and player.was_stuck_after_steps(@searched) {
     holdup = chart.holdup(position) else return work + chart.look_for_holdup(position)
     if holdup is :errand(action) { @waits.get_or_insert(action, 0) += 1 }
   }

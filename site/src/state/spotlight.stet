@@ -7,7 +7,11 @@ pub var rewound_to: Size? = none
 
 // How many of a player's steps are shown. Only the one who's followed is ever rewound.
 pub fn steps_shown(index: Size, steps_taken: Size) -> Size {
-  if @player == index and @rewound_to is some(rewound_to) { min(rewound_to, steps_taken) } else { steps_taken }
+  if @player == index and @rewound_to is some(rewound_to) {
+    min(rewound_to, steps_taken)
+  } else {
+    steps_taken
+  }
 }
 
 pub fn follow(index: Size) {

@@ -3,6 +3,7 @@ import icons { Icon }
 import extra/data_table
 import ../rules/changes
 import ../rules/group { Standing }
+import ../rules/headcount { Headcount }
 import ../rules/luck { Comparison }
 import ../rules/progress { Course }
 import ../rules/runs { Run }
@@ -74,7 +75,7 @@ view Share(count: Int?, size: Int) {
 }
 
 view Summary(run: Run, earlier: Run?) {
-  live standings = run.group.standings()
+  live heads = Headcount(run.group)
   live changed = earlier.map(other => changes.between(other.plan.game, run.plan.game)) else []
 
   <article class={color_of(run)}>
@@ -102,9 +103,7 @@ view Summary(run: Run, earlier: Run?) {
           key standing {
         <div class="is-{standing.name}">
           <dt>{label}</dt>
-          <dd>
-            "{progress.percent(@standings.count(other => other == standing), run.plan.size)}%"
-          </dd>
+          <dd>"{progress.percent(@heads.of(standing), run.plan.size)}%"</dd>
         </div>
       }
     </dl>

@@ -4,6 +4,7 @@ import ../rules/cards { Finding, Offers }
 import ../rules/findings { Bottleneck, DeadEnd }
 import ../rules/game { Game }
 import ../rules/group { Group }
+import ../rules/headcount { Headcount }
 import ../rules/names
 import ../rules/player
 import ../rules/remedies { Remedy }
@@ -71,7 +72,7 @@ pub view Findings(group: Group) {
 
 // The children are the good news, which only holds if the search can see how everyone stands.
 view NoneFound(group: Group, children: view()) {
-  live unknown = group.standings().count(standing => standing == :unknown)
+  live unknown = Headcount(group).of(:unknown)
 
   <p class="nothing">
     if @unknown > 0 {

@@ -2,6 +2,7 @@
 import icons { Icon }
 import widgets/menus
 import ../rules/group { Group, Standing }
+import ../rules/headcount { Headcount }
 import ../rules/plans { GroupSize }
 import ../rules/runs { Run }
 import ../state/lab
@@ -31,7 +32,7 @@ pub view Groups() {
 }
 
 view GroupCard(run: Run) {
-  live won = run.group.players.count(player => player.has_won())
+  live heads = Headcount(run.group)
   live stage = if run.group.is_playing() { "turn {run.group.turn()}" } else { "finished" }
 
   <button
@@ -47,20 +48,17 @@ view GroupCard(run: Run) {
     <span class="line">
       <b>"Group {run.plan.number}"</b><small>"version {run.plan.version}"</small>
     </span>
-    <StandingBar group={run.group}/>
-    <span class="line"><small>"{@won} of {run.plan.size} won"</small><small>{@stage}</small></span>
+    <StandingBar heads={@heads}/>
+    <span class="line">
+      <small>"{@heads.of(:won)} of {run.plan.size} won"</small><small>{@stage}</small>
+    </span>
   </button>
 }
 
-view StandingBar(group: Group) {
-  live standings = group.standings()
-
+view StandingBar(heads: Headcount) {
   <span class="bar">
     for standing in Standing.all {
-      <span
-        class="is-{standing.name}"
-        style.flex-grow={@standings.count(other => other == standing)}
-      ></span>
+      <span class="is-{standing.name}" style.flex-grow={heads.of(standing)}></span>
     }
   </span>
 }

@@ -61,14 +61,14 @@ fn expect_dead_ends(tab: BrowserTab, group: Group) {
 
 fn expect_bottlenecks(tab: BrowserTab, group: Group) {
   (game, recount) = (group.game(), Recount(group))
-  all = findings.bottlenecks(group).map(found => found.action)
+  all = findings.bottlenecks(group).map(found => found.errand)
   worst = all[..min(all.size, 3)]
-  expect tab.texts(css(".bottlenecks h3")) == worst.map(action => words.task_title(game, action))
+  expect tab.texts(css(".bottlenecks h3")) == worst.map(errand => words.errand_title(game, errand))
   expect tab.texts(css(".bottlenecks strong"))
-    == worst.map(action => recount.turns_lost()[action].with_noun("turn", "turns") + " lost")
-  expect tab.texts(css(".bottlenecks article p")) == worst.map(action => {
-    stuck = recount.stuck_on(action).size
-    words.difficulty(game, action) + if stuck > 0 { " {stuck} stuck on it." } else { "" }
+    == worst.map(errand => recount.turns_lost()[errand].with_noun("turn", "turns") + " lost")
+  expect tab.texts(css(".bottlenecks article p")) == worst.map(errand => {
+    stuck = recount.stuck_on(errand).size
+    words.difficulty(game, errand) + if stuck > 0 { " {stuck} stuck on it." } else { "" }
   })
 }
 

@@ -52,7 +52,7 @@ fn expect_fair_blame(game: Game, before: State, fatal: Action, cause: Cause, is_
       ways = ways_to_prepare(game, before, to)
       expect (undone is none) == ways.is_empty()
       expect referee.next(game, State { ..before, room: to }, :go(from)) is none
-      errand = undone else {
+      errand = undone?.action() else {
         expect not is_way_to_a_win(game, from, to)
         return
       }

@@ -2,10 +2,10 @@
 import ./causes { Cause }
 import ./flags { Id }
 import ./game { Game }
-import ./play { Action }
+import ./play { Errand }
 import ./remedies { Remedy }
 
-pub type Finding = dead_end(Cause) | bottleneck(Action)
+pub type Finding = dead_end(Cause) | bottleneck(Errand)
 
 pub fn Finding.remedies(self) -> List<Remedy> {
   match self {

@@ -8,7 +8,7 @@ import ./fairness {
 import ./flags { Flags, Id }
 import ./game { Game }
 import ./history { History }
-import ./play { Action, Position, after, has_won, is_possible }
+import ./play { Action, Errand, Position, after, has_won, is_possible }
 import ./reach { a_safe_action_never_loses }
 import ./risks
 import ./search { Limit, Verdict, is_beyond }
@@ -22,7 +22,7 @@ pub type Cause =
   | spent(puzzle: Id, item: Id, needed_for: Id)
   // They went through a one-way door, before doing something that a win beyond it needed. If that's
   // none, nobody can win beyond it.
-  | no_way_back(from: Id, to: Id, undone: Action?)
+  | no_way_back(from: Id, to: Id, undone: Errand?)
   // Nothing that they could still have done would have won beyond the door, though others may.
   | past_helping(from: Id, to: Id)
   // This step lost the game, but the search ran out of room before it could tell what was missing.
@@ -105,7 +105,7 @@ fn blame_door(chart: Chart, before: Position, to: Id) -> Cause? {
 
   // So the errand that's named makes the difference.
   prove not can_win_through(game, need.spare + [need.thing], before, to)
-  :no_way_back(before.room, to, need.thing)
+  :no_way_back(before.room, to, need.thing.as_errand())
 }
 
 // The best that anyone could hope for in a room. With nothing left to do, it's quick to search.

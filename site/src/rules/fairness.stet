@@ -3,7 +3,7 @@ import ./causes { Cause }
 import ./flags { Id }
 import ./game { Game }
 import ./history { Event, History }
-import ./play { Action, Position, after, has_won }
+import ./play { Action, Errand, Position, after, has_won }
 import ./risks { is_risk }
 import ./walks { Stop }
 import ./winning { Route, can_win, wins_through, wins_without }
@@ -81,7 +81,7 @@ pub spec fn is_fair(cause: Cause, game: Game, before: Position, event: Event) ->
     :no_way_back(from, to, undone) => from == before.room
       and event == :did(:go(to))
       and match undone {
-        some(errand) => decides_the_crossing(game, before, to, errand)
+        some(errand) => decides_the_crossing(game, before, to, errand.action())
         none => leads_to_no_win(game, from, to)
       }
     :past_helping(from, to) =>
@@ -110,20 +110,20 @@ pub spec fn explains(cause: Cause, history: History, steps_taken: Int) -> Bool {
 }
 
 // The player could get to the errand by walking alone, do it, and still win.
-pub spec fn is_at_hand(game: Game, from: Position, errand: Action) -> Bool {
+pub spec fn is_at_hand(game: Game, from: Position, errand: Errand) -> Bool {
   any stop: Stop {
-    stop.action == errand
+    stop.action == errand.action()
       and stop.is_a_walk_away(game, from)
       and can_win(game, stop.after(game, from))
   }
 }
 
 // Whether the errand may be called the bottleneck of a player who's stuck here.
-pub spec fn holds_up(game: Game, from: Position, errand: Action) -> Bool {
-  is_at_hand(game, from, errand) and decides_the_game(game, from, errand)
+pub spec fn holds_up(game: Game, from: Position, errand: Errand) -> Bool {
+  is_at_hand(game, from, errand) and decides_the_game(game, from, errand.action())
 }
 
-pub spec fn has_held_up(history: History, errand: Action) -> Bool {
+pub spec fn has_held_up(history: History, errand: Errand) -> Bool {
   any count in 0..=history.steps.size {
     holds_up(history.game.value, history.position_at(count), errand)
   }

@@ -26,8 +26,8 @@ fn expect_true_bottlenecks(group: Group) {
   recount = Recount(group)
   found = findings.bottlenecks(group)
   expect found.map(one => one.turns_lost) == recount.turns_lost().values().sorted().reversed()
-  expect Map.of(found, one => (one.action, one.turns_lost)) == recount.turns_lost()
-  for one in found { expect one.players == recount.stuck_on(one.action) }
+  expect Map.of(found, one => (one.errand, one.turns_lost)) == recount.turns_lost()
+  for one in found { expect one.players == recount.stuck_on(one.errand) }
 }
 
 fn expect_true_progress(group: Group) {
@@ -65,9 +65,9 @@ test "the drawn games do hold players up, at items and at puzzles" {
   held_up_by = List
     .filled_by(40, seed => drawn_games(seed))
     .flat_map(games => games.flat_map(game => findings.bottlenecks(group_after(300, game, 0))))
-    .map(found => found.action)
-  expect held_up_by.count(action => action is :pick_up(_)) >= 5
-  expect held_up_by.count(action => action is :solve(_)) >= 5
+    .map(found => found.errand)
+  expect held_up_by.count(errand => errand is :pick_up(_)) >= 5
+  expect held_up_by.count(errand => errand is :solve(_)) >= 5
 }
 
 test "each puzzle is one milestone, and those on the way are a shortest win's" (seed: Int) {

@@ -3,14 +3,14 @@
 import ./causes { Cause }
 import ./fairness { explains, has_held_up, holds_up, is_a_risk_taken }
 import ./group { Group }
-import ./play { Action }
+import ./play { Errand }
 import ./review { Review }
 import ./winning { can_win }
 
 pub data DeadEnd { key cause: Cause, players: List<Size> }
 
 // `players` are those who are stuck there now, or who gave up there.
-pub data Bottleneck { key action: Action, turns_lost: Int, players: List<Size> }
+pub data Bottleneck { key errand: Errand, turns_lost: Int, players: List<Size> }
 
 // Those that have caught the most players come first.
 pub fn dead_ends(group: Group) -> List<DeadEnd> {
@@ -95,47 +95,47 @@ pub fn moment_of_loss(group: Group, index: Size) -> Size? {
 pub fn bottlenecks(group: Group) -> List<Bottleneck> {
   // No stuck turn is dropped, counted twice, or put down to something else.
   claim every found in result {
-    found.turns_lost == turns_waited(group.reviews, found.action)
+    found.turns_lost == turns_waited(group.reviews, found.errand)
   }
 
-  claim every action: Action {
-    turns_waited(group.reviews, action) == 0 or result.any(found => found.action == action)
+  claim every errand: Errand {
+    turns_waited(group.reviews, errand) == 0 or result.any(found => found.errand == errand)
   }
 
   // No card is for something that only shortens the way.
-  claim every found in result { has_held_someone_up(group, found.action) }
+  claim every found in result { has_held_someone_up(group, found.errand) }
 
   claim every i in 1..result.size { result[i - 1].turns_lost >= result[i].turns_lost }
 
-  var found = Map<Action, Bottleneck>()
+  var found = Map<Errand, Bottleneck>()
   for index, player_review in group.reviews {
-    invariant every action, bottleneck in found {
-      bottleneck.action == action and has_held_someone_up(group, action)
+    invariant every errand, bottleneck in found {
+      bottleneck.errand == errand and has_held_someone_up(group, errand)
     }
 
-    invariant every action: Action {
-      turns_lost(found, action) == turns_waited(group.reviews[..index], action)
+    invariant every errand: Errand {
+      turns_lost(found, errand) == turns_waited(group.reviews[..index], errand)
     }
 
-    for action, turns in player_review.waits {
+    for errand, turns in player_review.waits {
       invariant every other, bottleneck in found {
-        bottleneck.action == other and has_held_someone_up(group, other)
+        bottleneck.errand == other and has_held_someone_up(group, other)
       }
 
-      invariant every other: Action {
+      invariant every other: Errand {
         turns_lost(found, other)
           == turns_waited(group.reviews[..index], other)
             + if _rest.has(other) { 0 } else { player_review.waits.get(other) else 0 }
       }
 
-      found.get_or_insert(action, Bottleneck {
-        action,
+      found.get_or_insert(errand, Bottleneck {
+        errand,
         turns_lost: 0,
         players: [],
       }).turns_lost += turns
     }
 
-    if held_up_by(group, index) is some(action) and edit found.get(action) is some(bottleneck) {
+    if held_up_by(group, index) is some(errand) and edit found.get(errand) is some(bottleneck) {
       bottleneck.players.push(index)
     }
   }
@@ -143,27 +143,27 @@ pub fn bottlenecks(group: Group) -> List<Bottleneck> {
   found.values().sorted_by(bottleneck => -bottleneck.turns_lost)
 }
 
-spec fn has_held_someone_up(group: Group, errand: Action) -> Bool {
+spec fn has_held_someone_up(group: Group, errand: Errand) -> Bool {
   any player in group.players { has_held_up(player.history, errand) }
 }
 
-spec fn turns_waited(reviews: [Review], action: Action) -> Int {
-  reviews.sum(one => one.waits.get(action) else 0)
+spec fn turns_waited(reviews: [Review], errand: Errand) -> Int {
+  reviews.sum(one => one.waits.get(errand) else 0)
 }
 
-spec fn turns_lost(found: Map<Action, Bottleneck>, action: Action) -> Int {
-  found.get(action)?.turns_lost else 0
+spec fn turns_lost(found: Map<Errand, Bottleneck>, errand: Errand) -> Int {
+  found.get(errand)?.turns_lost else 0
 }
 
 // It's none unless the player is stuck, and can still win, and the searches could tell why.
-pub fn held_up_by(group: Group, index: Size) -> Action? {
+pub fn held_up_by(group: Group, index: Size) -> Errand? {
   claim if result is some(errand) {
     index < group.players.size and holds_up(group.game(), group.players[index].position(), errand)
   }
 
   if group.standing(index) != :stuck { return none }
-  :errand(action) = try group.chart.holdup(group.players[index].position()) else return none
-  action
+  :errand(errand) = try group.chart.holdup(group.players[index].position()) else return none
+  errand
 }
 
 // How many players are stuck on something that the searches had no room to tell.

@@ -43,9 +43,9 @@ test "the hidden key and the sea chest are the sample's worst bottlenecks" {
   group = finished_group(sample.last_light(), 40)
   worst = bottlenecks(group)[..2]
   expect worst[0].turns_lost >= worst[1].turns_lost
-  expect worst.any(found => found.action == :solve(sample.open_chest))
+  expect worst.any(found => found.errand == :solve(sample.open_chest))
 
-  key = worst.first_where(found => found.action == :pick_up(sample.iron_key)) else panic("no key")
+  key = worst.first_where(found => found.errand == :pick_up(sample.iron_key)) else panic("no key")
   expect key.players == players_where(
     group,
     end => end.solved.has(sample.lure_seal)
@@ -57,7 +57,7 @@ test "the hidden key and the sea chest are the sample's worst bottlenecks" {
 test "the sample's first group loses its turns to eight errands" {
   group = finished_group(sample.last_light(), 40, seed: 2)
   expect bottlenecks(group)
-      .map(one => "{words.task_title(group.game(), one.action)}: {one.turns_lost}")
+      .map(one => "{words.errand_title(group.game(), one.errand)}: {one.turns_lost}")
     == [
       "Open the sea chest: 826", "Find the iron key: 406", "Lure the seal: 97",
       "Bribe the boatman: 77", "Rig the rowboat: 49", "Find the silver coin: 26",
@@ -69,7 +69,7 @@ test "puzzles that do nothing hold nobody up" {
   game = fixtures.sample_with_idle_puzzles()
   found = bottlenecks(finished_group(game, 40, seed: 2))
   expect found.size > 3
-  expect not found.any(one => words.task_title(game, one.action).starts_with("Idle"))
+  expect not found.any(one => words.errand_title(game, one.errand).starts_with("Idle"))
 }
 
 test "the sample plays and reads the same, whatever ids its parts have" (seed: Int) {
@@ -81,7 +81,7 @@ test "the sample plays and reads the same, whatever ids its parts have" (seed: I
   expect diaries(renumbered) == diaries(plain) and renumbered.standings() == plain.standings()
   expect cards(renumbered) == cards(plain)
   expect bottlenecks(renumbered)
-    == bottlenecks(plain).map(found => Bottleneck { ..found, action: ids.of_action(found.action) })
+    == bottlenecks(plain).map(found => Bottleneck { ..found, errand: ids.of_errand(found.errand) })
 }
 
 fn diaries(group: Group) -> List<List<Text>> {

@@ -5,7 +5,7 @@ import ./game { Cell, Clue, Door, Game, Item, Puzzle, Room, Visibility }
 import ./group { Group }
 import ./numbering
 import ./plans { GroupSize, Plan, Register }
-import ./play { Action, Position }
+import ./play { Action, Errand, Position }
 import ./referee
 import ./sample
 import ./search { Limits }
@@ -128,6 +128,10 @@ pub fn made_harder(game: Game, seed: Int) -> Game {
   for _, edit item in harder.items { item.visibility = Visibility.all[rng.below(3)] }
   for _, edit puzzle in harder.puzzles { puzzle.clue = Clue.all[rng.below(3)] }
   harder
+}
+
+pub fn all_errands(game: Game) -> List<Errand> {
+  game.items.map((id, _) => Errand.pick_up(id)) + game.puzzles.map((id, _) => Errand.solve(id))
 }
 
 // Every position that a player could get to, for a test to start from.

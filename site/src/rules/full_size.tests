@@ -50,7 +50,7 @@ test "nobody is ever unknown or lost in the Pilgrimage, and the hidden token hol
   group = finished_group(pilgrimage.plain(), 40, seed: 2, risks: each(0, 20))
   expect standings_ever(group) == Set.of([Standing.won, :moving, :stuck])
   found = findings.bottlenecks(group)
-  expect words.task_title(group.game(), found[0].action) == "Find the token 2B"
+  expect words.errand_title(group.game(), found[0].errand) == "Find the token 2B"
   expect found.sum(one => one.players.size) == group.standings().count(one => one == :stuck)
 }
 

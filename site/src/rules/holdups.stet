@@ -2,13 +2,13 @@
 // see whether the game could still be won.
 import ./chart { Chart }
 import ./fairness { can_win_without, holds_up }
-import ./play { Action, Position }
+import ./play { Action, Errand, Position }
 import ./walks { Stop }
 import ./what_if { WhatIf }
 import ./winning { can_win }
 
 pub type Holdup =
-  | errand(Action)
+  | errand(Errand)
   | untold  // A search ran out of room before it could tell.
 
 // The game has to be one that can still be won from here. If this takes a search that the chart
@@ -30,7 +30,7 @@ pub fn find(chart: Chart, from: Position) -> Holdup {
 
     match (without, chart.answer(WhatIf { from: stop.after(chart.game.value, from) })) {
       (_, :unwinnable(_)) => continue
-      (:unwinnable(_), :winnable(_)) => return :errand(stop.action)
+      (:unwinnable(_), :winnable(_)) => return :errand(stop.action.as_errand())
       else => return :untold
     }
   }
@@ -54,7 +54,7 @@ fn choose_among(chart: Chart, from: Position, stops: [Stop]) -> Holdup {
     }
 
     match chart.answer(WhatIf { from, barred: copy gone + [stop.action] }) {
-      :unwinnable(_) => return :errand(stop.action)
+      :unwinnable(_) => return :errand(stop.action.as_errand())
       :winnable(_) => gone.push(stop.action)
       :unknown(_) => continue
     }

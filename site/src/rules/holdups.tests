@@ -3,6 +3,7 @@ import ./fixtures { fetch_matches, position_after, to_the_boat }
 import ./game { Game, Item, Puzzle }
 import ./parts
 import ./pilgrimage
+import ./play { Action }
 import ./recount
 import ./referee
 import ./sample
@@ -18,8 +19,8 @@ fn holdup_at(game: Game, from: Position, positions: Size = 4000) -> Holdup {
 }
 
 fn title_after(game: Game, route: [Action]) -> Text {
-  :errand(action) = holdup_at(game, position_after(game, route)) else return "Untold"
-  words.task_title(game, action)
+  :errand(errand) = holdup_at(game, position_after(game, route)) else return "Untold"
+  words.errand_title(game, errand)
 }
 
 test "on the jetty, a player is held up by the matches, and then by the seal beyond the door" {
@@ -84,9 +85,10 @@ test "each holdup is one that trying everything allows, and with less room it ma
     from = fixtures.pick_reachable(game, pick)
     state = referee.state_of(from)
     if referee.is_win(game, state) or not referee.can_win(game, state) { continue }
-    expect holdup_at(game, from) is :errand(action) and recount.may_hold_up(game, state, action)
-    if holdup_at(game, from, positions: Int(room) % 4) is :errand(action) {
-      expect recount.may_hold_up(game, state, action)
+    expect holdup_at(game, from) is :errand(errand)
+      and recount.may_hold_up(game, state, errand.action())
+    if holdup_at(game, from, positions: Int(room) % 4) is :errand(errand) {
+      expect recount.may_hold_up(game, state, errand.action())
     }
   }
 }

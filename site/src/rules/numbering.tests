@@ -2,7 +2,7 @@
 import random
 import ./flags { Id, id_count }
 import ./game { Door, Game, Item, Puzzle }
-import ./play { Action }
+import ./play { Errand }
 
 // The new id of each old one.
 pub data Numbering { rooms: List<Id>, items: List<Id>, puzzles: List<Id> }
@@ -40,9 +40,8 @@ pub fn Numbering.of_game(self, game: Game) -> Game {
   }
 }
 
-pub fn Numbering.of_action(self, action: Action) -> Action {
-  match action {
-    :go(room) => :go(@rooms[room])
+pub fn Numbering.of_errand(self, errand: Errand) -> Errand {
+  match errand {
     :pick_up(item) => :pick_up(@items[item])
     :solve(puzzle) => :solve(@puzzles[puzzle])
   }

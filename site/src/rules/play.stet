@@ -4,6 +4,27 @@ import ./game { Door, Game, Puzzle }
 
 pub type Action = go(room: Id) | pick_up(item: Id) | solve(puzzle: Id)
 
+// Any action but a walk. It stands for its item or its puzzle on the map, too.
+pub type Errand = pick_up(item: Id) | solve(puzzle: Id)
+
+pub fn Errand.action(self) -> Action {
+  match self {
+    :pick_up(item) => :pick_up(item)
+    :solve(puzzle) => :solve(puzzle)
+  }
+}
+
+// The searches deal in actions, since routes have walks too. This is for one that they've named.
+pub fn Action.as_errand(self) -> Errand {
+  claim result.action() == self
+
+  match self {
+    :pick_up(item) => :pick_up(item)
+    :solve(puzzle) => :solve(puzzle)
+    :go(_) => panic("a walk is no errand")
+  }
+}
+
 // All that decides what a player can do next. An item is found once, and is held until it's spent.
 pub data Position { room: Id, found: Flags, spent: Flags, solved: Flags }
 

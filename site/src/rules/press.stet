@@ -3,7 +3,7 @@ import ./cards { Card, Offers }
 import ./causes { Cause }
 import ./flags { Id }
 import ./game { Game }
-import ./play { Action }
+import ./play { Errand }
 import ./remedies { Remedy, can_still_be_won, is_made }
 import ./ways
 import ./winning { can_be_won }
@@ -25,7 +25,7 @@ pub fn Press.new(offers: Offers, causes: [Cause]) -> Press {
 }
 
 // All the remedies that the press makes.
-pub fn Press.finish(self, errands: [Action]) -> List<Remedy> {
+pub fn Press.finish(self, errands: [Errand]) -> List<Remedy> {
   claim does_no_harm(result, @offers.played, @offers.draft)
 
   cards = errands.map(errand => @offers.card(:bottleneck(errand)))

@@ -5,7 +5,6 @@ import ./findings
 import ./fixtures { finished_group, has_a_win }
 import ./game { Door }
 import ./pilgrimage
-import ./referee
 import ./sample
 import ./traps
 
@@ -123,7 +122,8 @@ test "a press makes several moves in a full-size game" {
 
 // Up to six findings that this game could have.
 fn drawn_findings(edit rng: random.Rng, game: Game) -> List<Finding> {
-  var shown = referee.all_actions(game).map(action => Finding.bottleneck(action))
+  var shown = fixtures.all_errands(game).map(errand => Finding.bottleneck(errand))
+  shown += [:dead_end(:from_the_start), :dead_end(:untraced(:too_far))]
   for door in game.doors.filter(one => one.is_one_way) {
     shown.push(:dead_end(:past_helping(door.from, door.to)))
     for item, _ in game.items { shown.push(left_behind(item, door.from, door.to)) }

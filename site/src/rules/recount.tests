@@ -2,7 +2,7 @@
 import ./flags { Id }
 import ./game { Game }
 import ./group { Group, Standing }
-import ./play { Action }
+import ./play { Action, Errand }
 import ./player { Player }
 import ./referee { State }
 
@@ -11,12 +11,12 @@ const turns_until_stuck = 15
 
 // How a player stood at the end of a turn. `obstacle` is none unless they were stuck, with a win in
 // sight.
-pub data Turn { state: State, is_stuck: Bool, obstacle: Action? }
+pub data Turn { state: State, is_stuck: Bool, obstacle: Errand? }
 
 pub fn turns_of(group: Group, player: Player) -> List<Turn> {
   game = group.game()
   var turns = List<Turn>(), state = referee.start(game), visited: List<Id> = [game.start], idle = 0
-  var obstacles = Map<State, Action?>()
+  var obstacles = Map<State, Errand?>()
   for at, step in player.history.steps {
     if step.event is :hinted(_) { continue }
     idle += 1
@@ -39,12 +39,12 @@ pub fn turns_of(group: Group, player: Player) -> List<Turn> {
 
 // Where there's a choice of ways, several errands may do. So this takes the chart's, once the
 // referee has passed it.
-fn obstacle_at(group: Group, state: State, position: play.Position) -> Action? {
+fn obstacle_at(group: Group, state: State, position: play.Position) -> Errand? {
   game = group.game()
   if (try referee.risks_to_win(game, state)) > group.chart.limits.risks { return none }
-  some(:errand(action)) = group.chart.holdup(position) else panic("the search had room to tell")
-  expect may_hold_up(game, state, action)
-  action
+  some(:errand(errand)) = group.chart.holdup(position) else panic("the search had room to tell")
+  expect may_hold_up(game, state, errand.action())
+  errand
 }
 
 // Whether README.md lets this be the bottleneck of a player who's stuck here.
@@ -99,18 +99,18 @@ fn Recount.last_turns(self) -> List<Turn> {
   @stories.map(turns => turns.last() else unplayed)
 }
 
-pub fn Recount.turns_lost(self) -> Map<Action, Int> {
-  var lost = Map<Action, Int>()
+pub fn Recount.turns_lost(self) -> Map<Errand, Int> {
+  var lost = Map<Errand, Int>()
   for turn in @stories.flat_map(turns => turns) {
-    if turn.obstacle is some(action) { lost.get_or_insert(action, 0) += 1 }
+    if turn.obstacle is some(errand) { lost.get_or_insert(errand, 0) += 1 }
   }
 
   lost
 }
 
-pub fn Recount.stuck_on(self, action: Action) -> List<Size> {
+pub fn Recount.stuck_on(self, errand: Errand) -> List<Size> {
   last = @last_turns()
-  List.filled_by(last.size, index => Size(index)).filter(index => last[index].obstacle == action)
+  List.filled_by(last.size, index => Size(index)).filter(index => last[index].obstacle == errand)
 }
 
 pub fn Recount.solved(self, puzzle: Id) -> Int {

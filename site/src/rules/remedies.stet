@@ -2,7 +2,7 @@
 import ./causes { Cause }
 import ./flags { Id }
 import ./game { Door, Game, Puzzle }
-import ./play { Action, Position, after, opening }
+import ./play { Action, Errand, Position, after, opening }
 import ./ways
 import ./winning { Route, can_be_won, wins }
 import ./words
@@ -32,11 +32,10 @@ pub fn for_dead_end(cause: Cause) -> List<Remedy> {
   }
 }
 
-pub fn for_bottleneck(action: Action) -> List<Remedy> {
-  match action {
+pub fn for_bottleneck(errand: Errand) -> List<Remedy> {
+  match errand {
     :pick_up(item) => [:hint_at_item(item), :show_item(item)]
     :solve(puzzle) => [:hint_at_puzzle(puzzle), :clarify(puzzle)]
-    :go(_) => []
   }
 }
 

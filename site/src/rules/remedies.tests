@@ -5,7 +5,6 @@ import ./findings
 import ./fixtures { finished_group, has_a_win }
 import ./parts
 import ./pilgrimage
-import ./referee
 import ./sample
 
 test "with a way back and a herring to keep, nobody can lose the sample" {
@@ -51,7 +50,7 @@ test "each remedy makes just the change that it promises" {
 
 // Every remedy that a finding in this game could come with.
 fn all_remedies(game: Game) -> List<Remedy> {
-  var found = referee.all_actions(game).flat_map(action => for_bottleneck(action))
+  var found = fixtures.all_errands(game).flat_map(errand => for_bottleneck(errand))
   for item, _ in game.items {
     for puzzle, _ in game.puzzles { found.extend(for_dead_end(:spent(puzzle, item, game.goal))) }
     for door in game.doors {

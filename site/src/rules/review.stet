@@ -4,7 +4,7 @@ import ./causes { Cause }
 import ./chart { Chart }
 import ./fairness { explains, has_held_up }
 import ./history { History }
-import ./play { Action, Position }
+import ./play { Errand, Position }
 import ./player { Player }
 import ./winning { can_win }
 
@@ -16,7 +16,7 @@ pub type Review {
   // It's none until the loss has been traced, which can take several more searches.
   pub readonly cause: Cause? = none,
   // The turns that they spent stuck but able to win, by what was holding them up.
-  pub readonly waits: Map<Action, Int> = Map(),
+  pub readonly waits: Map<Errand, Int> = Map(),
 }
 
 // Whether all that the review says is true of this history, and the chart has what it has searched.
@@ -70,7 +70,7 @@ pub fn Review.go_on(edit self, player: Player, edit chart: Chart) -> Size {
       and player.history.ends_a_turn_at(@searched)
       and player.was_stuck_after_steps(@searched) {
     holdup = chart.holdup(position) else return work + chart.look_for_holdup(position)
-    if holdup is :errand(action) { @waits.get_or_insert(action, 0) += 1 }
+    if holdup is :errand(errand) { @waits.get_or_insert(errand, 0) += 1 }
   }
 
   @searched += 1

@@ -3,7 +3,7 @@ import ./causes { Cause }
 import ./flags { Id }
 import ./game { Game }
 import ./history { Event }
-import ./play { Action }
+import ./play { Action, Errand }
 
 pub fn puzzle(game: Game, id: Id) -> Text { "“{game.puzzles[id].name}”" }
 
@@ -41,17 +41,15 @@ pub fn event(game: Game, what: Event) -> Text {
   }
 }
 
-pub fn task_title(game: Game, what: Action) -> Text {
-  match what {
-    :go(id) => "Reach {room(game, id)}"
+pub fn errand_title(game: Game, errand: Errand) -> Text {
+  match errand {
     :pick_up(id) => "Find {item(game, id)}"
     :solve(id) => game.puzzles[id].name
   }
 }
 
-pub fn difficulty(game: Game, what: Action) -> Text {
-  match what {
-    :go(_) => ""
+pub fn difficulty(game: Game, errand: Errand) -> Text {
+  match errand {
     :pick_up(id) => {
       found = game.items[id]
       place = found.room.map(at => ", in {room(game, at)}") else ""
@@ -75,7 +73,8 @@ pub fn cause_detail(game: Game, cause: Cause) -> Text {
   match cause {
     :spent(_, id, needed_for) =>
       "It uses up {item(game, id)}, which {puzzle(game, needed_for)} still needs."
-    :no_way_back(_, _, some(undone)) => "It’s one way, and they had yet to {action(game, undone)}."
+    :no_way_back(_, _, some(undone)) =>
+      "It’s one way, and they had yet to {action(game, undone.action())}."
     :no_way_back(_, _, none) => "It’s one way, and no win lies beyond it."
     :past_helping(_, _) =>
       "It’s one way, and nothing that they could still have done would have won beyond it."

@@ -10,9 +10,9 @@
 
 .cover { position: absolute; inset: 0; width: 100%; height: 100%; min-height: 0; padding: 0; background: none; outline-offset: -2px; cursor: grab }
 .cover:hover { background: #ffffff12 }
-.thing { inset: 0 -0.3em; width: auto; border-radius: 0.3em; cursor: pointer }
-.thing:hover { background: #ffffff22 }
-.thing.chosen { box-shadow: 0 0 0 1.5px var(--lantern) }
+.errand { inset: 0 -0.3em; width: auto; border-radius: 0.3em; cursor: pointer }
+.errand:hover { background: #ffffff22 }
+.errand.chosen { box-shadow: 0 0 0 1.5px var(--lantern) }
 
 .vacancy {
   position: absolute;

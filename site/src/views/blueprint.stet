@@ -4,7 +4,7 @@ import page
 import ../rules/edits
 import ../rules/flags { Id }
 import ../rules/game { Cell, Game }
-import ../rules/play { Action }
+import ../rules/play { Errand }
 import ../rules/words
 import ../state/selection { Part }
 import ../state/workshop
@@ -64,8 +64,8 @@ pub view Blueprint(game: Game) {
               on.pointercancel={@drag = none}
               on.keydown.escape={@drag = none}
             ></button>
-            view note(thing) { <ThingButton game={game} thing={thing}/> }
-            view rest(things) { {map.and_more(things)} }
+            view note(errand) { <ErrandButton game={game} errand={errand}/> }
+            view rest(errands) { {map.and_more(errands)} }
           </RoomCard>
         }
       </GameMap>
@@ -89,15 +89,14 @@ view Vacancy(frame: Frame, cell: Cell) {
   </button>
 }
 
-view ThingButton(game: Game, thing: Action) {
-  (part, name): (Part, Text) = match thing {
+view ErrandButton(game: Game, errand: Errand) {
+  (part, name): (Part, Text) = match errand {
     :pick_up(id) => (:item(id), words.item(game, id))
     :solve(id) => (:puzzle(id), words.puzzle(game, id))
-    :go(_) => return
   }
 
   <button
-    class="plain cover thing"
+    class="plain cover errand"
     class.chosen={selection.current == part}
     aria-label="Edit {name}"
     on.click={selection.open(part)}

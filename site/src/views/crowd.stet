@@ -4,10 +4,10 @@ import extra/zoomable { Zoomable }
 import widgets/tooltips
 import ../rules/game { Door, Game }
 import ../rules/group { Group }
-import ../rules/play { Action }
+import ../rules/play { Errand }
 import ../state/lab
 import ./layout { Frame, Point }
-import ./map { GameMap, RoomCard, Thing }
+import ./map { ErrandLabel, GameMap, RoomCard }
 import ./walkers { Walkers }
 
 pub view Crowd(group: Group) {
@@ -23,8 +23,8 @@ pub view Crowd(group: Group) {
       <GameMap game={@game.value} frame={@frame}>
         for id, _ in @game.rooms key id {
           <RoomCard game={@game.value} frame={@frame} id={id}>
-            view note(thing) { <Trouble things={[thing]}/> }
-            view rest(things) { <Unlisted game={@game.value} things={things}/> }
+            view note(errand) { <Trouble errands={[errand]}/> }
+            view rest(errands) { <Unlisted game={@game.value} errands={errands}/> }
           </RoomCard>
         }
         for i, skull in door_skulls(@game.value, @frame) key i {
@@ -39,34 +39,36 @@ pub view Crowd(group: Group) {
   </div>
 }
 
-// The things that a room has no space to list. Their trouble is added up on its last line.
-view Unlisted(game: Game, things: [Action]) {
+// The errands that a room has no space to list. Their trouble is added up on its last line.
+view Unlisted(game: Game, errands: [Errand]) {
   <tooltips.HoverCard popup_class="unlisted-card" delay={300ms}>
     view label() {
       <span class="summary" tabindex="0">
-        {map.and_more(things)}
-        <Trouble things={things} has_tips={false}/>
+        {map.and_more(errands)}
+        <Trouble errands={errands} has_tips={false}/>
       </span>
     }
     // It takes the focus, so that the keyboard can scroll a long one.
     <ul class="unlisted" tabindex="0" aria-label="Also in this room">
-      for thing in things key thing {
-        <li><Thing game={game} thing={thing}/><Trouble things={[thing]} has_tips={false}/></li>
+      for errand in errands key errand {
+        <li>
+          <ErrandLabel game={game} errand={errand}/><Trouble errands={[errand]} has_tips={false}/>
+        </li>
       }
     </ul>
   </tooltips.HoverCard>
 }
 
 // How many players these items and puzzles have lost the game for, and how many they're holding up.
-view Trouble(things: [Action], has_tips: Bool = true) {
+view Trouble(errands: [Errand], has_tips: Bool = true) {
   live lost = lab.dead_ends
     .filter(
       end => end.cause is :spent(puzzle, _, _) | :unexplained_puzzle(puzzle)
-        and things.has(:solve(puzzle))
+        and errands.has(:solve(puzzle))
     )
     .sum(end => end.players.size)
   live stuck =
-    lab.bottlenecks.filter(found => things.has(found.action)).sum(found => found.players.size)
+    lab.bottlenecks.filter(found => errands.has(found.errand)).sum(found => found.players.size)
 
   if @lost > 0 { <Lost count={@lost} has_tip={has_tips}/> }
   if @stuck > 0 {

@@ -25,7 +25,7 @@ pub view Findings(group: Group) {
 
   // The findings' figures change at each turn, but these seldom do, and so nor do the offers.
   live causes = lab.dead_ends.map(end => end.cause)
-  live errands = @worst.map(bottleneck => bottleneck.action)
+  live errands = @worst.map(bottleneck => bottleneck.errand)
   live moves = cards.moves_for(@causes)
   live offers = Offers(@game.value, workshop.draft, @moves)
 
@@ -98,7 +98,7 @@ view DeadEndCard(offers: Offers, dead_end: DeadEnd) {
 }
 
 view BottleneckCard(offers: Offers, bottleneck: Bottleneck, most_turns: Int) {
-  title = words.task_title(offers.played, bottleneck.action)
+  title = words.errand_title(offers.played, bottleneck.errand)
 
   <article>
     <header>
@@ -108,11 +108,11 @@ view BottleneckCard(offers: Offers, bottleneck: Bottleneck, most_turns: Int) {
     </header>
     <div class="meter" style.width="{100 * bottleneck.turns_lost / max(most_turns, 1)}%"></div>
     <p>
-      {words.difficulty(offers.played, bottleneck.action)}
+      {words.difficulty(offers.played, bottleneck.errand)}
       if not bottleneck.players.is_empty() { " {bottleneck.players.size} stuck on it." }
     </p>
     <footer>
-      <Remedies offers={offers} finding={:bottleneck(bottleneck.action)} subject={title}/>
+      <Remedies offers={offers} finding={:bottleneck(bottleneck.errand)} subject={title}/>
     </footer>
   </article>
 }

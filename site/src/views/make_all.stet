@@ -3,11 +3,11 @@ import icons { Icon }
 import widgets/toasts
 import ../rules/cards { Offers }
 import ../rules/causes { Cause }
-import ../rules/play { Action }
+import ../rules/play { Errand }
 import ../rules/press { Press }
 import ../state/workshop
 
-pub view MakeAll(offers: Offers, causes: [Cause], errands: [Action]) {
+pub view MakeAll(offers: Offers, causes: [Cause], errands: [Errand]) {
   live begun = Press(offers, causes)
   live chosen = @begun.finish(errands)
 

@@ -3,7 +3,7 @@ import icons { Icon }
 import ../rules/flags { Id }
 import ../rules/game { Door, Game, Scenery }
 import ../rules/hints
-import ../rules/play { Action }
+import ../rules/play { Errand }
 import ./layout { Frame }
 
 // A room has space for this many lines under its name.
@@ -83,15 +83,15 @@ pub view RoomCard(
   game: Game,
   frame: Frame,
   id: Id,
-  note: view(Action),
-  rest: view([Action]),
+  note: view(Errand),
+  rest: view([Errand]),
   children: view(),
   ...div,
 ) {
   live room = game.rooms[id]
   live center = frame.center_of(@room.cell)
-  live things = things_in(game, id)
-  live shown = if @things.size > lines_in_a_room { lines_in_a_room - 1 } else { @things.size }
+  live errands = errands_in(game, id)
+  live shown = if @errands.size > lines_in_a_room { lines_in_a_room - 1 } else { @errands.size }
 
   <div
     class="room scenery-{@room.scenery.name}"
@@ -108,24 +108,23 @@ pub view RoomCard(
     </p>
     children()
     <ul>
-      for thing in @things[..@shown] key thing {
-        <li><Thing game={game} thing={thing}/>note(thing)</li>
+      for errand in @errands[..@shown] key errand {
+        <li><ErrandLabel game={game} errand={errand}/>note(errand)</li>
       }
-      if @things.size > @shown { <li class="more">rest(@things[@shown..])</li> }
+      if @errands.size > @shown { <li class="more">rest(@errands[@shown..])</li> }
     </ul>
   </div>
 }
 
-// Each is given as the action that deals with it.
-fn things_in(game: Game, room: Id) -> List<Action> {
-  game.puzzles.filter((_, puzzle) => puzzle.room == room).map((id, _) => Action.solve(id))
-    + game.items.filter((_, item) => item.room == room).map((id, _) => Action.pick_up(id))
+fn errands_in(game: Game, room: Id) -> List<Errand> {
+  game.puzzles.filter((_, puzzle) => puzzle.room == room).map((id, _) => Errand.solve(id))
+    + game.items.filter((_, item) => item.room == room).map((id, _) => Errand.pick_up(id))
 }
 
-pub fn and_more(things: [Action]) -> Text { "and {things.size} more" }
+pub fn and_more(errands: [Errand]) -> Text { "and {errands.size} more" }
 
-pub view Thing(game: Game, thing: Action) {
-  match thing {
+pub view ErrandLabel(game: Game, errand: Errand) {
+  match errand {
     :solve(id) => {
       <Icon name={if id == game.goal { icons.trophy } else { icons.puzzle }}/>
       <span class="puzzle">{game.puzzles[id].name}</span>
@@ -134,10 +133,9 @@ pub view Thing(game: Game, thing: Action) {
       <Icon name={if game.items[id].visibility == :plain { icons.package } else { icons.eye_off }}/>
       <span>{game.items[id].name}</span>
     }
-    :go(_) => {}
   }
 
-  if hints.has_hint(game, thing) {
+  if hints.has_hint(game, errand.action()) {
     <span class="hinted" role="img" aria-label="Has a hint"><Icon name={icons.lightbulb}/></span>
   }
 }

@@ -42,7 +42,7 @@ fn trouble_of(group: Group, index: Size) -> Text {
     return words.cause_title(group.game(), cause)
   }
 
-  findings.held_up_by(group, index).map(action => words.task_title(group.game(), action)) else ""
+  findings.held_up_by(group, index).map(errand => words.errand_title(group.game(), errand)) else ""
 }
 
 pub view Roster(group: Group) {

@@ -32,6 +32,19 @@ pub type Cause =
   // This limit left the position before unknown, so the mistake may have come earlier.
   | untraced(Limit)
 
+// Where the game was lost.
+pub type Site = puzzle(Id) | door(from: Id, to: Id) | start | unknown
+
+pub fn Cause.site(self) -> Site {
+  match self {
+    :spent(puzzle, _, _) | :unexplained_puzzle(puzzle) => :puzzle(puzzle)
+    :no_way_back(from, to, _) | :past_helping(from, to) | :unexplained_door(from, to) =>
+      :door(from, to)
+    :from_the_start => :start
+    :untraced(_) => :unknown
+  }
+}
+
 // The item that they left behind a one-way door.
 pub fn Cause.missing_item(self) -> Id? {
   if self is :no_way_back(_, _, some(:pick_up(item))) { item } else { none }

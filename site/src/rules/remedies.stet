@@ -19,17 +19,10 @@ pub type Remedy =
   | open_both_ways(from: Id, to: Id)
 
 pub fn for_dead_end(cause: Cause) -> List<Remedy> {
-  match cause {
-    :spent(puzzle, item, _) => [:keep_item(puzzle, item)]
-    :no_way_back(from, to, some(:pick_up(item))) => [
-      :move_item(item, to),
-      :open_both_ways(from, to),
-    ]
-    :no_way_back(from, to, _) | :past_helping(from, to) | :unexplained_door(from, to) => [
-      :open_both_ways(from, to),
-    ]
-    :unexplained_puzzle(_) | :from_the_start | :untraced(_) => []
-  }
+  if cause is :spent(puzzle, item, _) { return [:keep_item(puzzle, item)] }
+  :door(from, to) = cause.site() else return []
+  item = cause.missing_item() else return [:open_both_ways(from, to)]
+  [:move_item(item, to), :open_both_ways(from, to)]
 }
 
 pub fn for_bottleneck(errand: Errand) -> List<Remedy> {

@@ -60,12 +60,11 @@ pub fn difficulty(game: Game, errand: Errand) -> Text {
 }
 
 pub fn cause_title(game: Game, cause: Cause) -> Text {
-  match cause {
-    :spent(id, _, _) | :unexplained_puzzle(id) => game.puzzles[id].name
-    :no_way_back(from, to, _) | :past_helping(from, to) | :unexplained_door(from, to) =>
-      "{room(game, from)} → {room(game, to)}"
-    :from_the_start => "Lost from the start"
-    :untraced(_) => "Cause not found"
+  match cause.site() {
+    :puzzle(id) => game.puzzles[id].name
+    :door(from, to) => "{room(game, from)} → {room(game, to)}"
+    :start => "Lost from the start"
+    :unknown => "Cause not found"
   }
 }
 

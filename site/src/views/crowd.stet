@@ -62,10 +62,7 @@ view Unlisted(game: Game, errands: [Errand]) {
 // How many players these items and puzzles have lost the game for, and how many they're holding up.
 view Trouble(errands: [Errand], has_tips: Bool = true) {
   live lost = lab.dead_ends
-    .filter(
-      end => end.cause is :spent(puzzle, _, _) | :unexplained_puzzle(puzzle)
-        and errands.has(:solve(puzzle))
-    )
+    .filter(end => end.cause.site() is :puzzle(id) and errands.has(:solve(id)))
     .sum(end => end.players.size)
   live stuck =
     lab.bottlenecks.filter(found => errands.has(found.errand)).sum(found => found.players.size)
@@ -103,12 +100,7 @@ fn door_skulls(game: Game, frame: Frame) -> List<Skull> {
 
 fn lost_at_door(door: Door) -> Int {
   lab.dead_ends
-    .filter(
-      end => end.cause is :no_way_back(from, to, _)
-          | :past_helping(from, to)
-          | :unexplained_door(from, to)
-        and door.joins(from, to)
-    )
+    .filter(end => end.cause.site() is :door(from, to) and door.joins(from, to))
     .sum(end => end.players.size)
 }
 

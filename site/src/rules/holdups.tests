@@ -11,7 +11,7 @@ import ./search { Limits }
 import ./traps
 import ./words
 
-fn holdup_at(game: Game, from: Position, positions: Size = 4000) -> Holdup {
+fn holdup_at(game: Game, from: Position, positions: Size = search.most_positions) -> Holdup {
   var chart = Chart(Frozen.of(game), Limits { risks: 0, positions })
   while chart.holdup(from) is none { _ = chart.look_for_holdup(from) }
 

@@ -21,7 +21,7 @@ pub fn is_wanted_elsewhere(game: Game, position: Position, item: Id, user: Id) -
 }
 
 // Whether each of the route's actions is a risk, at the point where it's done.
-pub fn along(game: Game, from: Position, route: [Action]) -> List<Bool> {
+pub fn marks_for(game: Game, from: Position, route: [Action]) -> List<Bool> {
   var marks = List<Bool>(), position = from
   for action in route {
     marks.push(is_risk(game, position, action))

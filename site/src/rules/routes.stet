@@ -5,7 +5,7 @@ import ./terms { Terms }
 import ./walks { Stop }
 
 // The route has no errand to spare, though there may be a shorter one. It has been played through.
-pub fn along(game: Game, terms: Terms, from: Position, risks: [Stop]) -> List<Action> {
+pub fn winning_route(game: Game, terms: Terms, from: Position, risks: [Stop]) -> List<Action> {
   claim terms.wins(game, false, from, result)
 
   stops = trimmed(game, from, every_errand(game, terms, from, risks))

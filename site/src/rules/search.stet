@@ -8,11 +8,16 @@ import ./winning { Route, can_win }
 
 part proofs/search
 
+// How many positions a search has room for, unless it's given less.
+pub const most_positions = 4000
+
 // A search takes no more than `risks` in a row, and they may lead it to `positions` at most.
-pub data Limits { risks: Size, positions: Size = 4000 }
+pub data Limits { risks: Size, positions: Size = most_positions }
 
 // No path is longer than the room that there is, so this looks any distance ahead.
-pub fn any_distance(positions: Size = 4000) -> Limits { Limits { risks: positions + 1, positions } }
+pub fn any_distance(positions: Size = most_positions) -> Limits {
+  Limits { risks: positions + 1, positions }
+}
 
 pub type Verdict =
   | winnable(risks: List<Stop>)  // No win takes fewer than these.
@@ -119,6 +124,15 @@ pub proof fn what_it_settles(
     spec most = Count { risks: terms.risks_on(game, false, from, route.actions) }
     only_risks_matter(game, terms, from, most.risks)
   }
+}
+
+// Whether the game can be won from here, by any route at all.
+pub fn verdict_from(game: Game, from: Position, limits: Limits) -> Verdict {
+  claim is_true_of(result, game, from) and keeps_to(result, game, from, limits)
+
+  verdict = search(game, Terms {}, around(game, Terms {}, from), limits).verdict
+  proof what_it_settles(verdict, game, Terms {}, from, limits)
+  verdict
 }
 
 // `work` counts the risks that were tried, so that a caller can spread searches over time.

@@ -2,18 +2,14 @@ import ./fixtures { fetch_matches, over_the_island, position_after, to_the_boat,
 import ./flaws
 import ./parts
 import ./pilgrimage
-import ./play { Action, Position }
+import ./play { Action }
 import ./referee
 import ./sample
 import ./traps
 
-fn verdict_at(game: Game, from: Position, limits: Limits) -> Verdict {
-  search(game, Terms {}, reach.around(game, Terms {}, from), limits).verdict
-}
-
 fn verdict_after(route: [Action], risks: Size = 20) -> Verdict {
   game = sample.last_light()
-  verdict_at(game, position_after(game, route), Limits { risks })
+  verdict_from(game, position_after(game, route), Limits { risks })
 }
 
 test "feeding the cat is a dead end, and so is sailing without the matches" {
@@ -29,8 +25,10 @@ test "a search that's cut short says unknown, whether or not there's a win furth
   expect verdict_after(to_the_fed_cat, risks: 0) == :unknown(:too_far)
 
   game = sample.last_light()
-  expect verdict_at(game, position_after(game, to_the_fed_cat), Limits { risks: 20, positions: 0 })
-    == :unknown(:too_many_positions)
+  expect verdict_from(game, position_after(game, to_the_fed_cat), Limits {
+    risks: 20,
+    positions: 0,
+  }) == :unknown(:too_many_positions)
 }
 
 test "a game that has been won is winnable with no risks at all" {
@@ -41,7 +39,7 @@ test "a game that has been won is winnable with no risks at all" {
 test "safe actions cost no distance and no room" {
   game = pilgrimage.plain()
   expect flaws.first_flaw(game) is none and game.rooms.size == 40
-  expect verdict_at(game, play.opening(game), Limits { risks: 0, positions: 0 }) == :winnable([])
+  expect verdict_from(game, play.opening(game), Limits { risks: 0, positions: 0 }) == :winnable([])
 }
 
 test "the search finds a win just when one takes no more risks than it looks ahead" (
@@ -52,7 +50,7 @@ test "the search finds a win just when one takes no more risks than it looks ahe
     from = fixtures.pick_reachable(game, pick)
     fewest = referee.risks_to_win(game, referee.state_of(from))
     for risks in [0, 1, 2, 3, 99] {
-      match verdict_at(game, from, Limits { risks }) {
+      match verdict_from(game, from, Limits { risks }) {
         :winnable(taken) => expect fewest == taken.size and taken.size <= risks
         :unwinnable(_) => expect fewest is none
         :unknown(limit) =>
@@ -64,7 +62,7 @@ test "the search finds a win just when one takes no more risks than it looks ahe
 
 test "the search finds the fewest risks through 64 rooms, items and puzzles" {
   game = fixtures.random_quest(each(0..3))
-  expect verdict_at(game, play.opening(game), any_distance()) is :winnable(taken)
+  expect verdict_from(game, play.opening(game), any_distance()) is :winnable(taken)
     and taken.size == referee.risks_to_win(game, referee.start(game))
 }
 
@@ -75,6 +73,6 @@ test "eleven risks that are open at once can be searched to the end, and twelve 
   game = pilgrimage.with_cakes(open + 1)
   cake = parts.item(game, "cake 1")
   lost = position_after(game, [:pick_up(cake), :go(1), :solve(40)])
-  expect verdict_at(game, lost, Limits { risks: 20 })
+  expect verdict_from(game, lost, Limits { risks: 20 })
     == if open == 11 { :unwinnable(2048) } else { :unknown(:too_many_positions) }
 }

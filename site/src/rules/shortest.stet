@@ -6,12 +6,11 @@ import ./flags { Id }
 import ./game { Game }
 import ./play { Action, Position, after, has_won, is_possible, lies_in }
 import ./routes
+import ./search { most_positions }
 import ./terms { Terms, what_terms_mean }
 import ./winning { Route, wins }
 
 part proofs/shortest
-
-const most_positions = 4000
 
 spec fn is_move(game: Game, position: Position, action: Action) -> Bool {
   is_possible(game, position, action) and action is not :pick_up(_)

@@ -3,11 +3,14 @@ import ./game { Game }
 import ./play { Action, Position }
 import ./reach
 import ./routes
-import ./search { Limit, is_beyond, what_it_settles }
+import ./search { Limit, is_beyond }
 import ./shortest { count_moves, takes_at_least }
 import ./terms { Terms, what_terms_mean }
 import ./walks { Stop }
 import ./winning { can_be_won, wins }
+
+// A search this small settles most games, and wastes little where it can't.
+const a_quick_look = search.any_distance(positions: 200)
 
 // If it isn't known to be the shortest, it has no errand to spare.
 pub data Way { route: List<Action>, is_shortest: Bool }
@@ -22,7 +25,7 @@ pub type Audit = winnable(Way) | unwinnable | unknown(Limit)
 pub fn to_win(game: Game, from: Position, risks: [Stop]) -> Way {
   claim result.is_true_of(game, from)
 
-  shortest_way(game, from) else along(game, from, risks)
+  shortest_way(game, from) else trimmed_way(game, from, risks)
 }
 
 // Whether a game can be won at all. It looks as far as it has room for.
@@ -36,11 +39,8 @@ pub fn audit(game: Game) -> Audit {
 
   // A win may be a few moves away, though too many risks are open to try them all.
   if shortest_way(game, from) is some(way) { return :winnable(way) }
-  start = reach.around(game, Terms {}, from)
-  verdict = search.search(game, Terms {}, start, search.any_distance()).verdict
-  proof what_it_settles(verdict, game, Terms {}, from, search.any_distance())
-  match verdict {
-    :winnable(risks) => :winnable(along(game, from, risks))
+  match search.verdict_from(game, from, search.any_distance()) {
+    :winnable(risks) => :winnable(trimmed_way(game, from, risks))
     :unwinnable(_) => :unwinnable
     :unknown(limit) => :unknown(limit)
   }
@@ -51,11 +51,7 @@ pub fn audit(game: Game) -> Audit {
 pub fn has_a_way(game: Game) -> Bool {
   claim if result { can_be_won(game) }
 
-  from = play.opening(game)
-  limits = search.any_distance(positions: 200)
-  verdict = search.search(game, Terms {}, reach.around(game, Terms {}, from), limits).verdict
-  proof what_it_settles(verdict, game, Terms {}, from, limits)
-  match verdict {
+  match search.verdict_from(game, play.opening(game), a_quick_look) {
     :winnable(_) => true
     :unwinnable(_) => false
     :unknown(_) => audit(game) is :winnable(_)
@@ -66,10 +62,10 @@ fn shortest_way(game: Game, from: Position) -> Way? {
   Way { route: try shortest.search(game, from), is_shortest: true }
 }
 
-fn along(game: Game, from: Position, risks: [Stop]) -> Way {
+fn trimmed_way(game: Game, from: Position, risks: [Stop]) -> Way {
   claim result.is_true_of(game, from)
 
-  route = routes.along(game, Terms {}, from, risks)
+  route = routes.winning_route(game, Terms {}, from, risks)
   proof what_terms_mean(Terms {}, game, from, route)
   Way { route, is_shortest: false }
 }

@@ -49,8 +49,7 @@ test "a short way is still found, however many risks are open" {
   }
 
   game.puzzles = Map.of(game.puzzles.keys().reversed(), id => (id, game.puzzles[id]))
-  start = reach.around(game, Terms {}, play.opening(game))
-  expect search.search(game, Terms {}, start, search.any_distance()).verdict is :unknown(_)
+  expect search.verdict_from(game, play.opening(game), search.any_distance()) is :unknown(_)
   expect way_through(game).is_shortest
 }
 
@@ -70,10 +69,8 @@ fn is_depended_on(game: Game, from: Position, route: [Action], at: Int) -> Bool 
 test "a route along the search's risks wins, and has no errand to spare" (seed: Int, pick: u8) {
   for game in [fixtures.random_game(seed), traps.random_trap(seed)] {
     from = fixtures.pick_reachable(game, pick)
-    start = reach.around(game, Terms {}, from)
-    :winnable(risks) =
-      search.search(game, Terms {}, start, search.any_distance()).verdict else continue
-    route = routes.along(game, Terms {}, from, risks)
+    :winnable(risks) = search.verdict_from(game, from, search.any_distance()) else continue
+    route = routes.winning_route(game, Terms {}, from, risks)
     expect_win(game, from, route)
     for at, action in route {
       expect action is :go(_) or is_depended_on(game, from, route, at)
@@ -90,9 +87,7 @@ test "the quick check for a way agrees with the audit where its small search run
   var game = pilgrimage.with_cakes(10)
   for edit door in game.doors { door.is_one_way = door.opened_by is not none }
 
-  start = reach.around(game, Terms {}, play.opening(game))
-  expect search.search(game, Terms {}, start, search.any_distance(positions: 200)).verdict
-    is :unknown(_)
+  expect search.verdict_from(game, play.opening(game), a_quick_look) is :unknown(_)
   expect has_a_way(game) and audit(game) is :winnable(_)
   expect not has_a_way(fixtures.riskiest_game())
 }

@@ -52,7 +52,7 @@ pub fn WhatIf.route(self, game: Game, risks: [Stop]) -> List<Action> {
   claim @is_won_by(game, result)
 
   if @barred.is_empty() and @through is none { return ways.to_win(game, @from, risks).route }
-  route = routes.along(game, @terms(), @from, risks)
+  route = routes.winning_route(game, @terms(), @from, risks)
   proof what_terms_mean(@terms(), game, @from, route)
   route
 }

@@ -92,7 +92,7 @@ view WayToAWin(game: Game, from: Position, taken: List<Stop>) {
       }
     </summary>
     <ol>
-      for i, is_risk in risks.along(game, from, @way.route) key i {
+      for i, is_risk in risks.marks_for(game, from, @way.route) key i {
         <li>
           {words.action(game, @way.route[i])}
           if is_risk { " " <b class="risk">"(a risk)"</b> }

@@ -51,12 +51,10 @@ pub fn Remedy.is_offered(self, played: Game, draft: Game) -> Bool {
   if @is_in(played) or not @fits(played, draft) { return false }
 
   // A move can put an item where it's no use. The other remedies only make a game easier.
-  if @is_a_move() {
-    remedied = @applied_to(draft)
-    return remedied == draft or ways.has_a_way(remedied)
-  }
+  remedied = @applied_to(draft)
+  if @is_a_move() { return remedied == draft or ways.has_a_way(remedied) }
 
-  proof can_still_be_won(@applied_to(draft), draft)
+  proof can_still_be_won(remedied, draft)
   true
 }
 

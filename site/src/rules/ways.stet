@@ -1,7 +1,6 @@
 // The way to a win that's shown, and Design's verdict on a game.
 import ./game { Game }
 import ./play { Action, Position }
-import ./reach
 import ./routes
 import ./search { Limit, is_beyond }
 import ./shortest { count_moves, takes_at_least }

@@ -109,6 +109,7 @@ pub fn bottlenecks(group: Group) -> List<Bottleneck> {
 
   var found = Map<Errand, Bottleneck>()
   for index, player_review in group.reviews {
+    // Each entry is under its own errand, and has the turns of the players so far.
     invariant every errand, bottleneck in found {
       bottleneck.errand == errand and has_held_someone_up(group, errand)
     }

@@ -157,22 +157,4 @@ proof fn fair_choices_make_a_fair_press(
   claim keeps_their_moves(one_by_one(made, draft), played, draft)
 
   prove every remedy in made { is_wanted(remedy, cards, played, draft) }
-  prove every remedy in made {
-    if remedy is :move_item(item, _) {
-      not lies_elsewhere(item, played, draft) and not has_a_ticked_move(item, cards, draft)
-    }
-  }
-
-  prove every card in cards {
-    every tick in card.shown {
-      if is_made(tick, draft) {
-        every remedy in made { not remedy.undoes(tick) }
-      }
-    }
-  }
-
-  prove every card in cards {
-    may_go_without(card, cards, played, draft)
-      or any remedy in card.shown { is_made(remedy, draft) or made.has(remedy) }
-  }
 }

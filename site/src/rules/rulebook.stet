@@ -1,4 +1,4 @@
-// What "possible", "won" and "a risk" mean, as README.md has it under "How a game works". Every
+// What "possible", "won" and "a risk" mean, as README.md has it under "The game". Every
 // other proof goes by play.stet, and these hold play.stet to those words. They call none of its
 // helpers.
 import ./flags { Id }
